@@ -1,0 +1,47 @@
+// Short ways for tests to write documents. Every character is 10 wide and 20 tall.
+
+import ./blocks { Block, Frame, Line }
+import ./geometry { Point, Rect }
+
+pub fn at(x: Int, y: Int) -> Point { Point { x: F64(x), y: F64(y) } }
+
+pub fn rect(left: Int, top: Int, right: Int, bottom: Int) -> Rect {
+  Rect { left: F64(left), top: F64(top), right: F64(right), bottom: F64(bottom) }
+}
+
+// Each # is unselectable.
+pub fn line(text: Str, x: Int = 0, y: Int = 0) -> Line {
+  var made = Line.measured(text, at(x, y), 20.0, _ => 10.0)
+  for edit character in made.characters { character.is_selectable = character.text != "#" }
+  made
+}
+
+// Each | is a place where the paragraph wraps.
+pub fn lines(text: Str, x: Int = 0, y: Int = 0) -> List<Line> {
+  var made = List<Line>()
+  for part in text.split('|') { made.push(line(part, x, y + 20 * made.size)) }
+  made
+}
+
+pub fn paragraph(text: Str, x: Int = 0, y: Int = 0) -> Block { :paragraph(lines(text, x, y)) }
+
+// A column or a cell that's 100 wide, with a paragraph in it unless the text is empty.
+pub fn frame(text: Str, x: Int, y: Int, height: Int = 20) -> Frame {
+  blocks: List<Block> = if text.is_empty() { [] } else { [paragraph(text, x, y)] }
+  Frame { rect: rect(x, y, x + 100, y + height), blocks }
+}
+
+// Each row is 20 tall, and has commas between its cells.
+pub fn grid(rows: [Str], y: Int = 0) -> Block {
+  var made = List<List<Frame>>()
+  for row in rows {
+    var cells = List<Frame>()
+    for text in row.split(',') {
+      cells.push(frame(text, 100 * cells.size, y + 20 * made.size))
+    }
+
+    made.push(cells)
+  }
+
+  :table(made)
+}
