@@ -1,0 +1,9 @@
+// A run of selectable characters, which are numbered from 0 in reading order. `end` is one past the
+// last of them, so an empty span is a place between two characters.
+pub data Span { start: Size, end: Size } where start <= end
+
+pub fn Span.empty_at(place: Size) -> Span { Span { start: place, end: place } }
+
+pub fn Span.is_empty(self) -> Bool { @start == @end }
+
+pub fn Span.has(self, index: Int) -> Bool { @start <= index < @end }

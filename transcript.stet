@@ -1,0 +1,139 @@
+// A document's selectable characters in reading order, with the breaks between them. It knows
+// nothing of where they're drawn.
+
+import ./blocks { Block, Frame, Line, LineEnding }
+import ./spans { Span }
+
+pub type Transcript { entries: List<Entry> }
+
+// One character, and the breaks since the one before. Blank lines and empty cells make several.
+type Entry { text: Text, breaks: List<Break> }
+
+// `depth` counts the table cells that the break is inside. One between two cells is in neither.
+type Break { kind: BreakKind, depth: Int }
+type BreakKind = space | line | cell | row
+
+pub fn Transcript.new(blocks: [Block]) -> Transcript {
+  var writer = Writer {}
+  writer.add_blocks(blocks, 0)
+  Transcript { entries: take writer.entries }
+}
+
+pub fn Transcript.size(self) -> Size { @entries.size }
+
+// Returns the text to copy, which has separators wherever there's a break inside the span.
+pub fn Transcript.text(self, span: Span) -> Text {
+  require span.end <= @size()
+
+  if span.is_empty() { return "" }
+  rest = @entries[span.start + 1..span.end]
+  depth = outermost_table(rest)
+  var text = "\t".repeat(@empty_cells_before(span.start, rest, depth))
+  text.add(@entries[span.start].text)
+  for entry in rest {
+    for each in entry.breaks { text.push(separator(each, depth)) }
+    text.add(entry.text)
+  }
+
+  text
+}
+
+// Returns the depth of the outermost table whose cells or rows these entries cross.
+fn outermost_table(entries: [Entry]) -> Int? {
+  var outermost: Int? = none
+  for entry in entries {
+    for each in entry.breaks {
+      if each.kind is :cell | :row { outermost = min(outermost else each.depth, each.depth) }
+    }
+  }
+
+  outermost
+}
+
+// When a table is copied, a break inside a cell becomes a space, or it would split that cell's row
+// in a spreadsheet.
+fn separator(each: Break, table_depth: Int?) -> u8 {
+  if table_depth is some(depth) and each.depth > depth { return ' ' }
+  match each.kind {
+    :space => ' '
+    :cell => '\t'
+    :line | :row => '\n'
+  }
+}
+
+// A row may begin with empty cells, as at the corner of a table's headings. Nobody can highlight
+// those, but if later rows are copied too, the first needs their tabs to line up with them.
+fn Transcript.empty_cells_before(self, first: Size, rest: [Entry], table_depth: Int?) -> Size {
+  require first < @size()
+
+  depth = table_depth else return 0
+  if not rest.any(entry => entry.breaks.has(Break { kind: :row, depth })) { return 0 }
+
+  breaks = @entries[first].breaks.filter(each => each.depth <= depth)
+  row_start = breaks.find_last_where(each => each != Break { kind: :cell, depth })
+  if row_start is some(at) { breaks.size - at - 1 } else if first == 0 { breaks.size } else { 0 }
+}
+
+type Writer {
+  entries: List<Entry> = [],
+  // The breaks that the next character will get.
+  pending: List<Break> = [],
+  // How the last line ended, or none at the start of the document or of a cell.
+  last_ending: LineEnding? = none,
+}
+
+fn Writer.add_blocks(edit self, blocks: [Block], depth: Int) {
+  for block in blocks {
+    match block {
+      :paragraph(lines) => {
+        if not lines.is_empty() { @end_paragraph() }
+        @add_lines(lines, depth)
+      }
+      :continuation(lines) => @add_lines(lines, depth)
+      :stack(inner) => @add_blocks(inner, depth)
+      :columns(columns) => for column in columns { @add_blocks(column.blocks, depth) }
+      :table(rows) => @add_table(rows, depth)
+      :unselectable(_) => {}
+    }
+  }
+}
+
+fn Writer.add_table(edit self, rows: [List<Frame>], depth: Int) {
+  if rows.is_empty() { return }
+  @end_paragraph()
+  @start_line(depth)
+  for row_number, row in rows {
+    if row_number > 0 { @pending.push(Break { kind: :row, depth }) }
+    for cell_number, cell in row {
+      if cell_number > 0 { @pending.push(Break { kind: :cell, depth }) }
+      @last_ending = none
+      @add_blocks(cell.blocks, depth + 1)
+    }
+  }
+
+  @last_ending = :line_break
+}
+
+fn Writer.add_lines(edit self, lines: [Line], depth: Int) {
+  for line in lines {
+    @start_line(depth)
+    for character in line.characters {
+      if not character.is_selectable { continue }
+      @entries.push(Entry { text: character.text, breaks: replace(edit @pending, []) })
+    }
+
+    @last_ending = line.ending
+  }
+}
+
+fn Writer.end_paragraph(edit self) {
+  if @last_ending is not none { @last_ending = :line_break }
+}
+
+fn Writer.start_line(edit self, depth: Int) {
+  match @last_ending else return {
+    :wrapped => {}
+    :dropped_space => @pending.push(Break { kind: :space, depth })
+    :line_break => @pending.push(Break { kind: :line, depth })
+  }
+}
