@@ -13,6 +13,8 @@ type Entry { text: Text, breaks: List<Break> }
 type Break { kind: BreakKind, depth: Int }
 type BreakKind = space | line | cell | row
 
+pub type Gap = nothing | space | new_paragraph
+
 pub fn Transcript.new(blocks: [Block]) -> Transcript {
   var writer = Writer {}
   writer.add_blocks(blocks, 0)
@@ -20,6 +22,21 @@ pub fn Transcript.new(blocks: [Block]) -> Transcript {
 }
 
 pub fn Transcript.size(self) -> Size { @entries.size }
+
+pub fn Transcript.character(self, index: Size) -> Str {
+  require index < @size()
+
+  @entries[index].text
+}
+
+// Says what parts a character from the one before it.
+pub fn Transcript.gap_before(self, index: Size) -> Gap {
+  require index < @size()
+
+  breaks = @entries[index].breaks
+  if breaks.is_empty() { return :nothing }
+  if breaks.all(each => each.kind is :space) { :space } else { :new_paragraph }
+}
 
 // Returns the text to copy, which has separators wherever there's a break inside the span.
 pub fn Transcript.text(self, span: Span) -> Text {

@@ -1,0 +1,62 @@
+// Finds the characters, words and paragraphs that one, two and three clicks select.
+
+import unicode
+import extra/ucd/breaks
+import ./spans { Span }
+import ./transcript { Transcript }
+
+// From smallest to largest. A character is what a person sees as one, so a letter isn't parted from
+// its accent even if the caller gave each a rectangle.
+pub type Unit = character | word | paragraph
+
+// For each character, the largest unit that starts there.
+pub type Boundaries { starts: List<Unit?> }
+
+pub fn Boundaries.new(transcript: Transcript) -> Boundaries {
+  // Words are found in the whole text, so that one can run over a wrap or into the next column.
+  var text = "", offsets = List<Size>()
+  for index in 0..transcript.size() {
+    if transcript.gap_before(index) is not :nothing { text.push('\n') }
+    offsets.push(text.size)
+    text.add(transcript.character(index))
+  }
+
+  var by_byte = List<Unit?>.filled(text.size + 1, none), at = 0
+  for grapheme in unicode.graphemes(text) {
+    by_byte[at] = :character
+    at += grapheme.size
+  }
+
+  at = 0
+  for word in breaks.split_word_bounds(text) {
+    if by_byte[at] is not none { by_byte[at] = :word }
+    at += word.size
+  }
+
+  by_byte[text.size] = :word  // A last character that has no text starts here.
+  Boundaries {
+    starts: List.filled_by(offsets.size, index => match transcript.gap_before(index) {
+      :nothing => by_byte[offsets[index]]
+      :space => some(:word)
+      :new_paragraph => some(:paragraph)
+    }),
+  }
+}
+
+pub fn Boundaries.size(self) -> Size { @starts.size }
+
+// Returns the whole unit that a character is part of.
+pub fn Boundaries.around(self, index: Size, unit: Unit) -> Span {
+  require index < @size()
+
+  var start = index, end = index + 1
+  while not @is_edge(start, unit) { start -= 1 }
+  while not @is_edge(end, unit) { end += 1 }
+  Span { start, end }
+}
+
+// Whether a unit starts or ends at a place between two characters.
+pub fn Boundaries.is_edge(self, place: Int, unit: Unit) -> Bool {
+  if place <= 0 or place >= @starts.size { return true }
+  @starts[place] is some(largest) and Int(largest) >= Int(unit)
+}
