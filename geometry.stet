@@ -25,3 +25,15 @@ pub fn bounds(rects: [Rect]) -> Rect? {
   for rect in rects { all = all.union(rect) }
   all
 }
+
+// How far a coordinate is outside an interval.
+pub fn distance(low: F64, high: F64, at: F64) -> F64 {
+  if at < low { low - at } else if at > high { at - high } else { 0.0 }
+}
+
+// A key that sorts intervals from the nearest. Where two touch, their shared edge belongs to the
+// second, as a pixel's does.
+pub fn miss(low: F64, high: F64, at: F64) -> (F64, Bool) { (distance(low, high, at), at >= high) }
+
+// Each end is halved first, since their sum could overflow.
+pub fn middle(low: F64, high: F64) -> F64 { low / 2.0 + high / 2.0 }

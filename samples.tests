@@ -45,3 +45,16 @@ pub fn grid(rows: [Str], y: Int = 0) -> Block {
 
   :table(made)
 }
+
+// Draws each character in the given column. Capitals run from right to left, as Hebrew would.
+pub fn mixed_line(text: Str, columns: [Int]) -> Line {
+  var made = line(text)
+  for index, column in columns {
+    edit character = made.characters[index]
+    character.rect = rect(10 * column, 0, 10 * column + 10, 20)
+    is_capital = character.text != character.text.lower_ascii()
+    character.direction = if is_capital { :right_to_left } else { :left_to_right }
+  }
+
+  made
+}

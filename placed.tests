@@ -1,0 +1,66 @@
+import ./samples { line, mixed_line, rect }
+
+// The line's characters are numbered from 100.
+fn placed(source: Line) -> PlacedLine { PlacedLine.of(source, 100) else panic("it has no place") }
+
+fn highlights(source: Line, start: Size, end: Size) -> List<Rect> {
+  var rects = List<Rect>()
+  placed(source).add_highlights(Span { start, end }, edit rects)
+  rects
+}
+
+test "a pointer picks the character under it, and that character's nearer edge" {
+  abc = placed(line("abc"))
+  expect abc.hit(10.0) == Hit { place: 101, character: 101 }
+  expect abc.hit(14.9) == Hit { place: 101, character: 101 }
+  expect abc.hit(15.0) == Hit { place: 102, character: 101 }
+}
+
+test "a margin or an unselectable character leads to the nearest selectable one" {
+  numbered = placed(line("##a##b"))
+  expect numbered.hit(-1e300) == Hit { place: 100, character: 100 }
+  expect numbered.hit(15.0) == Hit { place: 100, character: 100 }
+  expect numbered.hit(39.0) == Hit { place: 101, character: 100 }
+  expect numbered.hit(41.0) == Hit { place: 101, character: 101 }
+  expect numbered.hit(900.0) == Hit { place: 102, character: 101 }
+}
+
+test "the far margins are the line's ends, however far away they are" {
+  expect placed(line("abc")).hit(1e300).place == 103
+}
+
+test "a line with nothing to select has one place" {
+  expect placed(line(each("", "##"))).hit(5.0) == Hit { place: 100, character: none }
+  expect PlacedLine.of(Line { characters: [] }, 0) is none
+}
+
+test "a right-to-left character starts at its right edge" {
+  mixed = placed(mixed_line("aBCD", [0, 3, 2, 1]))
+  expect mixed.hit(38.0) == Hit { place: 101, character: 101 }
+  expect mixed.hit(12.0) == Hit { place: 104, character: 103 }
+}
+
+test "the line's own direction says which margin is its end" {
+  expect placed(mixed_line("aBCD", [0, 3, 2, 1])).hit(50.0).place == 104
+  hebrew = placed(Line { ..mixed_line("ABcd", [3, 2, 0, 1]), direction: :right_to_left })
+  expect hebrew.hit(50.0).place == 100 and hebrew.hit(-5.0).place == 104
+}
+
+test "neighbors share a highlight, even with gaps between them" {
+  expect highlights(line("abcd"), 101, 103) == [rect(10, 0, 30, 20)]
+  expect highlights(mixed_line("abc", [0, 2, 5]), 0, 200) == [rect(0, 0, 60, 20)]
+  expect highlights(line("abcd"), 102, 102).is_empty()
+}
+
+test "a highlight is split around whatever isn't selected" {
+  expect highlights(line("a#bc"), 100, 102) == [rect(0, 0, 10, 20), rect(20, 0, 30, 20)]
+  expect highlights(mixed_line("aBCD", [0, 3, 2, 1]), 100, 102)
+    == [rect(0, 0, 10, 20), rect(30, 0, 40, 20)]
+}
+
+test "a highlight is as tall as the line's rectangle, or else as its tallest character" {
+  var capital = line("Ab")
+  capital.characters[0].rect.bottom = 60.0
+  expect highlights(capital, 101, 102) == [rect(10, 0, 20, 20)]
+  expect highlights(Line { ..capital, rect: none }, 101, 102) == [rect(10, 0, 20, 60)]
+}
