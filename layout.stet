@@ -1,0 +1,108 @@
+// Where a document's characters are drawn. It numbers them just as the transcript does.
+
+import ./blocks { Block, Frame, Line }
+import ./geometry { Point, Rect }
+import ./placed { Hit, PlacedLine }
+import ./regions { Region }
+import ./spans { Span }
+
+// The lines are in reading order. There's no root if there are no lines.
+pub type Layout { lines: List<PlacedLine>, root: Region? }
+
+// A rectangle isn't finite, or its edges are in the wrong order.
+pub data BadRect { rect: Rect }
+
+BadRect is Shown {
+  fn text(self) -> Text {
+    Rect { left, top, right, bottom } = @rect
+    "the rectangle from ({left}, {top}) to ({right}, {bottom}) isn't finite, or is inside out"
+  }
+}
+
+pub fn Layout.new(blocks: [Block]) -> Layout fails BadRect {
+  var builder = Builder {}
+  root = Region.group(:stacked, builder.column(blocks))
+  Layout { lines: take builder.lines, root }
+}
+
+// Returns none only if the document has no lines.
+pub fn Layout.hit(self, point: Point) -> Hit? {
+  root = try @root
+  @lines[root.line_at(point)].hit(point.x)
+}
+
+pub fn Layout.highlights(self, span: Span) -> List<Rect> {
+  var rects = List<Rect>()
+  for line in @lines {
+    if line.span.start < span.end and span.start < line.span.end {
+      line.add_highlights(span, edit rects)
+    }
+  }
+
+  rects
+}
+
+type Builder { lines: List<PlacedLine> = [], characters: Size = 0 }
+
+// Lists what's stacked in one column. Paragraphs and stacks leave no trace, so that a pointer finds
+// the nearest of all the column's lines, even if one paragraph is drawn around another.
+fn Builder.column(edit self, blocks: [Block]) -> List<Region> {
+  var parts = List<Region>()
+  for block in blocks {
+    match block {
+      :paragraph(lines) | :continuation(lines) => for line in lines {
+        if @line(line) is some(region) { parts.push(region) }
+      }
+      :stack(inner) => parts.append(@column(inner))
+      :columns(columns) => if @columns(columns) is some(region) { parts.push(region) }
+      :table(rows) => if @cells(rows) is some(region) { parts.push(region) }
+      :unselectable(_) => {}
+    }
+  }
+
+  parts
+}
+
+// A column with no lines, such as a gutter, is left out, and so acts as its neighbors' margin.
+fn Builder.columns(edit self, columns: [Frame]) -> Region? {
+  var parts = List<Region>()
+  for column in columns {
+    if @frame(column) is some(region) { parts.push(region) }
+  }
+
+  Region.group(:side_by_side, parts)
+}
+
+// Rows leave no trace, since a cell may span several. An empty cell acts as a blank line.
+fn Builder.cells(edit self, rows: [List<Frame>]) -> Region? {
+  var parts = List<Region>()
+  for row in rows {
+    for cell in row {
+      parts.push(@frame(cell) else @add(PlacedLine.blank(cell.rect, @characters)))
+    }
+  }
+
+  Region.group(:tiled, parts)
+}
+
+fn Builder.frame(edit self, frame: Frame) -> Region? {
+  check(frame.rect)
+  Region.group(:stacked, @column(frame.blocks), frame.rect)
+}
+
+fn Builder.line(edit self, line: Line) -> Region? {
+  if line.rect is some(rect) { check(rect) }
+  for character in line.characters { check(character.rect) }
+  @add(try PlacedLine.of(line, @characters))
+}
+
+fn Builder.add(edit self, take line: PlacedLine) -> Region {
+  region = Region.line(line.rect, @lines.size)
+  @characters = line.span.end
+  @lines.push(line)
+  region
+}
+
+fn check(rect: Rect) {
+  if not rect.is_valid() { fail BadRect { rect } }
+}

@@ -1,0 +1,103 @@
+import ./samples { at, frame, grid, line, paragraph, rect }
+import ./transcript { Transcript }
+
+// Returns the character that a pointer picks, or else the number of the place.
+fn picked(blocks: [Block], x: Int, y: Int) -> Text {
+  hit = Layout(blocks).hit(at(x, y)) else return "nothing"
+  if hit.character is some(index) { Transcript(blocks).character(index) } else { "{hit.place}" }
+}
+
+// A long column beside a short one, between a heading and a footer.
+fn page() -> List<Block> {
+  [
+    paragraph("HEAD"),
+    :columns([frame("ab|cdddddddde|f|g", 0, 40, 80), frame("pq|rs", 120, 40, 40)]),
+    paragraph("WXXXXXXXXXXXXXXXXXXXXZ", 0, 140),
+  ]
+}
+
+test "a side margin picks the line beside it, even if a longer line is closer" {
+  expect picked(page(), -50, 45) == "a"
+  expect picked(page(), 95, 59) == "b"
+  expect picked(page(), 95, 60) == "e"
+  expect picked(page(), 900, 65) == "s"
+}
+
+test "the gutter belongs to the nearer column" {
+  expect picked(page(), 109, 45) == "b"
+  expect picked(page(), 111, 65) == "r"
+}
+
+test "below a short column, its last line is picked, though others are closer" {
+  expect picked(page(), 121, 119) == "r"
+}
+
+test "above, between and below blocks, the nearest line is picked" {
+  expect picked(page(), 15, -500) == "E"
+  expect picked(page(), 125, 29) == "D"
+  expect picked(page(), 125, 31) == "p"
+  expect picked(page(), 900, 900) == "Z"
+}
+
+test "a cell has all of its rectangle, however short its text is" {
+  table = [grid(["a,b", "c,d"])]
+  expect picked(table, 99, 5) == "a"
+  expect picked(table, 100, 20) == "d"
+  expect picked(table, -40, 25) == "c"
+  expect picked(table, 900, 5) == "b"
+  expect picked(table, 150, 900) == "d"
+}
+
+test "an empty cell is a place between its neighbors" {
+  expect picked([grid(["ab,,c"])], 150, 5) == "2"
+}
+
+test "a cell that spans rows is picked from any of them, but not from the gap between its neighbors" {
+  table: Block = :table([
+    [frame("a", 0, 0, 40), frame("b", 100, 0, 16)],
+    [frame("", 0, 0, 40), frame("c", 100, 20)],
+  ])
+
+  expect picked([table], 50, 35) == "a"
+  expect picked([table], 150, 35) == "c"
+  expect picked([table], 150, 17) == "b"
+}
+
+test "unselectable blocks and empty columns are margins" {
+  gutter = Frame { rect: rect(0, 0, 100, 40), blocks: [:unselectable(paragraph("1|2"))] }
+  expect picked([:columns([gutter, frame("a|b", 100, 0, 40)])], 5, 25) == "b"
+  expect picked([:unselectable(paragraph("a")), :columns([])], 5, 5) == "nothing"
+}
+
+test "lines that overlap share the overlap" {
+  tight: Block = :paragraph([line("a"), line("b", 0, 14)])
+  expect picked([tight], 5, 16) == "a"
+  expect picked([tight], 5, 18) == "b"
+}
+
+test "a paragraph that's drawn beside another is found" {
+  blocks = [paragraph("a|b|c"), paragraph("x", 200, 20)]
+  expect picked(blocks, 190, 25) == "x"
+  expect picked(blocks, 20, 25) == "b"
+}
+
+test "highlights follow reading order through the columns" {
+  expect Layout(page()).highlights(Span { start: 15, end: 19 })
+    == [rect(90, 60, 100, 80), rect(0, 80, 10, 100), rect(0, 100, 10, 120), rect(120, 40, 130, 60)]
+}
+
+test "a bad rectangle is refused, wherever it is" {
+  bad = rect(5, 0, 4, 20)
+  var bad_character = line("a")
+  bad_character.characters[0].rect = bad
+  blocks: List<Block> = [
+    :paragraph([bad_character]),
+    :paragraph([Line { ..line("a"), rect: bad }]),
+    :columns([Frame { rect: bad, blocks: [] }]),
+    :table([[Frame { rect: bad, blocks: [] }]]),
+  ]
+
+  for block in blocks { expect Layout([block]) fails BadRect { .. } }
+  expect "{BadRect { rect: bad }}"
+    == "the rectangle from (5, 0) to (4, 20) isn't finite, or is inside out"
+}
