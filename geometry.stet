@@ -37,3 +37,5 @@ pub fn miss(low: F64, high: F64, at: F64) -> (F64, Bool) { (distance(low, high, 
 
 // Each end is halved first, since their sum could overflow.
 pub fn middle(low: F64, high: F64) -> F64 { low / 2.0 + high / 2.0 }
+
+pub fn Point.distance_to(self, other: Point) -> F64 { (@x - other.x).hypot(@y - other.y) }

@@ -1,0 +1,37 @@
+// Counts presses that come quickly and in one place.
+
+import ./events { Options, PointerEvent }
+import ./geometry { Point }
+import ./units { Unit }
+
+pub type Clicks { series: Series? = none }
+
+// Places are compared with the first press, so that a series can't creep across the page.
+type Series { origin: Point, latest: Duration, unit: Unit }
+
+// Returns what this press selects. A fourth click, and any after it, keeps the paragraph.
+pub fn Clicks.press(edit self, event: PointerEvent, options: Options) -> Unit {
+  if edit @series is some(series) and series.is_continued_by(event, options) {
+    series.latest = event.time
+    series.unit = if series.unit is :character { :word } else { :paragraph }
+    return series.unit
+  }
+
+  @series = Series { origin: event.point, latest: event.time, unit: :character }
+  :character
+}
+
+// A press that has become a drag isn't the start of a double click, even if it comes back.
+pub fn Clicks.drag(edit self, event: PointerEvent, options: Options) {
+  if @series is some(series) and not series.is_near(event, options) { @series = none }
+}
+
+pub fn Clicks.reset(edit self) { @series = none }
+
+fn Series.is_continued_by(self, event: PointerEvent, options: Options) -> Bool {
+  0s <= event.time - @latest <= options.multi_click_time and @is_near(event, options)
+}
+
+fn Series.is_near(self, event: PointerEvent, options: Options) -> Bool {
+  @origin.distance_to(event.point) <= options.mouse_slop
+}
