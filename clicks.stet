@@ -4,10 +4,12 @@ import ./events { Options, PointerEvent }
 import ./geometry { Point }
 import ./units { Unit }
 
-pub type Clicks { series: Series? = none }
+pub type Clicks { series: Series? }
 
 // Places are compared with the first press, so that a series can't creep across the page.
 type Series { origin: Point, latest: Duration, unit: Unit }
+
+pub fn Clicks.new() -> Clicks { Clicks { series: none } }
 
 // Returns what this press selects. A fourth click, and any after it, keeps the paragraph.
 pub fn Clicks.press(edit self, event: PointerEvent, options: Options) -> Unit {

@@ -6,7 +6,7 @@ fn event(x: Int, ms: Int) -> PointerEvent {
 
 // Each press is an x and a time in milliseconds.
 fn units(presses: [(Int, Int)], options: Options = Options {}) -> Text {
-  var clicks = Clicks {}, names = List<Text>()
+  var clicks = Clicks(), names = List<Text>()
   for (x, ms) in presses { names.push(clicks.press(event(x, ms), options).name) }
   names.join(" ")
 }
@@ -30,7 +30,7 @@ test "the limits can be changed" {
 }
 
 test "a drag isn't the first half of a double click" {
-  var clicks = Clicks {}
+  var clicks = Clicks()
   _ = clicks.press(event(0, 0), Options {})
   clicks.drag(event(50, 10), Options {})
   expect clicks.press(event(0, 20), Options {}) == :character

@@ -1,12 +1,21 @@
 // Text selection for programs that draw their own documents.
+//
+// Describe the document as Blocks, make a Selector of them, and send it each PointerEvent. It then
+// says what to highlight and what to copy.
 
 pub module
 
 import ./blocks
+import ./events
 import ./geometry
+import ./layout
+import ./selector
+import ./spans
 
-pub type Point = geometry.Point
-pub type Rect = geometry.Rect
+pub type Selector = selector.Selector
+pub type Options = events.Options
+pub type Distance = events.Distance
+pub type BadRect = layout.BadRect
 
 pub type Block = blocks.Block
 pub type Frame = blocks.Frame
@@ -14,3 +23,10 @@ pub type Line = blocks.Line
 pub type LineEnding = blocks.LineEnding
 pub type Direction = blocks.Direction
 pub type Character = blocks.Character
+
+pub type PointerEvent = events.PointerEvent
+pub type Action = events.Action
+
+pub type Point = geometry.Point
+pub type Rect = geometry.Rect
+pub type Span = spans.Span

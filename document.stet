@@ -1,0 +1,35 @@
+// A document's text and its layout together, which turns a point into a span.
+
+import ./blocks { Block }
+import ./geometry { Point }
+import ./layout { BadRect, Layout }
+import ./spans { Span }
+import ./transcript { Transcript }
+import ./units { Boundaries, Unit }
+
+pub type Document {
+  pub readonly transcript: Transcript,
+  pub readonly layout: Layout,
+  boundaries: Boundaries,
+}
+
+pub fn Document.new(blocks: [Block]) -> Document fails BadRect {
+  layout = Layout(blocks)
+  transcript = Transcript(blocks)
+  boundaries = Boundaries(transcript)
+  Document { transcript, layout, boundaries }
+}
+
+pub fn Document.size(self) -> Size { @transcript.size() }
+
+// Returns the word or paragraph at a point. For `:character`, and on a blank line, it returns just
+// the nearest place, as an empty span.
+pub fn Document.span_at(self, point: Point, unit: Unit) -> Span {
+  hit = @layout.hit(point) else return Span.empty_at(0)
+  if unit is not :character and hit.character is some(index) {
+    return @boundaries.around(index, unit)
+  }
+
+  if @boundaries.is_edge(hit.place, :character) { return Span.empty_at(hit.place) }
+  Span.empty_at(@boundaries.around(hit.place, :character).end)
+}

@@ -1,0 +1,134 @@
+import ./blocks { Character, Line }
+import ./events { Action }
+import ./samples { at, frame, grid, paragraph, rect }
+
+fn page() -> Selector {
+  Selector([
+    paragraph("one two three |four five"),
+    paragraph("", 0, 40),
+    :columns([frame("left side |goes on", 0, 60, 40), frame("right", 120, 60, 40)]),
+    grid(["a,b", "c,d"], 100),
+  ])
+}
+
+fn Selector.mouse(edit self, action: Action, x: Int, y: Int, time: Duration = 0s) {
+  @send(PointerEvent { action, point: at(x, y), time })
+}
+
+// Clicks some number of times, and keeps the button down after the last.
+fn Selector.hold(edit self, clicks: Int, x: Int, y: Int) {
+  for click in 0..clicks {
+    if click > 0 { @mouse(:up, x, y) }
+    @mouse(:down, x, y)
+  }
+}
+
+fn Selector.shift_click(edit self, x: Int, y: Int) {
+  for action in [Action.down, Action.up] {
+    @send(PointerEvent { action, point: at(x, y), time: 0s, is_extending: true })
+  }
+}
+
+test "a drag selects the same characters in either direction" {
+  (from, to) = each((at(52, 5), at(18, 25)), (at(18, 25), at(52, 5)))
+  var selector = page()
+  selector.send(PointerEvent { action: :down, point: from, time: 0s })
+  selector.send(PointerEvent { action: :up, point: to, time: 1s })
+  expect selector.text() == "wo three fo"
+  expect selector.highlights() == [rect(50, 0, 140, 20), rect(0, 20, 20, 40)]
+}
+
+test "a drag through the margins crosses paragraphs, columns and cells" {
+  var selector = page()
+  selector.mouse(:down, -30, 25)
+  selector.mouse(:move, 500, 95)
+  expect selector.text() == "four five\n\nleft side goes on\nright"
+  selector.mouse(:move, 500, 500)
+  expect selector.text() == "four five\n\nleft side goes on\nright\na\tb\nc\td"
+}
+
+test "a double click takes the word under the pointer, even at its far edge" {
+  var selector = page()
+  selector.hold(2, each(40, 69), 5)
+  expect selector.text() == "two"
+}
+
+test "a drag from a double click goes by words, and keeps the first on either side" {
+  var selector = page()
+  selector.hold(2, 55, 5)
+  selector.mouse(:move, 81, 5)
+  expect selector.text() == "two three"
+  selector.mouse(:move, 29, 5)
+  expect selector.text() == "one two"
+  selector.mouse(:up, 41, 5)
+  expect selector.text() == "two"
+}
+
+test "a drag from a triple click goes by paragraphs" {
+  var selector = page()
+  selector.hold(3, 5, 85)
+  expect selector.text() == "left side goes on"
+  selector.mouse(:move, 85, 25)
+  expect selector.text() == "one two three four five\n\nleft side goes on"
+}
+
+test "a double click on a blank line selects nothing until it's dragged" {
+  var selector = page()
+  selector.hold(2, 5, 45)
+  expect selector.text() == ""
+  selector.mouse(:move, 5, 65)
+  expect selector.text() == "left"
+}
+
+test "the selection stays once the press has ended, until the next click" {
+  var selector = page()
+  selector.mouse(:down, 0, 5)
+  selector.mouse(:move, 30, 5)
+  expect selector.is_dragging()
+  if each(true, false) { selector.mouse(:up, 30, 5) } else { selector.mouse(:cancel, 0, 0) }
+  selector.mouse(:move, 90, 25)
+  expect selector.text() == "one" and not selector.is_dragging()
+  selector.mouse(:down, 0, 5)
+  expect selector.text() == "" and selector.highlights().is_empty()
+}
+
+test "Shift extends from where the selection began, in the same unit" {
+  var selector = page()
+  selector.shift_click(50, 5)
+  selector.shift_click(90, 5)
+  expect selector.text() == "wo t"
+  selector.hold(2, 90, 5)
+  selector.mouse(:up, 90, 5)
+  selector.shift_click(15, 5)
+  expect selector.text() == "one two three"
+}
+
+test "selecting everything or nothing ends a drag" {
+  var selector = Selector([paragraph("ab#"), paragraph("c", 0, 20)])
+  selector.mouse(:down, 10, 5)
+  selector.select_all()
+  selector.mouse(:move, 10, 5)
+  expect selector.text() == "ab\nc" and selector.span() == Span { start: 0, end: 3 }
+  selector.clear()
+  expect selector.text() == ""
+}
+
+test "a drag doesn't part a letter from its accent" {
+  characters: List<Character> = [
+    Character { text: "e", rect: rect(0, 0, 10, 20) },
+    Character { text: "\u{301}", rect: rect(4, 0, 4, 20) },
+    Character { text: "x", rect: rect(10, 0, 20, 20) },
+  ]
+
+  var selector = Selector([:paragraph([Line { characters }])])
+  selector.mouse(:down, 0, 5)
+  selector.mouse(:move, 8, 5)
+  expect selector.text() == "e\u{301}"
+}
+
+test "an empty document takes clicks" {
+  var selector = Selector([])
+  selector.hold(each(1..4), 5, 5)
+  selector.mouse(:up, 50, 50)
+  expect selector.text() == "" and selector.highlights().is_empty()
+}
