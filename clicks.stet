@@ -1,13 +1,13 @@
 // Counts presses that come quickly and in one place.
 
-import ./events { Options, PointerEvent }
+import ./events { Options, PointerEvent, is_still_at }
 import ./geometry { Point }
 import ./units { Unit }
 
 pub type Clicks { series: Series? }
 
 // Places are compared with the first press, so that a series can't creep across the page.
-type Series { origin: Point, latest: Duration, unit: Unit }
+type Series { origin: Point, latest: Duration, is_mouse: Bool, unit: Unit }
 
 pub fn Clicks.new() -> Clicks { Clicks { series: none } }
 
@@ -19,21 +19,20 @@ pub fn Clicks.press(edit self, event: PointerEvent, options: Options) -> Unit {
     return series.unit
   }
 
-  @series = Series { origin: event.point, latest: event.time, unit: :character }
+  is_mouse = event.pointer is :mouse
+  @series = Series { origin: event.point, latest: event.time, is_mouse, unit: :character }
   :character
 }
 
 // A press that has become a drag isn't the start of a double click, even if it comes back.
 pub fn Clicks.drag(edit self, event: PointerEvent, options: Options) {
-  if @series is some(series) and not series.is_near(event, options) { @series = none }
+  if @series is some(series) and not is_still_at(series.origin, event, options) { @series = none }
 }
 
 pub fn Clicks.reset(edit self) { @series = none }
 
 fn Series.is_continued_by(self, event: PointerEvent, options: Options) -> Bool {
-  0s <= event.time - @latest <= options.multi_click_time and @is_near(event, options)
-}
-
-fn Series.is_near(self, event: PointerEvent, options: Options) -> Bool {
-  @origin.distance_to(event.point) <= options.mouse_slop
+  @is_mouse == (event.pointer is :mouse)
+    and 0s <= event.time - @latest <= options.multi_click_time
+    and is_still_at(@origin, event, options)
 }

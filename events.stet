@@ -8,11 +8,15 @@ pub data PointerEvent {
   point: Point,
   // Since any fixed moment, such as the program's start.
   time: Duration,
-  // Whether Shift is held, which makes a click extend the selection.
+  pointer: Pointer = :mouse,
+  // Whether Shift is held, which makes a mouse click extend the selection.
   is_extending: Bool = false,
 }
 
-// `cancel` ends a press without using its point, as when the window loses the pointer.
+// A finger has a number that tells it from the others that are down.
+pub type Pointer = mouse | finger(Int)
+
+// `cancel` ends a press without using its point, as when a finger starts to scroll the view.
 pub type Action = down | move | up | cancel
 
 pub type Distance = F64 where it >= 0.0
@@ -21,6 +25,15 @@ pub type Distance = F64 where it >= 0.0
 pub data Options {
   // The longest time from one press to the next in a double or triple click.
   multi_click_time: Duration = 500ms,
-  // How far a mouse may stray and still be in the same place.
+  // How long a finger has to rest to select a word.
+  long_press_time: Duration = 500ms,
+  // How far a mouse or a finger may stray and still be in the same place.
   mouse_slop: Distance = 4.0,
+  finger_slop: Distance = 16.0,
+}
+
+// Whether an event is near enough to an earlier point that its pointer hasn't really moved.
+pub fn is_still_at(origin: Point, event: PointerEvent, options: Options) -> Bool {
+  slop = if event.pointer is :mouse { options.mouse_slop } else { options.finger_slop }
+  origin.distance_to(event.point) <= slop
 }

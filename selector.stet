@@ -1,10 +1,10 @@
-// Follows a pointer's events, and keeps the one selection that they make.
+// Follows the mouse and the fingers, and keeps the one selection that they make.
 
 import ./blocks { Block }
 import ./clicks { Clicks }
 import ./document { Document }
-import ./events { Options, PointerEvent }
-import ./geometry { Rect }
+import ./events { Options, Pointer, PointerEvent, is_still_at }
+import ./geometry { Point, Rect }
 import ./layout { BadRect }
 import ./selection { Selection }
 import ./spans { Span }
@@ -14,8 +14,16 @@ pub type Selector {
   options: Options,
   selection: Selection? = none,
   clicks: Clicks = Clicks(),
-  is_pressed: Bool = false,
+  press: Press? = none,
 }
+
+// The one pointer that's being followed.
+type Press { pointer: Pointer, gesture: Gesture }
+
+type Gesture =
+  | selecting
+  // A finger at this point, which will be a long press at this time unless it taps or scrolls.
+  | resting(Point, Duration)
 
 // Starts with nothing selected. The selector keeps what it needs of the blocks.
 pub fn Selector.new(blocks: [Block], options: Options = Options {}) -> Selector fails BadRect {
@@ -24,23 +32,37 @@ pub fn Selector.new(blocks: [Block], options: Options = Options {}) -> Selector 
 
 // Takes the next event. For a mouse, report presses of the main button only.
 pub fn Selector.send(edit self, event: PointerEvent) {
+  is_pressed = @press?.pointer == event.pointer
+
+  // A canceled finger may have been scrolling all along, so it's never taken for a long press.
+  if is_pressed and event.action is :move | :up { @tick(event.time) }
   match event.action {
-    :down => @press(event)
-    :move => @drag(event)
-    :up => {
-      @drag(event)
-      @is_pressed = false
-    }
-    :cancel => {
-      @clicks.reset()
-      @is_pressed = false
-    }
+    :down => @begin_press(event)
+    :move => if is_pressed { @drag(event) }
+    :up => if is_pressed { @release(event) }
+    :cancel => if is_pressed { @abandon_press() }
+  }
+}
+
+// Returns when to call `tick`, if a finger is resting and might become a long press.
+pub fn Selector.next_tick(self) -> Duration? {
+  if @press?.gesture is some(:resting(_, due)) { due } else { none }
+}
+
+// Says what time it is, since a resting finger sends no events. It's safe to call on every frame.
+pub fn Selector.tick(edit self, time: Duration) {
+  if edit @press is some(press) and press.gesture is :resting(origin, due) and time >= due {
+    @selection = Selection.begin(@document, origin, :word)
+    press.gesture = :selecting
+    @clicks.reset()
   }
 }
 
 // Whether a pointer is changing the selection. Meanwhile, keep sending its events even if it leaves
-// the view.
-pub fn Selector.is_dragging(self) -> Bool { @is_pressed }
+// the view, and don't scroll with it.
+pub fn Selector.is_dragging(self) -> Bool {
+  @press is some(press) and press.gesture is not :resting(_, _)
+}
 
 // Returns which characters are selected. It's empty if none are.
 pub fn Selector.span(self) -> Span { @selection?.span else Span.empty_at(0) }
@@ -60,12 +82,22 @@ pub fn Selector.select_all(edit self) {
 // Selects nothing, and ends any drag.
 pub fn Selector.clear(edit self) {
   @selection = none
-  @clicks.reset()
-  @is_pressed = false
+  @abandon_press()
 }
 
-fn Selector.press(edit self, event: PointerEvent) {
-  @is_pressed = true
+fn Selector.begin_press(edit self, event: PointerEvent) {
+  if event.pointer is :mouse { return @press_mouse(event) }
+  if @press is some(first) and first.pointer != event.pointer {
+    // A second finger doesn't disturb a drag. Before one, it means a pinch, and not a long press.
+    if first.gesture is :resting(_, _) { @abandon_press() }
+    return
+  }
+
+  @press_finger(event)
+}
+
+fn Selector.press_mouse(edit self, event: PointerEvent) {
+  @press = Press { pointer: event.pointer, gesture: :selecting }
   if event.is_extending and edit @selection is some(selection) {
     @clicks.reset()
     selection.extend(@document, event.point)
@@ -74,8 +106,35 @@ fn Selector.press(edit self, event: PointerEvent) {
   }
 }
 
+fn Selector.press_finger(edit self, event: PointerEvent) {
+  unit = @clicks.press(event, @options)
+  if unit is :character {
+    due = event.time + @options.long_press_time
+    @press = Press { pointer: event.pointer, gesture: :resting(event.point, due) }
+  } else {
+    @press = Press { pointer: event.pointer, gesture: :selecting }
+    @selection = Selection.begin(@document, event.point, unit)
+  }
+}
+
 fn Selector.drag(edit self, event: PointerEvent) {
-  if not @is_pressed { return }
+  press = @press else return
   @clicks.drag(event, @options)
-  if edit @selection is some(selection) { selection.extend(@document, event.point) }
+  match press.gesture {
+    :selecting => if edit @selection is some(selection) { selection.extend(@document, event.point) }
+    // A finger that moves off at once is scrolling.
+    :resting(origin, _) => if not is_still_at(origin, event, @options) { @abandon_press() }
+  }
+}
+
+fn Selector.release(edit self, event: PointerEvent) {
+  @drag(event)
+  is_tap = @press?.gesture is some(:resting(_, _))
+  if is_tap { @selection = none }
+  @press = none
+}
+
+fn Selector.abandon_press(edit self) {
+  @clicks.reset()
+  @press = none
 }

@@ -132,3 +132,86 @@ test "an empty document takes clicks" {
   selector.mouse(:up, 50, 50)
   expect selector.text() == "" and selector.highlights().is_empty()
 }
+
+fn Selector.touch(edit self, action: Action, x: Int, y: Int, time: Duration, finger: Int = 1) {
+  @send(PointerEvent { action, point: at(x, y), time, pointer: :finger(finger) })
+}
+
+fn Selector.tap(edit self, x: Int, y: Int, time: Duration, finger: Int = 1) {
+  @touch(:down, x, y, time, finger)
+  @touch(:up, x, y, time + 50ms, finger)
+}
+
+test "a long press selects a word, and then drags by words" {
+  var selector = page()
+  selector.touch(:down, 55, 5, 1s)
+  selector.touch(:move, 60, 8, 1.2s)
+  expect selector.next_tick() == 1.5s
+  selector.tick(1499ms)
+  expect selector.text() == "" and not selector.is_dragging()
+  selector.tick(1.5s)
+  expect selector.text() == "two" and selector.is_dragging() and selector.next_tick() is none
+  selector.touch(:up, 5, 25, 2s)
+  expect selector.text() == "two three four"
+}
+
+test "a long press is noticed at the next event if nobody ticks" {
+  var selector = page()
+  selector.touch(:down, 55, 5, 0s)
+  selector.touch(:up, 55, 5, 500ms)
+  expect selector.text() == "two"
+}
+
+test "taps are counted like clicks, though each has its own finger number" {
+  var selector = page()
+  selector.tap(55, 5, 0s, 1)
+  selector.tap(65, 10, 200ms, 2)
+  expect selector.text() == "two"
+  selector.tap(55, 5, 400ms, 3)
+  expect selector.text() == "one two three four five"
+}
+
+test "a click and a tap don't make a double click" {
+  var selector = page()
+  selector.tap(55, 5, 0s)
+  selector.mouse(:down, 55, 5, 100ms)
+  expect selector.text() == ""
+}
+
+test "a tap clears the selection" {
+  var selector = page()
+  selector.select_all()
+  selector.tap(55, 65, 0s)
+  expect selector.text() == ""
+}
+
+test "a scroll or a pinch leaves the selection alone" {
+  var selector = page()
+  selector.select_all()
+  all = selector.span()
+  selector.touch(:down, 55, 65, 0s)
+  match each(0..3) {
+    0 => selector.touch(:move, 55, 85, 100ms)
+    1 => selector.touch(:cancel, 55, 65, 600ms)
+    else => selector.touch(:down, 90, 65, 100ms, 2)
+  }
+
+  selector.tick(1s)
+  selector.touch(:up, 55, 65, 1s)
+  selector.touch(:up, 90, 65, 1s, 2)
+  expect selector.span() == all
+}
+
+test "other pointers don't disturb a drag, until the mouse is pressed" {
+  var selector = page()
+  selector.touch(:down, 55, 5, 0s)
+  selector.tick(1s)
+  selector.tap(5, 65, 1s, 2)
+  selector.mouse(:move, 5, 65, 1s)
+  selector.touch(:move, 90, 5, 2s)
+  expect selector.text() == "two three"
+  selector.mouse(:down, 0, 65, 3s)
+  selector.touch(:up, 90, 5, 3s)
+  selector.mouse(:move, 40, 65, 3s)
+  expect selector.text() == "left"
+}

@@ -25,6 +25,7 @@ pub type Direction = blocks.Direction
 pub type Character = blocks.Character
 
 pub type PointerEvent = events.PointerEvent
+pub type Pointer = events.Pointer
 pub type Action = events.Action
 
 pub type Point = geometry.Point
