@@ -1,7 +1,7 @@
 // A document's text and its layout together, which turns a point into a span.
 
-import ./blocks { Block }
-import ./geometry { Point }
+import ./blocks { Block, Direction }
+import ./geometry { Point, Rect }
 import ./layout { BadRect, Layout }
 import ./spans { Span }
 import ./transcript { Transcript }
@@ -32,4 +32,12 @@ pub fn Document.span_at(self, point: Point, unit: Unit) -> Span {
 
   if @boundaries.is_edge(hit.place, :character) { return Span.empty_at(hit.place) }
   Span.empty_at(@boundaries.around(hit.place, :character).end)
+}
+
+// Returns where a character is drawn, along with any accents, and the way that it runs.
+pub fn Document.character_box(self, index: Size) -> (Rect, Direction) {
+  require index < @size()
+
+  whole = @boundaries.around(index, :character)
+  @layout.line_of(index).box(whole) else panic("a line has a slot for each of its characters")
 }

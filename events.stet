@@ -30,6 +30,8 @@ pub data Options {
   // How far a mouse or a finger may stray and still be in the same place.
   mouse_slop: Distance = 4.0,
   finger_slop: Distance = 16.0,
+  // How far from a handle's bar a finger can take hold of it.
+  handle_reach: Distance = 24.0,
 }
 
 // Whether an event is near enough to an earlier point that its pointer hasn't really moved.

@@ -31,6 +31,10 @@ pub fn Layout.hit(self, point: Point) -> Hit? {
   @lines[root.line_at(point)].hit(point.x)
 }
 
+pub fn Layout.line_of(self, character: Size) -> read PlacedLine {
+  @lines[@lines.partition_point(line => line.span.end <= character)]
+}
+
 pub fn Layout.highlights(self, span: Span) -> List<Rect> {
   var rects = List<Rect>()
   for line in @lines {

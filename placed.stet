@@ -71,8 +71,8 @@ fn is_after(slot: Slot, x: F64, direction: Direction) -> Bool {
 pub fn PlacedLine.add_highlights(self, span: Span, edit rects: List<Rect>) {
   var run: Rect? = none
   for slot in @slots {
-    if slot.index is some(index) and span.has(index) {
-      own = Rect { ..@rect, left: slot.left, right: slot.right }
+    if slot.is_in(span) {
+      own = @rect_of(slot)
       run = (run else own).union(own)
     } else if run.take() is some(rect) {
       rects.push(rect)
@@ -81,3 +81,15 @@ pub fn PlacedLine.add_highlights(self, span: Span, edit rects: List<Rect>) {
 
   if run is some(rect) { rects.push(rect) }
 }
+
+// Returns the room that some of this line's characters take together, and the way that they run.
+pub fn PlacedLine.box(self, span: Span) -> (Rect, Direction)? {
+  slots = @slots.filter(slot => slot.is_in(span))
+  (try bounds(slots.map(slot => @rect_of(slot))), (try slots.first()).direction)
+}
+
+fn PlacedLine.rect_of(self, slot: Slot) -> Rect {
+  Rect { ..@rect, left: slot.left, right: slot.right }
+}
+
+fn Slot.is_in(self, span: Span) -> Bool { @index is some(index) and span.has(index) }

@@ -2,6 +2,7 @@
 
 import ./document { Document }
 import ./geometry { Point }
+import ./handles { End }
 import ./spans { Span }
 import ./units { Unit }
 
@@ -21,4 +22,24 @@ pub fn Selection.between(anchor: Size, reach: Size) -> Selection {
 
 pub fn Selection.extend(edit self, document: Document, point: Point) {
   @span = @anchor.union(document.span_at(point, @unit))
+}
+
+// Anchors the selection at its other end, so that this one can be moved.
+pub fn Selection.hold(edit self, end: End) {
+  self = match end {
+    :start => Selection.between(@span.end, @span.start)
+    :end => Selection.between(@span.start, @span.end)
+  }
+}
+
+// Returns the end that's away from the anchor.
+pub fn Selection.free_end(self) -> End {
+  if @span.start < @anchor.start { :start } else { :end }
+}
+
+// Moves the free end, which may cross the anchor. Right at the anchor it stays where it was, since
+// an empty selection would have no handles.
+pub fn Selection.move_handle(edit self, document: Document, point: Point) {
+  span = @anchor.union(document.span_at(point, :character))
+  if not span.is_empty() { @span = span }
 }

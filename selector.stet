@@ -5,6 +5,7 @@ import ./clicks { Clicks }
 import ./document { Document }
 import ./events { Options, Pointer, PointerEvent, is_still_at }
 import ./geometry { Point, Rect }
+import ./handles { End, Grip, Handles, grab }
 import ./layout { BadRect }
 import ./selection { Selection }
 import ./spans { Span }
@@ -22,6 +23,7 @@ type Press { pointer: Pointer, gesture: Gesture }
 
 type Gesture =
   | selecting
+  | holding_handle(Grip)
   // A finger at this point, which will be a long press at this time unless it taps or scrolls.
   | resting(Point, Duration)
 
@@ -70,6 +72,14 @@ pub fn Selector.span(self) -> Span { @selection?.span else Span.empty_at(0) }
 // Returns the rectangles to paint, line by line in reading order.
 pub fn Selector.highlights(self) -> List<Rect> { @document.layout.highlights(@span()) }
 
+// Returns where the touch handles go, or none if nothing is selected.
+pub fn Selector.handles(self) -> Handles? { Handles.of(@document, @span()) }
+
+// Returns the handle that a finger is holding. That changes when it crosses the other.
+pub fn Selector.held_handle(self) -> End? {
+  if @press?.gesture is some(:holding_handle(_)) { @selection?.free_end() } else { none }
+}
+
 // Returns the text to copy.
 pub fn Selector.text(self) -> Text { @document.transcript.text(@span()) }
 
@@ -108,13 +118,20 @@ fn Selector.press_mouse(edit self, event: PointerEvent) {
 
 fn Selector.press_finger(edit self, event: PointerEvent) {
   unit = @clicks.press(event, @options)
-  if unit is :character {
-    due = event.time + @options.long_press_time
-    @press = Press { pointer: event.pointer, gesture: :resting(event.point, due) }
-  } else {
-    @press = Press { pointer: event.pointer, gesture: :selecting }
+
+  // A third tap comes before a handle, since the word from the second has put handles within reach.
+  gesture: Gesture = if unit is not :character {
     @selection = Selection.begin(@document, event.point, unit)
+    :selecting
+  } else if grab(@document, @span(), event.point, @options.handle_reach) is some((which, grip)) {
+    if edit @selection is some(selection) { selection.hold(which) }
+    @clicks.reset()
+    :holding_handle(grip)
+  } else {
+    :resting(event.point, event.time + @options.long_press_time)
   }
+
+  @press = Press { pointer: event.pointer, gesture }
 }
 
 fn Selector.drag(edit self, event: PointerEvent) {
@@ -122,6 +139,9 @@ fn Selector.drag(edit self, event: PointerEvent) {
   @clicks.drag(event, @options)
   match press.gesture {
     :selecting => if edit @selection is some(selection) { selection.extend(@document, event.point) }
+    :holding_handle(grip) => if edit @selection is some(selection) {
+      selection.move_handle(@document, grip.aim(event.point))
+    }
     // A finger that moves off at once is scrolling.
     :resting(origin, _) => if not is_still_at(origin, event, @options) { @abandon_press() }
   }

@@ -1,6 +1,7 @@
 import ./blocks { Character, Line }
 import ./events { Action }
-import ./samples { at, frame, grid, paragraph, rect }
+import ./handles { Handle }
+import ./samples { at, frame, grid, mixed_line, paragraph, rect }
 
 fn page() -> Selector {
   Selector([
@@ -124,6 +125,7 @@ test "a drag doesn't part a letter from its accent" {
   selector.mouse(:down, 0, 5)
   selector.mouse(:move, 8, 5)
   expect selector.text() == "e\u{301}"
+  expect selector.handles()?.end.x == 10.0
 }
 
 test "an empty document takes clicks" {
@@ -214,4 +216,75 @@ test "other pointers don't disturb a drag, until the mouse is pressed" {
   selector.touch(:up, 90, 5, 3s)
   selector.mouse(:move, 40, 65, 3s)
   expect selector.text() == "left"
+}
+
+// "two" is selected, from x = 40 to 70 on the first line.
+fn page_with_word() -> Selector {
+  var selector = page()
+  selector.touch(:down, 55, 5, 0s)
+  selector.touch(:up, 55, 5, 1s)
+  selector
+}
+
+fn bar(x: F64, top: F64) -> Handle {
+  Handle { x, top, bottom: top + 20.0, direction: :left_to_right }
+}
+
+test "handles stand at the first and last highlighted characters" {
+  var selector = page()
+  expect selector.handles() is none
+  selector.mouse(:down, 500, 5)
+  selector.mouse(:up, -5, 65)
+  expect selector.handles() == Handles { start: bar(0.0, 20.0), end: bar(90.0, 20.0) }
+}
+
+test "a handle that's held by its knob moves by characters, and stays on its line" {
+  var selector = page_with_word()
+  selector.touch(:down, 75, 35, 2s)
+  expect selector.text() == "two" and selector.held_handle() == :end and selector.is_dragging()
+  selector.touch(:move, 105, 35, 3s)
+  expect selector.text() == "two th"
+  selector.touch(:up, 45, 55, 4s)
+  expect selector.text() == "two three four" and selector.held_handle() is none
+}
+
+test "a handle crosses over the other, and the selection never vanishes" {
+  var selector = page_with_word()
+  selector.touch(:down, 40, 30, 2s)
+  selector.touch(:move, 60, 30, 2s)
+  selector.touch(:move, 70, 30, 2s)
+  expect selector.text() == "o" and selector.held_handle() == :start
+  selector.touch(:move, 130, 30, 2s)
+  expect selector.text() == " three" and selector.held_handle() == :end
+  expect selector.handles() == Handles { start: bar(70.0, 0.0), end: bar(130.0, 0.0) }
+  selector.touch(:up, 0, 30, 2s)
+  expect selector.text() == "one two"
+}
+
+test "a handle can be dragged into a table" {
+  var selector = page_with_word()
+  selector.touch(:down, 70, 10, 2s)
+  selector.touch(:up, 150, 110, 3s)
+  expect selector.text() == "two three four five\n\nleft side goes on\nright\na\tb"
+}
+
+test "a finger that's out of reach of the handles is a tap" {
+  var selector = page_with_word()
+  selector.tap(94, 10, 2s)
+  expect selector.text() == "two"
+  selector.tap(95, 10, 3s)
+  expect selector.text() == ""
+}
+
+test "where two directions meet, touching a handle doesn't move it" {
+  var selector = Selector([:paragraph([mixed_line("abc DEFGH ijk", [0, 1, 2, 3, 8, 7, 6, 5, 4])])])
+  selector.hold(2, 65, 5)
+  selector.mouse(:up, 65, 5)
+  expect selector.handles() == Handles {
+    start: Handle { ..bar(90.0, 0.0), direction: :right_to_left },
+    end: Handle { ..bar(40.0, 0.0), direction: :right_to_left },
+  }
+
+  selector.tap(each(40, 90), 30, 1s)
+  expect selector.text() == "DEFGH"
 }

@@ -1,13 +1,14 @@
 // Text selection for programs that draw their own documents.
 //
 // Describe the document as Blocks, make a Selector of them, and send it each PointerEvent. It then
-// says what to highlight and what to copy.
+// says what to highlight, where the handles go and what to copy.
 
 pub module
 
 import ./blocks
 import ./events
 import ./geometry
+import ./handles
 import ./layout
 import ./selector
 import ./spans
@@ -27,6 +28,10 @@ pub type Character = blocks.Character
 pub type PointerEvent = events.PointerEvent
 pub type Pointer = events.Pointer
 pub type Action = events.Action
+
+pub type Handles = handles.Handles
+pub type Handle = handles.Handle
+pub type End = handles.End
 
 pub type Point = geometry.Point
 pub type Rect = geometry.Rect
