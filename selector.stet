@@ -32,6 +32,15 @@ pub fn Selector.new(blocks: [Block], options: Options = Options {}) -> Selector 
   Selector { document: Document(blocks), options }
 }
 
+// Takes a new layout, as after a resize. The selection and any drag carry on if the characters up
+// to the selection's end are the same, so text may be added below it. If not, it's cleared, since
+// it might now hold text that nobody chose. A failure changes nothing.
+pub fn Selector.set_blocks(edit self, blocks: [Block]) fails BadRect {
+  document = Document(blocks)
+  if not document.transcript.agrees_with(@document.transcript, @span().end) { @clear() }
+  @document = document
+}
+
 // Takes the next event. For a mouse, report presses of the main button only.
 pub fn Selector.send(edit self, event: PointerEvent) {
   is_pressed = @press?.pointer == event.pointer

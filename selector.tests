@@ -288,3 +288,25 @@ test "where two directions meet, touching a handle doesn't move it" {
   selector.tap(each(40, 90), 30, 1s)
   expect selector.text() == "DEFGH"
 }
+
+test "a selection and its drag outlive a new layout of the same text, with more below" {
+  var selector = page()
+  selector.hold(2, 55, 5)
+  selector.set_blocks([paragraph("one |two |three"), paragraph("more", 0, 60)])
+  expect selector.text() == "two" and selector.highlights() == [rect(0, 20, 30, 40)]
+  selector.mouse(:up, 5, 65)
+  expect selector.text() == "two three\nmore"
+}
+
+test "a selection is cleared if the text up to its end changes" {
+  var selector = page_with_word()
+  selector.set_blocks([paragraph(each("one tw", "one too", "an one two"))])
+  expect selector.text() == "" and selector.handles() is none
+}
+
+test "a layout that's refused changes nothing" {
+  var selector = page_with_word()
+  bad = Line { characters: [], rect: rect(1, 0, 0, 0) }
+  expect selector.set_blocks([:paragraph([bad])]) fails BadRect { .. }
+  expect selector.text() == "two" and selector.highlights() == [rect(40, 0, 70, 20)]
+}

@@ -29,6 +29,16 @@ pub fn Transcript.character(self, index: Size) -> Str {
   @entries[index].text
 }
 
+// Whether both begin with the same `count` characters, whatever breaks are between them.
+pub fn Transcript.agrees_with(self, other: Transcript, count: Size) -> Bool {
+  if count > @size() or count > other.size() { return false }
+  for index in 0..count {
+    if @character(index) != other.character(index) { return false }
+  }
+
+  true
+}
+
 // Says what parts a character from the one before it.
 pub fn Transcript.gap_before(self, index: Size) -> Gap {
   require index < @size()
