@@ -1,0 +1,42 @@
+// Times each call on a book of about a million characters.
+
+import textselect { Action, Block, Line, Point, PointerEvent, Selector }
+
+const sentence = "The quick brown fox jumps over the lazy dog, and then it runs away. "
+const paragraphs = 3000
+const lines_each = 5
+
+fn book() -> List<Block> {
+  List.filled_by(paragraphs, number => Block.paragraph(List.filled_by(lines_each, row => {
+    top = F64(number * lines_each + row) * 20.0
+    Line.measured(sentence, Point { x: 0.0, y: top }, 20.0, _ => 10.0)
+  })))
+}
+
+fn timed(name: Str, repeats: Int, work: fn(Int) -> Int) {
+  start = Clock.monotonic()
+  var answer = 0
+  for round in 0..repeats { answer = work(round) }
+  Console.print("{name}: {(Clock.monotonic() - start) / repeats} (answer {answer})")
+}
+
+fn mouse(edit selector: Selector, action: Action, y: Int) -> Int {
+  selector.send(PointerEvent { action, point: Point { x: 55.0, y: F64(y) }, time: 0s })
+  selector.span().end
+}
+
+fn main() {
+  blocks = book()
+  var selector = Selector([])
+  timed("set_blocks", 1, _ => {
+    selector.set_blocks(blocks) catch e { panic("{e}") }
+    blocks.size
+  })
+
+  _ = mouse(edit selector, :down, 0)
+  timed("a move", 100, round => mouse(edit selector, :move, round * 3000))
+  selector.select_all()
+  timed("highlights of everything", 10, _ => selector.highlights().size)
+  timed("handles", 100, _ => Int(selector.handles() is not none))
+  timed("text of everything", 10, _ => selector.text().size)
+}
