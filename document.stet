@@ -25,6 +25,12 @@ pub fn Document.size(self) -> Size { @transcript.size() }
 // Returns the word or paragraph at a point. For `:character`, and on a blank line, it returns just
 // the nearest place, as an empty span.
 pub fn Document.span_at(self, point: Point, unit: Unit) -> Span {
+  claim if unit is :word and @layout.hit(point) is some(hit) and hit.character is some(index) {
+    result.has(index)
+      and @boundaries.is_edge(result.start, :word)
+      and @boundaries.is_edge(result.end, :word)
+  }
+
   hit = @layout.hit(point) else return Span.empty_at(0)
   if unit is not :character and hit.character is some(index) {
     return @boundaries.around(index, unit)

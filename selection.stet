@@ -8,6 +8,7 @@ import ./units { Unit }
 
 // The anchor is the place, word or paragraph where it began.
 pub type Selection { pub readonly anchor: Span, pub readonly unit: Unit, pub readonly span: Span }
+  claim @span.start <= @anchor.start and @anchor.end <= @span.end
 
 pub fn Selection.begin(document: Document, point: Point, unit: Unit) -> Selection {
   anchor = document.span_at(point, unit)

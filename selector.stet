@@ -167,3 +167,43 @@ fn Selector.abandon_press(edit self) {
   @clicks.reset()
   @press = none
 }
+
+// The claims in proved.stet are written in these terms.
+
+// Whether something is selected, with one end at `fixed`, and no pointer but one on a handle is
+// down.
+internal spec fn Selector.is_pinned_at(self, fixed: Int) -> Bool {
+  @selection is some(selection)
+    and selection.anchor.start == fixed
+    and selection.anchor.end == fixed
+    and not selection.span.is_empty()
+    and (selection.span.start == fixed or selection.span.end == fixed)
+    and if @press is some(press) { press.gesture is :holding_handle(_) }
+}
+
+internal spec fn Selector.word_at(self, point: Point) -> Span { @document.span_at(point, :word) }
+
+// Whether these are the press and release of one mouse click, and the press of a second.
+internal spec fn Selector.is_double_click(
+  self,
+  first: PointerEvent,
+  release: PointerEvent,
+  second: PointerEvent,
+) -> Bool {
+  first.action is :down
+    and release.action is :up
+    and second.action is :down
+    and first.pointer is :mouse
+    and release.pointer is :mouse
+    and second.pointer is :mouse
+    and not first.is_extending
+    and not second.is_extending
+    and is_still_at(first.point, release, @options)
+    and is_still_at(first.point, second, @options)
+    and 0s <= second.time - first.time <= @options.multi_click_time
+}
+
+// Whether the selection grew from `first`, and no finger is about to replace it.
+internal spec fn Selector.is_anchored_at(self, first: Span) -> Bool {
+  @selection is some(selection) and selection.anchor == first and @next_tick() is none
+}

@@ -8,8 +8,6 @@ pub fn Span.is_empty(self) -> Bool { @start == @end }
 
 pub fn Span.has(self, index: Int) -> Bool { @start <= index < @end }
 
-pub fn Span.includes(self, other: Span) -> Bool { @start <= other.start and other.end <= @end }
-
 // Returns the smallest span that includes both.
 pub fn Span.union(self, other: Span) -> Span {
   Span { start: min(@start, other.start), end: max(@end, other.end) }

@@ -49,6 +49,10 @@ pub fn Boundaries.size(self) -> Size { @starts.size }
 pub fn Boundaries.around(self, index: Size, unit: Unit) -> Span {
   require index < @size()
 
+  claim result.has(index) and result.end <= @size()
+  claim @is_edge(result.start, unit) and @is_edge(result.end, unit)
+  claim every place in result.start + 1..result.end { not @is_edge(place, unit) }
+
   var start = index, end = index + 1
   while not @is_edge(start, unit) { start -= 1 }
   while not @is_edge(end, unit) { end += 1 }

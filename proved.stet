@@ -1,0 +1,63 @@
+// Rules about whole gestures. Each is a function that makes the real calls, and is only here to be
+// proved.
+
+import ./events { PointerEvent }
+import ./handles { End }
+import ./selector { Selector }
+import ./spans { Span }
+
+// A drag that's begun with a double click includes that whole word, wherever it goes and after it
+// has ended.
+pub fn double_click_and_drag(
+  edit selector: Selector,
+  first: PointerEvent,
+  release: PointerEvent,
+  second: PointerEvent,
+  later: [PointerEvent],
+) {
+  proved require selector.is_double_click(first, release, second)
+  proved require every event in later { event.action is not :down }
+
+  spec word = (old selector).word_at(second.point)
+
+  claim selector.span().start <= word.start and word.end <= selector.span().end
+
+  selector.clear()
+  selector.send(first)
+  selector.send(release)
+  selector.send(second)
+  for event in later {
+    invariant selector.is_anchored_at(word)
+
+    selector.send(event)
+  }
+}
+
+// Once a finger has taken hold of a handle, the other end stays put and something stays selected.
+// Returns the handle that the press took, if any.
+pub fn drag_handle(edit selector: Selector, press: PointerEvent, later: [PointerEvent]) -> End? {
+  proved require press.action is :down and not selector.is_dragging()
+  proved require every event in later { event.action is not :down }
+
+  spec before = (old selector).span()
+
+  claim if result is some(held) {
+    not selector.span().is_empty()
+      and (selector.span().start == other_end(before, held)
+        or selector.span().end == other_end(before, held))
+  }
+
+  selector.send(press)
+  held = try selector.held_handle()
+  for event in later {
+    invariant selector.is_pinned_at(other_end(before, held))
+
+    selector.send(event)
+  }
+
+  held
+}
+
+spec fn other_end(span: Span, held: End) -> Int {
+  if held is :start { span.end } else { span.start }
+}
