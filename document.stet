@@ -1,8 +1,8 @@
 // A document's text and its layout together, which turns a point into a span.
 
 import ./blocks { Block, Direction }
-import ./geometry { Point, Rect }
-import ./layout { BadRect, Layout }
+import ./geometry { BadRect, Point, Rect }
+import ./layout { Layout }
 import ./spans { Span }
 import ./transcript { Transcript }
 import ./units { Boundaries, Unit }

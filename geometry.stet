@@ -9,6 +9,20 @@ pub fn Rect.is_valid(self) -> Bool { is_interval(@left, @right) and is_interval(
 
 fn is_interval(low: F64, high: F64) -> Bool { low.is_finite() and high.is_finite() and low <= high }
 
+// A rectangle isn't finite, or its edges are in the wrong order.
+pub data BadRect { rect: Rect }
+
+BadRect is Shown {
+  fn text(self) -> Text {
+    Rect { left, top, right, bottom } = @rect
+    "the rectangle from ({left}, {top}) to ({right}, {bottom}) isn't finite, or is inside out"
+  }
+}
+
+pub fn check(rect: Rect) {
+  if not rect.is_valid() { fail BadRect { rect } }
+}
+
 // Returns the smallest rectangle that holds both.
 pub fn Rect.union(self, other: Rect) -> Rect {
   Rect {
@@ -28,6 +42,10 @@ pub fn bounds(rects: [Rect]) -> Rect? {
 
 // How far a coordinate is outside an interval.
 pub fn distance(low: F64, high: F64, at: F64) -> F64 {
+  claim if is_interval(low, high) and at.is_finite() {
+    result == max(max(low - at, at - high), 0.0)
+  }
+
   if at < low { low - at } else if at > high { at - high } else { 0.0 }
 }
 

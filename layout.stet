@@ -1,23 +1,13 @@
 // Where a document's characters are drawn. It numbers them just as the transcript does.
 
 import ./blocks { Block, Frame, Line }
-import ./geometry { Point, Rect }
+import ./geometry { BadRect, Point, Rect, check }
 import ./placed { Hit, PlacedLine }
 import ./regions { Region }
 import ./spans { Span }
 
 // The lines are in reading order. There's no root if there are no lines.
 pub type Layout { lines: List<PlacedLine>, root: Region? }
-
-// A rectangle isn't finite, or its edges are in the wrong order.
-pub data BadRect { rect: Rect }
-
-BadRect is Shown {
-  fn text(self) -> Text {
-    Rect { left, top, right, bottom } = @rect
-    "the rectangle from ({left}, {top}) to ({right}, {bottom}) isn't finite, or is inside out"
-  }
-}
 
 pub fn Layout.new(blocks: [Block]) -> Layout fails BadRect {
   var builder = Builder {}
@@ -39,7 +29,7 @@ pub fn Layout.highlights(self, span: Span) -> List<Rect> {
   var rects = List<Rect>()
   for line in @lines {
     if line.span.start < span.end and span.start < line.span.end {
-      line.add_highlights(span, edit rects)
+      rects.append(line.highlights(span))
     }
   }
 
@@ -94,19 +84,11 @@ fn Builder.frame(edit self, frame: Frame) -> Region? {
   Region.group(:stacked, @column(frame.blocks), frame.rect)
 }
 
-fn Builder.line(edit self, line: Line) -> Region? {
-  if line.rect is some(rect) { check(rect) }
-  for character in line.characters { check(character.rect) }
-  @add(try PlacedLine.of(line, @characters))
-}
+fn Builder.line(edit self, line: Line) -> Region? { @add(try PlacedLine.of(line, @characters)) }
 
 fn Builder.add(edit self, take line: PlacedLine) -> Region {
   region = Region.line(line.rect, @lines.size)
   @characters = line.span.end
   @lines.push(line)
   region
-}
-
-fn check(rect: Rect) {
-  if not rect.is_valid() { fail BadRect { rect } }
 }

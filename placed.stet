@@ -1,7 +1,7 @@
 // One line as it's drawn: which character a pointer is on, and what to highlight.
 
 import ./blocks { Direction, Line }
-import ./geometry { Rect, bounds, middle, miss }
+import ./geometry { Rect, bounds, check, middle, miss }
 import ./spans { Span }
 
 pub type PlacedLine {
@@ -11,6 +11,11 @@ pub type PlacedLine {
   // From left to right, which isn't reading order if the line mixes directions.
   slots: List<Slot>,
 }
+  claim @rect.is_valid()
+  claim every slot in @slots { slot.left <= slot.right }
+  claim every i in 0..@slots.size {
+    every j in 0..i { not comes_before(@slots[i], @slots[j]) }
+  }
 
 // The room that one character takes. An unselectable one has no index.
 type Slot { left: F64, right: F64, direction: Direction, index: Size? }
@@ -22,7 +27,10 @@ pub data Hit { place: Size, character: Size? }
 // Numbers the line's selectable characters from `start`. Returns none for a blank line with no
 // rectangle, since nothing says where it is.
 pub fn PlacedLine.of(line: Line, start: Size) -> PlacedLine? {
+  for character in line.characters { check(character.rect) }
   rect = try (line.rect else bounds(line.characters.map(character => character.rect)))
+  check(rect)
+
   var slots = List<Slot>(), end = start
   for character in line.characters {
     slots.push(Slot {
@@ -40,6 +48,7 @@ pub fn PlacedLine.of(line: Line, start: Size) -> PlacedLine? {
 }
 
 pub fn PlacedLine.blank(rect: Rect, place: Size) -> PlacedLine {
+  check(rect)
   PlacedLine { rect, span: Span.empty_at(place), direction: :left_to_right, slots: [] }
 }
 
@@ -66,11 +75,50 @@ fn is_after(slot: Slot, x: F64, direction: Direction) -> Bool {
   (x >= middle(slot.left, slot.right)) == (direction is :left_to_right)
 }
 
-// Adds a rectangle for each run of neighbors that are in the span. A run takes in the gaps between
-// its characters, so that spaced or justified text isn't striped.
-pub fn PlacedLine.add_highlights(self, span: Span, edit rects: List<Rect>) {
-  var run: Rect? = none
-  for slot in @slots {
+// Returns a rectangle for each run of neighbors that are in the span. A run takes in the gaps
+// between its characters, so that spaced or justified text isn't striped.
+pub fn PlacedLine.highlights(self, span: Span) -> List<Rect> {
+  // Every selected character is covered.
+  claim every slot in @slots {
+    if slot.is_in(span) {
+      any rect in result { covers(rect, @rect_of(slot)) }
+    }
+  }
+
+  // No other is touched, unless it's drawn over a selected one.
+  claim every slot in @slots {
+    if @is_clear_of(slot, span) {
+      every rect in result { is_beside(rect, slot) }
+    }
+  }
+
+  var rects = List<Rect>(), run: Rect? = none
+  for at, slot in @slots {
+    invariant every done in @slots[..at] {
+      if done.is_in(span) {
+        (run is some(open) and covers(open, @rect_of(done)))
+          or any rect in rects { covers(rect, @rect_of(done)) }
+      }
+    }
+
+    invariant if run is some(open) {
+      open.top == @rect.top and open.bottom == @rect.bottom and open.left <= open.right
+    }
+
+    invariant every other in @slots {
+      if @is_clear_of(other, span) {
+        every rect in rects { is_beside(rect, other) }
+      }
+    }
+
+    invariant if run is some(open) {
+      every i, other in @slots {
+        if @is_clear_of(other, span) {
+          if i < at { other.right <= open.left } else { open.right <= other.left }
+        }
+      }
+    }
+
     if slot.is_in(span) {
       own = @rect_of(slot)
       run = (run else own).union(own)
@@ -80,6 +128,7 @@ pub fn PlacedLine.add_highlights(self, span: Span, edit rects: List<Rect>) {
   }
 
   if run is some(rect) { rects.push(rect) }
+  rects
 }
 
 // Returns the room that some of this line's characters take together, and the way that they run.
@@ -93,3 +142,25 @@ fn PlacedLine.rect_of(self, slot: Slot) -> Rect {
 }
 
 fn Slot.is_in(self, span: Span) -> Bool { @index is some(index) and span.has(index) }
+
+spec fn comes_before(a: Slot, b: Slot) -> Bool {
+  a.left < b.left or (a.left == b.left and a.right < b.right)
+}
+
+spec fn covers(outer: Rect, inner: Rect) -> Bool {
+  outer.left <= inner.left
+    and inner.right <= outer.right
+    and outer.top <= inner.top
+    and inner.bottom <= outer.bottom
+}
+
+spec fn is_beside(rect: Rect, slot: Slot) -> Bool {
+  rect.right <= slot.left or slot.right <= rect.left
+}
+
+// Whether a slot takes some room, and none of the span's characters is drawn in it.
+spec fn PlacedLine.is_clear_of(self, slot: Slot, span: Span) -> Bool {
+  slot.left < slot.right and every other in @slots {
+    if other.is_in(span) { is_beside(@rect_of(other), slot) }
+  }
+}

@@ -4,9 +4,7 @@ import ./samples { line, mixed_line, rect }
 fn placed(source: Line) -> PlacedLine { PlacedLine.of(source, 100) else panic("it has no place") }
 
 fn highlights(source: Line, start: Size, end: Size) -> List<Rect> {
-  var rects = List<Rect>()
-  placed(source).add_highlights(Span { start, end }, edit rects)
-  rects
+  placed(source).highlights(Span { start, end })
 }
 
 test "a pointer picks the character under it, and that character's nearer edge" {

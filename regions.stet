@@ -1,8 +1,8 @@
 // Finds the line that a pointer picks, by narrowing down to a column or a cell first.
 
-import ./geometry { Point, Rect, bounds, middle, miss }
+import ./geometry { Point, Rect, bounds, distance, middle, miss }
 
-pub type Region { pub readonly rect: Rect, content: Content }
+pub type Region { pub readonly rect: Rect, content: Content } where rect.is_valid()
 
 // A group is never empty, so every region leads to a line.
 type Content = line(Size) | group(Arrangement, Parts)
@@ -25,6 +25,8 @@ pub fn Region.group(
 }
 
 pub fn Region.line_at(self, point: Point) -> Size {
+  claim @may_pick(point, result)
+
   match @content {
     :line(number) => number
     :group(arrangement, parts) => parts[nearest(parts, arrangement, point)].line_at(point)
@@ -36,15 +38,46 @@ pub fn Region.line_at(self, point: Point) -> Size {
 // does. For columns, the two directions swap. For cells both count, or one that spans rows would
 // win from anywhere in the gap between them.
 fn nearest(parts: Parts, arrangement: Arrangement, point: Point) -> Size {
-  found = parts.find_min_by(part => {
-    Rect { left, top, right, bottom } = part.rect
-    (across, down) = (miss(left, right, point.x), miss(top, bottom, point.y))
-    match arrangement {
-      :stacked => (down, across, (middle(top, bottom) - point.y).abs())
-      :side_by_side => (across, down, (middle(left, right) - point.x).abs())
-      :tiled => ((down.0 + across.0, down.1), across, 0.0)
-    }
-  })
+  claim result < parts.size and is_nearest(parts[result], parts, arrangement, point)
 
-  found else panic("a group has parts")
+  parts.find_min_by(part => rank(part.rect, arrangement, point)) else panic("a group has parts")
+}
+
+fn rank(rect: Rect, arrangement: Arrangement, point: Point) -> (F64, Bool, F64, Bool, F64) {
+  claim if rect.is_valid() {
+    result.0 == reach(rect, arrangement, point) and not result.2.is_nan() and not result.4.is_nan()
+  }
+
+  Rect { left, top, right, bottom } = rect
+  (across, is_right) = miss(left, right, point.x)
+  (down, is_below) = miss(top, bottom, point.y)
+  match arrangement {
+    :stacked => (down, is_below, across, is_right, (middle(top, bottom) - point.y).abs())
+    :side_by_side => (across, is_right, down, is_below, (middle(left, right) - point.x).abs())
+    :tiled => (down + across, is_below, across, is_right, 0.0)
+  }
+}
+
+// Whether the line can be reached by taking a nearest part at every level.
+spec fn Region.may_pick(self, point: Point, line_number: Int) -> Bool {
+  match @content {
+    :line(number) => number == line_number
+    :group(arrangement, parts) => any part in parts {
+      is_nearest(part, parts, arrangement, point) and part.may_pick(point, line_number)
+    }
+  }
+}
+
+spec fn is_nearest(part: Region, parts: [Region], arrangement: Arrangement, point: Point) -> Bool {
+  every other in parts {
+    not (reach(other.rect, arrangement, point) < reach(part.rect, arrangement, point))
+  }
+}
+
+spec fn reach(rect: Rect, arrangement: Arrangement, point: Point) -> F64 {
+  match arrangement {
+    :stacked => distance(rect.top, rect.bottom, point.y)
+    :side_by_side => distance(rect.left, rect.right, point.x)
+    :tiled => distance(rect.top, rect.bottom, point.y) + distance(rect.left, rect.right, point.x)
+  }
 }

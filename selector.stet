@@ -4,9 +4,8 @@ import ./blocks { Block }
 import ./clicks { Clicks }
 import ./document { Document }
 import ./events { Options, Pointer, PointerEvent, is_still_at }
-import ./geometry { Point, Rect }
+import ./geometry { BadRect, Point, Rect }
 import ./handles { End, Grip, Handles, grab }
-import ./layout { BadRect }
 import ./selection { Selection }
 import ./spans { Span }
 

@@ -9,14 +9,13 @@ import ./blocks
 import ./events
 import ./geometry
 import ./handles
-import ./layout
 import ./selector
 import ./spans
 
 pub type Selector = selector.Selector
 pub type Options = events.Options
 pub type Distance = events.Distance
-pub type BadRect = layout.BadRect
+pub type BadRect = geometry.BadRect
 
 pub type Block = blocks.Block
 pub type Frame = blocks.Frame

@@ -16,6 +16,8 @@ type BreakKind = space | line | cell | row
 pub type Gap = nothing | space | new_paragraph
 
 pub fn Transcript.new(blocks: [Block]) -> Transcript {
+  claim texts(result.entries) == selectable_in(blocks)
+
   var writer = Writer {}
   writer.add_blocks(blocks, 0)
   Transcript { entries: take writer.entries }
@@ -52,17 +54,25 @@ pub fn Transcript.gap_before(self, index: Size) -> Gap {
 pub fn Transcript.text(self, span: Span) -> Text {
   require span.end <= @size()
 
+  claim if span.is_empty() { result == "" } else { @is_copy(result.bytes, span) }
+
   if span.is_empty() { return "" }
   rest = @entries[span.start + 1..span.end]
   depth = outermost_table(rest)
-  var text = "\t".repeat(@empty_cells_before(span.start, rest, depth))
+  var text = ""
+  for _ in 0..@empty_cells_before(span.start, rest, depth) { text.push('\t') }
   text.add(@entries[span.start].text)
-  for entry in rest {
-    for each in entry.breaks { text.push(separator(each, depth)) }
+  add_separated(edit text, rest, depth)
+  text
+}
+
+fn add_separated(edit text: Text, entries: [Entry], table_depth: Int?) {
+  claim text.bytes == (old text).bytes + separated(entries, table_depth)
+
+  for entry in entries {
+    for each in entry.breaks { text.push(separator(each, table_depth)) }
     text.add(entry.text)
   }
-
-  text
 }
 
 // Returns the depth of the outermost table whose cells or rows these entries cross.
@@ -80,6 +90,8 @@ fn outermost_table(entries: [Entry]) -> Int? {
 // When a table is copied, a break inside a cell becomes a space, or it would split that cell's row
 // in a spreadsheet.
 fn separator(each: Break, table_depth: Int?) -> u8 {
+  claim result is ' ' | '\t' | '\n'
+
   if table_depth is some(depth) and each.depth > depth { return ' ' }
   match each.kind {
     :space => ' '
@@ -110,22 +122,38 @@ type Writer {
 }
 
 fn Writer.add_blocks(edit self, blocks: [Block], depth: Int) {
-  for block in blocks {
-    match block {
-      :paragraph(lines) => {
-        if not lines.is_empty() { @end_paragraph() }
-        @add_lines(lines, depth)
-      }
-      :continuation(lines) => @add_lines(lines, depth)
-      :stack(inner) => @add_blocks(inner, depth)
-      :columns(columns) => for column in columns { @add_blocks(column.blocks, depth) }
-      :table(rows) => @add_table(rows, depth)
-      :unselectable(_) => {}
+  claim texts(@entries) == texts(old @entries) + selectable_in(blocks)
+
+  for block in blocks { @add_block(block, depth) }
+}
+
+fn Writer.add_block(edit self, block: Block, depth: Int) {
+  claim texts(@entries) == texts(old @entries) + selectable(block)
+
+  match block {
+    :paragraph(lines) => {
+      if not lines.is_empty() { @end_paragraph() }
+      @add_lines(lines, depth)
     }
+    :continuation(lines) => @add_lines(lines, depth)
+    :stack(inner) => @add_blocks(inner, depth)
+    :columns(columns) => @add_columns(columns, depth)
+    :table(rows) => @add_table(rows, depth)
+    :unselectable(_) => {}
   }
 }
 
+fn Writer.add_columns(edit self, columns: [Frame], depth: Int) {
+  claim texts(@entries)
+    == texts(old @entries) + columns.flat_map(column => selectable_in(column.blocks))
+
+  for column in columns { @add_blocks(column.blocks, depth) }
+}
+
 fn Writer.add_table(edit self, rows: [List<Frame>], depth: Int) {
+  claim texts(@entries)
+    == texts(old @entries) + rows.flat_map(row => row.flat_map(cell => selectable_in(cell.blocks)))
+
   if rows.is_empty() { return }
   @end_paragraph()
   @start_line(depth)
@@ -142,6 +170,8 @@ fn Writer.add_table(edit self, rows: [List<Frame>], depth: Int) {
 }
 
 fn Writer.add_lines(edit self, lines: [Line], depth: Int) {
+  claim texts(@entries) == texts(old @entries) + selectable_on(lines)
+
   for line in lines {
     @start_line(depth)
     for character in line.characters {
@@ -163,4 +193,39 @@ fn Writer.start_line(edit self, depth: Int) {
     :dropped_space => @pending.push(Break { kind: :space, depth })
     :line_break => @pending.push(Break { kind: :line, depth })
   }
+}
+
+spec fn texts(entries: [Entry]) -> [Text] { entries.map(entry => entry.text) }
+
+// The selectable characters in reading order.
+spec fn selectable_in(blocks: [Block]) -> [Text] { blocks.flat_map(block => selectable(block)) }
+
+spec fn selectable(block: Block) -> [Text] {
+  match block {
+    :paragraph(lines) | :continuation(lines) => selectable_on(lines)
+    :stack(inner) => inner.flat_map(each => selectable(each))
+    :columns(columns) =>
+      columns.flat_map(column => column.blocks.flat_map(each => selectable(each)))
+    :table(rows) =>
+      rows.flat_map(row => row.flat_map(cell => cell.blocks.flat_map(each => selectable(each))))
+    :unselectable(_) => []
+  }
+}
+
+spec fn selectable_on(lines: [Line]) -> [Text] {
+  lines.flat_map(line => line.characters.filter(each => each.is_selectable).map(each => each.text))
+}
+
+// Whether these bytes are the span's characters, with a separator for each break between them, and
+// perhaps some tabs in front.
+spec fn Transcript.is_copy(self, bytes: [u8], span: Span) -> Bool {
+  if not (span.start < span.end <= @entries.size) { return false }
+  rest = @entries[span.start + 1..span.end]
+  body = @entries[span.start].text.bytes + separated(rest, outermost_table(rest))
+  tabs = bytes.size - body.size
+  tabs >= 0 and bytes[tabs..] == body and every at in 0..tabs { bytes[at] == '\t' }
+}
+
+spec fn separated(entries: [Entry], depth: Int?) -> [u8] {
+  entries.flat_map(entry => entry.breaks.map(each => separator(each, depth)) + entry.text.bytes)
 }
