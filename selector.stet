@@ -133,7 +133,6 @@ fn Selector.press_finger(edit self, event: PointerEvent) {
     :selecting
   } else if grab(@document, @span(), event.point, @options.handle_reach) is some((which, grip)) {
     if edit @selection is some(selection) { selection.hold(which) }
-    @clicks.reset()
     :holding_handle(grip)
   } else {
     :resting(event.point, event.time + @options.long_press_time)
@@ -148,7 +147,11 @@ fn Selector.drag(edit self, event: PointerEvent) {
   match press.gesture {
     :selecting => if edit @selection is some(selection) { selection.extend(@document, event.point) }
     :holding_handle(grip) => if edit @selection is some(selection) {
+      before = selection.span
       selection.move_handle(@document, grip.aim(event.point))
+
+      // A finger that nudges a handle and takes hold again isn't a double tap.
+      if selection.span != before { @clicks.reset() }
     }
     // A finger that moves off at once is scrolling.
     :resting(origin, _) => if not is_still_at(origin, event, @options) { @abandon_press() }

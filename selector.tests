@@ -310,3 +310,19 @@ test "a layout that's refused changes nothing" {
   expect selector.set_blocks([:paragraph([bad])]) fails BadRect { .. }
   expect selector.text() == "two" and selector.highlights() == [rect(40, 0, 70, 20)]
 }
+
+test "a double tap selects a word that's within reach of a handle" {
+  var selector = page_with_word()
+  selector.tap(85, 5, 2s)
+  selector.tap(85, 5, 2.2s)
+  expect selector.text() == "three"
+}
+
+test "two quick nudges of a handle aren't a double tap" {
+  var selector = page_with_word()
+  selector.touch(:down, 70, 10, 2s)
+  selector.touch(:up, 80, 10, 2.1s)
+  selector.touch(:down, 80, 10, 2.2s)
+  selector.touch(:up, 90, 10, 2.3s)
+  expect selector.text() == "two t"
+}
