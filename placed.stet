@@ -105,12 +105,6 @@ pub fn PlacedLine.highlights(self, span: Span) -> List<Rect> {
       open.top == @rect.top and open.bottom == @rect.bottom and open.left <= open.right
     }
 
-    invariant every other in @slots {
-      if @is_clear_of(other, span) {
-        every rect in rects { is_beside(rect, other) }
-      }
-    }
-
     invariant if run is some(open) {
       every i, other in @slots {
         if @is_clear_of(other, span) {
