@@ -1,9 +1,9 @@
 // Finds the characters, words and paragraphs that one, two and three clicks select.
 
 import unicode
-import extra/ucd/breaks
 import ./spans { Span }
 import ./transcript { Transcript }
+import ./words { word_starts }
 
 // From smallest to largest. A character is what a person sees as one, so a letter isn't parted from
 // its accent even if the caller gave each a rectangle.
@@ -22,15 +22,11 @@ pub fn Boundaries.new(transcript: Transcript) -> Boundaries {
   }
 
   var by_byte = List<Unit?>.filled(text.size + 1, none), at = 0
-  for grapheme in unicode.graphemes(text) {
-    by_byte[at] = :character
+  graphemes = unicode.graphemes(text).list()
+  is_word_start = word_starts(graphemes.map(first_char))
+  for index, grapheme in graphemes {
+    by_byte[at] = if is_word_start[index] { :word } else { :character }
     at += grapheme.size
-  }
-
-  at = 0
-  for word in breaks.split_word_bounds(text) {
-    if by_byte[at] is not none { by_byte[at] = :word }
-    at += word.size
   }
 
   by_byte[text.size] = :word  // A last character that has no text starts here.
@@ -41,6 +37,10 @@ pub fn Boundaries.new(transcript: Transcript) -> Boundaries {
       :new_paragraph => some(:paragraph)
     }),
   }
+}
+
+fn first_char(grapheme: Str) -> Char {
+  (grapheme.bytes.decode_char(0) else panic("a grapheme isn't empty")).0
 }
 
 pub fn Boundaries.size(self) -> Size { @starts.size }
