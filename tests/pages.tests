@@ -12,7 +12,13 @@ pub table Letter | text: Str {
   hidden         | "#"
 }
 
-pub type Row = List<Letter> where it.size <= 5
+// A row's letters are an array, since a list this deep in a generated value is nearly always short.
+pub data Row { letters: [Letter; 5], dropped: u8 }
+
+fn Row.text(self) -> Text {
+  @letters[Int(@dropped) % 6..].map(letter => letter.text).join("")
+}
+
 pub type Paragraph = List<Row> where 1 <= it.size <= 3
 pub type Column = List<Paragraph> where 1 <= it.size <= 2
 pub type Columns = List<Column> where 1 <= it.size <= 3
@@ -41,7 +47,7 @@ pub fn Page.new(sections: [Section]) -> Page {
     block: Block = match section {
       :text(rows) => :paragraph(page.write(rows, 0))
       :hidden(rows) => :unselectable(:paragraph(page.write(rows, 0, is_hidden: true)))
-      :columns(columns) => :columns(page.write_side_by_side(columns))
+      :columns(columns) => :columns(page.write_side_by_side(columns, is_ragged: true))
       :cells(rows) => {
         var written = List<List<Frame>>()
         for cells in rows { written.push(page.write_side_by_side(cells.map(as_column))) }
@@ -61,7 +67,12 @@ fn as_column(cell: Paragraph?) -> List<Paragraph> {
   if cell is some(rows) { [rows] } else { [] }
 }
 
-fn Page.write_side_by_side(edit self, columns: [List<Paragraph>]) -> List<Frame> {
+// A ragged column's frame ends with its text, though the notes give it the room below as well.
+fn Page.write_side_by_side(
+  edit self,
+  columns: [List<Paragraph>],
+  is_ragged: Bool = false,
+) -> List<Frame> {
   top = @height
   bottom = top + 140
   var frames = List<Frame>()
@@ -76,7 +87,14 @@ fn Page.write_side_by_side(edit self, columns: [List<Paragraph>]) -> List<Frame>
     }
 
     @columns.push((frame.rect, line_rects))
+    if is_ragged { frame.rect.bottom = F64(@height) }
     frames.push(frame)
+  }
+
+  // The room for columns ends with the longest of them.
+  if is_ragged {
+    lowest = frames.map(frame => frame.rect.bottom).max() else panic("there's a column")
+    for edit column in @columns[@columns.size - frames.size..] { column.0.bottom = lowest }
   }
 
   @height = bottom
@@ -86,7 +104,7 @@ fn Page.write_side_by_side(edit self, columns: [List<Paragraph>]) -> List<Frame>
 fn Page.write(edit self, rows: [Row], left: Int, is_hidden: Bool = false) -> List<Line> {
   var lines = List<Line>()
   for row in rows {
-    made = line(row.map(letter => letter.text).join(""), left, @height)
+    made = line(row.text(), left, @height)
     for each in made.characters {
       paragraph = if each.is_selectable and not is_hidden { some(@paragraphs) } else { none }
       @marks.push(Mark { text: each.text, rect: each.rect, paragraph })

@@ -177,7 +177,11 @@ fn height_from(rect: Rect, y: F64) -> F64 { max(max(rect.top - y, y - rect.botto
 test "a pointer in a column picks its nearest line" (sections: Sections, across: u8, down: u8) {
   page = Page(sections)
   for (frame, lines) in page.columns {
-    point = Point { x: frame.left + F64(across % 70), y: frame.top + F64(down % 140) + 0.25 }
+    point = Point {
+      x: frame.left + F64(across % 70),
+      y: frame.top + (frame.bottom - frame.top) * (F64(down) + 0.3) / 256.0,
+    }
+
     nearest = lines.min_by(rect => height_from(rect, point.y)) else continue
     on_line = page.selectable().filter(mark => covers(nearest, mark.rect))
     var selector = Selector(page.blocks)
