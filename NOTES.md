@@ -13,3 +13,25 @@
 4. When I point in a margin, I get the nearest line in that column, and not one in the next column.
 5. When I drag a handle, even past the other one, the other end stays put and the selection never
    vanishes.
+
+## Other rules
+- Above or below all the text, a pointer picks the first or last line, at the pointer's own x.
+- The gutter belongs to the nearer column. A column with no lines is its neighbors' margin.
+- An edge that two lines, cells or characters share belongs to the lower or right one.
+- A word is a run of letters, digits and underscores. It keeps an apostrophe between letters, and a
+  point or comma between digits. A run of spaces is a word, and so is each other sign.
+- There's no dictionary, so a Chinese, Japanese or Thai word is a whole run of one script.
+- A word runs on over a wrap, a continuation and any unselectable character.
+- A letter is never parted from its accents, even if each has a rectangle of its own.
+- A triple click stops at a `:line_break`. Further clicks keep the paragraph.
+- A double or triple click on a blank line or an empty cell selects nothing until it's dragged.
+- Each click of a series is within 500 ms of the last, and 4 units of the first (16 for a finger). A
+  long press takes 500 ms, and a handle can be taken from 24 units away. Options changes these.
+- A Shift-click extends from where the selection began, in the same unit, and isn't counted as a click.
+- A handle that's dragged exactly onto the other stays where it last was.
+- A finger is ignored while another pointer is down, though a second one stops a long press that
+  hasn't begun. A mouse press always takes over. A cancel keeps what's selected.
+- Copied text has no separator at its start or end, with one exception. If several rows are copied
+  and the first begins with empty cells, it gets their tabs.
+- When a selection crosses cells, the breaks inside each cell are copied as spaces.
+- A line whose characters are all unselectable is copied as a blank line.
