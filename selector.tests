@@ -326,3 +326,57 @@ test "two quick nudges of a handle aren't a double tap" {
   selector.touch(:up, 90, 10, 2.3s)
   expect selector.text() == "two t"
 }
+
+fn two_lines() -> Selector { Selector([paragraph("one two three |four five six")]) }
+
+test "a long press that drifts onto the next line holds just its word" {
+  var selector = two_lines()
+  selector.touch(:down, 55, 18, 0s)
+  selector.touch(:move, 55, 21, 200ms)
+  selector.tick(500ms)
+  selector.touch(:up, 55, 21, 700ms)
+  expect selector.text() == "two" and selector.highlights() == [rect(40, 0, 70, 20)]
+}
+
+test "a double tap that drifts holds just its word" {
+  var selector = two_lines()
+  selector.tap(55, 18, 0s)
+  selector.touch(:down, 55, 18, 200ms)
+  selector.touch(:up, 55, 21, 250ms)
+  expect selector.text() == "two"
+}
+
+test "a double click that drifts holds just its word" {
+  var selector = two_lines()
+  selector.hold(2, 68, 10)
+  selector.mouse(:up, 71, 10)
+  expect selector.text() == "two"
+}
+
+test "a long press drags once it's past its allowance, even if it comes back" {
+  var selector = two_lines()
+  selector.touch(:down, 55, 18, 0s)
+  selector.tick(500ms)
+  selector.touch(:move, 55, 34, 600ms)
+  expect selector.text() == "two"
+  selector.touch(:move, 55, 35, 700ms)
+  expect selector.text() == "two three four five"
+  selector.touch(:up, 55, 21, 800ms)
+  expect selector.text() == "two three four five"
+}
+
+test "a single press can pick one narrow letter" {
+  var selector = two_lines()
+  selector.mouse(:down, 44, 10)
+  selector.mouse(:up, 46, 10)
+  expect selector.text() == "t"
+}
+
+test "a Shift-click follows the smallest move, even by words" {
+  var selector = two_lines()
+  selector.hold(2, 15, 10)
+  selector.mouse(:up, 15, 10)
+  selector.send(PointerEvent { action: :down, point: at(69, 10), time: 1s, is_extending: true })
+  selector.mouse(:up, 70, 10, 1s)
+  expect selector.text() == "one two "
+}
