@@ -1,0 +1,70 @@
+// When a press starts to drag, tried with an unsteady hand on generated pages.
+
+import ../textselect { Action, Options, Point, Pointer, PointerEvent, Selector, Span }
+import ../samples { at }
+import ./pages { Page, Sections }
+
+// Only a press that picks a word or a paragraph has an allowance.
+table Kind     | pointer: Pointer | presses: Int | has_allowance: Bool {
+  click        | :mouse           | 1            | false
+  shift_click  | :mouse           | 3            | false
+  double_click | :mouse           | 2            | true
+  triple_click | :mouse           | 3            | true
+  long_press   | :finger(1)       | 1            | true
+  double_tap   | :finger(1)       | 2            | true
+  triple_tap   | :finger(1)       | 3            | true
+}
+
+// A way from where the press went down, in fifths of its allowance, so that some land right on it.
+type Fifths = Int where -6 <= it <= 6
+type Drift { right: Fifths, down: Fifths }
+
+const options = Options { mouse_slop: 5.0, finger_slop: 20.0 }
+
+fn Drift.from(self, origin: Point, pointer: Pointer) -> Point {
+  fifth = if pointer is :mouse { 1 } else { 4 }
+  Point { x: origin.x + F64(@right * fifth), y: origin.y + F64(@down * fifth) }
+}
+
+// Any earlier presses are a little to one side, since the allowance is around the last.
+fn pressed(page: Page, kind: Kind, origin: Point) -> Selector {
+  var selector = Selector(page.blocks, options)
+  pointer = kind.pointer
+  beside = Drift { right: 3, down: 0 }.from(origin, pointer)
+  for _ in 1..kind.presses {
+    for action in [Action.down, Action.up] {
+      selector.send(PointerEvent { action, point: beside, time: 0s, pointer })
+    }
+  }
+
+  is_extending = kind is :shift_click
+  selector.send(PointerEvent { action: :down, point: origin, time: 0s, pointer, is_extending })
+  selector.tick(1s)
+  selector
+}
+
+// What a drag to this point holds, which is what a Shift-click there would.
+fn extended(take selector: Selector, point: Point) -> Span {
+  selector.send(PointerEvent { action: :down, point, time: 1s, is_extending: true })
+  selector.span()
+}
+
+test "a press holds what it picked until it leaves its allowance, and drags from then on" (
+  sections: Sections,
+  across: u8,
+  down: u8,
+  path: List<Drift>,
+) {
+  page = Page(sections)
+  kind = each(Kind.all)
+  origin = at(Int(across) * 37 % 60, Int(down) * 53 % (page.height + 1))
+  start = pressed(page, kind, origin)
+  var selector = copy start, is_drag = not kind.has_allowance
+  for index, drift in path {
+    if drift.right.pow(2) + drift.down.pow(2) > 25 { is_drag = true }
+    point = drift.from(origin, kind.pointer)
+    action: Action = if index == path.size - 1 { :up } else { :move }
+    selector.send(PointerEvent { action, point, time: 1s, pointer: kind.pointer })
+    expect selector.span() == if is_drag { extended(start, point) } else { start.span() }
+  }
+}
