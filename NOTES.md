@@ -13,6 +13,7 @@
 4. When I point in a margin, I get the nearest line in that column, and not one in the next column.
 5. When I drag a handle, even past the other one, the other end stays put and the selection never
    vanishes.
+6. A press that stays in one place selects no more than the word or paragraph that it began on.
 
 ## Other rules
 - Above or below all the text, a pointer picks the first or last line, at the pointer's own x.
@@ -27,6 +28,9 @@
 - A double or triple click on a blank line or an empty cell selects nothing until it's dragged.
 - Each click of a series is within 500 ms of the last, and 4 units of the first (16 for a finger). A
   long press takes 500 ms, and a handle can be taken from 24 units away. Options changes these.
+- A long press, or a double or triple tap or click, holds just its word or paragraph until the
+  pointer is more than those 4 or 16 units from where that press went down. It then drags until the
+  release, even if it comes back. A single mouse press, a Shift-click and a handle follow every move.
 - A Shift-click extends from where the selection began, in the same unit, and isn't counted as a click.
 - A handle that's dragged exactly onto the other stays where it last was.
 - A finger is ignored while another pointer is down, though a second one stops a long press that

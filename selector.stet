@@ -22,6 +22,8 @@ type Press { pointer: Pointer, gesture: Gesture }
 
 type Gesture =
   | selecting
+  // A press at this point has picked a word or a paragraph, and isn't a drag until it moves off.
+  | holding_unit(Point)
   | holding_handle(Grip)
   // A finger at this point, which will be a long press at this time unless it taps or scrolls.
   | resting(Point, Duration)
@@ -63,7 +65,7 @@ pub fn Selector.next_tick(self) -> Duration? {
 pub fn Selector.tick(edit self, time: Duration) {
   if edit @press is some(press) and press.gesture is :resting(origin, due) and time >= due {
     @selection = Selection.begin(@document, origin, :word)
-    press.gesture = :selecting
+    press.gesture = :holding_unit(origin)
     @clicks.reset()
   }
 }
@@ -115,13 +117,17 @@ fn Selector.begin_press(edit self, event: PointerEvent) {
 }
 
 fn Selector.press_mouse(edit self, event: PointerEvent) {
-  @press = Press { pointer: event.pointer, gesture: :selecting }
-  if event.is_extending and edit @selection is some(selection) {
+  gesture: Gesture = if event.is_extending and edit @selection is some(selection) {
     @clicks.reset()
     selection.extend(@document, event.point)
+    :selecting
   } else {
-    @selection = Selection.begin(@document, event.point, @clicks.press(event, @options))
+    unit = @clicks.press(event, @options)
+    @selection = Selection.begin(@document, event.point, unit)
+    if unit is :character { :selecting } else { :holding_unit(event.point) }
   }
+
+  @press = Press { pointer: event.pointer, gesture }
 }
 
 fn Selector.press_finger(edit self, event: PointerEvent) {
@@ -130,7 +136,7 @@ fn Selector.press_finger(edit self, event: PointerEvent) {
   // A third tap comes before a handle, since the word from the second has put handles within reach.
   gesture: Gesture = if unit is not :character {
     @selection = Selection.begin(@document, event.point, unit)
-    :selecting
+    :holding_unit(event.point)
   } else if grab(@document, @span(), event.point, @options.handle_reach) is some((which, grip)) {
     if edit @selection is some(selection) { selection.hold(which) }
     :holding_handle(grip)
@@ -145,7 +151,11 @@ fn Selector.drag(edit self, event: PointerEvent) {
   press = @press else return
   @clicks.drag(event, @options)
   match press.gesture {
-    :selecting => if edit @selection is some(selection) { selection.extend(@document, event.point) }
+    :holding_unit(origin) if is_still_at(origin, event, @options) => {}
+    :holding_unit(_) | :selecting => {
+      @press = Press { ..press, gesture: :selecting }
+      if edit @selection is some(selection) { selection.extend(@document, event.point) }
+    }
     :holding_handle(grip) => if edit @selection is some(selection) {
       before = selection.span
       selection.move_handle(@document, grip.aim(event.point))
