@@ -16,10 +16,15 @@ pub fn line(text: Str, x: Int = 0, y: Int = 0) -> Line {
   made
 }
 
-// Each | is a place where the paragraph wraps.
+// Each | is a place where the paragraph wraps. A ~ before one is a space that was dropped there.
 pub fn lines(text: Str, x: Int = 0, y: Int = 0) -> List<Line> {
   var made = List<Line>()
-  for part in text.split('|') { made.push(line(part, x, y + 20 * made.size)) }
+  for part in text.split('|') {
+    var next = line(part.trim_suffix("~"), x, y + 20 * made.size)
+    if part.ends_with("~") { next.ending = :dropped_space }
+    made.push(next)
+  }
+
   made
 }
 

@@ -380,3 +380,87 @@ test "a Shift-click follows the smallest move, even by words" {
   selector.mouse(:up, 70, 10, 1s)
   expect selector.text() == "one two "
 }
+
+const wide = "one two three four"
+const narrow = "one two~|three four"
+
+fn Selector.show(edit self, text: Str) { @set_blocks([paragraph(text)]) }
+
+fn dragged(text: Str, from: Point, to: Point) -> Selector {
+  var selector = Selector([paragraph(text)])
+  selector.send(PointerEvent { action: :down, point: from, time: 0s })
+  selector.send(PointerEvent { action: :up, point: to, time: 1s })
+  selector
+}
+
+test "a word stays selected when a space before it is dropped, and when it's drawn again" {
+  var selector = Selector([paragraph(wide)])
+  selector.hold(2, 155, 10)
+  selector.mouse(:up, 155, 10)
+  selector.show(narrow)
+  expect selector.text() == "four" and selector.highlights() == [rect(60, 20, 100, 40)]
+  selector.show(wide)
+  expect selector.text() == "four" and selector.highlights() == [rect(140, 0, 180, 20)]
+}
+
+test "a dropped space inside the selection is highlighted once it's drawn" {
+  var selector = dragged(narrow, at(40, 10), at(50, 30))
+  expect selector.text() == "two three"
+  selector.show(wide)
+  expect selector.text() == "two three" and selector.highlights() == [rect(40, 0, 130, 20)]
+}
+
+test "a space at an end leaves the selection when it's dropped, and doesn't come back" {
+  var selector = dragged(wide, at(40, 10), at(80, 10))
+  expect selector.text() == "two "
+  for text in [narrow, wide] {
+    selector.show(text)
+    expect selector.text() == "two" and selector.highlights() == [rect(40, 0, 70, 20)]
+  }
+}
+
+test "a selection of just a space is cleared when that's dropped" {
+  var selector = dragged(wide, at(70, 10), at(80, 10))
+  selector.show(narrow)
+  expect selector.text() == "" and selector.highlights().is_empty() and selector.handles() is none
+  selector.shift_click(0, 10)
+  expect selector.text() == ""
+}
+
+test "a drag keeps its first word when the wraps move, and ends when the text changes" {
+  var selector = Selector([paragraph(wide)])
+  selector.hold(2, 105, 10)
+  selector.show(narrow)
+  selector.mouse(:move, 5, 10)
+  expect selector.text() == "one two three"
+  selector.show("one too three four")
+  expect selector.text() == "" and not selector.is_dragging()
+}
+
+test "a handle's drag keeps its fixed end when the wraps move" {
+  var selector = dragged(narrow, at(0, 30), at(50, 30))
+  selector.touch(:down, 50, 30, 2s)
+  selector.show(wide)
+  expect selector.text() == "three" and selector.held_handle() == :end
+  selector.touch(:move, 160, 10, 3s)
+  expect selector.text() == "three fo"
+  selector.show(narrow)
+  selector.touch(:up, 40, 10, 4s)
+  expect selector.text() == "two"
+}
+
+test "a click beside a dropped space stays on its side, for a later Shift-click" {
+  (click, x, copied) = each((at(70, 10), 0, "one two"), (at(0, 30), 130, "three"))
+  var selector = dragged(narrow, click, click)
+  for text in [wide, narrow, wide] { selector.show(text) }
+  selector.shift_click(x, 10)
+  expect selector.text() == copied
+}
+
+test "a dropped space stands for one space, and for nothing else" {
+  var selector = dragged(narrow, at(0, 30), at(50, 30))
+  selector.show(
+    each("one twothree", "one two|three", "one two ~|three", "one two-three", "one two")
+  )
+  expect selector.text() == ""
+}
