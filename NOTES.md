@@ -14,6 +14,7 @@
 5. When I drag a handle, even past the other one, the other end stays put and the selection never
    vanishes.
 6. A press that stays in one place selects no more than the word or paragraph that it began on.
+7. When only the wraps move, what I copy stays the same, but for a dropped space at either end.
 
 ## Other rules
 - Above or below all the text, a pointer picks the first or last line, at the pointer's own x.
@@ -35,6 +36,12 @@
 - A handle that's dragged exactly onto the other stays where it last was.
 - A finger is ignored while another pointer is down, though a second one stops a long press that
   hasn't begun. A mouse press always takes over. A cancel keeps what's selected.
+- A new layout keeps the selection, any drag and where a Shift-click extends from, if the text up to
+  the selection's end is the same. A dropped space counts as one space, and other breaks don't count.
+  Any other change up to there clears the selection and ends the drag.
+- A space at either end of the selection leaves it when it's dropped, and stays out when it's drawn
+  again. If that was all it held, the selection is cleared and any drag ends, even a handle's.
+- A click at a wrap stays on its own side of the dropped space.
 - Copied text has no separator at its start or end, with one exception. If several rows are copied
   and the first begins with empty cells, it gets their tabs.
 - When a selection crosses cells, the breaks inside each cell are copied as spaces.

@@ -40,6 +40,16 @@ pub fn Document.span_at(self, point: Point, unit: Unit) -> Span {
   Span.empty_at(@boundaries.around(hit.place, :character).end)
 }
 
+// Returns the offsets of what a point picked. Where a space was dropped, the end of one line and
+// the start of the next are the same place, so the point says which side of the space is meant.
+pub fn Document.offsets_picked(self, span: Span, point: Point) -> Span {
+  if span.is_empty() and @layout.hit(point)?.character is some(index) and index >= span.start {
+    return Span.empty_at(@transcript.offset_after(span.start))
+  }
+
+  @transcript.offsets_of(span)
+}
+
 // Returns where a character is drawn, along with any accents, and the way that it runs.
 pub fn Document.character_box(self, index: Size) -> (Rect, Direction) {
   require index < @size()

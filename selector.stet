@@ -33,12 +33,17 @@ pub fn Selector.new(blocks: [Block], options: Options = Options {}) -> Selector 
   Selector { document: Document(blocks), options }
 }
 
-// Takes a new layout, as after a resize. The selection and any drag carry on if the characters up
-// to the selection's end are the same, so text may be added below it. If not, it's cleared, since
-// it might now hold text that nobody chose. A failure changes nothing.
+// Takes a new layout, as after a resize. The selection and any drag carry on if the text up to the
+// selection's end is the same, counting each dropped space as a space, so text may be added below
+// it. If not, it's cleared, since it might now hold text that nobody chose. A space at either end
+// leaves the selection if it's now dropped. A failure changes nothing.
 pub fn Selector.set_blocks(edit self, blocks: [Block]) fails BadRect {
   document = Document(blocks)
-  if not document.transcript.agrees_with(@document.transcript, @span().end) { @clear() }
+  if @selection is some(selection) {
+    @selection = selection.carried(@document.transcript, document.transcript)
+    if @selection is none { @abandon_press() }
+  }
+
   @document = document
 }
 
@@ -96,7 +101,7 @@ pub fn Selector.text(self) -> Text { @document.transcript.text(@span()) }
 // Selects everything, and ends any drag.
 pub fn Selector.select_all(edit self) {
   @clear()
-  @selection = Selection.between(0, @document.size())
+  @selection = Selection.between(@document, 0, @document.size())
 }
 
 // Selects nothing, and ends any drag.
@@ -138,7 +143,7 @@ fn Selector.press_finger(edit self, event: PointerEvent) {
     @selection = Selection.begin(@document, event.point, unit)
     :holding_unit(event.point)
   } else if grab(@document, @span(), event.point, @options.handle_reach) is some((which, grip)) {
-    if edit @selection is some(selection) { selection.hold(which) }
+    if edit @selection is some(selection) { selection.hold(@document, which) }
     :holding_handle(grip)
   } else {
     :resting(event.point, event.time + @options.long_press_time)

@@ -1,7 +1,7 @@
 import ./blocks { Character, Line }
 import ./events { Action }
 import ./handles { Handle }
-import ./samples { at, frame, grid, mixed_line, paragraph, rect }
+import ./samples { at, frame, grid, line, mixed_line, paragraph, rect }
 
 fn page() -> Selector {
   Selector([
@@ -455,6 +455,16 @@ test "a click beside a dropped space stays on its side, for a later Shift-click"
   for text in [wide, narrow, wide] { selector.show(text) }
   selector.shift_click(x, 10)
   expect selector.text() == copied
+}
+
+test "a click in the margin is after a dropped space, even where the line starts from the right" {
+  var second = mixed_line("AB", [1, 0])
+  second.rect = rect(0, 20, 20, 40)
+  var selector = Selector([:paragraph([Line { ..line("one"), ending: :dropped_space }, second])])
+  selector.mouse(:down, -5, 30)
+  selector.show("one AB")
+  selector.mouse(:up, 60, 10)
+  expect selector.text() == "AB"
 }
 
 test "a dropped space stands for one space, and for nothing else" {

@@ -8,6 +8,11 @@ pub fn Span.is_empty(self) -> Bool { @start == @end }
 
 pub fn Span.has(self, index: Int) -> Bool { @start <= index < @end }
 
+// Moves each end to the nearest place in another span.
+pub fn Span.within(self, outer: Span) -> Span {
+  Span { start: @start.clamp(outer.start, outer.end), end: @end.clamp(outer.start, outer.end) }
+}
+
 // Returns the smallest span that includes both.
 pub fn Span.union(self, other: Span) -> Span {
   Span { start: min(@start, other.start), end: max(@end, other.end) }

@@ -1,10 +1,14 @@
 // A document's selectable characters in reading order, with the breaks between them. It knows
 // nothing of where they're drawn.
+//
+// A place counts those characters, so it changes when a layout drops other spaces. An offset counts
+// the dropped spaces too, so it's the same however the lines wrap.
 
 import ./blocks { Block, Frame, Line, LineEnding }
 import ./spans { Span }
 
-pub type Transcript { entries: List<Entry> }
+// `dropped` has the place of each dropped space, in order.
+pub type Transcript { entries: List<Entry>, dropped: List<Size> }
 
 // One character, and the breaks since the one before. Blank lines and empty cells make several.
 type Entry { text: Text, breaks: List<Break> }
@@ -20,7 +24,7 @@ pub fn Transcript.new(blocks: [Block]) -> Transcript {
 
   var writer = Writer {}
   writer.add_blocks(blocks, 0)
-  Transcript { entries: take writer.entries }
+  Transcript { entries: take writer.entries, dropped: take writer.dropped }
 }
 
 pub fn Transcript.size(self) -> Size { @entries.size }
@@ -31,14 +35,51 @@ pub fn Transcript.character(self, index: Size) -> Str {
   @entries[index].text
 }
 
-// Whether both begin with the same `count` characters, whatever breaks are between them.
-pub fn Transcript.agrees_with(self, other: Transcript, count: Size) -> Bool {
-  if count > @size() or count > other.size() { return false }
-  for index in 0..count {
-    if @character(index) != other.character(index) { return false }
+// Returns the offset of a place, before any spaces that were dropped there.
+pub fn Transcript.offset_before(self, place: Size) -> Size {
+  place + @dropped.partition_point(at => at < place)
+}
+
+// Returns the offset of a place, after any spaces that were dropped there.
+pub fn Transcript.offset_after(self, place: Size) -> Size {
+  place + @dropped.partition_point(at => at <= place)
+}
+
+// Returns the offsets of a span's text, without the dropped spaces just outside it.
+pub fn Transcript.offsets_of(self, span: Span) -> Span {
+  end = @offset_before(span.end)
+  if span.is_empty() { Span.empty_at(end) } else { Span { start: @offset_after(span.start), end } }
+}
+
+// Returns the characters that are between two offsets.
+pub fn Transcript.span_of(self, offsets: Span) -> Span {
+  Span { start: @place_of(offsets.start), end: @place_of(offsets.end) }
+}
+
+fn Transcript.place_of(self, offset: Size) -> Size {
+  var passed = 0
+  while passed < @dropped.size and @dropped[passed] + passed < offset { passed += 1 }
+  offset - passed
+}
+
+// Whether both have the same text up to an offset. A dropped space counts as a space, and other
+// breaks don't count.
+pub fn Transcript.agrees_with(self, other: Transcript, end: Size) -> Bool {
+  if end > @offset_after(@size()) or end > other.offset_after(other.size()) { return false }
+  var passed = 0, other_passed = 0
+  for offset in 0..end {
+    if @read(offset, edit passed) != other.read(offset, edit other_passed) { return false }
   }
 
   true
+}
+
+// Returns what's at each offset in turn. `passed` counts the dropped spaces so far.
+fn Transcript.read(self, offset: Size, edit passed: Int) -> Str {
+  place = offset - passed
+  if @dropped.get(passed) != place { return @character(place) }
+  passed += 1
+  " "
 }
 
 // Says what parts a character from the one before it.
@@ -115,6 +156,7 @@ fn Transcript.empty_cells_before(self, first: Size, rest: [Entry], table_depth: 
 
 type Writer {
   entries: List<Entry> = [],
+  dropped: List<Size> = [],
   // The breaks that the next character will get.
   pending: List<Break> = [],
   // How the last line ended, or none at the start of the document or of a cell.
@@ -190,7 +232,10 @@ fn Writer.end_paragraph(edit self) {
 fn Writer.start_line(edit self, depth: Int) {
   match @last_ending else return {
     :wrapped => {}
-    :dropped_space => @pending.push(Break { kind: :space, depth })
+    :dropped_space => {
+      @pending.push(Break { kind: :space, depth })
+      @dropped.push(@entries.size)
+    }
     :line_break => @pending.push(Break { kind: :line, depth })
   }
 }
