@@ -474,3 +474,21 @@ test "a dropped space stands for one space, and for nothing else" {
   )
   expect selector.text() == ""
 }
+
+test "a long press takes the word that it began on, though the wraps move while it rests" {
+  var selector = Selector([paragraph(wide)])
+  selector.touch(:down, 105, 10, 0s)
+  selector.show(narrow)
+  selector.tick(500ms)
+  selector.touch(:up, 105, 10, 700ms)
+  expect selector.text() == "three" and selector.highlights() == [rect(0, 20, 50, 40)]
+}
+
+test "a finger whose word changes while it rests can still tap, but isn't a long press" {
+  (lifted, copied) = each((100ms, ""), (700ms, "one"))
+  var selector = dragged(wide, at(0, 10), at(30, 10))
+  selector.touch(:down, 105, 10, 0s)
+  selector.show("one or two three four")
+  selector.touch(:up, 105, 10, lifted)
+  expect selector.text() == copied and not selector.is_dragging()
+}
