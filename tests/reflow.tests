@@ -1,7 +1,9 @@
 // One text is wrapped in generated ways, and checked against positions in that text, which no
 // layout changes.
 
-import ../textselect { Action, Block, Line, LineEnding, Point, PointerEvent, Rect, Selector, Span }
+import ../textselect {
+  Action, Block, Line, LineEnding, Point, Pointer, PointerEvent, Rect, Selector, Span,
+}
 import ../samples { at, line, rect }
 
 const length = 10
@@ -200,4 +202,37 @@ test "however it's wrapped, a change to the text clears a selection that it isn'
   next = Flow(changed, second)
   selector.set_blocks(next.blocks)
   expect_selected(selector, changed, next, if index < word.end { none } else { next.trim(word) })
+}
+
+// The layouts come 200 ms apart, so on both sides of the time at which a long press is noticed.
+test "a press that stays still holds what it began on, whenever the wraps move" (
+  source: Source,
+  first: Cuts,
+  press: Aim,
+  layouts: [Cuts; 4],
+) {
+  (pointer, presses, clicks) = each(
+    (Pointer.finger(1), 1, 2),
+    (Pointer.finger(1), 2, 2),
+    (Pointer.finger(1), 3, 3),
+    (Pointer.mouse, 2, 2),
+    (Pointer.mouse, 3, 3),
+  )
+
+  var flow = Flow(source, first)
+  var selector = Selector(flow.blocks), time = 0s
+  (point, picked) = flow.aim(press, clicks) else return
+  for _ in 0..presses {
+    selector.send(PointerEvent { action: :down, point, time, pointer })
+  }
+
+  var span: Span? = picked
+  for cuts in layouts {
+    flow = Flow(source, cuts)
+    selector.set_blocks(flow.blocks)
+    if span is some(before) { span = flow.trim(before) }
+    time += 200ms
+    selector.send(PointerEvent { action: :move, point, time, pointer })
+    expect_selected(selector, source, flow, if presses == 1 and time < 500ms { none } else { span })
+  }
 }
