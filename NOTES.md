@@ -41,6 +41,8 @@
   Any other change up to there clears the selection and ends the drag.
 - A space at either end of the selection leaves it when it's dropped, and stays out when it's drawn
   again. If that was all it held, the selection is cleared and any drag ends, even a handle's.
+- A long press takes the word that the finger went down on, even if a new layout has moved it since.
+  If the text up to that word's end has changed, the finger can still tap, but selects nothing.
 - A click at a wrap stays on its own side of the dropped space.
 - Copied text has no separator at its start or end, with one exception. If several rows are copied
   and the first begins with empty cells, it gets their tabs.

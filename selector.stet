@@ -25,8 +25,9 @@ type Gesture =
   // A press at this point has picked a word or a paragraph, and isn't a drag until it moves off.
   | holding_unit(Point)
   | holding_handle(Grip)
-  // A finger at this point, which will be a long press at this time unless it taps or scrolls.
-  | resting(Point, Duration)
+  // A finger at this point, which will be a long press at this time unless it taps or scrolls. It
+  // keeps the word that it went down on, which is none if a new layout has lost that.
+  | resting(Point, Duration, Selection?)
 
 // Starts with nothing selected. The selector keeps what it needs of the blocks.
 pub fn Selector.new(blocks: [Block], options: Options = Options {}) -> Selector fails BadRect {
@@ -42,6 +43,10 @@ pub fn Selector.set_blocks(edit self, blocks: [Block]) fails BadRect {
   if @selection is some(selection) {
     @selection = selection.carried(@document.transcript, document.transcript)
     if @selection is none { @abandon_press() }
+  }
+
+  if edit @press is some(press) and press.gesture is :resting(origin, due, some(word)) {
+    press.gesture = :resting(origin, due, word.carried(@document.transcript, document.transcript))
   }
 
   @document = document
@@ -63,13 +68,14 @@ pub fn Selector.send(edit self, event: PointerEvent) {
 
 // Returns when to call `tick`, if a finger is resting and might become a long press.
 pub fn Selector.next_tick(self) -> Duration? {
-  if @press?.gesture is some(:resting(_, due)) { due } else { none }
+  if @press?.gesture is some(:resting(_, due, _)) { due } else { none }
 }
 
 // Says what time it is, since a resting finger sends no events. It's safe to call on every frame.
 pub fn Selector.tick(edit self, time: Duration) {
-  if edit @press is some(press) and press.gesture is :resting(origin, due) and time >= due {
-    @selection = Selection.begin(@document, origin, :word)
+  if edit @press is some(press) and press.gesture is :resting(origin, due, word) and time >= due {
+    if word is none { return @abandon_press() }
+    @selection = word
     press.gesture = :holding_unit(origin)
     @clicks.reset()
   }
@@ -78,7 +84,7 @@ pub fn Selector.tick(edit self, time: Duration) {
 // Whether a pointer is changing the selection. Meanwhile, keep sending its events even if it leaves
 // the view, and don't scroll with it.
 pub fn Selector.is_dragging(self) -> Bool {
-  @press is some(press) and press.gesture is not :resting(_, _)
+  @press is some(press) and press.gesture is not :resting(_, _, _)
 }
 
 // Returns which characters are selected. It's empty if none are.
@@ -114,7 +120,7 @@ fn Selector.begin_press(edit self, event: PointerEvent) {
   if event.pointer is :mouse { return @press_mouse(event) }
   if @press is some(first) and first.pointer != event.pointer {
     // A second finger doesn't disturb a drag. Before one, it means a pinch, and not a long press.
-    if first.gesture is :resting(_, _) { @abandon_press() }
+    if first.gesture is :resting(_, _, _) { @abandon_press() }
     return
   }
 
@@ -146,7 +152,8 @@ fn Selector.press_finger(edit self, event: PointerEvent) {
     if edit @selection is some(selection) { selection.hold(@document, which) }
     :holding_handle(grip)
   } else {
-    :resting(event.point, event.time + @options.long_press_time)
+    word = Selection.begin(@document, event.point, :word)
+    :resting(event.point, event.time + @options.long_press_time, word)
   }
 
   @press = Press { pointer: event.pointer, gesture }
@@ -169,13 +176,13 @@ fn Selector.drag(edit self, event: PointerEvent) {
       if selection.span != before { @clicks.reset() }
     }
     // A finger that moves off at once is scrolling.
-    :resting(origin, _) => if not is_still_at(origin, event, @options) { @abandon_press() }
+    :resting(origin, _, _) => if not is_still_at(origin, event, @options) { @abandon_press() }
   }
 }
 
 fn Selector.release(edit self, event: PointerEvent) {
   @drag(event)
-  is_tap = @press?.gesture is some(:resting(_, _))
+  is_tap = @press?.gesture is some(:resting(_, _, _))
   if is_tap { @selection = none }
   @press = none
 }
