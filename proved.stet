@@ -33,6 +33,51 @@ pub fn double_click_and_drag(
   }
 }
 
+// A double click whose pointer stays in one place selects just that word.
+pub fn double_click_and_stay(
+  edit selector: Selector,
+  first: PointerEvent,
+  release: PointerEvent,
+  second: PointerEvent,
+  later: [PointerEvent],
+) {
+  proved require selector.is_double_click(first, release, second)
+  proved require every event in later { selector.stays_at(second.point, event) }
+
+  spec word = (old selector).word_at(second.point)
+
+  claim selector.span() == word
+
+  selector.clear()
+  selector.send(first)
+  selector.send(release)
+  selector.send(second)
+  for event in later {
+    invariant selector.is_holding(word, second.point)
+
+    selector.send(event)
+  }
+}
+
+// So does a long press.
+pub fn long_press_and_stay(edit selector: Selector, press: PointerEvent, later: [PointerEvent]) {
+  proved require press.action is :down and press.pointer is not :mouse
+  proved require every event in later { selector.stays_at(press.point, event) }
+
+  spec word = (old selector).word_at(press.point)
+
+  claim selector.span() == word
+
+  selector.clear()
+  selector.send(press)
+  if selector.next_tick() is some(due) { selector.tick(due) }
+  for event in later {
+    invariant selector.is_holding(word, press.point)
+
+    selector.send(event)
+  }
+}
+
 // Once a finger has taken hold of a handle, the other end stays put and something stays selected.
 // Returns the handle that the press took, if any.
 pub fn drag_handle(edit selector: Selector, press: PointerEvent, later: [PointerEvent]) -> End? {

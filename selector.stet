@@ -231,3 +231,15 @@ internal spec fn Selector.is_double_click(
 internal spec fn Selector.is_anchored_at(self, first: Span) -> Bool {
   @selection is some(selection) and selection.anchor == first and @next_tick() is none
 }
+
+// Whether an event isn't a new press, and is within its pointer's allowance of a point.
+internal spec fn Selector.stays_at(self, origin: Point, event: PointerEvent) -> Bool {
+  slop = if event.pointer is :mouse { @options.mouse_slop } else { @options.finger_slop }
+  event.action is not :down and origin.distance_to(event.point) <= slop
+}
+
+// Whether just `picked` is selected, and any press that's down is holding it at `origin`.
+internal spec fn Selector.is_holding(self, picked: Span, origin: Point) -> Bool {
+  @span() == picked
+    and if @press is some(press) { press.gesture is :holding_unit(at) and identical(at, origin) }
+}
