@@ -1,10 +1,9 @@
 # Notes
 
 ## Open questions about the spec
-- **Does a press on an unselectable part start a selection?** Here it does, as a margin would, so
-  that a drag can begin on a line number or a bullet. A program keeps a button's presses to itself.
-- **What does a selection across table rows hold?** Here it's everything between its two ends in
-  reading order, as in a paragraph. It's never a rectangle of cells.
+- **Is `:dropped_space` on a paragraph's last line a space?** Here it isn't, when layouts are compared
+  or when text is copied. A layout that drops a paragraph's last space has to add a blank line after
+  it, or a selection that reaches that far is cleared.
 
 ## Rules that must always hold
 1. What I copy is exactly what's highlighted, in reading order, with only separators added.
@@ -17,6 +16,10 @@
 7. When only the wraps move, what I copy stays the same, but for a dropped space at either end.
 
 ## Other rules
+- A press on an unselectable part starts a selection as a margin would, so a drag can begin on a
+  line number or a bullet. A program keeps a button's presses to itself.
+- A drag across table rows holds everything between its ends in reading order, and never a rectangle
+  of cells.
 - Above or below all the text, a pointer picks the first or last line, at the pointer's own x.
 - The gutter belongs to the nearer column. A column with no lines is its neighbors' margin.
 - An edge that two lines, cells or characters share belongs to the lower or right one.

@@ -492,3 +492,24 @@ test "a finger whose word changes while it rests can still tap, but isn't a long
   selector.touch(:up, 105, 10, lifted)
   expect selector.text() == copied and not selector.is_dragging()
 }
+
+test "the ending of a paragraph's last line doesn't count when layouts are compared" {
+  var selector = Selector([paragraph("one"), paragraph("two", 0, 20)])
+  selector.select_all()
+  selector.set_blocks([paragraph("one~"), paragraph("two~", 0, 20)])
+  expect selector.text() == "one\ntwo"
+}
+
+test "a press on an unselectable part starts a selection as a margin would" {
+  var selector = Selector([:unselectable(paragraph("header")), paragraph("##one two", 0, 20)])
+  selector.mouse(:down, 5, each(10, 30))
+  selector.mouse(:up, 50, 30)
+  expect selector.text() == "one"
+}
+
+test "a drag down a table holds everything between its ends in reading order" {
+  var selector = Selector([grid(["a,b,c", "d,e,f"])])
+  selector.mouse(:down, 100, 10)
+  selector.mouse(:up, 110, 30)
+  expect selector.text() == "b\tc\nd\te"
+}
