@@ -6,10 +6,16 @@ const sentence = "The quick brown fox jumps over the lazy dog, and then it runs 
 const paragraphs = 3000
 const lines_each = 5
 
-fn book() -> List<Block> {
+fn book(drops_spaces: Bool) -> List<Block> {
   List.filled_by(paragraphs, number => Block.paragraph(List.filled_by(lines_each, row => {
     top = F64(number * lines_each + row) * 20.0
-    Line.measured(sentence, Point { x: 0.0, y: top }, 20.0, _ => 10.0)
+    var line = Line.measured(sentence, Point { x: 0.0, y: top }, 20.0, _ => 10.0)
+    if drops_spaces and row < lines_each - 1 {
+      _ = line.characters.pop()
+      line.ending = :dropped_space
+    }
+
+    line
   })))
 }
 
@@ -25,18 +31,21 @@ fn mouse(edit selector: Selector, action: Action, y: Int) -> Int {
   selector.span().end
 }
 
-fn main() {
-  blocks = book()
-  var selector = Selector([])
-  timed("set_blocks", 1, _ => {
+fn time_layout(name: Str, edit selector: Selector, blocks: [Block]) {
+  timed(name, 1, _ => {
     selector.set_blocks(blocks) catch e { panic("{e}") }
-    blocks.size
+    selector.span().end
   })
+}
 
+fn main() {
+  var selector = Selector([])
+  time_layout("set_blocks", edit selector, book(drops_spaces: false))
   _ = mouse(edit selector, :down, 0)
   timed("a move", 100, round => mouse(edit selector, :move, round * 3000))
   selector.select_all()
   timed("highlights of everything", 10, _ => selector.highlights().size)
   timed("handles", 100, _ => Int(selector.handles() is not none))
   timed("text of everything", 10, _ => selector.text().size)
+  time_layout("set_blocks with everything selected", edit selector, book(drops_spaces: true))
 }
