@@ -48,6 +48,7 @@
   If the text up to that word's end has changed, the finger can still tap, but selects nothing.
 - A click at a wrap stays on its own side of the dropped space.
 - Copied text has no separator at its start or end, with one exception. If several rows are copied
-  and the first begins with empty cells, it gets their tabs.
+  and the first begins with empty cells, it gets their tabs. It doesn't if there's any text before
+  the selection in that row, even a dropped space.
 - When a selection crosses cells, the breaks inside each cell are copied as spaces.
 - A line whose characters are all unselectable is copied as a blank line.

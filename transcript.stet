@@ -149,9 +149,14 @@ fn Transcript.empty_cells_before(self, first: Size, rest: [Entry], table_depth: 
   depth = table_depth else return 0
   if not rest.any(entry => entry.breaks.has(Break { kind: :row, depth })) { return 0 }
 
-  breaks = @entries[first].breaks.filter(each => each.depth <= depth)
-  row_start = breaks.find_last_where(each => each != Break { kind: :cell, depth })
-  if row_start is some(at) { breaks.size - at - 1 } else if first == 0 { breaks.size } else { 0 }
+  breaks = @entries[first].breaks
+  next_cell = Break { kind: :cell, depth }
+  row_start = breaks.find_last_where(each => each.depth <= depth and each != next_cell)
+  if row_start is none and first > 0 { return 0 }
+
+  // A dropped space is text too, or the copy would gain tabs when the wraps move.
+  in_row = if row_start is some(at) { breaks[at + 1..] } else { breaks[..] }
+  if in_row.any(each => each.kind is :space) { 0 } else { in_row.count(each => each == next_cell) }
 }
 
 type Writer {

@@ -63,6 +63,12 @@ test "no tab leads a single row, or stands for a cell that has text" {
   expect copied([grid(["w,,x", "a,b,c"])], 1) == "x\na\tb\tc"
 }
 
+test "a space at the start of a row leaves out the tabs, whether it's drawn or dropped" {
+  expect copied([grid([", x", "a,b"])], 1) == "x\na\tb"
+  expect copied([grid([",~|x", "a,b"])]) == "x\na\tb"
+  expect copied([grid(["~|,x", "a,b"])]) == "x\na\tb"
+}
+
 test "a cell's own breaks become spaces only when the span leaves the cell" {
   cell = holding([paragraph("a"), paragraph("b"), grid(["c,d", "e,f"])])
   blocks: List<Block> = [:table([[cell, frame("g", 0, 0)], [frame("h", 0, 0)]])]
