@@ -42,7 +42,9 @@ pub fn Selector.set_blocks(edit self, blocks: [Block]) fails BadRect {
   document = Document(blocks)
   if @selection is some(selection) {
     @selection = selection.carried(@document.transcript, document.transcript)
-    if @selection is none { @abandon_press() }
+
+    // A resting finger has a word of its own, which may still be there.
+    if @selection is none and @next_tick() is none { @abandon_press() }
   }
 
   if edit @press is some(press) and press.gesture is :resting(origin, due, some(word)) {

@@ -513,3 +513,12 @@ test "a drag down a table holds everything between its ends in reading order" {
   selector.mouse(:up, 110, 30)
   expect selector.text() == "b\tc\nd\te"
 }
+
+test "a long press goes on, though a new layout clears what was selected before it" {
+  var selector = dragged(wide, at(140, 10), at(180, 10))
+  selector.touch(:down, 15, 10, 2s)
+  selector.show("one two three five")
+  expect selector.text() == ""
+  selector.tick(3s)
+  expect selector.text() == "one"
+}
