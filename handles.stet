@@ -20,8 +20,11 @@ pub data Handles { start: Handle, end: Handle }
 pub data Grip { right: F64, down: F64 }
 
 pub fn Grip.aim(self, finger: Point) -> Point {
-  Point { x: finger.x + @right, y: finger.y + @down }
+  Point { x: finite(finger.x + @right), y: finite(finger.y + @down) }
 }
+
+// A sum that overflows is beyond all the text, and so is the largest number.
+fn finite(sum: F64) -> F64 { sum.clamp(-F64.max_value(), F64.max_value()) }
 
 // Returns none if nothing is selected.
 internal fn Handles.of(document: Document, span: Span) -> Handles? {

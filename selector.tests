@@ -522,3 +522,15 @@ test "a long press goes on, though a new layout clears what was selected before 
   selector.tick(3s)
   expect selector.text() == "one"
 }
+
+test "a handle can be dragged to the largest coordinate that there is" {
+  var huge = line("ab")
+  huge.characters[0].rect.right = 1e308
+  huge.characters[1].rect = Rect { ..huge.characters[0].rect, left: 1e308, right: 1.1e308 }
+  var selector = Selector([:paragraph([huge])])
+  selector.select_all()
+  selector.touch(:down, 0, 10, 0s)
+  far = Point { x: F64.max_value(), y: 10.0 }
+  selector.send(PointerEvent { action: :move, point: far, time: 0s, pointer: :finger(1) })
+  expect selector.text() == "ab"
+}
