@@ -50,8 +50,14 @@ pub fn distance(low: F64, high: F64, at: F64) -> F64 {
 }
 
 // A key that sorts intervals from the nearest. Where two touch, their shared edge belongs to the
-// second, as a pixel's does.
-pub fn miss(low: F64, high: F64, at: F64) -> (F64, Bool) { (distance(low, high, at), at >= high) }
+// second, as a pixel's does. From very far away the distances round to the same number, and then
+// the nearer edge decides.
+pub type Miss = (F64, Bool, F64)
+
+pub fn miss(low: F64, high: F64, at: F64) -> Miss {
+  edge = if at >= high { -high } else if at < low { low } else { -F64.infinity() }
+  (distance(low, high, at), at >= high, edge)
+}
 
 // Each end is halved first, since their sum could overflow.
 pub fn middle(low: F64, high: F64) -> F64 { low / 2.0 + high / 2.0 }

@@ -101,3 +101,13 @@ test "a bad rectangle is refused, wherever it is" {
   expect "{BadRect { rect: bad }}"
     == "the rectangle from (5, 0) to (4, 20) isn't finite, or is inside out"
 }
+
+test "a pointer picks the nearest line even from so far away that distances round to the same" {
+  far = each(1e20, F64.max_value())
+  columns: Block = :columns([frame("a|b", 0, 0, 40), frame("c|d", 100, 0, 40)])
+  block = each(columns, grid(["a,c", "b,d"]))
+  for (x, y, index) in [(-far, -far, "a"), (far, 5.0, "c"), (5.0, far, "b"), (far, far, "d")] {
+    hit = Layout([block]).hit(Point { x, y })
+    expect Transcript([block]).character(hit?.character else panic("it has text")) == index
+  }
+}

@@ -1,6 +1,6 @@
 // Finds the line that a pointer picks, by narrowing down to a column or a cell first.
 
-import ./geometry { Point, Rect, bounds, distance, middle, miss }
+import ./geometry { Miss, Point, Rect, bounds, distance, middle, miss }
 
 pub type Region { pub readonly rect: Rect, content: Content } where rect.is_valid()
 
@@ -40,21 +40,40 @@ pub fn Region.line_at(self, point: Point) -> Size {
 fn nearest(parts: Parts, arrangement: Arrangement, point: Point) -> Size {
   claim result < parts.size and is_nearest(parts[result], parts, arrangement, point)
 
-  parts.find_min_by(part => rank(part.rect, arrangement, point)) else panic("a group has parts")
-}
+  var best =
+    parts.find_min_by(part => gap(part.rect, arrangement, point)) else panic("a group has parts")
 
-fn rank(rect: Rect, arrangement: Arrangement, point: Point) -> (F64, Bool, F64, Bool, F64) {
-  claim if rect.is_valid() {
-    result.0 == reach(rect, arrangement, point) and not result.2.is_nan() and not result.4.is_nan()
+  least = gap(parts[best].rect, arrangement, point)
+  for index in best + 1..parts.size {
+    rect = parts[index].rect
+    if gap(rect, arrangement, point) == least
+        and tie_rank(rect, arrangement, point) < tie_rank(parts[best].rect, arrangement, point) {
+      best = index
+    }
   }
 
-  Rect { left, top, right, bottom } = rect
-  (across, is_right) = miss(left, right, point.x)
-  (down, is_below) = miss(top, bottom, point.y)
+  best
+}
+
+fn gap(rect: Rect, arrangement: Arrangement, point: Point) -> F64 {
+  claim if rect.is_valid() { result == reach(rect, arrangement, point) }
+
+  down = distance(rect.top, rect.bottom, point.y)
+  across = distance(rect.left, rect.right, point.x)
   match arrangement {
-    :stacked => (down, is_below, across, is_right, (middle(top, bottom) - point.y).abs())
-    :side_by_side => (across, is_right, down, is_below, (middle(left, right) - point.x).abs())
-    :tiled => (down + across, is_below, across, is_right, 0.0)
+    :stacked => down
+    :side_by_side => across
+    :tiled => down + across
+  }
+}
+
+fn tie_rank(rect: Rect, arrangement: Arrangement, point: Point) -> (Miss, Miss, F64) {
+  Rect { left, top, right, bottom } = rect
+  (across, down) = (miss(left, right, point.x), miss(top, bottom, point.y))
+  match arrangement {
+    :stacked => (down, across, (middle(top, bottom) - point.y).abs())
+    :side_by_side => (across, down, (middle(left, right) - point.x).abs())
+    :tiled => ((0.0, down.1, 0.0), across, down.2)
   }
 }
 
