@@ -22,6 +22,7 @@
   of cells.
 - Above or below all the text, a pointer picks the first or last line, at the pointer's own x.
 - The gutter belongs to the nearer column. A column with no lines is its neighbors' margin.
+- A table or a set of columns is as near as its frames are, however little of them its text fills.
 - An edge that two lines, cells or characters share belongs to the lower or right one.
 - A word is a run of letters, digits and underscores. It keeps an apostrophe between letters, and a
   point or comma between digits. A run of spaces is a word, and so is each other sign.

@@ -8,7 +8,7 @@ import ../samples { rect }
 import ./drafts { Draft, Glyph, Part, Prose }
 
 // A glyph as it's drawn. `room` is all of its line's column, from a little above the line to a
-// little below.
+// little below, where that line is nearer than any other line or frame.
 pub data Print { number: Int?, rect: Rect, direction: Direction, room: Rect }
 
 pub data Sheet { blocks: List<Block>, prints: List<Print>, width: Int, height: Int }
@@ -193,7 +193,7 @@ fn Setter.wrap(edit self, prose: Prose) -> (List<Cut>, List<Cut>) {
 fn Setter.lines(edit self, cuts: [Cut], prose: Prose, left: Int, width: Int) -> List<Line> {
   var lines = List<Line>()
   for cut in cuts {
-    lines.push(@line(cut, prose.is_right_to_left, rect(left, @y + 1, left + width, @y + 25)))
+    lines.push(@line(cut, prose.is_right_to_left, rect(left, @y + 2, left + width, @y + 24)))
     @y += 26
   }
 
@@ -203,7 +203,7 @@ fn Setter.lines(edit self, cuts: [Cut], prose: Prose, left: Int, width: Int) -> 
 fn Setter.line(edit self, cut: Cut, is_right_to_left: Bool, room: Rect) -> Line {
   direction: Direction = if is_right_to_left { :right_to_left } else { :left_to_right }
   directions = cut.glyphs.map(glyph => direction_of(glyph) else direction)
-  (left, top) = (room.left + 5.0, room.top + 2.0)
+  (left, top) = (room.left + 5.0, room.top + 1.0)
   bounds = Rect { left, top, right: left + 10.0 * F64(cut.glyphs.size), bottom: top + 20.0 }
 
   var characters = List<Character>()
