@@ -6,25 +6,34 @@
 
 import ./blocks { Block, Frame, Line, LineEnding }
 import ./spans { Span }
+import ./tokens {
+  BreakKind, Passage, Token, ending_after, joined, joined_in_two, joint, parted, passage, passages,
+  row_tokens, tokens_in,
+}
 
 // `dropped` has the place of each dropped space, in order.
-pub type Transcript { entries: List<Entry>, dropped: List<Size> }
+pub type Transcript {
+  entries: List<Entry>,
+  dropped: List<Size>,
+  pub readonly tokens: ProofOnly<List<Token>>,
+}
+  claim spelled(@entries).is_prefix_of(@tokens)
 
 // One character, and the breaks since the one before. Blank lines and empty cells make several.
 type Entry { text: Text, breaks: List<Break> }
 
 // `depth` counts the table cells that the break is inside. One between two cells is in neither.
 type Break { kind: BreakKind, depth: Int }
-type BreakKind = space | line | cell | row
 
 pub type Gap = nothing | space | new_paragraph
 
 pub fn Transcript.new(blocks: [Block]) -> Transcript {
   claim texts(result.entries) == selectable_in(blocks)
+  claim result.tokens == tokens_in(blocks, 0)
 
   var writer = Writer {}
   writer.add_blocks(blocks, 0)
-  Transcript { entries: take writer.entries, dropped: take writer.dropped }
+  Transcript { entries: take writer.entries, dropped: take writer.dropped, tokens: writer.tokens }
 }
 
 pub fn Transcript.size(self) -> Size { @entries.size }
@@ -166,21 +175,36 @@ type Writer {
   pending: List<Break> = [],
   // How the last line ended, or none at the start of the document or of a cell.
   last_ending: LineEnding? = none,
+  tokens: ProofOnly<List<Token>> = proof_only([]),
 }
+  claim @tokens == spelled(@entries) + gaps(@pending)
 
 fn Writer.add_blocks(edit self, blocks: [Block], depth: Int) {
   claim texts(@entries) == texts(old @entries) + selectable_in(blocks)
+  claim @has_written(old self, blocks.flat_map(block => passages(block, depth)), depth)
 
-  for block in blocks { @add_block(block, depth) }
+  for at, block in blocks {
+    invariant @has_written(old self, blocks[..at].flat_map(each => passages(each, depth)), depth)
+
+    proof joined_in_two(
+      old @last_ending,
+      blocks[..at].flat_map(each => passages(each, depth)),
+      passages(block, depth),
+      depth,
+    )
+    @add_block(block, depth)
+  }
 }
 
 fn Writer.add_block(edit self, block: Block, depth: Int) {
   claim texts(@entries) == texts(old @entries) + selectable(block)
+  claim @has_written(old self, passages(block, depth), depth)
 
   match block {
-    :paragraph(lines) => {
-      if not lines.is_empty() { @end_paragraph() }
+    :paragraph(lines) => if not lines.is_empty() {
+      @end_paragraph()
       @add_lines(lines, depth)
+      proof starts_paragraph(old @last_ending, lines, depth)
     }
     :continuation(lines) => @add_lines(lines, depth)
     :stack(inner) => @add_blocks(inner, depth)
@@ -190,43 +214,111 @@ fn Writer.add_block(edit self, block: Block, depth: Int) {
   }
 }
 
+proof fn starts_paragraph(before: LineEnding?, lines: [Line], depth: Int) {
+  require lines.size > 0
+
+  spec ended = if before is none { none } else { some(LineEnding.line_break) }
+  spec rest = lines[1..].map(line => passage(line, true))
+
+  claim joined(ended, lines.map(line => passage(line, true)), depth)
+    == joined(before, [passage(lines[0], false)] + rest, depth)
+
+  prove lines.map(line => passage(line, true)) == [passage(lines[0], true)] + rest
+  joined_in_two(ended, [passage(lines[0], true)], rest, depth)
+  joined_in_two(before, [passage(lines[0], false)], rest, depth)
+}
+
 fn Writer.add_columns(edit self, columns: [Frame], depth: Int) {
   claim texts(@entries)
     == texts(old @entries) + columns.flat_map(column => selectable_in(column.blocks))
 
-  for column in columns { @add_blocks(column.blocks, depth) }
+  claim @has_written(
+    old self,
+    columns.flat_map(column => column.blocks.flat_map(each => passages(each, depth))),
+    depth,
+  )
+
+  for at, column in columns {
+    spec done =
+      columns[..at].flat_map(frame => frame.blocks.flat_map(each => passages(each, depth)))
+
+    invariant @has_written(old self, done, depth)
+
+    proof joined_in_two(
+      old @last_ending,
+      done,
+      column.blocks.flat_map(each => passages(each, depth)),
+      depth,
+    )
+    @add_blocks(column.blocks, depth)
+  }
 }
 
 fn Writer.add_table(edit self, rows: [List<Frame>], depth: Int) {
   claim texts(@entries)
     == texts(old @entries) + rows.flat_map(row => row.flat_map(cell => selectable_in(cell.blocks)))
 
+  claim if rows.is_empty() {
+    @has_written(old self, [], depth)
+  } else {
+    @tokens
+        == old @tokens
+          + joint(old @last_ending, false, depth)
+          + parted(rows.map(row => row_tokens(row, depth)), :gap(:row, depth))
+      and @last_ending == :line_break
+  }
+
   if rows.is_empty() { return }
   @end_paragraph()
   @start_line(depth)
-  for row_number, row in rows {
-    if row_number > 0 { @pending.push(Break { kind: :row, depth }) }
-    for cell_number, cell in row {
-      if cell_number > 0 { @pending.push(Break { kind: :cell, depth }) }
-      @last_ending = none
-      @add_blocks(cell.blocks, depth + 1)
-    }
+  spec start = @tokens
+  for number, row in rows {
+    invariant @tokens
+      == start + parted(rows[..number].map(each => row_tokens(each, depth)), :gap(:row, depth))
+
+    if number > 0 { @add_break(:row, depth) }
+    @add_row(row, depth)
   }
 
   @last_ending = :line_break
 }
 
+fn Writer.add_row(edit self, row: [Frame], depth: Int) {
+  claim texts(@entries) == texts(old @entries) + row.flat_map(cell => selectable_in(cell.blocks))
+  claim @tokens == old @tokens + row_tokens(row, depth)
+
+  for number, cell in row {
+    invariant @tokens == old @tokens + row_tokens(row[..number], depth)
+
+    if number > 0 { @add_break(:cell, depth) }
+    @last_ending = none
+    @add_blocks(cell.blocks, depth + 1)
+  }
+}
+
 fn Writer.add_lines(edit self, lines: [Line], depth: Int) {
   claim texts(@entries) == texts(old @entries) + selectable_on(lines)
+  claim @has_written(old self, lines.map(line => passage(line, true)), depth)
 
-  for line in lines {
+  for at, line in lines {
+    invariant @has_written(old self, lines[..at].map(each => passage(each, true)), depth)
+
     @start_line(depth)
-    for character in line.characters {
-      if not character.is_selectable { continue }
-      @entries.push(Entry { text: character.text, breaks: replace(edit @pending, []) })
-    }
-
+    @add_characters(line)
     @last_ending = line.ending
+  }
+}
+
+fn Writer.add_characters(edit self, line: Line) {
+  claim texts(@entries)
+    == texts(old @entries)
+      + line.characters.filter(each => each.is_selectable).map(each => each.text)
+  claim @tokens == old @tokens + passage(line, true).tokens
+
+  for character in line.characters {
+    if not character.is_selectable { continue }
+    @entries.push(Entry { text: character.text, breaks: replace(edit @pending, []) })
+    @tokens = proof_only(@tokens + [:character(character.text)])
   }
 }
 
@@ -235,14 +327,30 @@ fn Writer.end_paragraph(edit self) {
 }
 
 fn Writer.start_line(edit self, depth: Int) {
+  claim @tokens == old @tokens + joint(old @last_ending, true, depth) and @entries == old @entries
+
   match @last_ending else return {
     :wrapped => {}
-    :dropped_space => {
-      @pending.push(Break { kind: :space, depth })
-      @dropped.push(@entries.size)
-    }
-    :line_break => @pending.push(Break { kind: :line, depth })
+    :dropped_space => @add_break(:space, depth)
+    :line_break => @add_break(:line, depth)
   }
+}
+
+fn Writer.add_break(edit self, kind: BreakKind, depth: Int) {
+  @pending.push(Break { kind, depth })
+  if kind is :space { @dropped.push(@entries.size) }
+  @tokens = proof_only(@tokens + [:gap(kind, depth)])
+}
+
+spec fn Writer.has_written(self, before: Writer, written: [Passage], depth: Int) -> Bool {
+  @tokens == before.tokens + joined(before.last_ending, written, depth)
+    and @last_ending == ending_after(before.last_ending, written)
+}
+
+spec fn gaps(breaks: [Break]) -> [Token] { breaks.map(each => Token.gap(each.kind, each.depth)) }
+
+spec fn spelled(entries: [Entry]) -> [Token] {
+  entries.flat_map(entry => gaps(entry.breaks) + [Token.character(entry.text)])
 }
 
 spec fn texts(entries: [Entry]) -> [Text] { entries.map(entry => entry.text) }

@@ -1,0 +1,82 @@
+// What the claims mean by a document's text: its selectable characters in reading order, and the
+// breaks between them. It's worked out from the caller's blocks alone, and is never run.
+
+import ./blocks { Block, Frame, Line, LineEnding }
+
+pub type BreakKind = space | line | cell | row
+
+// A gap's number counts the table cells that it's inside. One between two cells is in neither.
+pub spec type Token = character(Text) | gap(BreakKind, Int)
+
+pub spec fn tokens_in(blocks: [Block], depth: Int) -> [Token] {
+  joined(none, blocks.flat_map(block => passages(block, depth)), depth)
+}
+
+// A line, or a whole table. It only runs on from the one before if it's in the same paragraph.
+pub spec data Passage { runs_on: Bool, tokens: List<Token>, ending: LineEnding }
+
+pub spec fn passages(block: Block, depth: Int) -> [Passage] {
+  match block {
+    :paragraph(lines) => if lines.is_empty() {
+      []
+    } else {
+      [passage(lines[0], false)] + lines[1..].map(line => passage(line, true))
+    }
+    :continuation(lines) => lines.map(line => passage(line, true))
+    :stack(inner) => inner.flat_map(each => passages(each, depth))
+    :columns(columns) =>
+      columns.flat_map(column => column.blocks.flat_map(each => passages(each, depth)))
+    :table(rows) => if rows.is_empty() {
+      []
+    } else {
+      tokens = parted(rows.map(row => row_tokens(row, depth)), :gap(:row, depth))
+      [Passage { runs_on: false, tokens, ending: :line_break }]
+    }
+    :unselectable(_) => []
+  }
+}
+
+pub spec fn row_tokens(row: [Frame], depth: Int) -> [Token] {
+  parted(row.map(cell => tokens_in(cell.blocks, depth + 1)), :gap(:cell, depth))
+}
+
+pub spec fn passage(line: Line, runs_on: Bool) -> Passage {
+  characters = line.characters.filter(each => each.is_selectable)
+  Passage {
+    runs_on,
+    tokens: characters.map(each => Token.character(each.text)),
+    ending: line.ending,
+  }
+}
+
+// Puts passages one after another. `before` is the ending of any passage that they follow.
+pub spec fn joined(before: LineEnding?, all: [Passage], depth: Int) -> [Token] {
+  last = all.last() else return []
+  earlier = all[..all.size - 1]
+  joined(before, earlier, depth)
+    + joint(ending_after(before, earlier), last.runs_on, depth)
+    + last.tokens
+}
+
+pub spec fn ending_after(before: LineEnding?, all: [Passage]) -> LineEnding? {
+  if all.last() is some(last) { last.ending } else { before }
+}
+
+pub spec fn joint(before: LineEnding?, runs_on: Bool, depth: Int) -> [Token] {
+  ending = before else return []
+  match ending {
+    :wrapped if runs_on => []
+    :dropped_space if runs_on => [:gap(:space, depth)]
+    else => [:gap(:line, depth)]
+  }
+}
+
+pub spec fn parted(pieces: [List<Token>], between: Token) -> [Token] {
+  if pieces.size <= 1 { return pieces.first() else [] }
+  parted(pieces[..pieces.size - 1], between) + [between] + pieces[pieces.size - 1]
+}
+
+pub proof fn joined_in_two(before: LineEnding?, first: [Passage], second: [Passage], depth: Int) {
+  claim joined(before, first + second, depth)
+    == joined(before, first, depth) + joined(ending_after(before, first), second, depth)
+}
