@@ -12,6 +12,22 @@ pub spec fn tokens_in(blocks: [Block], depth: Int) -> [Token] {
   joined(none, blocks.flat_map(block => passages(block, depth)), depth)
 }
 
+pub spec fn characters(tokens: [Token]) -> Int { tokens.count(token => token is :character(_)) }
+
+// Says where a character is among the tokens.
+pub spec fn position(tokens: [Token], character: Int) -> Int {
+  claim 0 <= result <= tokens.size
+  claim if 0 <= character < characters(tokens) {
+    result < tokens.size
+      and tokens[result] is :character(_)
+      and characters(tokens[..result]) == character
+  }
+
+  if tokens.is_empty() { return 0 }
+  earlier = tokens[..tokens.size - 1]
+  if characters(earlier) <= character { earlier.size } else { position(earlier, character) }
+}
+
 // A line, or a whole table. It only runs on from the one before if it's in the same paragraph.
 pub spec data Passage { runs_on: Bool, tokens: List<Token>, ending: LineEnding }
 
@@ -79,4 +95,10 @@ pub spec fn parted(pieces: [List<Token>], between: Token) -> [Token] {
 pub proof fn joined_in_two(before: LineEnding?, first: [Passage], second: [Passage], depth: Int) {
   claim joined(before, first + second, depth)
     == joined(before, first, depth) + joined(ending_after(before, first), second, depth)
+}
+
+pub proof fn position_is(tokens: [Token], at: Int) {
+  require 0 <= at < tokens.size and tokens[at] is :character(_)
+
+  claim position(tokens, characters(tokens[..at])) == at
 }

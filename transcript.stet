@@ -4,11 +4,14 @@
 // A place counts those characters, so it changes when a layout drops other spaces. An offset counts
 // the dropped spaces too, so it's the same however the lines wrap.
 
+part proofs/transcript
+
 import ./blocks { Block, Frame, Line, LineEnding }
+import ./copies { copy_of, copy_after, crossed, shown, indent, empty_cells }
 import ./spans { Span }
 import ./tokens {
   BreakKind, Passage, Token, ending_after, joined, joined_in_two, joint, parted, passage, passages,
-  row_tokens, tokens_in,
+  row_tokens, characters, position, position_is, tokens_in,
 }
 
 // `dropped` has the place of each dropped space, in order.
@@ -17,7 +20,7 @@ pub type Transcript {
   dropped: List<Size>,
   pub readonly tokens: ProofOnly<List<Token>>,
 }
-  claim spelled(@entries).is_prefix_of(@tokens)
+  claim spelled(@entries).is_prefix_of(@tokens) and characters(@tokens) == @entries.size
 
 // One character, and the breaks since the one before. Blank lines and empty cells make several.
 type Entry { text: Text, breaks: List<Break> }
@@ -104,32 +107,56 @@ pub fn Transcript.gap_before(self, index: Size) -> Gap {
 pub fn Transcript.text(self, span: Span) -> Text {
   require span.end <= @size()
 
-  claim if span.is_empty() { result == "" } else { @is_copy(result.bytes, span) }
+  claim result.bytes == copy_of(@tokens, span)
 
   if span.is_empty() { return "" }
   rest = @entries[span.start + 1..span.end]
   depth = outermost_table(rest)
   var text = ""
-  for _ in 0..@empty_cells_before(span.start, rest, depth) { text.push('\t') }
+  tabs = @empty_cells_before(span.start, rest, depth)
+  for done in 0..tabs {
+    invariant text.bytes == repeated_byte('\t', done)
+
+    text.push('\t')
+  }
+
   text.add(@entries[span.start].text)
   add_separated(edit text, rest, depth)
+  proof copy_in_entries(self, span)
   text
 }
 
 fn add_separated(edit text: Text, entries: [Entry], table_depth: Int?) {
-  claim text.bytes == (old text).bytes + separated(entries, table_depth)
+  claim text.bytes
+    == (old text).bytes + spelled(entries).flat_map(token => shown(token, table_depth))
 
-  for entry in entries {
-    for each in entry.breaks { text.push(separator(each, table_depth)) }
+  for at, entry in entries {
+    invariant text.bytes
+      == (old text).bytes + spelled(entries[..at]).flat_map(token => shown(token, table_depth))
+
+    spec start = text.bytes
+    for done, each in entry.breaks {
+      invariant text.bytes
+        == start + gaps(entry.breaks[..done]).flat_map(token => shown(token, table_depth))
+
+      text.push(separator(each, table_depth))
+    }
+
     text.add(entry.text)
   }
 }
 
 // Returns the depth of the outermost table whose cells or rows these entries cross.
 fn outermost_table(entries: [Entry]) -> Int? {
+  claim result == crossed(spelled(entries))
+
   var outermost: Int? = none
-  for entry in entries {
-    for each in entry.breaks {
+  for at, entry in entries {
+    invariant outermost == crossed(spelled(entries[..at]))
+
+    for done, each in entry.breaks {
+      invariant outermost == crossed(spelled(entries[..at]) + gaps(entry.breaks[..done]))
+
       if each.kind is :cell | :row { outermost = min(outermost else each.depth, each.depth) }
     }
   }
@@ -141,6 +168,7 @@ fn outermost_table(entries: [Entry]) -> Int? {
 // in a spreadsheet.
 fn separator(each: Break, table_depth: Int?) -> u8 {
   claim result is ' ' | '\t' | '\n'
+  claim [result] == shown(:gap(each.kind, each.depth), table_depth)
 
   if table_depth is some(depth) and each.depth > depth { return ' ' }
   match each.kind {
@@ -155,17 +183,34 @@ fn separator(each: Break, table_depth: Int?) -> u8 {
 fn Transcript.empty_cells_before(self, first: Size, rest: [Entry], table_depth: Int?) -> Size {
   require first < @size()
 
+  proved require table_depth == crossed(spelled(rest))
+
+  claim result == indent(spelled(@entries[..first]) + gaps(@entries[first].breaks), spelled(rest))
+
   depth = table_depth else return 0
+  proof has_row(rest, depth)
   if not rest.any(entry => entry.breaks.has(Break { kind: :row, depth })) { return 0 }
 
   breaks = @entries[first].breaks
-  next_cell = Break { kind: :cell, depth }
-  row_start = breaks.find_last_where(each => each.depth <= depth and each != next_cell)
-  if row_start is none and first > 0 { return 0 }
+  spec earlier = spelled(@entries[..first])
+  prove empty_cells(earlier, depth) == if first == 0 { some(0) } else { none }
+  var cells = 0
+  for at, each in reverse breaks {
+    invariant (empty_cells(earlier + gaps(breaks), depth) else 0)
+      == if empty_cells(earlier + gaps(breaks[..at]), depth) is some(more) {
+        more + cells
+      } else {
+        0
+      }
 
-  // A dropped space is text too, or the copy would gain tabs when the wraps move.
-  in_row = if row_start is some(at) { breaks[at + 1..] } else { breaks[..] }
-  if in_row.any(each => each.kind is :space) { 0 } else { in_row.count(each => each == next_cell) }
+    // A dropped space is text too, or the copy would gain tabs when the wraps move.
+    if each.kind is :space { return 0 }
+    if each.depth > depth { continue }
+    if each != Break { kind: :cell, depth } { return cells }
+    cells += 1
+  }
+
+  if first == 0 { cells } else { 0 }
 }
 
 type Writer {
@@ -177,7 +222,7 @@ type Writer {
   last_ending: LineEnding? = none,
   tokens: ProofOnly<List<Token>> = proof_only([]),
 }
-  claim @tokens == spelled(@entries) + gaps(@pending)
+  claim @tokens == spelled(@entries) + gaps(@pending) and characters(@tokens) == @entries.size
 
 fn Writer.add_blocks(edit self, blocks: [Block], depth: Int) {
   claim texts(@entries) == texts(old @entries) + selectable_in(blocks)
@@ -212,20 +257,6 @@ fn Writer.add_block(edit self, block: Block, depth: Int) {
     :table(rows) => @add_table(rows, depth)
     :unselectable(_) => {}
   }
-}
-
-proof fn starts_paragraph(before: LineEnding?, lines: [Line], depth: Int) {
-  require lines.size > 0
-
-  spec ended = if before is none { none } else { some(LineEnding.line_break) }
-  spec rest = lines[1..].map(line => passage(line, true))
-
-  claim joined(ended, lines.map(line => passage(line, true)), depth)
-    == joined(before, [passage(lines[0], false)] + rest, depth)
-
-  prove lines.map(line => passage(line, true)) == [passage(lines[0], true)] + rest
-  joined_in_two(ended, [passage(lines[0], true)], rest, depth)
-  joined_in_two(before, [passage(lines[0], false)], rest, depth)
 }
 
 fn Writer.add_columns(edit self, columns: [Frame], depth: Int) {
@@ -372,18 +403,4 @@ spec fn selectable(block: Block) -> [Text] {
 
 spec fn selectable_on(lines: [Line]) -> [Text] {
   lines.flat_map(line => line.characters.filter(each => each.is_selectable).map(each => each.text))
-}
-
-// Whether these bytes are the span's characters, with a separator for each break between them, and
-// perhaps some tabs in front.
-spec fn Transcript.is_copy(self, bytes: [u8], span: Span) -> Bool {
-  if not (span.start < span.end <= @entries.size) { return false }
-  rest = @entries[span.start + 1..span.end]
-  body = @entries[span.start].text.bytes + separated(rest, outermost_table(rest))
-  tabs = bytes.size - body.size
-  tabs >= 0 and bytes[tabs..] == body and every at in 0..tabs { bytes[at] == '\t' }
-}
-
-spec fn separated(entries: [Entry], depth: Int?) -> [u8] {
-  entries.flat_map(entry => entry.breaks.map(each => separator(each, depth)) + entry.text.bytes)
 }

@@ -1,0 +1,73 @@
+// Lemmas for the claims in transcript.stet.
+
+part of transcript
+
+proof fn copy_in_entries(transcript: Transcript, span: Span) {
+  require span.start < span.end <= transcript.entries.size
+
+  spec entries = transcript.entries
+  spec before = spelled(entries[..span.start]) + gaps(entries[span.start].breaks)
+  spec rest = spelled(entries[span.start + 1..span.end])
+  spec selected = [Token.character(entries[span.start].text)] + rest
+
+  claim copy_of(transcript.tokens, span)
+    == repeated_byte('\t', indent(before, rest))
+      + entries[span.start].text.bytes
+      + rest.flat_map(token => shown(token, crossed(rest)))
+
+  entry_position(transcript, span.start)
+  entry_position(transcript, span.end - 1)
+  prove entries[..span.end] == entries[..span.start + 1] + entries[span.start + 1..span.end]
+  prove spelled(entries[..span.end]) == before + selected
+  prove transcript.tokens[..before.size] == before
+  prove transcript.tokens[before.size..before.size + selected.size] == selected
+  prove copy_of(transcript.tokens, span) == copy_after(before, selected)
+  character_crosses_nothing(entries[span.start].text, rest)
+  prove indent(before, selected) == indent(before, rest)
+}
+
+proof fn character_crosses_nothing(text: Text, rest: [Token]) {
+  claim crossed([Token.character(text)] + rest) == crossed(rest)
+}
+
+proof fn entry_position(transcript: Transcript, index: Int) {
+  require 0 <= index < transcript.entries.size
+
+  spec entries = transcript.entries
+  spec before = spelled(entries[..index]) + gaps(entries[index].breaks)
+
+  claim position(transcript.tokens, index) == before.size
+  claim spelled(entries[..index + 1]) == before + [Token.character(entries[index].text)]
+  claim spelled(entries[..index + 1]).is_prefix_of(transcript.tokens)
+
+  prove entries == entries[..index + 1] + entries[index + 1..]
+  prove spelled(entries) == spelled(entries[..index + 1]) + spelled(entries[index + 1..])
+  prove spelled(entries[..index + 1]) == before + [Token.character(entries[index].text)]
+  prove transcript.tokens[..before.size] == before
+  prove transcript.tokens[before.size] == Token.character(entries[index].text)
+  one_character_each(entries[..index])
+  prove characters(before) == index
+  position_is(transcript.tokens, before.size)
+}
+
+proof fn one_character_each(entries: [Entry]) { claim characters(spelled(entries)) == entries.size }
+
+proof fn has_row(entries: [Entry], depth: Int) {
+  claim spelled(entries).has(:gap(:row, depth)) == any entry in entries {
+    any each in entry.breaks { each.kind is :row and each.depth == depth }
+  }
+}
+
+proof fn starts_paragraph(before: LineEnding?, lines: [Line], depth: Int) {
+  require lines.size > 0
+
+  spec ended = if before is none { none } else { some(LineEnding.line_break) }
+  spec rest = lines[1..].map(line => passage(line, true))
+
+  claim joined(ended, lines.map(line => passage(line, true)), depth)
+    == joined(before, [passage(lines[0], false)] + rest, depth)
+
+  prove lines.map(line => passage(line, true)) == [passage(lines[0], true)] + rest
+  joined_in_two(ended, [passage(lines[0], true)], rest, depth)
+  joined_in_two(before, [passage(lines[0], false)], rest, depth)
+}
