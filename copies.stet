@@ -53,3 +53,6 @@ pub spec fn empty_cells(before: [Token], table: Int) -> Int? {
     else => 0
   }
 }
+
+// What's left without anything that could be a separator.
+pub spec fn ink(bytes: [u8]) -> [u8] { bytes.filter(byte => byte is not ' ' | '\t' | '\n') }

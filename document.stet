@@ -3,7 +3,9 @@
 import ./blocks { Block, Direction }
 import ./geometry { BadRect, Point, Rect }
 import ./layout { Layout }
+import ./marks { marks_in, texts_of }
 import ./spans { Span }
+import ./tokens { tokens_in }
 import ./transcript { Transcript }
 import ./units { Boundaries, Unit }
 
@@ -12,8 +14,13 @@ pub type Document {
   pub readonly layout: Layout,
   boundaries: Boundaries,
 }
+  // The text and the layout are of the same blocks, and number the same characters.
+  claim @transcript.tokens == tokens_in(@layout.blocks, 0)
+  claim @transcript.texts() == texts_of(marks_in(@layout.blocks))
 
 pub fn Document.new(blocks: [Block]) -> Document fails BadRect {
+  claim if succeeds { identical(result.layout.blocks, blocks) }
+
   layout = Layout(blocks)
   transcript = Transcript(blocks)
   boundaries = Boundaries(transcript)

@@ -35,9 +35,36 @@ pub fn Rect.union(self, other: Rect) -> Rect {
 
 // Returns the smallest rectangle that holds them all, or none if there aren't any.
 pub fn bounds(rects: [Rect]) -> Rect? {
+  claim identical(result, hull(rects))
+
   var all = try rects.first()
-  for rect in rects { all = all.union(rect) }
+  for at in 1..rects.size {
+    invariant identical(some(all), hull(rects[..at]))
+
+    all = all.union(rects[at])
+  }
+
   all
+}
+
+pub spec fn hull(rects: [Rect]) -> Rect? {
+  claim (result is none) == rects.is_empty()
+
+  last = rects.last() else return none
+  earlier = hull(rects[..rects.size - 1]) else return last
+  Rect {
+    left: min(earlier.left, last.left),
+    top: min(earlier.top, last.top),
+    right: max(earlier.right, last.right),
+    bottom: max(earlier.bottom, last.bottom),
+  }
+}
+
+pub spec fn covers(outer: Rect, inner: Rect) -> Bool {
+  outer.left <= inner.left
+    and inner.right <= outer.right
+    and outer.top <= inner.top
+    and inner.bottom <= outer.bottom
 }
 
 // How far a coordinate is outside an interval.

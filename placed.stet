@@ -1,7 +1,10 @@
 // One line as it's drawn: which character a pointer is on, and what to highlight.
 
-import ./blocks { Direction, Line }
-import ./geometry { Rect, bounds, check, middle, miss }
+part proofs/placed
+
+import ./blocks { Character, Direction, Line }
+import ./geometry { Rect, bounds, check, covers, middle, miss }
+import ./marks { Mark, are_highlights, is_apart, is_clear, is_above_or_below, line_rect, marks_on }
 import ./spans { Span }
 
 pub type PlacedLine {
@@ -10,7 +13,12 @@ pub type PlacedLine {
   direction: Direction,
   // From left to right, which isn't reading order if the line mixes directions.
   slots: List<Slot>,
+  // The caller's line. An empty cell stands for a blank one.
+  pub readonly source: ProofOnly<Line>,
 }
+  claim identical(line_rect(@source), some(@rect))
+  claim @span.end == @span.start + marks_on(@source).size
+  claim are_slots_of(@slots, @source.characters, @span.start)
   claim @rect.is_valid()
   claim every slot in @slots { slot.left <= slot.right }
   claim every i in 0..@slots.size {
@@ -27,12 +35,24 @@ pub data Hit { place: Size, character: Size? }
 // Numbers the line's selectable characters from `start`. Returns none for a blank line with no
 // rectangle, since nothing says where it is.
 pub fn PlacedLine.of(line: Line, start: Size) -> PlacedLine? {
+  claim if succeeds {
+    if result is some(placed) {
+      identical(placed.source, line) and placed.span.start == start
+    } else {
+      line_rect(line) is none
+    }
+  }
+
   for character in line.characters { check(character.rect) }
   rect = try (line.rect else bounds(line.characters.map(character => character.rect)))
   check(rect)
 
   var slots = List<Slot>(), end = start
-  for character in line.characters {
+  for at, character in line.characters {
+    invariant end == start + selectable(line.characters[..at]).size
+    invariant every slot in slots { slot.left <= slot.right }
+    invariant are_slots_of(slots, line.characters[..at], start)
+
     slots.push(Slot {
       left: character.rect.left,
       right: character.rect.right,
@@ -44,12 +64,24 @@ pub fn PlacedLine.of(line: Line, start: Size) -> PlacedLine? {
   }
 
   slots.sort_by(slot => (slot.left, slot.right))
-  PlacedLine { rect, span: Span { start, end }, direction: line.direction, slots }
+  PlacedLine {
+    rect,
+    span: Span { start, end },
+    direction: line.direction,
+    slots,
+    source: proof_only(line),
+  }
 }
 
 pub fn PlacedLine.blank(rect: Rect, place: Size) -> PlacedLine {
   check(rect)
-  PlacedLine { rect, span: Span.empty_at(place), direction: :left_to_right, slots: [] }
+  PlacedLine {
+    rect,
+    span: Span.empty_at(place),
+    direction: :left_to_right,
+    slots: [],
+    source: proof_only(Line { characters: [], rect }),
+  }
 }
 
 pub fn PlacedLine.hit(self, x: F64) -> Hit {
@@ -78,6 +110,37 @@ fn is_after(slot: Slot, x: F64, direction: Direction) -> Bool {
 // Returns a rectangle for each run of neighbors that are in the span. A run takes in the gaps
 // between its characters, so that spaced or justified text isn't striped.
 pub fn PlacedLine.highlights(self, span: Span) -> List<Rect> {
+  claim every number, mark in marks_on(@source) {
+    if span.has(@span.start + number) {
+      any rect in result { covers(rect, mark.box()) }
+    }
+  }
+
+  claim every room: Rect {
+    if @is_clear_room(room, span) {
+      every rect in result { is_apart(rect, room) }
+    }
+  }
+
+  rects = @runs(span)
+  prove every room: Rect {
+    if @is_clear_room(room, span) {
+      every rect in rects { is_apart(rect, room) }
+    }
+  } by {
+    prove every rect in rects { is_apart(rect, room) } by { run_is_apart(self, span, rect, room) }
+  }
+
+  rects
+}
+
+pub spec fn PlacedLine.is_clear_room(self, room: Rect, span: Span) -> Bool {
+  every number, mark in marks_on(@source) {
+    if span.has(@span.start + number) { is_clear(room, mark) }
+  }
+}
+
+fn PlacedLine.runs(self, span: Span) -> List<Rect> {
   // Every selected character is covered.
   claim every slot in @slots {
     if slot.is_in(span) {
@@ -88,9 +151,12 @@ pub fn PlacedLine.highlights(self, span: Span) -> List<Rect> {
   // No other is touched, unless it's drawn over a selected one.
   claim every slot in @slots {
     if @is_clear_of(slot, span) {
-      every rect in result { is_beside(rect, slot) }
+      every rect in result { is_beside_slot(rect, slot) }
     }
   }
+
+  // Each is as tall as the line, and starts and ends with a selected character.
+  claim every rect in result { @is_run(rect, span) }
 
   var rects = List<Rect>(), run: Rect? = none
   for at, slot in @slots {
@@ -101,9 +167,8 @@ pub fn PlacedLine.highlights(self, span: Span) -> List<Rect> {
       }
     }
 
-    invariant if run is some(open) {
-      open.top == @rect.top and open.bottom == @rect.bottom and open.left <= open.right
-    }
+    invariant every rect in rects { @is_run(rect, span) }
+    invariant if run is some(open) { @is_run(open, span) and open.left <= open.right }
 
     invariant if run is some(open) {
       every i, other in @slots {
@@ -141,20 +206,44 @@ spec fn comes_before(a: Slot, b: Slot) -> Bool {
   a.left < b.left or (a.left == b.left and a.right < b.right)
 }
 
-spec fn covers(outer: Rect, inner: Rect) -> Bool {
-  outer.left <= inner.left
-    and inner.right <= outer.right
-    and outer.top <= inner.top
-    and inner.bottom <= outer.bottom
-}
-
-spec fn is_beside(rect: Rect, slot: Slot) -> Bool {
+spec fn is_beside_slot(rect: Rect, slot: Slot) -> Bool {
   rect.right <= slot.left or slot.right <= rect.left
 }
 
 // Whether a slot takes some room, and none of the span's characters is drawn in it.
 spec fn PlacedLine.is_clear_of(self, slot: Slot, span: Span) -> Bool {
   slot.left < slot.right and every other in @slots {
-    if other.is_in(span) { is_beside(@rect_of(other), slot) }
+    if other.is_in(span) { is_beside_slot(@rect_of(other), slot) }
   }
+}
+
+spec fn PlacedLine.is_run(self, rect: Rect, span: Span) -> Bool {
+  rect.top == @rect.top
+    and rect.bottom == @rect.bottom
+    and (any slot in @slots { slot.is_in(span) and slot.left == rect.left })
+    and any slot in @slots { slot.is_in(span) and slot.right == rect.right }
+}
+
+spec fn selectable(characters: [Character]) -> [Character] {
+  characters.filter(each => each.is_selectable)
+}
+
+// Whether each character has a slot, and the selectable ones are numbered in order from `start`.
+spec fn are_slots_of(slots: [Slot], characters: [Character], start: Int) -> Bool {
+  numbered = selectable(characters)
+  (every character in characters {
+    any slot in slots { slot.fits(character) }
+  })
+    and (every number in 0..numbered.size {
+      any slot in slots { slot.index is some(index) and index == start + number }
+    })
+    and every slot in slots {
+      if slot.index is some(index) {
+        0 <= index - start < numbered.size and slot.fits(numbered[index - start])
+      }
+    }
+}
+
+spec fn Slot.fits(self, character: Character) -> Bool {
+  @left == character.rect.left and @right == character.rect.right
 }

@@ -1,10 +1,30 @@
 // Rules about whole gestures. Each is a function that makes the real calls, and is only here to be
 // proved.
 
+import ./copies { copy_of, ink }
 import ./events { PointerEvent }
+import ./geometry { Rect }
 import ./handles { End }
+import ./marks { are_highlights, marks_in, texts_of }
 import ./selector { Selector }
 import ./spans { Span }
+import ./tokens { tokens_in }
+
+// Whatever has happened before, the highlights and the copy are of the same characters.
+pub fn paint_and_copy(selector: Selector) -> (List<Rect>, Text) {
+  spec span = selector.span()
+  spec marks = marks_in(selector.blocks())
+
+  claim span.end <= marks.size
+  claim are_highlights(result.0, marks[span.start..span.end])
+  claim result.1.bytes == copy_of(tokens_in(selector.blocks(), 0), span)
+
+  // Whatever the rules on separators say, nothing but blanks is added, lost or moved.
+  claim ink(result.1.bytes)
+    == texts_of(marks[span.start..span.end]).flat_map(text => ink(text.bytes))
+
+  (selector.highlights(), selector.text())
+}
 
 // A drag that's begun with a double click includes that whole word, wherever it goes and after it
 // has ended.

@@ -16,6 +16,7 @@ pub type Selector {
   clicks: Clicks = Clicks(),
   press: Press? = none,
 }
+  claim every method except [set_blocks] { identical(@blocks(), (old self).blocks()) }
 
 // The one pointer that's being followed.
 type Press { pointer: Pointer, gesture: Gesture }
@@ -31,6 +32,8 @@ type Gesture =
 
 // Starts with nothing selected. The selector keeps what it needs of the blocks.
 pub fn Selector.new(blocks: [Block], options: Options = Options {}) -> Selector fails BadRect {
+  claim if succeeds { identical(result.blocks(), blocks) }
+
   Selector { document: Document(blocks), options }
 }
 
@@ -39,6 +42,8 @@ pub fn Selector.new(blocks: [Block], options: Options = Options {}) -> Selector 
 // it. If not, it's cleared, since it might now hold text that nobody chose. A space at either end
 // leaves the selection if it's now dropped. A failure changes nothing.
 pub fn Selector.set_blocks(edit self, blocks: [Block]) fails BadRect {
+  claim if succeeds { identical(@blocks(), blocks) } else { identical(self, old self) }
+
   document = Document(blocks)
   if @selection is some(selection) {
     @selection = selection.carried(@document.transcript, document.transcript)
@@ -195,6 +200,9 @@ fn Selector.abandon_press(edit self) {
 }
 
 // The claims in proved.stet are written in these terms.
+
+// The blocks that it was last given.
+internal spec fn Selector.blocks(self) -> [Block] { @document.layout.blocks }
 
 // Whether something is selected, with one end at `fixed`, and no pointer but one on a handle is
 // down.

@@ -7,7 +7,8 @@
 part proofs/transcript
 
 import ./blocks { Block, Frame, Line, LineEnding }
-import ./copies { copy_of, copy_after, crossed, shown, indent, empty_cells }
+import ./copies { copy_of, copy_after, ink, crossed, shown, indent, empty_cells }
+import ./marks { marks_in, marks_of, marks_on, texts_of }
 import ./spans { Span }
 import ./tokens {
   BreakKind, Passage, Token, ending_after, joined, joined_in_two, joint, parted, passage, passages,
@@ -31,7 +32,7 @@ type Break { kind: BreakKind, depth: Int }
 pub type Gap = nothing | space | new_paragraph
 
 pub fn Transcript.new(blocks: [Block]) -> Transcript {
-  claim texts(result.entries) == selectable_in(blocks)
+  claim result.texts() == texts_of(marks_in(blocks))
   claim result.tokens == tokens_in(blocks, 0)
 
   var writer = Writer {}
@@ -108,6 +109,7 @@ pub fn Transcript.text(self, span: Span) -> Text {
   require span.end <= @size()
 
   claim result.bytes == copy_of(@tokens, span)
+  claim ink(result.bytes) == @texts()[span.start..span.end].flat_map(each => ink(each.bytes))
 
   if span.is_empty() { return "" }
   rest = @entries[span.start + 1..span.end]
@@ -123,6 +125,8 @@ pub fn Transcript.text(self, span: Span) -> Text {
   text.add(@entries[span.start].text)
   add_separated(edit text, rest, depth)
   proof copy_in_entries(self, span)
+  prove ink(repeated_byte('\t', tabs)) == []
+  prove @texts()[span.start..span.end] == [@entries[span.start].text] + texts(rest)
   text
 }
 
@@ -130,12 +134,17 @@ fn add_separated(edit text: Text, entries: [Entry], table_depth: Int?) {
   claim text.bytes
     == (old text).bytes + spelled(entries).flat_map(token => shown(token, table_depth))
 
+  claim ink(text.bytes) == ink((old text).bytes) + texts(entries).flat_map(each => ink(each.bytes))
+
   for at, entry in entries {
+    invariant ink(text.bytes)
+      == ink((old text).bytes) + texts(entries[..at]).flat_map(each => ink(each.bytes))
     invariant text.bytes
       == (old text).bytes + spelled(entries[..at]).flat_map(token => shown(token, table_depth))
 
     spec start = text.bytes
     for done, each in entry.breaks {
+      invariant ink(text.bytes) == ink(start)
       invariant text.bytes
         == start + gaps(entry.breaks[..done]).flat_map(token => shown(token, table_depth))
 
@@ -225,7 +234,7 @@ type Writer {
   claim @tokens == spelled(@entries) + gaps(@pending) and characters(@tokens) == @entries.size
 
 fn Writer.add_blocks(edit self, blocks: [Block], depth: Int) {
-  claim texts(@entries) == texts(old @entries) + selectable_in(blocks)
+  claim texts(@entries) == texts(old @entries) + texts_of(marks_in(blocks))
   claim @has_written(old self, blocks.flat_map(block => passages(block, depth)), depth)
 
   for at, block in blocks {
@@ -242,7 +251,7 @@ fn Writer.add_blocks(edit self, blocks: [Block], depth: Int) {
 }
 
 fn Writer.add_block(edit self, block: Block, depth: Int) {
-  claim texts(@entries) == texts(old @entries) + selectable(block)
+  claim texts(@entries) == texts(old @entries) + texts_of(marks_of(block))
   claim @has_written(old self, passages(block, depth), depth)
 
   match block {
@@ -261,7 +270,7 @@ fn Writer.add_block(edit self, block: Block, depth: Int) {
 
 fn Writer.add_columns(edit self, columns: [Frame], depth: Int) {
   claim texts(@entries)
-    == texts(old @entries) + columns.flat_map(column => selectable_in(column.blocks))
+    == texts(old @entries) + texts_of(columns.flat_map(column => marks_in(column.blocks)))
 
   claim @has_written(
     old self,
@@ -287,7 +296,8 @@ fn Writer.add_columns(edit self, columns: [Frame], depth: Int) {
 
 fn Writer.add_table(edit self, rows: [List<Frame>], depth: Int) {
   claim texts(@entries)
-    == texts(old @entries) + rows.flat_map(row => row.flat_map(cell => selectable_in(cell.blocks)))
+    == texts(old @entries)
+      + texts_of(rows.flat_map(row => row.flat_map(cell => marks_in(cell.blocks))))
 
   claim if rows.is_empty() {
     @has_written(old self, [], depth)
@@ -315,7 +325,8 @@ fn Writer.add_table(edit self, rows: [List<Frame>], depth: Int) {
 }
 
 fn Writer.add_row(edit self, row: [Frame], depth: Int) {
-  claim texts(@entries) == texts(old @entries) + row.flat_map(cell => selectable_in(cell.blocks))
+  claim texts(@entries)
+    == texts(old @entries) + texts_of(row.flat_map(cell => marks_in(cell.blocks)))
   claim @tokens == old @tokens + row_tokens(row, depth)
 
   for number, cell in row {
@@ -328,7 +339,7 @@ fn Writer.add_row(edit self, row: [Frame], depth: Int) {
 }
 
 fn Writer.add_lines(edit self, lines: [Line], depth: Int) {
-  claim texts(@entries) == texts(old @entries) + selectable_on(lines)
+  claim texts(@entries) == texts(old @entries) + texts_of(lines.flat_map(line => marks_on(line)))
   claim @has_written(old self, lines.map(line => passage(line, true)), depth)
 
   for at, line in lines {
@@ -341,12 +352,14 @@ fn Writer.add_lines(edit self, lines: [Line], depth: Int) {
 }
 
 fn Writer.add_characters(edit self, line: Line) {
-  claim texts(@entries)
-    == texts(old @entries)
-      + line.characters.filter(each => each.is_selectable).map(each => each.text)
+  claim texts(@entries) == texts(old @entries) + texts_of(marks_on(line))
   claim @tokens == old @tokens + passage(line, true).tokens
 
-  for character in line.characters {
+  for at, character in line.characters {
+    invariant texts(@entries)
+      == texts(old @entries)
+        + line.characters[..at].filter(each => each.is_selectable).map(each => each.text)
+
     if not character.is_selectable { continue }
     @entries.push(Entry { text: character.text, breaks: replace(edit @pending, []) })
     @tokens = proof_only(@tokens + [:character(character.text)])
@@ -384,23 +397,6 @@ spec fn spelled(entries: [Entry]) -> [Token] {
   entries.flat_map(entry => gaps(entry.breaks) + [Token.character(entry.text)])
 }
 
+pub spec fn Transcript.texts(self) -> [Text] { texts(@entries) }
+
 spec fn texts(entries: [Entry]) -> [Text] { entries.map(entry => entry.text) }
-
-// The selectable characters in reading order.
-spec fn selectable_in(blocks: [Block]) -> [Text] { blocks.flat_map(block => selectable(block)) }
-
-spec fn selectable(block: Block) -> [Text] {
-  match block {
-    :paragraph(lines) | :continuation(lines) => selectable_on(lines)
-    :stack(inner) => inner.flat_map(each => selectable(each))
-    :columns(columns) =>
-      columns.flat_map(column => column.blocks.flat_map(each => selectable(each)))
-    :table(rows) =>
-      rows.flat_map(row => row.flat_map(cell => cell.blocks.flat_map(each => selectable(each))))
-    :unselectable(_) => []
-  }
-}
-
-spec fn selectable_on(lines: [Line]) -> [Text] {
-  lines.flat_map(line => line.characters.filter(each => each.is_selectable).map(each => each.text))
-}
