@@ -60,6 +60,14 @@ pub spec fn hull(rects: [Rect]) -> Rect? {
   }
 }
 
+pub proof fn hull_covers(rects: [Rect]) {
+  require every rect in rects { rect.is_valid() }
+
+  claim if hull(rects) is some(whole) {
+    whole.is_valid() and every rect in rects { covers(whole, rect) }
+  }
+}
+
 pub spec fn covers(outer: Rect, inner: Rect) -> Bool {
   outer.left <= inner.left
     and inner.right <= outer.right

@@ -1,10 +1,14 @@
 // Where a document's characters are drawn. It numbers them just as the transcript does.
 
 import ./blocks { Block, Frame, Line }
-import ./geometry { BadRect, Point, Rect, check, covers }
-import ./marks { Mark, are_highlights, is_apart, is_clear, marks_in, marks_of, marks_on }
+import ./geometry { BadRect, Point, Rect, check, covers, hull }
+import ./margins {
+  cell_rects, column_rects, is_nearest, is_pointed_at, points_at_nothing, leads_to, listed,
+  may_pick, stacked, stacked_in, stands_for,
+}
+import ./marks { Mark, are_highlights, is_apart, is_clear, line_rect, marks_in, marks_of, marks_on }
 import ./placed { Hit, PlacedLine }
-import ./regions { Region }
+import ./regions { Region, rects_of }
 import ./spans { Span }
 
 // The lines are in reading order. There's no root if there are no lines.
@@ -14,6 +18,11 @@ pub type Layout {
   pub readonly blocks: ProofOnly<List<Block>>,
 }
   claim are_numbered(@lines, marks_in(@blocks))
+  claim if @root is some(root) {
+    picks_in(root, @lines, @blocks)
+  } else {
+    stacked_in(@blocks).is_empty()
+  }
 
 pub fn Layout.new(blocks: [Block]) -> Layout fails BadRect {
   claim if succeeds { identical(result.blocks, blocks) }
@@ -25,6 +34,15 @@ pub fn Layout.new(blocks: [Block]) -> Layout fails BadRect {
 
 // Returns none only if the document has no lines.
 pub fn Layout.hit(self, point: Point) -> Hit? {
+  spec marks = marks_in(@blocks)
+
+  claim if result is some(hit) { hit.place <= marks.size }
+  claim if result?.character is some(index) {
+    index < marks.size and is_pointed_at(@blocks, point, marks[index])
+  } else {
+    points_at_nothing(@blocks, point)
+  }
+
   root = try @root
   @lines[root.line_at(point)].hit(point.x)
 }
@@ -56,6 +74,10 @@ pub fn Layout.highlights(self, span: Span) -> List<Rect> {
       }
     }
 
+    prove every index in line.span.start..line.span.end {
+      identical(marks[index], marks_on(line.source)[index - line.span.start])
+    }
+
     if line.span.start < span.end and span.start < line.span.end {
       rects.append(line.highlights(span))
     }
@@ -82,15 +104,34 @@ type Builder {
 // Lists what's stacked in one column. Paragraphs and stacks leave no trace, so that a pointer finds
 // the nearest of all the column's lines, even if one paragraph is drawn around another.
 fn Builder.column(edit self, blocks: [Block]) -> List<Region> {
-  claim if succeeds { identical(@marks, old @marks + marks_in(blocks)) }
+  claim if succeeds { @has_added(old self, marks_in(blocks)) }
+  claim if succeeds { identical(rects_of(result), stacked_in(blocks)) }
+  claim if succeeds {
+    every part in result {
+      any block in blocks { is_part_of(part, @lines, block) }
+    }
+  }
 
   var parts = List<Region>()
-  for block in blocks { parts.append(@block(block)) }
+  for at, block in blocks {
+    invariant @has_added(old self, marks_in(blocks[..at]))
+    invariant identical(rects_of(parts), stacked_in(blocks[..at]))
+    invariant every part in parts {
+      any each in blocks { is_part_of(part, @lines, each) }
+    }
+
+    parts.append(@block(block))
+  }
+
   parts
 }
 
 fn Builder.block(edit self, block: Block) -> List<Region> {
-  claim if succeeds { identical(@marks, old @marks + marks_of(block)) }
+  claim if succeeds { @has_added(old self, marks_of(block)) }
+  claim if succeeds { identical(rects_of(result), stacked(block)) }
+  claim if succeeds {
+    every part in result { is_part_of(part, @lines, block) }
+  }
 
   match block {
     :paragraph(lines) | :continuation(lines) => @paragraph(lines)
@@ -102,12 +143,25 @@ fn Builder.block(edit self, block: Block) -> List<Region> {
 }
 
 fn Builder.paragraph(edit self, lines: [Line]) -> List<Region> {
+  claim if succeeds { @has_added(old self, lines.flat_map(line => marks_on(line))) }
   claim if succeeds {
-    identical(@marks, old @marks + lines.flat_map(line => marks_on(line)))
+    identical(rects_of(result), lines.flat_map(line => listed(line_rect(line))))
+  }
+
+  claim if succeeds {
+    every part in result {
+      any line in lines { is_line(part, @lines, line) }
+    }
   }
 
   var parts = List<Region>()
-  for line in lines {
+  for at, line in lines {
+    invariant @has_added(old self, lines[..at].flat_map(each => marks_on(each)))
+    invariant identical(rects_of(parts), lines[..at].flat_map(each => listed(line_rect(each))))
+    invariant every part in parts {
+      any each in lines { is_line(part, @lines, each) }
+    }
+
     if PlacedLine.of(line, @characters) is some(placed) { parts.push(@add(placed)) }
   }
 
@@ -117,11 +171,22 @@ fn Builder.paragraph(edit self, lines: [Line]) -> List<Region> {
 // A column with no lines, such as a gutter, is left out, and so acts as its neighbors' margin.
 fn Builder.columns(edit self, columns: [Frame]) -> Region? {
   claim if succeeds {
-    identical(@marks, old @marks + columns.flat_map(column => marks_in(column.blocks)))
+    @has_added(old self, columns.flat_map(column => marks_in(column.blocks)))
   }
 
+  claim if succeeds { identical(result?.rect, hull(column_rects(columns))) }
+  claim if succeeds and result is some(part) { is_part_of(part, @lines, :columns(columns)) }
+
   var parts = List<Region>()
-  for column in columns {
+  for at, column in columns {
+    invariant @has_added(old self, columns[..at].flat_map(each => marks_in(each.blocks)))
+    invariant identical(rects_of(parts), column_rects(columns[..at]))
+    invariant every part in parts {
+      any each in columns {
+        identical(part.rect, each.rect) and picks_in(part, @lines, each.blocks)
+      }
+    }
+
     if @frame(column) is some(region) { parts.push(region) }
   }
 
@@ -131,24 +196,51 @@ fn Builder.columns(edit self, columns: [Frame]) -> Region? {
 // Rows leave no trace, since a cell may span several. An empty cell acts as a blank line.
 fn Builder.cells(edit self, rows: [List<Frame>]) -> Region? {
   claim if succeeds {
-    identical(
-      @marks,
-      old @marks + rows.flat_map(row => row.flat_map(cell => marks_in(cell.blocks))),
-    )
+    @has_added(old self, rows.flat_map(row => row.flat_map(cell => marks_in(cell.blocks))))
   }
 
+  claim if succeeds { identical(result?.rect, hull(cell_rects(rows))) }
+  claim if succeeds and result is some(part) { is_part_of(part, @lines, :table(rows)) }
+
   var parts = List<Region>()
-  for row in rows { parts.append(@row(row)) }
+  for at, row in rows {
+    invariant @has_added(
+      old self,
+      rows[..at].flat_map(each => each.flat_map(cell => marks_in(cell.blocks))),
+    )
+    invariant identical(rects_of(parts), cell_rects(rows[..at]))
+    invariant every part in parts {
+      any each in rows {
+        any cell in each { is_cell(part, @lines, cell) }
+      }
+    }
+
+    parts.append(@row(row))
+  }
+
   Region.group(:tiled, parts)
 }
 
 fn Builder.row(edit self, row: [Frame]) -> List<Region> {
   claim if succeeds {
-    identical(@marks, old @marks + row.flat_map(cell => marks_in(cell.blocks)))
+    @has_added(old self, row.flat_map(cell => marks_in(cell.blocks)))
+  }
+
+  claim if succeeds { identical(rects_of(result), row.map(cell => cell.rect)) }
+  claim if succeeds {
+    every part in result {
+      any cell in row { is_cell(part, @lines, cell) }
+    }
   }
 
   var parts = List<Region>()
-  for cell in row {
+  for at, cell in row {
+    invariant @has_added(old self, row[..at].flat_map(each => marks_in(each.blocks)))
+    invariant identical(rects_of(parts), row[..at].map(each => each.rect))
+    invariant every part in parts {
+      any each in row { is_cell(part, @lines, each) }
+    }
+
     parts.push(@frame(cell) else @add(PlacedLine.blank(cell.rect, @characters)))
   }
 
@@ -156,7 +248,11 @@ fn Builder.row(edit self, row: [Frame]) -> List<Region> {
 }
 
 fn Builder.frame(edit self, frame: Frame) -> Region? {
-  claim if succeeds { identical(@marks, old @marks + marks_in(frame.blocks)) }
+  claim if succeeds { @has_added(old self, marks_in(frame.blocks)) }
+  claim if succeeds { (result is none) == stacked_in(frame.blocks).is_empty() }
+  claim if succeeds and result is some(part) {
+    identical(part.rect, frame.rect) and picks_in(part, @lines, frame.blocks)
+  }
 
   check(frame.rect)
   Region.group(:stacked, @column(frame.blocks), frame.rect)
@@ -165,7 +261,8 @@ fn Builder.frame(edit self, frame: Frame) -> Region? {
 fn Builder.add(edit self, take line: PlacedLine) -> Region {
   proved require line.span.start == @characters
 
-  claim identical(@marks, old @marks + marks_on(line.source))
+  claim @has_added(old self, marks_on(line.source))
+  claim is_line(result, @lines, line.source)
 
   region = Region.line(line.rect, @lines.size)
   @characters = line.span.end
@@ -183,4 +280,55 @@ spec fn are_numbered(lines: [PlacedLine], marks: [Mark]) -> Bool {
       line.span.end <= marks.size
         and identical(marks[line.span.start..line.span.end], marks_on(line.source))
     }
+}
+
+// Whether these characters were added, and the earlier lines were left alone.
+spec fn Builder.has_added(self, before: Builder, added: [Mark]) -> Bool {
+  identical(@marks, before.marks + added)
+    and before.lines.size <= @lines.size
+    and every number, line in before.lines { identical(@lines[number], line) }
+}
+
+// Each of these says that a region only leads to lines which the caller's blocks allow.
+
+spec fn picks_in(region: Region, lines: [PlacedLine], blocks: [Block]) -> Bool {
+  every point: Point {
+    every number: Size {
+      if region.may_pick(point, number) {
+        number < lines.size and may_pick(blocks, point, lines[number].source)
+      }
+    }
+  }
+}
+
+spec fn is_part_of(region: Region, lines: [PlacedLine], block: Block) -> Bool {
+  every point: Point {
+    every number: Size {
+      if region.may_pick(point, number) {
+        number < lines.size and leads_to(block, region.rect, point, lines[number].source)
+      }
+    }
+  }
+}
+
+spec fn is_line(region: Region, lines: [PlacedLine], line: Line) -> Bool {
+  identical(line_rect(line), some(region.rect)) and every point: Point {
+    every number: Size {
+      if region.may_pick(point, number) {
+        number < lines.size and identical(lines[number].source, line)
+      }
+    }
+  }
+}
+
+spec fn is_cell(region: Region, lines: [PlacedLine], cell: Frame) -> Bool {
+  identical(region.rect, cell.rect) and every point: Point {
+    every number: Size {
+      if region.may_pick(point, number) {
+        number < lines.size
+          and (may_pick(cell.blocks, point, lines[number].source)
+            or stands_for(lines[number].source, cell))
+      }
+    }
+  }
 }

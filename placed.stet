@@ -3,7 +3,8 @@
 part proofs/placed
 
 import ./blocks { Character, Direction, Line }
-import ./geometry { Rect, bounds, check, covers, middle, miss }
+import ./geometry { Rect, bounds, check, covers, distance, middle, miss }
+import ./margins { is_nearest_on_line }
 import ./marks { Mark, are_highlights, is_apart, is_clear, is_above_or_below, line_rect, marks_on }
 import ./spans { Span }
 
@@ -20,7 +21,9 @@ pub type PlacedLine {
   claim @span.end == @span.start + marks_on(@source).size
   claim are_slots_of(@slots, @source.characters, @span.start)
   claim @rect.is_valid()
-  claim every slot in @slots { slot.left <= slot.right }
+  claim every slot in @slots {
+    slot.left.is_finite() and slot.left <= slot.right and slot.right.is_finite()
+  }
   claim every i in 0..@slots.size {
     every j in 0..i { not comes_before(@slots[i], @slots[j]) }
   }
@@ -49,8 +52,11 @@ pub fn PlacedLine.of(line: Line, start: Size) -> PlacedLine? {
 
   var slots = List<Slot>(), end = start
   for at, character in line.characters {
-    invariant end == start + selectable(line.characters[..at]).size
-    invariant every slot in slots { slot.left <= slot.right }
+    invariant end == start + selectable_of(line.characters[..at]).size
+    invariant every slot in slots {
+      slot.left.is_finite() and slot.left <= slot.right and slot.right.is_finite()
+    }
+
     invariant are_slots_of(slots, line.characters[..at], start)
 
     slots.push(Slot {
@@ -85,11 +91,33 @@ pub fn PlacedLine.blank(rect: Rect, place: Size) -> PlacedLine {
 }
 
 pub fn PlacedLine.hit(self, x: F64) -> Hit {
+  spec marks = marks_on(@source)
+
+  claim @span.start <= result.place <= @span.end
+  claim if result.character is some(index) {
+    @span.has(index) and if x.is_finite() { is_nearest_on_line(marks[index - @span.start], x) }
+  } else {
+    marks.is_empty()
+  }
+
   selectable = @slots.filter(slot => slot.index is not none)
   nearest = selectable.min_by(slot => miss(slot.left, slot.right, x))
     else return Hit { place: @span.start, character: none }
 
   index = nearest.index else panic("only selectable slots were searched")
+  prove if x.is_finite() {
+    every slot in selectable {
+      not (distance(slot.left, slot.right, x) < distance(nearest.left, nearest.right, x))
+    }
+  }
+
+  prove every number, mark in marks {
+    any slot in selectable { slot.fits(mark.character) }
+  } by {
+    prove any slot in @slots { slot.index is some(own) and own == @span.start + number }
+  }
+
+  prove nearest.fits(marks[index - @span.start].character)
 
   // A margin stands for an end of the line, whichever way the text next to it runs.
   is_in_margin = selectable.all(slot => x < slot.left) or selectable.all(slot => x >= slot.right)
@@ -224,13 +252,13 @@ spec fn PlacedLine.is_run(self, rect: Rect, span: Span) -> Bool {
     and any slot in @slots { slot.is_in(span) and slot.right == rect.right }
 }
 
-spec fn selectable(characters: [Character]) -> [Character] {
+spec fn selectable_of(characters: [Character]) -> [Character] {
   characters.filter(each => each.is_selectable)
 }
 
 // Whether each character has a slot, and the selectable ones are numbered in order from `start`.
 spec fn are_slots_of(slots: [Slot], characters: [Character], start: Int) -> Bool {
-  numbered = selectable(characters)
+  numbered = selectable_of(characters)
   (every character in characters {
     any slot in slots { slot.fits(character) }
   })
@@ -245,5 +273,5 @@ spec fn are_slots_of(slots: [Slot], characters: [Character], start: Int) -> Bool
 }
 
 spec fn Slot.fits(self, character: Character) -> Bool {
-  @left == character.rect.left and @right == character.rect.right
+  identical(@left, character.rect.left) and identical(@right, character.rect.right)
 }

@@ -1,15 +1,13 @@
 // Finds the line that a pointer picks, by narrowing down to a column or a cell first.
 
-import ./geometry { Miss, Point, Rect, bounds, distance, middle, miss }
+import ./geometry { Miss, Point, Rect, bounds, distance, hull, middle, miss }
+import ./margins { Arrangement, is_nearest, reach }
 
 pub type Region { pub readonly rect: Rect, content: Content } where rect.is_valid()
 
 // A group is never empty, so every region leads to a line.
 type Content = line(Size) | group(Arrangement, Parts)
 type Parts = List<Region> where it.size > 0
-
-// The lines of a column are stacked, columns are side by side, and the cells of a table are tiled.
-pub type Arrangement = stacked | side_by_side | tiled
 
 pub fn Region.line(rect: Rect, number: Size) -> Region { Region { rect, content: :line(number) } }
 
@@ -19,6 +17,20 @@ pub fn Region.group(
   take parts: List<Region>,
   frame: Rect? = none,
 ) -> Region? {
+  claim (result is none) == parts.is_empty()
+  claim if result is some(group) {
+    identical(some(group.rect), frame else hull(rects_of(parts))) and every point: Point {
+      every number: Size {
+        if group.may_pick(point, number) {
+          any part in parts {
+            is_nearest(part.rect, rects_of(parts), arrangement, point)
+              and part.may_pick(point, number)
+          }
+        }
+      }
+    }
+  }
+
   if parts.is_empty() { return none }
   rect = try (frame else bounds(parts.map(part => part.rect)))
   Region { rect, content: :group(arrangement, parts) }
@@ -38,7 +50,7 @@ pub fn Region.line_at(self, point: Point) -> Size {
 // does. For columns, the two directions swap. For cells both count, or one that spans rows would
 // win from anywhere in the gap between them.
 fn nearest(parts: Parts, arrangement: Arrangement, point: Point) -> Size {
-  claim result < parts.size and is_nearest(parts[result], parts, arrangement, point)
+  claim result < parts.size and is_nearest(parts[result].rect, rects_of(parts), arrangement, point)
 
   var best =
     parts.find_min_by(part => gap(part.rect, arrangement, point)) else panic("a group has parts")
@@ -78,25 +90,14 @@ fn tie_rank(rect: Rect, arrangement: Arrangement, point: Point) -> (Miss, Miss, 
 }
 
 // Whether the line can be reached by taking a nearest part at every level.
-spec fn Region.may_pick(self, point: Point, line_number: Int) -> Bool {
+pub spec fn Region.may_pick(self, point: Point, line_number: Int) -> Bool {
   match @content {
     :line(number) => number == line_number
     :group(arrangement, parts) => any part in parts {
-      is_nearest(part, parts, arrangement, point) and part.may_pick(point, line_number)
+      is_nearest(part.rect, rects_of(parts), arrangement, point)
+        and part.may_pick(point, line_number)
     }
   }
 }
 
-spec fn is_nearest(part: Region, parts: [Region], arrangement: Arrangement, point: Point) -> Bool {
-  every other in parts {
-    not (reach(other.rect, arrangement, point) < reach(part.rect, arrangement, point))
-  }
-}
-
-spec fn reach(rect: Rect, arrangement: Arrangement, point: Point) -> F64 {
-  match arrangement {
-    :stacked => distance(rect.top, rect.bottom, point.y)
-    :side_by_side => distance(rect.left, rect.right, point.x)
-    :tiled => distance(rect.top, rect.bottom, point.y) + distance(rect.left, rect.right, point.x)
-  }
-}
+pub spec fn rects_of(parts: [Region]) -> [Rect] { parts.map(part => part.rect) }
