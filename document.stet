@@ -3,11 +3,13 @@
 import ./blocks { Block, Direction }
 import ./geometry { BadRect, Point, Rect }
 import ./layout { Layout }
+import ./margins { is_pointed_at, points_at_nothing }
 import ./marks { marks_in, texts_of }
 import ./spans { Span }
 import ./tokens { tokens_in }
 import ./transcript { Transcript }
 import ./units { Boundaries, Unit }
+import ./wraps { is_at }
 
 pub type Document {
   pub readonly transcript: Transcript,
@@ -17,6 +19,7 @@ pub type Document {
   // The text and the layout are of the same blocks, and number the same characters.
   claim @transcript.tokens == tokens_in(@layout.blocks, 0)
   claim @transcript.texts() == texts_of(marks_in(@layout.blocks))
+  claim @boundaries.size() == @transcript.size()
 
 pub fn Document.new(blocks: [Block]) -> Document fails BadRect {
   claim if succeeds { identical(result.layout.blocks, blocks) }
@@ -32,11 +35,8 @@ pub fn Document.size(self) -> Size { @transcript.size() }
 // Returns the word or paragraph at a point. For `:character`, and on a blank line, it returns just
 // the nearest place, as an empty span.
 pub fn Document.span_at(self, point: Point, unit: Unit) -> Span {
-  claim if unit is :word and @layout.hit(point) is some(hit) and hit.character is some(index) {
-    result.has(index)
-      and @boundaries.is_edge(result.start, :word)
-      and @boundaries.is_edge(result.end, :word)
-  }
+  claim result.end <= @size()
+  claim if unit is :character { result.is_empty() } else { @is_unit_at(point, unit, result) }
 
   hit = @layout.hit(point) else return Span.empty_at(0)
   if unit is not :character and hit.character is some(index) {
@@ -50,6 +50,12 @@ pub fn Document.span_at(self, point: Point, unit: Unit) -> Span {
 // Returns the offsets of what a point picked. Where a space was dropped, the end of one line and
 // the start of the next are the same place, so the point says which side of the space is meant.
 pub fn Document.offsets_picked(self, span: Span, point: Point) -> Span {
+  spec tokens = @transcript.tokens
+
+  claim if span.end <= @size() {
+    is_at(tokens, result.start, span.start) and is_at(tokens, result.end, span.end)
+  }
+
   if span.is_empty() and @layout.hit(point)?.character is some(index) and index >= span.start {
     return Span.empty_at(@transcript.offset_after(span.start))
   }
@@ -63,4 +69,17 @@ pub fn Document.character_box(self, index: Size) -> (Rect, Direction) {
 
   whole = @boundaries.around(index, :character)
   @layout.line_of(index).box(whole) else panic("a line has a slot for each of its characters")
+}
+
+// Whether a span is one whole word or paragraph, and has the character that a pointer is on. It's
+// only empty if there's no such character.
+pub spec fn Document.is_unit_at(self, point: Point, unit: Unit, span: Span) -> Bool {
+  blocks = @layout.blocks
+  if span.is_empty() { return points_at_nothing(blocks, point) }
+  @boundaries.is_edge(span.start, unit)
+    and @boundaries.is_edge(span.end, unit)
+    and (every place in span.start + 1..span.end { not @boundaries.is_edge(place, unit) })
+    and any index, mark in marks_in(blocks) {
+      span.start <= index < span.end and is_pointed_at(blocks, point, mark)
+    }
 }

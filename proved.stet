@@ -15,7 +15,6 @@ pub fn paint_and_copy(selector: Selector) -> (List<Rect>, Text) {
   spec span = selector.span()
   spec marks = marks_in(selector.blocks())
 
-  claim span.end <= marks.size
   claim are_highlights(result.0, marks[span.start..span.end])
   claim result.1.bytes == copy_of(tokens_in(selector.blocks(), 0), span)
 

@@ -4,8 +4,10 @@ import ./document { Document }
 import ./geometry { Point }
 import ./handles { End }
 import ./spans { Span }
+import ./tokens { Token }
 import ./transcript { Transcript }
 import ./units { Unit }
+import ./wraps { agree, holds, is_at, offsets, plain, is_kept }
 
 // The anchor is the place, word or paragraph where it began.
 pub type Selection {
@@ -18,33 +20,62 @@ pub type Selection {
   claim @span.start <= @anchor.start and @anchor.end <= @span.end
 
 pub fn Selection.begin(document: Document, point: Point, unit: Unit) -> Selection {
+  claim result.fits(document.transcript.tokens) and result.anchor == result.span
+  claim unit is :character or document.is_unit_at(point, unit, result.span)
+
   anchor = document.span_at(point, unit)
   Selection { anchor, unit, span: anchor, anchor_offsets: document.offsets_picked(anchor, point) }
 }
 
 // Makes a selection that's anchored at one place and reaches to another, on either side of it.
 pub fn Selection.between(document: Document, anchor: Size, reach: Size) -> Selection {
+  claim if max(anchor, reach) <= document.size() { result.fits(document.transcript.tokens) }
+
   span = Span { start: min(anchor, reach), end: max(anchor, reach) }
-  offsets = document.transcript.offsets_of(span)
-  anchor_offsets = Span.empty_at(if anchor < reach { offsets.start } else { offsets.end })
+  between = document.transcript.offsets_of(span)
+  anchor_offsets = Span.empty_at(if anchor < reach { between.start } else { between.end })
   Selection { anchor: Span.empty_at(anchor), unit: :character, span, anchor_offsets }
 }
 
 // Returns the same selection in a new layout, less any space at its ends that's now dropped.
 // Returns none if that was all it held, or if the text up to its end has changed.
 pub fn Selection.carried(self, from: Transcript, to: Transcript) -> Selection? {
-  offsets = if @span.is_empty() {
+  proved require @fits(from.tokens)
+
+  claim if result is some(kept) { kept.fits(to.tokens) and kept.unit == @unit }
+  claim every index, offset in offsets(to.tokens) {
+    (result is some(kept) and kept.span.start <= index < kept.span.end)
+      == is_kept(from.tokens, @span, to.tokens, offset)
+  }
+
+  claim if result is some(kept) {
+    every index, offset in offsets(to.tokens) {
+      if holds(from.tokens, @anchor, offset) { kept.anchor.start <= index < kept.anchor.end }
+    }
+  }
+
+  claim if result is some(kept) {
+    kept.span.is_empty() == @span.is_empty()
+      and if @is_pinned() { kept.is_pinned() and kept.free_end() == @free_end() }
+  }
+
+  // A click's place is kept too, for a drag or a Shift-click to extend from.
+  claim if @span.is_empty() and agree(from.tokens, to.tokens, @anchor_offsets.start) {
+    result is some(kept) and kept.anchor_offsets.start == @anchor_offsets.start
+  }
+
+  held = if @span.is_empty() {
     Span.empty_at(@anchor_offsets.start)
   } else {
     from.offsets_of(@span)
   }
 
-  if not to.agrees_with(from, offsets.end) { return none }
+  if not to.agrees_with(from, held.end) { return none }
 
   // A dropped space that's just outside the selection stays outside, even if the anchor had it.
-  anchor_offsets = @anchor_offsets.within(offsets)
+  anchor_offsets = @anchor_offsets.within(held)
   anchor = to.span_of(anchor_offsets)
-  span = anchor.union(to.span_of(offsets))
+  span = anchor.union(to.span_of(held))
   if span.is_empty() and not @span.is_empty() { return none }
   Selection { anchor, unit: @unit, span, anchor_offsets }
 }
@@ -71,4 +102,18 @@ pub fn Selection.free_end(self) -> End {
 pub fn Selection.move_handle(edit self, document: Document, point: Point) {
   span = @anchor.union(document.span_at(point, :character))
   if not span.is_empty() { @span = span }
+}
+
+// Whether it's inside this text, and its anchor's offsets are where its anchor is.
+pub spec fn Selection.fits(self, tokens: [Token]) -> Bool {
+  @span.end <= offsets(tokens).size
+    and is_at(tokens, @anchor_offsets.start, @anchor.start)
+    and is_at(tokens, @anchor_offsets.end, @anchor.end)
+}
+
+// Whether something is selected, and the anchor is just one end of it.
+pub spec fn Selection.is_pinned(self) -> Bool {
+  @anchor.is_empty()
+    and not @span.is_empty()
+    and (@span.start == @anchor.start or @span.end == @anchor.end)
 }

@@ -8,6 +8,8 @@ import ./geometry { BadRect, Point, Rect }
 import ./handles { End, Grip, Handles, grab }
 import ./selection { Selection }
 import ./spans { Span }
+import ./tokens { tokens_in }
+import ./wraps { is_kept, offsets }
 
 pub type Selector {
   document: Document,
@@ -16,6 +18,13 @@ pub type Selector {
   clicks: Clicks = Clicks(),
   press: Press? = none,
 }
+  claim if @selection is some(selection) { selection.fits(@document.transcript.tokens) }
+  claim if @press?.gesture is some(:resting(_, _, some(word))) {
+    word.fits(@document.transcript.tokens)
+  }
+  claim if @press?.gesture is some(:holding_handle(_)) {
+    @selection is some(selection) and selection.is_pinned()
+  }
   claim every method except [set_blocks] { identical(@blocks(), (old self).blocks()) }
 
 // The one pointer that's being followed.
@@ -44,19 +53,34 @@ pub fn Selector.new(blocks: [Block], options: Options = Options {}) -> Selector 
 pub fn Selector.set_blocks(edit self, blocks: [Block]) fails BadRect {
   claim if succeeds { identical(@blocks(), blocks) } else { identical(self, old self) }
 
-  document = Document(blocks)
-  if @selection is some(selection) {
-    @selection = selection.carried(@document.transcript, document.transcript)
+  spec from = tokens_in((old self).blocks(), 0)
+  spec to = tokens_in(blocks, 0)
 
-    // A resting finger has a word of its own, which may still be there.
-    if @selection is none and @next_tick() is none { @abandon_press() }
+  claim if succeeds {
+    every index, offset in offsets(to) {
+      (@span().start <= index < @span().end) == is_kept(from, (old self).span(), to, offset)
+    }
   }
 
+  claim if not @span().is_empty() {
+    @is_dragging() == (old self).is_dragging() and @held_handle() == (old self).held_handle()
+  }
+
+  document = Document(blocks)
+  selection = if @selection is some(before) {
+    before.carried(@document.transcript, document.transcript)
+  } else {
+    none
+  }
+
+  // A resting finger has a word of its own, which may still be there.
+  if @selection is not none and selection is none and @next_tick() is none { @abandon_press() }
   if edit @press is some(press) and press.gesture is :resting(origin, due, some(word)) {
     press.gesture = :resting(origin, due, word.carried(@document.transcript, document.transcript))
   }
 
   @document = document
+  @selection = selection
 }
 
 // Takes the next event. For a mouse, report presses of the main button only.
@@ -119,8 +143,8 @@ pub fn Selector.select_all(edit self) {
 
 // Selects nothing, and ends any drag.
 pub fn Selector.clear(edit self) {
-  @selection = none
   @abandon_press()
+  @selection = none
 }
 
 fn Selector.begin_press(edit self, event: PointerEvent) {

@@ -14,6 +14,7 @@ import ./tokens {
   BreakKind, Passage, Token, ending_after, joined, joined_in_two, joint, parted, passage, passages,
   row_tokens, characters, position, position_is, tokens_in,
 }
+import ./wraps { agree, is_at, offsets, plain }
 
 // `dropped` has the place of each dropped space, in order.
 pub type Transcript {
@@ -22,6 +23,7 @@ pub type Transcript {
   pub readonly tokens: ProofOnly<List<Token>>,
 }
   claim spelled(@entries).is_prefix_of(@tokens) and characters(@tokens) == @entries.size
+  claim are_dropped(@dropped, @entries, @tokens)
 
 // One character, and the breaks since the one before. Blank lines and empty cells make several.
 type Entry { text: Text, breaks: List<Break> }
@@ -40,7 +42,11 @@ pub fn Transcript.new(blocks: [Block]) -> Transcript {
   Transcript { entries: take writer.entries, dropped: take writer.dropped, tokens: writer.tokens }
 }
 
-pub fn Transcript.size(self) -> Size { @entries.size }
+pub fn Transcript.size(self) -> Size {
+  claim result == offsets(@tokens).size
+
+  @entries.size
+}
 
 pub fn Transcript.character(self, index: Size) -> Str {
   require index < @size()
@@ -50,37 +56,79 @@ pub fn Transcript.character(self, index: Size) -> Str {
 
 // Returns the offset of a place, before any spaces that were dropped there.
 pub fn Transcript.offset_before(self, place: Size) -> Size {
-  place + @dropped.partition_point(at => at < place)
+  claim if place <= @size() {
+    result == if place == 0 { 0 } else { offsets(@tokens)[place - 1] + 1 }
+  }
+
+  passed = @dropped.partition_point(at => at < place)
+  prove if 0 < place <= @size() { is_after(@dropped, place - 1, passed) }
+  place + passed
 }
 
 // Returns the offset of a place, after any spaces that were dropped there.
 pub fn Transcript.offset_after(self, place: Size) -> Size {
-  place + @dropped.partition_point(at => at <= place)
+  claim if place <= @size() {
+    result == (offsets(@tokens).get(place) else plain(@tokens).size)
+  }
+
+  passed = @dropped.partition_point(at => at <= place)
+  prove is_after(@dropped, place, passed)
+  place + passed
 }
 
 // Returns the offsets of a span's text, without the dropped spaces just outside it.
 pub fn Transcript.offsets_of(self, span: Span) -> Span {
+  claim if span.end <= @size() {
+    is_at(@tokens, result.start, span.start)
+      and is_at(@tokens, result.end, span.end)
+      and if span.is_empty() {
+        result.is_empty()
+      } else {
+        result.start == offsets(@tokens)[span.start]
+          and result.end == offsets(@tokens)[span.end - 1] + 1
+      }
+  }
+
   end = @offset_before(span.end)
   if span.is_empty() { Span.empty_at(end) } else { Span { start: @offset_after(span.start), end } }
 }
 
 // Returns the characters that are between two offsets.
-pub fn Transcript.span_of(self, offsets: Span) -> Span {
-  Span { start: @place_of(offsets.start), end: @place_of(offsets.end) }
+pub fn Transcript.span_of(self, between: Span) -> Span {
+  claim if between.end <= plain(@tokens).size {
+    is_at(@tokens, between.start, result.start) and is_at(@tokens, between.end, result.end)
+  }
+
+  Span { start: @place_of(between.start), end: @place_of(between.end) }
 }
 
 fn Transcript.place_of(self, offset: Size) -> Size {
+  claim if offset <= plain(@tokens).size { is_at(@tokens, offset, result) }
+
   var passed = 0
-  while passed < @dropped.size and @dropped[passed] + passed < offset { passed += 1 }
+  while passed < @dropped.size and @dropped[passed] + passed < offset {
+    invariant 0 <= passed <= @dropped.size
+      and (passed == 0 or @dropped[passed - 1] + passed <= offset)
+
+    passed += 1
+  }
+
+  proof place_is(self, offset, passed)
   offset - passed
 }
 
 // Whether both have the same text up to an offset. A dropped space counts as a space, and other
 // breaks don't count.
 pub fn Transcript.agrees_with(self, other: Transcript, end: Size) -> Bool {
+  claim result == agree(@tokens, other.tokens, end)
+
   if end > @offset_after(@size()) or end > other.offset_after(other.size()) { return false }
   var passed = 0, other_passed = 0
   for offset in 0..end {
+    invariant has_passed(@dropped, offset, passed)
+      and has_passed(other.dropped, offset, other_passed)
+    invariant agree(@tokens, other.tokens, offset)
+
     if @read(offset, edit passed) != other.read(offset, edit other_passed) { return false }
   }
 
@@ -89,7 +137,12 @@ pub fn Transcript.agrees_with(self, other: Transcript, end: Size) -> Bool {
 
 // Returns what's at each offset in turn. `passed` counts the dropped spaces so far.
 fn Transcript.read(self, offset: Size, edit passed: Int) -> Str {
+  proved require offset < plain(@tokens).size and has_passed(@dropped, offset, passed)
+
+  claim result == plain(@tokens)[offset] and has_passed(@dropped, offset + 1, passed)
+
   place = offset - passed
+  prove if @dropped.get(passed) != place { is_after(@dropped, place, passed) }
   if @dropped.get(passed) != place { return @character(place) }
   passed += 1
   " "
@@ -232,6 +285,7 @@ type Writer {
   tokens: ProofOnly<List<Token>> = proof_only([]),
 }
   claim @tokens == spelled(@entries) + gaps(@pending) and characters(@tokens) == @entries.size
+  claim are_dropped(@dropped, @entries, @tokens)
 
 fn Writer.add_blocks(edit self, blocks: [Block], depth: Int) {
   claim texts(@entries) == texts(old @entries) + texts_of(marks_in(blocks))
@@ -400,3 +454,35 @@ spec fn spelled(entries: [Entry]) -> [Token] {
 pub spec fn Transcript.texts(self) -> [Text] { texts(@entries) }
 
 spec fn texts(entries: [Entry]) -> [Text] { entries.map(entry => entry.text) }
+
+// Whether these are the places of the dropped spaces, which give each character its offset.
+spec fn are_dropped(dropped: [Size], entries: [Entry], tokens: [Token]) -> Bool {
+  text = plain(tokens)
+  all = offsets(tokens)
+  text.size == entries.size + dropped.size
+    and all.size == entries.size
+    and (every j in 0..dropped.size {
+      every i in 0..j { dropped[i] <= dropped[j] }
+    })
+    and (every passed, place in dropped { place <= entries.size and text[place + passed] == " " })
+    and (every index, entry in entries { text[all[index]] == entry.text })
+    and every index in 0..entries.size {
+      every passed in 0..=dropped.size {
+        if is_after(dropped, index, passed) { all[index] == index + passed }
+      }
+    }
+}
+
+// Whether just so many spaces were dropped before a character.
+spec fn is_after(dropped: [Size], character: Int, passed: Int) -> Bool {
+  0 <= passed <= dropped.size
+    and (passed == 0 or dropped[passed - 1] <= character)
+    and (passed == dropped.size or character < dropped[passed])
+}
+
+// Whether just so many were dropped before an offset.
+spec fn has_passed(dropped: [Size], offset: Int, passed: Int) -> Bool {
+  0 <= passed <= dropped.size
+    and (passed == 0 or dropped[passed - 1] + passed <= offset)
+    and (passed == dropped.size or offset <= dropped[passed] + passed)
+}

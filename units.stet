@@ -13,6 +13,8 @@ pub type Unit = character | word | paragraph
 pub type Boundaries { starts: List<Unit?> }
 
 pub fn Boundaries.new(transcript: Transcript) -> Boundaries {
+  claim result.size() == transcript.size()
+
   // Words are found in the whole text, so that one can run over a wrap or into the next column.
   var text = "", offsets = List<Size>()
   for index in 0..transcript.size() {

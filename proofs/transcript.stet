@@ -71,3 +71,25 @@ proof fn starts_paragraph(before: LineEnding?, lines: [Line], depth: Int) {
   joined_in_two(ended, [passage(lines[0], true)], rest, depth)
   joined_in_two(before, [passage(lines[0], false)], rest, depth)
 }
+
+proof fn place_is(transcript: Transcript, offset: Int, passed: Int) {
+  spec dropped = transcript.dropped
+  spec place = offset - passed
+
+  claim if 0 <= offset <= plain(transcript.tokens).size and has_passed(dropped, offset, passed) {
+    is_at(transcript.tokens, offset, place)
+  }
+
+  if 0 <= offset <= plain(transcript.tokens).size and has_passed(dropped, offset, passed) {
+    prove 0 <= place <= transcript.entries.size
+    if place > 0 {
+      spec before = dropped.find_where(at => at > place - 1) else dropped.size
+      prove is_after(dropped, place - 1, before) and before <= passed
+    }
+
+    if place < transcript.entries.size {
+      spec after = dropped.find_where(at => at > place) else dropped.size
+      prove is_after(dropped, place, after) and after >= passed
+    }
+  }
+}
