@@ -1,14 +1,16 @@
 // Rules about whole gestures. Each is a function that makes the real calls, and is only here to be
 // proved.
 
+import ./blocks { Block }
 import ./copies { copy_of, ink }
 import ./events { PointerEvent }
-import ./geometry { Rect }
+import ./geometry { BadRect, Rect }
 import ./handles { End }
 import ./marks { are_highlights, marks_in, texts_of }
 import ./selector { Selector }
 import ./spans { Span }
 import ./tokens { tokens_in }
+import ./wraps { has_ends, keeps_the_copy, unwrapped }
 
 // Whatever has happened before, the highlights and the copy are of the same characters.
 pub fn paint_and_copy(selector: Selector) -> (List<Rect>, Text) {
@@ -23,6 +25,23 @@ pub fn paint_and_copy(selector: Selector) -> (List<Rect>, Text) {
     == texts_of(marks[span.start..span.end]).flat_map(text => ink(text.bytes))
 
   (selector.highlights(), selector.text())
+}
+
+// When only the wraps move, the copy stays the same, unless a space at either end is now dropped.
+// Returns the copies from before and after.
+pub fn copy_and_wrap_again(edit selector: Selector, blocks: [Block]) -> (Text, Text) fails BadRect {
+  spec from = tokens_in((old selector).blocks(), 0)
+  spec to = tokens_in(blocks, 0)
+  spec span = (old selector).span()
+
+  claim if succeeds and unwrapped(from) == unwrapped(to) and has_ends(from, span, to) {
+    result.0 == result.1
+  }
+
+  before = selector.text()
+  selector.set_blocks(blocks)
+  proof keeps_the_copy(from, span, to, selector.span())
+  (before, selector.text())
 }
 
 // A drag that's begun with a double click includes that whole word, wherever it goes and after it

@@ -1,7 +1,10 @@
 // What the claims mean by the same text in another layout. It's never run.
 
+part proofs/wraps
+
+import ./copies { copy_after, copy_of, crossed, empty_cells, indent, shown }
 import ./spans { Span }
-import ./tokens { Token }
+import ./tokens { Token, characters, position, position_is }
 
 // The text that layouts are compared by. A dropped space is a space, and other breaks don't count.
 // An offset is an index in this.
@@ -16,6 +19,7 @@ pub spec fn plain(tokens: [Token]) -> [Text] {
 
 // The offset of each character that's drawn.
 pub spec fn offsets(tokens: [Token]) -> [Int] {
+  claim result.size == characters(tokens)
   claim every offset in result { 0 <= offset < plain(tokens).size }
   claim every j in 0..result.size {
     every i in 0..j { result[i] < result[j] }
@@ -51,4 +55,47 @@ pub spec fn agree(a: [Token], b: [Token], end: Int) -> Bool {
   end <= plain(a).size
     and end <= plain(b).size
     and every offset in 0..end { plain(a)[offset] == plain(b)[offset] }
+}
+
+// The document as it would be if no space had been dropped. Two layouts differ only in their wraps
+// if this is the same for both.
+pub spec fn unwrapped(tokens: [Token]) -> [Token] {
+  tokens.map(token => if token is :gap(:space, _) { Token.character(" ") } else { token })
+}
+
+// A selection that's kept copies the same text, if both of its ends are still drawn.
+pub proof fn keeps_the_copy(from: [Token], span: Span, to: [Token], kept: Span) {
+  require span.end <= offsets(from).size and kept.end <= offsets(to).size
+  require every index, offset in offsets(to) {
+    (kept.start <= index < kept.end) == is_kept(from, span, to, offset)
+  }
+
+  claim if unwrapped(from) == unwrapped(to) and has_ends(from, span, to) {
+    copy_of(from, span) == copy_of(to, kept)
+  }
+
+  plain_of_unwrapped(from)
+  plain_of_unwrapped(to)
+  if span.is_empty() {
+    prove kept.start >= offsets(to).size or not is_kept(from, span, to, offsets(to)[kept.start])
+  } else if unwrapped(from) == unwrapped(to)
+      and offsets(to).find(offsets(from)[span.start]) is some(first)
+      and offsets(to).find(offsets(from)[span.end - 1]) is some(last) {
+    prove is_kept(from, span, to, offsets(to)[first]) and is_kept(from, span, to, offsets(to)[last])
+    prove is_kept(from, span, to, offsets(to)[kept.start])
+      and is_kept(from, span, to, offsets(to)[kept.end - 1])
+    prove kept.start == first and kept.end == last + 1
+    copy_by_offsets(from, span)
+    copy_by_offsets(to, kept)
+  }
+}
+
+// Whether another layout draws a span's first and last characters, which it might have dropped.
+pub spec fn has_ends(from: [Token], span: Span, to: [Token]) -> Bool {
+  all = offsets(from)
+  if span.start < span.end <= all.size {
+    offsets(to).has(all[span.start]) and offsets(to).has(all[span.end - 1])
+  } else {
+    true
+  }
 }
