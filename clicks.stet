@@ -1,6 +1,6 @@
 // Counts presses that come quickly and in one place.
 
-import ./events { Options, PointerEvent, is_still_at }
+import ./events { Options, PointerEvent, is_still_at, is_within_slop }
 import ./geometry { Point }
 import ./units { Unit }
 
@@ -35,4 +35,46 @@ fn Series.is_continued_by(self, event: PointerEvent, options: Options) -> Bool {
   @is_mouse == (event.pointer is :mouse)
     and 0s <= event.time - @latest <= options.multi_click_time
     and is_still_at(@origin, event, options)
+}
+
+// Whether a press is too late, too far off or of the wrong kind to add to the clicks before it.
+pub spec fn Clicks.is_over_by(self, press: PointerEvent, options: Options) -> Bool {
+  if @series is some(series) {
+    not is_repeat(press, series.origin, series.latest, series.is_mouse, options)
+  }
+}
+
+// Whether so many presses have been counted, from the first to the latest.
+pub spec fn Clicks.has_counted(
+  self,
+  count: Int,
+  first: PointerEvent,
+  latest: PointerEvent,
+) -> Bool {
+  @series is some(series)
+    and identical(series.origin, first.point)
+    and series.latest == latest.time
+    and series.is_mouse == (first.pointer is :mouse)
+    and series.unit == unit_of(count)
+}
+
+pub spec fn Clicks.began_at(self, point: Point) -> Bool {
+  @series is some(series) and identical(series.origin, point)
+}
+
+pub spec fn unit_of(count: Int) -> Unit {
+  if count <= 1 { :character } else if count == 2 { :word } else { :paragraph }
+}
+
+// Whether a press is soon enough after the latest, and near enough to the first, to be counted.
+pub spec fn is_repeat(
+  press: PointerEvent,
+  origin: Point,
+  latest: Duration,
+  is_mouse: Bool,
+  options: Options,
+) -> Bool {
+  (press.pointer is :mouse) == is_mouse
+    and 0s <= press.time - latest <= options.multi_click_time
+    and is_within_slop(press, origin, options)
 }

@@ -39,3 +39,11 @@ pub fn is_still_at(origin: Point, event: PointerEvent, options: Options) -> Bool
   slop = if event.pointer is :mouse { options.mouse_slop } else { options.finger_slop }
   origin.distance_to(event.point) <= slop
 }
+
+// The same, for the claims.
+pub spec fn is_within_slop(event: PointerEvent, origin: Point, options: Options) -> Bool {
+  origin.distance_to(event.point) <= match event.pointer {
+    :mouse => options.mouse_slop
+    :finger(_) => options.finger_slop
+  }
+}

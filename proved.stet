@@ -3,10 +3,11 @@
 
 import ./blocks { Block }
 import ./copies { copy_of, ink }
-import ./events { PointerEvent }
+import ./events { PointerEvent, is_within_slop }
 import ./geometry { BadRect, Rect }
 import ./handles { End }
 import ./marks { are_highlights, marks_in, texts_of }
+import ./openings { Opening, pick }
 import ./selector { Selector }
 import ./spans { Span }
 import ./tokens { tokens_in }
@@ -44,76 +45,55 @@ pub fn copy_and_wrap_again(edit selector: Selector, blocks: [Block]) -> (Text, T
   (before, selector.text())
 }
 
-// A drag that's begun with a double click includes that whole word, wherever it goes and after it
-// has ended.
-pub fn double_click_and_drag(
-  edit selector: Selector,
-  first: PointerEvent,
-  release: PointerEvent,
-  second: PointerEvent,
-  later: [PointerEvent],
-) {
-  proved require selector.is_double_click(first, release, second)
+// A drag that's begun with a double click, a double tap or a long press includes that whole word,
+// wherever it goes and after it has ended. One that's begun with more clicks includes its
+// paragraph. Returns what was picked, or none if the finger was taken for a handle's.
+pub fn pick_and_drag(edit selector: Selector, opening: Opening, later: [PointerEvent]) -> Span? {
+  proved require opening.suits(selector)
   proved require every event in later { event.action is not :down }
 
-  spec word = (old selector).word_at(second.point)
+  claim if result is some(picked) {
+    selector.is_unit_at(opening.press().point, opening.unit(), picked)
+      and selector.span().start <= picked.start
+      and picked.end <= selector.span().end
+  } else {
+    opening.may_take_handle(old selector)
+  }
 
-  claim selector.span().start <= word.start and word.end <= selector.span().end
-
-  selector.clear()
-  selector.send(first)
-  selector.send(release)
-  selector.send(second)
+  picked = try pick(edit selector, opening)
   for event in later {
-    invariant selector.is_anchored_at(word)
+    invariant selector.is_anchored_at(picked)
+    invariant selector.is_unit_at(opening.press().point, opening.unit(), picked)
 
     selector.send(event)
   }
+
+  picked
 }
 
-// A double click whose pointer stays in one place selects just that word.
-pub fn double_click_and_stay(
-  edit selector: Selector,
-  first: PointerEvent,
-  release: PointerEvent,
-  second: PointerEvent,
-  later: [PointerEvent],
-) {
-  proved require selector.is_double_click(first, release, second)
-  proved require every event in later { selector.stays_at(second.point, event) }
+// If the pointer stays in one place, just that word or paragraph is selected.
+pub fn pick_and_stay(edit selector: Selector, opening: Opening, later: [PointerEvent]) -> Span? {
+  proved require opening.suits(selector)
+  proved require every event in later {
+    event.action is not :down and is_within_slop(event, opening.press().point, selector.settings())
+  }
 
-  spec word = (old selector).word_at(second.point)
+  claim if result is some(picked) {
+    selector.is_unit_at(opening.press().point, opening.unit(), picked) and selector.span() == picked
+  } else {
+    opening.may_take_handle(old selector)
+  }
 
-  claim selector.span() == word
-
-  selector.clear()
-  selector.send(first)
-  selector.send(release)
-  selector.send(second)
+  picked = try pick(edit selector, opening)
   for event in later {
-    invariant selector.is_holding(word, second.point)
+    invariant selector.is_holding(picked, opening.press().point)
+    invariant selector.is_unit_at(opening.press().point, opening.unit(), picked)
+    invariant identical(selector.settings(), (old selector).settings())
 
     selector.send(event)
   }
-}
 
-// So does a long press.
-pub fn long_press_and_stay(edit selector: Selector, press: PointerEvent, later: [PointerEvent]) {
-  proved require press.action is :down and press.pointer is not :mouse
-  proved require every event in later { selector.stays_at(press.point, event) }
-
-  spec word = (old selector).word_at(press.point)
-
-  claim selector.span() == word
-
-  selector.clear()
-  selector.send(press)
-  if selector.next_tick() is some(due) { selector.tick(due) }
-  for event in later {
-    invariant selector.is_holding(word, press.point)
-
-    selector.send(event)
-  }
+  picked
 }
 
 // Once a finger has taken hold of a handle, the other end stays put and something stays selected.

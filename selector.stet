@@ -9,6 +9,7 @@ import ./handles { End, Grip, Handles, grab }
 import ./selection { Selection }
 import ./spans { Span }
 import ./tokens { tokens_in }
+import ./units { Unit }
 import ./wraps { is_kept, offsets }
 
 pub type Selector {
@@ -25,7 +26,7 @@ pub type Selector {
   claim if @press?.gesture is some(:holding_handle(_)) {
     @selection is some(selection) and selection.is_pinned()
   }
-  claim every method except [set_blocks] { identical(@blocks(), (old self).blocks()) }
+  claim every method except [set_blocks] { @has_setup_of(old self) }
 
 // The one pointer that's being followed.
 type Press { pointer: Pointer, gesture: Gesture }
@@ -239,37 +240,62 @@ internal spec fn Selector.is_pinned_at(self, fixed: Int) -> Bool {
     and if @press is some(press) { press.gesture is :holding_handle(_) }
 }
 
-internal spec fn Selector.word_at(self, point: Point) -> Span { @document.span_at(point, :word) }
+internal spec fn Selector.settings(self) -> Options { @options }
 
-// Whether these are the press and release of one mouse click, and the press of a second.
-internal spec fn Selector.is_double_click(
+internal spec fn Selector.has_setup_of(self, other: Selector) -> Bool {
+  identical(@document, other.document) and identical(@options, other.options)
+}
+
+internal spec fn Selector.is_unit_at(self, point: Point, unit: Unit, span: Span) -> Bool {
+  @document.is_unit_at(point, unit, span)
+}
+
+// Whether a press would be heeded, and wouldn't be counted with any before it.
+internal spec fn Selector.is_ready_for(self, press: PointerEvent) -> Bool {
+  @clicks.is_over_by(press, @options)
+    and if @press is some(other) { press.pointer is :mouse or other.pointer == press.pointer }
+}
+
+internal spec fn Selector.has_counted(
   self,
+  count: Int,
   first: PointerEvent,
-  release: PointerEvent,
-  second: PointerEvent,
+  latest: PointerEvent,
 ) -> Bool {
-  first.action is :down
-    and release.action is :up
-    and second.action is :down
-    and first.pointer is :mouse
-    and release.pointer is :mouse
-    and second.pointer is :mouse
-    and not first.is_extending
-    and not second.is_extending
-    and is_still_at(first.point, release, @options)
-    and is_still_at(first.point, second, @options)
-    and 0s <= second.time - first.time <= @options.multi_click_time
+  @clicks.has_counted(count, first, latest)
+}
+
+internal spec fn Selector.pressed(self) -> Pointer? { @press?.pointer }
+
+// Whether this press is down, and hasn't been a long press yet.
+internal spec fn Selector.is_clicking(self, down: PointerEvent) -> Bool {
+  @press is some(press)
+    and press.pointer == down.pointer
+    and if press.gesture is :resting(origin, due, _) {
+      down.pointer is not :mouse
+        and due == down.time + @options.long_press_time
+        and @clicks.began_at(origin)
+    }
+}
+
+// Whether a finger at `origin` has the word there, or will have it once it has rested until `due`.
+internal spec fn Selector.awaits(self, origin: Point, due: Duration) -> Bool {
+  press = @press else return false
+  :resting(at, time, some(word)) = press.gesture else return @has_picked(origin, :word)
+  identical(at, origin)
+    and time == due
+    and word.anchor == word.span
+    and @is_unit_at(origin, :word, word.span)
+}
+
+// Whether a press has just picked the word or paragraph at `origin`.
+internal spec fn Selector.has_picked(self, origin: Point, unit: Unit) -> Bool {
+  @is_unit_at(origin, unit, @span()) and @is_anchored_at(@span()) and @is_holding(@span(), origin)
 }
 
 // Whether the selection grew from `first`, and no finger is about to replace it.
 internal spec fn Selector.is_anchored_at(self, first: Span) -> Bool {
   @selection is some(selection) and selection.anchor == first and @next_tick() is none
-}
-
-// Whether an event isn't a new press, and is within its pointer's allowance of a point.
-internal spec fn Selector.stays_at(self, origin: Point, event: PointerEvent) -> Bool {
-  slop = if event.pointer is :mouse { @options.mouse_slop } else { @options.finger_slop }
-  event.action is not :down and origin.distance_to(event.point) <= slop
 }
 
 // Whether just `picked` is selected, and any press that's down is holding it at `origin`.
