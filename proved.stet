@@ -11,7 +11,10 @@ import ./openings { Opening, pick }
 import ./selector { Selector }
 import ./spans { Span }
 import ./tokens { tokens_in }
-import ./wraps { has_ends, keeps_the_copy, unwrapped }
+import ./wraps {
+  has_ends, alike_again, includes, includes_itself, keeps_both_ends, keeps_the_copy, parts_alike,
+  plain, still_includes, unwrapped,
+}
 
 // Whatever has happened before, the highlights and the copy are of the same characters.
 pub fn paint_and_copy(selector: Selector) -> (List<Rect>, Text) {
@@ -19,7 +22,7 @@ pub fn paint_and_copy(selector: Selector) -> (List<Rect>, Text) {
   spec marks = marks_in(selector.blocks())
 
   claim are_highlights(result.0, marks[span.start..span.end])
-  claim result.1.bytes == copy_of(tokens_in(selector.blocks(), 0), span)
+  claim result.1.bytes == copy_of(selector.tokens(), span)
 
   // Whatever the rules on separators say, nothing but blanks is added, lost or moved.
   claim ink(result.1.bytes)
@@ -31,7 +34,7 @@ pub fn paint_and_copy(selector: Selector) -> (List<Rect>, Text) {
 // When only the wraps move, the copy stays the same, unless a space at either end is now dropped.
 // Returns the copies from before and after.
 pub fn copy_and_wrap_again(edit selector: Selector, blocks: [Block]) -> (Text, Text) fails BadRect {
-  spec from = tokens_in((old selector).blocks(), 0)
+  spec from = (old selector).tokens()
   spec to = tokens_in(blocks, 0)
   spec span = (old selector).span()
 
@@ -123,4 +126,108 @@ pub fn drag_handle(edit selector: Selector, press: PointerEvent, later: [Pointer
 
 spec fn other_end(span: Span, held: End) -> Int {
   if held is :start { span.end } else { span.start }
+}
+
+// Something that can happen during a drag.
+pub type Step = event(PointerEvent) | tick(Duration) | layout(List<Block>)
+
+// Whether a step is neither a new press, nor a layout with other text.
+spec fn Step.only_drags(self, text: [Text]) -> Bool {
+  match self {
+    :event(event) => event.action is not :down
+    :tick(_) => true
+    :layout(blocks) => plain(tokens_in(blocks, 0)) == text
+  }
+}
+
+// However often the wraps move during a drag, it keeps all of its first word but any spaces.
+pub fn pick_and_drag_through_layouts(
+  edit selector: Selector,
+  opening: Opening,
+  later: [Step],
+) -> Span? fails BadRect {
+  proved require opening.suits(selector)
+  proved require every step in later { step.only_drags(plain(selector.tokens())) }
+
+  spec first = (old selector).tokens()
+
+  claim if succeeds {
+    if result is some(picked) {
+      (old selector).is_unit_at(opening.press().point, opening.unit(), picked)
+        and includes(selector.tokens(), selector.span(), first, picked)
+    } else {
+      opening.may_take_handle(old selector)
+    }
+  }
+
+  picked = try pick(edit selector, opening)
+  proof includes_itself(first, picked)
+  for step in later {
+    invariant plain(selector.tokens()) == plain(first) and selector.next_tick() is none
+    invariant includes(selector.tokens(), selector.anchor(), first, picked)
+
+    spec before = selector
+    match step {
+      :event(event) => selector.send(event)
+      :tick(time) => selector.tick(time)
+      :layout(blocks) => {
+        selector.set_blocks(blocks)
+        proof still_includes(
+          before.tokens(),
+          before.anchor(),
+          before.span(),
+          selector.tokens(),
+          selector.anchor(),
+          selector.span(),
+          first,
+          picked,
+        )
+      }
+    }
+  }
+
+  picked
+}
+
+// However often the wraps move under a held handle, nothing but a space changes sides with its
+// other end. It stops at a layout that drops all that's selected, and then returns false.
+pub fn drag_handle_through_layouts(edit selector: Selector, later: [Step]) -> Bool fails BadRect {
+  proved require selector.held_handle() is not none
+  proved require every step in later { step.only_drags(plain(selector.tokens())) }
+
+  spec first = (old selector).tokens()
+  spec fixed = other_end((old selector).span(), (old selector).held_handle() else :end)
+
+  claim if succeeds and result {
+    not selector.span().is_empty()
+      and (parts_alike(first, fixed, selector.tokens(), selector.span().start)
+        or parts_alike(first, fixed, selector.tokens(), selector.span().end))
+  }
+
+  for step in later {
+    invariant plain(selector.tokens()) == plain(first)
+    invariant selector.is_pinned_at(selector.anchor().start)
+    invariant parts_alike(first, fixed, selector.tokens(), selector.anchor().start)
+
+    spec before = selector
+    match step {
+      :event(event) => selector.send(event)
+      :tick(time) => selector.tick(time)
+      :layout(blocks) => {
+        selector.set_blocks(blocks)
+        if selector.span().is_empty() { return false }
+        proof keeps_both_ends(before.tokens(), before.span(), selector.tokens(), selector.span())
+        proof alike_again(
+          first,
+          fixed,
+          before.tokens(),
+          before.anchor().start,
+          selector.tokens(),
+          selector.anchor().start,
+        )
+      }
+    }
+  }
+
+  true
 }

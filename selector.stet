@@ -8,9 +8,9 @@ import ./geometry { BadRect, Point, Rect }
 import ./handles { End, Grip, Handles, grab }
 import ./selection { Selection }
 import ./spans { Span }
-import ./tokens { tokens_in }
+import ./tokens { Token, tokens_in }
 import ./units { Unit }
-import ./wraps { is_kept, offsets }
+import ./wraps { holds, is_kept, offsets }
 
 pub type Selector {
   document: Document,
@@ -54,7 +54,7 @@ pub fn Selector.new(blocks: [Block], options: Options = Options {}) -> Selector 
 pub fn Selector.set_blocks(edit self, blocks: [Block]) fails BadRect {
   claim if succeeds { identical(@blocks(), blocks) } else { identical(self, old self) }
 
-  spec from = tokens_in((old self).blocks(), 0)
+  spec from = (old self).tokens()
   spec to = tokens_in(blocks, 0)
 
   claim if succeeds {
@@ -65,6 +65,24 @@ pub fn Selector.set_blocks(edit self, blocks: [Block]) fails BadRect {
 
   claim if not @span().is_empty() {
     @is_dragging() == (old self).is_dragging() and @held_handle() == (old self).held_handle()
+  }
+
+  // What a drag began on stays in it, and no new press begins.
+  claim if succeeds and not @span().is_empty() {
+    every index, offset in offsets(to) {
+      if holds(from, (old self).anchor(), offset) { @anchor().start <= index < @anchor().end }
+    }
+  }
+
+  claim if (old self).next_tick() is none { @next_tick() is none }
+  claim if succeeds
+      and not @span().is_empty()
+      and (old self).is_pinned_at((old self).span().start) {
+    @is_pinned_at(@span().start)
+  }
+
+  claim if succeeds and not @span().is_empty() and (old self).is_pinned_at((old self).span().end) {
+    @is_pinned_at(@span().end)
   }
 
   document = Document(blocks)
@@ -239,6 +257,10 @@ internal spec fn Selector.is_pinned_at(self, fixed: Int) -> Bool {
     and (selection.span.start == fixed or selection.span.end == fixed)
     and if @press is some(press) { press.gesture is :holding_handle(_) }
 }
+
+internal spec fn Selector.tokens(self) -> [Token] { tokens_in(@blocks(), 0) }
+
+internal spec fn Selector.anchor(self) -> Span { @selection?.anchor else @span() }
 
 internal spec fn Selector.settings(self) -> Options { @options }
 

@@ -63,33 +63,6 @@ pub spec fn unwrapped(tokens: [Token]) -> [Token] {
   tokens.map(token => if token is :gap(:space, _) { Token.character(" ") } else { token })
 }
 
-// A selection that's kept copies the same text, if both of its ends are still drawn.
-pub proof fn keeps_the_copy(from: [Token], span: Span, to: [Token], kept: Span) {
-  require span.end <= offsets(from).size and kept.end <= offsets(to).size
-  require every index, offset in offsets(to) {
-    (kept.start <= index < kept.end) == is_kept(from, span, to, offset)
-  }
-
-  claim if unwrapped(from) == unwrapped(to) and has_ends(from, span, to) {
-    copy_of(from, span) == copy_of(to, kept)
-  }
-
-  plain_of_unwrapped(from)
-  plain_of_unwrapped(to)
-  if span.is_empty() {
-    prove kept.start >= offsets(to).size or not is_kept(from, span, to, offsets(to)[kept.start])
-  } else if unwrapped(from) == unwrapped(to)
-      and offsets(to).find(offsets(from)[span.start]) is some(first)
-      and offsets(to).find(offsets(from)[span.end - 1]) is some(last) {
-    prove is_kept(from, span, to, offsets(to)[first]) and is_kept(from, span, to, offsets(to)[last])
-    prove is_kept(from, span, to, offsets(to)[kept.start])
-      and is_kept(from, span, to, offsets(to)[kept.end - 1])
-    prove kept.start == first and kept.end == last + 1
-    copy_by_offsets(from, span)
-    copy_by_offsets(to, kept)
-  }
-}
-
 // Whether another layout draws a span's first and last characters, which it might have dropped.
 pub spec fn has_ends(from: [Token], span: Span, to: [Token]) -> Bool {
   all = offsets(from)
@@ -97,5 +70,21 @@ pub spec fn has_ends(from: [Token], span: Span, to: [Token]) -> Bool {
     offsets(to).has(all[span.start]) and offsets(to).has(all[span.end - 1])
   } else {
     true
+  }
+}
+
+// Whether a span has every character but the spaces of one that was picked in the first layout.
+pub spec fn includes(tokens: [Token], span: Span, first: [Token], picked: Span) -> Bool {
+  every offset, text in plain(first) {
+    if holds(first, picked, offset) and text != " " { holds(tokens, span, offset) }
+  }
+}
+
+// Whether places in two layouts have the same characters before them, but for spaces.
+pub spec fn parts_alike(a: [Token], in_a: Int, b: [Token], in_b: Int) -> Bool {
+  every i, offset in offsets(a) {
+    every j, other in offsets(b) {
+      if offset == other and plain(a)[offset] != " " { (i < in_a) == (j < in_b) }
+    }
   }
 }

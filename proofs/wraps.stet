@@ -86,3 +86,97 @@ proof fn same_empty_cells(tokens: [Token], table: Int) {
     prove unwrapped(tokens)[..tokens.size - 1] == unwrapped(tokens[..tokens.size - 1])
   }
 }
+
+// A selection that's kept copies the same text, if both of its ends are still drawn.
+pub proof fn keeps_the_copy(from: [Token], span: Span, to: [Token], kept: Span) {
+  require span.end <= offsets(from).size and kept.end <= offsets(to).size
+  require every index, offset in offsets(to) {
+    (kept.start <= index < kept.end) == is_kept(from, span, to, offset)
+  }
+
+  claim if unwrapped(from) == unwrapped(to) and has_ends(from, span, to) {
+    copy_of(from, span) == copy_of(to, kept)
+  }
+
+  plain_of_unwrapped(from)
+  plain_of_unwrapped(to)
+  if span.is_empty() {
+    prove kept.start >= offsets(to).size or not is_kept(from, span, to, offsets(to)[kept.start])
+  } else if unwrapped(from) == unwrapped(to)
+      and offsets(to).find(offsets(from)[span.start]) is some(first)
+      and offsets(to).find(offsets(from)[span.end - 1]) is some(last) {
+    prove is_kept(from, span, to, offsets(to)[first]) and is_kept(from, span, to, offsets(to)[last])
+    prove is_kept(from, span, to, offsets(to)[kept.start])
+      and is_kept(from, span, to, offsets(to)[kept.end - 1])
+    prove kept.start == first and kept.end == last + 1
+    copy_by_offsets(from, span)
+    copy_by_offsets(to, kept)
+  }
+}
+
+// Only a space can be dropped.
+proof fn is_drawn(tokens: [Token]) {
+  claim every offset, text in plain(tokens) { text == " " or offsets(tokens).has(offset) }
+}
+
+pub proof fn includes_itself(first: [Token], picked: Span) {
+  claim includes(first, picked, first, picked)
+}
+
+pub proof fn still_includes(
+  from: [Token],
+  anchor: Span,
+  span: Span,
+  to: [Token],
+  new_anchor: Span,
+  new_span: Span,
+  first: [Token],
+  picked: Span,
+) {
+  require plain(from) == plain(first)
+    and plain(to) == plain(first)
+    and includes(from, anchor, first, picked)
+  require span.start <= anchor.start
+    and anchor.end <= span.end <= offsets(from).size
+    and new_anchor.end <= offsets(to).size
+  require every index, offset in offsets(to) {
+    (new_span.start <= index < new_span.end) == is_kept(from, span, to, offset)
+  }
+
+  require if not new_span.is_empty() {
+    every index, offset in offsets(to) {
+      if holds(from, anchor, offset) { new_anchor.start <= index < new_anchor.end }
+    }
+  }
+
+  claim includes(to, new_anchor, first, picked)
+
+  is_drawn(to)
+  prove every offset, text in plain(first) {
+    if holds(first, picked, offset) and text != " " { holds(to, new_anchor, offset) }
+  } by {
+    prove holds(from, anchor, offset) and is_kept(from, span, to, offset)
+    prove offsets(to).has(offset)
+  }
+}
+
+pub proof fn keeps_both_ends(from: [Token], span: Span, to: [Token], kept: Span) {
+  require kept.start < kept.end <= offsets(to).size
+  require every index, offset in offsets(to) {
+    (kept.start <= index < kept.end) == is_kept(from, span, to, offset)
+  }
+
+  claim parts_alike(from, span.start, to, kept.start) and parts_alike(from, span.end, to, kept.end)
+
+  prove is_kept(from, span, to, offsets(to)[kept.start])
+    and is_kept(from, span, to, offsets(to)[kept.end - 1])
+}
+
+pub proof fn alike_again(a: [Token], in_a: Int, b: [Token], in_b: Int, c: [Token], in_c: Int) {
+  require plain(a) == plain(b) and parts_alike(a, in_a, b, in_b) and parts_alike(b, in_b, c, in_c)
+
+  claim parts_alike(a, in_a, c, in_c)
+
+  is_drawn(b)
+  prove every offset in offsets(a) { plain(a)[offset] == " " or offsets(b).has(offset) }
+}
