@@ -38,15 +38,11 @@ pub fn bounds(rects: [Rect]) -> Rect? {
   claim identical(result, hull(rects))
 
   var all = try rects.first()
-  for at in 1..rects.size {
-    invariant identical(some(all), hull(rects[..at]))
-
-    all = all.union(rects[at])
-  }
-
+  for at in 1..rects.size { all = all.union(rects[at]) }
   all
 }
 
+// What the claims mean by that.
 pub spec fn hull(rects: [Rect]) -> Rect? {
   claim (result is none) == rects.is_empty()
 

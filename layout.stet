@@ -3,10 +3,10 @@
 import ./blocks { Block, Frame, Line }
 import ./geometry { BadRect, Point, Rect, check, covers, hull }
 import ./margins {
-  cell_rects, column_rects, is_nearest, is_pointed_at, points_at_nothing, leads_to, listed,
-  may_pick, stacked, stacked_in, stands_for,
+  cell_rects, column_rects, is_pointed_at, leads_to, listed, may_pick, points_at_nothing, stacked,
+  stacked_in, stands_for,
 }
-import ./marks { Mark, are_highlights, is_apart, is_clear, line_rect, marks_in, marks_of, marks_on }
+import ./marks { Mark, are_highlights, line_rect, marks_in, marks_of, marks_on }
 import ./placed { Hit, PlacedLine }
 import ./regions { Region, rects_of }
 import ./spans { Span }
@@ -66,14 +66,6 @@ pub fn Layout.highlights(self, span: Span) -> List<Rect> {
       }
     }
 
-    invariant every room: Rect {
-      if every index, mark in marks {
-        if span.start <= index < span.end { is_clear(room, mark) }
-      } {
-        every rect in rects { is_apart(rect, room) }
-      }
-    }
-
     prove every index in line.span.start..line.span.end {
       identical(marks[index], marks_on(line.source)[index - line.span.start])
     }
@@ -87,8 +79,6 @@ pub fn Layout.highlights(self, span: Span) -> List<Rect> {
     if span.start <= index < span.end {
       any rect in rects { covers(rect, mark.box()) }
     }
-  } by {
-    prove any line in @lines { line.span.start <= index < line.span.end }
   }
 
   rects
@@ -115,10 +105,6 @@ fn Builder.column(edit self, blocks: [Block]) -> List<Region> {
   var parts = List<Region>()
   for at, block in blocks {
     invariant @has_added(old self, marks_in(blocks[..at]))
-    invariant identical(rects_of(parts), stacked_in(blocks[..at]))
-    invariant every part in parts {
-      any each in blocks { is_part_of(part, @lines, each) }
-    }
 
     parts.append(@block(block))
   }
@@ -157,10 +143,6 @@ fn Builder.paragraph(edit self, lines: [Line]) -> List<Region> {
   var parts = List<Region>()
   for at, line in lines {
     invariant @has_added(old self, lines[..at].flat_map(each => marks_on(each)))
-    invariant identical(rects_of(parts), lines[..at].flat_map(each => listed(line_rect(each))))
-    invariant every part in parts {
-      any each in lines { is_line(part, @lines, each) }
-    }
 
     if PlacedLine.of(line, @characters) is some(placed) { parts.push(@add(placed)) }
   }
@@ -179,7 +161,6 @@ fn Builder.columns(edit self, columns: [Frame]) -> Region? {
 
   var parts = List<Region>()
   for at, column in columns {
-    invariant @has_added(old self, columns[..at].flat_map(each => marks_in(each.blocks)))
     invariant identical(rects_of(parts), column_rects(columns[..at]))
     invariant every part in parts {
       any each in columns {
@@ -234,9 +215,7 @@ fn Builder.row(edit self, row: [Frame]) -> List<Region> {
   }
 
   var parts = List<Region>()
-  for at, cell in row {
-    invariant @has_added(old self, row[..at].flat_map(each => marks_in(each.blocks)))
-    invariant identical(rects_of(parts), row[..at].map(each => each.rect))
+  for cell in row {
     invariant every part in parts {
       any each in row { is_cell(part, @lines, each) }
     }

@@ -4,7 +4,7 @@
 part proofs/margins
 
 import ./blocks { Block, Frame, Line }
-import ./geometry { Point, Rect, covers, distance, hull, hull_covers }
+import ./geometry { Point, Rect, distance, hull, hull_covers }
 import ./marks { Mark, line_rect, marks_on }
 
 // The lines of a column are stacked, columns are side by side, and the cells of a table are tiled.

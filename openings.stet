@@ -127,7 +127,6 @@ fn finish_click(
     invariant selector.is_clicking(click.press) and selector.has_counted(count, first, click.press)
     invariant (selector.held_handle() is not none) == has_handle
       and if has_handle { selector.span() == before }
-    invariant selector.has_setup_of(old selector)
 
     selector.send(event)
     if has_handle and selector.span() != before { return false }

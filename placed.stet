@@ -5,7 +5,7 @@ part proofs/placed
 import ./blocks { Character, Direction, Line }
 import ./geometry { Rect, bounds, check, covers, distance, middle, miss }
 import ./margins { is_nearest_on_line }
-import ./marks { Mark, are_highlights, is_apart, is_clear, is_above_or_below, line_rect, marks_on }
+import ./marks { is_above_or_below, is_apart, is_clear, line_rect, marks_on }
 import ./spans { Span }
 
 pub type PlacedLine {
@@ -195,7 +195,6 @@ fn PlacedLine.runs(self, span: Span) -> List<Rect> {
       }
     }
 
-    invariant every rect in rects { @is_run(rect, span) }
     invariant if run is some(open) { @is_run(open, span) and open.left <= open.right }
 
     invariant if run is some(open) {

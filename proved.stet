@@ -12,8 +12,8 @@ import ./selector { Selector }
 import ./spans { Span }
 import ./tokens { tokens_in }
 import ./wraps {
-  has_ends, alike_again, includes, includes_itself, keeps_both_ends, keeps_the_copy, parts_alike,
-  plain, still_includes, unwrapped,
+  alike_again, has_ends, includes, keeps_both_ends, keeps_the_copy, parts_alike, plain,
+  still_includes, unwrapped,
 }
 
 // Whatever has happened before, the highlights and the copy are of the same characters.
@@ -66,7 +66,6 @@ pub fn pick_and_drag(edit selector: Selector, opening: Opening, later: [PointerE
   picked = try pick(edit selector, opening)
   for event in later {
     invariant selector.is_anchored_at(picked)
-    invariant selector.is_unit_at(opening.press().point, opening.unit(), picked)
 
     selector.send(event)
   }
@@ -90,8 +89,6 @@ pub fn pick_and_stay(edit selector: Selector, opening: Opening, later: [PointerE
   picked = try pick(edit selector, opening)
   for event in later {
     invariant selector.is_holding(picked, opening.press().point)
-    invariant selector.is_unit_at(opening.press().point, opening.unit(), picked)
-    invariant identical(selector.settings(), (old selector).settings())
 
     selector.send(event)
   }
@@ -161,7 +158,6 @@ pub fn pick_and_drag_through_layouts(
   }
 
   picked = try pick(edit selector, opening)
-  proof includes_itself(first, picked)
   for step in later {
     invariant plain(selector.tokens()) == plain(first) and selector.next_tick() is none
     invariant includes(selector.tokens(), selector.anchor(), first, picked)
@@ -205,7 +201,6 @@ pub fn drag_handle_through_layouts(edit selector: Selector, later: [Step]) -> Bo
   }
 
   for step in later {
-    invariant plain(selector.tokens()) == plain(first)
     invariant selector.is_pinned_at(selector.anchor().start)
     invariant parts_alike(first, fixed, selector.tokens(), selector.anchor().start)
 

@@ -7,7 +7,7 @@ import ./spans { Span }
 import ./tokens { Token }
 import ./transcript { Transcript }
 import ./units { Unit }
-import ./wraps { agree, holds, is_at, offsets, plain, is_kept }
+import ./wraps { agree, holds, is_at, is_kept, offsets }
 
 // The anchor is the place, word or paragraph where it began.
 pub type Selection {

@@ -7,12 +7,12 @@
 part proofs/transcript
 
 import ./blocks { Block, Frame, Line, LineEnding }
-import ./copies { copy_of, copy_after, ink, crossed, shown, indent, empty_cells }
+import ./copies { copy_after, copy_of, crossed, empty_cells, indent, ink, shown }
 import ./marks { marks_in, marks_of, marks_on, texts_of }
 import ./spans { Span }
 import ./tokens {
-  BreakKind, Passage, Token, ending_after, joined, joined_in_two, joint, parted, passage, passages,
-  row_tokens, characters, position, position_is, tokens_in,
+  BreakKind, Passage, Token, characters, ending_after, joined, joined_in_two, joint, parted,
+  passage, passages, position, position_is, row_tokens, tokens_in,
 }
 import ./wraps { agree, is_at, offsets, plain }
 
@@ -60,9 +60,7 @@ pub fn Transcript.offset_before(self, place: Size) -> Size {
     result == if place == 0 { 0 } else { offsets(@tokens)[place - 1] + 1 }
   }
 
-  passed = @dropped.partition_point(at => at < place)
-  prove if 0 < place <= @size() { is_after(@dropped, place - 1, passed) }
-  place + passed
+  place + @dropped.partition_point(at => at < place)
 }
 
 // Returns the offset of a place, after any spaces that were dropped there.
@@ -71,9 +69,7 @@ pub fn Transcript.offset_after(self, place: Size) -> Size {
     result == (offsets(@tokens).get(place) else plain(@tokens).size)
   }
 
-  passed = @dropped.partition_point(at => at <= place)
-  prove is_after(@dropped, place, passed)
-  place + passed
+  place + @dropped.partition_point(at => at <= place)
 }
 
 // Returns the offsets of a span's text, without the dropped spaces just outside it.
@@ -106,12 +102,7 @@ fn Transcript.place_of(self, offset: Size) -> Size {
   claim if offset <= plain(@tokens).size { is_at(@tokens, offset, result) }
 
   var passed = 0
-  while passed < @dropped.size and @dropped[passed] + passed < offset {
-    invariant 0 <= passed <= @dropped.size
-      and (passed == 0 or @dropped[passed - 1] + passed <= offset)
-
-    passed += 1
-  }
+  while passed < @dropped.size and @dropped[passed] + passed < offset { passed += 1 }
 
   proof place_is(self, offset, passed)
   offset - passed
@@ -125,10 +116,6 @@ pub fn Transcript.agrees_with(self, other: Transcript, end: Size) -> Bool {
   if end > @offset_after(@size()) or end > other.offset_after(other.size()) { return false }
   var passed = 0, other_passed = 0
   for offset in 0..end {
-    invariant has_passed(@dropped, offset, passed)
-      and has_passed(other.dropped, offset, other_passed)
-    invariant agree(@tokens, other.tokens, offset)
-
     if @read(offset, edit passed) != other.read(offset, edit other_passed) { return false }
   }
 
@@ -142,7 +129,6 @@ fn Transcript.read(self, offset: Size, edit passed: Int) -> Str {
   claim result == plain(@tokens)[offset] and has_passed(@dropped, offset + 1, passed)
 
   place = offset - passed
-  prove if @dropped.get(passed) != place { is_after(@dropped, place, passed) }
   if @dropped.get(passed) != place { return @character(place) }
   passed += 1
   " "

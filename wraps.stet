@@ -2,7 +2,7 @@
 
 part proofs/wraps
 
-import ./copies { copy_after, copy_of, crossed, empty_cells, indent, shown }
+import ./copies { copy_after, copy_of, crossed, shown }
 import ./spans { Span }
 import ./tokens { Token, characters, position, position_is }
 

@@ -25,23 +25,4 @@ proof fn run_is_apart(line: PlacedLine, span: Span, rect: Rect, room: Rect) {
       prove is_clear(room, marks_on(line.source)[index - line.span.start])
     }
   }
-
-  prove every slot in line.slots {
-    if slot.is_in(span) {
-      any each in characters { slot.fits(each) }
-    }
-  }
-
-  if not is_above_or_below(room, line.rect)
-      and not (every each in characters { room.right <= each.rect.left })
-      and not (every each in characters { each.rect.right <= room.left }) {
-    prove room.left < room.right and any each in characters {
-      each.rect.left == room.left and each.rect.right == room.right
-    }
-
-    prove any slot in line.slots { slot.left == room.left and slot.right == room.right }
-    prove every slot in line.slots {
-      if slot.left == room.left and slot.right == room.right { line.is_clear_of(slot, span) }
-    }
-  }
 }

@@ -17,7 +17,6 @@ proof fn copy_in_entries(transcript: Transcript, span: Span) {
 
   entry_position(transcript, span.start)
   entry_position(transcript, span.end - 1)
-  prove entries[..span.end] == entries[..span.start + 1] + entries[span.start + 1..span.end]
   prove spelled(entries[..span.end]) == before + selected
   prove transcript.tokens[..before.size] == before
   prove transcript.tokens[before.size..before.size + selected.size] == selected
@@ -41,12 +40,8 @@ proof fn entry_position(transcript: Transcript, index: Int) {
   claim spelled(entries[..index + 1]).is_prefix_of(transcript.tokens)
 
   prove entries == entries[..index + 1] + entries[index + 1..]
-  prove spelled(entries) == spelled(entries[..index + 1]) + spelled(entries[index + 1..])
-  prove spelled(entries[..index + 1]) == before + [Token.character(entries[index].text)]
   prove transcript.tokens[..before.size] == before
-  prove transcript.tokens[before.size] == Token.character(entries[index].text)
   one_character_each(entries[..index])
-  prove characters(before) == index
   position_is(transcript.tokens, before.size)
 }
 

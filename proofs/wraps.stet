@@ -6,10 +6,7 @@ proof fn plain_of_unwrapped(tokens: [Token]) {
   claim plain(unwrapped(tokens)) == plain(tokens)
   claim characters(unwrapped(tokens)) == plain(tokens).size
 
-  if tokens.size > 0 {
-    plain_of_unwrapped(tokens[..tokens.size - 1])
-    prove unwrapped(tokens)[..tokens.size - 1] == unwrapped(tokens[..tokens.size - 1])
-  }
+  if tokens.size > 0 { plain_of_unwrapped(tokens[..tokens.size - 1]) }
 }
 
 proof fn copy_by_offsets(tokens: [Token], span: Span) {
@@ -23,7 +20,6 @@ proof fn copy_by_offsets(tokens: [Token], span: Span) {
     and copy_of(tokens, span) == copy_after(all[..first], all[first..max(first, last + 1)])
 
   same_position(tokens, span.start)
-  same_position(tokens, span.end - 1)
   spec before = tokens[..first]
   spec selected = tokens[first..max(first, last + 1)]
   prove all[..first] == unwrapped(before)
@@ -39,7 +35,6 @@ proof fn same_position(tokens: [Token], index: Int) {
   spec at = position(tokens, index)
   offset_at(tokens, index)
   plain_of_unwrapped(tokens[..at])
-  prove unwrapped(tokens)[..at] == unwrapped(tokens[..at])
   position_is(unwrapped(tokens), at)
 }
 
@@ -63,28 +58,12 @@ proof fn same_copy(before: [Token], selected: [Token]) {
     selected,
     token => shown(token, table),
   )
-  if table is some(depth) {
-    same_empty_cells(before, depth)
-    prove unwrapped(selected).has(:gap(:row, depth)) == selected.has(:gap(:row, depth))
-  }
 }
 
 proof fn same_crossed(tokens: [Token]) {
   claim crossed(unwrapped(tokens)) == crossed(tokens)
 
-  if tokens.size > 0 {
-    same_crossed(tokens[..tokens.size - 1])
-    prove unwrapped(tokens)[..tokens.size - 1] == unwrapped(tokens[..tokens.size - 1])
-  }
-}
-
-proof fn same_empty_cells(tokens: [Token], table: Int) {
-  claim empty_cells(unwrapped(tokens), table) == empty_cells(tokens, table)
-
-  if tokens.size > 0 {
-    same_empty_cells(tokens[..tokens.size - 1], table)
-    prove unwrapped(tokens)[..tokens.size - 1] == unwrapped(tokens[..tokens.size - 1])
-  }
+  if tokens.size > 0 { same_crossed(tokens[..tokens.size - 1]) }
 }
 
 // A selection that's kept copies the same text, if both of its ends are still drawn.
@@ -106,8 +85,6 @@ pub proof fn keeps_the_copy(from: [Token], span: Span, to: [Token], kept: Span) 
       and offsets(to).find(offsets(from)[span.start]) is some(first)
       and offsets(to).find(offsets(from)[span.end - 1]) is some(last) {
     prove is_kept(from, span, to, offsets(to)[first]) and is_kept(from, span, to, offsets(to)[last])
-    prove is_kept(from, span, to, offsets(to)[kept.start])
-      and is_kept(from, span, to, offsets(to)[kept.end - 1])
     prove kept.start == first and kept.end == last + 1
     copy_by_offsets(from, span)
     copy_by_offsets(to, kept)
@@ -117,10 +94,6 @@ pub proof fn keeps_the_copy(from: [Token], span: Span, to: [Token], kept: Span) 
 // Only a space can be dropped.
 proof fn is_drawn(tokens: [Token]) {
   claim every offset, text in plain(tokens) { text == " " or offsets(tokens).has(offset) }
-}
-
-pub proof fn includes_itself(first: [Token], picked: Span) {
-  claim includes(first, picked, first, picked)
 }
 
 pub proof fn still_includes(
@@ -152,12 +125,6 @@ pub proof fn still_includes(
   claim includes(to, new_anchor, first, picked)
 
   is_drawn(to)
-  prove every offset, text in plain(first) {
-    if holds(first, picked, offset) and text != " " { holds(to, new_anchor, offset) }
-  } by {
-    prove holds(from, anchor, offset) and is_kept(from, span, to, offset)
-    prove offsets(to).has(offset)
-  }
 }
 
 pub proof fn keeps_both_ends(from: [Token], span: Span, to: [Token], kept: Span) {
@@ -178,5 +145,4 @@ pub proof fn alike_again(a: [Token], in_a: Int, b: [Token], in_b: Int, c: [Token
   claim parts_alike(a, in_a, c, in_c)
 
   is_drawn(b)
-  prove every offset in offsets(a) { plain(a)[offset] == " " or offsets(b).has(offset) }
 }

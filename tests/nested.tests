@@ -4,7 +4,7 @@ import random { Rng }
 import ../textselect { Action, End, Point, Pointer, PointerEvent, Selector, Span }
 import ../samples { at }
 import ./drafts { Draft }
-import ./sheets { Print, Sheet }
+import ./sheets { Sheet }
 
 fn send(
   edit selector: Selector,
