@@ -38,6 +38,7 @@
   pointer is more than those 4 or 16 units from where that press went down. It then drags until the
   release, even if it comes back. A single mouse press, a Shift-click and a handle follow every move.
 - A Shift-click extends from where the selection began, in the same unit, and isn't counted as a click.
+- A long press isn't counted as a tap, and nor is a touch that moves a handle.
 - A handle that's dragged exactly onto the other stays where it last was.
 - A finger is ignored while another pointer is down, though a second one stops a long press that
   hasn't begun. A mouse press always takes over. A cancel keeps what's selected.

@@ -111,3 +111,7 @@ test "a pointer picks the nearest line even from so far away that distances roun
     expect Transcript([block]).character(hit?.character else panic("it has text")) == index
   }
 }
+
+test "an edge that two columns share belongs to the right one, even below its end" {
+  expect picked([:columns([frame("a|b", 0, 0, 40), frame("c", 100, 0)])], 100, 30) == "c"
+}

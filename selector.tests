@@ -534,3 +534,31 @@ test "a handle can be dragged to the largest coordinate that there is" {
   selector.send(PointerEvent { action: :move, point: far, time: 0s, pointer: :finger(1) })
   expect selector.text() == "ab"
 }
+
+test "a Shift-click isn't counted as a click, and ends the count of those before it" {
+  var selector = two_lines()
+  selector.hold(1, 55, 10)
+  selector.mouse(:up, 55, 10)
+  selector.shift_click(55, 10)
+  selector.mouse(:down, 55, 10)
+  expect selector.text() == ""
+}
+
+test "a long press and a handle's reach follow the options" {
+  var selector = Selector([paragraph(wide)], Options { long_press_time: 100ms, handle_reach: 5.0 })
+  selector.touch(:down, 55, 10, 0s)
+  expect selector.next_tick() == 100ms
+  selector.touch(:up, 55, 10, 100ms)
+  selector.tap(75, 10, 1s)
+  expect selector.text() == "two"
+  selector.tap(76, 10, 2s)
+  expect selector.text() == ""
+}
+
+test "a long press isn't the first half of a double tap" {
+  var selector = Selector([paragraph(wide)], Options { multi_click_time: 5s, handle_reach: 5.0 })
+  selector.touch(:down, 55, 10, 0s)
+  selector.touch(:up, 55, 10, 1s)
+  selector.tap(55, 10, 2s)
+  expect selector.text() == ""
+}
