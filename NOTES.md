@@ -4,6 +4,11 @@
 - **Is `:dropped_space` on a paragraph's last line a space?** Here it isn't, when layouts are compared
   or when text is copied. A layout that drops a paragraph's last space has to add a blank line after
   it, or a selection that reaches that far is cleared.
+- **Should a row's leading tabs outrank rule 7?** If a copied row's text begins with a dropped space,
+  the tabs for any empty cells before it are left out, as they are when that space is drawn but not
+  selected. So the copy doesn't change with the wraps, but even Select All then loses those tabs.
+- **Is a ligature the same text as its letters?** Here it isn't. Layouts are compared one character
+  at a time, so a wrap that splits "ffi" clears a selection that reaches that far.
 
 ## Rules that must always hold
 1. What I copy is exactly what's highlighted, in reading order, with only separators added.
@@ -48,7 +53,8 @@
 - A space at either end of the selection leaves it when it's dropped, and stays out when it's drawn
   again. If that was all it held, the selection is cleared and any drag ends, even a handle's.
 - A long press takes the word that the finger went down on, even if a new layout has moved it since.
-  If the text up to that word's end has changed, the finger can still tap, but selects nothing.
+  It does so even if that layout clears an older selection. If the text up to that word's end has
+  changed, the finger can still tap, but selects nothing.
 - A click at a wrap stays on its own side of the dropped space.
 - Copied text has no separator at its start or end, with one exception. If several rows are copied
   and the first begins with empty cells, it gets their tabs. It doesn't if there's any text before

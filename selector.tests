@@ -562,3 +562,12 @@ test "a long press isn't the first half of a double tap" {
   selector.tap(55, 10, 2s)
   expect selector.text() == ""
 }
+
+test "a ligature isn't the same text as its letters when layouts are compared" {
+  var joined = line("ox")
+  joined.characters[1].text = "ff"
+  var selector = Selector([:paragraph([joined])])
+  selector.select_all()
+  selector.show("of|f")
+  expect selector.text() == ""
+}
