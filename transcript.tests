@@ -34,6 +34,11 @@ test "a paragraph that flows into the next column is joined up" {
   expect copied([grid(["a"]), :continuation(lines("b"))]) == "a\nb"
 }
 
+test "a paragraph starts a new line even if all of its lines are in a continuation" {
+  blocks: List<Block> = [paragraph("first"), :paragraph([]), :continuation(lines("second"))]
+  expect copied(blocks) == "first\nsecond"
+}
+
 test "unselectable characters and blocks are left out" {
   blocks = [paragraph("#exam#|ple"), :unselectable(paragraph("page 2")), paragraph("#end")]
   expect copied(blocks) == "example\nend"
