@@ -28,17 +28,16 @@ pub spec fn position(tokens: [Token], character: Int) -> Int {
   if characters(earlier) <= character { earlier.size } else { position(earlier, character) }
 }
 
-// A line, or a whole table. It only runs on from the one before if it's in the same paragraph.
-pub spec data Passage { runs_on: Bool, tokens: List<Token>, ending: LineEnding }
+pub spec type Passage =
+  // Where a paragraph or a table starts. What follows doesn't run on from what came before.
+  | start
+  // A line, or a whole table.
+  | text(List<Token>, LineEnding)
 
 pub spec fn passages(block: Block, depth: Int) -> [Passage] {
   match block {
-    :paragraph(lines) => if lines.is_empty() {
-      []
-    } else {
-      [passage(lines[0], false)] + lines[1..].map(line => passage(line, true))
-    }
-    :continuation(lines) => lines.map(line => passage(line, true))
+    :paragraph(lines) => [Passage.start] + lines.map(line => passage(line))
+    :continuation(lines) => lines.map(line => passage(line))
     :stack(inner) => inner.flat_map(each => passages(each, depth))
     :columns(columns) =>
       columns.flat_map(column => column.blocks.flat_map(each => passages(each, depth)))
@@ -46,7 +45,7 @@ pub spec fn passages(block: Block, depth: Int) -> [Passage] {
       []
     } else {
       tokens = parted(rows.map(row => row_tokens(row, depth)), :gap(:row, depth))
-      [Passage { runs_on: false, tokens, ending: :line_break }]
+      [Passage.start, Passage.text(tokens, :line_break)]
     }
     :unselectable(_) => []
   }
@@ -56,34 +55,41 @@ pub spec fn row_tokens(row: [Frame], depth: Int) -> [Token] {
   parted(row.map(cell => tokens_in(cell.blocks, depth + 1)), :gap(:cell, depth))
 }
 
-pub spec fn passage(line: Line, runs_on: Bool) -> Passage {
-  characters = line.characters.filter(each => each.is_selectable)
-  Passage {
-    runs_on,
-    tokens: characters.map(each => Token.character(each.text)),
-    ending: line.ending,
-  }
+pub spec fn passage(line: Line) -> Passage { :text(line_tokens(line), line.ending) }
+
+pub spec fn line_tokens(line: Line) -> [Token] {
+  line.characters.filter(each => each.is_selectable).map(each => Token.character(each.text))
 }
 
 // Puts passages one after another. `before` is the ending of any passage that they follow.
 pub spec fn joined(before: LineEnding?, all: [Passage], depth: Int) -> [Token] {
   last = all.last() else return []
   earlier = all[..all.size - 1]
-  joined(before, earlier, depth)
-    + joint(ending_after(before, earlier), last.runs_on, depth)
-    + last.tokens
+  joined(before, earlier, depth) + match last {
+    :start => []
+    :text(tokens, _) => joint(ending_after(before, earlier), depth) + tokens
+  }
 }
 
 pub spec fn ending_after(before: LineEnding?, all: [Passage]) -> LineEnding? {
-  if all.last() is some(last) { last.ending } else { before }
+  last = all.last() else return before
+  match last {
+    :start => ended(ending_after(before, all[..all.size - 1]))
+    :text(_, ending) => ending
+  }
 }
 
-pub spec fn joint(before: LineEnding?, runs_on: Bool, depth: Int) -> [Token] {
+// However a paragraph's last line ends, it's a line break once something else starts.
+pub spec fn ended(before: LineEnding?) -> LineEnding? {
+  if before is none { none } else { some(LineEnding.line_break) }
+}
+
+pub spec fn joint(before: LineEnding?, depth: Int) -> [Token] {
   ending = before else return []
   match ending {
-    :wrapped if runs_on => []
-    :dropped_space if runs_on => [:gap(:space, depth)]
-    else => [:gap(:line, depth)]
+    :wrapped => []
+    :dropped_space => [:gap(:space, depth)]
+    :line_break => [:gap(:line, depth)]
   }
 }
 
@@ -95,6 +101,8 @@ pub spec fn parted(pieces: [List<Token>], between: Token) -> [Token] {
 pub proof fn joined_in_two(before: LineEnding?, first: [Passage], second: [Passage], depth: Int) {
   claim joined(before, first + second, depth)
     == joined(before, first, depth) + joined(ending_after(before, first), second, depth)
+
+  claim ending_after(before, first + second) == ending_after(ending_after(before, first), second)
 }
 
 pub proof fn position_is(tokens: [Token], at: Int) {

@@ -11,8 +11,8 @@ import ./copies { copy_after, copy_of, crossed, empty_cells, indent, ink, shown 
 import ./marks { marks_in, marks_of, marks_on, texts_of }
 import ./spans { Span }
 import ./tokens {
-  BreakKind, Passage, Token, characters, ending_after, joined, joined_in_two, joint, parted,
-  passage, passages, position, position_is, row_tokens, tokens_in,
+  BreakKind, Passage, Token, characters, ended, ending_after, joined, joined_in_two, joint,
+  line_tokens, parted, passage, passages, position, position_is, row_tokens, tokens_in,
 }
 import ./wraps { agree, is_at, offsets, plain }
 
@@ -298,7 +298,12 @@ fn Writer.add_block(edit self, block: Block, depth: Int) {
     :paragraph(lines) => if not lines.is_empty() {
       @end_paragraph()
       @add_lines(lines, depth)
-      proof starts_paragraph(old @last_ending, lines, depth)
+      proof joined_in_two(
+        old @last_ending,
+        [Passage.start],
+        lines.map(line => passage(line)),
+        depth,
+      )
     }
     :continuation(lines) => @add_lines(lines, depth)
     :stack(inner) => @add_blocks(inner, depth)
@@ -344,7 +349,7 @@ fn Writer.add_table(edit self, rows: [List<Frame>], depth: Int) {
   } else {
     @tokens
         == old @tokens
-          + joint(old @last_ending, false, depth)
+          + joint(ended(old @last_ending), depth)
           + parted(rows.map(row => row_tokens(row, depth)), :gap(:row, depth))
       and @last_ending == :line_break
   }
@@ -380,10 +385,10 @@ fn Writer.add_row(edit self, row: [Frame], depth: Int) {
 
 fn Writer.add_lines(edit self, lines: [Line], depth: Int) {
   claim texts(@entries) == texts(old @entries) + texts_of(lines.flat_map(line => marks_on(line)))
-  claim @has_written(old self, lines.map(line => passage(line, true)), depth)
+  claim @has_written(old self, lines.map(line => passage(line)), depth)
 
   for at, line in lines {
-    invariant @has_written(old self, lines[..at].map(each => passage(each, true)), depth)
+    invariant @has_written(old self, lines[..at].map(each => passage(each)), depth)
 
     @start_line(depth)
     @add_characters(line)
@@ -393,7 +398,7 @@ fn Writer.add_lines(edit self, lines: [Line], depth: Int) {
 
 fn Writer.add_characters(edit self, line: Line) {
   claim texts(@entries) == texts(old @entries) + texts_of(marks_on(line))
-  claim @tokens == old @tokens + passage(line, true).tokens
+  claim @tokens == old @tokens + line_tokens(line)
 
   for at, character in line.characters {
     invariant texts(@entries)
@@ -411,7 +416,7 @@ fn Writer.end_paragraph(edit self) {
 }
 
 fn Writer.start_line(edit self, depth: Int) {
-  claim @tokens == old @tokens + joint(old @last_ending, true, depth) and @entries == old @entries
+  claim @tokens == old @tokens + joint(old @last_ending, depth) and @entries == old @entries
 
   match @last_ending else return {
     :wrapped => {}

@@ -53,20 +53,6 @@ proof fn has_row(entries: [Entry], depth: Int) {
   }
 }
 
-proof fn starts_paragraph(before: LineEnding?, lines: [Line], depth: Int) {
-  require lines.size > 0
-
-  spec ended = if before is none { none } else { some(LineEnding.line_break) }
-  spec rest = lines[1..].map(line => passage(line, true))
-
-  claim joined(ended, lines.map(line => passage(line, true)), depth)
-    == joined(before, [passage(lines[0], false)] + rest, depth)
-
-  prove lines.map(line => passage(line, true)) == [passage(lines[0], true)] + rest
-  joined_in_two(ended, [passage(lines[0], true)], rest, depth)
-  joined_in_two(before, [passage(lines[0], false)], rest, depth)
-}
-
 proof fn place_is(transcript: Transcript, offset: Int, passed: Int) {
   spec dropped = transcript.dropped
   spec place = offset - passed

@@ -163,7 +163,8 @@ fn Setter.flow(edit self, prose: Prose, left: Int) -> Block {
   :columns(frames)
 }
 
-// Returns the lines that come before the end of a page or a column, and any after it.
+// Returns the lines that come before the end of a page or a column, and those after it. Either may
+// have them all.
 fn Setter.wrap(edit self, prose: Prose) -> (List<Cut>, List<Cut>) {
   var cuts = List<Cut>()
   for verse in prose.verses {
@@ -186,7 +187,7 @@ fn Setter.wrap(edit self, prose: Prose) -> (List<Cut>, List<Cut>) {
 
   // It makes no difference how a paragraph's last line ends.
   cuts[cuts.size - 1].ending = LineEnding.all[@rng.below(3)]
-  rest = cuts.split_off(1 + @rng.below(cuts.size))
+  rest = cuts.split_off(@rng.below(cuts.size + 1))
   (cuts, rest)
 }
 
