@@ -295,7 +295,7 @@ fn Writer.add_block(edit self, block: Block, depth: Int) {
   claim @has_written(old self, passages(block, depth), depth)
 
   match block {
-    :paragraph(lines) => if not lines.is_empty() {
+    :paragraph(lines) => {
       @end_paragraph()
       @add_lines(lines, depth)
       proof joined_in_two(
