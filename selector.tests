@@ -571,3 +571,28 @@ test "a ligature isn't the same text as its letters when layouts are compared" {
   selector.show("of|f")
   expect selector.text() == ""
 }
+
+test "a click selects nothing, though the wraps move while the button is down" {
+  var selector = Selector([paragraph(wide)])
+  selector.mouse(:down, 121, 10)
+  selector.show(narrow)
+  selector.mouse(:up, each(121, 122), 10)
+  expect selector.text() == ""
+}
+
+test "a handle that's held still stays put, though the wraps move" {
+  var selector = dragged(wide, at(0, 10), at(180, 10))
+  selector.touch(:down, 180, 10, 2s)
+  selector.show(narrow)
+  selector.touch(:up, 180, 10, 3s)
+  expect selector.text() == wide
+}
+
+test "touching a handle doesn't move it, even where its text spills into the next cell" {
+  var selector = Selector([grid(["overflowing text,b"])])
+  selector.hold(3, 5, 10)
+  selector.mouse(:up, 5, 10)
+  selector.touch(:down, 160, 10, 2s)
+  selector.touch(:up, each(160, 161), 10, 3s)
+  expect selector.text() == "overflowing text"
+}
