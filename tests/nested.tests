@@ -193,3 +193,28 @@ test "a held handle keeps its other end, however the wraps move" (seed: Int, mov
     expect sheet.seen(selector, draft) == span and selector.held_handle() == held
   }
 }
+
+test "no press changes the selection by staying still, however the wraps move" (
+  seed: Int,
+  moves: Int,
+) {
+  draft = Draft(seed)
+  var rng = random.new(moves)
+  var sheet = Sheet(draft, moves), last = PointerEvent { action: :up, point: at(0, 0), time: 0s }
+  var selector = Selector(sheet.blocks)
+  for _ in 0..20 {
+    meddle(edit selector, sheet, edit rng, edit last)
+    if not rng.chance(0.3) { continue }
+
+    selector.send(PointerEvent { ..last, action: :down })
+    last.time += 1s
+    selector.tick(last.time)
+    for action in [Action.move, :move, :up] {
+      sheet = Sheet(draft, rng.below(1_000_000))
+      selector.set_blocks(sheet.blocks)
+      before = selector.span()
+      send(edit selector, action, last.point, last.pointer, last.time)
+      expect selector.span() == before
+    }
+  }
+}
