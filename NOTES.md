@@ -42,6 +42,9 @@
 - A long press, or a double or triple tap or click, holds just its word or paragraph until the
   pointer is more than those 4 or 16 units from where that press went down. It then drags until the
   release, even if it comes back. A single mouse press, a Shift-click and a handle follow every move.
+- Text that moves under a still pointer isn't a move. A single press, a Shift-click or a handle
+  changes nothing more until the pointer leaves its allowance, or picks something other than what's
+  now at the point where it went down.
 - A Shift-click extends from where the selection began, in the same unit, and isn't counted as a click.
 - A long press isn't counted as a tap, and nor is a touch that moves a handle.
 - A handle that's dragged exactly onto the other stays where it last was.

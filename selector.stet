@@ -23,7 +23,7 @@ pub type Selector {
   claim if @press?.gesture is some(:resting(_, _, some(word))) {
     word.fits(@document.transcript.tokens)
   }
-  claim if @press?.gesture is some(:holding_handle(_)) {
+  claim if @press?.gesture is some(:holding_handle(_, _)) {
     @selection is some(selection) and selection.is_pinned()
   }
   claim every method except [set_blocks] { @has_setup_of(old self) }
@@ -35,7 +35,10 @@ type Gesture =
   | selecting
   // A press at this point has picked a word or a paragraph, and isn't a drag until it moves off.
   | holding_unit(Point)
-  | holding_handle(Grip)
+  // A single click or a Shift-click at this point, which hasn't yet pointed anywhere else.
+  | holding_place(Point)
+  // A finger on a handle. It has the point where it went down, until it points anywhere else.
+  | holding_handle(Grip, Point?)
   // A finger at this point, which will be a long press at this time unless it taps or scrolls. It
   // keeps the word that it went down on, which is none if a new layout has lost that.
   | resting(Point, Duration, Selection?)
@@ -148,7 +151,7 @@ pub fn Selector.handles(self) -> Handles? { Handles.of(@document, @span()) }
 
 // Returns the handle that a finger is holding. That changes when it crosses the other.
 pub fn Selector.held_handle(self) -> End? {
-  if @press?.gesture is some(:holding_handle(_)) { @selection?.free_end() } else { none }
+  if @press?.gesture is some(:holding_handle(_, _)) { @selection?.free_end() } else { none }
 }
 
 // Returns the text to copy.
@@ -181,11 +184,11 @@ fn Selector.press_mouse(edit self, event: PointerEvent) {
   gesture: Gesture = if event.is_extending and edit @selection is some(selection) {
     @clicks.reset()
     selection.extend(@document, event.point)
-    :selecting
+    :holding_place(event.point)
   } else {
     unit = @clicks.press(event, @options)
     @selection = Selection.begin(@document, event.point, unit)
-    if unit is :character { :selecting } else { :holding_unit(event.point) }
+    if unit is :character { :holding_place(event.point) } else { :holding_unit(event.point) }
   }
 
   @press = Press { pointer: event.pointer, gesture }
@@ -200,7 +203,7 @@ fn Selector.press_finger(edit self, event: PointerEvent) {
     :holding_unit(event.point)
   } else if grab(@document, @span(), event.point, @options.handle_reach) is some((which, grip)) {
     if edit @selection is some(selection) { selection.hold(@document, which) }
-    :holding_handle(grip)
+    :holding_handle(grip, event.point)
   } else {
     word = Selection.begin(@document, event.point, :word)
     :resting(event.point, event.time + @options.long_press_time, word)
@@ -214,11 +217,17 @@ fn Selector.drag(edit self, event: PointerEvent) {
   @clicks.drag(event, @options)
   match press.gesture {
     :holding_unit(origin) if is_still_at(origin, event, @options) => {}
-    :holding_unit(_) | :selecting => {
+    :holding_place(origin)
+      if is_still_at(origin, event, @options) and @picks_alike(origin, event.point) => {}
+    :holding_unit(_) | :holding_place(_) | :selecting => {
       @press = Press { ..press, gesture: :selecting }
       if edit @selection is some(selection) { selection.extend(@document, event.point) }
     }
-    :holding_handle(grip) => if edit @selection is some(selection) {
+    :holding_handle(grip, some(origin))
+      if is_still_at(origin, event, @options)
+        and @picks_alike(grip.aim(origin), grip.aim(event.point)) => {}
+    :holding_handle(grip, _) => if edit @selection is some(selection) {
+      @press = Press { ..press, gesture: :holding_handle(grip, none) }
       before = selection.span
       selection.move_handle(@document, grip.aim(event.point))
 
@@ -228,6 +237,13 @@ fn Selector.drag(edit self, event: PointerEvent) {
     // A finger that moves off at once is scrolling.
     :resting(origin, _, _) => if not is_still_at(origin, event, @options) { @abandon_press() }
   }
+}
+
+// Whether a drag would reach the same text from either point. It's asked of the layout as it is
+// now, so that text which has moved under a pointer isn't taken for a move of the pointer.
+fn Selector.picks_alike(self, a: Point, b: Point) -> Bool {
+  unit = @selection?.unit else :character
+  @document.span_at(a, unit) == @document.span_at(b, unit)
 }
 
 fn Selector.release(edit self, event: PointerEvent) {
@@ -255,7 +271,7 @@ internal spec fn Selector.is_pinned_at(self, fixed: Int) -> Bool {
     and selection.anchor.end == fixed
     and not selection.span.is_empty()
     and (selection.span.start == fixed or selection.span.end == fixed)
-    and if @press is some(press) { press.gesture is :holding_handle(_) }
+    and if @press is some(press) { press.gesture is :holding_handle(_, _) }
 }
 
 internal spec fn Selector.tokens(self) -> [Token] { tokens_in(@blocks(), 0) }
