@@ -596,3 +596,12 @@ test "touching a handle doesn't move it, even where its text spills into the nex
   selector.touch(:up, each(160, 161), 10, 3s)
   expect selector.text() == "overflowing text"
 }
+
+test "a third finger is ignored, as the second is" {
+  var selector = Selector([paragraph(wide)])
+  selector.select_all()
+  lifted = each(100ms, 1s)
+  for finger in 1..4 { selector.touch(:down, 30 * finger, 10, 0s, finger) }
+  for finger in 1..4 { selector.touch(:up, 30 * finger, 10, lifted, finger) }
+  expect selector.text() == wide
+}
