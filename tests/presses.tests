@@ -1,7 +1,7 @@
 // When a press starts to drag, tried with an unsteady hand on generated pages.
 
 import ../textselect { Action, Options, Point, Pointer, PointerEvent, Selector, Span }
-import ../samples { at }
+import ../samples { at, paragraph }
 import ./pages { Page, Sections }
 
 // Only a press that picks a word or a paragraph has an allowance.
@@ -66,5 +66,46 @@ test "a press holds what it picked until it leaves its allowance, and drags from
     action: Action = if index == path.size - 1 { :up } else { :move }
     selector.send(PointerEvent { action, point, time: 1s, pointer: kind.pointer })
     expect selector.span() == if is_drag { extended(start, point) } else { start.span() }
+  }
+}
+
+type PointerNumber = Int where 0 <= it <= 3
+
+// Each touch puts a pointer down or lifts it, or else moves it. Pointer 0 is the mouse.
+type Touch { pointer: PointerNumber, is_move: Bool, is_canceled: Bool, is_slow: Bool, x: u8 }
+
+test "a finger is heeded just if no other pointer is down" (touches: [Touch; 16]) {
+  var selector = Selector([paragraph("one two three four five six")])
+  var down = Set<Int>(), ignored = Set<Int>(), time = 0s
+  selector.select_all()
+  for touch in touches {
+    time += if touch.is_slow { 1s } else { 10ms }
+    selector.tick(time)
+    (number, before, was_dragging) = (touch.pointer, selector.span(), selector.is_dragging())
+    pointer: Pointer = if number == 0 { :mouse } else { :finger(number) }
+    action: Action = if not down.has(number) {
+      :down
+    } else if touch.is_move {
+      :move
+    } else if touch.is_canceled {
+      :cancel
+    } else {
+      :up
+    }
+
+    if action is :down and number > 0 and down.size > 0 { _ = ignored.add(number) }
+    selector.send(PointerEvent { action, point: at(Int(touch.x), 10), time, pointer })
+    if ignored.has(number) {
+      expect selector.span() == before and selector.is_dragging() == was_dragging
+      expect selector.next_tick() is none or action is not :down
+    } else if action is :down {
+      expect selector.is_dragging() or selector.next_tick() is not none
+    }
+
+    if action is :down { _ = down.add(number) }
+    if action is :up | :cancel {
+      _ = down.swap_remove(number)
+      _ = ignored.swap_remove(number)
+    }
   }
 }
