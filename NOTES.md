@@ -50,6 +50,7 @@
 - A handle that's dragged exactly onto the other stays where it last was.
 - A finger is ignored while another pointer is down, though a second one stops a long press that
   hasn't begun. A mouse press always takes over. A cancel keeps what's selected.
+- `clear()` and `select_all()` forget which pointers are down, so a lost release can be got over.
 - A new layout keeps the selection, any drag and where a Shift-click extends from, if the text up to
   the selection's end is the same. A dropped space counts as one space, and other breaks don't count.
   Any other change up to there clears the selection and ends the drag.

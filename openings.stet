@@ -85,7 +85,7 @@ fn click_and_press(edit selector: Selector, clicks: [Click], press: PointerEvent
     invariant if at == 0 {
       identical(selector, old selector)
     } else {
-      selector.has_counted(at, first, clicks[at - 1].press) and selector.pressed() is none
+      selector.has_counted(at, first, clicks[at - 1].press) and selector.is_released(first.pointer)
     }
 
     invariant selector.has_setup_of(old selector)
@@ -115,7 +115,7 @@ fn finish_click(
     and selector.has_counted(count, first, click.press)
 
   claim if result {
-    selector.has_counted(count, first, click.press) and selector.pressed() is none
+    selector.has_counted(count, first, click.press) and selector.is_released(click.press.pointer)
   } else {
     (old selector).held_handle() is not none
   }

@@ -18,6 +18,8 @@ pub type Selector {
   selection: Selection? = none,
   clicks: Clicks = Clicks(),
   press: Press? = none,
+  // Every pointer that's down, whether or not it's being followed.
+  down: List<Pointer> = [],
 }
   claim if @selection is some(selection) { selection.fits(@document.transcript.tokens) }
   claim if @press?.gesture is some(:resting(_, _, some(word))) {
@@ -105,7 +107,8 @@ pub fn Selector.set_blocks(edit self, blocks: [Block]) fails BadRect {
   @selection = selection
 }
 
-// Takes the next event. For a mouse, report presses of the main button only.
+// Takes the next event. For a mouse, report presses of the main button only. End each press with an
+// `:up` or a `:cancel`, since fingers are ignored while another pointer is down.
 pub fn Selector.send(edit self, event: PointerEvent) {
   is_pressed = @press?.pointer == event.pointer
 
@@ -117,6 +120,9 @@ pub fn Selector.send(edit self, event: PointerEvent) {
     :up => if is_pressed { @release(event) }
     :cancel => if is_pressed { @abandon_press() }
   }
+
+  if event.action is :down { _ = @down.push_unique(event.pointer) }
+  if event.action is :up | :cancel { @down.retain(pointer => pointer != event.pointer) }
 }
 
 // Returns when to call `tick`, if a finger is resting and might become a long press.
@@ -163,17 +169,19 @@ pub fn Selector.select_all(edit self) {
   @selection = Selection.between(@document, 0, @document.size())
 }
 
-// Selects nothing, and ends any drag.
+// Selects nothing, and ends any drag. It forgets which pointers are down, in case a release was
+// lost.
 pub fn Selector.clear(edit self) {
   @abandon_press()
+  @down.clear()
   @selection = none
 }
 
 fn Selector.begin_press(edit self, event: PointerEvent) {
   if event.pointer is :mouse { return @press_mouse(event) }
-  if @press is some(first) and first.pointer != event.pointer {
+  if @down.any(other => other != event.pointer) {
     // A second finger doesn't disturb a drag. Before one, it means a pinch, and not a long press.
-    if first.gesture is :resting(_, _, _) { @abandon_press() }
+    if @next_tick() is not none { @abandon_press() }
     return
   }
 
@@ -290,8 +298,11 @@ internal spec fn Selector.is_unit_at(self, point: Point, unit: Unit, span: Span)
 
 // Whether a press would be heeded, and wouldn't be counted with any before it.
 internal spec fn Selector.is_ready_for(self, press: PointerEvent) -> Bool {
-  @clicks.is_over_by(press, @options)
-    and if @press is some(other) { press.pointer is :mouse or other.pointer == press.pointer }
+  @clicks.is_over_by(press, @options) and @heeds(press.pointer)
+}
+
+internal spec fn Selector.heeds(self, pointer: Pointer) -> Bool {
+  pointer is :mouse or every other in @down { other == pointer }
 }
 
 internal spec fn Selector.has_counted(
@@ -303,12 +314,16 @@ internal spec fn Selector.has_counted(
   @clicks.has_counted(count, first, latest)
 }
 
-internal spec fn Selector.pressed(self) -> Pointer? { @press?.pointer }
+// Whether no press is being followed, and any pointer of this kind would be heeded.
+internal spec fn Selector.is_released(self, pointer: Pointer) -> Bool {
+  @press is none and (pointer is :mouse or @down.is_empty())
+}
 
 // Whether this press is down, and hasn't been a long press yet.
 internal spec fn Selector.is_clicking(self, down: PointerEvent) -> Bool {
   @press is some(press)
     and press.pointer == down.pointer
+    and @heeds(down.pointer)
     and if press.gesture is :resting(origin, due, _) {
       down.pointer is not :mouse
         and due == down.time + @options.long_press_time

@@ -605,3 +605,12 @@ test "a third finger is ignored, as the second is" {
   for finger in 1..4 { selector.touch(:up, 30 * finger, 10, lifted, finger) }
   expect selector.text() == wide
 }
+
+test "clearing gets over a finger whose release was lost" {
+  var selector = Selector([paragraph(wide)])
+  selector.touch(:down, 15, 10, 0s)
+  selector.clear()
+  selector.touch(:down, 55, 10, 1s, 2)
+  selector.tick(2s)
+  expect selector.text() == "two"
+}
