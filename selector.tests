@@ -614,3 +614,10 @@ test "clearing gets over a finger whose release was lost" {
   selector.tick(2s)
   expect selector.text() == "two"
 }
+
+test "a Shift-click isn't counted as a click, even with nothing to extend" {
+  var selector = two_lines()
+  selector.shift_click(55, 10)
+  selector.mouse(:down, 55, 10)
+  expect selector.text() == ""
+}
