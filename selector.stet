@@ -110,6 +110,11 @@ pub fn Selector.set_blocks(edit self, blocks: [Block]) fails BadRect {
 // Takes the next event. For a mouse, report presses of the main button only. End each press with an
 // `:up` or a `:cancel`, since fingers are ignored while another pointer is down.
 pub fn Selector.send(edit self, event: PointerEvent) {
+  // No press can make a double click with a Shift-click.
+  claim if event.action is :down and event.pointer is :mouse and event.is_extending {
+    every next: PointerEvent { @clicks.is_over_by(next, @options) }
+  }
+
   is_pressed = @press?.pointer == event.pointer
 
   // A canceled finger may have been scrolling all along, so it's never taken for a long press.
