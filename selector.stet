@@ -194,9 +194,14 @@ fn Selector.begin_press(edit self, event: PointerEvent) {
 }
 
 fn Selector.press_mouse(edit self, event: PointerEvent) {
-  gesture: Gesture = if event.is_extending and edit @selection is some(selection) {
+  gesture: Gesture = if event.is_extending {
     @clicks.reset()
-    selection.extend(@document, event.point)
+    if edit @selection is some(selection) {
+      selection.extend(@document, event.point)
+    } else {
+      @selection = Selection.begin(@document, event.point, :character)
+    }
+
     :holding_place(event.point)
   } else {
     unit = @clicks.press(event, @options)
