@@ -621,3 +621,17 @@ test "a Shift-click isn't counted as a click, even with nothing to extend" {
   selector.mouse(:down, 55, 10)
   expect selector.text() == ""
 }
+
+test "a drag from just before a letter takes it, even if its accent is drawn first" {
+  // This vowel sign comes after its letter in the text, and is drawn to the left of it.
+  characters: List<Character> = [
+    Character { text: "क", rect: rect(6, 0, 16, 20) },
+    Character { text: "ि", rect: rect(0, 0, 6, 20) },
+    Character { text: "त", rect: rect(16, 0, 26, 20) },
+  ]
+
+  var selector = Selector([:paragraph([Line { characters }])])
+  selector.mouse(:down, each(1, 4, 7), 10)
+  selector.mouse(:up, 100, 10)
+  expect selector.text() == "कित"
+}
