@@ -1,0 +1,51 @@
+// A letter and its accents are one character, however they're drawn.
+
+import ../textselect { Action, Character, Direction, Line, Point, PointerEvent, Selector }
+import ../samples { rect }
+
+type Offset = Int where 0 <= it <= 8
+type Piece { from: Offset, to: Offset }
+
+// A letter and two accents, anywhere in a cell that's 8 wide.
+type Letter { pieces: [Piece; 3], direction: Direction }
+
+fn drawn(letters: [Letter]) -> List<List<Character>> {
+  List.filled_by(letters.size, number => List.filled_by(3, index => {
+    Piece { from, to } = letters[number].pieces[index]
+    Character {
+      text: ["abc"[number..number + 1], "\u{301}", "\u{323}"][index],
+      rect: rect(8 * number + min(from, to), 0, 8 * number + max(from, to), 20),
+      direction: letters[number].direction,
+    }
+  }))
+}
+
+fn joined(pieces: [Character]) -> Character {
+  Character {
+    ..pieces[0],
+    text: pieces.map(piece => piece.text).join(""),
+    rect: pieces[0].rect.union(pieces[1].rect).union(pieces[2].rect),
+  }
+}
+
+fn dragged(line: Line, from: F64, to: F64) -> Selector {
+  var selector = Selector([:paragraph([line])])
+  for (action, x) in [(Action.down, from), (Action.up, to)] {
+    selector.send(PointerEvent { action, point: Point { x, y: 10.0 }, time: 0s })
+  }
+
+  selector
+}
+
+test "a drag selects the same text whether or not accents have rectangles of their own" (
+  letters: [Letter; 3],
+  direction: Direction,
+) {
+  in_pieces = Line { characters: drawn(letters).flat_map(pieces => pieces), direction }
+  whole = Line { characters: drawn(letters).map(pieces => joined(pieces)), direction }
+  for step in -2..52 {
+    x = F64(step) / 2.0 + 0.25
+    (got, wanted) = (dragged(in_pieces, x, 100.0), dragged(whole, x, 100.0))
+    expect got.text() == wanted.text() and got.handles() == wanted.handles()
+  }
+}
