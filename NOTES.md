@@ -34,7 +34,8 @@
   sign.
 - There's no dictionary, so a Chinese, Japanese or Thai word is a whole run of one script.
 - A word runs on over a wrap, a continuation and any unselectable character.
-- A letter is never parted from its accents, even if each has a rectangle of its own.
+- A letter is never parted from its accents, even if each has a rectangle of its own. A click goes
+  to the nearer side of them all.
 - A triple click stops at a `:line_break`. Further clicks keep the paragraph.
 - A double or triple click on a blank line or an empty cell selects nothing until it's dragged.
 - Each click of a series is within 500 ms of the last, and 4 units of the first (16 for a finger). A

@@ -43,8 +43,15 @@ pub fn Document.span_at(self, point: Point, unit: Unit) -> Span {
     return @boundaries.around(index, unit)
   }
 
-  if @boundaries.is_edge(hit.place, :character) { return Span.empty_at(hit.place) }
-  Span.empty_at(@boundaries.around(hit.place, :character).end)
+  place = if hit.character is some(index) {
+    @layout.line_of(index).place_beside(@boundaries.around(index, :character), point.x)
+  } else {
+    hit.line_start
+  }
+
+  // A wrap may have come between a letter and its accent.
+  if @boundaries.is_edge(place, :character) { return Span.empty_at(place) }
+  Span.empty_at(@boundaries.around(place, :character).end)
 }
 
 // Returns the offsets of what a point picked. Where a space was dropped, the end of one line and

@@ -36,7 +36,7 @@ pub fn Layout.new(blocks: [Block]) -> Layout fails BadRect {
 pub fn Layout.hit(self, point: Point) -> Hit? {
   spec marks = marks_in(@blocks)
 
-  claim if result is some(hit) { hit.place <= marks.size }
+  claim if result is some(hit) { hit.line_start <= marks.size }
   claim if result?.character is some(index) {
     index < marks.size and is_pointed_at(@blocks, point, marks[index])
   } else {
@@ -48,6 +48,8 @@ pub fn Layout.hit(self, point: Point) -> Hit? {
 }
 
 pub fn Layout.line_of(self, character: Size) -> read PlacedLine {
+  claim result.span.end <= marks_in(@blocks).size
+
   @lines[@lines.partition_point(line => line.span.end <= character)]
 }
 

@@ -4,7 +4,11 @@ import ./transcript { Transcript }
 // Returns the character that a pointer picks, or else the number of the place.
 fn picked(blocks: [Block], x: Int, y: Int) -> Text {
   hit = Layout(blocks).hit(at(x, y)) else return "nothing"
-  if hit.character is some(index) { Transcript(blocks).character(index) } else { "{hit.place}" }
+  if hit.character is some(index) {
+    Transcript(blocks).character(index)
+  } else {
+    "{hit.line_start}"
+  }
 }
 
 // A long column beside a short one, between a heading and a footer.

@@ -31,9 +31,9 @@ pub type PlacedLine {
 // The room that one character takes. An unselectable one has no index.
 type Slot { left: F64, right: F64, direction: Direction, index: Size? }
 
-// What a pointer picks: the nearest place between characters, and the nearest character, which a
-// blank line doesn't have.
-pub data Hit { place: Size, character: Size? }
+// What a pointer picks: the place where its line starts, and the nearest character, which a blank
+// line doesn't have.
+pub data Hit { line_start: Size, character: Size? }
 
 // Numbers the line's selectable characters from `start`. Returns none for a blank line with no
 // rectangle, since nothing says where it is.
@@ -93,7 +93,7 @@ pub fn PlacedLine.blank(rect: Rect, place: Size) -> PlacedLine {
 pub fn PlacedLine.hit(self, x: F64) -> Hit {
   spec marks = marks_on(@source)
 
-  claim @span.start <= result.place <= @span.end
+  claim result.line_start == @span.start
   claim if result.character is some(index) {
     @span.has(index) and if x.is_finite() { is_nearest_on_line(marks[index - @span.start], x) }
   } else {
@@ -102,7 +102,7 @@ pub fn PlacedLine.hit(self, x: F64) -> Hit {
 
   selectable = @slots.filter(slot => slot.index is not none)
   nearest = selectable.min_by(slot => miss(slot.left, slot.right, x))
-    else return Hit { place: @span.start, character: none }
+    else return Hit { line_start: @span.start, character: none }
 
   index = nearest.index else panic("only selectable slots were searched")
   prove if x.is_finite() {
@@ -119,20 +119,26 @@ pub fn PlacedLine.hit(self, x: F64) -> Hit {
 
   prove nearest.fits(marks[index - @span.start].character)
 
-  // A margin stands for an end of the line, whichever way the text next to it runs.
-  is_in_margin = selectable.all(slot => x < slot.left) or selectable.all(slot => x >= slot.right)
-  place = if is_in_margin {
-    if is_after(nearest, x, @direction) { @span.end } else { @span.start }
-  } else {
-    if is_after(nearest, x, nearest.direction) { index + 1 } else { index }
-  }
-
-  Hit { place, character: index }
+  Hit { line_start: @span.start, character: index }
 }
 
-// Whether someone who reads in this direction comes to x after the middle of the slot.
-fn is_after(slot: Slot, x: F64, direction: Direction) -> Bool {
-  (x >= middle(slot.left, slot.right)) == (direction is :left_to_right)
+// Returns the place that x picks, given the nearest character along with its accents. That's the
+// nearer side of them all, however they lie among themselves.
+pub fn PlacedLine.place_beside(self, nearest: Span, x: F64) -> Size {
+  (rect, direction) = @box(nearest) else panic("the nearest character is on this line")
+
+  // A margin stands for an end of the line, whichever way the text next to it runs.
+  selectable = @slots.filter(slot => slot.index is not none)
+  if selectable.all(slot => x < slot.left) or selectable.all(slot => x >= slot.right) {
+    return if is_after(rect, x, @direction) { @span.end } else { @span.start }
+  }
+
+  if is_after(rect, x, direction) { nearest.end } else { nearest.start }
+}
+
+// Whether someone who reads in this direction comes to x after the middle of the rectangle.
+fn is_after(rect: Rect, x: F64, direction: Direction) -> Bool {
+  (x >= middle(rect.left, rect.right)) == (direction is :left_to_right)
 }
 
 // Returns a rectangle for each run of neighbors that are in the span. A run takes in the gaps

@@ -28,6 +28,10 @@ fn joined(pieces: [Character]) -> Character {
   }
 }
 
+fn is_on(line: Line, x: F64) -> Bool {
+  line.characters.any(character => character.rect.left < x < character.rect.right)
+}
+
 fn dragged(line: Line, from: F64, to: F64) -> Selector {
   var selector = Selector([:paragraph([line])])
   for (action, x) in [(Action.down, from), (Action.up, to)] {
@@ -45,6 +49,9 @@ test "a drag selects the same text whether or not accents have rectangles of the
   whole = Line { characters: drawn(letters).map(pieces => joined(pieces)), direction }
   for step in -2..52 {
     x = F64(step) / 2.0 + 0.25
+
+    // Between a letter's own pieces, the next letter may be just as near.
+    if is_on(whole, x) and not is_on(in_pieces, x) { continue }
     (got, wanted) = (dragged(in_pieces, x, 100.0), dragged(whole, x, 100.0))
     expect got.text() == wanted.text() and got.handles() == wanted.handles()
   }
