@@ -54,3 +54,7 @@ test "a ligature is never split" {
 test "a character with no text can be selected" {
   expect split([drawn_as(["a", "", "b", ""])], :character) == ["a", "", "b", ""]
 }
+
+test "a Burmese word keeps its vowel signs" {
+  expect split([paragraph("မြန်မာ စကား")], :word) == ["မြန်မာ", " ", "စကား"]
+}
