@@ -1,8 +1,9 @@
 // Where words start and end, which the claims take as given. Every short text is tried against the
 // rules in NOTES.md, with a wrap or an unselectable sign in each gap.
 
+import unicode
 import ../textselect { Action, Character, Line, PointerEvent, Selector }
-import ../samples { at, rect }
+import ../samples { at, paragraph, rect }
 
 type Class = letter | digit | space | han | hiragana | katakana | apostrophe | point | sign
 
@@ -92,4 +93,17 @@ test "a double click takes the right word in every text of three symbols" {
 
 test "a double click takes the right word in longer texts" (symbols: [Symbol; 8], gap: Gap) {
   expect_words(symbols, gap)
+}
+
+test "no mark in Unicode ends a word" {
+  for code in 0..0x110000 {
+    mark = Char.of(u32(code)) else continue
+    if not unicode.category(mark).label.starts_with("M") { continue }
+    var selector = Selector([paragraph("a{mark}b c")])
+    for _ in 0..2 {
+      selector.send(PointerEvent { action: :down, point: at(5, 5), time: 0s })
+    }
+
+    expect selector.text() == "a{mark}b"
+  }
 }
