@@ -29,9 +29,9 @@
 - The gutter belongs to the nearer column. A column with no lines is its neighbors' margin.
 - A table or a set of columns is as near as its frames are, however little of them its text fills.
 - An edge that two lines, cells or characters share belongs to the lower or right one.
-- A word is a run of letters, digits and underscores. It keeps an apostrophe between letters or
-  underscores, and a point or comma between digits. A run of spaces is a word, and so is each other
-  sign.
+- A word is a run of letters, digits and underscores, with any marks on them. It keeps an apostrophe
+  between letters or underscores, and a point or comma between digits. A run of spaces is a word, and
+  so is each other sign.
 - There's no dictionary, so a Chinese, Japanese or Thai word is a whole run of one script.
 - A word runs on over a wrap, a continuation and any unselectable character.
 - A letter is never parted from its accents, even if each has a rectangle of its own. A click goes

@@ -36,8 +36,13 @@ fn is_inside_word(previous: Kind, c: Char, next: Kind) -> Bool {
     '.' | ',' => previous is :digit and next is :digit
     // The mark for a long vowel, which both kinds of kana use.
     'ー' | 'ｰ' => previous is :hiragana | :katakana
-    // Invisible hints, such as a soft hyphen, don't end a word. A zero-width space is meant to.
-    else => c != '\u{200b}' and unicode.category(c) is :format
+    else => match unicode.category(c) {
+      // Invisible hints, such as a soft hyphen, don't end a word. A zero-width space is meant to.
+      :format => c != '\u{200b}'
+      // A few marks count as characters of their own, as some Burmese vowel signs do.
+      :spacing_mark | :nonspacing_mark | :enclosing_mark => previous is not :space
+      else => false
+    }
   }
 }
 
