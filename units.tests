@@ -58,3 +58,7 @@ test "a character with no text can be selected" {
 test "a Burmese word keeps its vowel signs" {
   expect split([paragraph("မြန်မာ စကား")], :word) == ["မြန်မာ", " ", "စကား"]
 }
+
+test "a Thai word stops where the script changes" {
+  expect split([paragraph("ซื้อiPhoneใหม่2เครื่อง")], :word) == ["ซื้อ", "iPhone", "ใหม่", "2", "เครื่อง"]
+}
