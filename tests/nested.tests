@@ -159,6 +159,22 @@ fn take_handle(edit selector: Selector, end: End) -> End {
   selector.held_handle() else panic("the finger is on a handle")
 }
 
+// Returns where a finger that took a handle points, which is just inside the handle's glyph.
+fn aim_of(selector: Selector, held: End) -> Point {
+  handles = selector.handles() else panic("something is selected")
+  bar = if held is :start { handles.start } else { handles.end }
+  inward = if (held is :start) == (bar.direction is :left_to_right) { 0.25 } else { -0.25 }
+  Point { x: bar.x + inward, y: bar.top + 10.0 }
+}
+
+// Whether a finger is within its allowance, and has nothing between it and where it went down.
+fn has_stayed(sheet: Sheet, origin: Point, point: Point) -> Bool {
+  var selector = Selector(sheet.blocks)
+  send(edit selector, :down, origin)
+  send(edit selector, :up, point)
+  origin.distance_to(point) <= 16.0 and selector.span().is_empty()
+}
+
 test "a held handle keeps its other end, however the wraps move" (seed: Int, moves: Int) {
   draft = Draft(seed)
   var rng = random.new(moves), sheet = Sheet(draft, moves)
@@ -170,6 +186,7 @@ test "a held handle keeps its other end, however the wraps move" (seed: Int, mov
   var span = sheet.seen(selector, draft) else return
   var held = take_handle(edit selector, each(End.all))
   var fixed = if held is :start { span.end } else { span.start }
+  var origin: Point? = aim_of(selector, held)
   for _ in 0..10 {
     if rng.chance(0.5) {
       // A dropped space that was just outside the selection stays outside.
@@ -184,8 +201,13 @@ test "a held handle keeps its other end, however the wraps move" (seed: Int, mov
       print = rng.choice(sheet.selectable()) else panic("something is selected")
       is_after = rng.chance(0.5)
       send(edit selector, :move, print.half(is_after), :finger(1), 1m)
+      if origin is some(first) and not has_stayed(sheet, first, print.half(is_after)) {
+        origin = none
+      }
+
       reach = print.index() + Int(is_after)
-      if sheet.trim(Span { start: min(fixed, reach), end: max(fixed, reach) }) is some(moved) {
+      if origin is none
+          and sheet.trim(Span { start: min(fixed, reach), end: max(fixed, reach) }) is some(moved) {
         (span, held) = (moved, if reach < fixed { End.start } else { End.end })
       }
     }
