@@ -635,3 +635,12 @@ test "a drag from just before a letter takes it, even if its accent is drawn fir
   selector.mouse(:up, 100, 10)
   expect selector.text() == "कित"
 }
+
+test "a finger that goes down again beside another doesn't carry on with its old drag" {
+  var selector = Selector([paragraph(wide)])
+  selector.touch(:down, 15, 10, 0s)
+  selector.tick(1s)
+  selector.touch(:down, 55, 10, 1s, 2)
+  selector.tap(155, 10, 2s)
+  expect selector.text() == "one"
+}
