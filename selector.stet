@@ -186,7 +186,8 @@ fn Selector.begin_press(edit self, event: PointerEvent) {
   if event.pointer is :mouse { return @press_mouse(event) }
   if @down.any(other => other != event.pointer) {
     // A second finger doesn't disturb a drag. Before one, it means a pinch, and not a long press.
-    if @next_tick() is not none { @abandon_press() }
+    // A finger that goes down twice was lifted unseen, so its own press is over too.
+    if @next_tick() is not none or @press?.pointer == event.pointer { @abandon_press() }
     return
   }
 
