@@ -5,7 +5,7 @@ import unicode
 import ../textselect { Action, Character, Line, PointerEvent, Selector }
 import ../samples { at, paragraph, rect }
 
-type Class = letter | digit | space | han | hiragana | katakana | apostrophe | point | sign
+type Class = letter | digit | space | han | hiragana | katakana | thai | apostrophe | point | sign
 
 // An accent has a rectangle of its own.
 table Symbol | text: Str | accent: Str | class: Class {
@@ -17,6 +17,7 @@ table Symbol | text: Str | accent: Str | class: Class {
   han        | "東"      | ""          | :han
   hiragana   | "の"      | ""          | :hiragana
   katakana   | "カ"      | ""          | :katakana
+  thai       | "ก"       | "\u{e34}"   | :thai
   apostrophe | "'"       | ""          | :apostrophe
   point      | "."       | ""          | :point
   comma      | ","       | ""          | :point
@@ -27,7 +28,7 @@ table Symbol | text: Str | accent: Str | class: Class {
 fn is_joined(symbols: [Symbol], index: Int) -> Bool {
   if index <= 0 or index >= symbols.size { return false }
   (before, own) = (symbols[index - 1].class, symbols[index].class)
-  if before is :space | :han | :hiragana | :katakana { return own == before }
+  if before is :space | :han | :hiragana | :katakana | :thai { return own == before }
   is_wordy(symbols, index - 1) and is_wordy(symbols, index)
 }
 
