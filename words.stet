@@ -2,9 +2,9 @@
 
 import unicode
 
-// Chinese and Japanese have no spaces, so without a dictionary, a change of script is the best sign
-// of a new word.
-type Kind = letter | digit | han | hiragana | katakana | space | sign
+// Chinese, Japanese and Thai have no spaces, so without a dictionary, a change of script is the
+// best sign of a new word.
+type Kind = letter | digit | han | hiragana | katakana | thai | space | sign
 
 // Takes the first code point of each character that a person sees, and returns whether each starts
 // a word.
@@ -25,6 +25,7 @@ table joins(previous: Kind, kind: Kind) -> Bool {
   :han              | :han              => true
   :hiragana         | :hiragana         => true
   :katakana         | :katakana         => true
+  :thai             | :thai             => true
   :space            | :space            => true
   _                 | _                 => false
 }
@@ -53,6 +54,7 @@ fn kind_of(c: Char) -> Kind {
     :han => :han
     :hiragana => :hiragana
     :katakana => :katakana
+    :thai if unicode.is_letter(c) => :thai
     else => if c == '_' or unicode.is_letter(c) { :letter } else { :sign }
   }
 }
