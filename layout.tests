@@ -119,3 +119,12 @@ test "a pointer picks the nearest line even from so far away that distances roun
 test "an edge that two columns share belongs to the right one, even below its end" {
   expect picked([:columns([frame("a|b", 0, 0, 40), frame("c", 100, 0)])], 100, 30) == "c"
 }
+
+test "a line beside a drop cap can be pointed at" {
+  var first = Line { ..line("Tone"), rect: none }
+  first.characters[0].rect.bottom = 60.0
+  beside: Block = :paragraph([first, line("second", 10, 20), line("third", 10, 40)])
+  expect picked([beside], 15, 19) == "o"
+  expect picked([beside], 15, each(20, 30, 39)) == "s"
+  expect picked([beside], 15, 40) == "t"
+}
