@@ -128,3 +128,30 @@ test "a line beside a drop cap can be pointed at" {
   expect picked([beside], 15, each(20, 30, 39)) == "s"
   expect picked([beside], 15, 40) == "t"
 }
+
+type Edge = Int where 0 <= it <= 12
+
+test "a line or a column never hides one that lies inside it" (edges: [(Edge, Edge); 3]) {
+  ranges = edges.map(((a, b)) => (min(a, b), max(a, b)))
+  is_columns = each(true, false)
+  var lines = List<Line>(), frames = List<Frame>()
+  for index, (low, high) in ranges {
+    text = "{index}"
+    lines.push(Line { ..line(text), rect: rect(0, 2 * low, 10, 2 * high) })
+    frames.push(Frame { ..frame(text, 0, 0), rect: rect(2 * low, 0, 2 * high, 20) })
+  }
+
+  block: Block = if is_columns { :columns(frames) } else { :paragraph(lines) }
+  for step in 0..12 {
+    text = if is_columns {
+      picked([block], 2 * step + 1, 5)
+    } else {
+      picked([block], 5, 2 * step + 1)
+    }
+
+    own = ranges[text.to_int() else panic("each has a digit")]
+    for (low, high) in ranges {
+      if low <= step < high and own.0 <= low and high <= own.1 { expect own == (low, high) }
+    }
+  }
+}
