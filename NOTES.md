@@ -29,6 +29,7 @@
 - The gutter belongs to the nearer column. A column with no lines is its neighbors' margin.
 - A table or a set of columns is as near as its frames are, however little of them its text fills.
 - An edge that two lines, cells or characters share belongs to the lower or right one.
+- Where one line or column lies inside another, a pointer that's on both gets the inner one.
 - A word is a run of letters, digits and underscores, with any marks on them. It keeps an apostrophe
   between letters or underscores, and a point or comma between digits. A run of spaces is a word, and
   so is each other sign.

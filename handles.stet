@@ -41,7 +41,23 @@ pub fn grab(document: Document, span: Span, finger: Point, reach: Distance) -> (
   if min(to_start, to_end) > reach { return none }
 
   (which, aim) = if to_start < to_end { (End.start, start_aim) } else { (End.end, end_aim) }
-  (which, Grip { right: aim.x - finger.x, down: aim.y - finger.y })
+  y = height_on_line(document, character_at(span, which), aim)
+  (which, Grip { right: aim.x - finger.x, down: y - finger.y })
+}
+
+// The middle of a line that has a drop cap belongs to a line beside that. Its own text is at the
+// top.
+fn height_on_line(document: Document, character: Size, aim: Point) -> F64 {
+  line = document.layout.line_of(character)
+  if document.layout.hit(aim)?.line_start == line.span.start { return aim.y }
+  near_top = Point { ..aim, y: middle(line.rect.top, middle(line.rect.top, aim.y)) }
+  if document.layout.hit(near_top)?.line_start == line.span.start { near_top.y } else { aim.y }
+}
+
+fn character_at(span: Span, end: End) -> Size {
+  require not span.is_empty()
+
+  if end is :start { span.start } else { span.end - 1 }
 }
 
 fn Handle.distance_to(self, point: Point) -> F64 {
@@ -53,7 +69,7 @@ fn Handle.distance_to(self, point: Point) -> F64 {
 fn placed(document: Document, span: Span, end: End) -> (Handle, Point) {
   require not span.is_empty()
 
-  (rect, direction) = document.character_box(if end is :start { span.start } else { span.end - 1 })
+  (rect, direction) = document.character_box(character_at(span, end))
   Rect { left, top, right, bottom } = rect
   x = if (end is :start) == (direction is :left_to_right) { left } else { right }
   inside = x + (middle(left, right) - x) / 16.0

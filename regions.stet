@@ -1,6 +1,6 @@
 // Finds the line that a pointer picks, by narrowing down to a column or a cell first.
 
-import ./geometry { Miss, Point, Rect, bounds, distance, hull, middle, miss }
+import ./geometry { Miss, Point, Rect, bounds, distance, hull, miss }
 import ./margins { Arrangement, is_nearest, reach }
 
 pub type Region { pub readonly rect: Rect, content: Content } where rect.is_valid()
@@ -46,9 +46,9 @@ pub fn Region.line_at(self, point: Point) -> Size {
 }
 
 // Among stacked parts, only height decides which is nearest, so a short line is picked from
-// anywhere beside it. Sideways distance settles ties, and where lines overlap, the nearer middle
-// does. For columns, the two directions swap. For cells both count, or one that spans rows would
-// win from anywhere in the gap between them.
+// anywhere beside it. Sideways distance settles ties. Where lines overlap, `sprawl` does, so
+// that a tall line can't hide one inside it. For columns, the two directions swap. For cells both
+// count, or one that spans rows would win from anywhere in the gap between them.
 fn nearest(parts: Parts, arrangement: Arrangement, point: Point) -> Size {
   claim result < parts.size and is_nearest(parts[result].rect, rects_of(parts), arrangement, point)
 
@@ -79,15 +79,19 @@ fn gap(rect: Rect, arrangement: Arrangement, point: Point) -> F64 {
   }
 }
 
-fn tie_rank(rect: Rect, arrangement: Arrangement, point: Point) -> (Miss, Miss, F64) {
+fn tie_rank(rect: Rect, arrangement: Arrangement, point: Point) -> (Miss, Miss, (F64, F64)) {
   Rect { left, top, right, bottom } = rect
   (across, down) = (miss(left, right, point.x), miss(top, bottom, point.y))
   match arrangement {
-    :stacked => (down, across, (middle(top, bottom) - point.y).abs())
-    :side_by_side => (across, down, (middle(left, right) - point.x).abs())
-    :tiled => ((0.0, down.1, 0.0), across, down.2)
+    :stacked => (down, across, sprawl(top, bottom, point.y))
+    :side_by_side => (across, down, sprawl(left, right, point.x))
+    :tiled => ((0.0, down.1, 0.0), across, (down.2, 0.0))
   }
 }
+
+// A key that sorts intervals by how near their far edge is, and then by size. So one comes before
+// any that it lies inside, and two of the same size share their overlap evenly.
+fn sprawl(low: F64, high: F64, at: F64) -> (F64, F64) { (max(at - low, high - at), high - low) }
 
 // Whether the line can be reached by taking a nearest part at every level.
 pub spec fn Region.may_pick(self, point: Point, line_number: Int) -> Bool {

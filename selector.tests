@@ -644,3 +644,15 @@ test "a finger that goes down again beside another doesn't carry on with its old
   selector.tap(155, 10, 2s)
   expect selector.text() == "one"
 }
+
+test "a handle stays on a line that has a drop cap, though others are beside its bar" {
+  var first = Line { ..line("Tone two three"), rect: none }
+  first.characters[0].rect.bottom = 60.0
+  beside = [line("second line", 10, 20), line("third line", 10, 40)]
+  var selector = Selector([:paragraph([first, beside[0], beside[1]])])
+  selector.hold(2, 15, 10)
+  selector.mouse(:up, 15, 10)
+  selector.touch(:down, 40, 70, 2s)
+  selector.touch(:up, 80, 70, 3s)
+  expect selector.text() == "Tone two"
+}
