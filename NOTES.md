@@ -8,7 +8,21 @@
   the tabs for any empty cells before it are left out, as they are when that space is drawn but not
   selected. So the copy doesn't change with the wraps, but even Select All then loses those tabs.
 - **Is a ligature the same text as its letters?** Here it isn't. Layouts are compared one character
-  at a time, so a wrap that splits "ffi" clears a selection that reaches that far.
+  at a time, so a wrap that splits "ffi" clears any selection that ends at or after it, against rule
+  7. If it were, a selection that ends inside a newly formed ligature would have to grow or shrink.
+- **Should a table that floats beside a paragraph count as another column?** Here it doesn't unless
+  both are in `:columns`. So a pointer in the gap between two of the paragraph's lines gets the
+  table, however far away that is. The alternative is to let sideways distance count there too.
+- **Should a highlight avoid an `:unselectable` block in a gap of a line?** Here it covers it, as it
+  does every gap, despite rule 2. It only avoids the line's own unselectable characters. The
+  alternative is to check each gap against everything else on the page.
+- **Should the margin beside a table's short row belong to that row?** Here it belongs to the
+  nearest cell, which may be in a longer row. So a drag to the bottom right corner can leave out a
+  short last row. The alternative is to pick the row by height first.
+- **Should a tab or a newline that's a cell's own character become a space?** Here it doesn't, by
+  rule 1, so it splits that cell when the table is pasted into a spreadsheet.
+- **Should a selection grow when a new layout adds an accent just after its end?** Here it doesn't,
+  so that's the one way to part a letter from an accent that has its own rectangle.
 
 ## Rules that must always hold
 1. What I copy is exactly what's highlighted, in reading order, with only separators added.
