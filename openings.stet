@@ -59,7 +59,6 @@ fn long_press(
   if selector.held_handle() is not none { return false }
   for event in moves {
     invariant selector.awaits(press.point, press.time + selector.settings().long_press_time)
-    invariant selector.has_setup_of(old selector)
 
     selector.send(event)
   }

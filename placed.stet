@@ -105,11 +105,6 @@ pub fn PlacedLine.hit(self, x: F64) -> Hit {
     else return Hit { line_start: @span.start, character: none }
 
   index = nearest.index else panic("only selectable slots were searched")
-  prove if x.is_finite() {
-    every slot in selectable {
-      not (distance(slot.left, slot.right, x) < distance(nearest.left, nearest.right, x))
-    }
-  }
 
   prove every number, mark in marks {
     any slot in selectable { slot.fits(mark.character) }

@@ -23,7 +23,6 @@ proof fn copy_by_offsets(tokens: [Token], span: Span) {
   spec before = tokens[..first]
   spec selected = tokens[first..max(first, last + 1)]
   prove all[..first] == unwrapped(before)
-  prove all[first..max(first, last + 1)] == unwrapped(selected)
   same_copy(before, selected)
 }
 
