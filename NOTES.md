@@ -1,28 +1,12 @@
 # Notes
 
 ## Open questions about the spec
-- **Is `:dropped_space` on a paragraph's last line a space?** Here it isn't, when layouts are compared
-  or when text is copied. A layout that drops a paragraph's last space has to add a blank line after
-  it, or a selection that reaches that far is cleared.
-- **Should a row's leading tabs outrank rule 7?** If a copied row's text begins with a dropped space,
-  the tabs for any empty cells before it are left out, as they are when that space is drawn but not
-  selected. So the copy doesn't change with the wraps, but even Select All then loses those tabs.
 - **Is a ligature the same text as its letters?** Here it isn't. Layouts are compared one character
   at a time, so a wrap that splits "ffi" clears any selection that ends at or after it, against rule
   7. If it were, a selection that ends inside a newly formed ligature would have to grow or shrink.
-- **Should a table that floats beside a paragraph count as another column?** Here it doesn't unless
-  both are in `:columns`. So a pointer in the gap between two of the paragraph's lines gets the
-  table, however far away that is. The alternative is to let sideways distance count there too.
-- **Should a highlight avoid an `:unselectable` block in a gap of a line?** Here it covers it, as it
-  does every gap, despite rule 2. It only avoids the line's own unselectable characters. The
-  alternative is to check each gap against everything else on the page.
 - **Should the margin beside a table's short row belong to that row?** Here it belongs to the
   nearest cell, which may be in a longer row. So a drag to the bottom right corner can leave out a
   short last row. The alternative is to pick the row by height first.
-- **Should a tab or a newline that's a cell's own character become a space?** Here it doesn't, by
-  rule 1, so it splits that cell when the table is pasted into a spreadsheet.
-- **Should a selection grow when a new layout adds an accent just after its end?** Here it doesn't,
-  so that's the one way to part a letter from an accent that has its own rectangle.
 
 ## Rules that must always hold
 1. What I copy is exactly what's highlighted, in reading order, with only separators added.
@@ -33,6 +17,9 @@
    vanishes.
 6. A press that stays in one place selects no more than the word or paragraph that it began on.
 7. When only the wraps move, what I copy stays the same, but for a dropped space at either end.
+
+Rules 2 and 4 assume that what's drawn in a gap of a line is given as a character of that line, and
+that what floats beside a paragraph is in `:columns` with it.
 
 ## Other rules
 - A press on an unselectable part starts a selection as a margin would, so a drag can begin on a
@@ -50,7 +37,7 @@
 - There's no dictionary, so a Chinese, Japanese or Thai word is a whole run of one script.
 - A word runs on over a wrap, a continuation and any unselectable character.
 - A letter is never parted from its accents, even if each has a rectangle of its own. A click goes
-  to the nearer side of them all.
+  to the nearer side of them all. README.md has the one exception, an accent that's added later.
 - A triple click stops at a `:line_break`. Further clicks keep the paragraph.
 - A double or triple click on a blank line or an empty cell selects nothing until it's dragged.
 - Each click of a series is within 500 ms of the last, and 4 units of the first (16 for a finger). A

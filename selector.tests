@@ -656,3 +656,19 @@ test "a handle stays on a line that has a drop cap, though others are beside its
   selector.touch(:up, 80, 70, 3s)
   expect selector.text() == "Tone two"
 }
+
+test "a space that can't be marked as dropped is kept as a character with no width" {
+  var selector = Selector([paragraph("a  b "), paragraph("c", 0, 20)])
+  selector.select_all()
+  var wrapped = samples.lines("a ~|b ")
+  for edit each in wrapped { each.characters[1].rect.right = 10.0 }
+  selector.set_blocks([:paragraph(wrapped), paragraph("c", 0, 40)])
+  expect selector.text() == "a  b \nc"
+}
+
+test "a selection doesn't grow to take a separate accent that a later layout adds" {
+  var selector = Selector([paragraph("cafe")])
+  selector.select_all()
+  selector.show("cafe|\u{301}")
+  expect selector.text() == "cafe"
+}

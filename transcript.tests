@@ -80,3 +80,7 @@ test "a cell's own breaks become spaces only when the span leaves the cell" {
   expect copied(blocks) == "a b c d e f\tg\nh"
   expect copied(blocks, 0, 6) == "a\nb\nc\td\ne\tf"
 }
+
+test "a cell's own tab or newline is copied as it is" {
+  expect copied([grid(["a\tb,c\nd"])]) == "a\tb\tc\nd"
+}
