@@ -672,3 +672,15 @@ test "a selection doesn't grow to take a separate accent that a later layout add
   selector.show("cafe|\u{301}")
   expect selector.text() == "cafe"
 }
+
+test "a drag to the end of a line takes an accent that has wrapped onto the next" {
+  selector = dragged("cafe|\u{301} x", at(0, 5), at(200, 5))
+  expect selector.text() == "cafe\u{301}" and selector.span() == Span { start: 0, end: 5 }
+}
+
+test "a drag into the left margin stops at the start of its own line" {
+  var selector = Selector([paragraph("one"), paragraph("two", 0, 20)])
+  selector.mouse(:down, 30, 25)
+  selector.mouse(:up, -50, 25)
+  expect selector.text() == "two"
+}
