@@ -38,6 +38,10 @@ pub fn Document.span_at(self, point: Point, unit: Unit) -> Span {
   claim result.end <= @size()
   claim if unit is :character { result.is_empty() } else { @is_unit_at(point, unit, result) }
 
+  // A letter is never parted from its accents.
+  claim @boundaries.is_edge(result.start, :character)
+    and @boundaries.is_edge(result.end, :character)
+
   hit = @layout.hit(point) else return Span.empty_at(0)
   if unit is not :character and hit.character is some(index) {
     return @boundaries.around(index, unit)
