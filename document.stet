@@ -3,7 +3,7 @@
 import ./blocks { Block, Direction }
 import ./geometry { BadRect, Point, Rect }
 import ./layout { Layout }
-import ./margins { is_pointed_at, points_at_nothing }
+import ./margins { is_pointed_at, may_pick, points_at_nothing }
 import ./marks { marks_in, texts_of }
 import ./spans { Span }
 import ./tokens { tokens_in }
@@ -36,7 +36,11 @@ pub fn Document.size(self) -> Size { @transcript.size() }
 // the nearest place, as an empty span.
 pub fn Document.span_at(self, point: Point, unit: Unit) -> Span {
   claim result.end <= @size()
-  claim if unit is :character { result.is_empty() } else { @is_unit_at(point, unit, result) }
+  claim if unit is :character {
+    result.is_empty() and @is_place_at(point, result.start)
+  } else {
+    @is_unit_at(point, unit, result)
+  }
 
   // A letter is never parted from its accents.
   claim @boundaries.is_edge(result.start, :character)
@@ -48,7 +52,14 @@ pub fn Document.span_at(self, point: Point, unit: Unit) -> Span {
   }
 
   place = if hit.character is some(index) {
-    @layout.line_of(index).place_beside(@boundaries.around(index, :character), point.x)
+    line = @layout.line_of(index)
+    beside = line.place_beside(@boundaries.around(index, :character), point.x)
+
+    // The place is beside this character of the line.
+    spec next = beside.clamp(line.span.start, line.span.end - 1)
+    prove may_pick(@layout.blocks, point, marks_in(@layout.blocks)[next].line)
+    prove @is_beside(beside, next)
+    beside
   } else {
     hit.line_start
   }
@@ -93,4 +104,19 @@ pub spec fn Document.is_unit_at(self, point: Point, unit: Unit, span: Span) -> B
     and any index, mark in marks_in(blocks) {
       span.start <= index < span.end and is_pointed_at(blocks, point, mark)
     }
+}
+
+// Whether a place is beside a letter that's on the line which a pointer gets, or partly on it.
+spec fn Document.is_place_at(self, point: Point, place: Int) -> Bool {
+  blocks = @layout.blocks
+  points_at_nothing(blocks, point) or any index, mark in marks_in(blocks) {
+    may_pick(blocks, point, mark.line) and @is_beside(place, index)
+  }
+}
+
+// Whether there's nothing between a place and a character but more of the same letter.
+spec fn Document.is_beside(self, place: Int, index: Int) -> Bool {
+  every between in min(place, index) + 1..max(place, index + 1) {
+    not @boundaries.is_edge(between, :character)
+  }
 }

@@ -48,7 +48,14 @@ pub fn Layout.hit(self, point: Point) -> Hit? {
 }
 
 pub fn Layout.line_of(self, character: Size) -> read PlacedLine {
-  claim result.span.end <= marks_in(@blocks).size
+  spec marks = marks_in(@blocks)
+
+  claim result.span.end <= marks.size
+  claim if character < marks.size {
+    result.span.has(character) and every index in result.span.start..result.span.end {
+      identical(marks[index].line, result.source)
+    }
+  }
 
   @lines[@lines.partition_point(line => line.span.end <= character)]
 }
@@ -252,11 +259,14 @@ fn Builder.add(edit self, take line: PlacedLine) -> Region {
   region
 }
 
-// Whether the lines' spans number these characters, with none left out.
+// Whether the lines' spans number these characters in order, with none left out.
 spec fn are_numbered(lines: [PlacedLine], marks: [Mark]) -> Bool {
   (every index in 0..marks.size {
     any line in lines { line.span.start <= index < line.span.end }
   })
+    and (every j in 0..lines.size {
+      every i in 0..j { lines[i].span.end <= lines[j].span.start }
+    })
     and every line in lines {
       line.span.end <= marks.size
         and identical(marks[line.span.start..line.span.end], marks_on(line.source))

@@ -120,6 +120,12 @@ pub fn PlacedLine.hit(self, x: F64) -> Hit {
 // Returns the place that x picks, given the nearest character along with its accents. That's the
 // nearer side of them all, however they lie among themselves.
 pub fn PlacedLine.place_beside(self, nearest: Span, x: F64) -> Size {
+  // The place is on this line, unless it's beside a part of that letter which is across a wrap.
+  claim @span.start <= result <= @span.end or result == nearest.start or result == nearest.end
+
+  // From a margin, it's always an end of this line.
+  claim if @is_in_margin(x) { result == @span.start or result == @span.end }
+
   (rect, direction) = @box(nearest) else panic("the nearest character is on this line")
 
   // A margin stands for an end of the line, whichever way the text next to it runs.
@@ -129,6 +135,12 @@ pub fn PlacedLine.place_beside(self, nearest: Span, x: F64) -> Size {
   }
 
   if is_after(rect, x, direction) { nearest.end } else { nearest.start }
+}
+
+spec fn PlacedLine.is_in_margin(self, x: F64) -> Bool {
+  marks = marks_on(@source)
+  (every mark in marks { x < mark.character.rect.left })
+    or every mark in marks { mark.character.rect.right <= x }
 }
 
 // Whether someone who reads in this direction comes to x after the middle of the rectangle.
