@@ -684,3 +684,31 @@ test "a drag into the left margin stops at the start of its own line" {
   selector.mouse(:up, -50, 25)
   expect selector.text() == "two"
 }
+
+fn dragged_in(table: Block, from: Point, to: Point) -> Selector {
+  var selector = Selector([table])
+  selector.send(PointerEvent { action: :down, point: from, time: 0s })
+  selector.send(PointerEvent { action: :up, point: to, time: 1s })
+  selector
+}
+
+test "a drag beside or below a table's short last row takes that row" {
+  table = grid(["a,b,c", "d,e,f", "g"])
+  expect dragged_in(table, at(0, 5), at(250, 39)).text() == "a\tb\tc\nd\te\tf"
+  expect dragged_in(table, at(0, 5), each(at(290, 50), at(900, 900))).text()
+    == "a\tb\tc\nd\te\tf\ng"
+}
+
+test "a drag beside or above a table's short first row reaches that row" {
+  selector = dragged_in(grid(["a", "d,e,f", "g,h,i"]), at(290, 50), at(290, each(10, -50)))
+  expect selector.text() == "d\te\tf\ng\th\ti" and selector.span().start == 1
+}
+
+test "a drag gets a cell that spans rows from below it, but not from a gap beside it" {
+  table: Block =
+    :table([[frame("a", 0, 0, 50), frame("b", 100, 0)], [frame("", 0, 0, 50), frame("c", 100, 30)]])
+
+  expect dragged_in(table, at(0, 5), at(150, 23)).text() == "a\tb"
+  expect dragged_in(table, at(0, 5), at(150, 27)).text() == "a\tb\n\tc"
+  expect dragged_in(table, at(0, 5), at(50, 100)).text() == "a"
+}
