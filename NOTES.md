@@ -4,9 +4,6 @@
 - **Is a ligature the same text as its letters?** Here it isn't. Layouts are compared one character
   at a time, so a wrap that splits "ffi" clears any selection that ends at or after it, against rule
   7. If it were, a selection that ends inside a newly formed ligature would have to grow or shrink.
-- **Should the margin beside a table's short row belong to that row?** Here it belongs to the
-  nearest cell, which may be in a longer row. So a drag to the bottom right corner can leave out a
-  short last row. The alternative is to pick the row by height first.
 
 ## Rules that must always hold
 1. What I copy is exactly what's highlighted, in reading order, with only separators added.
@@ -17,6 +14,7 @@
    vanishes.
 6. A press that stays in one place selects no more than the word or paragraph that it began on.
 7. When only the wraps move, what I copy stays the same, but for a dropped space at either end.
+8. When I point beside a row of a table, I get a cell of that row.
 
 Rules 2 and 4 assume that what's drawn in a gap of a line is given as a character of that line, and
 that what floats beside a paragraph is in `:columns` with it.
@@ -29,7 +27,11 @@ that what floats beside a paragraph is in `:columns` with it.
 - Above or below all the text, a pointer picks the first or last line, at the pointer's own x.
 - The gutter belongs to the nearer column. A column with no lines is its neighbors' margin.
 - A table or a set of columns is as near as its frames are, however little of them its text fills.
-- An edge that two lines, cells or characters share belongs to the lower or right one.
+- A pointer that's outside every cell of a table gets the row that's nearest in height, however short
+  that is, and then that row's nearest cell. A row with no cells doesn't count.
+- A cell that spans rows belongs to each of them, but doesn't make them taller. A row whose cells all
+  span has the room that the rows above and below it leave.
+- An edge that two lines, rows, cells or characters share belongs to the lower or right one.
 - Where one line or column lies inside another, a pointer that's on both gets the inner one.
 - A word is a run of letters, digits and underscores, with any marks on them. It keeps an apostrophe
   between letters or underscores, and a point or comma between digits. A run of spaces is a word, and

@@ -23,6 +23,11 @@ pub fn check(rect: Rect) {
   if not rect.is_valid() { fail BadRect { rect } }
 }
 
+// Whether a point is inside, or on an edge.
+pub fn Rect.has(self, point: Point) -> Bool {
+  @left <= point.x <= @right and @top <= point.y <= @bottom
+}
+
 // Returns the smallest rectangle that holds both.
 pub fn Rect.union(self, other: Rect) -> Rect {
   Rect {

@@ -2,6 +2,7 @@
 
 import ./blocks { Block, Frame, Line }
 import ./geometry { BadRect, Point, Rect, check, covers, hull }
+import ./grid { Grid }
 import ./margins {
   cell_rects, column_rects, is_pointed_at, leads_to, listed, may_pick, points_at_nothing, stacked,
   stacked_in, stands_for,
@@ -183,7 +184,7 @@ fn Builder.columns(edit self, columns: [Frame]) -> Region? {
   Region.group(:side_by_side, parts)
 }
 
-// Rows leave no trace, since a cell may span several. An empty cell acts as a blank line.
+// An empty cell acts as a blank line.
 fn Builder.cells(edit self, rows: [List<Frame>]) -> Region? {
   claim if succeeds {
     @has_added(old self, rows.flat_map(row => row.flat_map(cell => marks_in(cell.blocks))))
@@ -208,7 +209,7 @@ fn Builder.cells(edit self, rows: [List<Frame>]) -> Region? {
     parts.append(@row(row))
   }
 
-  Region.group(:tiled, parts)
+  Region.table(Grid(rows), parts)
 }
 
 fn Builder.row(edit self, row: [Frame]) -> List<Region> {

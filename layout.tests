@@ -67,6 +67,26 @@ test "a cell that spans rows is picked from any of them, but not from the gap be
   expect picked([table], 150, 17) == "b"
 }
 
+test "a cell spans the rows that it covers, even if they have no empty frame for it" {
+  table: Block = :table([
+    [frame("a", 0, 0, 80), frame("b", 100, 0)],
+    [frame("c", 100, 30)],
+    [frame("d", 100, 60)],
+  ])
+
+  expect picked([table], -50, each(10, 40, 55, 900)) == "a"
+  expect picked([table], 150, 53) == "c" and picked([table], 150, 57) == "d"
+}
+
+test "beside an edge that two rows share, the lower one is picked" {
+  expect picked([grid(["a,b", "c"])], 900, 20) == "c"
+}
+
+test "below a table, its last row with cells is picked, even if that has no height" {
+  table: Block = :table([[frame("a", 0, 0), frame("b", 100, 0)], [frame("c", 0, 20, 0)], []])
+  expect picked([table], 900, 900) == "c"
+}
+
 test "unselectable blocks and empty columns are margins" {
   gutter = Frame { rect: rect(0, 0, 100, 40), blocks: [:unselectable(paragraph("1|2"))] }
   expect picked([:columns([gutter, frame("a|b", 100, 0, 40)])], 5, 25) == "b"

@@ -6,6 +6,7 @@ part proofs/margins
 import ./blocks { Block, Frame, Line }
 import ./geometry { Point, Rect, distance, hull, hull_covers }
 import ./marks { Mark, line_rect, marks_on }
+import ./rows { may_pick_cell, row_rects }
 
 // The lines of a column are stacked, columns are side by side, and the cells of a table are tiled.
 pub type Arrangement = stacked | side_by_side | tiled
@@ -40,7 +41,8 @@ pub spec fn may_pick(blocks: [Block], point: Point, line: Line) -> Bool {
   }
 }
 
-// Whether the part of a block that's at `rect` is the line, or has it in a nearest column or cell.
+// Whether the part of a block that's at `rect` is the line, or has it in a nearest column, or in a
+// cell that the pointer may be given.
 pub spec fn leads_to(block: Block, rect: Rect, point: Point, line: Line) -> Bool {
   match block {
     :paragraph(lines) | :continuation(lines) => identical(line_rect(line), some(rect))
@@ -53,7 +55,7 @@ pub spec fn leads_to(block: Block, rect: Rect, point: Point, line: Line) -> Bool
       }
     :table(rows) => identical(hull(cell_rects(rows)), some(rect)) and any row in rows {
       any cell in row {
-        is_nearest(cell.rect, cell_rects(rows), :tiled, point)
+        may_pick_cell(cell.rect, row_rects(rows), point)
           and (may_pick(cell.blocks, point, line) or stands_for(line, cell))
       }
     }

@@ -1,12 +1,15 @@
-// Finds the line that a pointer picks, by narrowing down to a column or a cell first.
+// Finds the line that a pointer picks, by narrowing down to a column, or a row and a cell, first.
 
 import ./geometry { Miss, Point, Rect, bounds, distance, hull, miss }
+import ./grid { Grid }
 import ./margins { Arrangement, is_nearest, reach }
+import ./rows { may_pick_cell }
 
 pub type Region { pub readonly rect: Rect, content: Content } where rect.is_valid()
+  claim if @content is :table(grid, parts) { identical(grid.cells, rects_of(parts)) }
 
 // A group is never empty, so every region leads to a line.
-type Content = line(Size) | group(Arrangement, Parts)
+type Content = line(Size) | group(Arrangement, Parts) | table(Grid, Parts)
 type Parts = List<Region> where it.size > 0
 
 pub fn Region.line(rect: Rect, number: Size) -> Region { Region { rect, content: :line(number) } }
@@ -36,30 +39,59 @@ pub fn Region.group(
   Region { rect, content: :group(arrangement, parts) }
 }
 
+// The parts are the grid's cells. Returns none if there aren't any.
+pub fn Region.table(take grid: Grid, take parts: List<Region>) -> Region? {
+  proved require identical(grid.cells, rects_of(parts))
+
+  claim identical(result?.rect, hull(grid.cells))
+  claim if result is some(table) {
+    every point: Point {
+      every number: Size {
+        if table.may_pick(point, number) {
+          any part in parts {
+            may_pick_cell(part.rect, grid.source, point) and part.may_pick(point, number)
+          }
+        }
+      }
+    }
+  }
+
+  if parts.is_empty() { return none }
+  Region { rect: try bounds(grid.cells), content: :table(grid, parts) }
+}
+
 pub fn Region.line_at(self, point: Point) -> Size {
   claim @may_pick(point, result)
 
   match @content {
     :line(number) => number
-    :group(arrangement, parts) => parts[nearest(parts, arrangement, point)].line_at(point)
+    :group(arrangement, parts) =>
+      parts[nearest(parts, part => part.rect, arrangement, point)].line_at(point)
+    :table(grid, parts) => {
+      cells = grid.candidates(point)
+      rects = cells.map(cell => grid.cells[cell])
+      parts[cells[nearest(rects, rect => rect, :tiled, point)]].line_at(point)
+    }
   }
 }
 
 // Among stacked parts, only height decides which is nearest, so a short line is picked from
 // anywhere beside it. Sideways distance settles ties. Where lines overlap, `sprawl` does, so
-// that a tall line can't hide one inside it. For columns, the two directions swap. For cells both
-// count, or one that spans rows would win from anywhere in the gap between them.
-fn nearest(parts: Parts, arrangement: Arrangement, point: Point) -> Size {
-  claim result < parts.size and is_nearest(parts[result].rect, rects_of(parts), arrangement, point)
+// that a tall line can't hide one inside it. For columns, the two directions swap. For a row's
+// cells both count, or one that spans rows would win from anywhere in the gap between them.
+fn nearest<T>(parts: [T], rect_of: fn(T) -> Rect, arrangement: Arrangement, point: Point) -> Size {
+  claim result < parts.size
+    and is_nearest(rect_of(parts[result]), parts.map(part => rect_of(part)), arrangement, point)
 
-  var best =
-    parts.find_min_by(part => gap(part.rect, arrangement, point)) else panic("a group has parts")
+  var best = parts.find_min_by(part => gap(rect_of(part), arrangement, point))
+    else panic("a group has parts")
 
-  least = gap(parts[best].rect, arrangement, point)
+  least = gap(rect_of(parts[best]), arrangement, point)
   for index in best + 1..parts.size {
-    rect = parts[index].rect
+    rect = rect_of(parts[index])
     if gap(rect, arrangement, point) == least
-        and tie_rank(rect, arrangement, point) < tie_rank(parts[best].rect, arrangement, point) {
+        and tie_rank(rect, arrangement, point)
+          < tie_rank(rect_of(parts[best]), arrangement, point) {
       best = index
     }
   }
@@ -100,6 +132,9 @@ pub spec fn Region.may_pick(self, point: Point, line_number: Int) -> Bool {
     :group(arrangement, parts) => any part in parts {
       is_nearest(part.rect, rects_of(parts), arrangement, point)
         and part.may_pick(point, line_number)
+    }
+    :table(grid, parts) => any part in parts {
+      may_pick_cell(part.rect, grid.source, point) and part.may_pick(point, line_number)
     }
   }
 }
