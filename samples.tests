@@ -1,6 +1,6 @@
 // Short ways for tests to write documents. Every character is 10 wide and 20 tall.
 
-import ./blocks { Block, Frame, Line }
+import ./blocks { Block, Character, Frame, Line }
 import ./geometry { Point, Rect }
 
 pub fn at(x: Int, y: Int) -> Point { Point { x: F64(x), y: F64(y) } }
@@ -13,6 +13,16 @@ pub fn rect(left: Int, top: Int, right: Int, bottom: Int) -> Rect {
 pub fn line(text: Str, x: Int = 0, y: Int = 0) -> Line {
   var made = Line.measured(text, at(x, y), 20.0, _ => 10.0)
   for edit character in made.characters { character.is_selectable = character.text != "#" }
+  made
+}
+
+// The same, with the text of each character given, as for a ligature.
+pub fn line_of(texts: [Text], y: Int = 0) -> Line {
+  var made = line("x".repeat(texts.size), 0, y)
+  for index, edit character in made.characters {
+    character = Character { ..character, text: texts[index], is_selectable: texts[index] != "#" }
+  }
+
   made
 }
 

@@ -563,15 +563,6 @@ test "a long press isn't the first half of a double tap" {
   expect selector.text() == ""
 }
 
-test "a ligature isn't the same text as its letters when layouts are compared" {
-  var joined = line("ox")
-  joined.characters[1].text = "ff"
-  var selector = Selector([:paragraph([joined])])
-  selector.select_all()
-  selector.show("of|f")
-  expect selector.text() == ""
-}
-
 test "a click selects nothing, though the wraps move while the button is down" {
   var selector = Selector([paragraph(wide)])
   selector.mouse(:down, 121, 10)

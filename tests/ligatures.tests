@@ -1,0 +1,65 @@
+// A ligature is the same text as its letters. tests/reflow.tests tries that on generated layouts.
+
+import ../textselect { Action, Block, Point, Pointer, PointerEvent, Selector, Span }
+import ../samples { at, line_of, rect }
+
+// Each | is a place where the paragraph wraps, and there are commas between characters.
+fn drawn(text: Str) -> List<Block> {
+  rows = text.split('|').list()
+  [
+    :paragraph(List.filled_by(rows.size, number => {
+      line_of(rows[number].split(',').map(each => "{each}"), 20 * number)
+    })),
+  ]
+}
+
+const joined = "a,n, ,o,ffi,c,e, ,h,e,r,e"
+const split = "a,n, ,o,f,#|fi,c,e, ,h,e,r,e"
+
+fn send(edit selector: Selector, action: Action, point: Point, pointer: Pointer = :mouse) {
+  selector.send(PointerEvent { action, point, time: 0s, pointer })
+}
+
+fn dragged(text: Str, from: Point, to: Point) -> Selector {
+  var selector = Selector(drawn(text))
+  send(edit selector, :down, from)
+  send(edit selector, :up, to)
+  selector
+}
+
+test "a word stays selected when a ligature before it is split, and when it's joined again" {
+  var selector = dragged(joined, at(95, 5), at(95, 5))
+  for action in [Action.down, Action.up] { send(edit selector, action, at(95, 5)) }
+  selector.set_blocks(drawn(split))
+  expect selector.text() == "here" and selector.span() == Span { start: 9, end: 13 }
+  expect selector.highlights() == [rect(40, 20, 80, 40)]
+  selector.set_blocks(drawn(joined))
+  expect selector.span() == Span { start: 8, end: 12 }
+  selector.set_blocks(drawn(joined.replace("ffi", each("ffl", "\u{fb03}"))))
+  expect selector.span().is_empty()
+}
+
+test "a selection that ends inside a ligature takes all of it, and keeps it when it's split" {
+  var selector = dragged(split, at(0, 5), at(200, 5))
+  expect selector.text() == "an of"
+  selector.set_blocks(drawn(joined))
+  expect selector.text() == "an offi" and selector.highlights() == [rect(0, 0, 50, 20)]
+  selector.set_blocks(drawn(split))
+  expect selector.text() == "an offi"
+  expect selector.highlights() == [rect(0, 0, 50, 20), rect(0, 20, 10, 40)]
+}
+
+test "a selection that starts inside a ligature takes all of it" {
+  var selector = dragged(split, at(0, 25), at(30, 25))
+  expect selector.text() == "fice"
+  selector.set_blocks(drawn(joined))
+  expect selector.text() == "ffice" and selector.span() == Span { start: 4, end: 7 }
+}
+
+test "a drag carries on when a ligature in its first word is split" {
+  var selector = dragged(joined, at(35, 5), at(35, 5))
+  send(edit selector, :down, at(35, 5))
+  selector.set_blocks(drawn(split))
+  send(edit selector, :move, at(55, 25))
+  expect selector.text() == "office here" and selector.is_dragging()
+}
