@@ -1,10 +1,10 @@
-// One text is wrapped in generated ways, and checked against positions in that text, which no
-// layout changes.
+// One text is wrapped and joined into ligatures in generated ways, and checked against positions in
+// that text, which no layout changes.
 
 import ../textselect {
-  Action, Block, Line, LineEnding, Point, Pointer, PointerEvent, Rect, Selector, Span,
+  Action, Block, End, Line, LineEnding, Options, Point, Pointer, PointerEvent, Rect, Selector, Span,
 }
-import ../samples { at, line, rect }
+import ../samples { at, line_of, rect }
 
 const length = 10
 
@@ -15,7 +15,7 @@ type Source { pieces: [Piece; length] }
 
 fn Source.character(self, index: Int) -> Text {
   is_letter = @pieces[index] is :letter | :letter_ending_paragraph
-  if is_letter { "abcdefghij"[index..index + 1] } else { " " }
+  if is_letter { "{"abçdéfgħij".char_list()[index]}" } else { " " }
 }
 
 fn Source.ends_paragraph(self, index: Int) -> Bool {
@@ -32,30 +32,36 @@ fn Source.text(self, span: Span) -> Text {
   text
 }
 
-// What a layout does after a character. The last two drop it if it's a space.
-type Cut = nothing | wrap | hyphenate | drop | drop_and_continue
+// What a layout does after a character. It may join it to the next, as in a ligature. The last two
+// drop it if it's a space that's drawn alone.
+type Cut = nothing | join | wrap | hyphenate | drop | drop_and_continue
 type Cuts { after: [Cut; length] }
 
-// Has a rectangle for each character of the source that's drawn.
+// Has a rectangle for each character of the source that's drawn. Those in a ligature share one.
 type Flow { blocks: List<Block>, rects: List<Rect?> }
 
 fn Flow.new(source: Source, cuts: Cuts) -> Flow {
-  var blocks: List<Block> = [:paragraph([])], rects = List<Rect?>(), text = "", y = 0
+  var blocks: List<Block> = [:paragraph([])], rects = List<Rect?>(), y = 0
+  var texts = List<Text>(), ligature = ""
   for index, cut in cuts.after {
-    is_dropped = cut is :drop | :drop_and_continue and source.character(index) == " "
-    x = 10 * text.size
+    ligature.add(source.character(index))
+    is_last = source.ends_paragraph(index) or index == length - 1
+    is_dropped = cut is :drop | :drop_and_continue and ligature == " "
+    x = 10 * texts.size
     rects.push(if is_dropped { none } else { rect(x, y, x + 10, y + 20) })
-    if not is_dropped { text.add(source.character(index)) }
-    if cut is :hyphenate { text.push('#') }
-    if cut is not :nothing {
+    if cut is :join and not is_last { continue }
+    text = replace(edit ligature, "")
+    if not is_dropped { texts.push(text) }
+    if cut is :hyphenate { texts.push("#") }
+    if cut is not :nothing | :join {
       ending = if is_dropped { LineEnding.dropped_space } else { LineEnding.wrapped }
-      add_line(edit blocks, Line { ..line(replace(edit text, ""), 0, y), ending })
+      add_line(edit blocks, Line { ..line_of(replace(edit texts, []), y), ending })
       y += 20
     }
 
     if cut is :drop_and_continue { blocks.push(:continuation([])) }
-    if source.ends_paragraph(index) or index == length - 1 {
-      add_line(edit blocks, line(replace(edit text, ""), 0, y))
+    if is_last {
+      add_line(edit blocks, line_of(replace(edit texts, []), y))
       blocks.push(:paragraph([]))
       y += 20
     }
@@ -71,10 +77,31 @@ fn add_line(edit blocks: List<Block>, take added: Line) {
   }
 }
 
-// Leaves out the dropped spaces at either end.
-fn Flow.trim(self, span: Span) -> Span? {
+// Leaves out the dropped spaces at either end, and takes in the rest of a ligature.
+fn Flow.fit(self, span: Span) -> Span? {
   drawn = @drawn().filter(index => span.has(index))
-  Span { start: try drawn.first(), end: (try drawn.last()) + 1 }
+  @widen(Span { start: try drawn.first(), end: (try drawn.last()) + 1 })
+}
+
+fn Flow.widen(self, span: Span) -> Span {
+  var start = span.start, end = span.end
+  while @is_in_ligature(start) { start -= 1 }
+  while @is_in_ligature(end) { end += 1 }
+  Span { start, end }
+}
+
+fn Flow.is_in_ligature(self, place: Int) -> Bool {
+  0 < place < length and @rects[place] is not none and @rects[place] == @rects[place - 1]
+}
+
+// Returns where a selection is anchored in this layout. What lay outside the selection is no longer
+// part of its anchor. A place inside a ligature moves to its end, unless the selection starts
+// there.
+fn Flow.carry_anchor(self, anchor: Span, selected: Span?) -> Span {
+  inner = anchor.within(selected else anchor)
+  whole = @widen(inner)
+  if not inner.is_empty() { return whole }
+  Span.empty_at(if selected?.start == inner.start { whole.start } else { whole.end })
 }
 
 fn Flow.drawn(self) -> List<Int> {
@@ -102,6 +129,10 @@ fn mouse(edit selector: Selector, action: Action, point: Point, is_extending: Bo
   selector.send(PointerEvent { action, point, time: 0s, is_extending })
 }
 
+fn finger(edit selector: Selector, action: Action, point: Point) {
+  selector.send(PointerEvent { action, point, time: 1s, pointer: :finger(1) })
+}
+
 fn hold(edit selector: Selector, clicks: ClickCount, point: Point) {
   for _ in 0..clicks { mouse(edit selector, :down, point) }
 }
@@ -112,7 +143,10 @@ fn Flow.aim(self, aim: Aim, clicks: ClickCount) -> (Point, Span)? {
   if drawn.is_empty() { return none }
   index = drawn[Int(aim.pick) % drawn.size]
   point = @point_at(index, if aim.is_right { 8 } else { 2 })
-  if clicks == 1 { return (point, Span.empty_at(index + Int(aim.is_right))) }
+  whole = @widen(Span { start: index, end: index + 1 })
+  if clicks == 1 {
+    return (point, Span.empty_at(if aim.is_right { whole.end } else { whole.start }))
+  }
 
   var selector = Selector(@blocks)
   hold(edit selector, clicks, point)
@@ -145,18 +179,13 @@ test "when only the wraps move, a selection and its anchor hold the same text" (
   mouse(edit selector, if is_held { :move } else { :cancel }, at(-50, -50))
   mouse(edit selector, :move, origin)
 
-  var anchor = picked, span = flow.trim(picked)
+  var anchor = picked, span = flow.fit(picked)
   for step in steps {
     flow = Flow(source, step.cuts)
     selector.set_blocks(flow.blocks)
+    anchor = flow.carry_anchor(anchor, span)
     if span is some(before) {
-      // What lay outside the selection is no longer part of its anchor.
-      anchor = Span {
-        start: anchor.start.clamp(before.start, before.end),
-        end: anchor.end.clamp(before.start, before.end),
-      }
-
-      span = flow.trim(before)
+      span = flow.fit(before)
       if span is none {
         expect selector.text() == "" and not selector.is_dragging()
         return
@@ -173,7 +202,7 @@ test "when only the wraps move, a selection and its anchor hold the same text" (
       for action in [Action.down, Action.up] { mouse(edit selector, action, point, true) }
     }
 
-    span = flow.trim(anchor.union(reached))
+    span = flow.fit(anchor.union(reached))
     expect_selected(selector, source, flow, span)
   }
 }
@@ -201,7 +230,7 @@ test "however it's wrapped, a change to the text clears a selection that it isn'
 
   next = Flow(changed, second)
   selector.set_blocks(next.blocks)
-  expect_selected(selector, changed, next, if index < word.end { none } else { next.trim(word) })
+  expect_selected(selector, changed, next, if index < word.end { none } else { next.fit(word) })
 }
 
 // The layouts come 200 ms apart, so on both sides of the time at which a long press is noticed.
@@ -230,9 +259,48 @@ test "a press that stays still holds what it began on, whenever the wraps move" 
   for cuts in layouts {
     flow = Flow(source, cuts)
     selector.set_blocks(flow.blocks)
-    if span is some(before) { span = flow.trim(before) }
+    if span is some(before) { span = flow.fit(before) }
     time += 200ms
     selector.send(PointerEvent { action: :move, point, time, pointer })
     expect_selected(selector, source, flow, if presses == 1 and time < 500ms { none } else { span })
+  }
+}
+
+test "when only the wraps move, a held handle's other end moves just to take in a ligature" (
+  source: Source,
+  first: Cuts,
+  press: Aim,
+  steps: List<Step>,
+) {
+  var flow = Flow(source, first)
+  var selector = Selector(flow.blocks, Options { finger_slop: 0.0 })
+  (origin, word) = flow.aim(press, 2) else return
+  hold(edit selector, 2, origin)
+  mouse(edit selector, :up, origin)
+
+  // The finger is where it steers, which is just inside the handle's own character.
+  handles = selector.handles() else panic("a word is selected")
+  (bar, inward, fixed) = each((handles.start, 0.25, word.end), (handles.end, -0.25, word.start))
+  finger(edit selector, :down, Point { x: bar.x + inward, y: bar.top + 10.0 })
+  finger(edit selector, :move, at(-50, -50))
+  finger(edit selector, :move, Point { x: bar.x + inward, y: bar.top + 10.0 })
+
+  var anchor = Span.empty_at(fixed), span = word
+  for step in steps {
+    flow = Flow(source, step.cuts)
+    selector.set_blocks(flow.blocks)
+    anchor = flow.carry_anchor(anchor, span)
+    span = flow.fit(span) else {
+      expect selector.text() == "" and selector.held_handle() is none
+      return
+    }
+
+    if step.aim is some(aim) and flow.aim(aim, 1) is some((point, reached)) {
+      finger(edit selector, :move, point)
+      span = flow.fit(anchor.union(reached)) else span
+    }
+
+    expect_selected(selector, source, flow, span)
+    expect selector.held_handle() == if span.start < anchor.start { End.start } else { End.end }
   }
 }
