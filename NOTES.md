@@ -1,9 +1,7 @@
 # Notes
 
 ## Open questions about the spec
-- **Is a ligature the same text as its letters?** Here it isn't. Layouts are compared one character
-  at a time, so a wrap that splits "ffi" clears any selection that ends at or after it, against rule
-  7. If it were, a selection that ends inside a newly formed ligature would have to grow or shrink.
+None.
 
 ## Rules that must always hold
 1. What I copy is exactly what's highlighted, in reading order, with only separators added.
@@ -13,11 +11,13 @@
 5. When I drag a handle, even past the other one, the other end stays put and the selection never
    vanishes.
 6. A press that stays in one place selects no more than the word or paragraph that it began on.
-7. When only the wraps move, what I copy stays the same, but for a dropped space at either end.
+7. When only the wraps move, what I copy stays the same, but for a dropped space or the rest of a
+   ligature at either end.
 8. When I point beside a row of a table, I get a cell of that row.
 
 Rules 2 and 4 assume that what's drawn in a gap of a line is given as a character of that line, and
-that what floats beside a paragraph is in `:columns` with it.
+that what floats beside a paragraph is in `:columns` with it. Rules 5 to 7 allow an end that a new
+layout puts inside one character to move out of it, as below.
 
 ## Other rules
 - A press on an unselectable part starts a selection as a margin would, so a drag can begin on a
@@ -58,7 +58,14 @@ that what floats beside a paragraph is in `:columns` with it.
 - `clear()` and `select_all()` forget which pointers are down, so a lost release can be got over.
 - A new layout keeps the selection, any drag and where a Shift-click extends from, if the text up to
   the selection's end is the same. A dropped space counts as one space, and other breaks don't count.
-  Any other change up to there clears the selection and ends the drag.
+  Nor does how the characters divide the text, so a ligature is the same as its letters, though a
+  single sign such as U+FB03 isn't. Any other change up to there clears the selection and ends the
+  drag.
+- If an end of the selection now falls inside one character, the selection grows to hold all of that,
+  with any accents on it, and keeps those letters if they're split again. So does a held handle's
+  fixed end. A click's place inside such a character moves to its end.
+- A character with no text may come or go without changing the text. Where several are together,
+  they're matched between layouts in order, from the first.
 - A space at either end of the selection leaves it when it's dropped, and stays out when it's drawn
   again. If that was all it held, the selection is cleared and any drag ends, even a handle's.
 - A long press takes the word that the finger went down on, even if a new layout has moved it since.

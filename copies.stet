@@ -26,7 +26,7 @@ pub spec fn crossed(selected: [Token]) -> Int? {
 
 pub spec fn shown(token: Token, table: Int?) -> [u8] {
   match token {
-    :character(text) => text.bytes
+    :character(bytes) => bytes
     :gap(_, depth) if table is some(outermost) and depth > outermost => [' ']
     :gap(:space, _) => [' ']
     :gap(:cell, _) => ['\t']

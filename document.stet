@@ -5,11 +5,12 @@ import ./geometry { BadRect, Point, Rect }
 import ./layout { Layout }
 import ./margins { is_pointed_at, may_pick, points_at_nothing }
 import ./marks { marks_in, texts_of }
+import ./offsets { Extent, Offset }
 import ./spans { Span }
 import ./tokens { tokens_in }
 import ./transcript { Transcript }
 import ./units { Boundaries, Unit }
-import ./wraps { is_at }
+import ./wraps { cuts, is_at, is_inside }
 
 pub type Document {
   pub readonly transcript: Transcript,
@@ -71,18 +72,30 @@ pub fn Document.span_at(self, point: Point, unit: Unit) -> Span {
 
 // Returns the offsets of what a point picked. Where a space was dropped, the end of one line and
 // the start of the next are the same place, so the point says which side of the space is meant.
-pub fn Document.offsets_picked(self, span: Span, point: Point) -> Span {
+pub fn Document.offsets_picked(self, span: Span, point: Point) -> Extent {
   spec tokens = @transcript.tokens
 
-  claim if span.end <= @size() {
-    is_at(tokens, result.start, span.start) and is_at(tokens, result.end, span.end)
-  }
+  claim is_at(tokens, result.start, span.start) and is_at(tokens, result.end, span.end)
 
   if span.is_empty() and @layout.hit(point)?.character is some(index) and index >= span.start {
-    return Span.empty_at(@transcript.offset_after(span.start))
+    return Extent.empty_at(@transcript.offset_of(span.start))
   }
 
   @transcript.offsets_of(span)
+}
+
+// Moves each end that's inside a character outward, to take in that character and its accents.
+pub fn Document.widened(self, extent: Extent) -> Extent {
+  claim result.start <= extent.start and extent.end <= result.end
+  claim @is_widened(extent.start, result.start) and @is_widened(extent.end, result.end)
+
+  Extent { start: @around(extent.start).start, end: @around(extent.end).end }
+}
+
+// Returns the character that an offset is inside, along with its accents, or else just that offset.
+fn Document.around(self, offset: Offset) -> Extent {
+  index = @transcript.character_around(offset) else return Extent.empty_at(offset)
+  @transcript.offsets_of(@boundaries.around(index, :character))
 }
 
 // Returns where a character is drawn, along with any accents, and the way that it runs.
@@ -118,5 +131,21 @@ spec fn Document.is_place_at(self, point: Point, place: Int) -> Bool {
 spec fn Document.is_beside(self, place: Int, index: Int) -> Bool {
   every between in min(place, index) + 1..max(place, index + 1) {
     not @boundaries.is_edge(between, :character)
+  }
+}
+
+// Whether an offset has stayed where it was, or else has left a character that it was inside.
+pub spec fn Document.is_widened(self, from: (Int, Bool, Int), to: (Int, Bool, Int)) -> Bool {
+  tokens = @transcript.tokens
+  if not cuts(tokens, from) { return to == from }
+  any place in 0..=@size() { is_at(tokens, to, place) and @is_outside(from, place) }
+}
+
+// Whether a place is at an edge of the letter that an offset is inside, if it's inside one.
+pub spec fn Document.is_outside(self, offset: (Int, Bool, Int), place: Int) -> Bool {
+  every index in 0..@size() {
+    if is_inside(@transcript.tokens, offset, index) {
+      @boundaries.is_edge(place, :character) and @is_beside(place, index)
+    }
   }
 }

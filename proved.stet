@@ -10,10 +10,10 @@ import ./marks { are_highlights, marks_in, texts_of }
 import ./openings { Opening, pick }
 import ./selector { Selector }
 import ./spans { Span }
-import ./tokens { tokens_in }
+import ./tokens { Token, tokens_in }
 import ./wraps {
-  alike_again, has_ends, includes, keeps_both_ends, keeps_the_copy, parts_alike, plain,
-  still_includes, unwrapped,
+  bytes_before, divides_alike, has_ends, includes, keeps_both_ends, keeps_the_copy, parts_alike,
+  plain, still_includes, unwrapped,
 }
 
 // Whatever has happened before, the highlights and the copy are of the same characters.
@@ -31,8 +31,9 @@ pub fn paint_and_copy(selector: Selector) -> (List<Rect>, Text) {
   (selector.highlights(), selector.text())
 }
 
-// When only the wraps move, the copy stays the same, unless a space at either end is now dropped.
-// Returns the copies from before and after.
+// When only the wraps move, the copy stays the same, however they split or join ligatures. That's
+// unless an end is now a dropped space, or inside a ligature. Returns the copies from before and
+// after.
 pub fn copy_and_wrap_again(edit selector: Selector, blocks: [Block]) -> (Text, Text) fails BadRect {
   spec from = (old selector).tokens()
   spec to = tokens_in(blocks, 0)
@@ -129,7 +130,7 @@ spec fn other_end(span: Span, held: End) -> Int {
 pub type Step = event(PointerEvent) | tick(Duration) | layout(List<Block>)
 
 // Whether a step is neither a new press, nor a layout with other text.
-spec fn Step.only_drags(self, text: [Text]) -> Bool {
+spec fn Step.only_drags(self, text: [u8]) -> Bool {
   match self {
     :event(event) => event.action is not :down
     :tick(_) => true
@@ -185,24 +186,37 @@ pub fn pick_and_drag_through_layouts(
   picked
 }
 
-// However often the wraps move under a held handle, nothing but a space changes sides with its
-// other end. It stops at a layout that drops all that's selected, and then returns false.
+// Whether a step leaves the text divided into the same characters at a place.
+spec fn Step.keeps_division(self, first: [Token], place: Int) -> Bool {
+  if self is :layout(blocks) { divides_alike(first, place, tokens_in(blocks, 0)) }
+}
+
+// However often the wraps move under a held handle, something stays selected. Nothing but a space
+// changes sides with its other end, unless a layout makes or splits a ligature there. It stops at a
+// layout that draws none of what's selected, and then returns false.
 pub fn drag_handle_through_layouts(edit selector: Selector, later: [Step]) -> Bool fails BadRect {
   proved require selector.held_handle() is not none
   proved require every step in later { step.only_drags(plain(selector.tokens())) }
 
   spec first = (old selector).tokens()
   spec fixed = other_end((old selector).span(), (old selector).held_handle() else :end)
+  spec is_divided_alike = every step in later { step.keeps_division(first, fixed) }
 
   claim if succeeds and result {
     not selector.span().is_empty()
-      and (parts_alike(first, fixed, selector.tokens(), selector.span().start)
-        or parts_alike(first, fixed, selector.tokens(), selector.span().end))
+      and if is_divided_alike {
+        parts_alike(first, fixed, bytes_before(selector.tokens(), selector.span().start))
+          or parts_alike(first, fixed, bytes_before(selector.tokens(), selector.span().end))
+      }
   }
 
   for step in later {
     invariant selector.is_pinned_at(selector.anchor().start)
-    invariant parts_alike(first, fixed, selector.tokens(), selector.anchor().start)
+    invariant plain(selector.tokens()) == plain(first)
+    invariant if is_divided_alike {
+      divides_alike(first, fixed, selector.tokens())
+        and parts_alike(first, fixed, bytes_before(selector.tokens(), selector.anchor().start))
+    }
 
     spec before = selector
     match step {
@@ -211,14 +225,13 @@ pub fn drag_handle_through_layouts(edit selector: Selector, later: [Step]) -> Bo
       :layout(blocks) => {
         selector.set_blocks(blocks)
         if selector.span().is_empty() { return false }
-        proof keeps_both_ends(before.tokens(), before.span(), selector.tokens(), selector.span())
-        proof alike_again(
+        proof keeps_both_ends(
           first,
           fixed,
           before.tokens(),
-          before.anchor().start,
+          before.span(),
           selector.tokens(),
-          selector.anchor().start,
+          selector.span(),
         )
       }
     }

@@ -3,11 +3,12 @@
 import ./document { Document }
 import ./geometry { Point }
 import ./handles { End }
+import ./offsets { Extent }
 import ./spans { Span }
-import ./tokens { Token }
+import ./tokens { Token, characters }
 import ./transcript { Transcript }
 import ./units { Unit }
-import ./wraps { agree, holds, is_at, is_kept, offsets }
+import ./wraps { agree, ends, is_at, is_carried, shares, starts }
 
 // The anchor is the place, word or paragraph where it began.
 pub type Selection {
@@ -15,7 +16,7 @@ pub type Selection {
   pub readonly unit: Unit,
   pub readonly span: Span,
   // The anchor in the transcript's offsets, by which it's found in a new layout.
-  anchor_offsets: Span,
+  anchor_offsets: Extent,
 }
   claim @span.start <= @anchor.start and @anchor.end <= @span.end
 
@@ -29,28 +30,34 @@ pub fn Selection.begin(document: Document, point: Point, unit: Unit) -> Selectio
 
 // Makes a selection that's anchored at one place and reaches to another, on either side of it.
 pub fn Selection.between(document: Document, anchor: Size, reach: Size) -> Selection {
-  claim if max(anchor, reach) <= document.size() { result.fits(document.transcript.tokens) }
+  claim result.fits(document.transcript.tokens)
 
   span = Span { start: min(anchor, reach), end: max(anchor, reach) }
   between = document.transcript.offsets_of(span)
-  anchor_offsets = Span.empty_at(if anchor < reach { between.start } else { between.end })
+  anchor_offsets = Extent.empty_at(if anchor < reach { between.start } else { between.end })
   Selection { anchor: Span.empty_at(anchor), unit: :character, span, anchor_offsets }
 }
 
-// Returns the same selection in a new layout, less any space at its ends that's now dropped.
-// Returns none if that was all it held, or if the text up to its end has changed.
-pub fn Selection.carried(self, from: Transcript, to: Transcript) -> Selection? {
+// Returns the same selection in a new layout, less any space at its ends that's now dropped, and
+// with all of any character that an end now falls inside. Returns none if nothing is left, or if
+// the text up to its end has changed.
+pub fn Selection.carried(self, from: Transcript, document: Document) -> Selection? {
   proved require @fits(from.tokens)
 
-  claim if result is some(kept) { kept.fits(to.tokens) and kept.unit == @unit }
-  claim every index, offset in offsets(to.tokens) {
-    (result is some(kept) and kept.span.start <= index < kept.span.end)
-      == is_kept(from.tokens, @span, to.tokens, offset)
+  spec tokens = document.transcript.tokens
+
+  claim if result is some(kept) { kept.fits(tokens) and kept.unit == @unit }
+  claim is_carried(from.tokens, @span, tokens, result?.span else Span.empty_at(0))
+  claim if result is some(kept) and not @span.is_empty() {
+    document.is_outside(starts(from.tokens)[@span.start], kept.span.start)
+      and document.is_outside(ends(from.tokens)[@span.end - 1], kept.span.end)
   }
 
   claim if result is some(kept) {
-    every index, offset in offsets(to.tokens) {
-      if holds(from.tokens, @anchor, offset) { kept.anchor.start <= index < kept.anchor.end }
+    every index in 0..characters(tokens) {
+      if shares(from.tokens, @anchor, tokens, index) {
+        kept.anchor.start <= index < kept.anchor.end
+      }
     }
   }
 
@@ -60,24 +67,41 @@ pub fn Selection.carried(self, from: Transcript, to: Transcript) -> Selection? {
   }
 
   // A click's place is kept too, for a drag or a Shift-click to extend from.
-  claim if @span.is_empty() and agree(from.tokens, to.tokens, @anchor_offsets.start) {
-    result is some(kept) and kept.anchor_offsets.start == @anchor_offsets.start
+  spec clicked = @anchor_offsets.start
+
+  claim if @span.is_empty() and agree(from.tokens, tokens, clicked.0) {
+    result is some(kept)
+      and clicked <= kept.anchor_offsets.start
+      and document.is_widened(clicked, kept.anchor_offsets.start)
   }
 
+  to = document.transcript
   held = if @span.is_empty() {
-    Span.empty_at(@anchor_offsets.start)
+    Extent.empty_at(@anchor_offsets.start)
   } else {
     from.offsets_of(@span)
   }
 
   if not to.agrees_with(from, held.end) { return none }
+  wide = document.widened(held)
+  whole = if @span.is_empty() { Extent.empty_at(wide.end) } else { wide }
 
   // A dropped space that's just outside the selection stays outside, even if the anchor had it.
-  anchor_offsets = @anchor_offsets.within(held)
-  anchor = to.span_of(anchor_offsets)
-  span = anchor.union(to.span_of(held))
+  picked = @anchor_offsets.within(held)
+
+  // A place that's inside a character moves to its end, unless the selection starts there.
+  moved = if not picked.is_empty() {
+    document.widened(picked)
+  } else if picked.start == held.start {
+    Extent.empty_at(whole.start)
+  } else {
+    Extent.empty_at(document.widened(picked).end)
+  }
+
+  anchor_offsets = moved.within(whole)
+  span = to.span_of(whole)
   if span.is_empty() and not @span.is_empty() { return none }
-  Selection { anchor, unit: @unit, span, anchor_offsets }
+  Selection { anchor: to.span_of(anchor_offsets), unit: @unit, span, anchor_offsets }
 }
 
 pub fn Selection.extend(edit self, document: Document, point: Point) {
@@ -106,7 +130,7 @@ pub fn Selection.move_handle(edit self, document: Document, point: Point) {
 
 // Whether it's inside this text, and its anchor's offsets are where its anchor is.
 pub spec fn Selection.fits(self, tokens: [Token]) -> Bool {
-  @span.end <= offsets(tokens).size
+  @span.end <= characters(tokens)
     and is_at(tokens, @anchor_offsets.start, @anchor.start)
     and is_at(tokens, @anchor_offsets.end, @anchor.end)
 }

@@ -8,9 +8,9 @@ import ./geometry { BadRect, Point, Rect }
 import ./handles { End, Grip, Handles, grab }
 import ./selection { Selection }
 import ./spans { Span }
-import ./tokens { Token, tokens_in }
+import ./tokens { Token, characters, tokens_in }
 import ./units { Unit }
-import ./wraps { holds, is_kept, offsets }
+import ./wraps { ends, is_carried, shares, starts }
 
 pub type Selector {
   document: Document,
@@ -53,19 +53,24 @@ pub fn Selector.new(blocks: [Block], options: Options = Options {}) -> Selector 
 }
 
 // Takes a new layout, as after a resize. The selection and any drag carry on if the text up to the
-// selection's end is the same, counting each dropped space as a space, so text may be added below
-// it. If not, it's cleared, since it might now hold text that nobody chose. A space at either end
-// leaves the selection if it's now dropped. A failure changes nothing.
+// selection's end is the same, so text may be added below it. A dropped space counts as a space,
+// and a ligature as its letters. If it's not the same, the selection is cleared, since it might now
+// hold text that nobody chose. A space at either end leaves the selection if it's now dropped, and
+// the rest of a ligature there joins it. A failure changes nothing.
 pub fn Selector.set_blocks(edit self, blocks: [Block]) fails BadRect {
   claim if succeeds { identical(@blocks(), blocks) } else { identical(self, old self) }
 
   spec from = (old self).tokens()
   spec to = tokens_in(blocks, 0)
+  spec before = (old self).span()
 
-  claim if succeeds {
-    every index, offset in offsets(to) {
-      (@span().start <= index < @span().end) == is_kept(from, (old self).span(), to, offset)
-    }
+  claim if succeeds { is_carried(from, before, to, @span()) }
+
+  // An end that falls inside a character takes that and its accents, and nothing more.
+  claim if succeeds and not @span().is_empty() {
+    not before.is_empty()
+      and @is_outside(starts(from)[before.start], @span().start)
+      and @is_outside(ends(from)[before.end - 1], @span().end)
   }
 
   claim if not @span().is_empty() {
@@ -74,8 +79,8 @@ pub fn Selector.set_blocks(edit self, blocks: [Block]) fails BadRect {
 
   // What a drag began on stays in it, and no new press begins.
   claim if succeeds and not @span().is_empty() {
-    every index, offset in offsets(to) {
-      if holds(from, (old self).anchor(), offset) { @anchor().start <= index < @anchor().end }
+    every index in 0..characters(to) {
+      if shares(from, (old self).anchor(), to, index) { @anchor().start <= index < @anchor().end }
     }
   }
 
@@ -91,8 +96,8 @@ pub fn Selector.set_blocks(edit self, blocks: [Block]) fails BadRect {
   }
 
   document = Document(blocks)
-  selection = if @selection is some(before) {
-    before.carried(@document.transcript, document.transcript)
+  selection = if @selection is some(earlier) {
+    earlier.carried(@document.transcript, document)
   } else {
     none
   }
@@ -100,7 +105,7 @@ pub fn Selector.set_blocks(edit self, blocks: [Block]) fails BadRect {
   // A resting finger has a word of its own, which may still be there.
   if @selection is not none and selection is none and @next_tick() is none { @abandon_press() }
   if edit @press is some(press) and press.gesture is :resting(origin, due, some(word)) {
-    press.gesture = :resting(origin, due, word.carried(@document.transcript, document.transcript))
+    press.gesture = :resting(origin, due, word.carried(@document.transcript, document))
   }
 
   @document = document
@@ -305,6 +310,10 @@ internal spec fn Selector.has_setup_of(self, other: Selector) -> Bool {
 
 internal spec fn Selector.is_unit_at(self, point: Point, unit: Unit, span: Span) -> Bool {
   @document.is_unit_at(point, unit, span)
+}
+
+spec fn Selector.is_outside(self, offset: (Int, Bool, Int), place: Int) -> Bool {
+  @document.is_outside(offset, place)
 }
 
 // Whether a press would be heeded, and wouldn't be counted with any before it.

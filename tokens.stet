@@ -6,7 +6,7 @@ import ./blocks { Block, Frame, Line, LineEnding }
 pub type BreakKind = space | line | cell | row
 
 // A gap's number counts the table cells that it's inside. One between two cells is in neither.
-pub spec type Token = character(Text) | gap(BreakKind, Int)
+pub spec type Token = character(List<u8>) | gap(BreakKind, Int)
 
 pub spec fn tokens_in(blocks: [Block], depth: Int) -> [Token] {
   joined(none, blocks.flat_map(block => passages(block, depth)), depth)
@@ -58,7 +58,7 @@ pub spec fn row_tokens(row: [Frame], depth: Int) -> [Token] {
 pub spec fn passage(line: Line) -> Passage { :text(line_tokens(line), line.ending) }
 
 pub spec fn line_tokens(line: Line) -> [Token] {
-  line.characters.filter(each => each.is_selectable).map(each => Token.character(each.text))
+  line.characters.filter(each => each.is_selectable).map(each => Token.character(each.text.bytes))
 }
 
 // Puts passages one after another. `before` is the ending of any passage that they follow.

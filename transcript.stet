@@ -1,32 +1,40 @@
 // A document's selectable characters in reading order, with the breaks between them. It knows
 // nothing of where they're drawn.
 //
-// A place counts those characters, so it changes when a layout drops other spaces. An offset counts
-// the dropped spaces too, so it's the same however the lines wrap.
+// A place counts those characters, so it changes when a layout drops other spaces or splits a
+// ligature. An offset doesn't.
 
 part proofs/transcript
 
 import ./blocks { Block, Frame, Line, LineEnding }
 import ./copies { copy_after, copy_of, crossed, empty_cells, indent, ink, shown }
 import ./marks { marks_in, marks_of, marks_on, texts_of }
+import ./offsets { Extent, Offset }
 import ./spans { Span }
 import ./tokens {
   BreakKind, Passage, Token, characters, ended, ending_after, joined, joined_in_two, joint,
   line_tokens, parted, passage, passages, position, position_is, row_tokens, tokens_in,
 }
-import ./wraps { agree, is_at, offsets, plain }
+import ./wraps { agree, cuts, empties, ends, is_at, is_inside, plain, starts }
 
-// `dropped` has the place of each dropped space, in order.
+// `bytes` has all of the text, with a space for each that was dropped. `counts` says where in that
+// each character ends.
 pub type Transcript {
   entries: List<Entry>,
-  dropped: List<Size>,
+  bytes: List<u8>,
+  counts: List<Count>,
   pub readonly tokens: ProofOnly<List<Token>>,
 }
   claim spelled(@entries).is_prefix_of(@tokens) and characters(@tokens) == @entries.size
-  claim are_dropped(@dropped, @entries, @tokens)
+  claim @bytes == plain(@tokens) and are_counted(@counts, @entries, @tokens)
 
 // One character, and the breaks since the one before. Blank lines and empty cells make several.
 type Entry { text: Text, breaks: List<Break> }
+
+// How far the text has come: so many bytes, and then so many characters that have none.
+type Count { bytes: Size, empties: Size }
+
+fn Count.offset(self) -> Offset { (@bytes, false, @empties) }
 
 // `depth` counts the table cells that the break is inside. One between two cells is in neither.
 type Break { kind: BreakKind, depth: Int }
@@ -39,11 +47,16 @@ pub fn Transcript.new(blocks: [Block]) -> Transcript {
 
   var writer = Writer {}
   writer.add_blocks(blocks, 0)
-  Transcript { entries: take writer.entries, dropped: take writer.dropped, tokens: writer.tokens }
+  Transcript {
+    entries: take writer.entries,
+    bytes: take writer.bytes,
+    counts: take writer.counts,
+    tokens: writer.tokens,
+  }
 }
 
 pub fn Transcript.size(self) -> Size {
-  claim result == offsets(@tokens).size
+  claim result == characters(@tokens)
 
   @entries.size
 }
@@ -55,83 +68,78 @@ pub fn Transcript.character(self, index: Size) -> Str {
 }
 
 // Returns the offset of a place, before any spaces that were dropped there.
-pub fn Transcript.offset_before(self, place: Size) -> Size {
-  claim if place <= @size() {
-    result == if place == 0 { 0 } else { offsets(@tokens)[place - 1] + 1 }
-  }
+pub fn Transcript.offset_before(self, place: Size) -> Offset {
+  require place <= @size()
 
-  place + @dropped.partition_point(at => at < place)
+  claim result == if place == 0 { (0, false, 0) } else { ends(@tokens)[place - 1] }
+
+  if place == 0 { (0, false, 0) } else { @counts[place - 1].offset() }
 }
 
-// Returns the offset of a place, after any spaces that were dropped there.
-pub fn Transcript.offset_after(self, place: Size) -> Size {
-  claim if place <= @size() {
-    result == (offsets(@tokens).get(place) else plain(@tokens).size)
-  }
+// Returns the offset at which a character starts, after any spaces that were dropped before it.
+pub fn Transcript.offset_of(self, index: Size) -> Offset {
+  require index < @size()
 
-  place + @dropped.partition_point(at => at <= place)
+  claim result == starts(@tokens)[index]
+
+  Count { bytes, empties } = @counts[index]
+  if empties > 0 {
+    (bytes, false, empties - 1)
+  } else {
+    (bytes - @entries[index].text.size, true, 0)
+  }
 }
 
 // Returns the offsets of a span's text, without the dropped spaces just outside it.
-pub fn Transcript.offsets_of(self, span: Span) -> Span {
-  claim if span.end <= @size() {
-    is_at(@tokens, result.start, span.start)
-      and is_at(@tokens, result.end, span.end)
-      and if span.is_empty() {
-        result.is_empty()
-      } else {
-        result.start == offsets(@tokens)[span.start]
-          and result.end == offsets(@tokens)[span.end - 1] + 1
-      }
+pub fn Transcript.offsets_of(self, span: Span) -> Extent {
+  require span.end <= @size()
+
+  claim is_at(@tokens, result.start, span.start) and is_at(@tokens, result.end, span.end)
+  claim if span.is_empty() {
+    result.is_empty()
+  } else {
+    result.start == starts(@tokens)[span.start] and result.end == ends(@tokens)[span.end - 1]
   }
 
   end = @offset_before(span.end)
-  if span.is_empty() { Span.empty_at(end) } else { Span { start: @offset_after(span.start), end } }
+  if span.is_empty() { Extent.empty_at(end) } else { Extent { start: @offset_of(span.start), end } }
 }
 
-// Returns the characters that are between two offsets.
-pub fn Transcript.span_of(self, between: Span) -> Span {
-  claim if between.end <= plain(@tokens).size {
-    is_at(@tokens, between.start, result.start) and is_at(@tokens, between.end, result.end)
-  }
+// Returns the characters that are between two offsets, neither of which is inside one.
+pub fn Transcript.span_of(self, between: Extent) -> Span {
+  claim cuts(@tokens, between.start) or is_at(@tokens, between.start, result.start)
+  claim cuts(@tokens, between.end) or is_at(@tokens, between.end, result.end)
 
   Span { start: @place_of(between.start), end: @place_of(between.end) }
 }
 
-fn Transcript.place_of(self, offset: Size) -> Size {
-  claim if offset <= plain(@tokens).size { is_at(@tokens, offset, result) }
-
-  var passed = 0
-  while passed < @dropped.size and @dropped[passed] + passed < offset { passed += 1 }
-
-  proof place_is(self, offset, passed)
-  offset - passed
-}
-
-// Whether both have the same text up to an offset. A dropped space counts as a space, and other
-// breaks don't count.
-pub fn Transcript.agrees_with(self, other: Transcript, end: Size) -> Bool {
-  claim result == agree(@tokens, other.tokens, end)
-
-  if end > @offset_after(@size()) or end > other.offset_after(other.size()) { return false }
-  var passed = 0, other_passed = 0
-  for offset in 0..end {
-    if @read(offset, edit passed) != other.read(offset, edit other_passed) { return false }
+// Returns the character that an offset is inside, as between the letters of a ligature.
+pub fn Transcript.character_around(self, offset: Offset) -> Size? {
+  claim if result is some(index) {
+    is_inside(@tokens, offset, index)
+  } else {
+    not cuts(@tokens, offset)
   }
 
-  true
+  index = @place_of(offset)
+  if index < @size() and @offset_of(index) < offset { index } else { none }
 }
 
-// Returns what's at each offset in turn. `passed` counts the dropped spaces so far.
-fn Transcript.read(self, offset: Size, edit passed: Int) -> Str {
-  proved require offset < plain(@tokens).size and has_passed(@dropped, offset, passed)
+// Counts the characters that have ended by an offset.
+fn Transcript.place_of(self, offset: Offset) -> Size {
+  claim result <= @size()
+  claim result == 0 or ends(@tokens)[result - 1] <= offset
+  claim result == @size() or offset < ends(@tokens)[result]
 
-  claim result == plain(@tokens)[offset] and has_passed(@dropped, offset + 1, passed)
+  @counts.partition_point(count => count.offset() <= offset)
+}
 
-  place = offset - passed
-  if @dropped.get(passed) != place { return @character(place) }
-  passed += 1
-  " "
+// Whether both have the same text up to an offset, however their characters divide it. A dropped
+// space counts as a space, and other breaks don't count.
+pub fn Transcript.agrees_with(self, other: Transcript, end: Offset) -> Bool {
+  claim result == agree(@tokens, other.tokens, end.0)
+
+  @bytes.slice(0, end.0) is some(text) and other.bytes.starts_with(text)
 }
 
 // Says what parts a character from the one before it.
@@ -263,7 +271,10 @@ fn Transcript.empty_cells_before(self, first: Size, rest: [Entry], table_depth: 
 
 type Writer {
   entries: List<Entry> = [],
-  dropped: List<Size> = [],
+  bytes: List<u8> = [],
+  counts: List<Count> = [],
+  // How many characters with no text have come since the last byte.
+  empties: Size = 0,
   // The breaks that the next character will get.
   pending: List<Break> = [],
   // How the last line ended, or none at the start of the document or of a cell.
@@ -271,7 +282,8 @@ type Writer {
   tokens: ProofOnly<List<Token>> = proof_only([]),
 }
   claim @tokens == spelled(@entries) + gaps(@pending) and characters(@tokens) == @entries.size
-  claim are_dropped(@dropped, @entries, @tokens)
+  claim @bytes == plain(@tokens) and @empties == empties(@tokens)
+  claim are_counted(@counts, @entries, @tokens)
 
 fn Writer.add_blocks(edit self, blocks: [Block], depth: Int) {
   claim texts(@entries) == texts(old @entries) + texts_of(marks_in(blocks))
@@ -407,7 +419,10 @@ fn Writer.add_characters(edit self, line: Line) {
 
     if not character.is_selectable { continue }
     @entries.push(Entry { text: character.text, breaks: replace(edit @pending, []) })
-    @tokens = proof_only(@tokens + [:character(character.text)])
+    @bytes.extend(character.text)
+    @empties = if character.text.is_empty() { @empties + 1 } else { 0 }
+    @counts.push(Count { bytes: @bytes.size, empties: @empties })
+    @tokens = proof_only(@tokens + [:character(character.text.bytes)])
   }
 }
 
@@ -427,7 +442,11 @@ fn Writer.start_line(edit self, depth: Int) {
 
 fn Writer.add_break(edit self, kind: BreakKind, depth: Int) {
   @pending.push(Break { kind, depth })
-  if kind is :space { @dropped.push(@entries.size) }
+  if kind is :space {
+    @bytes.push(' ')
+    @empties = 0
+  }
+
   @tokens = proof_only(@tokens + [:gap(kind, depth)])
 }
 
@@ -439,41 +458,22 @@ spec fn Writer.has_written(self, before: Writer, written: [Passage], depth: Int)
 spec fn gaps(breaks: [Break]) -> [Token] { breaks.map(each => Token.gap(each.kind, each.depth)) }
 
 spec fn spelled(entries: [Entry]) -> [Token] {
-  entries.flat_map(entry => gaps(entry.breaks) + [Token.character(entry.text)])
+  entries.flat_map(entry => gaps(entry.breaks) + [Token.character(entry.text.bytes)])
 }
 
 pub spec fn Transcript.texts(self) -> [Text] { texts(@entries) }
 
 spec fn texts(entries: [Entry]) -> [Text] { entries.map(entry => entry.text) }
 
-// Whether these are the places of the dropped spaces, which give each character its offset.
-spec fn are_dropped(dropped: [Size], entries: [Entry], tokens: [Token]) -> Bool {
-  text = plain(tokens)
-  all = offsets(tokens)
-  text.size == entries.size + dropped.size
-    and all.size == entries.size
-    and (every j in 0..dropped.size {
-      every i in 0..j { dropped[i] <= dropped[j] }
-    })
-    and (every passed, place in dropped { place <= entries.size and text[place + passed] == " " })
-    and (every index, entry in entries { text[all[index]] == entry.text })
-    and every index in 0..entries.size {
-      every passed in 0..=dropped.size {
-        if is_after(dropped, index, passed) { all[index] == index + passed }
-      }
-    }
-}
-
-// Whether just so many spaces were dropped before a character.
-spec fn is_after(dropped: [Size], character: Int, passed: Int) -> Bool {
-  0 <= passed <= dropped.size
-    and (passed == 0 or dropped[passed - 1] <= character)
-    and (passed == dropped.size or character < dropped[passed])
-}
-
-// Whether just so many were dropped before an offset.
-spec fn has_passed(dropped: [Size], offset: Int, passed: Int) -> Bool {
-  0 <= passed <= dropped.size
-    and (passed == 0 or dropped[passed - 1] + passed <= offset)
-    and (passed == dropped.size or offset <= dropped[passed] + passed)
+// Whether the counts give the offsets at which each character starts and ends.
+spec fn are_counted(counts: [Count], entries: [Entry], tokens: [Token]) -> Bool {
+  counts.size == entries.size == characters(tokens) and every index, count in counts {
+    ends(tokens)[index] == (count.bytes, false, count.empties)
+      and starts(tokens)[index]
+        == if count.empties > 0 {
+          (count.bytes, false, count.empties - 1)
+        } else {
+          (count.bytes - entries[index].text.size, true, 0)
+        }
+  }
 }

@@ -8,7 +8,7 @@ proof fn copy_in_entries(transcript: Transcript, span: Span) {
   spec entries = transcript.entries
   spec before = spelled(entries[..span.start]) + gaps(entries[span.start].breaks)
   spec rest = spelled(entries[span.start + 1..span.end])
-  spec selected = [Token.character(entries[span.start].text)] + rest
+  spec selected = [Token.character(entries[span.start].text.bytes)] + rest
 
   claim copy_of(transcript.tokens, span)
     == repeated_byte('\t', indent(before, rest))
@@ -24,7 +24,7 @@ proof fn copy_in_entries(transcript: Transcript, span: Span) {
 }
 
 proof fn character_crosses_nothing(text: Text, rest: [Token]) {
-  claim crossed([Token.character(text)] + rest) == crossed(rest)
+  claim crossed([Token.character(text.bytes)] + rest) == crossed(rest)
 }
 
 proof fn entry_position(transcript: Transcript, index: Int) {
@@ -34,7 +34,7 @@ proof fn entry_position(transcript: Transcript, index: Int) {
   spec before = spelled(entries[..index]) + gaps(entries[index].breaks)
 
   claim position(transcript.tokens, index) == before.size
-  claim spelled(entries[..index + 1]) == before + [Token.character(entries[index].text)]
+  claim spelled(entries[..index + 1]) == before + [Token.character(entries[index].text.bytes)]
   claim spelled(entries[..index + 1]).is_prefix_of(transcript.tokens)
 
   prove entries == entries[..index + 1] + entries[index + 1..]
@@ -48,27 +48,5 @@ proof fn one_character_each(entries: [Entry]) { claim characters(spelled(entries
 proof fn has_row(entries: [Entry], depth: Int) {
   claim spelled(entries).has(:gap(:row, depth)) == any entry in entries {
     any each in entry.breaks { each.kind is :row and each.depth == depth }
-  }
-}
-
-proof fn place_is(transcript: Transcript, offset: Int, passed: Int) {
-  spec dropped = transcript.dropped
-  spec place = offset - passed
-
-  claim if 0 <= offset <= plain(transcript.tokens).size and has_passed(dropped, offset, passed) {
-    is_at(transcript.tokens, offset, place)
-  }
-
-  if 0 <= offset <= plain(transcript.tokens).size and has_passed(dropped, offset, passed) {
-    prove 0 <= place <= transcript.entries.size
-    if place > 0 {
-      spec before = dropped.find_where(at => at > place - 1) else dropped.size
-      prove is_after(dropped, place - 1, before) and before <= passed
-    }
-
-    if place < transcript.entries.size {
-      spec after = dropped.find_where(at => at > place) else dropped.size
-      prove is_after(dropped, place, after) and after >= passed
-    }
   }
 }

@@ -63,3 +63,44 @@ test "a drag carries on when a ligature in its first word is split" {
   send(edit selector, :move, at(55, 25))
   expect selector.text() == "office here" and selector.is_dragging()
 }
+
+test "a click's place inside a ligature moves to its end, and stays there" {
+  click = each(at(200, 5), at(0, 25))
+  var selector = dragged(split, click, click)
+  for text in [joined, split] { selector.set_blocks(drawn(text)) }
+  expect selector.span().is_empty()
+  selector.send(PointerEvent { action: :down, point: at(0, 5), time: 1s, is_extending: true })
+  expect selector.text() == "an offi"
+}
+
+test "a selection or a click that moves to a ligature's end isn't parted from its accent" {
+  var selector = dragged("o,f|f,i,\u{301},x", at(each(0, 200), 5), at(200, 5))
+  selector.set_blocks(drawn("o,ffi,\u{301},x"))
+  if selector.span().is_empty() {
+    selector.send(PointerEvent { action: :down, point: at(0, 5), time: 1s, is_extending: true })
+  }
+
+  expect selector.text() == "offi\u{301}"
+}
+
+test "a selection takes an accent that's added as part of its last character" {
+  var selector = dragged("e,x", at(0, 5), at(10, 5))
+  selector.set_blocks(drawn("e\u{301},x"))
+  expect selector.text() == "e\u{301}"
+}
+
+test "a ligature may be drawn with characters that have no text" {
+  var selector = dragged("f,f,i,c,e", at(30, 5), at(50, 5))
+  selector.set_blocks(drawn("ffi,,,c,e,"))
+  expect selector.text() == "ce" and selector.span() == Span { start: 3, end: 5 }
+  selector.set_blocks(drawn("f|fi,c,e"))
+  expect selector.text() == "ce" and selector.span() == Span { start: 2, end: 4 }
+}
+
+test "characters with no text stay selected, or not, when a ligature is split" {
+  (start, end) = (each(0..7), each(1..8))
+  if end <= start { return }
+  var selector = dragged(",fi,,,x,,", at(10 * start, 5), at(10 * end, 5))
+  selector.set_blocks(drawn(",f|i,,,x,,"))
+  expect selector.span() == Span { start: start + Int(start > 1), end: end + Int(end > 1) }
+}
