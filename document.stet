@@ -56,10 +56,9 @@ pub fn Document.span_at(self, point: Point, unit: Unit) -> Span {
     line = @layout.line_of(index)
     beside = line.place_beside(@boundaries.around(index, :character), point.x)
 
-    // The place is beside this character of the line.
+    // The place is beside this character, which is on the line that was hit.
     spec next = beside.clamp(line.span.start, line.span.end - 1)
     prove may_pick(@layout.blocks, point, marks_in(@layout.blocks)[next].line)
-    prove @is_beside(beside, next)
     beside
   } else {
     hit.line_start

@@ -1,7 +1,7 @@
 // A table's rows, which say which of its cells a pointer may get.
 
 import ./blocks { Frame }
-import ./geometry { Miss, Point, Rect, bounds, distance, hull, miss }
+import ./geometry { Miss, Point, Rect, bounds, miss }
 import ./margins { cell_rects, is_nearest }
 import ./rows {
   beyond, may_pick_cell, is_in_row, is_nearest_row, row_bottom, row_rects, row_top, spans_row,
@@ -30,7 +30,6 @@ pub fn Grid.new(table: [List<Frame>]) -> Grid {
 
   var cells = List<Rect>(), rects = List<List<Rect>>(), rows = List<Row>()
   for at, frames in table {
-    invariant identical(rects, row_rects(table[..at]))
     invariant identical(rects.flat_map(row => row), cell_rects(table[..at]))
 
     if not frames.is_empty() { rects.push(frames.map(frame => frame.rect)) }
@@ -70,7 +69,6 @@ pub fn Grid.candidates(self, point: Point) -> List<Size> {
   row = @rows[nearest]
   numbers = @numbers_where((number, cell) => row.listed.has(number) or covers(cell, row.core))
   prove is_nearest_row(@source, nearest, point.y)
-  prove every number in numbers { is_in_row(@cells[number], @source[nearest]) }
   prove every cell in @cells {
     if is_in_row(cell, @source[nearest]) {
       any number in numbers { identical(@cells[number], cell) }

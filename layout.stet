@@ -194,12 +194,7 @@ fn Builder.cells(edit self, rows: [List<Frame>]) -> Region? {
   claim if succeeds and result is some(part) { is_part_of(part, @lines, :table(rows)) }
 
   var parts = List<Region>()
-  for at, row in rows {
-    invariant @has_added(
-      old self,
-      rows[..at].flat_map(each => each.flat_map(cell => marks_in(cell.blocks))),
-    )
-    invariant identical(rects_of(parts), cell_rects(rows[..at]))
+  for row in rows {
     invariant every part in parts {
       any each in rows {
         any cell in each { is_cell(part, @lines, cell) }

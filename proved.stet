@@ -212,7 +212,6 @@ pub fn drag_handle_through_layouts(edit selector: Selector, later: [Step]) -> Bo
 
   for step in later {
     invariant selector.is_pinned_at(selector.anchor().start)
-    invariant plain(selector.tokens()) == plain(first)
     invariant if is_divided_alike {
       divides_alike(first, fixed, selector.tokens())
         and parts_alike(first, fixed, bytes_before(selector.tokens(), selector.anchor().start))

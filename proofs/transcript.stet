@@ -17,7 +17,6 @@ proof fn copy_in_entries(transcript: Transcript, span: Span) {
 
   entry_position(transcript, span.start)
   entry_position(transcript, span.end - 1)
-  prove transcript.tokens[before.size..before.size + selected.size] == selected
   prove copy_of(transcript.tokens, span) == copy_after(before, selected)
   character_crosses_nothing(entries[span.start].text, rest)
   prove indent(before, selected) == indent(before, rest)

@@ -8,7 +8,6 @@ proof fn unwrapped_reaches(tokens: [Token]) {
   if tokens.last() is some(last) {
     spec earlier = tokens[..tokens.size - 1]
     unwrapped_reaches(earlier)
-    prove unwrapped(tokens) == unwrapped(earlier) + pieces(last)
     bytes_reach(unwrapped(earlier), bytes_of(last))
   }
 }
@@ -18,11 +17,7 @@ proof fn bytes_reach(before: [Token], bytes: [u8]) {
 
   claim plain(all) == plain(before) + bytes and (bytes.is_empty() or empties(all) == 0)
 
-  if bytes.size > 0 {
-    bytes_reach(before, bytes[..bytes.size - 1])
-    prove all[..all.size - 1]
-      == before + bytes[..bytes.size - 1].map(byte => Token.character([byte]))
-  }
+  if bytes.size > 0 { bytes_reach(before, bytes[..bytes.size - 1]) }
 }
 
 proof fn offsets_at(tokens: [Token], at: Int) {
@@ -54,14 +49,11 @@ proof fn pieces_at(tokens: [Token], index: Int) {
   claim starts(all)[characters(all[..first])] == starts(tokens)[index]
   claim ends(all)[characters(all[..last])] == ends(tokens)[index]
 
-  prove unwrapped(tokens[..at + 1]) == unwrapped(tokens[..at]) + pieces(tokens[at])
   prove all == unwrapped(tokens[..at + 1]) + unwrapped(tokens[at + 1..])
   prove all[first] == pieces(tokens[at])[0]
-  prove all[last] == pieces(tokens[at])[last - first]
   offsets_at(tokens, at)
   offsets_at(all, first)
   offsets_at(all, last)
-  position_is(all, first)
   position_is(all, last)
   unwrapped_reaches(tokens[..at])
   unwrapped_reaches(tokens[..at + 1])
@@ -85,10 +77,7 @@ proof fn copy_in_pieces(tokens: [Token], span: Span, first: Int, last: Int) {
   spec start = position(tokens, span.start)
   spec end = position(tokens, span.end - 1) + 1
   prove from == unwrapped(tokens[..start]).size
-  prove to == unwrapped(tokens[..end]).size
-  prove start < end
   prove unwrapped(tokens[..end]) == unwrapped(tokens[..start]) + unwrapped(tokens[start..end])
-  prove all[from..to] == unwrapped(tokens[start..end])
   same_copy(tokens[..start], tokens[start..end])
 }
 
@@ -109,7 +98,6 @@ proof fn same_crossed(tokens: [Token]) {
   if tokens.last() is some(last) {
     spec earlier = tokens[..tokens.size - 1]
     same_crossed(earlier)
-    prove unwrapped(tokens) == unwrapped(earlier) + pieces(last)
     if not bytes_of(last).is_empty() { crosses_nothing(unwrapped(earlier), pieces(last)) }
   }
 }
@@ -129,7 +117,6 @@ proof fn same_shown(tokens: [Token], table: Int?) {
   if tokens.last() is some(last) {
     spec earlier = tokens[..tokens.size - 1]
     same_shown(earlier, table)
-    prove unwrapped(tokens) == unwrapped(earlier) + pieces(last)
     bytes_shown(bytes_of(last), table)
   }
 }
@@ -144,7 +131,6 @@ proof fn same_empty_cells(tokens: [Token], table: Int) {
   if tokens.last() is some(last) {
     spec earlier = tokens[..tokens.size - 1]
     same_empty_cells(earlier, table)
-    prove unwrapped(tokens) == unwrapped(earlier) + pieces(last)
   }
 }
 
@@ -154,7 +140,6 @@ proof fn same_rows(tokens: [Token], table: Int) {
   if tokens.last() is some(last) {
     spec earlier = tokens[..tokens.size - 1]
     same_rows(earlier, table)
-    prove unwrapped(tokens) == unwrapped(earlier) + pieces(last)
   }
 }
 
@@ -193,11 +178,7 @@ proof fn is_drawn(tokens: [Token], at: Int) {
   claim any index in 0..characters(tokens) { starts(tokens)[index].0 <= at < ends(tokens)[index].0 }
 
   spec earlier = tokens[..tokens.size - 1]
-  if at < plain(earlier).size {
-    is_drawn(earlier, at)
-  } else {
-    prove starts(tokens)[characters(earlier)].0 <= at < ends(tokens)[characters(earlier)].0
-  }
+  if at < plain(earlier).size { is_drawn(earlier, at) }
 }
 
 pub proof fn still_includes(
@@ -240,28 +221,10 @@ pub proof fn still_includes(
   }
 }
 
-// A character either has bytes, or else is one step among the offsets between two bytes.
-proof fn has_shape(tokens: [Token]) {
-  claim every index, start in starts(tokens) {
-    if start.1 {
-      start.0 < ends(tokens)[index].0 and ends(tokens)[index].2 == 0
-    } else {
-      ends(tokens)[index] == (start.0, false, start.2 + 1)
-    }
-  }
-
-  if tokens.size > 0 { has_shape(tokens[..tokens.size - 1]) }
-}
-
 proof fn cuts_between_bytes(tokens: [Token], offset: (Int, Bool, Int)) {
   require offset.2 >= 0 and if offset.1 { offset.2 == 0 }
 
   claim cuts(tokens, offset) == cuts(tokens, (offset.0, true, 0))
-
-  has_shape(tokens)
-  prove every index in 0..characters(tokens) {
-    is_inside(tokens, offset, index) == is_inside(tokens, (offset.0, true, 0), index)
-  }
 }
 
 proof fn only_spaces_at(tokens: [Token], offset: (Int, Bool, Int), place: Int) {
@@ -297,11 +260,12 @@ proof fn keeps_an_end(
 
   only_spaces_at(from, offset, place)
   cuts_between_bytes(from, offset)
-  cuts_between_bytes(to, offset)
   prove if parts_alike(first, fixed, bytes_before(from, place)) {
     parts_alike(first, fixed, offset.0)
   }
 
+  // No character of the old layout had the offset inside it, so none of the new one does.
+  cuts_between_bytes(to, offset)
   if not cuts(to, offset) { only_spaces_at(to, offset, kept) }
 }
 
