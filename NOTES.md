@@ -1,7 +1,12 @@
 # Notes
 
 ## Open questions about the spec
-None.
+- **Should a selection that grows over a ligature take a separate accent on it?** Here it does, so
+  that the ligature's last letter isn't parted from its accent. It does so even if the accent is
+  new.
+- **Should a pointer on an accent that has wrapped stay on that line?** Here the accent's first half
+  picks the place before its letter, on the line above, as the nearer side of them both. A pointer
+  in the margin beside it gets the place after the accent.
 
 ## Rules that must always hold
 1. What I copy is exactly what's highlighted, in reading order, with only separators added.
@@ -27,15 +32,15 @@ layout puts inside one character to move out of it, as below.
 - Above or below all the text, a pointer picks the first or last line, at the pointer's own x.
 - The gutter belongs to the nearer column. A column with no lines is its neighbors' margin.
 - A table or a set of columns is as near as its frames are, however little of them its text fills.
-- A pointer that's outside every cell of a table gets the row that's nearest in height, however short
-  that is, and then that row's nearest cell. A row with no cells doesn't count.
-- A cell that spans rows belongs to each of them, but doesn't make them taller. A row whose cells all
-  span has the room that the rows above and below it leave.
+- A pointer that's outside every cell of a table gets the row that's nearest in height, however
+  short that is, and then that row's nearest cell. A row with no cells doesn't count.
+- A cell that spans rows belongs to each of them, but doesn't make them taller. A row whose cells
+  all span has the room that the rows above and below it leave.
 - An edge that two lines, rows, cells or characters share belongs to the lower or right one.
 - Where one line or column lies inside another, a pointer that's on both gets the inner one.
 - A word is a run of letters, digits and underscores, with any marks on them. It keeps an apostrophe
-  between letters or underscores, and a point or comma between digits. A run of spaces is a word, and
-  so is each other sign.
+  between letters or underscores, and a point or comma between digits. A run of spaces is a word,
+  and so is each other sign.
 - There's no dictionary, so a Chinese, Japanese or Thai word is a whole run of one script.
 - A word runs on over a wrap, a continuation and any unselectable character.
 - A letter is never parted from its accents, even if each has a rectangle of its own. A click goes
@@ -46,24 +51,26 @@ layout puts inside one character to move out of it, as below.
   long press takes 500 ms, and a handle can be taken from 24 units away. Options changes these.
 - A long press, or a double or triple tap or click, holds just its word or paragraph until the
   pointer is more than those 4 or 16 units from where that press went down. It then drags until the
-  release, even if it comes back. A single mouse press, a Shift-click and a handle follow every move.
+  release, even if it comes back. A single mouse press, a Shift-click and a handle follow every
+  move.
 - Text that moves under a still pointer isn't a move. A single press, a Shift-click or a handle
   changes nothing more until the pointer leaves its allowance, or picks something other than what's
   now at the point where it went down.
-- A Shift-click extends from where the selection began, in the same unit, and isn't counted as a click.
+- A Shift-click extends from where the selection began, in the same unit, and isn't counted as a
+  click.
 - A long press isn't counted as a tap, and nor is a touch that moves a handle.
 - A handle that's dragged exactly onto the other stays where it last was.
 - A finger is ignored while another pointer is down, though a second one stops a long press that
   hasn't begun. A mouse press always takes over. A cancel keeps what's selected.
 - `clear()` and `select_all()` forget which pointers are down, so a lost release can be got over.
 - A new layout keeps the selection, any drag and where a Shift-click extends from, if the text up to
-  the selection's end is the same. A dropped space counts as one space, and other breaks don't count.
-  Nor does how the characters divide the text, so a ligature is the same as its letters, though a
-  single sign such as U+FB03 isn't. Any other change up to there clears the selection and ends the
-  drag.
-- If an end of the selection now falls inside one character, the selection grows to hold all of that,
-  with any accents on it, and keeps those letters if they're split again. So does a held handle's
-  fixed end. A click's place inside such a character moves to its end.
+  the selection's end is the same. A dropped space counts as one space, and other breaks don't
+  count. Nor does how the characters divide the text, so a ligature is the same as its letters,
+  though a single sign such as U+FB03 isn't. Any other change up to there clears the selection and
+  ends the drag.
+- If an end of the selection now falls inside one character, the selection grows to hold all of
+  that, with any accents on it, and keeps those letters if they're split again. So does a held
+  handle's fixed end. A click's place inside such a character moves to its end.
 - A character with no text may come or go without changing the text. Where several are together,
   they're matched between layouts in order, from the first.
 - A space at either end of the selection leaves it when it's dropped, and stays out when it's drawn

@@ -4,7 +4,7 @@ import ./blocks { Frame }
 import ./geometry { Miss, Point, Rect, bounds, miss }
 import ./margins { cell_rects, is_nearest }
 import ./rows {
-  beyond, may_pick_cell, is_in_row, is_nearest_row, row_bottom, row_rects, row_top, spans_row,
+  beyond, is_in_row, is_nearest_row, may_pick_cell, row_bottom, row_rects, row_top, spans_row,
 }
 import ./spans { Span }
 
@@ -39,6 +39,7 @@ pub fn Grid.new(table: [List<Frame>]) -> Grid {
     invariant identical(cells, rects[..number].flat_map(each => each))
     invariant rows.size == number and every index, done in rows { done.is_of(cells, rects, index) }
 
+    // If all of its cells come from the row before, it starts where that one ends.
     top = room_beyond(rects, number, number - 1)?.top else rows[number - 1].own.bottom
 
     // If all of its cells go on into the next row, it ends where that one's own cells start.
