@@ -1,12 +1,10 @@
 # Notes
 
 ## Open questions about the spec
-- **Should a selection that grows over a ligature take a separate accent on it?** Here it does, so
-  that the ligature's last letter isn't parted from its accent. It does so even if the accent is
-  new.
-- **Should a pointer on an accent that has wrapped stay on that line?** Here the accent's first half
-  picks the place before its letter, on the line above, as the nearer side of them both. A pointer
-  in the margin beside it gets the place after the accent.
+- **Where should the caret go when a dropped space is drawn between it and its character?** Select
+  "one two," with the caret before the "go" on the next line, and then widen the page. The space
+  stays out of the selection, so "go" is no longer at the free end. Here the caret stays at the free
+  end, since that's where the next step begins, and so it leaves its character.
 
 ## Rules that must always hold
 1. What I copy is exactly what's highlighted, in reading order, with only separators added.
@@ -19,10 +17,15 @@
 7. When only the wraps move, what I copy stays the same, but for a dropped space or the rest of a
    ligature at either end.
 8. When I point beside a row of a table, I get a cell of that row.
+9. A step never moves the free end against its direction, and with Shift it never moves the fixed
+   end.
+10. If I repeat any step but the one to a line's edge, I reach that edge of the document.
+11. No step or setting parts a letter from its accents.
 
 Rules 2 and 4 assume that what's drawn in a gap of a line is given as a character of that line, and
 that what floats beside a paragraph is in `:columns` with it. Rules 5 to 7 allow an end that a new
-layout puts inside one character to move out of it, as below.
+layout puts inside one character to move out of it, as below. If a new layout has itself put the fixed
+end between a letter and an accent, rule 9 keeps it there.
 
 ## Other rules
 - A press on an unselectable part starts a selection as a margin would, so a drag can begin on a
@@ -45,6 +48,8 @@ layout puts inside one character to move out of it, as below.
 - A word runs on over a wrap, a continuation and any unselectable character.
 - A letter is never parted from its accents, even if each has a rectangle of its own. A click goes
   to the nearer side of them all. README.md has the one exception, an accent that's added later.
+- A pointer on the first half of an accent that has wrapped picks the place before its letter, on
+  the line above. One in the margin beside it gets the place after the accent.
 - A triple click stops at a `:line_break`. Further clicks keep the paragraph.
 - A double or triple click on a blank line or an empty cell selects nothing until it's dragged.
 - Each click of a series is within 500 ms of the last, and 4 units of the first (16 for a finger). A
@@ -62,15 +67,16 @@ layout puts inside one character to move out of it, as below.
 - A handle that's dragged exactly onto the other stays where it last was.
 - A finger is ignored while another pointer is down, though a second one stops a long press that
   hasn't begun. A mouse press always takes over. A cancel keeps what's selected.
-- `clear()` and `select_all()` forget which pointers are down, so a lost release can be got over.
+- `clear()`, `select_all()` and `set_ends()` forget which pointers are down, so a lost release can
+  be got over.
 - A new layout keeps the selection, any drag and where a Shift-click extends from, if the text up to
   the selection's end is the same. A dropped space counts as one space, and other breaks don't
   count. Nor does how the characters divide the text, so a ligature is the same as its letters,
   though a single sign such as U+FB03 isn't. Any other change up to there clears the selection and
   ends the drag.
 - If an end of the selection now falls inside one character, the selection grows to hold all of
-  that, with any accents on it, and keeps those letters if they're split again. So does a held
-  handle's fixed end. A click's place inside such a character moves to its end.
+  that, with any accents on it, even new ones, and keeps those letters if they're split again. So
+  does a held handle's fixed end. A click's place inside such a character moves to its end.
 - A character with no text may come or go without changing the text. Where several are together,
   they're matched between layouts in order, from the first.
 - A space at either end of the selection leaves it when it's dropped, and stays out when it's drawn
@@ -84,3 +90,30 @@ layout puts inside one character to move out of it, as below.
   the selection in that row, even a dropped space.
 - When a selection crosses cells, the breaks inside each cell are copied as spaces.
 - A line whose characters are all unselectable is copied as a blank line.
+
+### Ends, steps and the caret
+- The free end is the one that a pointer last moved, or else the later one. So it stays the earlier
+  one when a drag by words goes back and then returns to its first word, and a finger that only
+  touches a handle changes neither the ends nor the caret.
+- An end that's set between a letter and its accent moves outward, and equal ends move after the
+  accent. A place outside the document is refused, and nothing changes.
+- With Shift, a step moves only the free end. Without it, both ends go where the free end would, but
+  a character step only goes to the start or end of what's selected.
+- Steps are ignored while a pointer is selecting. A finger that's only resting isn't selecting yet,
+  and may still tap or become a long press. With no ends, a step begins at the document's start.
+- A word step passes over a run of spaces, with any invisible hints in it. It stops for every other
+  word, even a sign or a character with no text.
+- A line step leaves a cell for the next or previous row that has something to select, and enters
+  that by the nearest cell that has. For steps, a cell that spans rows is only in its first row.
+- A run of line steps keeps its x until anything else sets the ends or a new layout comes, even if
+  it has reached the document's edge.
+- A line step or a step to a line's edge treats an accent that has wrapped as a pointer does, unless
+  that would go against the step. It then takes the other side of that letter. As after a click, the
+  caret is on the line that was picked, beside the part of the letter that's there.
+- After a single click, a line step or a step to a line's edge, the caret is on that line. After
+  another step it's beside the last character passed, or stays where it was if none was passed.
+  Otherwise it's at the free end's handle, or with equal ends before the next character, if any.
+- After a click, the caret is beside the character that was clicked. On a line with nothing to
+  select, or in an empty cell, it's where that starts.
+- A new layout keeps the caret beside the same character, if that's still drawn at the free end. If
+  not, or if it was on a line with nothing to select, it goes where it would if the ends were set.
