@@ -6,6 +6,7 @@ import ./layout { Layout }
 import ./margins { is_pointed_at, may_pick, points_at_nothing }
 import ./marks { marks_in, texts_of }
 import ./offsets { Extent, Offset }
+import ./places { BadPlace, Ends }
 import ./spans { Span }
 import ./tokens { tokens_in }
 import ./transcript { Transcript }
@@ -65,8 +66,18 @@ pub fn Document.span_at(self, point: Point, unit: Unit) -> Span {
   }
 
   // A wrap may have come between a letter and its accent.
-  if @boundaries.is_edge(place, :character) { return Span.empty_at(place) }
-  Span.empty_at(@boundaries.around(place, :character).end)
+  Span.empty_at(@boundaries.letter_around(place).end)
+}
+
+// Moves an end that's between a letter and its accent outward. Equal ends move after the accent.
+pub fn Document.ends_at(self, fixed: Int, free: Int) -> Ends fails BadPlace {
+  if not (0 <= fixed <= @size()) { fail BadPlace { place: fixed, last: @size() } }
+  if not (0 <= free <= @size()) { fail BadPlace { place: free, last: @size() } }
+  (at_fixed, at_free) = (@boundaries.letter_around(fixed), @boundaries.letter_around(free))
+  Ends {
+    fixed: if fixed < free { at_fixed.start } else { at_fixed.end },
+    free: if free < fixed { at_free.start } else { at_free.end },
+  }
 }
 
 // Returns the offsets of what a point picked. Where a space was dropped, the end of one line and

@@ -4,6 +4,7 @@ import ./document { Document }
 import ./geometry { Point }
 import ./handles { End }
 import ./offsets { Extent }
+import ./places { Ends }
 import ./spans { Span }
 import ./tokens { Token, characters }
 import ./transcript { Transcript }
@@ -17,6 +18,10 @@ pub type Selection {
   pub readonly span: Span,
   // The anchor in the transcript's offsets, by which it's found in a new layout.
   anchor_offsets: Extent,
+  // It's away from the anchor, unless a finger has taken the other handle and not yet moved it.
+  free: End = :end,
+  // Whether it began with its ends being set, and not with a pointer or Select All.
+  was_set: Bool = false,
 }
   claim @span.start <= @anchor.start and @anchor.end <= @span.end
 
@@ -35,7 +40,21 @@ pub fn Selection.between(document: Document, anchor: Size, reach: Size) -> Selec
   span = Span { start: min(anchor, reach), end: max(anchor, reach) }
   between = document.transcript.offsets_of(span)
   anchor_offsets = Extent.empty_at(if anchor < reach { between.start } else { between.end })
-  Selection { anchor: Span.empty_at(anchor), unit: :character, span, anchor_offsets }
+  free: End = if reach < anchor { :start } else { :end }
+  Selection { anchor: Span.empty_at(anchor), unit: :character, span, anchor_offsets, free }
+}
+
+pub fn Selection.set(document: Document, to: Ends) -> Selection {
+  claim result.fits(document.transcript.tokens) and result.ends() == to
+
+  Selection { ..Selection.between(document, to.fixed, to.free), was_set: true }
+}
+
+pub fn Selection.ends(self) -> Ends {
+  match @free {
+    :start => Ends { fixed: @span.end, free: @span.start }
+    :end => Ends { fixed: @span.start, free: @span.end }
+  }
 }
 
 // Returns the same selection in a new layout, less any space at its ends that's now dropped, and
@@ -63,7 +82,9 @@ pub fn Selection.carried(self, from: Transcript, document: Document) -> Selectio
 
   claim if result is some(kept) {
     kept.span.is_empty() == @span.is_empty()
-      and if @is_pinned() { kept.is_pinned() and kept.free_end() == @free_end() }
+      and if @is_pinned() {
+        kept.is_pinned() and kept.unanchored_end() == @unanchored_end()
+      }
   }
 
   // A click's place is kept too, for a drag or a Shift-click to extend from.
@@ -101,23 +122,45 @@ pub fn Selection.carried(self, from: Transcript, document: Document) -> Selectio
   anchor_offsets = moved.within(whole)
   span = to.span_of(whole)
   if span.is_empty() and not @span.is_empty() { return none }
-  Selection { anchor: to.span_of(anchor_offsets), unit: @unit, span, anchor_offsets }
+  Selection { ..self, anchor: to.span_of(anchor_offsets), span, anchor_offsets }
 }
 
 pub fn Selection.extend(edit self, document: Document, point: Point) {
-  @span = @anchor.union(document.span_at(point, @unit))
+  @reach(@anchor.union(document.span_at(point, @unit)))
+}
+
+// What was set extends from its fixed end, even if a finger has since touched that end's handle.
+pub fn Selection.shift_click(edit self, document: Document, point: Point) {
+  if @was_set and @free != @unanchored_end() and not @span.is_empty() { @hold(document, @free) }
+  @extend(document, point)
+}
+
+// Takes the span that a pointer has reached. Back at the anchor, the end that moved last stays
+// free.
+fn Selection.reach(edit self, span: Span) {
+  proved require span.start <= @anchor.start and @anchor.end <= span.end
+
+  @span = span
+  if span != @anchor { @free = @unanchored_end() }
 }
 
 // Anchors the selection at its other end, so that this one can be moved.
 pub fn Selection.hold(edit self, document: Document, end: End) {
-  self = match end {
+  held = match end {
     :start => Selection.between(document, @span.end, @span.start)
     :end => Selection.between(document, @span.start, @span.end)
+  }
+
+  self = Selection {
+    ..self,
+    anchor: held.anchor,
+    unit: held.unit,
+    anchor_offsets: held.anchor_offsets,
   }
 }
 
 // Returns the end that's away from the anchor.
-pub fn Selection.free_end(self) -> End {
+pub fn Selection.unanchored_end(self) -> End {
   if @span.start < @anchor.start { :start } else { :end }
 }
 
@@ -125,7 +168,7 @@ pub fn Selection.free_end(self) -> End {
 // an empty selection would have no handles.
 pub fn Selection.move_handle(edit self, document: Document, point: Point) {
   span = @anchor.union(document.span_at(point, :character))
-  if not span.is_empty() { @span = span }
+  if not span.is_empty() and span != @span { @reach(span) }
 }
 
 // Whether it's inside this text, and its anchor's offsets are where its anchor is.

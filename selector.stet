@@ -6,6 +6,7 @@ import ./document { Document }
 import ./events { Options, Pointer, PointerEvent, is_still_at }
 import ./geometry { BadRect, Point, Rect }
 import ./handles { End, Grip, Handles, grab }
+import ./places { BadPlace, Ends }
 import ./selection { Selection }
 import ./spans { Span }
 import ./tokens { Token, characters, tokens_in }
@@ -159,6 +160,10 @@ pub fn Selector.is_dragging(self) -> Bool {
 // Returns which characters are selected. It's empty if none are.
 pub fn Selector.span(self) -> Span { @selection?.span else Span.empty_at(0) }
 
+// Returns the fixed end and the free one, which are equal after a single click. The free end is the
+// one that a pointer last moved, or else the later one.
+pub fn Selector.ends(self) -> Ends? { @selection?.ends() }
+
 // Returns the rectangles to paint, line by line in reading order.
 pub fn Selector.highlights(self) -> List<Rect> { @document.layout.highlights(@span()) }
 
@@ -167,7 +172,7 @@ pub fn Selector.handles(self) -> Handles? { Handles.of(@document, @span()) }
 
 // Returns the handle that a finger is holding. That changes when it crosses the other.
 pub fn Selector.held_handle(self) -> End? {
-  if @press?.gesture is some(:holding_handle(_, _)) { @selection?.free_end() } else { none }
+  if @press?.gesture is some(:holding_handle(_, _)) { @selection?.unanchored_end() } else { none }
 }
 
 // Returns the text to copy.
@@ -177,6 +182,15 @@ pub fn Selector.text(self) -> Text { @document.transcript.text(@span()) }
 pub fn Selector.select_all(edit self) {
   @clear()
   @selection = Selection.between(@document, 0, @document.size())
+}
+
+// Selects what's between two places, in either order, and ends any drag. An end that's between a
+// letter and its accent moves outward, and equal ends move after the accent. A failure changes
+// nothing.
+pub fn Selector.set_ends(edit self, fixed: Int, free: Int) fails BadPlace {
+  selection = Selection.set(@document, @document.ends_at(fixed, free))
+  @clear()
+  @selection = selection
 }
 
 // Selects nothing, and ends any drag. It forgets which pointers are down, in case a release was
@@ -203,7 +217,7 @@ fn Selector.press_mouse(edit self, event: PointerEvent) {
   gesture: Gesture = if event.is_extending {
     @clicks.reset()
     if edit @selection is some(selection) {
-      selection.extend(@document, event.point)
+      selection.shift_click(@document, event.point)
     } else {
       @selection = Selection.begin(@document, event.point, :character)
     }

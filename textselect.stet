@@ -9,6 +9,7 @@ import ./blocks
 import ./events
 import ./geometry
 import ./handles
+import ./places
 import ./selector
 import ./spans
 
@@ -27,6 +28,9 @@ pub type Character = blocks.Character
 pub type PointerEvent = events.PointerEvent
 pub type Pointer = events.Pointer
 pub type Action = events.Action
+
+pub type Ends = places.Ends
+pub type BadPlace = places.BadPlace
 
 pub type Handles = handles.Handles
 pub type Handle = handles.Handle

@@ -61,6 +61,11 @@ pub fn Boundaries.around(self, index: Size, unit: Unit) -> Span {
   Span { start, end }
 }
 
+// Returns the letter and accents that a place is inside, or else just that place.
+pub fn Boundaries.letter_around(self, place: Size) -> Span {
+  if @is_edge(place, :character) { Span.empty_at(place) } else { @around(place, :character) }
+}
+
 // Whether a unit starts or ends at a place between two characters.
 pub fn Boundaries.is_edge(self, place: Int, unit: Unit) -> Bool {
   if place <= 0 or place >= @starts.size { return true }
