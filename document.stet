@@ -1,6 +1,7 @@
 // A document's text and its layout together, which turns a point into a span.
 
 import ./blocks { Block, Direction }
+import ./carets { Caret }
 import ./geometry { BadRect, Point, Rect }
 import ./layout { Layout }
 import ./margins { is_pointed_at, may_pick, points_at_nothing }
@@ -16,7 +17,7 @@ import ./wraps { cuts, is_at, is_inside }
 pub type Document {
   pub readonly transcript: Transcript,
   pub readonly layout: Layout,
-  boundaries: Boundaries,
+  pub readonly boundaries: Boundaries,
 }
   // The text and the layout are of the same blocks, and number the same characters.
   claim @transcript.tokens == tokens_in(@layout.blocks, 0)
@@ -80,14 +81,14 @@ pub fn Document.ends_at(self, fixed: Int, free: Int) -> Ends fails BadPlace {
   }
 }
 
-// Returns the offsets of what a point picked. Where a space was dropped, the end of one line and
-// the start of the next are the same place, so the point says which side of the space is meant.
-pub fn Document.offsets_picked(self, span: Span, point: Point) -> Extent {
+// Returns the offsets of what was picked. Where a space was dropped, the end of one line and the
+// start of the next are the same place, so the caret says which side of the space is meant.
+pub fn Document.offsets_picked(self, span: Span, caret: Caret?) -> Extent {
   spec tokens = @transcript.tokens
 
   claim is_at(tokens, result.start, span.start) and is_at(tokens, result.end, span.end)
 
-  if span.is_empty() and @layout.hit(point)?.character is some(index) and index >= span.start {
+  if span.is_empty() and caret is some(:beside(_, :start)) {
     return Extent.empty_at(@transcript.offset_of(span.start))
   }
 

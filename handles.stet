@@ -29,7 +29,13 @@ fn finite(sum: F64) -> F64 { sum.clamp(-F64.max_value(), F64.max_value()) }
 // Returns none if nothing is selected.
 internal fn Handles.of(document: Document, span: Span) -> Handles? {
   if span.is_empty() { return none }
-  Handles { start: placed(document, span, :start).0, end: placed(document, span, :end).0 }
+  Handles { start: Handle.at(document, span, :start), end: Handle.at(document, span, :end) }
+}
+
+internal fn Handle.at(document: Document, span: Span, end: End) -> Handle {
+  require not span.is_empty()
+
+  placed(document, span, end).0
 }
 
 // Takes hold of the nearer handle, if it's within reach.

@@ -48,6 +48,11 @@ pub fn Layout.hit(self, point: Point) -> Hit? {
   @lines[root.line_at(point)].hit(point.x)
 }
 
+// Returns the number of the line that `hit` would be on.
+pub fn Layout.line_at(self, point: Point) -> Size? { @root?.line_at(point) }
+
+pub fn Layout.line(self, number: Size) -> read PlacedLine { @lines[number] }
+
 pub fn Layout.line_of(self, character: Size) -> read PlacedLine {
   spec marks = marks_in(@blocks)
 

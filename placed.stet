@@ -11,7 +11,7 @@ import ./spans { Span }
 pub type PlacedLine {
   pub readonly rect: Rect,
   pub readonly span: Span,
-  direction: Direction,
+  pub readonly direction: Direction,
   // From left to right, which isn't reading order if the line mixes directions.
   slots: List<Slot>,
   // The caller's line. An empty cell stands for a blank one.

@@ -1,5 +1,6 @@
 // A selection that grows and shrinks around what was first picked.
 
+import ./carets { Caret }
 import ./document { Document }
 import ./geometry { Point }
 import ./handles { End }
@@ -20,6 +21,8 @@ pub type Selection {
   anchor_offsets: Extent,
   // It's away from the anchor, unless a finger has taken the other handle and not yet moved it.
   free: End = :end,
+  // It's none only if there's no text to select.
+  pub readonly caret: Caret?,
   // Whether it began with its ends being set, and not with a pointer or Select All.
   was_set: Bool = false,
 }
@@ -30,7 +33,14 @@ pub fn Selection.begin(document: Document, point: Point, unit: Unit) -> Selectio
   claim unit is :character or document.is_unit_at(point, unit, result.span)
 
   anchor = document.span_at(point, unit)
-  Selection { anchor, unit, span: anchor, anchor_offsets: document.offsets_picked(anchor, point) }
+  clicked = if unit is :character { Caret.clicked(document, point, anchor.start) } else { none }
+  Selection {
+    anchor,
+    unit,
+    span: anchor,
+    anchor_offsets: document.offsets_picked(anchor, clicked),
+    caret: clicked else Caret.of(document, Ends { fixed: anchor.start, free: anchor.end }),
+  }
 }
 
 // Makes a selection that's anchored at one place and reaches to another, on either side of it.
@@ -41,13 +51,16 @@ pub fn Selection.between(document: Document, anchor: Size, reach: Size) -> Selec
   between = document.transcript.offsets_of(span)
   anchor_offsets = Extent.empty_at(if anchor < reach { between.start } else { between.end })
   free: End = if reach < anchor { :start } else { :end }
-  Selection { anchor: Span.empty_at(anchor), unit: :character, span, anchor_offsets, free }
+  caret = Caret.of(document, Ends { fixed: anchor, free: reach })
+  Selection { anchor: Span.empty_at(anchor), unit: :character, span, anchor_offsets, free, caret }
 }
 
-pub fn Selection.set(document: Document, to: Ends) -> Selection {
+pub fn Selection.set(document: Document, to: Ends, caret: Caret?) -> Selection {
   claim result.fits(document.transcript.tokens) and result.ends() == to
 
-  Selection { ..Selection.between(document, to.fixed, to.free), was_set: true }
+  made = Selection { ..Selection.between(document, to.fixed, to.free), caret, was_set: true }
+  if not made.span.is_empty() { return made }
+  Selection { ..made, anchor_offsets: document.offsets_picked(made.span, caret) }
 }
 
 pub fn Selection.ends(self) -> Ends {
@@ -122,11 +135,13 @@ pub fn Selection.carried(self, from: Transcript, document: Document) -> Selectio
   anchor_offsets = moved.within(whole)
   span = to.span_of(whole)
   if span.is_empty() and not @span.is_empty() { return none }
-  Selection { ..self, anchor: to.span_of(anchor_offsets), span, anchor_offsets }
+  kept = Selection { ..self, anchor: to.span_of(anchor_offsets), span, anchor_offsets }
+  caret = @caret?.carried(from, document, kept.ends().free) else Caret.of(document, kept.ends())
+  Selection { ..kept, caret }
 }
 
 pub fn Selection.extend(edit self, document: Document, point: Point) {
-  @reach(@anchor.union(document.span_at(point, @unit)))
+  @reach(document, @anchor.union(document.span_at(point, @unit)))
 }
 
 // What was set extends from its fixed end, even if a finger has since touched that end's handle.
@@ -137,11 +152,12 @@ pub fn Selection.shift_click(edit self, document: Document, point: Point) {
 
 // Takes the span that a pointer has reached. Back at the anchor, the end that moved last stays
 // free.
-fn Selection.reach(edit self, span: Span) {
+fn Selection.reach(edit self, document: Document, span: Span) {
   proved require span.start <= @anchor.start and @anchor.end <= span.end
 
   @span = span
   if span != @anchor { @free = @unanchored_end() }
+  @caret = Caret.of(document, @ends())
 }
 
 // Anchors the selection at its other end, so that this one can be moved.
@@ -168,7 +184,7 @@ pub fn Selection.unanchored_end(self) -> End {
 // an empty selection would have no handles.
 pub fn Selection.move_handle(edit self, document: Document, point: Point) {
   span = @anchor.union(document.span_at(point, :character))
-  if not span.is_empty() and span != @span { @reach(span) }
+  if not span.is_empty() and span != @span { @reach(document, span) }
 }
 
 // Whether it's inside this text, and its anchor's offsets are where its anchor is.

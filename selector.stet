@@ -1,11 +1,12 @@
 // Follows the mouse and the fingers, and keeps the one selection that they make.
 
 import ./blocks { Block }
+import ./carets { Caret }
 import ./clicks { Clicks }
 import ./document { Document }
 import ./events { Options, Pointer, PointerEvent, is_still_at }
 import ./geometry { BadRect, Point, Rect }
-import ./handles { End, Grip, Handles, grab }
+import ./handles { End, Grip, Handle, Handles, grab }
 import ./places { BadPlace, Ends }
 import ./selection { Selection }
 import ./spans { Span }
@@ -170,6 +171,10 @@ pub fn Selector.highlights(self) -> List<Rect> { @document.layout.highlights(@sp
 // Returns where the touch handles go, or none if nothing is selected.
 pub fn Selector.handles(self) -> Handles? { Handles.of(@document, @span()) }
 
+// Returns a bar at the free end, to draw or to scroll to. Returns none if there are no ends, or no
+// text to select.
+pub fn Selector.caret(self) -> Handle? { @selection?.caret?.bar(@document) }
+
 // Returns the handle that a finger is holding. That changes when it crosses the other.
 pub fn Selector.held_handle(self) -> End? {
   if @press?.gesture is some(:holding_handle(_, _)) { @selection?.unanchored_end() } else { none }
@@ -188,9 +193,9 @@ pub fn Selector.select_all(edit self) {
 // letter and its accent moves outward, and equal ends move after the accent. A failure changes
 // nothing.
 pub fn Selector.set_ends(edit self, fixed: Int, free: Int) fails BadPlace {
-  selection = Selection.set(@document, @document.ends_at(fixed, free))
+  to = @document.ends_at(fixed, free)
   @clear()
-  @selection = selection
+  @selection = Selection.set(@document, to, Caret.of(@document, to))
 }
 
 // Selects nothing, and ends any drag. It forgets which pointers are down, in case a release was

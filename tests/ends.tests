@@ -2,14 +2,14 @@
 
 import ../textselect { Action, BadPlace, Selector, Span }
 import ../samples { paragraph }
-import ./readers { click, drawn, ends_of, page, send }
+import ./readers { caret_of, click, drawn, ends_of, page, send }
 
 test "ends can be set in either order, and a Shift-click extends from the fixed one" {
   var selector = page()
   selector.set_ends(13, 4)
   expect selector.set_ends(0, 24) fails BadPlace { place: 24, last: 23 }
   expect selector.text() == "two, go thr" and selector.span() == Span { start: 4, end: 13 }
-  expect ends_of(selector) == (13, 4)
+  expect ends_of(selector) == (13, 4) and caret_of(selector) == (40, 0)
   click(edit selector, 30, 65, is_extending: true)
   expect selector.text() == "ee four\nend" and ends_of(selector) == (13, 23)
 }

@@ -34,3 +34,9 @@ pub fn ends_of(selector: Selector) -> (Int, Int)? {
   ends = try selector.ends()
   (ends.fixed, ends.free)
 }
+
+// The caret's x and its top.
+pub fn caret_of(selector: Selector) -> (Int, Int)? {
+  bar = try selector.caret()
+  (try bar.x.to_int(), try bar.top.to_int())
+}
