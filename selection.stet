@@ -7,6 +7,7 @@ import ./handles { End }
 import ./offsets { Extent }
 import ./places { Ends }
 import ./spans { Span }
+import ./steps { Cursor, Stride, Way, clear_of_accents }
 import ./tokens { Token, characters }
 import ./transcript { Transcript }
 import ./units { Unit }
@@ -158,6 +159,25 @@ fn Selection.reach(edit self, document: Document, span: Span) {
   @span = span
   if span != @anchor { @free = @unanchored_end() }
   @caret = Caret.of(document, @ends())
+}
+
+pub fn Selection.step(edit self, document: Document, way: Way, stride: Stride, is_extending: Bool) {
+  if document.size() == 0 { return }
+  Ends { fixed, free } = @ends()
+  from = Cursor { place: free, caret: @caret else panic("there's text, so there's a caret") }
+  to = if stride is :character and not is_extending and fixed != free {
+    from.passing_to(
+      clear_of_accents(document, if way is :forward { @span.end } else { @span.start }, way)
+    )
+  } else {
+    from.stepped(document, way, stride)
+  }
+
+  self = Selection.set(
+    document,
+    Ends { fixed: if is_extending { fixed } else { to.place }, free: to.place },
+    to.caret,
+  )
 }
 
 // Anchors the selection at its other end, so that this one can be moved.

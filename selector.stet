@@ -10,6 +10,7 @@ import ./handles { End, Grip, Handle, Handles, grab }
 import ./places { BadPlace, Ends }
 import ./selection { Selection }
 import ./spans { Span }
+import ./steps { Stride, Way }
 import ./tokens { Token, characters, tokens_in }
 import ./units { Unit }
 import ./wraps { ends, is_carried, shares, starts }
@@ -196,6 +197,16 @@ pub fn Selector.set_ends(edit self, fixed: Int, free: Int) fails BadPlace {
   to = @document.ends_at(fixed, free)
   @clear()
   @selection = Selection.set(@document, to, Caret.of(@document, to))
+}
+
+// Moves the free end as a key would. Unless `is_extending` (Shift), the fixed end goes there too,
+// and a character step only goes to the start or end of anything that's selected. With no ends, it
+// begins at the document's start. It does nothing while a pointer is selecting.
+pub fn Selector.step(edit self, way: Way, stride: Stride, is_extending: Bool = false) {
+  if @is_dragging() { return }
+  var selection = @selection else Selection.between(@document, 0, 0)
+  selection.step(@document, way, stride, is_extending)
+  @selection = selection
 }
 
 // Selects nothing, and ends any drag. It forgets which pointers are down, in case a release was

@@ -12,6 +12,7 @@ import ./handles
 import ./places
 import ./selector
 import ./spans
+import ./steps
 
 pub type Selector = selector.Selector
 pub type Options = events.Options
@@ -31,6 +32,8 @@ pub type Action = events.Action
 
 pub type Ends = places.Ends
 pub type BadPlace = places.BadPlace
+pub type Way = steps.Way
+pub type Stride = steps.Stride
 
 pub type Handles = handles.Handles
 pub type Handle = handles.Handle

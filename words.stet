@@ -47,6 +47,11 @@ fn is_inside_word(previous: Kind, c: Char, next: Kind) -> Bool {
   }
 }
 
+// Whether it's an accent or an invisible hint, either of which a run of spaces may have in it.
+pub fn is_mark_or_hint(c: Char) -> Bool {
+  unicode.category(c) is :format | :spacing_mark | :nonspacing_mark | :enclosing_mark
+}
+
 fn kind_of(c: Char) -> Kind {
   if c.is_space() { return :space }
   if unicode.is_digit(c) { return :digit }

@@ -1,6 +1,6 @@
 // Short ways for the tests of ends, steps and the caret to work a selector.
 
-import ../textselect { Action, Block, Pointer, PointerEvent, Selector }
+import ../textselect { Action, Block, Pointer, PointerEvent, Selector, Stride, Way }
 import ../samples { at, line_of, paragraph }
 
 // The lines start at places 0, 8, 10 and 20, and the page ends at 23.
@@ -27,6 +27,12 @@ pub fn click(edit selector: Selector, x: Int, y: Int, is_extending: Bool = false
   for action in [Action.down, Action.up] {
     selector.send(PointerEvent { action, point: at(x, y), time: 0s, is_extending })
   }
+}
+
+// Takes a step with Shift, and returns the copy.
+pub fn extend(edit selector: Selector, way: Way, stride: Stride) -> Text {
+  selector.step(way, stride, is_extending: true)
+  selector.text()
 }
 
 // The fixed end comes first.
