@@ -61,6 +61,13 @@ pub fn Caret.carried(self, from: Transcript, document: Document, free: Size) -> 
   :beside(index, if free > index { :end } else { :start })
 }
 
+pub fn Caret.line_number(self, document: Document) -> Size {
+  match self {
+    :beside(index, _) => document.layout.line_number_of(index)
+    :on_blank(number) => number
+  }
+}
+
 pub fn Caret.bar(self, document: Document) -> Handle {
   match self {
     :beside(index, side) => Handle.at(document, Span { start: index, end: index + 1 }, side)

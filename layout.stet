@@ -53,6 +53,10 @@ pub fn Layout.line_at(self, point: Point) -> Size? { @root?.line_at(point) }
 
 pub fn Layout.line(self, number: Size) -> read PlacedLine { @lines[number] }
 
+pub fn Layout.line_number_of(self, character: Size) -> Size {
+  @lines.partition_point(line => line.span.end <= character)
+}
+
 pub fn Layout.line_of(self, character: Size) -> read PlacedLine {
   spec marks = marks_in(@blocks)
 
@@ -63,7 +67,7 @@ pub fn Layout.line_of(self, character: Size) -> read PlacedLine {
     }
   }
 
-  @lines[@lines.partition_point(line => line.span.end <= character)]
+  @lines[@line_number_of(character)]
 }
 
 pub fn Layout.highlights(self, span: Span) -> List<Rect> {

@@ -17,6 +17,8 @@ pub type Stride =
   | word
   // To the next end, or the previous start, of what a triple click selects.
   | paragraph
+  // To the end or the start of the caret's line.
+  | line_edge
   | document_edge
 
 // A free end, and where it's drawn.
@@ -28,6 +30,7 @@ pub fn Cursor.stepped(self, document: Document, way: Way, stride: Stride) -> Cur
     :character => @passing_to(past(document, @place, way, :character))
     :word => @passing_to(past_word(document, @place, way))
     :paragraph => @passing_to(past(document, @place, way, :paragraph))
+    :line_edge => @to_line_edge(document, way)
     :document_edge => @passing_to(edge_of(document, way))
   }
 }
@@ -39,6 +42,28 @@ pub fn Cursor.passing_to(self, place: Size) -> Cursor {
     place,
     caret: if place > @place { :beside(place - 1, :end) } else { :beside(place, :start) },
   }
+}
+
+fn Cursor.to_line_edge(self, document: Document, way: Way) -> Cursor {
+  line = document.layout.line(@caret.line_number(document)).span
+  if line.is_empty() { return @passing_to(clear_of_accents(document, @place, way)) }
+  (nearest, edge) = if way is :forward {
+    (line.end - 1, line.end)
+  } else {
+    (line.start, line.start)
+  }
+
+  // As from a margin, an edge that parts a letter from its accent gives way to the place after
+  // both.
+  place = @not_against(document, way, clear_of_accents(document, edge, :forward))
+  Cursor { place, caret: Caret.on(line, nearest, place) }
+}
+
+// A letter whose accent has wrapped is on two lines, so a place that's picked on one of them may be
+// behind the free end. The step then stays on this side of that letter.
+fn Cursor.not_against(self, document: Document, way: Way, picked: Size) -> Size {
+  own = clear_of_accents(document, @place, way)
+  if way is :forward { max(own, picked) } else { min(own, picked) }
 }
 
 // Moves a place out of any letter that it's inside, as it can be after a layout adds an accent.
