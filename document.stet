@@ -54,20 +54,24 @@ pub fn Document.span_at(self, point: Point, unit: Unit) -> Span {
     return @boundaries.around(index, unit)
   }
 
-  place = if hit.character is some(index) {
-    line = @layout.line_of(index)
-    beside = line.place_beside(@boundaries.around(index, :character), point.x)
+  index = hit.character else return Span.empty_at(@boundaries.letter_around(hit.line_start).end)
+  place = @place_near(index, point.x)
 
-    // The place is beside this character, which is on the line that was hit.
-    spec next = beside.clamp(line.span.start, line.span.end - 1)
-    prove may_pick(@layout.blocks, point, marks_in(@layout.blocks)[next].line)
-    beside
-  } else {
-    hit.line_start
-  }
+  // The place is beside this character, which is on the line that was hit.
+  spec line = @layout.line_of(index).span
+  spec next = place.clamp(line.start, line.end - 1)
+  prove may_pick(@layout.blocks, point, marks_in(@layout.blocks)[next].line)
+  Span.empty_at(place)
+}
+
+// Returns the place that x picks on a line, given the character that's nearest to it there.
+pub fn Document.place_near(self, nearest: Size, x: F64) -> Size {
+  require nearest < @size()
+
+  beside = @layout.line_of(nearest).place_beside(@boundaries.around(nearest, :character), x)
 
   // A wrap may have come between a letter and its accent.
-  Span.empty_at(@boundaries.letter_around(place).end)
+  @boundaries.letter_around(beside).end
 }
 
 // Moves an end that's between a letter and its accent outward. Equal ends move after the accent.

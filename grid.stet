@@ -79,6 +79,14 @@ pub fn Grid.candidates(self, point: Point) -> List<Size> {
   numbers
 }
 
+// Returns the number of the row that lists a cell.
+pub fn Grid.row_of(self, cell: Size) -> Size {
+  @rows.partition_point(row => row.listed.end <= cell)
+}
+
+// Returns the numbers of the cells that a row lists, or none if there's no such row.
+pub fn Grid.listed_in(self, row: Int) -> Span? { @rows.get(row)?.listed }
+
 fn Grid.numbers_where(self, is_wanted: pure fn(Size, Rect) -> Bool) -> List<Size> {
   claim every number in result { number < @cells.size and is_wanted(number, @cells[number]) }
   claim every number, cell in @cells {

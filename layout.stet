@@ -9,6 +9,7 @@ import ./margins {
 }
 import ./marks { Mark, are_highlights, line_rect, marks_in, marks_of, marks_on }
 import ./placed { Hit, PlacedLine }
+import ./places { Way }
 import ./regions { Region, rects_of }
 import ./spans { Span }
 
@@ -50,6 +51,11 @@ pub fn Layout.hit(self, point: Point) -> Hit? {
 
 // Returns the number of the line that `hit` would be on.
 pub fn Layout.line_at(self, point: Point) -> Size? { @root?.line_at(point) }
+
+// Returns the number of the line that a line step leads to, or none if there's nowhere further.
+pub fn Layout.next_line(self, from: Size, way: Way, x: F64) -> Size? {
+  (try @root).next_line(@lines, from, way, x)
+}
 
 pub fn Layout.line(self, number: Size) -> read PlacedLine { @lines[number] }
 

@@ -1,4 +1,4 @@
-// The two ends of a selection, as a program reads and sets them.
+// The two ends of a selection, as a program reads, sets and moves them.
 
 import ./spans { Span }
 
@@ -6,6 +6,12 @@ import ./spans { Span }
 pub data Ends { fixed: Size, free: Size }
 
 pub fn Ends.span(self) -> Span { Span { start: min(@fixed, @free), end: max(@fixed, @free) } }
+
+// In reading order, whichever way the text runs.
+pub table Way | sign: Int {
+  forward     | 1
+  back        | -1
+}
 
 // A place isn't in the document, whose places go from 0 to `last`.
 pub data BadPlace { place: Int, last: Size }

@@ -1,8 +1,11 @@
 // Finds the line that a pointer picks, by narrowing down to a column, or a row and a cell, first.
+// It also finds the line that a step leads to.
 
 import ./geometry { Miss, Point, Rect, bounds, distance, hull, miss }
 import ./grid { Grid }
 import ./margins { Arrangement, is_nearest, reach }
+import ./placed { PlacedLine }
+import ./places { Way }
 import ./rows { may_pick_cell }
 
 pub type Region { pub readonly rect: Rect, content: Content } where rect.is_valid()
@@ -72,6 +75,77 @@ pub fn Region.line_at(self, point: Point) -> Size {
       rects = cells.map(cell => grid.cells[cell])
       parts[cells[nearest(rects, rect => rect, :tiled, point)]].line_at(point)
     }
+  }
+}
+
+// Returns the first line here that's beyond `from` and has something to select, as a step with the
+// caret at x comes to them. The step may begin inside this region, or outside it.
+pub fn Region.next_line(self, lines: [PlacedLine], from: Size, way: Way, x: F64) -> Size? {
+  match @content {
+    :line(number) => {
+      is_beyond = if way is :forward { number > from } else { number < from }
+      if is_beyond and not lines[number].span.is_empty() { number } else { none }
+    }
+    :group(_, parts) => {
+      var at: Int = part_with(parts, from)
+      while parts.get(at) is some(part) {
+        if part.next_line(lines, from, way, x) is some(number) { return number }
+        at += way.sign
+      }
+
+      none
+    }
+    :table(grid, parts) => {
+      own = part_with(parts, from)
+      var row: Int = grid.row_of(own)
+
+      // A cell is left for another row, and never for its neighbor.
+      if @first_line() <= from <= @last_line() {
+        if parts[own].next_line(lines, from, way, x) is some(number) { return number }
+        row += way.sign
+      }
+
+      while grid.listed_in(row) is some(cells) {
+        if enter_row(parts[cells.start..cells.end], lines, from, way, x) is some(number) {
+          return number
+        }
+
+        row += way.sign
+      }
+
+      none
+    }
+  }
+}
+
+// A row is entered by the cell that's nearest to x, of those with something to select.
+fn enter_row(cells: [Region], lines: [PlacedLine], from: Size, way: Way, x: F64) -> Size? {
+  var best: (Miss, Size)? = none
+  for cell in cells {
+    rank = miss(cell.rect.left, cell.rect.right, x)
+    if best is some((least, _)) and least <= rank { continue }
+    if cell.next_line(lines, from, way, x) is some(number) { best = (rank, number) }
+  }
+
+  best?.1
+}
+
+// Returns the part that has a line, or else the first or last if the line is before or after them.
+fn part_with(parts: [Region], line: Size) -> Size {
+  parts[1..].partition_point(part => part.first_line() <= line)
+}
+
+fn Region.first_line(self) -> Size {
+  match @content {
+    :line(number) => number
+    :group(_, parts) | :table(_, parts) => parts[0].first_line()
+  }
+}
+
+fn Region.last_line(self) -> Size {
+  match @content {
+    :line(number) => number
+    :group(_, parts) | :table(_, parts) => parts[parts.size - 1].last_line()
   }
 }
 

@@ -5,9 +5,9 @@ import ./document { Document }
 import ./geometry { Point }
 import ./handles { End }
 import ./offsets { Extent }
-import ./places { Ends }
+import ./places { Ends, Way }
 import ./spans { Span }
-import ./steps { Cursor, Stride, Way, clear_of_accents }
+import ./steps { Cursor, Stride, clear_of_accents }
 import ./tokens { Token, characters }
 import ./transcript { Transcript }
 import ./units { Unit }
@@ -24,6 +24,8 @@ pub type Selection {
   free: End = :end,
   // It's none only if there's no text to select.
   pub readonly caret: Caret?,
+  // The x that a run of line steps keeps.
+  run_x: F64? = none,
   // Whether it began with its ends being set, and not with a pointer or Select All.
   was_set: Bool = false,
 }
@@ -138,7 +140,7 @@ pub fn Selection.carried(self, from: Transcript, document: Document) -> Selectio
   if span.is_empty() and not @span.is_empty() { return none }
   kept = Selection { ..self, anchor: to.span_of(anchor_offsets), span, anchor_offsets }
   caret = @caret?.carried(from, document, kept.ends().free) else Caret.of(document, kept.ends())
-  Selection { ..kept, caret }
+  Selection { ..kept, caret, run_x: none }
 }
 
 pub fn Selection.extend(edit self, document: Document, point: Point) {
@@ -159,12 +161,18 @@ fn Selection.reach(edit self, document: Document, span: Span) {
   @span = span
   if span != @anchor { @free = @unanchored_end() }
   @caret = Caret.of(document, @ends())
+  @run_x = none
 }
 
 pub fn Selection.step(edit self, document: Document, way: Way, stride: Stride, is_extending: Bool) {
   if document.size() == 0 { return }
   Ends { fixed, free } = @ends()
-  from = Cursor { place: free, caret: @caret else panic("there's text, so there's a caret") }
+  from = Cursor {
+    place: free,
+    caret: @caret else panic("there's text, so there's a caret"),
+    run_x: @run_x,
+  }
+
   to = if stride is :character and not is_extending and fixed != free {
     from.passing_to(
       clear_of_accents(document, if way is :forward { @span.end } else { @span.start }, way)
@@ -178,6 +186,7 @@ pub fn Selection.step(edit self, document: Document, way: Way, stride: Stride, i
     Ends { fixed: if is_extending { fixed } else { to.place }, free: to.place },
     to.caret,
   )
+  @run_x = to.run_x
 }
 
 // Anchors the selection at its other end, so that this one can be moved.

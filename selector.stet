@@ -7,10 +7,10 @@ import ./document { Document }
 import ./events { Options, Pointer, PointerEvent, is_still_at }
 import ./geometry { BadRect, Point, Rect }
 import ./handles { End, Grip, Handle, Handles, grab }
-import ./places { BadPlace, Ends }
+import ./places { BadPlace, Ends, Way }
 import ./selection { Selection }
 import ./spans { Span }
-import ./steps { Stride, Way }
+import ./steps { Stride }
 import ./tokens { Token, characters, tokens_in }
 import ./units { Unit }
 import ./wraps { ends, is_carried, shares, starts }

@@ -2,12 +2,10 @@
 
 import ./carets { Caret }
 import ./document { Document }
+import ./places { Way }
 import ./spans { Span }
 import ./units { Unit }
 import ./words { is_mark_or_hint }
-
-// In reading order, whichever way the text runs.
-pub type Way = forward | back
 
 // How far a step goes.
 pub type Stride =
@@ -17,12 +15,15 @@ pub type Stride =
   | word
   // To the next end, or the previous start, of what a triple click selects.
   | paragraph
+  // To the next or previous line that has something to select. From a cell, that's in another row.
+  | line
   // To the end or the start of the caret's line.
   | line_edge
   | document_edge
 
-// A free end, and where it's drawn.
-pub data Cursor { place: Size, caret: Caret }
+// A free end, and where it's drawn. After a line step, it has the x that the run of those began
+// with.
+pub data Cursor { place: Size, caret: Caret, run_x: F64? = none }
 
 // A step with nowhere further to go ends at the document's edge.
 pub fn Cursor.stepped(self, document: Document, way: Way, stride: Stride) -> Cursor {
@@ -30,6 +31,7 @@ pub fn Cursor.stepped(self, document: Document, way: Way, stride: Stride) -> Cur
     :character => @passing_to(past(document, @place, way, :character))
     :word => @passing_to(past_word(document, @place, way))
     :paragraph => @passing_to(past(document, @place, way, :paragraph))
+    :line => @to_next_line(document, way)
     :line_edge => @to_line_edge(document, way)
     :document_edge => @passing_to(edge_of(document, way))
   }
@@ -37,11 +39,22 @@ pub fn Cursor.stepped(self, document: Document, way: Way, stride: Stride) -> Cur
 
 // Puts the caret beside the last character passed. It stays where it is if there's none.
 pub fn Cursor.passing_to(self, place: Size) -> Cursor {
-  if place == @place { return self }
+  if place == @place { return Cursor { place, caret: @caret } }
   Cursor {
     place,
     caret: if place > @place { :beside(place - 1, :end) } else { :beside(place, :start) },
   }
+}
+
+fn Cursor.to_next_line(self, document: Document, way: Way) -> Cursor {
+  x = @run_x else @caret.bar(document).x
+  number = document.layout.next_line(@caret.line_number(document), way, x)
+    else return Cursor { ..@passing_to(edge_of(document, way)), run_x: x }
+
+  line = document.layout.line(number)
+  nearest = line.hit(x).character else panic("the line has something to select")
+  place = @not_against(document, way, document.place_near(nearest, x))
+  Cursor { place, caret: Caret.on(line.span, nearest, place), run_x: x }
 }
 
 fn Cursor.to_line_edge(self, document: Document, way: Way) -> Cursor {

@@ -32,7 +32,7 @@ pub type Action = events.Action
 
 pub type Ends = places.Ends
 pub type BadPlace = places.BadPlace
-pub type Way = steps.Way
+pub type Way = places.Way
 pub type Stride = steps.Stride
 
 pub type Handles = handles.Handles

@@ -1,8 +1,8 @@
 // Steps to a line's edge, and from one line to another.
 
-import ../textselect { Selector, Stride, Way }
-import ../samples { paragraph }
-import ./readers { caret_of, click, drawn, ends_of, extend, page }
+import ../textselect { Block, Frame, Selector, Way }
+import ../samples { frame, grid, line, paragraph, rect }
+import ./readers { caret_of, click, drawn, ends_of, extend, page, send }
 
 test "a step to a line's edge stays on that line, and others carry on from it" {
   var selector = page()
@@ -50,4 +50,135 @@ test "a line's edge doesn't part a letter from an accent that has wrapped" {
   click(edit selector, x, y)
   selector.step(way, :line_edge)
   expect ends_of(selector) == (place, place) and caret_of(selector) == caret
+}
+
+test "a run of line steps keeps its x, past a short line and the document's edge" {
+  var selector = page()
+  click(edit selector, 61, 5)
+  for (free, caret) in [(10, (20, 20)), (16, (60, 40)), (23, (30, 60)), (23, (30, 60))] {
+    selector.step(:forward, :line, is_extending: true)
+    expect ends_of(selector) == (6, free) and caret_of(selector) == caret
+  }
+
+  expect extend(edit selector, :back, :line) == "o, go three " and ends_of(selector) == (6, 16)
+}
+
+test "a run ends when anything else sets the ends, or a layout comes" {
+  var selector = page()
+  click(edit selector, 61, 5)
+  selector.step(:forward, :line, is_extending: true)
+  match each(0..5) {
+    0 => selector.step(:forward, :line_edge, is_extending: true)
+    1 => selector.step(:forward, :character)
+    2 => selector.set_ends(6, 10)
+    3 => click(edit selector, 500, 25, is_extending: true)
+    else => selector.set_blocks([paragraph("one two,~|go~|three four")])
+  }
+
+  selector.step(:forward, :line)
+  expect caret_of(selector) == (20, 40)
+}
+
+test "a run goes on after a refusal, a scroll or a touch that doesn't move a handle" {
+  var selector = page()
+  click(edit selector, 61, 5)
+  selector.step(:forward, :line, is_extending: true)
+  expect selector.set_ends(0, 24) fails _
+  for x in [300, 60] {
+    send(edit selector, :down, x, 10, :finger(1))
+    send(edit selector, :cancel, x, 10, :finger(1))
+  }
+
+  selector.step(:forward, :line)
+  expect caret_of(selector) == (60, 40)
+}
+
+test "a line step goes from one column's foot to the next one's head" {
+  footer: Block = :unselectable(paragraph("page 1", 0, 40))
+  left = Frame { rect: rect(0, 0, 100, 60), blocks: [paragraph("aaa|bbb"), footer] }
+  var selector = Selector([:columns([left, frame("ccc|ddd", 120, 0, 60)])])
+  click(edit selector, 20, 25)
+  expect extend(edit selector, :forward, :line) == "b" and caret_of(selector) == (120, 0)
+  expect extend(edit selector, :forward, :line) == "b\nccc" and caret_of(selector) == (120, 20)
+  for _ in 0..2 { selector.step(:back, :line, is_extending: true) }
+  expect ends_of(selector) == (5, 5)
+}
+
+test "a line step enters the next row by the nearest cell that has something to select" {
+  var selector = Selector([grid(["aa,bb", "cc,", "dd,ee"])])
+  click(edit selector, 110, 5)
+  expect extend(edit selector, :forward, :line) == "b\ncc"
+  expect extend(edit selector, :forward, :line) == "b\ncc\t\ndd\te"
+  for place in [6, 3, 0] {
+    selector.step(:back, :line)
+    expect ends_of(selector) == (place, place)
+  }
+}
+
+test "line steps go through a cell's lines, over rows with nothing to select, and out of the table" {
+  var selector = Selector([
+    paragraph("above the table"),
+    :table([
+      [frame("a", 0, 20, 40), frame("bb|cc", 100, 20, 40), frame("d", 200, 20, 40)],
+      [frame("##", 0, 60), frame("", 100, 60)],
+      [frame("e", 0, 80), frame("ff", 100, 80), frame("g", 200, 80)],
+    ]),
+    paragraph("#|below the table", 0, 100),
+  ])
+
+  click(edit selector, 110, 5)
+  for (way, tops) in [(Way.forward, [20, 40, 80, 120]), (Way.back, [80, 40, 20, 0])] {
+    for top in tops {
+      selector.step(way, :line)
+      expect caret_of(selector) == (110, top)
+    }
+  }
+}
+
+test "a line step from an empty cell leaves its row, and an edge belongs to the right cell" {
+  var selector = Selector([grid(["a,b,c", "d,,e", "f,g,h"])])
+  click(edit selector, 150, 25)
+  (way, top) = each((Way.forward, 40), (Way.back, 0))
+  selector.step(way, :line)
+  expect ends_of(selector)?.1 == (if way is :forward { 6 } else { 1 })
+  expect caret_of(selector) == (100, top)
+}
+
+test "a cell that spans rows is only entered with its first row" {
+  var selector = Selector([
+    :table([
+      [frame("a", 0, 0, 40), frame("b", 100, 0)],
+      [frame("", 0, 0, 40), frame("c", 100, 20)],
+      [frame("d", 0, 40), frame("e", 100, 40)],
+    ]),
+  ])
+
+  click(edit selector, 0, 45)
+  for caret in [(100, 20), (0, 0)] {
+    selector.step(:back, :line)
+    expect caret_of(selector) == caret
+  }
+}
+
+test "line steps get past a letter whose accent has wrapped, and never turn back" {
+  var selector = Selector(drawn("a|e|´,x|b"))
+  (x, way, stops) = each(
+    // The first half of the accent picks the place before its letter.
+    (0, Way.forward, [(1, (0, 20)), (1, (0, 40)), (4, (0, 60))]),
+    (50, Way.forward, [(3, (10, 20)), (3, (10, 40)), (5, (10, 60))]),
+    (0, Way.back, [(1, (0, 40)), (1, (0, 20)), (0, (0, 0))]),
+  )
+
+  click(edit selector, x, if way is :forward { 5 } else { 65 })
+  for (place, caret) in stops {
+    selector.step(way, :line)
+    expect ends_of(selector) == (place, place) and caret_of(selector) == caret
+  }
+}
+
+test "a line step that would pick the near side of its own letter takes the far side" {
+  var selector = Selector([:paragraph([line("e"), line("\u{301}x", 8, 20)])])
+  click(edit selector, 9, 5)
+  selector.step(:forward, :line)
+  expect ends_of(selector) == (2, 2) and caret_of(selector) == (18, 20)
 }
