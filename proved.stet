@@ -8,9 +8,11 @@ import ./geometry { BadRect, Rect }
 import ./handles { End }
 import ./marks { are_highlights, marks_in, texts_of }
 import ./openings { Opening, pick }
+import ./places { Way }
 import ./selector { Selector }
 import ./spans { Span }
-import ./tokens { Token, tokens_in }
+import ./steps { Stride }
+import ./tokens { Token, characters, tokens_in }
 import ./wraps {
   bytes_before, divides_alike, has_ends, includes, keeps_both_ends, keeps_the_copy, parts_alike,
   plain, still_includes, unwrapped,
@@ -124,6 +126,31 @@ pub fn drag_handle(edit selector: Selector, press: PointerEvent, later: [Pointer
 
 spec fn other_end(span: Span, held: End) -> Int {
   if held is :start { span.end } else { span.start }
+}
+
+// Any step but the one to a line's edge reaches that edge of the document, if it's repeated once
+// more than there are characters.
+pub fn repeat_step(
+  edit selector: Selector,
+  way: Way,
+  stride: Stride,
+  is_extending: Bool,
+  times: Size,
+) {
+  proved require stride is not :line_edge and not selector.is_dragging()
+
+  spec size = characters((old selector).tokens())
+
+  claim if times > size {
+    selector.ends() is some(ends) and ends.free == if way is :forward { size } else { 0 }
+  }
+
+  for done in 0..times {
+    invariant selector.has_setup_of(old selector) and not selector.is_dragging()
+    invariant done == 0 or selector.steps_left(way, stride, is_extending) <= max(size + 1 - done, 0)
+
+    selector.step(way, stride, is_extending)
+  }
 }
 
 // Something that can happen during a drag.

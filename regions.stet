@@ -81,10 +81,11 @@ pub fn Region.line_at(self, point: Point) -> Size {
 // Returns the first line here that's beyond `from` and has something to select, as a step with the
 // caret at x comes to them. The step may begin inside this region, or outside it.
 pub fn Region.next_line(self, lines: [PlacedLine], from: Size, way: Way, x: F64) -> Size? {
+  claim if result is some(number) { is_beyond(number, from, way) }
+
   match @content {
     :line(number) => {
-      is_beyond = if way is :forward { number > from } else { number < from }
-      if is_beyond and not lines[number].span.is_empty() { number } else { none }
+      if is_beyond(number, from, way) and not lines[number].span.is_empty() { number } else { none }
     }
     :group(_, parts) => {
       var at: Int = part_with(parts, from)
@@ -118,8 +119,14 @@ pub fn Region.next_line(self, lines: [PlacedLine], from: Size, way: Way, x: F64)
   }
 }
 
+fn is_beyond(line: Size, from: Size, way: Way) -> Bool {
+  if way is :forward { line > from } else { line < from }
+}
+
 // A row is entered by the cell that's nearest to x, of those with something to select.
 fn enter_row(cells: [Region], lines: [PlacedLine], from: Size, way: Way, x: F64) -> Size? {
+  claim if result is some(number) { is_beyond(number, from, way) }
+
   var best: (Miss, Size)? = none
   for cell in cells {
     rank = miss(cell.rect.left, cell.rect.right, x)

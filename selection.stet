@@ -7,7 +7,7 @@ import ./handles { End }
 import ./offsets { Extent }
 import ./places { Ends, Way }
 import ./spans { Span }
-import ./steps { Cursor, Stride, clear_of_accents }
+import ./steps { Cursor, Stride, clear_of_accents, is_nearer, is_onward, steps_left }
 import ./tokens { Token, characters }
 import ./transcript { Transcript }
 import ./units { Unit }
@@ -60,6 +60,7 @@ pub fn Selection.between(document: Document, anchor: Size, reach: Size) -> Selec
 
 pub fn Selection.set(document: Document, to: Ends, caret: Caret?) -> Selection {
   claim result.fits(document.transcript.tokens) and result.ends() == to
+  claim result.caret == caret
 
   made = Selection { ..Selection.between(document, to.fixed, to.free), caret, was_set: true }
   if not made.span.is_empty() { return made }
@@ -82,6 +83,7 @@ pub fn Selection.carried(self, from: Transcript, document: Document) -> Selectio
   spec tokens = document.transcript.tokens
 
   claim if result is some(kept) { kept.fits(tokens) and kept.unit == @unit }
+  claim if result is some(kept) { kept.is_free_at_end() == @is_free_at_end() }
   claim is_carried(from.tokens, @span, tokens, result?.span else Span.empty_at(0))
   claim if result is some(kept) and not @span.is_empty() {
     document.is_outside(starts(from.tokens)[@span.start], kept.span.start)
@@ -165,6 +167,19 @@ fn Selection.reach(edit self, document: Document, span: Span) {
 }
 
 pub fn Selection.step(edit self, document: Document, way: Way, stride: Stride, is_extending: Bool) {
+  proved require @fits(document.transcript.tokens)
+
+  spec before = (old self).ends()
+
+  claim @fits(document.transcript.tokens) and is_onward(document, before.free, @ends().free, way)
+  claim @ends().fixed == if is_extending { before.fixed } else { @ends().free }
+  claim stride is :line_edge
+    or is_nearer(
+      (old self).steps_left(document, way, stride, is_extending),
+      @steps_left(document, way, stride, is_extending),
+      document.size(),
+    )
+
   if document.size() == 0 { return }
   Ends { fixed, free } = @ends()
   from = Cursor {
@@ -221,6 +236,24 @@ pub spec fn Selection.fits(self, tokens: [Token]) -> Bool {
   @span.end <= characters(tokens)
     and is_at(tokens, @anchor_offsets.start, @anchor.start)
     and is_at(tokens, @anchor_offsets.end, @anchor.end)
+}
+
+pub spec fn Selection.is_free_at_end(self) -> Bool { @free is :end }
+
+// A character step without Shift may spend itself on bringing the ends together.
+pub spec fn Selection.steps_left(
+  self,
+  document: Document,
+  way: Way,
+  stride: Stride,
+  is_extending: Bool,
+) -> Int {
+  left = steps_left(document, @ends().free, @caret, way, stride)
+  if left > 0 and stride is :character and not is_extending and not @span.is_empty() {
+    left + 1
+  } else {
+    left
+  }
 }
 
 // Whether something is selected, and the anchor is just one end of it.

@@ -10,7 +10,7 @@ import ./handles { End, Grip, Handle, Handles, grab }
 import ./places { BadPlace, Ends, Way }
 import ./selection { Selection }
 import ./spans { Span }
-import ./steps { Stride }
+import ./steps { Stride, is_nearer }
 import ./tokens { Token, characters, tokens_in }
 import ./units { Unit }
 import ./wraps { ends, is_carried, shares, starts }
@@ -78,6 +78,11 @@ pub fn Selector.set_blocks(edit self, blocks: [Block]) fails BadRect {
 
   claim if not @span().is_empty() {
     @is_dragging() == (old self).is_dragging() and @held_handle() == (old self).held_handle()
+  }
+
+  // The free end stays on its own side.
+  claim if not @span().is_empty() {
+    (@ends()?.free == @span().end) == ((old self).ends()?.free == before.end)
   }
 
   // What a drag began on stays in it, and no new press begins.
@@ -194,6 +199,18 @@ pub fn Selector.select_all(edit self) {
 // letter and its accent moves outward, and equal ends move after the accent. A failure changes
 // nothing.
 pub fn Selector.set_ends(edit self, fixed: Int, free: Int) fails BadPlace {
+  spec size = characters((old self).tokens())
+
+  claim succeeds == (0 <= fixed <= size and 0 <= free <= size)
+  claim if fails { identical(self, old self) } else { not @is_dragging() }
+
+  // Each end moves only as far as it must to be out of a letter.
+  claim if succeeds {
+    @ends() is some(set)
+      and @is_next_edge(fixed, set.fixed, if fixed < free { :back } else { :forward })
+      and @is_next_edge(free, set.free, if free < fixed { :back } else { :forward })
+  }
+
   to = @document.ends_at(fixed, free)
   @clear()
   @selection = Selection.set(@document, to, Caret.of(@document, to))
@@ -203,6 +220,27 @@ pub fn Selector.set_ends(edit self, fixed: Int, free: Int) fails BadPlace {
 // and a character step only goes to the start or end of anything that's selected. With no ends, it
 // begins at the document's start. It does nothing while a pointer is selecting.
 pub fn Selector.step(edit self, way: Way, stride: Stride, is_extending: Bool = false) {
+  spec before = (old self).ends_or_start()
+
+  claim @is_dragging() == (old self).is_dragging()
+  claim if @is_dragging() {
+    identical(self, old self)
+  } else {
+    @ends() is some(after)
+      and (if way is :forward { before.free <= after.free } else { after.free <= before.free })
+      and after.fixed == (if is_extending { before.fixed } else { after.free })
+      and @is_between_letters(after.free)
+  }
+
+  // Each step brings the document's edge nearer.
+  claim if not @is_dragging() and stride is not :line_edge {
+    is_nearer(
+      (old self).steps_left(way, stride, is_extending),
+      @steps_left(way, stride, is_extending),
+      characters(@tokens()),
+    )
+  }
+
   if @is_dragging() { return }
   var selection = @selection else Selection.between(@document, 0, 0)
   selection.step(@document, way, stride, is_extending)
@@ -340,6 +378,25 @@ internal spec fn Selector.has_setup_of(self, other: Selector) -> Bool {
 
 internal spec fn Selector.is_unit_at(self, point: Point, unit: Unit, span: Span) -> Bool {
   @document.is_unit_at(point, unit, span)
+}
+
+internal spec fn Selector.ends_or_start(self) -> Ends { @ends() else Ends { fixed: 0, free: 0 } }
+
+// Whether a place doesn't part a letter from its accents.
+spec fn Selector.is_between_letters(self, place: Int) -> Bool {
+  @document.boundaries.is_edge(place, :character)
+}
+
+// Whether `to` is the first such place that's at `from` or beyond it.
+spec fn Selector.is_next_edge(self, from: Int, to: Int, way: Way) -> Bool {
+  @is_between_letters(to) and match way {
+    :forward => from <= to and every place in from..to { not @is_between_letters(place) }
+    :back => to <= from and every place in to + 1..from + 1 { not @is_between_letters(place) }
+  }
+}
+
+internal spec fn Selector.steps_left(self, way: Way, stride: Stride, is_extending: Bool) -> Int {
+  @selection?.steps_left(@document, way, stride, is_extending) else @document.size() + 1
 }
 
 spec fn Selector.is_outside(self, offset: (Int, Bool, Int), place: Int) -> Bool {

@@ -27,6 +27,16 @@ pub data Cursor { place: Size, caret: Caret, run_x: F64? = none }
 
 // A step with nowhere further to go ends at the document's edge.
 pub fn Cursor.stepped(self, document: Document, way: Way, stride: Stride) -> Cursor {
+  proved require @place <= document.size()
+
+  claim is_onward(document, @place, result.place, way)
+  claim stride is :line_edge
+    or is_nearer(
+      steps_left(document, @place, @caret, way, stride),
+      steps_left(document, result.place, result.caret, way, stride),
+      document.size(),
+    )
+
   match stride {
     :character => @passing_to(past(document, @place, way, :character))
     :word => @passing_to(past_word(document, @place, way))
@@ -47,6 +57,16 @@ pub fn Cursor.passing_to(self, place: Size) -> Cursor {
 }
 
 fn Cursor.to_next_line(self, document: Document, way: Way) -> Cursor {
+  proved require @place <= document.size()
+
+  claim is_onward(document, @place, result.place, way)
+  claim result.place == edge_of(document, way)
+    or (result.caret is :beside(index, _)
+      and index < document.size()
+      and if @caret is :beside(earlier, _) {
+        if way is :forward { earlier < index } else { index < earlier }
+      })
+
   x = @run_x else @caret.bar(document).x
   number = document.layout.next_line(@caret.line_number(document), way, x)
     else return Cursor { ..@passing_to(edge_of(document, way)), run_x: x }
@@ -99,6 +119,11 @@ fn past(document: Document, place: Size, way: Way, unit: Unit) -> Size {
 }
 
 fn past_word(document: Document, from: Size, way: Way) -> Size {
+  proved require from <= document.size()
+
+  claim is_onward(document, from, result, way)
+    and (result != from or from == edge_of(document, way))
+
   var place = from
   while place != edge_of(document, way) {
     word = document.boundaries.around(if way is :forward { place } else { place - 1 }, :word)
@@ -118,4 +143,31 @@ fn is_spaces(document: Document, word: Span) -> Bool {
   }
 
   has_space
+}
+
+// Whether a place is in the document, isn't inside a letter, and isn't behind another.
+pub spec fn is_onward(document: Document, from: Int, to: Int, way: Way) -> Bool {
+  0 <= to <= document.size()
+    and document.boundaries.is_edge(to, :character)
+    and if way is :forward { from <= to } else { to <= from }
+}
+
+// The most steps that it can take to reach the document's edge, which is 0 only there. A line step
+// may move the caret and not its place, so that's measured by the caret's character.
+pub spec fn steps_left(
+  document: Document,
+  place: Int,
+  caret: Caret?,
+  way: Way,
+  stride: Stride,
+) -> Int {
+  size = document.size()
+  distance = if way is :forward { size - place } else { place }
+  if stride is not :line or distance == 0 { return distance }
+  some(:beside(index, _)) = caret else return size + 1
+  if index >= size { size + 1 } else if way is :forward { size - index } else { index + 1 }
+}
+
+pub spec fn is_nearer(before: Int, after: Int, size: Int) -> Bool {
+  0 <= after <= size and (after == 0 or after < before)
 }
