@@ -1,6 +1,6 @@
 // Times each call on a book of about a million characters.
 
-import textselect { Action, Block, Line, Point, PointerEvent, Selector }
+import textselect { Action, Block, Line, Point, PointerEvent, Selector, Stride }
 
 const sentence = "The quick brown fox jumps over the lazy dog, and then it runs away. "
 const paragraphs = 3000
@@ -43,6 +43,14 @@ fn main() {
   time_layout("set_blocks", edit selector, book(drops_spaces: false))
   _ = mouse(edit selector, :down, 0)
   timed("a move", 100, round => mouse(edit selector, :move, round * 3000))
+  for stride in Stride.all {
+    selector.set_ends(500_000, 500_000)
+    timed("a step by {stride.name}", 1000, round => {
+      selector.step(if round % 4 < 3 { :forward } else { :back }, stride, is_extending: true)
+      selector.span().start
+    })
+  }
+
   selector.select_all()
   timed("highlights of everything", 10, _ => selector.highlights().size)
   timed("handles", 100, _ => Int(selector.handles() is not none))
