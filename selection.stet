@@ -155,8 +155,7 @@ pub fn Selection.shift_click(edit self, document: Document, point: Point) {
   @extend(document, point)
 }
 
-// Takes the span that a pointer has reached. Back at the anchor, the end that moved last stays
-// free.
+// Takes the span that a pointer has reached. Back at the anchor, the free end stays the same.
 fn Selection.reach(edit self, document: Document, span: Span) {
   proved require span.start <= @anchor.start and @anchor.end <= span.end
 

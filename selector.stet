@@ -1,4 +1,4 @@
-// Follows the mouse and the fingers, and keeps the one selection that they make.
+// Follows the mouse, the fingers and the keys, and keeps the one selection that they make.
 
 import ./blocks { Block }
 import ./carets { Caret }

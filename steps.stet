@@ -21,8 +21,7 @@ pub type Stride =
   | line_edge
   | document_edge
 
-// A free end, and where it's drawn. After a line step, it has the x that the run of those began
-// with.
+// A free end, and where it's drawn. After a line step, it has the x that their run began with.
 pub data Cursor { place: Size, caret: Caret, run_x: F64? = none }
 
 // A step with nowhere further to go ends at the document's edge.
@@ -86,8 +85,7 @@ fn Cursor.to_line_edge(self, document: Document, way: Way) -> Cursor {
     (line.start, line.start)
   }
 
-  // As from a margin, an edge that parts a letter from its accent gives way to the place after
-  // both.
+  // If the edge is between a letter and its accent, go after both, as a click in the margin does.
   place = @not_against(document, way, clear_of_accents(document, edge, :forward))
   Cursor { place, caret: Caret.on(line, nearest, place) }
 }

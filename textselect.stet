@@ -1,7 +1,8 @@
 // Text selection for programs that draw their own documents.
 //
-// Describe the document as Blocks, make a Selector of them, and send it each PointerEvent. It then
-// says what to highlight, where the handles go and what to copy.
+// Describe the document as Blocks, make a Selector of them, and send it each PointerEvent and each
+// step from a key. It then says what to highlight, where the handles and the caret go and what to
+// copy.
 
 pub module
 
