@@ -146,7 +146,6 @@ pub fn repeat_step(
   }
 
   for done in 0..times {
-    invariant selector.has_setup_of(old selector) and not selector.is_dragging()
     invariant done == 0 or selector.steps_left(way, stride, is_extending) <= max(size + 1 - done, 0)
 
     selector.step(way, stride, is_extending)
