@@ -1,10 +1,11 @@
 # Notes
 
 ## Open questions about the spec
-- **Where should the caret go when a dropped space is drawn between it and its character?** Select
-  "one two," with the caret before the "go" on the next line, and then widen the page. The space
-  stays out of the selection, so "go" is no longer at the free end. Here the caret stays at the free
-  end, since that's where the next step begins, and so it leaves its character.
+- **Should a drag far below one column go on into the next?** "A drag past the text" asks for the end
+  of the text, but rule 4 and SPEC.md keep a pointer in a margin to its own column, and that ticket
+  doesn't name them. So far below the first of two columns, a pointer picks the end of that column's
+  nearest line, and far above the second, the start of its nearest line. A flick there copies the
+  rest of the column, and not of the page. A table's cells aren't taken for columns.
 
 ## Rules that must always hold
 1. What I copy is exactly what's highlighted, in reading order, with only separators added.
@@ -21,18 +22,29 @@
    end.
 10. If I repeat any step but the one to a line's edge, I reach that edge of the document.
 11. No step or setting parts a letter from its accents.
+12. When I point far above or below the text, I never get a place partway along a line.
+13. Any other pointer picks the same, whatever distance is set as far.
 
 Rules 2 and 4 assume that what's drawn in a gap of a line is given as a character of that line, and
 that what floats beside a paragraph is in `:columns` with it. Rules 5 to 7 allow an end that a new
 layout puts inside one character to move out of it, as below. If a new layout has itself put the fixed
-end between a letter and an accent, rule 9 keeps it there.
+end between a letter and an accent, rule 9 keeps it there. If rule 4 holds a far pointer to a line
+whose edge is between a letter and its accent, rule 12 allows the place after the accent.
 
 ## Other rules
 - A press on an unselectable part starts a selection as a margin would, so a drag can begin on a
   line number or a bullet. A program keeps a button's presses to itself.
 - A drag across table rows holds everything between its ends in reading order, and never a rectangle
   of cells.
-- Above or below all the text, a pointer picks the first or last line, at the pointer's own x.
+- A pointer is far if it's more than 16 units below the lowest line or cell, or above the highest.
+  Options changes that. Blank lines, lines of unselectable characters and empty cells count, but
+  unselectable blocks and a column's spare room don't. For a handle, it's the point that the finger
+  steers that's measured. Up to that distance, a pointer picks the nearest line at its own x.
+- A far pointer picks the end or the start of the text, in reading order, past any blank lines and
+  other cells. A click puts the caret beside the last or first character, and more clicks or a long
+  press take that character's word or paragraph, even if the word is a full stop or spaces.
+- If a far pointer's nearest line is in a column that doesn't have that character, it gets that
+  line's last or first character instead, or just the line if that's blank.
 - The gutter belongs to the nearer column. A column with no lines is its neighbors' margin.
 - A table or a set of columns is as near as its frames are, however little of them its text fills.
 - A pointer that's outside every cell of a table gets the row that's nearest in height, however
@@ -117,3 +129,4 @@ end between a letter and an accent, rule 9 keeps it there.
   select, or in an empty cell, it's where that starts.
 - A new layout keeps the caret beside the same character, if that's still drawn at the free end. If
   not, or if it was on a line with nothing to select, it goes where it would if the ends were set.
+  So it stays at the free end when a dropped space is drawn between it and its character.
