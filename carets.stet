@@ -25,6 +25,10 @@ pub fn Caret.of(document: Document, ends: Ends) -> Caret? {
 // Returns the caret for a click that picked a place.
 pub fn Caret.clicked(document: Document, point: Point, place: Size) -> Caret? {
   if document.size() == 0 { return none }
+  if document.layout.edge_at(point, document.edge_slop) is some((index, _)) {
+    return Caret.on(document.layout.line_of(index).span, index, place)
+  }
+
   number = try document.layout.line_at(point)
   line = document.layout.line(number)
   if line.hit(point.x).character is some(index) {

@@ -2,6 +2,7 @@
 
 import ./blocks { Block, Direction }
 import ./carets { Caret }
+import ./events { Distance }
 import ./geometry { BadRect, Point, Rect }
 import ./layout { Layout }
 import ./margins { is_pointed_at, may_pick, points_at_nothing }
@@ -18,19 +19,20 @@ pub type Document {
   pub readonly transcript: Transcript,
   pub readonly layout: Layout,
   pub readonly boundaries: Boundaries,
+  pub readonly edge_slop: Distance,
 }
   // The text and the layout are of the same blocks, and number the same characters.
   claim @transcript.tokens == tokens_in(@layout.blocks, 0)
   claim @transcript.texts() == texts_of(marks_in(@layout.blocks))
   claim @boundaries.size() == @transcript.size()
 
-pub fn Document.new(blocks: [Block]) -> Document fails BadRect {
+pub fn Document.new(blocks: [Block], edge_slop: Distance) -> Document fails BadRect {
   claim if succeeds { identical(result.layout.blocks, blocks) }
 
   layout = Layout(blocks)
   transcript = Transcript(blocks)
   boundaries = Boundaries(transcript)
-  Document { transcript, layout, boundaries }
+  Document { transcript, layout, boundaries, edge_slop }
 }
 
 pub fn Document.size(self) -> Size { @transcript.size() }
@@ -48,6 +50,13 @@ pub fn Document.span_at(self, point: Point, unit: Unit) -> Span {
   // A letter is never parted from its accents.
   claim @boundaries.is_edge(result.start, :character)
     and @boundaries.is_edge(result.end, :character)
+
+  if @layout.edge_at(point, @edge_slop) is some((index, way)) {
+    if unit is not :character { return @boundaries.around(index, unit) }
+    return Span.empty_at(
+      @boundaries.letter_around(if way is :forward { index + 1 } else { index }).end
+    )
+  }
 
   hit = @layout.hit(point) else return Span.empty_at(0)
   if unit is not :character and hit.character is some(index) {

@@ -32,6 +32,8 @@ pub data Options {
   finger_slop: Distance = 16.0,
   // How far from a handle's bar a finger can take hold of it.
   handle_reach: Distance = 24.0,
+  // How far above or below the text a pointer may stray before it picks the start or the end.
+  edge_slop: Distance = 16.0,
 }
 
 // Whether an event is near enough to an earlier point that its pointer hasn't really moved.

@@ -1,7 +1,8 @@
 // Where a document's characters are drawn. It numbers them just as the transcript does.
 
 import ./blocks { Block, Frame, Line }
-import ./geometry { BadRect, Point, Rect, check, covers, hull }
+import ./events { Distance }
+import ./geometry { BadRect, Point, Rect, bounds, check, covers, hull }
 import ./grid { Grid }
 import ./margins {
   cell_rects, column_rects, is_pointed_at, leads_to, listed, may_pick, points_at_nothing, stacked,
@@ -17,6 +18,8 @@ import ./spans { Span }
 pub type Layout {
   lines: List<PlacedLine>,
   root: Region?,
+  // All the room that the lines and cells take. It leaves out what a column has to spare.
+  room: Rect?,
   pub readonly blocks: ProofOnly<List<Block>>,
 }
   claim are_numbered(@lines, marks_in(@blocks))
@@ -31,7 +34,12 @@ pub fn Layout.new(blocks: [Block]) -> Layout fails BadRect {
 
   var builder = Builder {}
   root = Region.group(:stacked, builder.column(blocks))
-  Layout { lines: take builder.lines, root, blocks: proof_only(blocks) }
+  Layout {
+    lines: take builder.lines,
+    root,
+    room: bounds(builder.rooms),
+    blocks: proof_only(blocks),
+  }
 }
 
 // Returns none only if the document has no lines.
@@ -47,6 +55,22 @@ pub fn Layout.hit(self, point: Point) -> Hit? {
 
   root = try @root
   @lines[root.line_at(point)].hit(point.x)
+}
+
+// For a pointer that's more than `slop` below or above the text, returns the last or first
+// character of its line, and the way that it has gone. Returns none for any other, or if that line
+// is blank.
+pub fn Layout.edge_at(self, point: Point, slop: Distance) -> (Size, Way)? {
+  way = try @way_past(point, slop)
+  span = @lines[try @line_at(point)].span
+  if span.is_empty() { return none }
+  (if way is :forward { span.end - 1 } else { span.start }, way)
+}
+
+fn Layout.way_past(self, point: Point, slop: Distance) -> Way? {
+  room = try @room
+  if point.y - room.bottom > slop { return :forward }
+  if room.top - point.y > slop { :back } else { none }
 }
 
 // Returns the number of the line that `hit` would be on.
@@ -112,6 +136,8 @@ pub fn Layout.highlights(self, span: Span) -> List<Rect> {
 type Builder {
   lines: List<PlacedLine> = [],
   characters: Size = 0,
+  // Where each line and cell is.
+  rooms: List<Rect> = [],
   marks: ProofOnly<List<Mark>> = proof_only([]),
 }
   claim @characters == @marks.size and are_numbered(@lines, @marks)
@@ -169,7 +195,10 @@ fn Builder.paragraph(edit self, lines: [Line]) -> List<Region> {
   for at, line in lines {
     invariant @has_added(old self, lines[..at].flat_map(each => marks_on(each)))
 
-    if PlacedLine.of(line, @characters) is some(placed) { parts.push(@add(placed)) }
+    if PlacedLine.of(line, @characters) is some(placed) {
+      @rooms.push(placed.rect)
+      parts.push(@add(placed))
+    }
   }
 
   parts
@@ -240,6 +269,7 @@ fn Builder.row(edit self, row: [Frame]) -> List<Region> {
       any each in row { is_cell(part, @lines, each) }
     }
 
+    @rooms.push(cell.rect)
     parts.push(@frame(cell) else @add(PlacedLine.blank(cell.rect, @characters)))
   }
 

@@ -52,7 +52,7 @@ type Gesture =
 pub fn Selector.new(blocks: [Block], options: Options = Options {}) -> Selector fails BadRect {
   claim if succeeds { identical(result.blocks(), blocks) }
 
-  Selector { document: Document(blocks), options }
+  Selector { document: Document(blocks, options.edge_slop), options }
 }
 
 // Takes a new layout, as after a resize. The selection and any drag carry on if the text up to the
@@ -103,7 +103,7 @@ pub fn Selector.set_blocks(edit self, blocks: [Block]) fails BadRect {
     @is_pinned_at(@span().end)
   }
 
-  document = Document(blocks)
+  document = Document(blocks, @options.edge_slop)
   selection = if @selection is some(earlier) {
     earlier.carried(@document.transcript, document)
   } else {

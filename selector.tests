@@ -676,8 +676,9 @@ test "a drag into the left margin stops at the start of its own line" {
   expect selector.text() == "two"
 }
 
+// No point here is far enough from the table to pick the start or the end of the text.
 fn dragged_in(table: Block, from: Point, to: Point) -> Selector {
-  var selector = Selector([table])
+  var selector = Selector([table], Options { edge_slop: 1000.0 })
   selector.send(PointerEvent { action: :down, point: from, time: 0s })
   selector.send(PointerEvent { action: :up, point: to, time: 1s })
   selector

@@ -140,7 +140,8 @@ fn range(start: Int, end: Int) -> List<Int> { List.filled_by(end - start, at => 
 
 fn Model.click_on(edit self, listed: Listed, x: F64) {
   var alone = Selector([:paragraph([listed.line])])
-  alone.send(PointerEvent { action: :down, point: Point { x, y: 0.0 }, time: 0s })
+  y = listed.line.characters[0].rect.top
+  alone.send(PointerEvent { action: :down, point: Point { x, y }, time: 0s })
   @free = listed.start + alone.span().start
   @beside = listed.start
   @caret = alone.caret() else panic("the line has text")

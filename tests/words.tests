@@ -73,7 +73,7 @@ fn expect_words(symbols: [Symbol], gap: Gap) {
     while is_joined(symbols, end) { end += 1 }
 
     selector.clear()
-    point = at(20 * index + 5, 20 * index + 5)
+    point = at(20 * index + 5, if gap is :wrap { 20 * index + 5 } else { 5 })
     for action in [Action.down, :up, :down] {
       selector.send(PointerEvent { action, point, time: 0s })
     }

@@ -1,0 +1,149 @@
+// What a pointer picks when it's far above or below the text.
+
+import ../textselect { Block, Line, Options, PointerEvent, Selector }
+import ../samples { at, frame, grid, line, paragraph, rect }
+import ./readers { caret_of, click, ends_of, send }
+
+// The lines start at places 0, 7 and 17, the page ends at 29, and its text goes down to y = 60.
+fn page() -> List<Block> {
+  [paragraph("one two~|three four"), paragraph("the very end", 0, 40)]
+}
+
+const rest = "two three four\nthe very end"
+
+// Begins afresh, clicks some number of times, and keeps the button down after the last.
+fn hold(edit selector: Selector, clicks: Int, x: Int, y: Int) {
+  selector.clear()
+  for _ in 1..clicks { click(edit selector, x, y) }
+  send(edit selector, :down, x, y)
+}
+
+// Returns the copy.
+fn move_to(edit selector: Selector, x: Int, y: Int) -> Text {
+  send(edit selector, :move, x, y)
+  selector.text()
+}
+
+test "a drag far below the text takes its end, and follows the pointer when that comes back" {
+  var selector = Selector(page())
+  hold(edit selector, 1, 40, 5)
+  expect move_to(edit selector, 30, 76) == "two three four\nthe"
+  expect move_to(edit selector, 30, 77) == rest
+  send(edit selector, :up, 30, 50)
+  expect selector.text() == "two three four\nthe"
+}
+
+test "a drag far above the text takes its start" {
+  var selector = Selector(page())
+  hold(edit selector, 1, 50, 25)
+  expect move_to(edit selector, 40, -16) == "two three"
+  expect move_to(edit selector, 40, -17) == "one two three" and caret_of(selector) == (0, 0)
+}
+
+test "a click far from the text puts both ends and the caret at its edge" {
+  var selector = Selector(page())
+  (x, y, place, caret) = each((10, 200, 29, (120, 40)), (65, -100, 0, (0, 0)))
+  click(edit selector, x, y)
+  expect ends_of(selector) == (place, place) and caret_of(selector) == caret
+}
+
+test "a drag can begin far below the text" {
+  var selector = Selector(page())
+  hold(edit selector, 1, 10, 200)
+  send(edit selector, :up, 40, 45)
+  expect selector.text() == "very end"
+}
+
+test "more clicks or a long press there take the last or first word or paragraph" {
+  var selector = Selector(page())
+  (x, y, word, whole) =
+    each((10, 200, "end", "the very end"), (65, -100, "one", "one two three four"))
+  for (clicks, copied) in [(2, word), (3, whole)] {
+    hold(edit selector, clicks, x, y)
+    expect selector.text() == copied
+  }
+
+  selector.clear()
+  send(edit selector, :down, x, y, :finger(1))
+  selector.tick(1s)
+  expect selector.text() == word
+}
+
+test "a drag by words and a Shift-click reach the end too" {
+  var selector = Selector(page())
+  hold(edit selector, 2, 45, 5)
+  send(edit selector, :up, -50, 300)
+  expect selector.text() == rest
+  click(edit selector, 60, 25)
+  click(edit selector, 0, 300, is_extending: true)
+  expect selector.text() == "four\nthe very end"
+}
+
+test "a handle is as far as the point that its finger steers" {
+  var selector = Selector(page())
+  selector.set_ends(17, 20)
+  send(edit selector, :down, 30, 80, :finger(1))
+  expect selector.held_handle() == :end and selector.text() == "the"
+  for (y, copied) in [
+    (80, "the very"),
+    (106, "the very"),
+    (107, "the very end"),
+    (200, "the very end"),
+  ] {
+    send(edit selector, :move, 80, y, :finger(1))
+    expect selector.text() == copied
+  }
+}
+
+test "a handle that's flicked onto the other stays where it last was" {
+  var selector = Selector(page())
+  selector.set_ends(21, 29)
+  send(edit selector, :down, 40, 50, :finger(1))
+  send(edit selector, :up, 0, 200, :finger(1))
+  expect selector.text() == "very end"
+}
+
+test "a footer isn't measured, and the distance follows the options through a new layout" {
+  blocks = page() + [Block.unselectable(paragraph("page 1", 0, 100))]
+  (options, copied) = each((Options {}, rest), (Options { edge_slop: 50.0 }, "two three four\nthe"))
+  var selector = Selector(blocks, options)
+  if each(false, true) { selector.set_blocks(blocks) }
+  hold(edit selector, 1, 40, 5)
+  expect move_to(edit selector, 30, 105) == copied
+}
+
+test "a cell is measured to its own bottom, and not to its text's" {
+  var selector = Selector([:table([[frame("abcdef", 0, 0, 100)]])])
+  hold(edit selector, 1, 0, 5)
+  expect move_to(edit selector, 30, 116) == "abc"
+  expect move_to(edit selector, 30, 117) == "abcdef"
+}
+
+test "a column is measured to its last line, and so is a cell that overflows" {
+  block: Block =
+    each(Block.columns([frame("ab|cd", 0, 0, 500)]), Block.table([[frame("ab|cd", 0, 0, 10)]]))
+
+  var selector = Selector([block])
+  hold(edit selector, 1, 0, 5)
+  expect move_to(edit selector, 10, 56) == "abc"
+  expect move_to(edit selector, 10, 57) == "abcd"
+}
+
+test "the end of a right-to-left line is on its left" {
+  var hebrew = Line { ..line("אבגד"), direction: :right_to_left }
+  for index, edit character in hebrew.characters {
+    character.rect = rect(30 - 10 * index, 0, 40 - 10 * index, 20)
+  }
+
+  var selector = Selector([:paragraph([hebrew])])
+  hold(edit selector, 1, 40, 5)
+  expect move_to(edit selector, 30, 100) == "אבגד" and caret_of(selector) == (0, 0)
+}
+
+test "text that moves away from a still pointer isn't a flick" {
+  var selector = Selector([paragraph("one~|two~|three")])
+  hold(edit selector, 1, 10, 50)
+  selector.set_blocks([paragraph("one two three")])
+  send(edit selector, :up, 11, 50)
+  expect ends_of(selector) == (9, 9)
+}
