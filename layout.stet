@@ -17,6 +17,9 @@ import ./spans { Span }
 // The lines are in reading order. There's no root if there are no lines.
 pub type Layout {
   lines: List<PlacedLine>,
+  // For each line, the characters of the innermost column that it's in, if any.
+  homes: List<Span?>,
+  characters: Size,
   root: Region?,
   // All the room that the lines and cells take. It leaves out what a column has to spare.
   room: Rect?,
@@ -36,6 +39,8 @@ pub fn Layout.new(blocks: [Block]) -> Layout fails BadRect {
   root = Region.group(:stacked, builder.column(blocks))
   Layout {
     lines: take builder.lines,
+    homes: take builder.homes,
+    characters: builder.characters,
     root,
     room: bounds(builder.rooms),
     blocks: proof_only(blocks),
@@ -58,13 +63,21 @@ pub fn Layout.hit(self, point: Point) -> Hit? {
 }
 
 // For a pointer that's more than `slop` below or above the text, returns the last or first
-// character of its line, and the way that it has gone. Returns none for any other, or if that line
-// is blank.
+// character, and the way that it has gone. If that would take it out of its column, it gets its own
+// line's instead. Returns none for any other pointer, or if there's no such character.
 pub fn Layout.edge_at(self, point: Point, slop: Distance) -> (Size, Way)? {
   way = try @way_past(point, slop)
-  span = @lines[try @line_at(point)].span
-  if span.is_empty() { return none }
-  (if way is :forward { span.end - 1 } else { span.start }, way)
+  number = try @line_at(point)
+  index = try outermost(Span { start: 0, end: @characters }, way)
+  if @homes[number] is some(column) and not column.has(index) {
+    return (try outermost(@lines[number].span, way), way)
+  }
+
+  (index, way)
+}
+
+fn outermost(span: Span, way: Way) -> Size? {
+  if span.is_empty() { none } else if way is :forward { span.end - 1 } else { span.start }
 }
 
 fn Layout.way_past(self, point: Point, slop: Distance) -> Way? {
@@ -135,6 +148,7 @@ pub fn Layout.highlights(self, span: Span) -> List<Rect> {
 
 type Builder {
   lines: List<PlacedLine> = [],
+  homes: List<Span?> = [],
   characters: Size = 0,
   // Where each line and cell is.
   rooms: List<Rect> = [],
@@ -222,7 +236,10 @@ fn Builder.columns(edit self, columns: [Frame]) -> Region? {
       }
     }
 
+    (first_line, start) = (@lines.size, @characters)
     if @frame(column) is some(region) { parts.push(region) }
+    own = Span { start, end: @characters }
+    for edit home in @homes[first_line..] { home = home else own }
   }
 
   Region.group(:side_by_side, parts)
@@ -297,6 +314,7 @@ fn Builder.add(edit self, take line: PlacedLine) -> Region {
   @characters = line.span.end
   @marks = proof_only(@marks + marks_on(line.source))
   @lines.push(line)
+  @homes.push(none)
   region
 }
 

@@ -1,6 +1,6 @@
 // What a pointer picks when it's far above or below the text.
 
-import ../textselect { Block, Line, Options, PointerEvent, Selector }
+import ../textselect { Block, Frame, Line, Options, PointerEvent, Selector }
 import ../samples { at, frame, grid, line, paragraph, rect }
 import ./readers { caret_of, click, ends_of, send }
 
@@ -146,4 +146,95 @@ test "text that moves away from a still pointer isn't a flick" {
   selector.set_blocks([paragraph("one two three")])
   send(edit selector, :up, 11, 50)
   expect ends_of(selector) == (9, 9)
+}
+
+test "blank lines and empty cells are measured, and then passed over" {
+  (above, below) = each(
+    (paragraph(""), paragraph("", 0, 40)),
+    (paragraph("##"), paragraph("##", 0, 40)),
+    (grid([","]), grid([","], 40)),
+  )
+
+  var selector = Selector([above, paragraph("one two", 0, 20), below])
+  (near, far, word, caret) = each((76, 77, "two", (70, 20)), (-16, -17, "one", (0, 20)))
+  for (y, copied) in [(near, ""), (far, word)] {
+    hold(edit selector, 2, 35, y)
+    expect selector.text() == copied
+  }
+
+  hold(edit selector, 1, 35, far)
+  expect caret_of(selector) == caret
+}
+
+test "a drag far past a table takes the rest of its cells" {
+  var selector = Selector([grid(["ab,cd", "ef,gh"])])
+  hold(edit selector, 1, 110, 5)
+  expect move_to(edit selector, 10, 56) == "d\ne"
+  expect move_to(edit selector, 10, 57) == "d\nef\tgh"
+  expect move_to(edit selector, 190, -17) == "ab\tc"
+}
+
+test "a drag far past a table takes a cell that spans rows, and those after it" {
+  table: Block =
+    :table([[frame("a", 0, 0, 50), frame("b", 100, 0)], [frame("", 0, 0, 50), frame("c", 100, 30)]])
+
+  var selector = Selector([table])
+  hold(edit selector, 1, 0, 5)
+  expect move_to(edit selector, 50, 100) == "a\tb\n\tc"
+}
+
+fn two_columns(first: Str, second: Str) -> Block {
+  :columns([frame(first, 0, 0, 500), frame(second, 120, 0, 500)])
+}
+
+test "a far pointer stays in its column, at the edge of the nearest line" {
+  var selector = Selector([two_columns("a b|c d|e f", "p q")])
+  (x, y, place, caret, word) = each(
+    (10, 77, 9, (30, 40), "f"),
+    (-50, 900, 9, (30, 40), "f"),
+    (130, 77, 12, (150, 0), "q"),
+    (20, -17, 0, (0, 0), "a"),
+    (140, -17, 9, (120, 0), "p"),
+  )
+
+  hold(edit selector, 1, x, y)
+  expect ends_of(selector) == (place, place) and caret_of(selector) == caret
+  hold(edit selector, 2, x, y)
+  expect selector.text() == word
+}
+
+test "a short column is measured with the long one beside it" {
+  var selector = Selector([two_columns("a b|c d|e f", "p q")])
+  click(edit selector, 130, 76)
+  expect ends_of(selector) == (10, 10)
+}
+
+test "a far pointer passes over a blank line only in the column that has the end" {
+  var selector = Selector([two_columns("a b|", "p q|")])
+  (x, word, caret) = each((10, "", (0, 20)), (130, "q", (150, 0)))
+  hold(edit selector, 2, x, 900)
+  expect selector.text() == word
+  hold(edit selector, 1, x, 900)
+  expect caret_of(selector) == caret
+}
+
+test "a far pointer isn't held by columns that come before the last line" {
+  var selector = Selector([two_columns("a b", "p q"), paragraph("the end", 0, 500)])
+  click(edit selector, 10, 900)
+  expect ends_of(selector) == (13, 13)
+}
+
+test "a far pointer doesn't part a letter from an accent that's in the next column" {
+  rest_of_it: Block = :continuation([line("\u{301} x", 120, 0)])
+  next = Frame { ..frame("", 120, 0), blocks: [rest_of_it] }
+  var selector = Selector([:columns([frame("cafe", 0, 0), next])])
+  (x, y) = each((10, 900), (150, -900))
+  click(edit selector, x, y)
+  expect ends_of(selector) == (5, 5)
+}
+
+test "a far pointer picks the only place in a document with nothing to select" {
+  var selector = Selector(each([], [paragraph("##")], [grid([","])]))
+  hold(edit selector, each(1..4), 5, each(-900, 900))
+  expect ends_of(selector) == (0, 0) and selector.caret() is none
 }

@@ -1,7 +1,7 @@
 // Tables with short rows, gaps, uneven cells and cells that span rows, pointed at from all around.
 
 import random { Rng }
-import ../textselect { Block, Frame, PointerEvent, Rect, Selector }
+import ../textselect { Block, Frame, Options, PointerEvent, Rect, Selector }
 import ../samples { at, paragraph, rect }
 
 // Each has a different letter.
@@ -74,13 +74,23 @@ test "a pointer gets the cell that it's in, or else the nearest cell of the near
   all_rows = drawn_rows(edit rng)
   rows = all_rows.filter(row => not row.cells.is_empty())
   cells = rows.flat_map(row => row.cells)
-  var selector = Selector([table_of(all_rows)])
+  edge_slop = each(16.0, F64.infinity())
+  var selector = Selector([table_of(all_rows)], Options { edge_slop })
   for y in -3..all_rows[all_rows.size - 1].bottom + 4 by 2 {
     x = 2 * rng.between(-10, 50) + 1
     row = rows.min_by(row => outside(F64(row.top), F64(row.bottom), y)) else return
     inside = cells.filter(cell => cell.distance(x, y) == 0.0)
     if inside.is_empty() and is_in_unseen_gap(rows, y) { continue }
-    wanted = if inside.is_empty() { row.cells } else { inside }
+
+    // Far below, it gets the last letter. Each letter is drawn from y = 0 to 20, wherever its cell
+    // is.
+    wanted = if cells.all(cell => F64(y) - max(cell.rect.bottom, 20.0) > edge_slop) {
+      cells.filter(cell => cells.all(other => other.text <= cell.text))
+    } else if inside.is_empty() {
+      row.cells
+    } else {
+      inside
+    }
 
     selector.clear()
     for _ in 0..2 {
