@@ -43,6 +43,7 @@ fn main() {
   time_layout("set_blocks", edit selector, book(drops_spaces: false))
   _ = mouse(edit selector, :down, 0)
   timed("a move", 100, round => mouse(edit selector, :move, round * 3000))
+  timed("a move far below the text", 100, round => mouse(edit selector, :move, 400_000 + round))
   for stride in Stride.all {
     selector.set_ends(500_000, 500_000)
     timed("a step by {stride.name}", 1000, round => {
