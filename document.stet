@@ -2,13 +2,14 @@
 
 import ./blocks { Block, Direction }
 import ./carets { Caret }
+import ./edges { is_reached, reaches_nothing, way_beyond }
 import ./events { Distance }
 import ./geometry { BadRect, Point, Rect }
 import ./layout { Layout }
 import ./margins { is_pointed_at, may_pick, points_at_nothing }
 import ./marks { marks_in, texts_of }
 import ./offsets { Extent, Offset }
-import ./places { BadPlace, Ends }
+import ./places { BadPlace, Ends, Way }
 import ./spans { Span }
 import ./tokens { tokens_in }
 import ./transcript { Transcript }
@@ -27,7 +28,9 @@ pub type Document {
   claim @boundaries.size() == @transcript.size()
 
 pub fn Document.new(blocks: [Block], edge_slop: Distance) -> Document fails BadRect {
-  claim if succeeds { identical(result.layout.blocks, blocks) }
+  claim if succeeds {
+    identical(result.layout.blocks, blocks) and identical(result.edge_slop, edge_slop)
+  }
 
   layout = Layout(blocks)
   transcript = Transcript(blocks)
@@ -38,7 +41,7 @@ pub fn Document.new(blocks: [Block], edge_slop: Distance) -> Document fails BadR
 pub fn Document.size(self) -> Size { @transcript.size() }
 
 // Returns the word or paragraph at a point. For `:character`, and on a blank line, it returns just
-// the nearest place, as an empty span.
+// the nearest place, as an empty span. From far above or below the text, that's at an edge of it.
 pub fn Document.span_at(self, point: Point, unit: Unit) -> Span {
   claim result.end <= @size()
   claim if unit is :character {
@@ -53,9 +56,8 @@ pub fn Document.span_at(self, point: Point, unit: Unit) -> Span {
 
   if @layout.edge_at(point, @edge_slop) is some((index, way)) {
     if unit is not :character { return @boundaries.around(index, unit) }
-    return Span.empty_at(
-      @boundaries.letter_around(if way is :forward { index + 1 } else { index }).end
-    )
+    edge = if way is :forward { index + 1 } else { index }
+    return Span.empty_at(@boundaries.letter_around(edge).end)
   }
 
   hit = @layout.hit(point) else return Span.empty_at(0)
@@ -134,21 +136,46 @@ pub fn Document.character_box(self, index: Size) -> (Rect, Direction) {
 // only empty if there's no such character.
 pub spec fn Document.is_unit_at(self, point: Point, unit: Unit, span: Span) -> Bool {
   blocks = @layout.blocks
-  if span.is_empty() { return points_at_nothing(blocks, point) }
+  if span.is_empty() { return @gets_nothing(point) }
   @boundaries.is_edge(span.start, unit)
     and @boundaries.is_edge(span.end, unit)
     and (every place in span.start + 1..span.end { not @boundaries.is_edge(place, unit) })
     and any index, mark in marks_in(blocks) {
-      span.start <= index < span.end and is_pointed_at(blocks, point, mark)
+      span.start <= index < span.end
+        and if @way_to(point) is some(way) {
+          is_reached(blocks, point, way, index)
+        } else {
+          is_pointed_at(blocks, point, mark)
+        }
     }
 }
 
-// Whether a place is beside a letter that's on the line which a pointer gets, or partly on it.
+// Whether a place is beside a letter that's on the line which a pointer gets, or partly on it. For
+// a far pointer, it's at the outer side of the character that it gets.
 spec fn Document.is_place_at(self, point: Point, place: Int) -> Bool {
   blocks = @layout.blocks
-  points_at_nothing(blocks, point) or any index, mark in marks_in(blocks) {
-    may_pick(blocks, point, mark.line) and @is_beside(place, index)
+  @gets_nothing(point) or any index, mark in marks_in(blocks) {
+    if @way_to(point) is some(way) {
+      is_reached(blocks, point, way, index)
+        and @is_at_or_past_accents(place, if way is :forward { index + 1 } else { index })
+    } else {
+      may_pick(blocks, point, mark.line) and @is_beside(place, index)
+    }
   }
+}
+
+// Whether a place is `edge`, or has only gone on from there to leave a letter.
+spec fn Document.is_at_or_past_accents(self, place: Int, edge: Int) -> Bool {
+  edge <= place and every passed in edge..place { not @boundaries.is_edge(passed, :character) }
+}
+
+spec fn Document.gets_nothing(self, point: Point) -> Bool {
+  way = @way_to(point) else return points_at_nothing(@layout.blocks, point)
+  reaches_nothing(@layout.blocks, point, way)
+}
+
+spec fn Document.way_to(self, point: Point) -> Way? {
+  way_beyond(@layout.blocks, point, @edge_slop)
 }
 
 // Whether there's nothing between a place and a character but more of the same letter.

@@ -1,6 +1,9 @@
 // Where a document's characters are drawn. It numbers them just as the transcript does.
 
 import ./blocks { Block, Frame, Line }
+import ./edges {
+  is_home, is_reached, lies_in, lies_inside, reaches_nothing, rooms_in, rooms_of, way_beyond,
+}
 import ./events { Distance }
 import ./geometry { BadRect, Point, Rect, bounds, check, covers, hull }
 import ./grid { Grid }
@@ -17,8 +20,8 @@ import ./spans { Span }
 // The lines are in reading order. There's no root if there are no lines.
 pub type Layout {
   lines: List<PlacedLine>,
-  // For each line, the characters of the innermost column that it's in, if any.
-  homes: List<Span?>,
+  // For each line, the innermost column that it's in, if any.
+  homes: List<Home?>,
   characters: Size,
   root: Region?,
   // All the room that the lines and cells take. It leaves out what a column has to spare.
@@ -31,12 +34,27 @@ pub type Layout {
   } else {
     stacked_in(@blocks).is_empty()
   }
+  claim @characters == marks_in(@blocks).size and identical(@room, hull(rooms_in(@blocks)))
+  claim @homes.size == @lines.size
+    and every number, home in @homes { is_home(@blocks, @lines[number].source, home?.span) }
+
+// A column, and the characters that it has.
+type Home { span: Span, source: ProofOnly<Frame> }
 
 pub fn Layout.new(blocks: [Block]) -> Layout fails BadRect {
   claim if succeeds { identical(result.blocks, blocks) }
 
   var builder = Builder {}
   root = Region.group(:stacked, builder.column(blocks))
+  prove identical(builder.marks, marks_in(blocks))
+  prove every number, home in builder.homes {
+    is_home(blocks, builder.lines[number].source, home?.span)
+  } by {
+    if home is some(column) {
+      prove lies_in(blocks, builder.lines[number].source, column.source)
+    }
+  }
+
   Layout {
     lines: take builder.lines,
     homes: take builder.homes,
@@ -66,10 +84,18 @@ pub fn Layout.hit(self, point: Point) -> Hit? {
 // character, and the way that it has gone. If that would take it out of its column, it gets its own
 // line's instead. Returns none for any other pointer, or if there's no such character.
 pub fn Layout.edge_at(self, point: Point, slop: Distance) -> (Size, Way)? {
+  spec beyond = way_beyond(@blocks, point, slop)
+
+  claim if result is some((index, way)) {
+    beyond == way and index < marks_in(@blocks).size and is_reached(@blocks, point, way, index)
+  } else if beyond is some(way) {
+    reaches_nothing(@blocks, point, way) and @hit(point)?.character is none
+  }
+
   way = try @way_past(point, slop)
   number = try @line_at(point)
   index = try outermost(Span { start: 0, end: @characters }, way)
-  if @homes[number] is some(column) and not column.has(index) {
+  if @homes[number] is some(column) and not column.span.has(index) {
     return (try outermost(@lines[number].span, way), way)
   }
 
@@ -148,19 +174,27 @@ pub fn Layout.highlights(self, span: Span) -> List<Rect> {
 
 type Builder {
   lines: List<PlacedLine> = [],
-  homes: List<Span?> = [],
+  homes: List<Home?> = [],
   characters: Size = 0,
   // Where each line and cell is.
   rooms: List<Rect> = [],
   marks: ProofOnly<List<Mark>> = proof_only([]),
 }
   claim @characters == @marks.size and are_numbered(@lines, @marks)
+  claim @homes.size == @lines.size and every home in @homes {
+    if home is some(column) {
+      column.span.end <= @marks.size
+        and identical(@marks[column.span.start..column.span.end], marks_in(column.source.blocks))
+    }
+  }
 
 // Lists what's stacked in one column. Paragraphs and stacks leave no trace, so that a pointer finds
 // the nearest of all the column's lines, even if one paragraph is drawn around another.
 fn Builder.column(edit self, blocks: [Block]) -> List<Region> {
   claim if succeeds { @has_added(old self, marks_in(blocks)) }
   claim if succeeds { identical(rects_of(result), stacked_in(blocks)) }
+  claim if succeeds { identical(@rooms, old @rooms + rooms_in(blocks)) }
+  claim if succeeds { @has_housed(old self, :stack(blocks)) }
   claim if succeeds {
     every part in result {
       any block in blocks { is_part_of(part, @lines, block) }
@@ -180,6 +214,8 @@ fn Builder.column(edit self, blocks: [Block]) -> List<Region> {
 fn Builder.block(edit self, block: Block) -> List<Region> {
   claim if succeeds { @has_added(old self, marks_of(block)) }
   claim if succeeds { identical(rects_of(result), stacked(block)) }
+  claim if succeeds { identical(@rooms, old @rooms + rooms_of(block)) }
+  claim if succeeds { @has_housed(old self, block) }
   claim if succeeds {
     every part in result { is_part_of(part, @lines, block) }
   }
@@ -195,6 +231,8 @@ fn Builder.block(edit self, block: Block) -> List<Region> {
 
 fn Builder.paragraph(edit self, lines: [Line]) -> List<Region> {
   claim if succeeds { @has_added(old self, lines.flat_map(line => marks_on(line))) }
+  claim if succeeds { identical(@rooms, old @rooms + rooms_of(:paragraph(lines))) }
+  claim if succeeds { @has_housed(old self, :paragraph(lines)) }
   claim if succeeds {
     identical(rects_of(result), lines.flat_map(line => listed(line_rect(line))))
   }
@@ -224,6 +262,8 @@ fn Builder.columns(edit self, columns: [Frame]) -> Region? {
     @has_added(old self, columns.flat_map(column => marks_in(column.blocks)))
   }
 
+  claim if succeeds { identical(@rooms, old @rooms + rooms_of(:columns(columns))) }
+  claim if succeeds { @has_housed(old self, :columns(columns)) }
   claim if succeeds { identical(result?.rect, hull(column_rects(columns))) }
   claim if succeeds and result is some(part) { is_part_of(part, @lines, :columns(columns)) }
 
@@ -238,7 +278,7 @@ fn Builder.columns(edit self, columns: [Frame]) -> Region? {
 
     (first_line, start) = (@lines.size, @characters)
     if @frame(column) is some(region) { parts.push(region) }
-    own = Span { start, end: @characters }
+    own = Home { span: Span { start, end: @characters }, source: proof_only(column) }
     for edit home in @homes[first_line..] { home = home else own }
   }
 
@@ -251,6 +291,8 @@ fn Builder.cells(edit self, rows: [List<Frame>]) -> Region? {
     @has_added(old self, rows.flat_map(row => row.flat_map(cell => marks_in(cell.blocks))))
   }
 
+  claim if succeeds { identical(@rooms, old @rooms + rooms_of(:table(rows))) }
+  claim if succeeds { @has_housed(old self, :table(rows)) }
   claim if succeeds { identical(result?.rect, hull(cell_rects(rows))) }
   claim if succeeds and result is some(part) { is_part_of(part, @lines, :table(rows)) }
 
@@ -273,6 +315,8 @@ fn Builder.row(edit self, row: [Frame]) -> List<Region> {
     @has_added(old self, row.flat_map(cell => marks_in(cell.blocks)))
   }
 
+  claim if succeeds { identical(@rooms, old @rooms + rooms_of(:table([row]))) }
+  claim if succeeds { @has_housed(old self, :table([row])) }
   claim if succeeds { identical(rects_of(result), row.map(cell => cell.rect)) }
   claim if succeeds {
     every part in result {
@@ -295,6 +339,8 @@ fn Builder.row(edit self, row: [Frame]) -> List<Region> {
 
 fn Builder.frame(edit self, frame: Frame) -> Region? {
   claim if succeeds { @has_added(old self, marks_in(frame.blocks)) }
+  claim if succeeds { identical(@rooms, old @rooms + rooms_in(frame.blocks)) }
+  claim if succeeds { @has_housed(old self, :stack(frame.blocks)) }
   claim if succeeds { (result is none) == stacked_in(frame.blocks).is_empty() }
   claim if succeeds and result is some(part) {
     identical(part.rect, frame.rect) and picks_in(part, @lines, frame.blocks)
@@ -309,6 +355,9 @@ fn Builder.add(edit self, take line: PlacedLine) -> Region {
 
   claim @has_added(old self, marks_on(line.source))
   claim is_line(result, @lines, line.source)
+  claim @lines.size == (old @lines).size + 1
+    and identical(@lines[@lines.size - 1].source, line.source)
+  claim identical(@homes, old @homes + [none]) and identical(@rooms, old @rooms)
 
   region = Region.line(line.rect, @lines.size)
   @characters = line.span.end
@@ -337,6 +386,17 @@ spec fn Builder.has_added(self, before: Builder, added: [Mark]) -> Bool {
   identical(@marks, before.marks + added)
     and before.lines.size <= @lines.size
     and every number, line in before.lines { identical(@lines[number], line) }
+}
+
+// Whether each line that was added has its own column in a block, and the earlier ones kept theirs.
+spec fn Builder.has_housed(self, before: Builder, block: Block) -> Bool {
+  before.homes.size <= @homes.size and every number, home in @homes {
+    if number < before.homes.size {
+      identical(home, before.homes[number])
+    } else {
+      lies_inside(block, @lines[number].source, home?.source)
+    }
+  }
 }
 
 // Each of these says that a region only leads to lines which the caller's blocks allow.

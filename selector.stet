@@ -31,6 +31,7 @@ pub type Selector {
   claim if @press?.gesture is some(:holding_handle(_, _)) {
     @selection is some(selection) and selection.is_pinned()
   }
+  claim identical(@document.edge_slop, @options.edge_slop)
   claim every method except [set_blocks] { @has_setup_of(old self) }
 
 // The one pointer that's being followed.
@@ -50,7 +51,9 @@ type Gesture =
 
 // Starts with nothing selected. The selector keeps what it needs of the blocks.
 pub fn Selector.new(blocks: [Block], options: Options = Options {}) -> Selector fails BadRect {
-  claim if succeeds { identical(result.blocks(), blocks) }
+  claim if succeeds {
+    identical(result.blocks(), blocks) and identical(result.settings(), options)
+  }
 
   Selector { document: Document(blocks, options.edge_slop), options }
 }
