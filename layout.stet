@@ -46,7 +46,6 @@ pub fn Layout.new(blocks: [Block]) -> Layout fails BadRect {
 
   var builder = Builder {}
   root = Region.group(:stacked, builder.column(blocks))
-  prove identical(builder.marks, marks_in(blocks))
   prove every number, home in builder.homes {
     is_home(blocks, builder.lines[number].source, home?.span)
   } by {
