@@ -69,3 +69,68 @@ README.md or NOTES.md allows each of these. I saw each, and each could cost a re
   away, between two lines. A paragraph's last space, if it's dropped, clears a selection that
   reaches past it.
 - **An accent that a later layout adds is left out.** A selected "cafe" still copies without it.
+
+## 2027-01-07, at ef34647
+The code is as it was for the review above, so its three bugs still stand. I looked instead at the
+mouse and fingers together, right-to-left pages, words in other scripts, overlapping lines and the
+cost of touch calls, again from a project of its own.
+
+I played clicks, touches, handle drags and steps other than by lines on 30,000 nested pages. The
+ends and the copy were the same when a page was mirrored to run right to left, moved by a fraction,
+or given again after every call. On 30,000 tables with random row and column spans, and with spaced
+or overlapping cells, a double click in or beside a row always got the right cell. No call took a
+third of a second on 400,000 flag letters, accents, joiners, conjuncts, empty characters or lines,
+or beside a cell that spans 100,000 rows. Nothing panicked.
+
+Sizes and rectangles are given as above.
+
+### Bugs
+1. **After a finger only touches a handle, a Shift-click loses what was selected.** On TICKET.md's
+   page, drag from (40, 5) to (50, 25), which copies "two three". A finger goes down and up at
+   (40, 10), on the start's handle, and the ends are still 4 and 12. Seconds later, Shift-click at
+   (80, 45). It should copy "two three four\nthe very", as it does without the touch, or if the ends
+   were set to 4 and 12. It copied " four\nthe very", with the ends 12 and 25. NOTES.md says that a
+   Shift-click "extends from where the selection began, in the same unit", and that such a touch
+   doesn't change the ends. A touch that's canceled does the same. Two more cases:
+
+   | Before | Touch | Shift-click | Right copy | What it copied |
+   |-|-|-|-|-|
+   | Select All | (0, 10) | (50, 25) | "one two three" | " four\nthe very end" |
+   | A double click at (45, 5) | (70, 10) | (61, 45) | "two three four\nthe very" | "two three four\nthe ve" |
+
+2. **An Arabic verse mark or number sign is taken for part of the space before it, and splits its
+   number.** A right-to-left line from x = 80 has "ab", a space, U+06DD U+0661 (one character),
+   U+0662, a space and "cd". That's how a Quran writes the end of verse 12. A double click at
+   (45, 5) copied the space, the mark and the 1, and one at (35, 5) copied just the 2. NOTES.md says
+   that a run of digits is one word and a run of spaces another, so both digits should come together,
+   and with no space. If the mark and both digits are one character, the space is still copied. With
+   one digit, both spaces are. U+0600 before "123" goes wrong in the same way.
+
+3. **A word step stops at an invisible hint if the space before it is dropped.** The text is "hi",
+   a space, U+200E with no width, and "Bob". On one line, two word steps forward with Shift select
+   all of it, which is right: NOTES.md says that a step passes spaces "with any invisible hints".
+   With a `:dropped_space` after "hi", the second step stopped after the hint, before "Bob", and
+   highlighted nothing more. U+2068, which often comes before a name in a message, does the same.
+
+### For the owner to decide
+README.md or NOTES.md allows each of these, and I saw each.
+- **A line step changes column in a right-to-left table** whose cells have no padding. With cells of
+  100 by 20, click at (98, 5), the start of the left cell's text. A step down puts the caret in the
+  right cell of the next row, since a shared edge belongs to that one.
+- **A footnote between a paragraph and its continuation runs into it.** "it is", the paragraph
+  "1. A note" and the continuation "not so" copy as "it is\n1. A notenot so", and a double click
+  takes "notenot". README.md's limits don't warn of this.
+- **A click in the margin that slips by 5 units moves the caret to the next paragraph.** On
+  TICKET.md's page, a drag from (200, 25) to (205, 25) puts it at (0, 40), and not at (100, 20). A
+  step back to the line's edge with Shift then selects nothing, and not "three four".
+- **Where lines overlap, the margin goes to the longer one.** With "a long line", "short" and
+  "another one" 20 apart but 44 high, no point in the right margin picks "short". A drag from (0, 5)
+  to (200, 42), level with its middle, copies just "a long line". At 30 high, only y = 30 to 39 does.
+- **Most of a drop cap can't be pointed at** if its line has the `rect` that README.md asks for.
+  With a cap three lines high, a drag from its middle leaves out the whole first line.
+- **A mouse's selection has handles too,** though README.md says to draw them only after a touch.
+  With "two three" dragged as in bug 1, a tap at (70, 30) doesn't clear it, and a swipe from there
+  up to (70, -100) selects "one " instead of scrolling.
+- **Crossing one table's cells flattens every other table in the selection.** A box of one cell with
+  the lines "cd x" and "ls" keeps its newline until the drag reaches the second cell of a later
+  table, and is then copied as "cd x ls".
