@@ -1,0 +1,62 @@
+// Columns that have lines but nothing to select, such as line numbers.
+
+import ../textselect { Block, Frame, Line, Rect, Selector }
+import ../samples { lines, paragraph, rect }
+import ./readers { caret_of, click, ends_of, send }
+
+// Each | is a line break.
+fn column(text: Str, room: Rect) -> Frame {
+  (x, y) = (room.left.to_int_clamped(0, 999), room.top.to_int_clamped(0, 999))
+  broken = lines(text, x, y).map(line => Line { ..line, ending: :line_break })
+  Frame { rect: room, blocks: [:paragraph(broken)] }
+}
+
+fn code_view(numbers: Str = "#|#|#") -> Block {
+  :columns([column(numbers, rect(0, 0, 30, 60)), column("one|two|three", rect(30, 0, 230, 60))])
+}
+
+// Returns the copy.
+fn dragged(blocks: [Block], from: (Int, Int), to: (Int, Int)) -> Text {
+  var selector = Selector(blocks)
+  send(edit selector, :down, from.0, from.1)
+  send(edit selector, :up, to.0, to.1)
+  selector.text()
+}
+
+test "a column of line numbers is the margin of the code beside it" {
+  (from, to, copied) = each(
+    ((60, 25), (25, 25), "two"),
+    ((30, 25), (10, 300), "two\nthree"),
+    ((5, 45), (200, 45), "three"),
+  )
+
+  expect dragged([code_view()], from, to) == copied
+}
+
+test "a double click on a line number takes that line's first word" {
+  var selector = Selector([code_view()])
+  for _ in 0..2 { click(edit selector, 5, 25) }
+  expect selector.text() == "two"
+}
+
+test "a column with one blank line is a margin too" {
+  page: Block =
+    :columns([column("one|two|three", rect(0, 0, 200, 60)), column("", rect(200, 0, 230, 60))])
+
+  expect dragged([page], (0, 25), (210, 25)) == "two"
+  expect dragged([page], (30, 25), (210, -300)) == "one\ntwo"
+}
+
+test "line numbers that go on below the code are measured, before a pointer is far" {
+  page = [code_view("#|#|#|#|#")]
+  expect dragged(page, (30, 45), (50, 116)) == "th"
+  expect dragged(page, (30, 45), (50, 117)) == "three"
+}
+
+test "if no column of a set has anything to select, a pointer gets their nearest line" {
+  blank: Block = :columns([column("#|#", rect(0, 20, 30, 60)), column("|", rect(30, 20, 230, 60))])
+  var selector = Selector([paragraph("top"), blank, paragraph("foot", 0, 60)])
+  (x, y, caret) = each((5, 25, (0, 20)), (100, 45, (30, 40)))
+  click(edit selector, x, y)
+  expect ends_of(selector) == (3, 3) and caret_of(selector) == caret
+}
