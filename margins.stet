@@ -5,7 +5,7 @@ part proofs/margins
 
 import ./blocks { Block, Frame, Line }
 import ./geometry { Point, Rect, distance, hull, hull_covers }
-import ./marks { Mark, line_rect, marks_on }
+import ./marks { Mark, line_rect, marks_in, marks_on }
 import ./rows { may_pick_cell, row_rects }
 
 // The lines of a column are stacked, columns are side by side, and the cells of a table are tiled.
@@ -50,7 +50,8 @@ pub spec fn leads_to(block: Block, rect: Rect, point: Point, line: Line) -> Bool
     :stack(inner) => any each in inner { leads_to(each, rect, point, line) }
     :columns(columns) => identical(hull(column_rects(columns)), some(rect))
       and any column in columns {
-        is_nearest(column.rect, column_rects(columns), :side_by_side, point)
+        counts(column, any_has_text(columns))
+          and is_nearest(column.rect, column_rects(columns), :side_by_side, point)
           and may_pick(column.blocks, point, line)
       }
     :table(rows) => identical(hull(cell_rects(rows)), some(rect)) and any row in rows {
@@ -83,9 +84,25 @@ pub spec fn stacked(block: Block) -> [Rect] {
   }
 }
 
-// A column with no lines doesn't count.
 pub spec fn column_rects(columns: [Frame]) -> [Rect] {
-  columns.flat_map(column => if stacked_in(column.blocks).is_empty() { [] } else { [column.rect] })
+  counted_rects(columns, any_has_text(columns))
+}
+
+pub spec fn counted_rects(columns: [Frame], set_has_text: Bool) -> [Rect] {
+  columns.flat_map(column => if counts(column, set_has_text) { [column.rect] } else { [] })
+}
+
+// A column with no lines doesn't count. Nor does one with nothing to select, if its set has
+// something.
+pub spec fn counts(column: Frame, set_has_text: Bool) -> Bool {
+  not stacked_in(column.blocks).is_empty() and has_text(column) == set_has_text
+}
+
+// Whether a column has something to select.
+pub spec fn has_text(column: Frame) -> Bool { not marks_in(column.blocks).is_empty() }
+
+pub spec fn any_has_text(columns: [Frame]) -> Bool {
+  any column in columns { has_text(column) }
 }
 
 pub spec fn cell_rects(rows: [List<Frame>]) -> [Rect] {
@@ -110,7 +127,19 @@ pub spec fn reach(rect: Rect, arrangement: Arrangement, point: Point) -> F64 {
   }
 }
 
-// A pointer in a column that has lines is never given one from elsewhere, however much closer that
+// A column with nothing to select never takes a pointer from a column of its set that has
+// something.
+pub proof fn gets_a_column_with_text(columns: [Frame], rect: Rect, point: Point, line: Line) {
+  require any column in columns { not marks_in(column.blocks).is_empty() }
+
+  claim if leads_to(:columns(columns), rect, point, line) {
+    any column in columns {
+      not marks_in(column.blocks).is_empty() and may_pick(column.blocks, point, line)
+    }
+  }
+}
+
+// A pointer in a column that counts is never given a line from elsewhere, however much closer that
 // is, unless the other's room overlaps it there. This holds again for the blocks in the column.
 pub proof fn stays_in_its_column(
   blocks: [Block],
@@ -121,7 +150,7 @@ pub proof fn stays_in_its_column(
   line: Line,
 ) {
   require 0 <= at < blocks.size and blocks[at] is :columns(frames) and identical(frames, columns)
-  require 0 <= own < columns.size and not stacked_in(columns[own].blocks).is_empty()
+  require 0 <= own < columns.size and counts(columns[own], any_has_text(columns))
   require every column in columns { column.rect.is_valid() }
   require every index, column in columns {
     (index == own) == (column.rect.left <= point.x <= column.rect.right)

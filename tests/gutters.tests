@@ -1,8 +1,11 @@
 // Columns that have lines but nothing to select, such as line numbers.
 
-import ../textselect { Block, Frame, Line, Rect, Selector }
+import random
+import ../textselect { Block, Frame, Line, Options, Rect, Selector }
 import ../samples { lines, paragraph, rect }
+import ./drafts { Draft }
 import ./readers { caret_of, click, ends_of, send }
+import ./sheets { Sheet }
 
 // Each | is a line break.
 fn column(text: Str, room: Rect) -> Frame {
@@ -59,4 +62,40 @@ test "if no column of a set has anything to select, a pointer gets their nearest
   (x, y, caret) = each((5, 25, (0, 20)), (100, 45, (30, 40)))
   click(edit selector, x, y)
   expect ends_of(selector) == (3, 3) and caret_of(selector) == caret
+}
+
+fn has_text(frame: Frame) -> Bool {
+  var selector = Selector(frame.blocks) catch e { panic("{e}") }
+  selector.select_all()
+  not selector.span().is_empty()
+}
+
+// Takes the lines out of each column that has nothing to select, if another of its set has.
+fn emptied(blocks: [Block]) -> List<Block> {
+  blocks.map(block => match block {
+    :stack(inner) => Block.stack(emptied(inner))
+    :columns(frames) => Block.columns(frames.map(frame => Frame {
+      ..frame,
+      blocks: if has_text(frame) or not frames.any(has_text) { emptied(frame.blocks) } else { [] },
+    }))
+    :table(rows) =>
+      Block.table(rows.map(row => row.map(cell => Frame { ..cell, blocks: emptied(cell.blocks) })))
+    else => block
+  })
+}
+
+test "anywhere on a sheet, a column with nothing to select acts as one with no lines" (
+  seed: Int,
+  moves: Int,
+) {
+  sheet = Sheet(Draft(seed), moves)
+  options = Options { edge_slop: F64.infinity() }
+  var selector = Selector(sheet.blocks, options), plain = Selector(emptied(sheet.blocks), options)
+  var rng = random.new(moves)
+  for _ in 0..60 {
+    (x, y) = (rng.between(-20, min(sheet.width, 400) + 20), rng.between(-20, sheet.height + 20))
+    click(edit selector, x, y)
+    click(edit plain, x, y)
+    expect selector.ends() == plain.ends() and selector.caret() == plain.caret()
+  }
 }

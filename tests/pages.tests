@@ -19,6 +19,8 @@ fn Row.text(self) -> Text {
   @letters[Int(@dropped) % 6..].map(letter => letter.text).join("")
 }
 
+fn Row.has_text(self) -> Bool { @text().bytes.any(byte => byte != '#') }
+
 pub type Paragraph = List<Row> where 1 <= it.size <= 3
 pub type Column = List<Paragraph> where 1 <= it.size <= 2
 pub type Columns = List<Column> where 1 <= it.size <= 3
@@ -34,7 +36,7 @@ pub data Mark { text: Text, rect: Rect, paragraph: Int? }
 pub data Page {
   blocks: List<Block> = [],
   marks: List<Mark> = [],
-  // Each column's rectangle, and the rectangles of its lines.
+  // Each column's rectangle, and the rectangles of its lines. One that's only a margin is left out.
   columns: List<(Rect, List<Rect>)> = [],
   height: Int = 0,
   paragraphs: Int = 0,
@@ -75,7 +77,8 @@ fn Page.write_side_by_side(
 ) -> List<Frame> {
   top = @height
   bottom = top + 140
-  var frames = List<Frame>()
+  has_text = columns.map(paragraphs => paragraphs.any(rows => rows.any(row => row.has_text())))
+  var frames = List<Frame>(), noted = List<(Rect, List<Rect>)>(), lowest = top
   for number, paragraphs in columns {
     @height = top
     var frame = Frame { rect: rect(80 * number, top, 80 * number + 70, bottom), blocks: [] }
@@ -86,17 +89,22 @@ fn Page.write_side_by_side(
       frame.blocks.push(:paragraph(lines))
     }
 
-    @columns.push((frame.rect, line_rects))
+    is_margin = is_ragged and not has_text[number] and has_text.has(true)
+    if not is_margin {
+      noted.push((frame.rect, line_rects))
+      lowest = max(lowest, @height)
+    }
+
     if is_ragged { frame.rect.bottom = F64(@height) }
     frames.push(frame)
   }
 
   // The room for columns ends with the longest of them.
   if is_ragged {
-    lowest = frames.map(frame => frame.rect.bottom).max() else panic("there's a column")
-    for edit column in @columns[@columns.size - frames.size..] { column.0.bottom = lowest }
+    for edit column in noted { column.0.bottom = F64(lowest) }
   }
 
+  @columns.append(noted)
   @height = bottom
   frames
 }
