@@ -12,6 +12,7 @@
 2. An unselectable part is never highlighted or copied.
 3. A drag that I begin with a double click always includes that whole first word.
 4. When I point in a margin, I get the nearest line in that column, and not one in the next column.
+   But a column with nothing to select never takes a pointer from one of its set that has something.
 5. When I drag a handle, even past the other one, the other end stays put and the selection never
    vanishes.
 6. A press that stays in one place selects no more than the word or paragraph that it began on.
@@ -45,7 +46,9 @@ whose edge is between a letter and its accent, rule 12 allows the place after th
   press take that character's word or paragraph, even if the word is a full stop or spaces.
 - If a far pointer's nearest line is in a column that doesn't have that character, it gets that
   line's last or first character instead, or just the line if that's blank.
-- The gutter belongs to the nearer column. A column with no lines is its neighbors' margin.
+- The gutter belongs to the nearer column. A column with no lines is its neighbors' margin. So is
+  one with nothing to select, if another of its set has something. Its frame then doesn't count, but
+  its lines are still measured to see whether a pointer is far.
 - A table or a set of columns is as near as its frames are, however little of them its text fills.
 - A pointer that's outside every cell of a table gets the row that's nearest in height, however
   short that is, and then that row's nearest cell. A row with no cells doesn't count.

@@ -8,8 +8,8 @@ import ./events { Distance }
 import ./geometry { BadRect, Point, Rect, bounds, check, covers, hull }
 import ./grid { Grid }
 import ./margins {
-  cell_rects, column_rects, is_pointed_at, leads_to, listed, may_pick, points_at_nothing, stacked,
-  stacked_in, stands_for,
+  any_has_text, cell_rects, column_rects, counted_rects, counts, text_needs_lines, is_pointed_at,
+  leads_to, listed, may_pick, points_at_nothing, stacked, stacked_in, stands_for,
 }
 import ./marks { Mark, are_highlights, line_rect, marks_in, marks_of, marks_on }
 import ./placed { Hit, PlacedLine }
@@ -255,7 +255,8 @@ fn Builder.paragraph(edit self, lines: [Line]) -> List<Region> {
   parts
 }
 
-// A column with no lines, such as a gutter, is left out, and so acts as its neighbors' margin.
+// A column with no lines, such as a gutter, is left out, and so acts as its neighbors' margin. So
+// is one with nothing to select, such as line numbers, unless they're all like that.
 fn Builder.columns(edit self, columns: [Frame]) -> Region? {
   claim if succeeds {
     @has_added(old self, columns.flat_map(column => marks_in(column.blocks)))
@@ -266,22 +267,25 @@ fn Builder.columns(edit self, columns: [Frame]) -> Region? {
   claim if succeeds { identical(result?.rect, hull(column_rects(columns))) }
   claim if succeeds and result is some(part) { is_part_of(part, @lines, :columns(columns)) }
 
-  var parts = List<Region>()
+  var written = List<Region>(), blank = List<Region>()
   for at, column in columns {
-    invariant identical(rects_of(parts), column_rects(columns[..at]))
-    invariant every part in parts {
-      any each in columns {
-        identical(part.rect, each.rect) and picks_in(part, @lines, each.blocks)
-      }
-    }
+    invariant identical(rects_of(written), counted_rects(columns[..at], true))
+    invariant identical(rects_of(blank), counted_rects(columns[..at], false))
+    invariant written.is_empty() == not any_has_text(columns[..at])
+    invariant are_columns(written, @lines, columns, true)
+    invariant are_columns(blank, @lines, columns, false)
 
     (first_line, start) = (@lines.size, @characters)
-    if @frame(column) is some(region) { parts.push(region) }
+    if @frame(column) is some(region) {
+      if @characters > start { written.push(region) } else { blank.push(region) }
+    }
+
+    proof text_needs_lines(:stack(column.blocks))
     own = Home { span: Span { start, end: @characters }, source: proof_only(column) }
     for edit home in @homes[first_line..] { home = home else own }
   }
 
-  Region.group(:side_by_side, parts)
+  Region.group(:side_by_side, if written.is_empty() { blank } else { written })
 }
 
 // An empty cell acts as a blank line.
@@ -426,6 +430,21 @@ spec fn is_line(region: Region, lines: [PlacedLine], line: Line) -> Bool {
       if region.may_pick(point, number) {
         number < lines.size and identical(lines[number].source, line)
       }
+    }
+  }
+}
+
+spec fn are_columns(
+  parts: [Region],
+  lines: [PlacedLine],
+  columns: [Frame],
+  has_text: Bool,
+) -> Bool {
+  every part in parts {
+    any column in columns {
+      counts(column, has_text)
+        and identical(part.rect, column.rect)
+        and picks_in(part, lines, column.blocks)
     }
   }
 }

@@ -5,7 +5,7 @@ part proofs/margins
 
 import ./blocks { Block, Frame, Line }
 import ./geometry { Point, Rect, distance, hull, hull_covers }
-import ./marks { Mark, line_rect, marks_in, marks_on }
+import ./marks { Mark, line_rect, marks_in, marks_of, marks_on }
 import ./rows { may_pick_cell, row_rects }
 
 // The lines of a column are stacked, columns are side by side, and the cells of a table are tiled.

@@ -2,6 +2,32 @@
 
 part of margins
 
+pub proof fn text_needs_lines(block: Block) {
+  claim marks_of(block).is_empty() or not stacked(block).is_empty()
+
+  match block {
+    :stack(inner) => {
+      prove every child in inner {
+        marks_of(child).is_empty() or not stacked(child).is_empty()
+      } by {
+        text_needs_lines(child)
+      }
+    }
+    :columns(columns) => {
+      prove every column in columns {
+        if has_text(column) { not stacked_in(column.blocks).is_empty() }
+      } by {
+        prove every child in column.blocks {
+          marks_of(child).is_empty() or not stacked(child).is_empty()
+        } by {
+          text_needs_lines(child)
+        }
+      }
+    }
+    else => {}
+  }
+}
+
 proof fn is_stacked(block: Block, rect: Rect, point: Point, line: Line) {
   claim if leads_to(block, rect, point, line) {
     any each in stacked(block) { identical(each, rect) }
