@@ -218,6 +218,57 @@ test "a far pointer passes over a blank line only in the column that has the end
   expect caret_of(selector) == caret
 }
 
+test "a flick below a column that ends with a table takes the rest of its cells" {
+  spanning: Block = :table([
+    [frame("a", 0, 20, 40), frame("b", 100, 20)],
+    [frame("", 0, 20, 40), frame("d", 100, 40)],
+  ])
+
+  (table, copied) =
+    each((grid(["a,b", "c,d"], 20), "top\na\tb\nc\td"), (spanning, "top\na\tb\n\td"))
+  first = Frame { rect: rect(0, 0, 200, 60), blocks: [paragraph("top"), table] }
+  var selector = Selector([:columns([first, frame("side", 220, 0, 60)])])
+  hold(edit selector, 1, 0, 5)
+  expect move_to(edit selector, 50, 300) == copied
+  for clicks in [2, 3] {
+    hold(edit selector, clicks, 50, 300)
+    expect selector.text() == "d"
+  }
+
+  selector.clear()
+  send(edit selector, :down, 50, 300, :finger(1))
+  selector.tick(1s)
+  expect selector.text() == "d"
+}
+
+test "a flick above a column that begins with a table takes its first cells" {
+  table: Block =
+    :table([[frame("a", 120, 0), frame("b", 220, 0)], [frame("c", 120, 20), frame("d", 220, 20)]])
+
+  second = Frame { rect: rect(120, 0, 320, 60), blocks: [table, paragraph("foot", 120, 40)] }
+  var selector = Selector([:columns([frame("side", 0, 0, 60), second])])
+  hold(edit selector, 1, 160, 45)
+  expect move_to(edit selector, 270, -300) == "a\tb\nc\td\nfoot"
+}
+
+test "a far pointer takes the end of the innermost column that has something to select" {
+  (left, right, word) = each(("b", "c", "b"), ("#", "c", "c"), ("#", "#", "a"))
+  inner: Block = :columns([frame(left, 0, 20), frame(right, 100, 20)])
+  outer = Frame { rect: rect(0, 0, 200, 40), blocks: [paragraph("a"), inner] }
+  var selector = Selector([:columns([outer, frame("side", 220, 0, 40)])])
+  hold(edit selector, 2, 5, 300)
+  expect selector.text() == word
+}
+
+test "a far pointer takes the edge of the whole text from columns with nothing to select" {
+  blank: Block = :columns([frame("#", 0, 20), frame("#", 100, 20)])
+  (top, y, word) = each((0, 300, "two"), (40, -300, "one"))
+  text = paragraph("one two", 0, top)
+  var selector = Selector(if top == 0 { [text, blank] } else { [blank, text] })
+  hold(edit selector, 2, 5, y)
+  expect selector.text() == word
+}
+
 test "a far pointer isn't held by columns that come before the last line" {
   var selector = Selector([two_columns("a b", "p q"), paragraph("the end", 0, 500)])
   click(edit selector, 10, 900)
