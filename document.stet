@@ -2,7 +2,7 @@
 
 import ./blocks { Block, Direction }
 import ./carets { Caret }
-import ./edges { is_reached, reaches_nothing, way_beyond }
+import ./edges { is_reached, way_beyond }
 import ./events { Distance }
 import ./geometry { BadRect, Point, Rect }
 import ./layout { Layout }
@@ -170,8 +170,12 @@ spec fn Document.is_at_or_past_accents(self, place: Int, edge: Int) -> Bool {
 }
 
 spec fn Document.gets_nothing(self, point: Point) -> Bool {
-  way = @way_to(point) else return points_at_nothing(@layout.blocks, point)
-  reaches_nothing(@layout.blocks, point, way)
+  blocks = @layout.blocks
+  if @way_to(point) is none {
+    points_at_nothing(blocks, point)
+  } else {
+    marks_in(blocks).is_empty()
+  }
 }
 
 spec fn Document.way_to(self, point: Point) -> Way? {

@@ -3,8 +3,8 @@
 
 import ./blocks { Block, Frame, Line }
 import ./geometry { Point, Rect, hull }
-import ./margins { listed, may_pick, stacked_in, stands_for }
-import ./marks { line_rect, marks_in, marks_on }
+import ./margins { has_text, listed, may_pick, stands_for }
+import ./marks { line_rect, marks_in }
 import ./places { Way }
 import ./spans { Span }
 
@@ -33,53 +33,32 @@ pub spec fn rooms_of(block: Block) -> [Rect] {
   }
 }
 
-// Whether a far pointer may get the character with this number.
+// Whether a far pointer may get the character with this number. It has to be the last or first of
+// its nearest line's home, or of all the text if that line has none.
 pub spec fn is_reached(blocks: [Block], point: Point, way: Way, index: Int) -> Bool {
-  any reach: Span {
-    may_reach(blocks, point, way, reach)
-      and reach.has(index)
-      and index == outer_index(reach.start, reach.end, way)
-  }
-}
-
-// Whether there's no text, or a far pointer may be held to a line with nothing to select.
-pub spec fn reaches_nothing(blocks: [Block], point: Point, way: Way) -> Bool {
-  marks_in(blocks).is_empty()
-    or stacked_in(blocks).is_empty()
-    or any reach: Span { may_reach(blocks, point, way, reach) and reach.is_empty() }
-}
-
-// Whether a far pointer may be taken to the edge of these characters. They're all of the text,
-// unless its nearest line is in a column that doesn't have that edge. Then they're that line's.
-spec fn may_reach(blocks: [Block], point: Point, way: Way, reach: Span) -> Bool {
-  marks = marks_in(blocks)
   any line: Line {
     may_pick(blocks, point, line) and any home: Span? {
       is_home(blocks, line, home)
-        and if home is some(column) and not column.has(outer_index(0, marks.size, way)) {
-          reach.end <= marks.size and identical(marks[reach.start..reach.end], marks_on(line))
-        } else {
-          reach.start == 0 and reach.end == marks.size
+        and index == match way {
+          :forward => (home?.end else marks_in(blocks).size) - 1
+          :back => home?.start else 0
         }
     }
   }
 }
 
-spec fn outer_index(start: Int, end: Int, way: Way) -> Int {
-  if way is :forward { end - 1 } else { start }
-}
-
-// Whether `home` numbers the characters of a line's innermost column, or is none if it's in none.
+// A line's home is the innermost column around it that has something to select. This says whether
+// `home` numbers that column's characters, or is none if there's no such column.
 pub spec fn is_home(blocks: [Block], line: Line, home: Span?) -> Bool {
   span = home else return lies_in(blocks, line, none)
   marks = marks_in(blocks)
-  span.end <= marks.size and any column: Frame {
+  span.start < span.end <= marks.size and any column: Frame {
     lies_in(blocks, line, column)
       and identical(marks[span.start..span.end], marks_in(column.blocks))
   }
 }
 
-// Whether the blocks have a line, and this is the innermost of their columns around it.
+// Whether the blocks have a line, and this is its home among their columns.
 pub spec fn lies_in(blocks: [Block], line: Line, innermost: Frame?) -> Bool {
   any block in blocks { lies_inside(block, line, innermost) }
 }
@@ -89,9 +68,13 @@ pub spec fn lies_inside(block: Block, line: Line, innermost: Frame?) -> Bool {
     :paragraph(lines) | :continuation(lines) => innermost is none
       and any each in lines { identical(each, line) }
     :stack(inner) => lies_in(inner, line, innermost)
-    :columns(columns) => innermost is some(own) and any column in columns {
-      lies_in(column.blocks, line, own)
-        or (identical(column, own) and lies_in(column.blocks, line, none))
+    :columns(columns) => any column in columns {
+      if innermost is some(own) {
+        lies_in(column.blocks, line, own)
+          or (identical(column, own) and has_text(column) and lies_in(column.blocks, line, none))
+      } else {
+        not has_text(column) and lies_in(column.blocks, line, none)
+      }
     }
     :table(rows) => any row in rows {
       any cell in row {

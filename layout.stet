@@ -1,9 +1,7 @@
 // Where a document's characters are drawn. It numbers them just as the transcript does.
 
 import ./blocks { Block, Frame, Line }
-import ./edges {
-  is_home, is_reached, lies_in, lies_inside, reaches_nothing, rooms_in, rooms_of, way_beyond,
-}
+import ./edges { is_home, is_reached, lies_in, lies_inside, rooms_in, rooms_of, way_beyond }
 import ./events { Distance }
 import ./geometry { BadRect, Point, Rect, bounds, check, covers, hull }
 import ./grid { Grid }
@@ -87,10 +85,11 @@ pub fn Layout.edge_at(self, point: Point, slop: Distance) -> (Size, Way)? {
 
   claim if result is some((index, way)) {
     beyond == way and index < marks_in(@blocks).size and is_reached(@blocks, point, way, index)
-  } else if beyond is some(way) {
-    reaches_nothing(@blocks, point, way) and @hit(point)?.character is none
+  } else {
+    beyond is none or marks_in(@blocks).is_empty()
   }
 
+  proof text_needs_lines(@blocks)
   way = try @way_past(point, slop)
   number = try @line_at(point)
   index = try outermost(Span { start: 0, end: @characters }, way)
@@ -280,7 +279,7 @@ fn Builder.columns(edit self, columns: [Frame]) -> Region? {
       if @characters > start { written.push(region) } else { blank.push(region) }
     }
 
-    proof text_needs_lines(:stack(column.blocks))
+    proof text_needs_lines(column.blocks)
     own = Home { span: Span { start, end: @characters }, source: proof_only(column) }
     for edit home in @homes[first_line..] { home = home else own }
   }

@@ -2,7 +2,15 @@
 
 part of margins
 
-pub proof fn text_needs_lines(block: Block) {
+pub proof fn text_needs_lines(blocks: [Block]) {
+  claim marks_in(blocks).is_empty() or not stacked_in(blocks).is_empty()
+
+  prove every block in blocks { marks_of(block).is_empty() or not stacked(block).is_empty() } by {
+    block_needs_lines(block)
+  }
+}
+
+proof fn block_needs_lines(block: Block) {
   claim marks_of(block).is_empty() or not stacked(block).is_empty()
 
   match block {
@@ -10,7 +18,7 @@ pub proof fn text_needs_lines(block: Block) {
       prove every child in inner {
         marks_of(child).is_empty() or not stacked(child).is_empty()
       } by {
-        text_needs_lines(child)
+        block_needs_lines(child)
       }
     }
     :columns(columns) => {
@@ -20,7 +28,7 @@ pub proof fn text_needs_lines(block: Block) {
         prove every child in column.blocks {
           marks_of(child).is_empty() or not stacked(child).is_empty()
         } by {
-          text_needs_lines(child)
+          block_needs_lines(child)
         }
       }
     }

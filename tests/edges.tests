@@ -56,7 +56,7 @@ fn clicked(sheet: Sheet, edge_slop: F64, point: Point, clicks: Int) -> Selector 
   selector
 }
 
-test "a far pointer picks an edge of the text or of its column's line, and no other is changed" (
+test "a far pointer picks an edge of its column's text or of all the text, and no other is changed" (
   seed: Int,
   moves: Int,
 ) {
@@ -86,26 +86,16 @@ test "a far pointer picks an edge of the text or of its column's line, and no ot
     }
 
     nearest = listing.line_of(clicked(sheet, F64.infinity(), point, 1))
-    outermost = written[if is_below { written.size - 1 } else { 0 }]
-    line = if nearest.columns.all(column => outermost.columns.has(column)) {
-      outermost
-    } else {
-      nearest
-    }
-
-    wanted = if line.span.is_empty() {
-      plain
-    } else {
-      glyph = sheet.selectable()[if is_below { line.span.end - 1 } else { line.span.start }]
-      clicked(sheet, F64.infinity(), glyph.half(is_below), clicks)
-    }
-
+    homes = nearest.columns.filter(column => written.any(line => line.columns.has(column)))
+    text = written.filter(line => homes.all(column => line.columns.has(column)))
+    index = if is_below { text[text.size - 1].span.end - 1 } else { text[0].span.start }
+    wanted = clicked(sheet, F64.infinity(), sheet.selectable()[index].half(is_below), clicks)
     expect selector.span() == wanted.span() and selector.caret() == wanted.caret()
 
     // Rules 4 and 12, whichever line was wanted.
     if clicks == 1 {
       own = listing.line_of(selector)
-      expect nearest.columns.all(column => own.columns.has(column))
+      expect homes.all(column => own.columns.has(column))
       expect selector.span().start == if is_below { own.span.end } else { own.span.start }
     }
   }

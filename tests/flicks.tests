@@ -187,7 +187,7 @@ fn two_columns(first: Str, second: Str) -> Block {
   :columns([frame(first, 0, 0, 500), frame(second, 120, 0, 500)])
 }
 
-test "a far pointer stays in its column, at the edge of the nearest line" {
+test "a far pointer stays in its column, at the edge of that column's text" {
   var selector = Selector([two_columns("a b|c d|e f", "p q")])
   (x, y, place, caret, word) = each(
     (10, 77, 9, (30, 40), "f"),
@@ -209,9 +209,9 @@ test "a short column is measured with the long one beside it" {
   expect ends_of(selector) == (10, 10)
 }
 
-test "a far pointer passes over a blank line only in the column that has the end" {
+test "a far pointer passes over a blank line at the end of any column" {
   var selector = Selector([two_columns("a b|", "p q|")])
-  (x, word, caret) = each((10, "", (0, 20)), (130, "q", (150, 0)))
+  (x, word, caret) = each((10, "b", (30, 0)), (130, "q", (150, 0)))
   hold(edit selector, 2, x, 900)
   expect selector.text() == word
   hold(edit selector, 1, x, 900)
