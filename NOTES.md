@@ -1,11 +1,9 @@
 # Notes
 
 ## Open questions about the spec
-- **Should a drag far below one column go on into the next?** "A drag past the text" asks for the end
-  of the text, but rule 4 and SPEC.md keep a pointer in a margin to its own column, and that ticket
-  doesn't name them. So far below the first of two columns, a pointer picks the end of that column's
-  nearest line, and far above the second, the start of its nearest line. A flick there copies the
-  rest of the column, and not of the page. A table's cells aren't taken for columns.
+- **Where should a flick up stop, if its column begins with an accent whose letter ends the column
+  before?** Rule 14 asks for the start of the column, but that would part the two. The place before
+  the letter would break rules 4 and 12, so the pointer picks the place after the accent.
 
 ## Rules that must always hold
 1. What I copy is exactly what's highlighted, in reading order, with only separators added.
@@ -13,6 +11,7 @@
 3. A drag that I begin with a double click always includes that whole first word.
 4. When I point in a margin, I get the nearest line in that column, and not one in the next column.
    But a column with nothing to select never takes a pointer from one of its set that has something.
+   A far pointer keeps to its column too, and doesn't go on into the next.
 5. When I drag a handle, even past the other one, the other end stays put and the selection never
    vanishes.
 6. A press that stays in one place selects no more than the word or paragraph that it began on.
@@ -25,12 +24,13 @@
 11. No step or setting parts a letter from its accents.
 12. When I point far above or below the text, I never get a place partway along a line.
 13. Any other pointer picks the same, whatever distance is set as far.
+14. A far pointer never stops short of the end of its column's text, or going up, of its start.
 
 Rules 2 and 4 assume that what's drawn in a gap of a line is given as a character of that line, and
 that what floats beside a paragraph is in `:columns` with it. Rules 5 to 7 allow an end that a new
 layout puts inside one character to move out of it, as below. If a new layout has itself put the fixed
-end between a letter and an accent, rule 9 keeps it there. If rule 4 holds a far pointer to a line
-whose edge is between a letter and its accent, rule 12 allows the place after the accent.
+end between a letter and an accent, rule 9 keeps it there. If the edge of a far pointer's column is
+between a letter and its accent, rules 12 and 14 allow the place after the accent.
 
 ## Other rules
 - A press on an unselectable part starts a selection as a margin would, so a drag can begin on a
@@ -41,11 +41,11 @@ whose edge is between a letter and its accent, rule 12 allows the place after th
   Options changes that. Blank lines, lines of unselectable characters and empty cells count, but
   unselectable blocks and a column's spare room don't. For a handle, it's the point that the finger
   steers that's measured. Up to that distance, a pointer picks the nearest line at its own x.
-- A far pointer picks the end or the start of the text, in reading order, past any blank lines and
-  other cells. A click puts the caret beside the last or first character, and more clicks or a long
-  press take that character's word or paragraph, even if the word is a full stop or spaces.
-- If a far pointer's nearest line is in a column that doesn't have that character, it gets that
-  line's last or first character instead, or just the line if that's blank.
+- A far pointer picks the end or the start of its column's text, in reading order, past any blank
+  lines and other cells. A click puts the caret beside the last or first character, and more clicks
+  or a long press take that character's word or paragraph, even if that's a full stop or spaces.
+- Its column is the innermost one around its nearest line that has something to select. If there's
+  none, it goes to the edge of the whole text. A table's cells aren't taken for columns.
 - The gutter belongs to the nearer column. A column with no lines is its neighbors' margin. So is
   one with nothing to select, if another of its set has something. Its frame then doesn't count, but
   its lines are still measured to see whether a pointer is far.

@@ -41,7 +41,8 @@ pub fn Document.new(blocks: [Block], edge_slop: Distance) -> Document fails BadR
 pub fn Document.size(self) -> Size { @transcript.size() }
 
 // Returns the word or paragraph at a point. For `:character`, and on a blank line, it returns just
-// the nearest place, as an empty span. From far above or below the text, that's at an edge of it.
+// the nearest place, as an empty span. From far above or below the text, that's at an edge of
+// it, or of the point's column.
 pub fn Document.span_at(self, point: Point, unit: Unit) -> Span {
   claim result.end <= @size()
   claim if unit is :character {

@@ -18,7 +18,7 @@ import ./spans { Span }
 // The lines are in reading order. There's no root if there are no lines.
 pub type Layout {
   lines: List<PlacedLine>,
-  // For each line, the innermost column that it's in, if any.
+  // For each line, the innermost column around it that has something to select, if any.
   homes: List<Home?>,
   characters: Size,
   root: Region?,
@@ -78,8 +78,8 @@ pub fn Layout.hit(self, point: Point) -> Hit? {
 }
 
 // For a pointer that's more than `slop` below or above the text, returns the last or first
-// character, and the way that it has gone. If that would take it out of its column, it gets its own
-// line's instead. Returns none for any other pointer, or if there's no such character.
+// character of its nearest line's home, or else of all the text, and the way that it has gone.
+// Returns none for any other pointer, or if there's no text.
 pub fn Layout.edge_at(self, point: Point, slop: Distance) -> (Size, Way)? {
   spec beyond = way_beyond(@blocks, point, slop)
 
@@ -92,16 +92,9 @@ pub fn Layout.edge_at(self, point: Point, slop: Distance) -> (Size, Way)? {
   proof text_needs_lines(@blocks)
   way = try @way_past(point, slop)
   number = try @line_at(point)
-  index = try outermost(Span { start: 0, end: @characters }, way)
-  if @homes[number] is some(column) and not column.span.has(index) {
-    return (try outermost(@lines[number].span, way), way)
-  }
-
-  (index, way)
-}
-
-fn outermost(span: Span, way: Way) -> Size? {
-  if span.is_empty() { none } else if way is :forward { span.end - 1 } else { span.start }
+  text = @homes[number]?.span else Span { start: 0, end: @characters }
+  if text.is_empty() { return none }
+  (if way is :forward { text.end - 1 } else { text.start }, way)
 }
 
 fn Layout.way_past(self, point: Point, slop: Distance) -> Way? {
@@ -181,7 +174,7 @@ type Builder {
   claim @characters == @marks.size and are_numbered(@lines, @marks)
   claim @homes.size == @lines.size and every home in @homes {
     if home is some(column) {
-      column.span.end <= @marks.size
+      column.span.start < column.span.end <= @marks.size
         and identical(@marks[column.span.start..column.span.end], marks_in(column.source.blocks))
     }
   }
@@ -275,11 +268,14 @@ fn Builder.columns(edit self, columns: [Frame]) -> Region? {
     invariant are_columns(blank, @lines, columns, false)
 
     (first_line, start) = (@lines.size, @characters)
-    if @frame(column) is some(region) {
-      if @characters > start { written.push(region) } else { blank.push(region) }
+    proof text_needs_lines(column.blocks)
+    region = @frame(column) else continue
+    if @characters == start {
+      blank.push(region)
+      continue
     }
 
-    proof text_needs_lines(column.blocks)
+    written.push(region)
     own = Home { span: Span { start, end: @characters }, source: proof_only(column) }
     for edit home in @homes[first_line..] { home = home else own }
   }
@@ -390,7 +386,7 @@ spec fn Builder.has_added(self, before: Builder, added: [Mark]) -> Bool {
     and every number, line in before.lines { identical(@lines[number], line) }
 }
 
-// Whether each line that was added has its own column in a block, and the earlier ones kept theirs.
+// Whether each line that was added has its home in a block, and the earlier ones kept theirs.
 spec fn Builder.has_housed(self, before: Builder, block: Block) -> Bool {
   before.homes.size <= @homes.size and every number, home in @homes {
     if number < before.homes.size {
