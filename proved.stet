@@ -8,7 +8,7 @@ import ./geometry { BadRect, Rect }
 import ./handles { End }
 import ./marks { are_highlights, marks_in, texts_of }
 import ./openings { Opening, pick }
-import ./places { Way }
+import ./places { Ends, Way }
 import ./selector { Selector }
 import ./spans { Span }
 import ./steps { Stride }
@@ -126,6 +126,36 @@ pub fn drag_handle(edit selector: Selector, press: PointerEvent, later: [Pointer
 
 spec fn other_end(span: Span, held: End) -> Int {
   if held is :start { span.end } else { span.start }
+}
+
+// Touching a handle without moving it never changes what a later Shift-click selects. This makes
+// the same Shift-click with the touch and without it, and returns the ends that each leaves.
+// Returns none if the press took no handle, or the handle moved.
+pub fn touch_and_shift_click(
+  edit selector: Selector,
+  press: PointerEvent,
+  later: [PointerEvent],
+  click: PointerEvent,
+) -> (Ends?, Ends?)? {
+  proved require press.action is :down and not selector.is_dragging()
+  proved require every event in later { event.action is not :down }
+  proved require click.action is :down and click.pointer is :mouse and click.is_extending
+
+  claim if result is some((touched, untouched)) { touched == untouched }
+
+  var untouched = copy selector
+  selector.send(press)
+  if selector.held_handle() is none { return none }
+  for event in later {
+    invariant selector.is_only_touched_since(untouched)
+
+    selector.send(event)
+    if selector.span() != untouched.span() { return none }
+  }
+
+  selector.send(click)
+  untouched.send(click)
+  (selector.ends(), untouched.ends())
 }
 
 // Any step but the one to a line's edge reaches that edge of the document, if it's repeated once

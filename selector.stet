@@ -369,6 +369,13 @@ internal spec fn Selector.is_pinned_at(self, fixed: Int) -> Bool {
     and if @press is some(press) { press.gesture is :holding_handle(_, _) }
 }
 
+// Whether the selection is just as it was, and no pointer but one on a handle is down.
+internal spec fn Selector.is_only_touched_since(self, before: Selector) -> Bool {
+  @has_setup_of(before)
+    and identical(@selection, before.selection)
+    and if @press is some(press) { press.gesture is :holding_handle(_, _) }
+}
+
 internal spec fn Selector.tokens(self) -> [Token] { tokens_in(@blocks(), 0) }
 
 internal spec fn Selector.anchor(self) -> Span { @selection?.anchor else @span() }

@@ -216,6 +216,40 @@ test "a held handle keeps its other end, however the wraps move" (seed: Int, mov
   }
 }
 
+test "after any gestures, a touch on a handle doesn't change a Shift-click, however the wraps move" (
+  seed: Int,
+  moves: Int,
+) {
+  draft = Draft(seed)
+  var rng = random.new(moves)
+  var sheet = Sheet(draft, moves), last = PointerEvent { action: :up, point: at(0, 0), time: 0s }
+  var selector = Selector(sheet.blocks)
+  for _ in 0..10 {
+    for _ in 0..3 { meddle(edit selector, sheet, edit rng, edit last) }
+    for pointer in [Pointer.mouse, :finger(1), :finger(2)] {
+      send(edit selector, :cancel, last.point, pointer, last.time)
+    }
+
+    handles = selector.handles() else continue
+    bar = if rng.chance(0.5) { handles.start } else { handles.end }
+    point = Point { x: bar.x, y: bar.top + 10.0 }
+    var touched = copy selector
+    for action in [Action.down, :move, [Action.up, :cancel, :move][rng.below(3)]] {
+      send(edit touched, action, point, :finger(1), 1m)
+      if rng.chance(0.3) {
+        sheet = Sheet(draft, rng.below(1_000_000))
+        touched.set_blocks(sheet.blocks)
+        selector.set_blocks(sheet.blocks)
+      }
+    }
+
+    last = PointerEvent { ..last, action: :down, point: anywhere(sheet, edit rng), pointer: :mouse }
+    touched.send(PointerEvent { ..last, is_extending: true })
+    selector.send(PointerEvent { ..last, is_extending: true })
+    expect touched.ends() == selector.ends() and touched.caret() == selector.caret()
+  }
+}
+
 test "no press changes the selection by staying still, however the wraps move" (
   seed: Int,
   moves: Int,
