@@ -25,6 +25,7 @@
 12. When I point far above or below the text, I never get a place partway along a line.
 13. Any other pointer picks the same, whatever distance is set as far.
 14. A far pointer never stops short of the end of its column's text, or going up, of its start.
+15. Touching a handle without moving it never changes what a later Shift-click selects.
 
 Rules 2 and 4 assume that what's drawn in a gap of a line is given as a character of that line, and
 that what floats beside a paragraph is in `:columns` with it. Rules 5 to 7 allow an end that a new
@@ -77,7 +78,7 @@ between a letter and its accent, rules 12 and 14 allow the place after the accen
   changes nothing more until the pointer leaves its allowance, or picks something other than what's
   now at the point where it went down.
 - A Shift-click extends from where the selection began, in the same unit, and isn't counted as a
-  click.
+  click. Once a handle has moved, even there and back, it extends from the other end by characters.
 - A long press isn't counted as a tap, and nor is a touch that moves a handle.
 - A handle that's dragged exactly onto the other stays where it last was.
 - A finger is ignored while another pointer is down, though a second one stops a long press that

@@ -216,7 +216,8 @@ pub fn pick_and_drag_through_layouts(
 
   picked = try pick(edit selector, opening)
   for step in later {
-    invariant plain(selector.tokens()) == plain(first) and selector.next_tick() is none
+    invariant plain(selector.tokens()) == plain(first)
+    invariant selector.next_tick() is none and selector.held_handle() is none
     invariant includes(selector.tokens(), selector.anchor(), first, picked)
 
     spec before = selector
@@ -267,10 +268,12 @@ pub fn drag_handle_through_layouts(edit selector: Selector, later: [Step]) -> Bo
   }
 
   for step in later {
-    invariant selector.is_pinned_at(selector.anchor().start)
-    invariant if is_divided_alike {
-      divides_alike(first, fixed, selector.tokens())
-        and parts_alike(first, fixed, bytes_before(selector.tokens(), selector.anchor().start))
+    invariant if is_divided_alike { divides_alike(first, fixed, selector.tokens()) }
+    invariant any end in [selector.span().start, selector.span().end] {
+      selector.is_pinned_at(end)
+        and if is_divided_alike {
+          parts_alike(first, fixed, bytes_before(selector.tokens(), end))
+        }
     }
 
     spec before = selector

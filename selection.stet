@@ -20,14 +20,12 @@ pub type Selection {
   pub readonly span: Span,
   // The anchor in the transcript's offsets, by which it's found in a new layout.
   anchor_offsets: Extent,
-  // It's away from the anchor, unless a finger has taken the other handle and not yet moved it.
+  // It's the end that was last away from the anchor.
   free: End = :end,
   // It's none only if there's no text to select.
   pub readonly caret: Caret?,
   // The x that a run of line steps keeps.
   run_x: F64? = none,
-  // Whether it began with its ends being set, and not with a pointer or Select All.
-  was_set: Bool = false,
 }
   claim @span.start <= @anchor.start and @anchor.end <= @span.end
 
@@ -62,7 +60,7 @@ pub fn Selection.set(document: Document, to: Ends, caret: Caret?) -> Selection {
   claim result.fits(document.transcript.tokens) and result.ends() == to
   claim result.caret == caret
 
-  made = Selection { ..Selection.between(document, to.fixed, to.free), caret, was_set: true }
+  made = Selection { ..Selection.between(document, to.fixed, to.free), caret }
   if not made.span.is_empty() { return made }
   Selection { ..made, anchor_offsets: document.offsets_picked(made.span, caret) }
 }
@@ -145,22 +143,10 @@ pub fn Selection.carried(self, from: Transcript, document: Document) -> Selectio
   Selection { ..kept, caret, run_x: none }
 }
 
+// Takes in what a pointer has reached. Back at the anchor, the free end stays the same.
 pub fn Selection.extend(edit self, document: Document, point: Point) {
-  @reach(document, @anchor.union(document.span_at(point, @unit)))
-}
-
-// What was set extends from its fixed end, even if a finger has since touched that end's handle.
-pub fn Selection.shift_click(edit self, document: Document, point: Point) {
-  if @was_set and @free != @unanchored_end() and not @span.is_empty() { @hold(document, @free) }
-  @extend(document, point)
-}
-
-// Takes the span that a pointer has reached. Back at the anchor, the free end stays the same.
-fn Selection.reach(edit self, document: Document, span: Span) {
-  proved require span.start <= @anchor.start and @anchor.end <= span.end
-
-  @span = span
-  if span != @anchor { @free = @unanchored_end() }
+  @span = @anchor.union(document.span_at(point, @unit))
+  if @span != @anchor { @free = @unanchored_end() }
   @caret = Caret.of(document, @ends())
   @run_x = none
 }
@@ -203,31 +189,20 @@ pub fn Selection.step(edit self, document: Document, way: Way, stride: Stride, i
   @run_x = to.run_x
 }
 
-// Anchors the selection at its other end, so that this one can be moved.
-pub fn Selection.hold(edit self, document: Document, end: End) {
-  held = match end {
-    :start => Selection.between(document, @span.end, @span.start)
-    :end => Selection.between(document, @span.start, @span.end)
-  }
-
-  self = Selection {
-    ..self,
-    anchor: held.anchor,
-    unit: held.unit,
-    anchor_offsets: held.anchor_offsets,
-  }
-}
-
 // Returns the end that's away from the anchor.
-pub fn Selection.unanchored_end(self) -> End {
+fn Selection.unanchored_end(self) -> End {
   if @span.start < @anchor.start { :start } else { :end }
 }
 
-// Moves the free end, which may cross the anchor. Right at the anchor it stays where it was, since
-// an empty selection would have no handles.
-pub fn Selection.move_handle(edit self, document: Document, point: Point) {
-  span = @anchor.union(document.span_at(point, :character))
-  if not span.is_empty() and span != @span { @reach(document, span) }
+// Moves one end and anchors the selection at the other, which it may cross. Returns which end it
+// then is. Nothing changes unless it really moves, and right at the other end it stays where it
+// was, since an empty selection would have no handles.
+pub fn Selection.move_handle(edit self, document: Document, held: End, point: Point) -> End {
+  (fixed, from) = if held is :start { (@span.end, @span.start) } else { (@span.start, @span.end) }
+  to = document.span_at(point, :character).start
+  if to == from or to == fixed { return held }
+  self = Selection.between(document, fixed, to)
+  @free
 }
 
 // Whether it's inside this text, and its anchor's offsets are where its anchor is.
@@ -256,7 +231,7 @@ pub spec fn Selection.steps_left(
 }
 
 // Whether something is selected, and the anchor is just one end of it.
-pub spec fn Selection.is_pinned(self) -> Bool {
+spec fn Selection.is_pinned(self) -> Bool {
   @anchor.is_empty()
     and not @span.is_empty()
     and (@span.start == @anchor.start or @span.end == @anchor.end)

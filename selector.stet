@@ -28,8 +28,8 @@ pub type Selector {
   claim if @press?.gesture is some(:resting(_, _, some(word))) {
     word.fits(@document.transcript.tokens)
   }
-  claim if @press?.gesture is some(:holding_handle(_, _)) {
-    @selection is some(selection) and selection.is_pinned()
+  claim if @press?.gesture is some(:holding_handle(_, _, _)) {
+    @selection is some(selection) and not selection.span.is_empty()
   }
   claim identical(@document.edge_slop, @options.edge_slop)
   claim every method except [set_blocks] { @has_setup_of(old self) }
@@ -43,8 +43,9 @@ type Gesture =
   | holding_unit(Point)
   // A single click or a Shift-click at this point, which hasn't yet pointed anywhere else.
   | holding_place(Point)
-  // A finger on a handle. It has the point where it went down, until it points anywhere else.
-  | holding_handle(Grip, Point?)
+  // A finger on this end's handle. It has the point where it went down, until it points anywhere
+  // else.
+  | holding_handle(End, Grip, Point?)
   // A finger at this point, which will be a long press at this time unless it taps or scrolls. It
   // keeps the word that it went down on, which is none if a new layout has lost that.
   | resting(Point, Duration, Selection?)
@@ -96,6 +97,7 @@ pub fn Selector.set_blocks(edit self, blocks: [Block]) fails BadRect {
   }
 
   claim if (old self).next_tick() is none { @next_tick() is none }
+  claim if (old self).held_handle() is none { @held_handle() is none }
   claim if succeeds
       and not @span().is_empty()
       and (old self).is_pinned_at((old self).span().start) {
@@ -186,7 +188,7 @@ pub fn Selector.caret(self) -> Handle? { @selection?.caret?.bar(@document) }
 
 // Returns the handle that a finger is holding. That changes when it crosses the other.
 pub fn Selector.held_handle(self) -> End? {
-  if @press?.gesture is some(:holding_handle(_, _)) { @selection?.unanchored_end() } else { none }
+  if @press?.gesture is some(:holding_handle(held, _, _)) { held } else { none }
 }
 
 // Returns the text to copy.
@@ -274,7 +276,7 @@ fn Selector.press_mouse(edit self, event: PointerEvent) {
   gesture: Gesture = if event.is_extending {
     @clicks.reset()
     if edit @selection is some(selection) {
-      selection.shift_click(@document, event.point)
+      selection.extend(@document, event.point)
     } else {
       @selection = Selection.begin(@document, event.point, :character)
     }
@@ -297,8 +299,7 @@ fn Selector.press_finger(edit self, event: PointerEvent) {
     @selection = Selection.begin(@document, event.point, unit)
     :holding_unit(event.point)
   } else if grab(@document, @span(), event.point, @options.handle_reach) is some((which, grip)) {
-    if edit @selection is some(selection) { selection.hold(@document, which) }
-    :holding_handle(grip, event.point)
+    :holding_handle(which, grip, event.point)
   } else {
     word = Selection.begin(@document, event.point, :word)
     :resting(event.point, event.time + @options.long_press_time, word)
@@ -310,21 +311,22 @@ fn Selector.press_finger(edit self, event: PointerEvent) {
 fn Selector.drag(edit self, event: PointerEvent) {
   press = @press else return
   @clicks.drag(event, @options)
+  unit = @selection?.unit else :character
   match press.gesture {
     :holding_unit(origin) if is_still_at(origin, event, @options) => {}
     :holding_place(origin)
-      if is_still_at(origin, event, @options) and @picks_alike(origin, event.point) => {}
+      if is_still_at(origin, event, @options) and @picks_alike(origin, event.point, unit) => {}
     :holding_unit(_) | :holding_place(_) | :selecting => {
       @press = Press { ..press, gesture: :selecting }
       if edit @selection is some(selection) { selection.extend(@document, event.point) }
     }
-    :holding_handle(grip, some(origin))
+    :holding_handle(_, grip, some(origin))
       if is_still_at(origin, event, @options)
-        and @picks_alike(grip.aim(origin), grip.aim(event.point)) => {}
-    :holding_handle(grip, _) => if edit @selection is some(selection) {
-      @press = Press { ..press, gesture: :holding_handle(grip, none) }
+        and @picks_alike(grip.aim(origin), grip.aim(event.point), :character) => {}
+    :holding_handle(held, grip, _) => if edit @selection is some(selection) {
       before = selection.span
-      selection.move_handle(@document, grip.aim(event.point))
+      now_held = selection.move_handle(@document, held, grip.aim(event.point))
+      @press = Press { ..press, gesture: :holding_handle(now_held, grip, none) }
 
       // A finger that nudges a handle and takes hold again isn't a double tap.
       if selection.span != before { @clicks.reset() }
@@ -336,8 +338,7 @@ fn Selector.drag(edit self, event: PointerEvent) {
 
 // Whether a drag would reach the same text from either point. It's asked of the layout as it is
 // now, so that text which has moved under a pointer isn't taken for a move of the pointer.
-fn Selector.picks_alike(self, a: Point, b: Point) -> Bool {
-  unit = @selection?.unit else :character
+fn Selector.picks_alike(self, a: Point, b: Point, unit: Unit) -> Bool {
   @document.span_at(a, unit) == @document.span_at(b, unit)
 }
 
@@ -358,22 +359,22 @@ fn Selector.abandon_press(edit self) {
 // The blocks that it was last given.
 internal spec fn Selector.blocks(self) -> [Block] { @document.layout.blocks }
 
-// Whether something is selected, with one end at `fixed`, and no pointer but one on a handle is
-// down.
+// Whether something is selected, with one end at `fixed`, and no pointer but one on the other end's
+// handle is down.
 internal spec fn Selector.is_pinned_at(self, fixed: Int) -> Bool {
-  @selection is some(selection)
-    and selection.anchor.start == fixed
-    and selection.anchor.end == fixed
-    and not selection.span.is_empty()
-    and (selection.span.start == fixed or selection.span.end == fixed)
-    and if @press is some(press) { press.gesture is :holding_handle(_, _) }
+  span = @span()
+  not span.is_empty()
+    and (span.start == fixed or span.end == fixed)
+    and if @press is some(press) {
+      press.gesture is :holding_handle(held, _, _) and (held is :start) == (span.end == fixed)
+    }
 }
 
 // Whether the selection is just as it was, and no pointer but one on a handle is down.
 internal spec fn Selector.is_only_touched_since(self, before: Selector) -> Bool {
   @has_setup_of(before)
     and identical(@selection, before.selection)
-    and if @press is some(press) { press.gesture is :holding_handle(_, _) }
+    and if @press is some(press) { press.gesture is :holding_handle(_, _, _) }
 }
 
 internal spec fn Selector.tokens(self) -> [Token] { tokens_in(@blocks(), 0) }
@@ -463,9 +464,12 @@ internal spec fn Selector.has_picked(self, origin: Point, unit: Unit) -> Bool {
   @is_unit_at(origin, unit, @span()) and @is_anchored_at(@span()) and @is_holding(@span(), origin)
 }
 
-// Whether the selection grew from `first`, and no finger is about to replace it.
+// Whether the selection grew from `first`, and no finger is about to replace or move it.
 internal spec fn Selector.is_anchored_at(self, first: Span) -> Bool {
-  @selection is some(selection) and selection.anchor == first and @next_tick() is none
+  @selection is some(selection)
+    and selection.anchor == first
+    and @next_tick() is none
+    and @held_handle() is none
 }
 
 // Whether just `picked` is selected, and any press that's down is holding it at `origin`.
