@@ -1,6 +1,6 @@
 // Steps to a line's edge, and from one line to another.
 
-import ../textselect { Block, Frame, Selector, Way }
+import ../textselect { Block, Frame, Line, Selector, Way }
 import ../samples { frame, grid, line, paragraph, rect }
 import ./readers { caret_of, click, drawn, ends_of, extend, page, send }
 
@@ -142,6 +142,87 @@ test "a line step from an empty cell leaves its row, and an edge belongs to the 
   selector.step(way, :line)
   expect ends_of(selector)?.1 == (if way is :forward { 6 } else { 1 })
   expect caret_of(selector) == (100, top)
+}
+
+// A table with no padding, in which each figure is against its cell's right edge.
+fn figures(rows: [Str], y: Int = 0) -> Block {
+  var made = List<List<Frame>>()
+  for row in rows {
+    var cells = List<Frame>()
+    for text in row.split(',') {
+      (x, top) = (100 * cells.size, y + 20 * made.size)
+      blocks = [paragraph(text, x + 100 - 10 * text.size, top)]
+      cells.push(Frame { ..frame("", x, top), blocks })
+    }
+
+    made.push(cells)
+  }
+
+  :table(made)
+}
+
+test "line steps from after a right-aligned figure keep to its column" {
+  var selector = Selector([figures(["12,34", "56,78", "90,11"])])
+  click(edit selector, 99, 5)
+  for (way, top) in [(Way.forward, 20), (Way.forward, 40), (Way.back, 20)] {
+    selector.step(way, :line)
+    expect caret_of(selector) == (100, top)
+  }
+
+  expect extend(edit selector, :back, :line_edge) == "56"
+}
+
+test "a line step from a cell's left edge keeps to its column" {
+  var selector = Selector([grid(["12,34", "56,78", "90,11"])])
+  click(edit selector, 101, 5)
+  selector.step(:forward, :line)
+  expect extend(edit selector, :forward, :line_edge) == "78"
+}
+
+test "a line step from the start of a right-to-left cell keeps to its column" {
+  rows = List.filled_by(2, row => List.filled_by(2, column => {
+    (x, y) = (100 - 100 * column, 20 * row)
+    letter = Line {
+      ..line(["א", "ב", "ג", "ד"][2 * row + column], x + 90, y),
+      direction: :right_to_left,
+    }
+
+    Frame { ..frame("", x, y), blocks: [:paragraph([letter])] }
+  }))
+
+  var selector = Selector([:table(rows)])
+  click(edit selector, 98, 5)
+  selector.step(:forward, :line)
+  expect extend(edit selector, :forward, :line_edge) == "ד"
+}
+
+test "a run keeps its side past a cell with nothing to select, and into another table" {
+  var selector =
+    Selector([figures(["1,2", "#,3", "4,5"]), paragraph("a", 0, 60), figures(["6,7"], 80)])
+  click(edit selector, 99, 5)
+  for caret in [(190, 20), (100, 40), (10, 60), (100, 80)] {
+    selector.step(:forward, :line)
+    expect caret_of(selector) == caret
+  }
+}
+
+test "a shared edge belongs to the right cell, for a pointer or a run that began at no cell's edge" {
+  wide = Frame { rect: rect(0, 0, 200, 20), blocks: [paragraph("0123456789")] }
+  above = each(paragraph("0123456789"), Block.table([[wide]]))
+  var selector = Selector([above, figures(["12,34"], 20)])
+  click(edit selector, 99, 5)
+  selector.step(:forward, :line)
+  expect caret_of(selector) == (180, 20)
+  click(edit selector, 100, 25)
+  expect caret_of(selector) == (180, 20)
+}
+
+test "an edge that lies inside the next cell isn't shared" {
+  overlapping: Block = :table([[frame("a", 0, 20), frame("b", 99, 20)]])
+  var selector = Selector([figures(["12"]), overlapping])
+  click(edit selector, 99, 5)
+  selector.step(:forward, :line)
+  expect caret_of(selector) == (99, 20)
 }
 
 test "a cell that spans rows is only entered with its first row" {
