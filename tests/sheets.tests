@@ -13,9 +13,10 @@ pub data Print { number: Int?, rect: Rect, direction: Direction, room: Rect }
 
 pub data Sheet { blocks: List<Block>, prints: List<Print>, width: Int, height: Int }
 
-pub fn Sheet.new(draft: Draft, wraps: Int) -> Sheet {
-  var setter = Setter { rng: random.new(wraps) }
-  width = width_of(draft.parts)
+// On a tight sheet, frames share their edges, and each line is against one edge of its frame.
+pub fn Sheet.new(draft: Draft, wraps: Int, is_tight: Bool = false) -> Sheet {
+  var setter = Setter { rng: random.new(wraps), is_tight }
+  width = setter.width_of(draft.parts)
   blocks = setter.blocks(draft.parts, 0, width)
   Sheet { blocks, prints: take setter.prints, width, height: setter.y }
 }
@@ -77,27 +78,29 @@ fn overlaps(a: Rect, b: Rect) -> Bool {
   a.left < b.right and b.left < a.right and a.top < b.bottom and b.top < a.bottom
 }
 
-// A line holds five glyphs and a hyphen, each 10 wide and 20 tall. Frames are 10 apart.
+// A line holds five glyphs and a hyphen, each 10 wide and 20 tall.
 const longest_line = 5
 const text_width = 70
-const gutter = 10
 
-fn width_of(parts: [Part]) -> Int {
+type Setter { rng: Rng, is_tight: Bool, prints: List<Print> = [], y: Int = 0 }
+
+// How far apart frames are.
+fn Setter.gutter(self) -> Int { if @is_tight { 0 } else { 10 } }
+
+fn Setter.width_of(self, parts: [Part]) -> Int {
   widths = parts.map(part => match part {
     :paragraph(_) => text_width
-    :flowing(_) => 2 * text_width + gutter
-    :stack(inner) => width_of(inner)
-    :hidden(inner) => width_of([inner])
-    :columns(columns) => columns.size * (widest(columns) + gutter)
-    :table(rows) => 3 * (widest(rows.flat_map(cells => cells)) + gutter)
+    :flowing(_) => 2 * text_width + @gutter()
+    :stack(inner) => @width_of(inner)
+    :hidden(inner) => @width_of([inner])
+    :columns(columns) => columns.size * (@widest(columns) + @gutter())
+    :table(rows) => 3 * (@widest(rows.flat_map(cells => cells)) + @gutter())
   })
 
   max(widths.max() else 0, text_width)
 }
 
-fn widest(frames: [List<Part>]) -> Int { frames.map(parts => width_of(parts)).max() else 0 }
-
-type Setter { rng: Rng, prints: List<Print> = [], y: Int = 0 }
+fn Setter.widest(self, frames: [List<Part>]) -> Int { frames.map(parts => @width_of(parts)).max() else 0 }
 
 // A line before it has been put anywhere.
 type Cut { glyphs: List<Glyph>, ending: LineEnding }
@@ -118,9 +121,9 @@ fn Setter.blocks(edit self, parts: [Part], left: Int, width: Int) -> List<Block>
       :flowing(prose) => blocks.push(@flow(prose, left))
       :stack(inner) => blocks.push(:stack(@blocks(inner, left, width)))
       :hidden(inner) => blocks.push(:unselectable(:stack(@blocks([inner], left, width))))
-      :columns(columns) => blocks.push(:columns(@frames(columns, left, widest(columns))))
+      :columns(columns) => blocks.push(:columns(@frames(columns, left, @widest(columns))))
       :table(rows) => {
-        cell_width = widest(rows.flat_map(cells => cells))
+        cell_width = @widest(rows.flat_map(cells => cells))
         var made = List<List<Frame>>()
         for cells in rows { made.push(@frames(cells, left, cell_width)) }
         blocks.push(:table(made))
@@ -135,7 +138,7 @@ fn Setter.frames(edit self, contents: [List<Part>], first_left: Int, width: Int)
   top = @y
   var frames = List<Frame>(), bottom = top + 20
   for number, parts in contents {
-    left = first_left + number * (width + gutter)
+    left = first_left + number * (width + @gutter())
     @y = top
     blocks = @blocks(parts, left, width)
     frames.push(Frame { rect: rect(left, top, left + width, @y), blocks })
@@ -150,7 +153,7 @@ fn Setter.frames(edit self, contents: [List<Part>], first_left: Int, width: Int)
 // Each column's frame ends with its own text.
 fn Setter.flow(edit self, prose: Prose, left: Int) -> Block {
   (first, second) = @wrap(prose)
-  (top, next) = (@y, left + text_width + gutter)
+  (top, next) = (@y, left + text_width + @gutter())
   start: Block = :paragraph(@lines(first, prose, left, text_width))
   first_bottom = replace(edit @y, top)
   rest: Block = :continuation(@lines(second, prose, next, text_width))
@@ -204,8 +207,10 @@ fn Setter.lines(edit self, cuts: [Cut], prose: Prose, left: Int, width: Int) -> 
 fn Setter.line(edit self, cut: Cut, is_right_to_left: Bool, room: Rect) -> Line {
   direction: Direction = if is_right_to_left { :right_to_left } else { :left_to_right }
   directions = cut.glyphs.map(glyph => direction_of(glyph) else direction)
-  (left, top) = (room.left + 5.0, room.top + 1.0)
-  bounds = Rect { left, top, right: left + 10.0 * F64(cut.glyphs.size), bottom: top + 20.0 }
+  width = 10.0 * F64(cut.glyphs.size)
+  left = if @is_tight { [room.left, room.right - width][@rng.below(2)] } else { room.left + 5.0 }
+  top = room.top + 1.0
+  bounds = Rect { left, top, right: left + width, bottom: top + 20.0 }
 
   var characters = List<Character>()
   for index, glyph in cut.glyphs {

@@ -43,7 +43,14 @@ fn Listed.is_across_a_row_from(self, other: Listed) -> Bool {
   @seats.any(own => other.seats.any(seat => seat.row == own.row and seat.cell != own.cell))
 }
 
-fn Listing.next(self, from: Listed, way: Way, x: F64) -> Listed? {
+// A run of line steps has an x, and may have begun in a cell that has its own edge there.
+data Run { x: F64, began_in: Rect? }
+
+fn Run.is_on_its_side(self, cell: Rect) -> Bool {
+  @began_in is some(own) and if own.left == @x { cell.left == @x } else { cell.right == @x }
+}
+
+fn Listing.next(self, from: Listed, way: Way, run: Run) -> Listed? {
   var open = match way {
     :forward => @lines.filter(each => each.start > from.start)
     :back => @lines.filter(each => each.start < from.start).reversed()
@@ -53,8 +60,11 @@ fn Listing.next(self, from: Listed, way: Way, x: F64) -> Listed? {
   var depth = 0
   while (try open.first()).seats.get(depth) is some(first) {
     seats = open.filter_map(each => each.seats.get(depth)).filter(seat => seat.row == first.row)
-    nearest =
-      try seats.min_by(seat => (max(max(seat.rect.left - x, x - seat.rect.right), 0.0), -seat.cell))
+    nearest = try seats.min_by(seat => {
+      distance = max(max(seat.rect.left - run.x, run.x - seat.rect.right), 0.0)
+      (distance, not run.is_on_its_side(seat.rect), -seat.cell)
+    })
+
     open.retain(each => each.seats.has(nearest))
     depth += 1
   }
@@ -71,7 +81,7 @@ type Model {
   caret: Handle,
   // The character that the caret is beside.
   beside: Int = 0,
-  x: F64? = none,
+  run: Run? = none,
 }
 
 fn bar(print: Print, is_after: Bool) -> Handle {
@@ -114,7 +124,8 @@ fn Model.step(edit self, way: Way, stride: Stride, is_extending: Bool) {
   ahead = if is_forward { range(@free, @prints.size) } else { range(0, @free).reversed() }
   own = @listing.lines.first_where(each => each.start <= @beside < each.end)
     else panic("it's listed")
-  x = @x.take() else @caret.x
+  began_in = own.seats.last_where(seat => [seat.rect.left, seat.rect.right].has(@caret.x))?.rect
+  run = @run.take() else Run { x: @caret.x, began_in }
   match stride {
     :character if not is_extending and @fixed != @free =>
       @pass_to(if is_forward { max(@fixed, @free) } else { min(@fixed, @free) })
@@ -126,8 +137,13 @@ fn Model.step(edit self, way: Way, stride: Stride, is_extending: Bool) {
       @pass_to(if is_forward { span.end } else { span.start })
     }
     :line => {
-      if @listing.next(own, way, x) is some(next) { @click_on(next, x) } else { @pass_to(edge) }
-      @x = x
+      if @listing.next(own, way, run) is some(next) {
+        @click_on(next, run.x)
+      } else {
+        @pass_to(edge)
+      }
+
+      @run = run
     }
     :line_edge => @stand(if is_forward { own.end - 1 } else { own.start }, is_forward)
     :document_edge => @pass_to(edge)
@@ -149,7 +165,7 @@ fn Model.click_on(edit self, listed: Listed, x: F64) {
 
 test "steps go where the model's do, and highlight what they copy" (seed: Int, moves: Int) {
   draft = Draft(seed)
-  sheet = Sheet(draft, moves)
+  sheet = Sheet(draft, moves, is_tight: each(false, true))
   var model = Model.of(sheet) else return
   var selector = Selector(sheet.blocks), rng = random.new(moves)
   for _ in 0..30 {
@@ -162,7 +178,7 @@ test "steps go where the model's do, and highlight what they copy" (seed: Int, m
 
       model.stand(index, is_after)
       model.fixed = model.free
-      model.x = none
+      model.run = none
     }
 
     way = Way.all[rng.below(2)]
@@ -172,6 +188,30 @@ test "steps go where the model's do, and highlight what they copy" (seed: Int, m
     model.step(way, stride, is_extending)
     expect ends_of(selector) == (model.fixed, model.free) and selector.caret() == model.caret
     _ = sheet.seen(selector, draft)
+  }
+}
+
+test "on a tight sheet, line steps from either edge of any line go where the model's do" (
+  seed: Int,
+  wraps: Int,
+) {
+  sheet = Sheet(Draft(seed), wraps, is_tight: true)
+  start = Model.of(sheet) else return
+  for listed in start.listing.lines {
+    for (index, is_after) in [(listed.start, false), (listed.end - 1, true)] {
+      var selector = Selector(sheet.blocks), model = copy start
+      point = model.prints[index].half(is_after)
+      for action in [Action.down, Action.up] {
+        selector.send(PointerEvent { action, point, time: 0s })
+      }
+
+      model.stand(index, is_after)
+      for way in [Way.forward, :forward, :forward, :back, :back, :back, :back, :back] {
+        selector.step(way, :line)
+        model.step(way, :line, false)
+        expect ends_of(selector) == (model.free, model.free) and selector.caret() == model.caret
+      }
+    }
   }
 }
 
