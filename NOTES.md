@@ -55,7 +55,8 @@ between a letter and its accent, rules 12 and 14 allow the place after the accen
   short that is, and then that row's nearest cell. A row with no cells doesn't count.
 - A cell that spans rows belongs to each of them, but doesn't make them taller. A row whose cells
   all span has the room that the rows above and below it leave.
-- An edge that two lines, rows, cells or characters share belongs to the lower or right one.
+- An edge that two lines, rows, cells or characters share belongs to the lower or right one,
+  except for some line steps, as below.
 - Where one line or column lies inside another, a pointer that's on both gets the inner one.
 - A word is a run of letters, digits and underscores, with any marks on them. It keeps an apostrophe
   between letters or underscores, and a point or comma between digits. A run of spaces is a word,
@@ -123,6 +124,9 @@ between a letter and its accent, rules 12 and 14 allow the place after the accen
   that by the nearest cell that has. For steps, a cell that spans rows is only in its first row.
 - A run of line steps keeps its x until anything else sets the ends or a new layout comes, even if
   it has reached the document's edge.
+- Where that x is on an edge that two cells share, and the run began in a cell with its own edge
+  there, it keeps to that cell's side, even in another table. If it began in several, the innermost
+  decides. A cell with no width has no side.
 - A line step or a step to a line's edge treats an accent that has wrapped as a pointer does, unless
   that would go against the step. It then takes the other side of that letter. As after a click, the
   caret is on the line that was picked, beside the part of the letter that's there.

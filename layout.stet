@@ -12,7 +12,7 @@ import ./margins {
 import ./marks { Mark, are_highlights, line_rect, marks_in, marks_of, marks_on }
 import ./placed { Hit, PlacedLine }
 import ./places { Way }
-import ./regions { Region, rects_of }
+import ./regions { Region, Track, rects_of }
 import ./spans { Span }
 
 // The lines are in reading order. There's no root if there are no lines.
@@ -106,9 +106,14 @@ fn Layout.way_past(self, point: Point, slop: Distance) -> Way? {
 // Returns the number of the line that `hit` would be on.
 pub fn Layout.line_at(self, point: Point) -> Size? { @root?.line_at(point) }
 
+// Returns the track of a run of line steps that begins at x on a line.
+pub fn Layout.track_from(self, line: Size, x: F64) -> Track {
+  (@root else panic("there's a line, so there's a root")).track_from(line, x)
+}
+
 // Returns the number of the line that a line step leads to, or none if there's nowhere further.
-pub fn Layout.next_line(self, from: Size, way: Way, x: F64) -> Size? {
-  (try @root).next_line(@lines, from, way, x)
+pub fn Layout.next_line(self, from: Size, way: Way, track: Track) -> Size? {
+  (try @root).next_line(@lines, from, way, track)
 }
 
 pub fn Layout.line(self, number: Size) -> read PlacedLine { @lines[number] }

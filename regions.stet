@@ -78,9 +78,31 @@ pub fn Region.line_at(self, point: Point) -> Size {
   }
 }
 
-// Returns the first line here that's beyond `from` and has something to select, as a step with the
-// caret at x comes to them. The step may begin inside this region, or outside it.
-pub fn Region.next_line(self, lines: [PlacedLine], from: Size, way: Way, x: F64) -> Size? {
+// What a run of line steps keeps to: the x that it began with, and which side of that it takes
+// where two cells share an edge there.
+pub data Track { x: F64, keeps_left: Bool }
+
+// Returns the track of a run that begins at x on a line.
+pub fn Region.track_from(self, line: Size, x: F64) -> Track {
+  Track { x, keeps_left: @cell_with_edge(line, x) is some(cell) and cell.left < x }
+}
+
+// Returns the innermost cell around a line that has its own left or right edge at x.
+fn Region.cell_with_edge(self, line: Size, x: F64) -> Rect? {
+  match @content {
+    :line(_) => none
+    :group(_, parts) => parts[part_with(parts, line)].cell_with_edge(line, x)
+    :table(_, parts) => {
+      cell = parts[part_with(parts, line)]
+      if cell.cell_with_edge(line, x) is some(inner) { return inner }
+      if cell.rect.left == x or cell.rect.right == x { cell.rect } else { none }
+    }
+  }
+}
+
+// Returns the first line here that's beyond `from` and has something to select, as a step along the
+// track comes to them. The step may begin inside this region, or outside it.
+pub fn Region.next_line(self, lines: [PlacedLine], from: Size, way: Way, track: Track) -> Size? {
   claim if result is some(number) { is_beyond(number, from, way) }
 
   match @content {
@@ -90,7 +112,7 @@ pub fn Region.next_line(self, lines: [PlacedLine], from: Size, way: Way, x: F64)
     :group(_, parts) => {
       var at: Int = part_with(parts, from)
       while parts.get(at) is some(part) {
-        if part.next_line(lines, from, way, x) is some(number) { return number }
+        if part.next_line(lines, from, way, track) is some(number) { return number }
         at += way.sign
       }
 
@@ -102,12 +124,12 @@ pub fn Region.next_line(self, lines: [PlacedLine], from: Size, way: Way, x: F64)
 
       // A cell is left for another row, and never for its neighbor.
       if @first_line() <= from <= @last_line() {
-        if parts[own].next_line(lines, from, way, x) is some(number) { return number }
+        if parts[own].next_line(lines, from, way, track) is some(number) { return number }
         row += way.sign
       }
 
       while grid.listed_in(row) is some(cells) {
-        if enter_row(parts[cells.start..cells.end], lines, from, way, x) is some(number) {
+        if enter_row(parts[cells.start..cells.end], lines, from, way, track) is some(number) {
           return number
         }
 
@@ -123,15 +145,18 @@ fn is_beyond(line: Size, from: Size, way: Way) -> Bool {
   if way is :forward { line > from } else { line < from }
 }
 
-// A row is entered by the cell that's nearest to x, of those with something to select.
-fn enter_row(cells: [Region], lines: [PlacedLine], from: Size, way: Way, x: F64) -> Size? {
+// A row is entered by the cell that's nearest to the track, of those with something to select.
+fn enter_row(cells: [Region], lines: [PlacedLine], from: Size, way: Way, track: Track) -> Size? {
   claim if result is some(number) { is_beyond(number, from, way) }
 
-  var best: (Miss, Size)? = none
+  takes_left = track.keeps_left and cells.any(cell => cell.rect.left == track.x)
+  var best: ((Bool, Miss), Size)? = none
   for cell in cells {
-    rank = miss(cell.rect.left, cell.rect.right, x)
+    Rect { left, right, .. } = cell.rect
+    is_on_its_side = takes_left and left < track.x and right == track.x
+    rank = (not is_on_its_side, miss(left, right, track.x))
     if best is some((least, _)) and least <= rank { continue }
-    if cell.next_line(lines, from, way, x) is some(number) { best = (rank, number) }
+    if cell.next_line(lines, from, way, track) is some(number) { best = (rank, number) }
   }
 
   best?.1

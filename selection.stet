@@ -6,6 +6,7 @@ import ./geometry { Point }
 import ./handles { End }
 import ./offsets { Extent }
 import ./places { Ends, Way }
+import ./regions { Track }
 import ./spans { Span }
 import ./steps { Cursor, Stride, clear_of_accents, is_nearer, is_onward, steps_left }
 import ./tokens { Token, characters }
@@ -24,8 +25,8 @@ pub type Selection {
   free: End = :end,
   // It's none only if there's no text to select.
   pub readonly caret: Caret?,
-  // The x that a run of line steps keeps.
-  run_x: F64? = none,
+  // What a run of line steps keeps to.
+  track: Track? = none,
 }
   claim @span.start <= @anchor.start and @anchor.end <= @span.end
 
@@ -140,7 +141,7 @@ pub fn Selection.carried(self, from: Transcript, document: Document) -> Selectio
   if span.is_empty() and not @span.is_empty() { return none }
   kept = Selection { ..self, anchor: to.span_of(anchor_offsets), span, anchor_offsets }
   caret = @caret?.carried(from, document, kept.ends().free) else Caret.of(document, kept.ends())
-  Selection { ..kept, caret, run_x: none }
+  Selection { ..kept, caret, track: none }
 }
 
 // Takes in what a pointer has reached. Back at the anchor, the free end stays the same.
@@ -148,7 +149,7 @@ pub fn Selection.extend(edit self, document: Document, point: Point) {
   @span = @anchor.union(document.span_at(point, @unit))
   if @span != @anchor { @free = @unanchored_end() }
   @caret = Caret.of(document, @ends())
-  @run_x = none
+  @track = none
 }
 
 pub fn Selection.step(edit self, document: Document, way: Way, stride: Stride, is_extending: Bool) {
@@ -170,7 +171,7 @@ pub fn Selection.step(edit self, document: Document, way: Way, stride: Stride, i
   from = Cursor {
     place: free,
     caret: @caret else panic("there's text, so there's a caret"),
-    run_x: @run_x,
+    track: @track,
   }
 
   to = if stride is :character and not is_extending and fixed != free {
@@ -186,7 +187,7 @@ pub fn Selection.step(edit self, document: Document, way: Way, stride: Stride, i
     Ends { fixed: if is_extending { fixed } else { to.place }, free: to.place },
     to.caret,
   )
-  @run_x = to.run_x
+  @track = to.track
 }
 
 // Returns the end that's away from the anchor.

@@ -3,6 +3,7 @@
 import ./carets { Caret }
 import ./document { Document }
 import ./places { Way }
+import ./regions { Track }
 import ./spans { Span }
 import ./units { Unit }
 import ./words { is_mark_or_hint }
@@ -21,8 +22,8 @@ pub type Stride =
   | line_edge
   | document_edge
 
-// A free end, and where it's drawn. After a line step, it has the x that their run began with.
-pub data Cursor { place: Size, caret: Caret, run_x: F64? = none }
+// A free end, and where it's drawn. After a line step, it has the track of their run.
+pub data Cursor { place: Size, caret: Caret, track: Track? = none }
 
 // A step with nowhere further to go ends at the document's edge.
 pub fn Cursor.stepped(self, document: Document, way: Way, stride: Stride) -> Cursor {
@@ -66,14 +67,15 @@ fn Cursor.to_next_line(self, document: Document, way: Way) -> Cursor {
         if way is :forward { earlier < index } else { index < earlier }
       })
 
-  x = @run_x else @caret.bar(document).x
-  number = document.layout.next_line(@caret.line_number(document), way, x)
-    else return Cursor { ..@passing_to(edge_of(document, way)), run_x: x }
+  from = @caret.line_number(document)
+  track = @track else document.layout.track_from(from, @caret.bar(document).x)
+  number = document.layout.next_line(from, way, track)
+    else return Cursor { ..@passing_to(edge_of(document, way)), track }
 
   line = document.layout.line(number)
-  nearest = line.hit(x).character else panic("the line has something to select")
-  place = @not_against(document, way, document.place_near(nearest, x))
-  Cursor { place, caret: Caret.on(line.span, nearest, place), run_x: x }
+  nearest = line.hit(track.x).character else panic("the line has something to select")
+  place = @not_against(document, way, document.place_near(nearest, track.x))
+  Cursor { place, caret: Caret.on(line.span, nearest, place), track }
 }
 
 fn Cursor.to_line_edge(self, document: Document, way: Way) -> Cursor {

@@ -85,7 +85,9 @@ const text_width = 70
 type Setter { rng: Rng, is_tight: Bool, prints: List<Print> = [], y: Int = 0 }
 
 // How far apart frames are.
-fn Setter.gutter(self) -> Int { if @is_tight { 0 } else { 10 } }
+fn Setter.gutter(self) -> Int {
+  if @is_tight { 0 } else { 10 }
+}
 
 fn Setter.width_of(self, parts: [Part]) -> Int {
   widths = parts.map(part => match part {
@@ -100,7 +102,9 @@ fn Setter.width_of(self, parts: [Part]) -> Int {
   max(widths.max() else 0, text_width)
 }
 
-fn Setter.widest(self, frames: [List<Part>]) -> Int { frames.map(parts => @width_of(parts)).max() else 0 }
+fn Setter.widest(self, frames: [List<Part>]) -> Int {
+  frames.map(parts => @width_of(parts)).max() else 0
+}
 
 // A line before it has been put anywhere.
 type Cut { glyphs: List<Glyph>, ending: LineEnding }
