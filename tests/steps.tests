@@ -66,7 +66,7 @@ test "word steps pass over spaces, even at the document's edges and across parag
 }
 
 test "a word step stops for a ligature that only begins with a space, and for an empty character" {
-  expect stops(Selector(drawn("a, b, ,, ,c")), :forward, :word) == [1, 2, 6]
+  expect stops(Selector(drawn("a, b, ,, ,c")), :forward, :word) == [1, 2, 4, 6]
   expect stops(Selector(drawn("a,,b")), :forward, :word) == [3]
   expect stops(Selector(drawn("a, ,,b")), :forward, :word) == [1, 3, 4]
 }
