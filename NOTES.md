@@ -61,6 +61,9 @@ between a letter and its accent, rules 12 and 14 allow the place after the accen
 - A word is a run of letters, digits and underscores, with any marks on them. It keeps an apostrophe
   between letters or underscores, and a point or comma between digits. A run of spaces is a word,
   and so is each other sign.
+- A character with no text, such as a picture, is part of a word that it's inside, but never of a
+  run of spaces. Beside a space, drawn or dropped, it's a word of its own. After a drawn space, an
+  accent that follows it is taken to be on it, and not on the space.
 - There's no dictionary, so a Chinese, Japanese or Thai word is a whole run of one script.
 - A word runs on over a wrap, a continuation and any unselectable character.
 - A letter is never parted from its accents, even if each has a rectangle of its own. A click goes

@@ -24,20 +24,43 @@ pub fn Boundaries.new(transcript: Transcript) -> Boundaries {
   }
 
   var by_byte = List<Unit?>.filled(text.size + 1, none), at = 0
+  var is_after_spaces = List.filled(text.size + 1, false), is_in_spaces = false
   graphemes = unicode.graphemes(text).list()
   is_word_start = word_starts(graphemes.map(first_char))
   for index, grapheme in graphemes {
     by_byte[at] = if is_word_start[index] { :word } else { :character }
+    if is_word_start[index] { is_in_spaces = first_char(grapheme).is_space() }
+    if is_in_spaces { is_after_spaces[at + 1..at + 1 + grapheme.size].fill(true) }
     at += grapheme.size
   }
 
   by_byte[text.size] = :word  // A last character that has no text starts here.
-  Boundaries {
-    starts: List.filled_by(offsets.size, index => match transcript.gap_before(index) {
-      :nothing => by_byte[offsets[index]]
-      :space => some(:word)
-      :new_paragraph => some(:paragraph)
-    }),
+  var starts = List<Unit?>.filled_by(offsets.size, index => match transcript.gap_before(index) {
+    :nothing => by_byte[offsets[index]]
+    :space => some(:word)
+    :new_paragraph => some(:paragraph)
+  })
+
+  // A character with no text has no bytes to end a run of spaces with, so it's taken out of one.
+  for index, offset in offsets {
+    if is_after_spaces[offset] and transcript.character(index).is_empty() {
+      set_apart(edit starts, transcript, index)
+    }
+  }
+
+  Boundaries { starts }
+}
+
+// Makes a character a word of its own, along with any accents on it. Those are what follows it
+// and starts nothing, short of a space or another character with no text.
+fn set_apart(edit starts: [Unit?], transcript: Transcript, index: Size) {
+  var end = index + 1
+  while end < starts.size and starts[end] is none and not transcript.character(end).is_blank() {
+    end += 1
+  }
+
+  for place in [index, end] {
+    if place < starts.size and starts[place] != :paragraph { starts[place] = :word }
   }
 }
 
