@@ -29,9 +29,9 @@
 
 Rules 2 and 4 assume that what's drawn in a gap of a line is given as a character of that line, and
 that what floats beside a paragraph is in `:columns` with it. Rules 5 to 7 allow an end that a new
-layout puts inside one character to move out of it, as below. If a new layout has itself put the fixed
-end between a letter and an accent, rule 9 keeps it there. If the edge of a far pointer's column is
-between a letter and its accent, rules 12 and 14 allow the place after the accent.
+layout puts inside one character to move out of it, as below. If a new layout has itself put the
+fixed end between a letter and an accent, rule 9 keeps it there. If the edge of a far pointer's
+column is between a letter and its accent, rules 12 and 14 allow the place after the accent.
 
 ## Other rules
 - A press on an unselectable part starts a selection as a margin would, so a drag can begin on a
