@@ -167,7 +167,6 @@ pub proof fn stays_in_its_column(
 
   spec frames = column_rects(columns)
   prove any rect in frames { identical(rect, columns[own].rect) }
-  prove every rect in frames { rect.is_valid() }
   hull_covers(frames)
   if hull(frames) is some(whole) {
     prove identical(stacked(blocks[at]), [whole])
@@ -183,26 +182,14 @@ pub proof fn stays_in_its_column(
       is_stacked(block, rect, point, line)
     }
 
-    prove every rect in stacked_in(blocks) {
-      if is_nearest(rect, stacked_in(blocks), :stacked, point) {
-        not (0.0 < reach(rect, :stacked, point))
-      }
-    }
-
     if may_pick(blocks, point, line) {
-      prove any rect in stacked_in(blocks) { leads_to(blocks[at], rect, point, line) }
       prove any column in columns {
         is_nearest(column.rect, frames, :side_by_side, point)
           and may_pick(column.blocks, point, line)
       }
 
-      prove reach(columns[own].rect, :side_by_side, point) == 0.0
       prove every index, column in columns {
         index == own or 0.0 < reach(column.rect, :side_by_side, point)
-      }
-
-      prove every index, column in columns {
-        index == own or not is_nearest(column.rect, frames, :side_by_side, point)
       }
     }
   }

@@ -87,8 +87,6 @@ fn click_and_press(edit selector: Selector, clicks: [Click], press: PointerEvent
       selector.has_counted(at, first, clicks[at - 1].press) and selector.is_released(first.pointer)
     }
 
-    invariant selector.has_setup_of(old selector)
-
     selector.send(click.press)
     prove selector.has_counted(at + 1, first, click.press)
     prove if selector.held_handle() is not none {

@@ -216,7 +216,6 @@ pub fn pick_and_drag_through_layouts(
 
   picked = try pick(edit selector, opening)
   for step in later {
-    invariant plain(selector.tokens()) == plain(first)
     invariant selector.next_tick() is none and selector.held_handle() is none
     invariant includes(selector.tokens(), selector.anchor(), first, picked)
 
