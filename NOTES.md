@@ -1,10 +1,5 @@
 # Notes
 
-## Open questions about the spec
-- **Where should a flick up stop, if its column begins with an accent whose letter ends the column
-  before?** Rule 14 asks for the start of the column, but that would part the two. The place before
-  the letter would break rules 4 and 12, so the pointer picks the place after the accent.
-
 ## Rules that must always hold
 1. What I copy is exactly what's highlighted, in reading order, with only separators added.
 2. An unselectable part is never highlighted or copied.
@@ -31,7 +26,8 @@ Rules 2 and 4 assume that what's drawn in a gap of a line is given as a characte
 that what floats beside a paragraph is in `:columns` with it. Rules 5 to 7 allow an end that a new
 layout puts inside one character to move out of it, as below. If a new layout has itself put the
 fixed end between a letter and an accent, rule 9 keeps it there. If the edge of a far pointer's
-column is between a letter and its accent, rules 12 and 14 allow the place after the accent.
+column is between a letter and its accent, rules 12 and 14 allow the place after the accent. So a
+flick up stops after an accent that begins its column.
 
 ## Other rules
 - A press on an unselectable part starts a selection as a margin would, so a drag can begin on a
