@@ -1,4 +1,4 @@
-import ./samples { at, rect }
+import ./tests/helpers/samples { at, rect }
 
 test "a measured line has a rectangle for each character that a person sees" {
   line = Line.measured("ie\u{301}m", at(5, 40), 20.0, text => if text == "i" { 4.0 } else { 10.0 })

@@ -1,4 +1,4 @@
-import ./samples { at }
+import ./tests/helpers/samples { at }
 
 fn event(x: Int, ms: Int) -> PointerEvent {
   PointerEvent { action: :down, point: at(x, 0), time: Duration.from_ms(ms) }

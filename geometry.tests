@@ -1,4 +1,4 @@
-import ./samples { rect }
+import ./tests/helpers/samples { rect }
 
 expect bounds([]) is none
 expect bounds([rect(0, 5, 10, 20), rect(-3, 8, 4, 30)]) == rect(-3, 5, 10, 30)

@@ -1,4 +1,4 @@
-import ./samples { at, frame, grid, line, paragraph, rect }
+import ./tests/helpers/samples { at, frame, grid, line, paragraph, rect }
 import ./transcript { Transcript }
 
 // Returns the character that a pointer picks, or else the number of the place.

@@ -1,4 +1,4 @@
-import ./samples { line, mixed_line, rect }
+import ./tests/helpers/samples { line, mixed_line, rect }
 
 // The line's characters are numbered from 100.
 fn placed(source: Line) -> PlacedLine { PlacedLine.of(source, 100) else panic("it has no place") }

@@ -1,7 +1,7 @@
 import ./blocks { Character, Line }
 import ./events { Action }
 import ./handles { Handle }
-import ./samples { at, frame, grid, line, mixed_line, paragraph, rect }
+import ./tests/helpers/samples { at, frame, grid, line, mixed_line, paragraph, rect }
 
 fn page() -> Selector {
   Selector([

@@ -1,4 +1,4 @@
-import ./samples { frame, grid, line, lines, paragraph, rect }
+import ./tests/helpers/samples { frame, grid, line, lines, paragraph, rect }
 
 fn copied(blocks: [Block], start: Size = 0, end: Size? = none) -> Text {
   transcript = Transcript(blocks)

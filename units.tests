@@ -1,5 +1,5 @@
 import ./blocks { Block, Character, Line }
-import ./samples { grid, line, lines, paragraph, rect }
+import ./tests/helpers/samples { grid, line, lines, paragraph, rect }
 
 // Lists a document's units in order.
 fn split(blocks: [Block], unit: Unit) -> List<Text> {

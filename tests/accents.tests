@@ -1,7 +1,7 @@
 // A letter and its accents are one character, however they're drawn.
 
 import ../textselect { Action, Character, Direction, Line, Point, PointerEvent, Selector }
-import ../samples { rect }
+import ./helpers/samples { rect }
 
 type Offset = Int where 0 <= it <= 8
 type Piece { from: Offset, to: Offset }

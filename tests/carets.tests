@@ -1,8 +1,8 @@
 // Where the caret stands after a pointer, a setting or a new layout.
 
 import ../textselect { Action, Handle, Line, Selector }
-import ../samples { grid, line, mixed_line, paragraph, rect }
-import ./readers { caret_of, click, drawn, ends_of, page, send }
+import ./helpers/samples { grid, line, mixed_line, paragraph, rect }
+import ./helpers/gestures { caret_of, click, drawn, ends_of, page, send }
 
 test "there's no caret without ends, or without text to select" {
   expect page().caret() is none

@@ -3,8 +3,8 @@
 
 import random
 import ../textselect { Block, Options, Point, PointerEvent, Rect, Selector, Span }
-import ./drafts { Draft }
-import ./sheets { Sheet }
+import ./helpers/drafts { Draft }
+import ./helpers/sheets { Sheet }
 
 // A line or an empty cell, with the numbers of all the columns that it's in.
 data Listed { rect: Rect, span: Span, columns: List<Int> }

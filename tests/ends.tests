@@ -1,8 +1,8 @@
 // A selection's two ends, as pointers leave them and as a program sets them.
 
 import ../textselect { Action, BadPlace, Selector, Span }
-import ../samples { paragraph }
-import ./readers { caret_of, click, drawn, ends_of, page, send }
+import ./helpers/samples { paragraph }
+import ./helpers/gestures { caret_of, click, drawn, ends_of, page, send }
 
 test "ends can be set in either order, and a Shift-click extends from the fixed one" {
   var selector = page()

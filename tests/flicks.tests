@@ -1,8 +1,8 @@
 // What a pointer picks when it's far above or below the text.
 
 import ../textselect { Block, Frame, Line, Options, PointerEvent, Selector }
-import ../samples { at, frame, grid, line, paragraph, rect }
-import ./readers { caret_of, click, ends_of, send }
+import ./helpers/samples { at, frame, grid, line, paragraph, rect }
+import ./helpers/gestures { caret_of, click, ends_of, send }
 
 // The lines start at places 0, 7 and 17, the page ends at 29, and its text goes down to y = 60.
 fn page() -> List<Block> {

@@ -2,10 +2,10 @@
 
 import random
 import ../textselect { Block, Frame, Line, Options, Rect, Selector }
-import ../samples { lines, paragraph, rect }
-import ./drafts { Draft }
-import ./readers { caret_of, click, ends_of, send }
-import ./sheets { Sheet }
+import ./helpers/samples { lines, paragraph, rect }
+import ./helpers/drafts { Draft }
+import ./helpers/gestures { caret_of, click, ends_of, send }
+import ./helpers/sheets { Sheet }
 
 // Each | is a line break.
 fn column(text: Str, room: Rect) -> Frame {

@@ -1,7 +1,7 @@
 // A ligature is the same text as its letters. tests/reflow.tests tries that on generated layouts.
 
 import ../textselect { Action, Block, Point, Pointer, PointerEvent, Selector, Span }
-import ../samples { at, line_of, rect }
+import ./helpers/samples { at, line_of, rect }
 
 // Each | is a place where the paragraph wraps, and there are commas between characters.
 fn drawn(text: Str) -> List<Block> {

@@ -1,8 +1,8 @@
 // Steps to a line's edge, and from one line to another.
 
 import ../textselect { Block, Frame, Line, Selector, Way }
-import ../samples { frame, grid, line, paragraph, rect }
-import ./readers { caret_of, click, drawn, ends_of, extend, page, send }
+import ./helpers/samples { frame, grid, line, paragraph, rect }
+import ./helpers/gestures { caret_of, click, drawn, ends_of, extend, page, send }
 
 test "a step to a line's edge stays on that line, and others carry on from it" {
   var selector = page()

@@ -2,9 +2,9 @@
 
 import random { Rng }
 import ../textselect { Action, End, Point, Pointer, PointerEvent, Selector, Span }
-import ../samples { at }
-import ./drafts { Draft }
-import ./sheets { Sheet }
+import ./helpers/samples { at }
+import ./helpers/drafts { Draft }
+import ./helpers/sheets { Sheet }
 
 fn send(
   edit selector: Selector,

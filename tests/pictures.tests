@@ -1,8 +1,8 @@
 // Characters with no text, such as pictures, among words and spaces.
 
 import ../textselect { Line, LineEnding, Selector }
-import ../samples { line_of, lines }
-import ./readers { click, drawn, ends_of }
+import ./helpers/samples { line_of, lines }
+import ./helpers/gestures { click, drawn, ends_of }
 
 // Each * is a picture.
 fn pictured(text: Str) -> Selector {

@@ -4,7 +4,7 @@
 import ../textselect {
   Action, Block, End, Line, LineEnding, Options, Point, Pointer, PointerEvent, Rect, Selector, Span,
 }
-import ../samples { at, line_of, rect }
+import ./helpers/samples { at, line_of, rect }
 
 const length = 10
 

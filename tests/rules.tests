@@ -1,8 +1,8 @@
 // The rules in NOTES.md, tried on generated pages through the package's public calls.
 
 import ../textselect { Action, Handle, Point, Pointer, PointerEvent, Rect, Selector }
-import ../samples { at }
-import ./pages { Mark, Page, Sections }
+import ./helpers/samples { at }
+import ./helpers/pages { Mark, Page, Sections }
 
 // A point on the page, or in the margins around it.
 type Spot { across: u8, down: u8 }

@@ -1,8 +1,8 @@
 // Steps by characters, words and paragraphs, and to the document's edge.
 
 import ../textselect { Selector, Stride, Way }
-import ../samples { grid, paragraph }
-import ./readers { caret_of, click, drawn, ends_of, extend, page, send }
+import ./helpers/samples { grid, paragraph }
+import ./helpers/gestures { caret_of, click, drawn, ends_of, extend, page, send }
 
 // Repeats a step from one edge of the document, and lists the places that it stops at.
 fn stops(take selector: Selector, way: Way, stride: Stride) -> List<Int> {

@@ -2,7 +2,7 @@
 
 import random { Rng }
 import ../textselect { Block, Frame, Options, PointerEvent, Rect, Selector }
-import ../samples { at, paragraph, rect }
+import ./helpers/samples { at, paragraph, rect }
 
 // Each has a different letter.
 data Cell { text: Text, rect: Rect, first_row: Int, last_row: Int }

@@ -1,8 +1,8 @@
 // What a Shift-click extends from, after a finger has been on a handle.
 
 import ../textselect { Action, PointerEvent, Selector }
-import ../samples { at, paragraph }
-import ./readers { click, send }
+import ./helpers/samples { at, paragraph }
+import ./helpers/gestures { click, send }
 
 fn page() -> Selector {
   Selector([paragraph("one two~|three four"), paragraph("the very end", 0, 40)])

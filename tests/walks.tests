@@ -5,9 +5,9 @@ import random
 import ../textselect {
   Action, Block, Handle, Line, Point, PointerEvent, Rect, Selector, Span, Stride, Way,
 }
-import ./drafts { Draft }
-import ./readers { click, drawn, ends_of }
-import ./sheets { Print, Sheet }
+import ./helpers/drafts { Draft }
+import ./helpers/gestures { click, drawn, ends_of }
+import ./helpers/sheets { Print, Sheet }
 
 // A cell that a line is in. No two rows of a document have the same number.
 data Seat { row: Int, cell: Int, rect: Rect }

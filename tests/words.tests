@@ -3,7 +3,7 @@
 
 import unicode
 import ../textselect { Action, Character, Line, PointerEvent, Selector }
-import ../samples { at, paragraph, rect }
+import ./helpers/samples { at, paragraph, rect }
 
 type Class = letter | digit | space | han | hiragana | katakana | thai | apostrophe | point | sign
 

@@ -1,7 +1,7 @@
 // Generates pages, and keeps plain notes of where each character went, for tests to check against.
 
-import ../textselect { Block, Frame, Line, Rect }
-import ../samples { line, rect }
+import ../../textselect { Block, Frame, Line, Rect }
+import ./samples { line, rect }
 
 // # is unselectable.
 pub table Letter | text: Str {

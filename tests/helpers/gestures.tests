@@ -1,7 +1,7 @@
 // Short ways for the tests of ends, steps and the caret to work a selector.
 
-import ../textselect { Action, Block, Pointer, PointerEvent, Selector, Stride, Way }
-import ../samples { at, line_of, paragraph }
+import ../../textselect { Action, Block, Pointer, PointerEvent, Selector, Stride, Way }
+import ./samples { at, line_of, paragraph }
 
 // The lines start at places 0, 8, 10 and 20, and the page ends at 23.
 pub fn page() -> Selector {

@@ -1,10 +1,10 @@
 // Lays a draft out with generated wraps, and keeps plain notes of where each glyph went.
 
 import random { Rng }
-import ../textselect {
+import ../../textselect {
   Block, Character, Direction, Frame, Line, LineEnding, Point, Rect, Selector, Span,
 }
-import ../samples { rect }
+import ./samples { rect }
 import ./drafts { Draft, Glyph, Part, Prose }
 
 // A glyph as it's drawn. `room` is all of its line's column, from a little above the line to a

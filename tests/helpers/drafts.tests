@@ -2,7 +2,7 @@
 // what copying a part of one should give. Nothing here comes from the package's own code.
 
 import random { Rng }
-import ../textselect { Span }
+import ../../textselect { Span }
 
 // The selectable glyphs are numbered in reading order. Capitals run from right to left.
 pub data Glyph { text: Text, number: Int? }

@@ -1,7 +1,7 @@
 // Short ways for tests to write documents. Every character is 10 wide and 20 tall.
 
-import ./blocks { Block, Character, Frame, Line }
-import ./geometry { Point, Rect }
+import ../../blocks { Block, Character, Frame, Line }
+import ../../geometry { Point, Rect }
 
 pub fn at(x: Int, y: Int) -> Point { Point { x: F64(x), y: F64(y) } }
 
