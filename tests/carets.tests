@@ -1,11 +1,11 @@
 // Where the caret stands after a pointer, a setting or a new layout.
 
 import ../textselect { Action, Handle, Line, Selector }
-import ./helpers/samples { grid, line, mixed_line, paragraph, rect }
-import ./helpers/gestures { caret_of, click, drawn, ends_of, page, send }
+import ./helpers/gestures { caret_of, click, ends_of, send }
+import ./helpers/samples { drawn, grid, mixed_line, paragraph, ragged_page, rect }
 
 test "there's no caret without ends, or without text to select" {
-  expect page().caret() is none
+  expect Selector(ragged_page()).caret() is none
   var selector = Selector(each([], [paragraph("##")]))
   match each(0..3) {
     0 => click(edit selector, 5, 5)
@@ -17,7 +17,7 @@ test "there's no caret without ends, or without text to select" {
 }
 
 test "after a click at a wrap, the caret is on the line that was clicked" {
-  var selector = page()
+  var selector = Selector(ragged_page())
   (x, y, caret) = each((79, 5, (80, 0)), (500, 5, (80, 0)), (1, 25, (0, 20)), (-50, 25, (0, 20)))
   click(edit selector, x, y)
   expect ends_of(selector) == (8, 8) and caret_of(selector) == caret
@@ -47,7 +47,7 @@ test "the caret stays on the line that was clicked, when an accent has wrapped" 
 }
 
 test "ends that are set have the caret at the free handle, or else before the next character" {
-  var selector = page()
+  var selector = Selector(ragged_page())
   (fixed, free, caret) =
     each((4, 8, (80, 0)), (10, 8, (0, 20)), (8, 8, (0, 20)), (23, 23, (30, 60)))
   selector.set_ends(fixed, free)
@@ -55,7 +55,7 @@ test "ends that are set have the caret at the free handle, or else before the ne
 }
 
 test "after a drag, the caret is at the free handle, or else before the next character" {
-  var selector = page()
+  var selector = Selector(ragged_page())
   send(edit selector, :down, 500, 5)
   for (x, y, caret) in [(0, 45, (20, 20)), (40, 5, (40, 0)), (500, 5, (0, 20))] {
     send(edit selector, :move, x, y)
@@ -64,7 +64,7 @@ test "after a drag, the caret is at the free handle, or else before the next cha
 }
 
 test "a finger moves the caret only when it moves a handle" {
-  var selector = page()
+  var selector = Selector(ragged_page())
   selector.set_ends(4, 13)
   for action in [Action.down, Action.move] { send(edit selector, action, 40, 10, :finger(1)) }
   expect selector.caret() == selector.handles()?.end
@@ -88,7 +88,7 @@ test "the caret at the end stays there when text is added" {
 }
 
 test "equal ends stay with the caret's character when a dropped space is drawn" {
-  var selector = page()
+  var selector = Selector(ragged_page())
   selector.set_ends(8, 8)
   selector.set_blocks([paragraph("one two, go")])
   expect ends_of(selector) == (9, 9) and caret_of(selector) == (90, 0)

@@ -1,11 +1,11 @@
 // A selection's two ends, as pointers leave them and as a program sets them.
 
 import ../textselect { Action, BadPlace, Selector, Span }
-import ./helpers/samples { paragraph }
-import ./helpers/gestures { caret_of, click, drawn, ends_of, page, send }
+import ./helpers/gestures { caret_of, click, ends_of, send }
+import ./helpers/samples { drawn, paragraph, ragged_page }
 
 test "ends can be set in either order, and a Shift-click extends from the fixed one" {
-  var selector = page()
+  var selector = Selector(ragged_page())
   selector.set_ends(13, 4)
   expect selector.set_ends(0, 24) fails BadPlace { place: 24, last: 23 }
   expect selector.text() == "two, go thr" and selector.span() == Span { start: 4, end: 13 }
@@ -15,7 +15,7 @@ test "ends can be set in either order, and a Shift-click extends from the fixed 
 }
 
 test "setting the ends ends a drag, unless it's refused" {
-  var selector = page()
+  var selector = Selector(ragged_page())
   send(edit selector, :down, 0, 5)
   (fixed, free) = each((-1, 3), (3, -1), (24, 3), (3, Int.max_value()))
   expect selector.set_ends(fixed, free) fails BadPlace { .. }
@@ -42,7 +42,7 @@ test "an end inside a letter moves outward, and equal ends move after its accent
 }
 
 test "there are no ends until a click, nor after a tap or clearing" {
-  var selector = page()
+  var selector = Selector(ragged_page())
   expect selector.ends() is none
   click(edit selector, 61, 5)
   expect ends_of(selector) == (6, 6)
@@ -56,7 +56,7 @@ test "there are no ends until a click, nor after a tap or clearing" {
 }
 
 test "the free end is the later one, until a pointer moves the other" {
-  var selector = page()
+  var selector = Selector(ragged_page())
   selector.select_all()
   expect ends_of(selector) == (0, 23)
   click(edit selector, 45, 5)
@@ -69,7 +69,7 @@ test "the free end is the later one, until a pointer moves the other" {
 }
 
 test "what's set has handles, and the one that a finger moves becomes the free end" {
-  var selector = page()
+  var selector = Selector(ragged_page())
   selector.set_ends(4, 13)
   send(edit selector, :down, 40, 10, :finger(1))
   send(edit selector, :move, 41, 10, :finger(1))
@@ -81,7 +81,7 @@ test "what's set has handles, and the one that a finger moves becomes the free e
 }
 
 test "what's set extends from its fixed end, even after a touch on that end's handle" {
-  var selector = page()
+  var selector = Selector(ragged_page())
   selector.set_ends(4, 13)
   for action in [Action.down, Action.up] { send(edit selector, action, 40, 10, :finger(1)) }
   click(edit selector, 30, 65, is_extending: true)
@@ -89,7 +89,7 @@ test "what's set extends from its fixed end, even after a touch on that end's ha
 }
 
 test "a new layout keeps which end is free" {
-  var selector = page()
+  var selector = Selector(ragged_page())
   selector.set_ends(13, 4)
   selector.set_blocks([paragraph("one two, go three four")])
   expect ends_of(selector) == (15, 4)

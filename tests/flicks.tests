@@ -1,13 +1,8 @@
 // What a pointer picks when it's far above or below the text.
 
-import ../textselect { Block, Frame, Line, Options, PointerEvent, Selector }
-import ./helpers/samples { at, frame, grid, line, paragraph, rect }
+import ../textselect { Block, Frame, Line, Options, Selector }
 import ./helpers/gestures { caret_of, click, ends_of, send }
-
-// The lines start at places 0, 7 and 17, the page ends at 29, and its text goes down to y = 60.
-fn page() -> List<Block> {
-  [paragraph("one two~|three four"), paragraph("the very end", 0, 40)]
-}
+import ./helpers/samples { frame, grid, line, paragraph, plain_page, rect }
 
 const rest = "two three four\nthe very end"
 
@@ -25,7 +20,7 @@ fn move_to(edit selector: Selector, x: Int, y: Int) -> Text {
 }
 
 test "a drag far below the text takes its end, and follows the pointer when that comes back" {
-  var selector = Selector(page())
+  var selector = Selector(plain_page())
   hold(edit selector, 1, 40, 5)
   expect move_to(edit selector, 30, 76) == "two three four\nthe"
   expect move_to(edit selector, 30, 77) == rest
@@ -34,28 +29,28 @@ test "a drag far below the text takes its end, and follows the pointer when that
 }
 
 test "a drag far above the text takes its start" {
-  var selector = Selector(page())
+  var selector = Selector(plain_page())
   hold(edit selector, 1, 50, 25)
   expect move_to(edit selector, 40, -16) == "two three"
   expect move_to(edit selector, 40, -17) == "one two three" and caret_of(selector) == (0, 0)
 }
 
 test "a click far from the text puts both ends and the caret at its edge" {
-  var selector = Selector(page())
+  var selector = Selector(plain_page())
   (x, y, place, caret) = each((10, 200, 29, (120, 40)), (65, -100, 0, (0, 0)))
   click(edit selector, x, y)
   expect ends_of(selector) == (place, place) and caret_of(selector) == caret
 }
 
 test "a drag can begin far below the text" {
-  var selector = Selector(page())
+  var selector = Selector(plain_page())
   hold(edit selector, 1, 10, 200)
   send(edit selector, :up, 40, 45)
   expect selector.text() == "very end"
 }
 
 test "more clicks or a long press there take the last or first word or paragraph" {
-  var selector = Selector(page())
+  var selector = Selector(plain_page())
   (x, y, word, whole) =
     each((10, 200, "end", "the very end"), (65, -100, "one", "one two three four"))
   for (clicks, copied) in [(2, word), (3, whole)] {
@@ -70,7 +65,7 @@ test "more clicks or a long press there take the last or first word or paragraph
 }
 
 test "a drag by words and a Shift-click reach the end too" {
-  var selector = Selector(page())
+  var selector = Selector(plain_page())
   hold(edit selector, 2, 45, 5)
   send(edit selector, :up, -50, 300)
   expect selector.text() == rest
@@ -80,7 +75,7 @@ test "a drag by words and a Shift-click reach the end too" {
 }
 
 test "a handle is as far as the point that its finger steers" {
-  var selector = Selector(page())
+  var selector = Selector(plain_page())
   selector.set_ends(17, 20)
   send(edit selector, :down, 30, 80, :finger(1))
   expect selector.held_handle() == :end and selector.text() == "the"
@@ -96,7 +91,7 @@ test "a handle is as far as the point that its finger steers" {
 }
 
 test "a handle that's flicked onto the other stays where it last was" {
-  var selector = Selector(page())
+  var selector = Selector(plain_page())
   selector.set_ends(21, 29)
   send(edit selector, :down, 40, 50, :finger(1))
   send(edit selector, :up, 0, 200, :finger(1))
@@ -104,7 +99,7 @@ test "a handle that's flicked onto the other stays where it last was" {
 }
 
 test "a footer isn't measured, and the distance follows the options through a new layout" {
-  blocks = page() + [Block.unselectable(paragraph("page 1", 0, 100))]
+  blocks = plain_page() + [Block.unselectable(paragraph("page 1", 0, 100))]
   (options, copied) = each((Options {}, rest), (Options { edge_slop: 50.0 }, "two three four\nthe"))
   var selector = Selector(blocks, options)
   if each(false, true) { selector.set_blocks(blocks) }

@@ -2,9 +2,9 @@
 
 import random
 import ../textselect { Block, Frame, Line, Options, Rect, Selector }
-import ./helpers/samples { lines, paragraph, rect }
 import ./helpers/drafts { Draft }
 import ./helpers/gestures { caret_of, click, ends_of, send }
+import ./helpers/samples { lines, paragraph, rect }
 import ./helpers/sheets { Sheet }
 
 // Each | is a line break.

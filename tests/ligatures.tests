@@ -1,17 +1,7 @@
 // A ligature is the same text as its letters. tests/reflow.tests tries that on generated layouts.
 
-import ../textselect { Action, Block, Point, Pointer, PointerEvent, Selector, Span }
-import ./helpers/samples { at, line_of, rect }
-
-// Each | is a place where the paragraph wraps, and there are commas between characters.
-fn drawn(text: Str) -> List<Block> {
-  rows = text.split('|').list()
-  [
-    :paragraph(List.filled_by(rows.size, number => {
-      line_of(rows[number].split(',').map(each => "{each}"), 20 * number)
-    })),
-  ]
-}
+import ../textselect { Action, Point, Pointer, PointerEvent, Selector, Span }
+import ./helpers/samples { at, drawn, rect }
 
 const joined = "a,n, ,o,ffi,c,e, ,h,e,r,e"
 const split = "a,n, ,o,f,#|fi,c,e, ,h,e,r,e"

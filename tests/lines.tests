@@ -1,11 +1,11 @@
 // Steps to a line's edge, and from one line to another.
 
 import ../textselect { Block, Frame, Line, Selector, Way }
-import ./helpers/samples { frame, grid, line, paragraph, rect }
-import ./helpers/gestures { caret_of, click, drawn, ends_of, extend, page, send }
+import ./helpers/gestures { caret_of, click, ends_of, extend, send }
+import ./helpers/samples { drawn, frame, grid, line, paragraph, ragged_page, rect }
 
 test "a step to a line's edge stays on that line, and others carry on from it" {
-  var selector = page()
+  var selector = Selector(ragged_page())
   selector.set_ends(12, 12)
   for _ in 0..2 {
     selector.step(:forward, :line_edge)
@@ -19,7 +19,7 @@ test "a step to a line's edge stays on that line, and others carry on from it" {
 }
 
 test "at a wrap, the caret says which line's edge is meant" {
-  var selector = page()
+  var selector = Selector(ragged_page())
   (y, x, way, copied) = each(
     (5, 500, Way.back, "one two,"),
     (5, 500, Way.forward, ""),
@@ -53,7 +53,7 @@ test "a line's edge doesn't part a letter from an accent that has wrapped" {
 }
 
 test "a run of line steps keeps its x, past a short line and the document's edge" {
-  var selector = page()
+  var selector = Selector(ragged_page())
   click(edit selector, 61, 5)
   for (free, caret) in [(10, (20, 20)), (16, (60, 40)), (23, (30, 60)), (23, (30, 60))] {
     selector.step(:forward, :line, is_extending: true)
@@ -64,7 +64,7 @@ test "a run of line steps keeps its x, past a short line and the document's edge
 }
 
 test "a run ends when anything else sets the ends, or a layout comes" {
-  var selector = page()
+  var selector = Selector(ragged_page())
   click(edit selector, 61, 5)
   selector.step(:forward, :line, is_extending: true)
   match each(0..5) {
@@ -80,7 +80,7 @@ test "a run ends when anything else sets the ends, or a layout comes" {
 }
 
 test "a run goes on after a refusal, a scroll or a touch that doesn't move a handle" {
-  var selector = page()
+  var selector = Selector(ragged_page())
   click(edit selector, 61, 5)
   selector.step(:forward, :line, is_extending: true)
   expect selector.set_ends(0, 24) fails _
@@ -144,25 +144,8 @@ test "a line step from an empty cell leaves its row, and an edge belongs to the 
   expect caret_of(selector) == (100, top)
 }
 
-// A table with no padding, in which each figure is against its cell's right edge.
-fn figures(rows: [Str], y: Int = 0) -> Block {
-  var made = List<List<Frame>>()
-  for row in rows {
-    var cells = List<Frame>()
-    for text in row.split(',') {
-      (x, top) = (100 * cells.size, y + 20 * made.size)
-      blocks = [paragraph(text, x + 100 - 10 * text.size, top)]
-      cells.push(Frame { ..frame("", x, top), blocks })
-    }
-
-    made.push(cells)
-  }
-
-  :table(made)
-}
-
 test "line steps from after a right-aligned figure keep to its column" {
-  var selector = Selector([figures(["12,34", "56,78", "90,11"])])
+  var selector = Selector([grid(["12,34", "56,78", "90,11"], is_right_aligned: true)])
   click(edit selector, 99, 5)
   for (way, top) in [(Way.forward, 20), (Way.forward, 40), (Way.back, 20)] {
     selector.step(way, :line)
@@ -197,8 +180,11 @@ test "a line step from the start of a right-to-left cell keeps to its column" {
 }
 
 test "a run keeps its side past a cell with nothing to select, and into another table" {
-  var selector =
-    Selector([figures(["1,2", "#,3", "4,5"]), paragraph("a", 0, 60), figures(["6,7"], 80)])
+  var selector = Selector([
+    grid(["1,2", "#,3", "4,5"], is_right_aligned: true),
+    paragraph("a", 0, 60),
+    grid(["6,7"], 80, is_right_aligned: true),
+  ])
   click(edit selector, 99, 5)
   for caret in [(190, 20), (100, 40), (10, 60), (100, 80)] {
     selector.step(:forward, :line)
@@ -209,7 +195,7 @@ test "a run keeps its side past a cell with nothing to select, and into another 
 test "a shared edge belongs to the right cell, for a pointer or a run that began at no cell's edge" {
   wide = Frame { rect: rect(0, 0, 200, 20), blocks: [paragraph("0123456789")] }
   above = each(paragraph("0123456789"), Block.table([[wide]]))
-  var selector = Selector([above, figures(["12,34"], 20)])
+  var selector = Selector([above, grid(["12,34"], 20, is_right_aligned: true)])
   click(edit selector, 99, 5)
   selector.step(:forward, :line)
   expect caret_of(selector) == (180, 20)
@@ -219,7 +205,7 @@ test "a shared edge belongs to the right cell, for a pointer or a run that began
 
 test "an edge that lies inside the next cell isn't shared" {
   overlapping: Block = :table([[frame("a", 0, 20), frame("b", 99, 20)]])
-  var selector = Selector([figures(["12"]), overlapping])
+  var selector = Selector([grid(["12"], is_right_aligned: true), overlapping])
   click(edit selector, 99, 5)
   selector.step(:forward, :line)
   expect caret_of(selector) == (99, 20)

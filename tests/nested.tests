@@ -2,8 +2,8 @@
 
 import random { Rng }
 import ../textselect { Action, End, Point, Pointer, PointerEvent, Selector, Span }
-import ./helpers/samples { at }
 import ./helpers/drafts { Draft }
+import ./helpers/samples { at }
 import ./helpers/sheets { Sheet }
 
 fn send(

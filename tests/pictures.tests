@@ -1,8 +1,8 @@
 // Characters with no text, such as pictures, among words and spaces.
 
 import ../textselect { Line, LineEnding, Selector }
-import ./helpers/samples { line_of, lines }
-import ./helpers/gestures { click, drawn, ends_of }
+import ./helpers/gestures { click, ends_of }
+import ./helpers/samples { drawn, line_of, lines }
 
 // Each * is a picture.
 fn pictured(text: Str) -> Selector {

@@ -1,8 +1,8 @@
 // When a press starts to drag, tried with an unsteady hand on generated pages.
 
 import ../textselect { Action, Options, Point, Pointer, PointerEvent, Selector, Span }
-import ./helpers/samples { at, paragraph }
 import ./helpers/pages { Page, Sections }
+import ./helpers/samples { at, paragraph }
 
 // Only a press that picks a word or a paragraph has an allowance.
 table Kind     | pointer: Pointer | presses: Int | has_allowance: Bool {

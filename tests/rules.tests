@@ -1,8 +1,8 @@
 // The rules in NOTES.md, tried on generated pages through the package's public calls.
 
 import ../textselect { Action, Handle, Point, Pointer, PointerEvent, Rect, Selector }
-import ./helpers/samples { at }
 import ./helpers/pages { Mark, Page, Sections }
+import ./helpers/samples { at, covers, overlaps }
 
 // A point on the page, or in the margins around it.
 type Spot { across: u8, down: u8 }
@@ -13,17 +13,6 @@ fn Spot.on(self, page: Page) -> Point {
 
 fn center(rect: Rect) -> Point {
   Point { x: (rect.left + rect.right) / 2.0, y: (rect.top + rect.bottom) / 2.0 }
-}
-
-fn covers(outer: Rect, inner: Rect) -> Bool {
-  outer.left <= inner.left
-    and inner.right <= outer.right
-    and outer.top <= inner.top
-    and inner.bottom <= outer.bottom
-}
-
-fn overlaps(a: Rect, b: Rect) -> Bool {
-  a.left < b.right and b.left < a.right and a.top < b.bottom and b.top < a.bottom
 }
 
 fn is_lit(selector: Selector, mark: Mark) -> Bool {

@@ -1,8 +1,8 @@
 // Steps by characters, words and paragraphs, and to the document's edge.
 
 import ../textselect { Selector, Stride, Way }
-import ./helpers/samples { grid, paragraph }
-import ./helpers/gestures { caret_of, click, drawn, ends_of, extend, page, send }
+import ./helpers/gestures { caret_of, click, ends_of, extend, send }
+import ./helpers/samples { drawn, grid, paragraph, ragged_page }
 
 // Repeats a step from one edge of the document, and lists the places that it stops at.
 fn stops(take selector: Selector, way: Way, stride: Stride) -> List<Int> {
@@ -17,7 +17,7 @@ fn stops(take selector: Selector, way: Way, stride: Stride) -> List<Int> {
 }
 
 test "word steps go from the start, and the caret is beside the last character passed" {
-  var selector = page()
+  var selector = Selector(ragged_page())
   for copied in ["one", "one two", "one two,", "one two, go"] {
     expect extend(edit selector, :forward, :word) == copied
   }
@@ -27,7 +27,7 @@ test "word steps go from the start, and the caret is beside the last character p
 }
 
 test "steps wait for the release, and then may shrink a double click's word and cross its start" {
-  var selector = page()
+  var selector = Selector(ragged_page())
   click(edit selector, 45, 5)
   send(edit selector, :down, 45, 5)
   selector.step(each(Way.all), each(Stride.all), each(true, false))
@@ -82,7 +82,7 @@ test "paragraph steps go by what a triple click selects" {
 }
 
 test "without Shift, only a character step stops at an end of the selection" {
-  var selector = page()
+  var selector = Selector(ragged_page())
   (way, stride, place) = each(
     (Way.forward, Stride.character, 13),
     (Way.back, Stride.character, 5),
@@ -96,14 +96,14 @@ test "without Shift, only a character step stops at an end of the selection" {
 }
 
 test "a step that passes no character leaves the caret where it was" {
-  var selector = page()
+  var selector = Selector(ragged_page())
   selector.set_ends(4, 8)
   selector.step(:forward, :character)
   expect ends_of(selector) == (8, 8) and caret_of(selector) == (80, 0)
 }
 
 test "a Shift-click extends a stepped selection by characters, even if it began as a word" {
-  var selector = page()
+  var selector = Selector(ragged_page())
   for _ in 0..2 { click(edit selector, 45, 5) }
   expect extend(edit selector, :forward, :word) == "two,"
   click(edit selector, 10, 5, is_extending: true)
@@ -111,7 +111,7 @@ test "a Shift-click extends a stepped selection by characters, even if it began 
 }
 
 test "a step doesn't disturb a finger that's only resting" {
-  var selector = page()
+  var selector = Selector(ragged_page())
   send(edit selector, :down, 5, 65, :finger(1))
   expect extend(edit selector, :forward, :word) == "one"
   selector.tick(1s)
@@ -130,7 +130,7 @@ test "a step takes the free end out of a letter whose accent came later" {
 }
 
 test "the caret stays at the free end when a space is drawn between that and its character" {
-  var selector = page()
+  var selector = Selector(ragged_page())
   selector.set_ends(0, 10)
   selector.step(:back, :word, is_extending: true)
   selector.set_blocks([paragraph("one two, go")])

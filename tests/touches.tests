@@ -1,15 +1,11 @@
 // What a Shift-click extends from, after a finger has been on a handle.
 
 import ../textselect { Action, PointerEvent, Selector }
-import ./helpers/samples { at, paragraph }
 import ./helpers/gestures { click, send }
-
-fn page() -> Selector {
-  Selector([paragraph("one two~|three four"), paragraph("the very end", 0, 40)])
-}
+import ./helpers/samples { at, plain_page }
 
 fn with_two_three() -> Selector {
-  var selector = page()
+  var selector = Selector(plain_page())
   send(edit selector, :down, 40, 5)
   send(edit selector, :up, 50, 25)
   selector
@@ -34,14 +30,14 @@ test "after a touch, a Shift-click extends from where the drag began" {
 }
 
 test "after a touch, a Shift-click extends Select All from the start" {
-  var selector = page()
+  var selector = Selector(plain_page())
   selector.select_all()
   touch(edit selector, 0, 10)
   expect shift_click(edit selector, 50, 25) == "one two three"
 }
 
 test "after a touch, a Shift-click extends a double click by words" {
-  var selector = page()
+  var selector = Selector(plain_page())
   for _ in 0..2 { click(edit selector, 45, 5) }
   touch(edit selector, 70, 10)
   expect shift_click(edit selector, 61, 45) == "two three four\nthe very"
@@ -64,7 +60,7 @@ test "a finger that goes straight to the other handle hasn't moved its own" {
 }
 
 test "a handle of a word follows a move that's within the word and the finger's allowance" {
-  var selector = page()
+  var selector = Selector(plain_page())
   for _ in 0..2 { click(edit selector, 45, 5) }
   send(edit selector, :down, 40, 10, :finger(1))
   send(edit selector, :move, 50, 10, :finger(1))

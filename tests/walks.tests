@@ -6,7 +6,8 @@ import ../textselect {
   Action, Block, Handle, Line, Point, PointerEvent, Rect, Selector, Span, Stride, Way,
 }
 import ./helpers/drafts { Draft }
-import ./helpers/gestures { click, drawn, ends_of }
+import ./helpers/gestures { click, ends_of }
+import ./helpers/samples { drawn }
 import ./helpers/sheets { Print, Sheet }
 
 // A cell that a line is in. No two rows of a document have the same number.

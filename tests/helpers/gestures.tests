@@ -1,23 +1,7 @@
 // Short ways for the tests of ends, steps and the caret to work a selector.
 
-import ../../textselect { Action, Block, Pointer, PointerEvent, Selector, Stride, Way }
-import ./samples { at, line_of, paragraph }
-
-// The lines start at places 0, 8, 10 and 20, and the page ends at 23.
-pub fn page() -> Selector {
-  Selector([paragraph("one two,~|go~|three four"), paragraph("end", 0, 60)])
-}
-
-// Each | is a place where the paragraph wraps, and there are commas between characters. A ´ is an
-// accent with a rectangle of its own.
-pub fn drawn(text: Str) -> List<Block> {
-  rows = text.replace("´", "\u{301}").split('|').map(row => "{row}")
-  [
-    :paragraph(List.filled_by(rows.size, number => {
-      line_of(rows[number].split(',').map(each => "{each}"), 20 * number)
-    })),
-  ]
-}
+import ../../textselect { Action, Pointer, PointerEvent, Selector, Stride, Way }
+import ./samples { at }
 
 pub fn send(edit selector: Selector, action: Action, x: Int, y: Int, pointer: Pointer = :mouse) {
   selector.send(PointerEvent { action, point: at(x, y), time: 0s, pointer })

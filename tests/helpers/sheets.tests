@@ -4,8 +4,8 @@ import random { Rng }
 import ../../textselect {
   Block, Character, Direction, Frame, Line, LineEnding, Point, Rect, Selector, Span,
 }
-import ./samples { rect }
 import ./drafts { Draft, Glyph, Part, Prose }
+import ./samples { covers, overlaps, rect }
 
 // A glyph as it's drawn. `room` is all of its line's column, from a little above the line to a
 // little below, where that line is nearer than any other line or frame.
@@ -70,12 +70,6 @@ pub fn Sheet.seen(self, selector: Selector, draft: Draft) -> Span? {
 
 fn area(rect: Rect) -> Int {
   ((rect.right - rect.left) * (rect.bottom - rect.top)).to_int() else panic("a sheet is small")
-}
-
-fn covers(outer: Rect, inner: Rect) -> Bool { outer.union(inner) == outer }
-
-fn overlaps(a: Rect, b: Rect) -> Bool {
-  a.left < b.right and b.left < a.right and a.top < b.bottom and b.top < a.bottom
 }
 
 // A line holds five glyphs and a hyphen, each 10 wide and 20 tall.
