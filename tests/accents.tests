@@ -1,7 +1,8 @@
 // A letter and its accents are one character, however they're drawn.
 
-import ../textselect { Action, Character, Direction, Line, Point, PointerEvent, Selector }
-import ./helpers/samples { rect }
+import ../textselect { Character, Direction, Line, Point }
+import ./helpers/gestures { dragged }
+import ./helpers/samples { at, rect }
 
 type Offset = Int where 0 <= it <= 8
 type Piece { from: Offset, to: Offset }
@@ -32,15 +33,6 @@ fn is_on(line: Line, x: F64) -> Bool {
   line.characters.any(character => character.rect.left < x < character.rect.right)
 }
 
-fn dragged(line: Line, from: F64, to: F64) -> Selector {
-  var selector = Selector([:paragraph([line])])
-  for (action, x) in [(Action.down, from), (Action.up, to)] {
-    selector.send(PointerEvent { action, point: Point { x, y: 10.0 }, time: 0s })
-  }
-
-  selector
-}
-
 test "a drag selects the same text whether or not accents have rectangles of their own" (
   letters: [Letter; 3],
   direction: Direction,
@@ -52,7 +44,8 @@ test "a drag selects the same text whether or not accents have rectangles of the
 
     // Between a letter's own pieces, the next letter may be just as near.
     if is_on(whole, x) and not is_on(in_pieces, x) { continue }
-    (got, wanted) = (dragged(in_pieces, x, 100.0), dragged(whole, x, 100.0))
+    got = dragged([:paragraph([in_pieces])], Point { x, y: 10.0 }, at(100, 10))
+    wanted = dragged([:paragraph([whole])], Point { x, y: 10.0 }, at(100, 10))
     expect got.text() == wanted.text() and got.handles() == wanted.handles()
   }
 }

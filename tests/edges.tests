@@ -2,8 +2,9 @@
 // asks a selector for which nothing is far what the nearest line, a word or a paragraph is.
 
 import random
-import ../textselect { Block, Options, Point, PointerEvent, Rect, Selector, Span }
+import ../textselect { Block, Options, Point, Rect, Selector, Span }
 import ./helpers/drafts { Draft }
+import ./helpers/gestures { send }
 import ./helpers/sheets { Sheet }
 
 // A line or an empty cell, with the numbers of all the columns that it's in.
@@ -49,10 +50,7 @@ fn Listing.line_of(self, selector: Selector) -> Listed {
 
 fn clicked(sheet: Sheet, edge_slop: F64, point: Point, clicks: Int) -> Selector {
   var selector = Selector(sheet.blocks, Options { edge_slop })
-  for _ in 0..clicks {
-    selector.send(PointerEvent { action: :down, point, time: 0s })
-  }
-
+  for _ in 0..clicks { send(edit selector, :down, point) }
   selector
 }
 

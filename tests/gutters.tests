@@ -3,8 +3,8 @@
 import random
 import ../textselect { Block, Frame, Line, Options, Rect, Selector }
 import ./helpers/drafts { Draft }
-import ./helpers/gestures { caret_of, click, ends_of, send }
-import ./helpers/samples { lines, paragraph, rect }
+import ./helpers/gestures { caret_of, click, dragged, ends_of }
+import ./helpers/samples { at, lines, paragraph, rect }
 import ./helpers/sheets { Sheet }
 
 // Each | is a line break.
@@ -18,27 +18,19 @@ fn code_view(numbers: Str = "#|#|#") -> Block {
   :columns([column(numbers, rect(0, 0, 30, 60)), column("one|two|three", rect(30, 0, 230, 60))])
 }
 
-// Returns the copy.
-fn dragged(blocks: [Block], from: (Int, Int), to: (Int, Int)) -> Text {
-  var selector = Selector(blocks)
-  send(edit selector, :down, from.0, from.1)
-  send(edit selector, :up, to.0, to.1)
-  selector.text()
-}
-
 test "a column of line numbers is the margin of the code beside it" {
   (from, to, copied) = each(
-    ((60, 25), (25, 25), "two"),
-    ((30, 25), (10, 300), "two\nthree"),
-    ((5, 45), (200, 45), "three"),
+    (at(60, 25), at(25, 25), "two"),
+    (at(30, 25), at(10, 300), "two\nthree"),
+    (at(5, 45), at(200, 45), "three"),
   )
 
-  expect dragged([code_view()], from, to) == copied
+  expect dragged([code_view()], from, to).text() == copied
 }
 
 test "a double click on a line number takes that line's first word" {
   var selector = Selector([code_view()])
-  for _ in 0..2 { click(edit selector, 5, 25) }
+  click(edit selector, at(5, 25), clicks: 2)
   expect selector.text() == "two"
 }
 
@@ -46,21 +38,21 @@ test "a column with one blank line is a margin too" {
   page: Block =
     :columns([column("one|two|three", rect(0, 0, 200, 60)), column("", rect(200, 0, 230, 60))])
 
-  expect dragged([page], (0, 25), (210, 25)) == "two"
-  expect dragged([page], (30, 25), (210, -300)) == "one\ntwo"
+  expect dragged([page], at(0, 25), at(210, 25)).text() == "two"
+  expect dragged([page], at(30, 25), at(210, -300)).text() == "one\ntwo"
 }
 
 test "line numbers that go on below the code are measured, before a pointer is far" {
   page = [code_view("#|#|#|#|#")]
-  expect dragged(page, (30, 45), (50, 116)) == "th"
-  expect dragged(page, (30, 45), (50, 117)) == "three"
+  expect dragged(page, at(30, 45), at(50, 116)).text() == "th"
+  expect dragged(page, at(30, 45), at(50, 117)).text() == "three"
 }
 
 test "if no column of a set has anything to select, a pointer gets their nearest line" {
   blank: Block = :columns([column("#|#", rect(0, 20, 30, 60)), column("|", rect(30, 20, 230, 60))])
   var selector = Selector([paragraph("top"), blank, paragraph("foot", 0, 60)])
   (x, y, caret) = each((5, 25, (0, 20)), (100, 45, (30, 40)))
-  click(edit selector, x, y)
+  click(edit selector, at(x, y))
   expect ends_of(selector) == (3, 3) and caret_of(selector) == caret
 }
 
@@ -94,8 +86,8 @@ test "anywhere on a sheet, a column with nothing to select acts as one with no l
   var rng = random.new(moves)
   for _ in 0..60 {
     (x, y) = (rng.between(-20, min(sheet.width, 400) + 20), rng.between(-20, sheet.height + 20))
-    click(edit selector, x, y)
-    click(edit plain, x, y)
+    click(edit selector, at(x, y))
+    click(edit plain, at(x, y))
     expect selector.ends() == plain.ends() and selector.caret() == plain.caret()
   }
 }

@@ -1,8 +1,8 @@
 // Steps to a line's edge, and from one line to another.
 
 import ../textselect { Block, Frame, Line, Selector, Way }
-import ./helpers/gestures { caret_of, click, ends_of, extend, send }
-import ./helpers/samples { drawn, frame, grid, line, paragraph, ragged_page, rect }
+import ./helpers/gestures { caret_of, click, ends_of, extend, shift_click, touch }
+import ./helpers/samples { at, drawn, frame, grid, line, paragraph, ragged_page, rect }
 
 test "a step to a line's edge stays on that line, and others carry on from it" {
   var selector = Selector(ragged_page())
@@ -27,13 +27,13 @@ test "at a wrap, the caret says which line's edge is meant" {
     (25, 0, Way.forward, "go"),
   )
 
-  click(edit selector, x, y)
+  click(edit selector, at(x, y))
   expect extend(edit selector, way, :line_edge) == copied and caret_of(selector)?.1 == y - 5
 }
 
 test "a blank line's edges are where the caret already is" {
   var selector = Selector([paragraph("a||b")])
-  click(edit selector, 5, 25)
+  click(edit selector, at(5, 25))
   selector.step(each(Way.all), :line_edge)
   expect ends_of(selector) == (1, 1) and caret_of(selector) == (0, 20)
 }
@@ -47,14 +47,14 @@ test "a line's edge doesn't part a letter from an accent that has wrapped" {
     (2, 25, Way.back, 1, (0, 20)),
   )
 
-  click(edit selector, x, y)
+  click(edit selector, at(x, y))
   selector.step(way, :line_edge)
   expect ends_of(selector) == (place, place) and caret_of(selector) == caret
 }
 
 test "a run of line steps keeps its x, past a short line and the document's edge" {
   var selector = Selector(ragged_page())
-  click(edit selector, 61, 5)
+  click(edit selector, at(61, 5))
   for (free, caret) in [(10, (20, 20)), (16, (60, 40)), (23, (30, 60)), (23, (30, 60))] {
     selector.step(:forward, :line, is_extending: true)
     expect ends_of(selector) == (6, free) and caret_of(selector) == caret
@@ -65,13 +65,13 @@ test "a run of line steps keeps its x, past a short line and the document's edge
 
 test "a run ends when anything else sets the ends, or a layout comes" {
   var selector = Selector(ragged_page())
-  click(edit selector, 61, 5)
+  click(edit selector, at(61, 5))
   selector.step(:forward, :line, is_extending: true)
   match each(0..5) {
     0 => selector.step(:forward, :line_edge, is_extending: true)
     1 => selector.step(:forward, :character)
     2 => selector.set_ends(6, 10)
-    3 => click(edit selector, 500, 25, is_extending: true)
+    3 => shift_click(edit selector, at(500, 25))
     else => selector.set_blocks([paragraph("one two,~|go~|three four")])
   }
 
@@ -81,12 +81,12 @@ test "a run ends when anything else sets the ends, or a layout comes" {
 
 test "a run goes on after a refusal, a scroll or a touch that doesn't move a handle" {
   var selector = Selector(ragged_page())
-  click(edit selector, 61, 5)
+  click(edit selector, at(61, 5))
   selector.step(:forward, :line, is_extending: true)
   expect selector.set_ends(0, 24) fails _
   for x in [300, 60] {
-    send(edit selector, :down, x, 10, :finger(1))
-    send(edit selector, :cancel, x, 10, :finger(1))
+    touch(edit selector, :down, at(x, 10))
+    touch(edit selector, :cancel, at(x, 10))
   }
 
   selector.step(:forward, :line)
@@ -97,7 +97,7 @@ test "a line step goes from one column's foot to the next one's head" {
   footer: Block = :unselectable(paragraph("page 1", 0, 40))
   left = Frame { rect: rect(0, 0, 100, 60), blocks: [paragraph("aaa|bbb"), footer] }
   var selector = Selector([:columns([left, frame("ccc|ddd", 120, 0, 60)])])
-  click(edit selector, 20, 25)
+  click(edit selector, at(20, 25))
   expect extend(edit selector, :forward, :line) == "b" and caret_of(selector) == (120, 0)
   expect extend(edit selector, :forward, :line) == "b\nccc" and caret_of(selector) == (120, 20)
   for _ in 0..2 { selector.step(:back, :line, is_extending: true) }
@@ -106,7 +106,7 @@ test "a line step goes from one column's foot to the next one's head" {
 
 test "a line step enters the next row by the nearest cell that has something to select" {
   var selector = Selector([grid(["aa,bb", "cc,", "dd,ee"])])
-  click(edit selector, 110, 5)
+  click(edit selector, at(110, 5))
   expect extend(edit selector, :forward, :line) == "b\ncc"
   expect extend(edit selector, :forward, :line) == "b\ncc\t\ndd\te"
   for place in [6, 3, 0] {
@@ -126,7 +126,7 @@ test "line steps go through a cell's lines, over rows with nothing to select, an
     paragraph("#|below the table", 0, 100),
   ])
 
-  click(edit selector, 110, 5)
+  click(edit selector, at(110, 5))
   for (way, tops) in [(Way.forward, [20, 40, 80, 120]), (Way.back, [80, 40, 20, 0])] {
     for top in tops {
       selector.step(way, :line)
@@ -137,7 +137,7 @@ test "line steps go through a cell's lines, over rows with nothing to select, an
 
 test "a line step from an empty cell leaves its row, and an edge belongs to the right cell" {
   var selector = Selector([grid(["a,b,c", "d,,e", "f,g,h"])])
-  click(edit selector, 150, 25)
+  click(edit selector, at(150, 25))
   (way, top) = each((Way.forward, 40), (Way.back, 0))
   selector.step(way, :line)
   expect ends_of(selector)?.1 == (if way is :forward { 6 } else { 1 })
@@ -146,7 +146,7 @@ test "a line step from an empty cell leaves its row, and an edge belongs to the 
 
 test "line steps from after a right-aligned figure keep to its column" {
   var selector = Selector([grid(["12,34", "56,78", "90,11"], is_right_aligned: true)])
-  click(edit selector, 99, 5)
+  click(edit selector, at(99, 5))
   for (way, top) in [(Way.forward, 20), (Way.forward, 40), (Way.back, 20)] {
     selector.step(way, :line)
     expect caret_of(selector) == (100, top)
@@ -157,7 +157,7 @@ test "line steps from after a right-aligned figure keep to its column" {
 
 test "a line step from a cell's left edge keeps to its column" {
   var selector = Selector([grid(["12,34", "56,78", "90,11"])])
-  click(edit selector, 101, 5)
+  click(edit selector, at(101, 5))
   selector.step(:forward, :line)
   expect extend(edit selector, :forward, :line_edge) == "78"
 }
@@ -174,7 +174,7 @@ test "a line step from the start of a right-to-left cell keeps to its column" {
   }))
 
   var selector = Selector([:table(rows)])
-  click(edit selector, 98, 5)
+  click(edit selector, at(98, 5))
   selector.step(:forward, :line)
   expect extend(edit selector, :forward, :line_edge) == "ד"
 }
@@ -185,7 +185,7 @@ test "a run keeps its side past a cell with nothing to select, and into another 
     paragraph("a", 0, 60),
     grid(["6,7"], 80, is_right_aligned: true),
   ])
-  click(edit selector, 99, 5)
+  click(edit selector, at(99, 5))
   for caret in [(190, 20), (100, 40), (10, 60), (100, 80)] {
     selector.step(:forward, :line)
     expect caret_of(selector) == caret
@@ -196,17 +196,17 @@ test "a shared edge belongs to the right cell, for a pointer or a run that began
   wide = Frame { rect: rect(0, 0, 200, 20), blocks: [paragraph("0123456789")] }
   above = each(paragraph("0123456789"), Block.table([[wide]]))
   var selector = Selector([above, grid(["12,34"], 20, is_right_aligned: true)])
-  click(edit selector, 99, 5)
+  click(edit selector, at(99, 5))
   selector.step(:forward, :line)
   expect caret_of(selector) == (180, 20)
-  click(edit selector, 100, 25)
+  click(edit selector, at(100, 25))
   expect caret_of(selector) == (180, 20)
 }
 
 test "an edge that lies inside the next cell isn't shared" {
   overlapping: Block = :table([[frame("a", 0, 20), frame("b", 99, 20)]])
   var selector = Selector([grid(["12"], is_right_aligned: true), overlapping])
-  click(edit selector, 99, 5)
+  click(edit selector, at(99, 5))
   selector.step(:forward, :line)
   expect caret_of(selector) == (99, 20)
 }
@@ -220,7 +220,7 @@ test "a cell that spans rows is only entered with its first row" {
     ]),
   ])
 
-  click(edit selector, 0, 45)
+  click(edit selector, at(0, 45))
   for caret in [(100, 20), (0, 0)] {
     selector.step(:back, :line)
     expect caret_of(selector) == caret
@@ -236,7 +236,7 @@ test "line steps get past a letter whose accent has wrapped, and never turn back
     (0, Way.back, [(1, (0, 40)), (1, (0, 20)), (0, (0, 0))]),
   )
 
-  click(edit selector, x, if way is :forward { 5 } else { 65 })
+  click(edit selector, at(x, if way is :forward { 5 } else { 65 }))
   for (place, caret) in stops {
     selector.step(way, :line)
     expect ends_of(selector) == (place, place) and caret_of(selector) == caret
@@ -245,7 +245,7 @@ test "line steps get past a letter whose accent has wrapped, and never turn back
 
 test "a line step that would pick the near side of its own letter takes the far side" {
   var selector = Selector([:paragraph([line("e"), line("\u{301}x", 8, 20)])])
-  click(edit selector, 9, 5)
+  click(edit selector, at(9, 5))
   selector.step(:forward, :line)
   expect ends_of(selector) == (2, 2) and caret_of(selector) == (18, 20)
 }

@@ -3,18 +3,9 @@
 import random { Rng }
 import ../textselect { Action, End, Point, Pointer, PointerEvent, Selector, Span }
 import ./helpers/drafts { Draft }
+import ./helpers/gestures { dragged, send }
 import ./helpers/samples { at }
 import ./helpers/sheets { Sheet }
-
-fn send(
-  edit selector: Selector,
-  action: Action,
-  point: Point,
-  pointer: Pointer = :mouse,
-  time: Duration = 0s,
-) {
-  selector.send(PointerEvent { action, point, time, pointer })
-}
 
 // A point on the sheet, or in the margins around it.
 fn anywhere(sheet: Sheet, edit rng: Rng) -> Point {
@@ -169,10 +160,7 @@ fn aim_of(selector: Selector, held: End) -> Point {
 
 // Whether a finger is within its allowance, and has nothing between it and where it went down.
 fn has_stayed(sheet: Sheet, origin: Point, point: Point) -> Bool {
-  var selector = Selector(sheet.blocks)
-  send(edit selector, :down, origin)
-  send(edit selector, :up, point)
-  origin.distance_to(point) <= 16.0 and selector.span().is_empty()
+  origin.distance_to(point) <= 16.0 and dragged(sheet.blocks, origin, point).span().is_empty()
 }
 
 test "a held handle keeps its other end, however the wraps move" (seed: Int, moves: Int) {

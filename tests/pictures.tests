@@ -2,7 +2,7 @@
 
 import ../textselect { Line, LineEnding, Selector }
 import ./helpers/gestures { click, ends_of }
-import ./helpers/samples { drawn, line_of, lines }
+import ./helpers/samples { at, drawn, line_of, lines }
 
 // Each * is a picture.
 fn pictured(text: Str) -> Selector {
@@ -18,7 +18,7 @@ fn pictured(text: Str) -> Selector {
 
 fn double_click(edit selector: Selector, x: Int, y: Int) -> (Int, Int)? {
   selector.clear()
-  for _ in 0..2 { click(edit selector, x, y) }
+  click(edit selector, at(x, y), clicks: 2)
   ends_of(selector)
 }
 

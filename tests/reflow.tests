@@ -2,8 +2,9 @@
 // that text, which no layout changes.
 
 import ../textselect {
-  Action, Block, End, Line, LineEnding, Options, Point, Pointer, PointerEvent, Rect, Selector, Span,
+  Block, End, Line, LineEnding, Options, Point, Pointer, PointerEvent, Rect, Selector, Span,
 }
+import ./helpers/gestures { hold, send, shift_click, touch }
 import ./helpers/samples { at, line_of, rect }
 
 const length = 10
@@ -125,18 +126,6 @@ fn Flow.point_at(self, index: Int, across: Int) -> Point {
 type Aim { pick: u8, is_right: Bool }
 type ClickCount = Int where 1 <= it <= 3
 
-fn mouse(edit selector: Selector, action: Action, point: Point, is_extending: Bool = false) {
-  selector.send(PointerEvent { action, point, time: 0s, is_extending })
-}
-
-fn finger(edit selector: Selector, action: Action, point: Point) {
-  selector.send(PointerEvent { action, point, time: 1s, pointer: :finger(1) })
-}
-
-fn hold(edit selector: Selector, clicks: ClickCount, point: Point) {
-  for _ in 0..clicks { mouse(edit selector, :down, point) }
-}
-
 // Returns a point, and the place, word or paragraph of the source that clicks there pick.
 fn Flow.aim(self, aim: Aim, clicks: ClickCount) -> (Point, Span)? {
   drawn = @drawn()
@@ -176,8 +165,8 @@ test "when only the wraps move, a selection and its anchor hold the same text" (
   hold(edit selector, clicks, origin)
 
   // A press that's held goes away and comes back, so that it's past its allowance.
-  mouse(edit selector, if is_held { :move } else { :cancel }, at(-50, -50))
-  mouse(edit selector, :move, origin)
+  send(edit selector, if is_held { :move } else { :cancel }, at(-50, -50))
+  send(edit selector, :move, origin)
 
   var anchor = picked, span = flow.fit(picked)
   for step in steps {
@@ -196,11 +185,7 @@ test "when only the wraps move, a selection and its anchor hold the same text" (
     expect selector.is_dragging() == is_held
 
     (point, reached) = flow.aim(step.aim else continue, clicks) else continue
-    if is_held {
-      mouse(edit selector, :move, point)
-    } else {
-      for action in [Action.down, Action.up] { mouse(edit selector, action, point, true) }
-    }
+    if is_held { send(edit selector, :move, point) } else { shift_click(edit selector, point) }
 
     span = flow.fit(anchor.union(reached))
     expect_selected(selector, source, flow, span)
@@ -276,14 +261,14 @@ test "when only the wraps move, a held handle's other end moves just to take in 
   var selector = Selector(flow.blocks, Options { finger_slop: 0.0 })
   (origin, word) = flow.aim(press, 2) else return
   hold(edit selector, 2, origin)
-  mouse(edit selector, :up, origin)
+  send(edit selector, :up, origin)
 
   // The finger is where it steers, which is just inside the handle's own character.
   handles = selector.handles() else panic("a word is selected")
   (bar, inward, fixed) = each((handles.start, 0.25, word.end), (handles.end, -0.25, word.start))
-  finger(edit selector, :down, Point { x: bar.x + inward, y: bar.top + 10.0 })
-  finger(edit selector, :move, at(-50, -50))
-  finger(edit selector, :move, Point { x: bar.x + inward, y: bar.top + 10.0 })
+  touch(edit selector, :down, Point { x: bar.x + inward, y: bar.top + 10.0 }, 1s)
+  touch(edit selector, :move, at(-50, -50), 1s)
+  touch(edit selector, :move, Point { x: bar.x + inward, y: bar.top + 10.0 }, 1s)
 
   var anchor = Span.empty_at(fixed), span = word
   for step in steps {
@@ -296,7 +281,7 @@ test "when only the wraps move, a held handle's other end moves just to take in 
     }
 
     if step.aim is some(aim) and flow.aim(aim, 1) is some((point, reached)) {
-      finger(edit selector, :move, point)
+      touch(edit selector, :move, point, 1s)
       span = flow.fit(anchor.union(reached)) else span
     }
 

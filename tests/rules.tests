@@ -1,6 +1,7 @@
 // The rules in NOTES.md, tried on generated pages through the package's public calls.
 
 import ../textselect { Action, Handle, Point, Pointer, PointerEvent, Rect, Selector }
+import ./helpers/gestures { hold, send, shift_click }
 import ./helpers/pages { Mark, Page, Sections }
 import ./helpers/samples { at, covers, overlaps }
 
@@ -17,17 +18,6 @@ fn center(rect: Rect) -> Point {
 
 fn is_lit(selector: Selector, mark: Mark) -> Bool {
   selector.highlights().any(rect => overlaps(rect, mark.rect))
-}
-
-fn send(edit selector: Selector, action: Action, point: Point, pointer: Pointer = :mouse) {
-  selector.send(PointerEvent { action, point, time: 0s, pointer })
-}
-
-fn hold(edit selector: Selector, clicks: Int, point: Point) {
-  for click in 0..clicks {
-    if click > 0 { send(edit selector, :up, point) }
-    send(edit selector, :down, point)
-  }
 }
 
 // Reads the page as a person would, and crosses each highlighted character off the copied text.

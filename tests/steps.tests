@@ -1,8 +1,8 @@
 // Steps by characters, words and paragraphs, and to the document's edge.
 
 import ../textselect { Selector, Stride, Way }
-import ./helpers/gestures { caret_of, click, ends_of, extend, send }
-import ./helpers/samples { drawn, grid, paragraph, ragged_page }
+import ./helpers/gestures { caret_of, click, ends_of, extend, send, shift_click, touch }
+import ./helpers/samples { at, drawn, grid, paragraph, ragged_page }
 
 // Repeats a step from one edge of the document, and lists the places that it stops at.
 fn stops(take selector: Selector, way: Way, stride: Stride) -> List<Int> {
@@ -28,11 +28,11 @@ test "word steps go from the start, and the caret is beside the last character p
 
 test "steps wait for the release, and then may shrink a double click's word and cross its start" {
   var selector = Selector(ragged_page())
-  click(edit selector, 45, 5)
-  send(edit selector, :down, 45, 5)
+  click(edit selector, at(45, 5))
+  send(edit selector, :down, at(45, 5))
   selector.step(each(Way.all), each(Stride.all), each(true, false))
   expect selector.text() == "two" and ends_of(selector) == (4, 7) and selector.is_dragging()
-  send(edit selector, :up, 45, 5)
+  send(edit selector, :up, at(45, 5))
   for copied in ["tw", "t", "", " "] { expect extend(edit selector, :back, :character) == copied }
   expect ends_of(selector) == (4, 3)
 }
@@ -104,15 +104,15 @@ test "a step that passes no character leaves the caret where it was" {
 
 test "a Shift-click extends a stepped selection by characters, even if it began as a word" {
   var selector = Selector(ragged_page())
-  for _ in 0..2 { click(edit selector, 45, 5) }
+  click(edit selector, at(45, 5), clicks: 2)
   expect extend(edit selector, :forward, :word) == "two,"
-  click(edit selector, 10, 5, is_extending: true)
+  shift_click(edit selector, at(10, 5))
   expect selector.text() == "ne "
 }
 
 test "a step doesn't disturb a finger that's only resting" {
   var selector = Selector(ragged_page())
-  send(edit selector, :down, 5, 65, :finger(1))
+  touch(edit selector, :down, at(5, 65))
   expect extend(edit selector, :forward, :word) == "one"
   selector.tick(1s)
   expect selector.text() == "end"

@@ -1,7 +1,8 @@
 // Tables with short rows, gaps, uneven cells and cells that span rows, pointed at from all around.
 
 import random { Rng }
-import ../textselect { Block, Frame, Options, PointerEvent, Rect, Selector }
+import ../textselect { Block, Frame, Options, Rect, Selector }
+import ./helpers/gestures { send }
 import ./helpers/samples { at, paragraph, rect }
 
 // Each has a different letter.
@@ -93,10 +94,7 @@ test "a pointer gets the cell that it's in, or else the nearest cell of the near
     }
 
     selector.clear()
-    for _ in 0..2 {
-      selector.send(PointerEvent { action: :down, point: at(x, y), time: 0s })
-    }
-
+    for _ in 0..2 { send(edit selector, :down, at(x, y)) }
     expect wanted.first_where(cell => cell.text == selector.text()) is some(picked)
       and wanted.all(cell => picked.distance(x, y) <= cell.distance(x, y))
   }

@@ -2,12 +2,10 @@
 // a word, a paragraph or a place on a line is.
 
 import random
-import ../textselect {
-  Action, Block, Handle, Line, Point, PointerEvent, Rect, Selector, Span, Stride, Way,
-}
+import ../textselect { Block, Handle, Line, Point, Rect, Selector, Span, Stride, Way }
 import ./helpers/drafts { Draft }
-import ./helpers/gestures { click, ends_of }
-import ./helpers/samples { drawn }
+import ./helpers/gestures { click, ends_of, send }
+import ./helpers/samples { at, drawn }
 import ./helpers/sheets { Print, Sheet }
 
 // A cell that a line is in. No two rows of a document have the same number.
@@ -112,10 +110,7 @@ fn Model.pass_to(edit self, place: Int) {
 // Returns what two or three clicks on a character select, and its text.
 fn Model.clicked(self, index: Int, clicks: Int) -> (Span, Text) {
   var selector = Selector(@sheet.blocks)
-  for _ in 0..clicks {
-    selector.send(PointerEvent { action: :down, point: @prints[index].half(false), time: 0s })
-  }
-
+  for _ in 0..clicks { send(edit selector, :down, @prints[index].half(false)) }
   (selector.span(), selector.text())
 }
 
@@ -158,7 +153,7 @@ fn range(start: Int, end: Int) -> List<Int> { List.filled_by(end - start, at => 
 fn Model.click_on(edit self, listed: Listed, x: F64) {
   var alone = Selector([:paragraph([listed.line])])
   y = listed.line.characters[0].rect.top
-  alone.send(PointerEvent { action: :down, point: Point { x, y }, time: 0s })
+  send(edit alone, :down, Point { x, y })
   @free = listed.start + alone.span().start
   @beside = listed.start
   @caret = alone.caret() else panic("the line has text")
@@ -173,10 +168,7 @@ test "steps go where the model's do, and highlight what they copy" (seed: Int, m
     if rng.chance(0.15) {
       (index, is_after) = (rng.below(model.prints.size), rng.chance(0.5))
       selector.clear()
-      for action in [Action.down, Action.up] {
-        selector.send(PointerEvent { action, point: model.prints[index].half(is_after), time: 0s })
-      }
-
+      click(edit selector, model.prints[index].half(is_after))
       model.stand(index, is_after)
       model.fixed = model.free
       model.run = none
@@ -201,11 +193,7 @@ test "on a tight sheet, line steps from either edge of any line go where the mod
   for listed in start.listing.lines {
     for (index, is_after) in [(listed.start, false), (listed.end - 1, true)] {
       var selector = Selector(sheet.blocks), model = copy start
-      point = model.prints[index].half(is_after)
-      for action in [Action.down, Action.up] {
-        selector.send(PointerEvent { action, point, time: 0s })
-      }
-
+      click(edit selector, model.prints[index].half(is_after))
       model.stand(index, is_after)
       for way in [Way.forward, :forward, :forward, :back, :back, :back, :back, :back] {
         selector.step(way, :line)
@@ -274,7 +262,7 @@ test "wherever accents wrap, steps keep their direction, reach the edge and part
       selector.set_ends(rng.between(0, size), rng.between(0, size))
     } else {
       selector.clear()
-      click(edit selector, rng.between(-5, 40), rng.below(20 * size))
+      click(edit selector, at(rng.between(-5, 40), rng.below(20 * size)))
     }
 
     (way, stride) = (Way.all[rng.below(2)], Stride.all[rng.below(Stride.all.size)])

@@ -2,7 +2,8 @@
 // rules in NOTES.md, with a wrap or an unselectable sign in each gap.
 
 import unicode
-import ../textselect { Action, Character, Line, PointerEvent, Selector }
+import ../textselect { Character, Line, Selector }
+import ./helpers/gestures { hold, send }
 import ./helpers/samples { at, paragraph, rect }
 
 type Class = letter | digit | space | han | hiragana | katakana | thai | apostrophe | point | sign
@@ -74,10 +75,7 @@ fn expect_words(symbols: [Symbol], gap: Gap) {
 
     selector.clear()
     point = at(20 * index + 5, if gap is :wrap { 20 * index + 5 } else { 5 })
-    for action in [Action.down, :up, :down] {
-      selector.send(PointerEvent { action, point, time: 0s })
-    }
-
+    hold(edit selector, 2, point)
     expect selector.text() == symbols[start..end].map(each => each.text + each.accent).join("")
   }
 }
@@ -101,10 +99,7 @@ test "no mark in Unicode ends a word" {
     mark = Char.of(u32(code)) else continue
     if not unicode.category(mark).label.starts_with("M") { continue }
     var selector = Selector([paragraph("a{mark}b c")])
-    for _ in 0..2 {
-      selector.send(PointerEvent { action: :down, point: at(5, 5), time: 0s })
-    }
-
+    for _ in 0..2 { send(edit selector, :down, at(5, 5)) }
     expect selector.text() == "a{mark}b"
   }
 }

@@ -1,16 +1,55 @@
-// Short ways for the tests of ends, steps and the caret to work a selector.
+// Short ways for tests to work a selector and to read it. Unless a time is given, everything
+// happens at once, so clicks in one place are counted together.
 
-import ../../textselect { Action, Pointer, PointerEvent, Selector, Stride, Way }
-import ./samples { at }
-
-pub fn send(edit selector: Selector, action: Action, x: Int, y: Int, pointer: Pointer = :mouse) {
-  selector.send(PointerEvent { action, point: at(x, y), time: 0s, pointer })
+import ../../textselect {
+  Action, Block, Options, Point, Pointer, PointerEvent, Selector, Stride, Way,
 }
 
-pub fn click(edit selector: Selector, x: Int, y: Int, is_extending: Bool = false) {
-  for action in [Action.down, Action.up] {
-    selector.send(PointerEvent { action, point: at(x, y), time: 0s, is_extending })
+pub fn send(
+  edit selector: Selector,
+  action: Action,
+  point: Point,
+  pointer: Pointer = :mouse,
+  time: Duration = 0s,
+) {
+  selector.send(PointerEvent { action, point, time, pointer })
+}
+
+// Clicks some number of times, and keeps the button down after the last.
+pub fn hold(edit selector: Selector, clicks: Int, point: Point) {
+  for done in 0..clicks {
+    if done > 0 { send(edit selector, :up, point) }
+    send(edit selector, :down, point)
   }
+}
+
+pub fn click(edit selector: Selector, point: Point, clicks: Int = 1) {
+  hold(edit selector, clicks, point)
+  send(edit selector, :up, point)
+}
+
+pub fn shift_click(edit selector: Selector, point: Point) {
+  for action in [Action.down, Action.up] {
+    selector.send(PointerEvent { action, point, time: 0s, is_extending: true })
+  }
+}
+
+// Makes a selector, and drags the mouse from one point to another.
+pub fn dragged(blocks: [Block], from: Point, to: Point, options: Options = Options {}) -> Selector {
+  var selector = Selector(blocks, options)
+  send(edit selector, :down, from)
+  send(edit selector, :up, to)
+  selector
+}
+
+pub fn touch(
+  edit selector: Selector,
+  action: Action,
+  point: Point,
+  time: Duration = 0s,
+  finger: Int = 1,
+) {
+  send(edit selector, action, point, :finger(finger), time)
 }
 
 // Takes a step with Shift, and returns the copy.
