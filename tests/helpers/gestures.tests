@@ -52,6 +52,11 @@ pub fn touch(
   send(edit selector, action, point, :finger(finger), time)
 }
 
+pub fn tap(edit selector: Selector, point: Point, time: Duration, finger: Int = 1) {
+  touch(edit selector, :down, point, time, finger)
+  touch(edit selector, :up, point, time + 50ms, finger)
+}
+
 // Takes a step with Shift, and returns the copy.
 pub fn extend(edit selector: Selector, way: Way, stride: Stride) -> Text {
   selector.step(way, stride, is_extending: true)

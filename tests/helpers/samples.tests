@@ -106,3 +106,12 @@ pub fn plain_page() -> List<Block> {
 pub fn ragged_page() -> List<Block> {
   [paragraph("one two,~|go~|three four"), paragraph("end", 0, 60)]
 }
+
+pub fn mixed_page() -> List<Block> {
+  [
+    paragraph("one two three |four five"),
+    paragraph("", 0, 40),
+    :columns([frame("left side |goes on", 0, 60, 40), frame("right", 120, 60, 40)]),
+    grid(["a,b", "c,d"], 100),
+  ]
+}
