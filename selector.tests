@@ -1,6 +1,8 @@
 import ./blocks { Character, Line }
 import ./handles { Handle }
-import ./tests/helpers/gestures { click, dragged, hold, send, shift_click, tap, touch }
+import ./tests/helpers/gestures {
+  click, dragged, hold, page_with_word, send, shift_click, tap, touch,
+}
 import ./tests/helpers/samples {
   at, frame, grid, line, lines, mixed_line, mixed_page, paragraph, rect,
 }
@@ -112,6 +114,8 @@ test "an empty document takes clicks" {
   expect selector.text() == "" and selector.highlights().is_empty()
 }
 
+const one_line = "one two three four"
+
 test "a long press selects a word, and then drags by words" {
   var selector = Selector(mixed_page())
   touch(edit selector, :down, at(55, 5), 1s)
@@ -186,14 +190,6 @@ test "other pointers don't disturb a drag, until the mouse is pressed" {
   expect selector.text() == "left"
 }
 
-// "two" is selected, from x = 40 to 70 on the first line.
-fn page_with_word() -> Selector {
-  var selector = Selector(mixed_page())
-  touch(edit selector, :down, at(55, 5), 0s)
-  touch(edit selector, :up, at(55, 5), 1s)
-  selector
-}
-
 fn bar(x: F64, top: F64) -> Handle {
   Handle { x, top, bottom: top + 20.0, direction: :left_to_right }
 }
@@ -254,28 +250,6 @@ test "where two directions meet, touching a handle doesn't move it" {
 
   tap(edit selector, at(each(40, 90), 30), 1s)
   expect selector.text() == "DEFGH"
-}
-
-test "a selection and its drag outlive a new layout of the same text, with more below" {
-  var selector = Selector(mixed_page())
-  hold(edit selector, 2, at(55, 5))
-  selector.set_blocks([paragraph("one |two |three"), paragraph("more", 0, 60)])
-  expect selector.text() == "two" and selector.highlights() == [rect(0, 20, 30, 40)]
-  send(edit selector, :up, at(5, 65))
-  expect selector.text() == "two three\nmore"
-}
-
-test "a selection is cleared if the text up to its end changes" {
-  var selector = page_with_word()
-  selector.set_blocks([paragraph(each("one tw", "one too", "an one two"))])
-  expect selector.text() == "" and selector.handles() is none
-}
-
-test "a layout that's refused changes nothing" {
-  var selector = page_with_word()
-  bad = Line { characters: [], rect: rect(1, 0, 0, 0) }
-  expect selector.set_blocks([:paragraph([bad])]) fails BadRect { .. }
-  expect selector.text() == "two" and selector.highlights() == [rect(40, 0, 70, 20)]
 }
 
 test "a double tap selects a word that's within reach of a handle" {
@@ -347,114 +321,6 @@ test "a Shift-click follows the smallest move, even by words" {
   expect selector.text() == "one two "
 }
 
-const wide = "one two three four"
-const narrow = "one two~|three four"
-
-test "a word stays selected when a space before it is dropped, and when it's drawn again" {
-  var selector = Selector([paragraph(wide)])
-  click(edit selector, at(155, 10), clicks: 2)
-  selector.set_blocks([paragraph(narrow)])
-  expect selector.text() == "four" and selector.highlights() == [rect(60, 20, 100, 40)]
-  selector.set_blocks([paragraph(wide)])
-  expect selector.text() == "four" and selector.highlights() == [rect(140, 0, 180, 20)]
-}
-
-test "a dropped space inside the selection is highlighted once it's drawn" {
-  var selector = dragged([paragraph(narrow)], at(40, 10), at(50, 30))
-  expect selector.text() == "two three"
-  selector.set_blocks([paragraph(wide)])
-  expect selector.text() == "two three" and selector.highlights() == [rect(40, 0, 130, 20)]
-}
-
-test "a space at an end leaves the selection when it's dropped, and doesn't come back" {
-  var selector = dragged([paragraph(wide)], at(40, 10), at(80, 10))
-  expect selector.text() == "two "
-  for text in [narrow, wide] {
-    selector.set_blocks([paragraph(text)])
-    expect selector.text() == "two" and selector.highlights() == [rect(40, 0, 70, 20)]
-  }
-}
-
-test "a selection of just a space is cleared when that's dropped" {
-  var selector = dragged([paragraph(wide)], at(70, 10), at(80, 10))
-  selector.set_blocks([paragraph(narrow)])
-  expect selector.text() == "" and selector.highlights().is_empty() and selector.handles() is none
-  shift_click(edit selector, at(0, 10))
-  expect selector.text() == ""
-}
-
-test "a drag keeps its first word when the wraps move, and ends when the text changes" {
-  var selector = Selector([paragraph(wide)])
-  hold(edit selector, 2, at(105, 10))
-  selector.set_blocks([paragraph(narrow)])
-  send(edit selector, :move, at(5, 10))
-  expect selector.text() == "one two three"
-  selector.set_blocks([paragraph("one too three four")])
-  expect selector.text() == "" and not selector.is_dragging()
-}
-
-test "a handle's drag keeps its fixed end when the wraps move" {
-  var selector = dragged([paragraph(narrow)], at(0, 30), at(50, 30))
-  touch(edit selector, :down, at(50, 30), 2s)
-  selector.set_blocks([paragraph(wide)])
-  expect selector.text() == "three" and selector.held_handle() == :end
-  touch(edit selector, :move, at(160, 10), 3s)
-  expect selector.text() == "three fo"
-  selector.set_blocks([paragraph(narrow)])
-  touch(edit selector, :up, at(40, 10), 4s)
-  expect selector.text() == "two"
-}
-
-test "a click beside a dropped space stays on its side, for a later Shift-click" {
-  (point, x, copied) = each((at(70, 10), 0, "one two"), (at(0, 30), 130, "three"))
-  var selector = dragged([paragraph(narrow)], point, point)
-  for text in [wide, narrow, wide] { selector.set_blocks([paragraph(text)]) }
-  shift_click(edit selector, at(x, 10))
-  expect selector.text() == copied
-}
-
-test "a click in the margin is after a dropped space, even where the line starts from the right" {
-  var second = mixed_line("AB", [1, 0])
-  second.rect = rect(0, 20, 20, 40)
-  var selector = Selector([:paragraph([Line { ..line("one"), ending: :dropped_space }, second])])
-  send(edit selector, :down, at(-5, 30))
-  selector.set_blocks([paragraph("one AB")])
-  send(edit selector, :up, at(60, 10))
-  expect selector.text() == "AB"
-}
-
-test "a dropped space stands for one space, and for nothing else" {
-  var selector = dragged([paragraph(narrow)], at(0, 30), at(50, 30))
-  text = each("one twothree", "one two|three", "one two ~|three", "one two-three", "one two")
-  selector.set_blocks([paragraph(text)])
-  expect selector.text() == ""
-}
-
-test "a long press takes the word that it began on, though the wraps move while it rests" {
-  var selector = Selector([paragraph(wide)])
-  touch(edit selector, :down, at(105, 10), 0s)
-  selector.set_blocks([paragraph(narrow)])
-  selector.tick(500ms)
-  touch(edit selector, :up, at(105, 10), 700ms)
-  expect selector.text() == "three" and selector.highlights() == [rect(0, 20, 50, 40)]
-}
-
-test "a finger whose word changes while it rests can still tap, but isn't a long press" {
-  (lifted, copied) = each((100ms, ""), (700ms, "one"))
-  var selector = dragged([paragraph(wide)], at(0, 10), at(30, 10))
-  touch(edit selector, :down, at(105, 10), 0s)
-  selector.set_blocks([paragraph("one or two three four")])
-  touch(edit selector, :up, at(105, 10), lifted)
-  expect selector.text() == copied and not selector.is_dragging()
-}
-
-test "the ending of a paragraph's last line doesn't count when layouts are compared" {
-  var selector = Selector([paragraph("one"), paragraph("two", 0, 20)])
-  selector.select_all()
-  selector.set_blocks([paragraph("one~"), paragraph("two~", 0, 20)])
-  expect selector.text() == "one\ntwo"
-}
-
 test "a press on an unselectable part starts a selection as a margin would" {
   var selector = Selector([:unselectable(paragraph("header")), paragraph("##one two", 0, 20)])
   send(edit selector, :down, at(5, each(10, 30)))
@@ -467,15 +333,6 @@ test "a drag down a table holds everything between its ends in reading order" {
   send(edit selector, :down, at(100, 10))
   send(edit selector, :up, at(110, 30))
   expect selector.text() == "b\tc\nd\te"
-}
-
-test "a long press goes on, though a new layout clears what was selected before it" {
-  var selector = dragged([paragraph(wide)], at(140, 10), at(180, 10))
-  touch(edit selector, :down, at(15, 10), 2s)
-  selector.set_blocks([paragraph("one two three five")])
-  expect selector.text() == ""
-  selector.tick(3s)
-  expect selector.text() == "one"
 }
 
 test "a handle can be dragged to the largest coordinate that there is" {
@@ -499,7 +356,8 @@ test "a Shift-click isn't counted as a click, and ends the count of those before
 }
 
 test "a long press and a handle's reach follow the options" {
-  var selector = Selector([paragraph(wide)], Options { long_press_time: 100ms, handle_reach: 5.0 })
+  var selector =
+    Selector([paragraph(one_line)], Options { long_press_time: 100ms, handle_reach: 5.0 })
   touch(edit selector, :down, at(55, 10), 0s)
   expect selector.next_tick() == 100ms
   touch(edit selector, :up, at(55, 10), 100ms)
@@ -510,27 +368,12 @@ test "a long press and a handle's reach follow the options" {
 }
 
 test "a long press isn't the first half of a double tap" {
-  var selector = Selector([paragraph(wide)], Options { multi_click_time: 5s, handle_reach: 5.0 })
+  var selector =
+    Selector([paragraph(one_line)], Options { multi_click_time: 5s, handle_reach: 5.0 })
   touch(edit selector, :down, at(55, 10), 0s)
   touch(edit selector, :up, at(55, 10), 1s)
   tap(edit selector, at(55, 10), 2s)
   expect selector.text() == ""
-}
-
-test "a click selects nothing, though the wraps move while the button is down" {
-  var selector = Selector([paragraph(wide)])
-  send(edit selector, :down, at(121, 10))
-  selector.set_blocks([paragraph(narrow)])
-  send(edit selector, :up, at(each(121, 122), 10))
-  expect selector.text() == ""
-}
-
-test "a handle that's held still stays put, though the wraps move" {
-  var selector = dragged([paragraph(wide)], at(0, 10), at(180, 10))
-  touch(edit selector, :down, at(180, 10), 2s)
-  selector.set_blocks([paragraph(narrow)])
-  touch(edit selector, :up, at(180, 10), 3s)
-  expect selector.text() == wide
 }
 
 test "touching a handle doesn't move it, even where its text spills into the next cell" {
@@ -542,7 +385,7 @@ test "touching a handle doesn't move it, even where its text spills into the nex
 }
 
 test "a third finger is ignored, as the second is" {
-  var selector = Selector([paragraph(wide)])
+  var selector = Selector([paragraph(one_line)])
   selector.select_all()
   lifted = each(100ms, 1s)
   for finger in 1..4 { touch(edit selector, :down, at(30 * finger, 10), 0s, finger) }
@@ -550,11 +393,11 @@ test "a third finger is ignored, as the second is" {
     touch(edit selector, :up, at(30 * finger, 10), lifted, finger)
   }
 
-  expect selector.text() == wide
+  expect selector.text() == one_line
 }
 
 test "clearing gets over a finger whose release was lost" {
-  var selector = Selector([paragraph(wide)])
+  var selector = Selector([paragraph(one_line)])
   touch(edit selector, :down, at(15, 10), 0s)
   selector.clear()
   touch(edit selector, :down, at(55, 10), 1s, 2)
@@ -584,7 +427,7 @@ test "a drag from just before a letter takes it, even if its accent is drawn fir
 }
 
 test "a finger that goes down again beside another doesn't carry on with its old drag" {
-  var selector = Selector([paragraph(wide)])
+  var selector = Selector([paragraph(one_line)])
   touch(edit selector, :down, at(15, 10), 0s)
   selector.tick(1s)
   touch(edit selector, :down, at(55, 10), 1s, 2)
@@ -601,15 +444,6 @@ test "a handle stays on a line that has a drop cap, though others are beside its
   touch(edit selector, :down, at(40, 70), 2s)
   touch(edit selector, :up, at(80, 70), 3s)
   expect selector.text() == "Tone two"
-}
-
-test "a space that can't be marked as dropped is kept as a character with no width" {
-  var selector = Selector([paragraph("a  b "), paragraph("c", 0, 20)])
-  selector.select_all()
-  var wrapped = lines("a ~|b ")
-  for edit each in wrapped { each.characters[1].rect.right = 10.0 }
-  selector.set_blocks([:paragraph(wrapped), paragraph("c", 0, 40)])
-  expect selector.text() == "a  b \nc"
 }
 
 test "a selection doesn't grow to take a separate accent that a later layout adds" {

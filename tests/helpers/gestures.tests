@@ -4,6 +4,7 @@
 import ../../textselect {
   Action, Block, Options, Point, Pointer, PointerEvent, Selector, Stride, Way,
 }
+import ./samples { at, mixed_page }
 
 pub fn send(
   edit selector: Selector,
@@ -73,4 +74,12 @@ pub fn ends_of(selector: Selector) -> (Int, Int)? {
 pub fn caret_of(selector: Selector) -> (Int, Int)? {
   bar = try selector.caret()
   (try bar.x.to_int(), try bar.top.to_int())
+}
+
+// "two" is selected, from x = 40 to 70 on the first line.
+pub fn page_with_word() -> Selector {
+  var selector = Selector(mixed_page())
+  touch(edit selector, :down, at(55, 5), 0s)
+  touch(edit selector, :up, at(55, 5), 1s)
+  selector
 }
