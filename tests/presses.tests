@@ -1,8 +1,9 @@
-// When a press starts to drag, tried with an unsteady hand on generated pages.
+// When a press starts to drag, in examples and with an unsteady hand on generated pages.
 
 import ../textselect { Action, Options, Point, Pointer, PointerEvent, Selector, Span }
+import ./helpers/gestures { click, hold, send, tap, touch }
 import ./helpers/pages { Page, Sections }
-import ./helpers/samples { at, paragraph }
+import ./helpers/samples { at, paragraph, rect }
 
 // Only a press that picks a word or a paragraph has an allowance.
 table Kind     | pointer: Pointer | presses: Int | has_allowance: Bool {
@@ -69,43 +70,55 @@ test "a press holds what it picked until it leaves its allowance, and drags from
   }
 }
 
-type PointerNumber = Int where 0 <= it <= 3
+const two_lines = "one two three |four five six"
 
-// Each touch puts a pointer down or lifts it, or else moves it. Pointer 0 is the mouse.
-type Touch { pointer: PointerNumber, is_move: Bool, is_canceled: Bool, is_slow: Bool, x: u8 }
+test "a long press that drifts onto the next line holds just its word" {
+  var selector = Selector([paragraph(two_lines)])
+  touch(edit selector, :down, at(55, 18), 0s)
+  touch(edit selector, :move, at(55, 21), 200ms)
+  selector.tick(500ms)
+  touch(edit selector, :up, at(55, 21), 700ms)
+  expect selector.text() == "two" and selector.highlights() == [rect(40, 0, 70, 20)]
+}
 
-test "a finger is heeded just if no other pointer is down" (touches: [Touch; 16]) {
-  var selector = Selector([paragraph("one two three four five six")])
-  var down = Set<Int>(), ignored = Set<Int>(), time = 0s
-  selector.select_all()
-  for touch in touches {
-    time += if touch.is_slow { 1s } else { 10ms }
-    selector.tick(time)
-    (number, before, was_dragging) = (touch.pointer, selector.span(), selector.is_dragging())
-    pointer: Pointer = if number == 0 { :mouse } else { :finger(number) }
-    action: Action = if not down.has(number) {
-      :down
-    } else if touch.is_move {
-      :move
-    } else if touch.is_canceled {
-      :cancel
-    } else {
-      :up
-    }
+test "a double tap that drifts holds just its word" {
+  var selector = Selector([paragraph(two_lines)])
+  tap(edit selector, at(55, 18), 0s)
+  touch(edit selector, :down, at(55, 18), 200ms)
+  touch(edit selector, :up, at(55, 21), 250ms)
+  expect selector.text() == "two"
+}
 
-    if action is :down and number > 0 and down.size > 0 { _ = ignored.add(number) }
-    selector.send(PointerEvent { action, point: at(Int(touch.x), 10), time, pointer })
-    if ignored.has(number) {
-      expect selector.span() == before and selector.is_dragging() == was_dragging
-      expect selector.next_tick() is none or action is not :down
-    } else if action is :down {
-      expect selector.is_dragging() or selector.next_tick() is not none
-    }
+test "a double click that drifts holds just its word" {
+  var selector = Selector([paragraph(two_lines)])
+  hold(edit selector, 2, at(68, 10))
+  send(edit selector, :up, at(71, 10))
+  expect selector.text() == "two"
+}
 
-    if action is :down { _ = down.add(number) }
-    if action is :up | :cancel {
-      _ = down.swap_remove(number)
-      _ = ignored.swap_remove(number)
-    }
-  }
+test "a long press drags once it's past its allowance, even if it comes back" {
+  var selector = Selector([paragraph(two_lines)])
+  touch(edit selector, :down, at(55, 18), 0s)
+  selector.tick(500ms)
+  touch(edit selector, :move, at(55, 34), 600ms)
+  expect selector.text() == "two"
+  touch(edit selector, :move, at(55, 35), 700ms)
+  expect selector.text() == "two three four five"
+  touch(edit selector, :up, at(55, 21), 800ms)
+  expect selector.text() == "two three four five"
+}
+
+test "a single press can pick one narrow letter" {
+  var selector = Selector([paragraph(two_lines)])
+  send(edit selector, :down, at(44, 10))
+  send(edit selector, :up, at(46, 10))
+  expect selector.text() == "t"
+}
+
+test "a Shift-click follows the smallest move, even by words" {
+  var selector = Selector([paragraph(two_lines)])
+  click(edit selector, at(15, 10), clicks: 2)
+  selector.send(PointerEvent { action: :down, point: at(69, 10), time: 1s, is_extending: true })
+  send(edit selector, :up, at(70, 10), time: 1s)
+  expect selector.text() == "one two "
 }

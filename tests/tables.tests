@@ -2,8 +2,8 @@
 
 import random { Rng }
 import ../textselect { Block, Frame, Options, Rect, Selector }
-import ./helpers/gestures { send }
-import ./helpers/samples { at, paragraph, rect }
+import ./helpers/gestures { dragged, send }
+import ./helpers/samples { at, frame, grid, paragraph, rect }
 
 // Each has a different letter.
 data Cell { text: Text, rect: Rect, first_row: Int, last_row: Int }
@@ -98,4 +98,36 @@ test "a pointer gets the cell that it's in, or else the nearest cell of the near
     expect wanted.first_where(cell => cell.text == selector.text()) is some(picked)
       and wanted.all(cell => picked.distance(x, y) <= cell.distance(x, y))
   }
+}
+
+test "a drag down a table holds everything between its ends in reading order" {
+  var selector = Selector([grid(["a,b,c", "d,e,f"])])
+  send(edit selector, :down, at(100, 10))
+  send(edit selector, :up, at(110, 30))
+  expect selector.text() == "b\tc\nd\te"
+}
+
+// No point here is far enough from its table to pick the start or the end of the text.
+const never_far = Options { edge_slop: 1000.0 }
+
+test "a drag beside or below a table's short last row takes that row" {
+  table = grid(["a,b,c", "d,e,f", "g"])
+  expect dragged([table], at(0, 5), at(250, 39), never_far).text() == "a\tb\tc\nd\te\tf"
+  expect dragged([table], at(0, 5), each(at(290, 50), at(900, 900)), never_far).text()
+    == "a\tb\tc\nd\te\tf\ng"
+}
+
+test "a drag beside or above a table's short first row reaches that row" {
+  selector =
+    dragged([grid(["a", "d,e,f", "g,h,i"])], at(290, 50), at(290, each(10, -50)), never_far)
+  expect selector.text() == "d\te\tf\ng\th\ti" and selector.span().start == 1
+}
+
+test "a drag gets a cell that spans rows from below it, but not from a gap beside it" {
+  table: Block =
+    :table([[frame("a", 0, 0, 50), frame("b", 100, 0)], [frame("", 0, 0, 50), frame("c", 100, 30)]])
+
+  expect dragged([table], at(0, 5), at(150, 23), never_far).text() == "a\tb"
+  expect dragged([table], at(0, 5), at(150, 27), never_far).text() == "a\tb\n\tc"
+  expect dragged([table], at(0, 5), at(50, 100), never_far).text() == "a"
 }
