@@ -4,8 +4,8 @@ import ../textselect { Character, Direction, Line, Point, Selector, Span }
 import ./helpers/gestures { dragged, send }
 import ./helpers/samples { at, paragraph, rect }
 
-type Offset = Int where 0 <= it <= 8
-type Piece { from: Offset, to: Offset }
+type Across = Int where 0 <= it <= 8
+type Piece { from: Across, to: Across }
 
 // A letter and two accents, anywhere in a cell that's 8 wide.
 type Letter { pieces: [Piece; 3], direction: Direction }

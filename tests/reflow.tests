@@ -150,13 +150,13 @@ fn expect_selected(selector: Selector, source: Source, flow: Flow, span: Span?) 
 }
 
 // A new layout, perhaps followed by a move or a Shift-click.
-type Step { cuts: Cuts, aim: Aim? }
+type Relayout { cuts: Cuts, aim: Aim? }
 
 test "when only the wraps move, a selection and its anchor hold the same text" (
   source: Source,
   first: Cuts,
   press: Aim,
-  steps: List<Step>,
+  relayouts: List<Relayout>,
 ) {
   (clicks, is_held) = (each(1..4), each(true, false))
   var flow = Flow(source, first)
@@ -169,8 +169,8 @@ test "when only the wraps move, a selection and its anchor hold the same text" (
   send(edit selector, :move, origin)
 
   var anchor = picked, span = flow.fit(picked)
-  for step in steps {
-    flow = Flow(source, step.cuts)
+  for relayout in relayouts {
+    flow = Flow(source, relayout.cuts)
     selector.set_blocks(flow.blocks)
     anchor = flow.carry_anchor(anchor, span)
     if span is some(before) {
@@ -184,7 +184,7 @@ test "when only the wraps move, a selection and its anchor hold the same text" (
     expect_selected(selector, source, flow, span)
     expect selector.is_dragging() == is_held
 
-    (point, reached) = flow.aim(step.aim else continue, clicks) else continue
+    (point, reached) = flow.aim(relayout.aim else continue, clicks) else continue
     if is_held { send(edit selector, :move, point) } else { shift_click(edit selector, point) }
 
     span = flow.fit(anchor.union(reached))
@@ -255,7 +255,7 @@ test "when only the wraps move, a held handle's other end moves just to take in 
   source: Source,
   first: Cuts,
   press: Aim,
-  steps: List<Step>,
+  relayouts: List<Relayout>,
 ) {
   var flow = Flow(source, first)
   var selector = Selector(flow.blocks, Options { finger_slop: 0.0 })
@@ -271,8 +271,8 @@ test "when only the wraps move, a held handle's other end moves just to take in 
   touch(edit selector, :move, Point { x: bar.x + inward, y: bar.top + 10.0 }, 1s)
 
   var anchor = Span.empty_at(fixed), span = word
-  for step in steps {
-    flow = Flow(source, step.cuts)
+  for relayout in relayouts {
+    flow = Flow(source, relayout.cuts)
     selector.set_blocks(flow.blocks)
     anchor = flow.carry_anchor(anchor, span)
     span = flow.fit(span) else {
@@ -280,7 +280,7 @@ test "when only the wraps move, a held handle's other end moves just to take in 
       return
     }
 
-    if step.aim is some(aim) and flow.aim(aim, 1) is some((point, reached)) {
+    if relayout.aim is some(aim) and flow.aim(aim, 1) is some((point, reached)) {
       touch(edit selector, :move, point, 1s)
       span = flow.fit(anchor.union(reached)) else span
     }

@@ -50,7 +50,7 @@ table Who | pointer: Pointer {
   index   | :finger(2)
 }
 
-type Step =
+type Call =
   | event(Who, Action, Spot)
   | drag(Who, Spot, Spot)
   | click_again(Who)
@@ -61,13 +61,13 @@ type Step =
 
 test "whatever the pointers do, the copy is what's highlighted" (
   first: Sections,
-  steps: List<Step>,
+  calls: List<Call>,
 ) {
   var page = Page(first), time = 0s, point = at(0, 0)
   var selector = Selector(page.blocks)
-  for step in steps {
+  for call in calls {
     time += 10ms
-    match step {
+    match call {
       :event(who, action, spot) => {
         point = spot.on(page)
         selector.send(PointerEvent { action, point, time, pointer: who.pointer })
