@@ -34,6 +34,13 @@ test "a paragraph that flows into the next column is joined up" {
   expect copied([grid(["a"]), :continuation(lines("b"))]) == "a\nb"
 }
 
+test "a continuation joins whatever selectable paragraph is just before it" {
+  note = paragraph("1. A note", 0, 20)
+  (between, wanted) =
+    each((note, "it is\n1. A notenot so"), (Block.unselectable(note), "it is not so"))
+  expect copied([paragraph("it is~"), between, :continuation(lines("not so", 0, 40))]) == wanted
+}
+
 test "a paragraph starts a new line even if all of its lines are in a continuation" {
   blocks: List<Block> = [paragraph("first"), :paragraph([]), :continuation(lines("second"))]
   expect copied(blocks) == "first\nsecond"

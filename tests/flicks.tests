@@ -195,6 +195,16 @@ test "a far pointer stays in its column, at the edge of that column's text" {
   expect selector.text() == word
 }
 
+test "a handle that's flicked down takes the rest of whichever column it's under" {
+  var selector = Selector([:columns([frame("aa bb~|cc dd", 0, 0, 60), frame("side", 120, 0, 60)])])
+  selector.set_ends(0, 2)
+  touch(edit selector, :down, at(20, 10))
+  for (x, copied) in [(20, "aa bb cc dd"), (130, "aa bb cc dd\nside")] {
+    touch(edit selector, :move, at(x, 300))
+    expect selector.text() == copied
+  }
+}
+
 test "a short column is measured with the long one beside it" {
   var selector = Selector([two_columns("a b|c d|e f", "p q")])
   click(edit selector, at(130, 76))

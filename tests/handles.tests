@@ -170,3 +170,21 @@ test "a handle of a word follows a move that's within the word and the finger's 
   touch(edit selector, :move, at(50, 10))
   expect selector.text() == "wo"
 }
+
+test "a finger that slides into the margin beside its handle hasn't moved it" {
+  var selector = dragged(plain_page(), at(100, 25), at(40, 5))
+  touch(edit selector, :down, at(100, 30), 5s)
+  expect selector.held_handle() == :end
+  for action in [Action.move, Action.up] { touch(edit selector, action, at(200, 30), 5s) }
+  shift_click(edit selector, at(0, 5))
+  expect selector.text() == "one two three four"
+}
+
+test "a finger can take the handles of a mouse's selection" {
+  var selector = with_two_three()
+  tap(edit selector, at(70, 30), 5s)
+  expect selector.text() == "two three"
+  touch(edit selector, :down, at(70, 30), 10s)
+  touch(edit selector, :move, at(70, -100), 10s)
+  expect selector.text() == "one "
+}

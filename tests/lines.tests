@@ -192,6 +192,18 @@ test "a run keeps its side past a cell with nothing to select, and into another 
   }
 }
 
+test "a run that begins in an inner table keeps to the side of its cell there" {
+  inner: Block =
+    :table([[Frame { ..frame("", 0, 0), blocks: [paragraph("12", 80)] }, frame("34", 100, 0)]])
+
+  first_row = Frame { rect: rect(0, 0, 200, 20), blocks: [inner] }
+  var selector = Selector([:table([[first_row], [frame("ab", 0, 20), frame("cd", 100, 20)]])])
+  (x, caret) = each((99, (20, 20)), (101, (100, 20)))
+  click(edit selector, at(x, 5))
+  selector.step(:forward, :line)
+  expect caret_of(selector) == caret
+}
+
 test "a shared edge belongs to the right cell, for a pointer or a run that began at no cell's edge" {
   wide = Frame { rect: rect(0, 0, 200, 20), blocks: [paragraph("0123456789")] }
   above = each(paragraph("0123456789"), Block.table([[wide]]))

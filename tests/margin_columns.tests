@@ -56,6 +56,18 @@ test "if no column of a set has anything to select, a pointer gets their nearest
   expect ends_of(selector) == (3, 3) and caret_of(selector) == caret
 }
 
+test "the room below a column of line numbers goes to whichever text is nearer" {
+  code: Block =
+    :columns([column("#|#", rect(0, 20, 30, 200)), column("one|two", rect(30, 20, 230, 60))])
+
+  var selector = Selector([paragraph("top"), code, paragraph("foot", 0, 100)])
+  (y, word) = each((70, "two"), (90, "foot"))
+  click(edit selector, at(5, y), clicks: 2)
+  expect selector.text() == word
+  selector.select_all()
+  expect selector.text() == "top\n\n\none\ntwo\nfoot"
+}
+
 fn has_text(frame: Frame) -> Bool {
   var selector = Selector(frame.blocks) catch e { panic("{e}") }
   selector.select_all()

@@ -125,3 +125,11 @@ test "a Shift-click isn't counted as a click, even with nothing to extend" {
   send(edit selector, :down, at(55, 10))
   expect selector.text() == ""
 }
+
+test "a press is counted with the one before, even if that one's release was lost" {
+  var selector = Selector(mixed_page())
+  for copied in ["", "two", "one two three four five"] {
+    send(edit selector, :down, at(55, 5))
+    expect selector.text() == copied
+  }
+}

@@ -75,6 +75,15 @@ test "a word step passes over a space that has an accent" {
   expect stops(Selector(drawn("a, ,´,b")), :forward, :word) == [1, 4]
 }
 
+test "word steps stop on both sides of a zero-width space" {
+  expect stops(Selector([paragraph("ab\u{200b}cd")]), :forward, :word) == [2, 3, 5]
+}
+
+test "a word step passes a hint after a drawn space, but stops at one after a dropped space" {
+  expect stops(Selector([paragraph("hi \u{200e}Bob")]), :forward, :word) == [2, 7]
+  expect stops(Selector([paragraph("hi~|\u{200e}Bob")]), :forward, :word) == [2, 3, 6]
+}
+
 test "paragraph steps go by what a triple click selects" {
   selector = Selector([paragraph("a b~|c"), paragraph("", 0, 40), grid(["de,,f"], 60)])
   expect stops(selector, :forward, :paragraph) == [4, 6, 7]

@@ -1,9 +1,9 @@
 // Tables with short rows, gaps, uneven cells and cells that span rows, pointed at from all around.
 
 import random { Rng }
-import ../textselect { Block, Frame, Options, Rect, Selector }
+import ../textselect { Block, Frame, Line, Options, Rect, Selector }
 import ./helpers/gestures { dragged, send }
-import ./helpers/samples { at, frame, grid, paragraph, rect }
+import ./helpers/samples { at, frame, grid, line, paragraph, rect }
 
 // Each has a different letter.
 data Cell { text: Text, rect: Rect, first_row: Int, last_row: Int }
@@ -130,4 +130,14 @@ test "a drag gets a cell that spans rows from below it, but not from a gap besid
   expect dragged([table], at(0, 5), at(150, 23), never_far).text() == "a\tb"
   expect dragged([table], at(0, 5), at(150, 27), never_far).text() == "a\tb\n\tc"
   expect dragged([table], at(0, 5), at(50, 100), never_far).text() == "a"
+}
+
+test "a cell's line break is copied as a space once a drag crosses the cells of any table" {
+  broken: Block = :paragraph([Line { ..line("cd x"), ending: :line_break }, line("ls", 0, 20)])
+  blocks = [
+    Block.table([[Frame { rect: rect(0, 0, 100, 40), blocks: [broken] }]]),
+    grid(["a,b"], 40),
+  ]
+  expect dragged(blocks, at(0, 5), at(50, 45)).text() == "cd x\nls\na"
+  expect dragged(blocks, at(0, 5), at(150, 45)).text() == "cd x ls\na\tb"
 }
