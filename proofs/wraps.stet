@@ -266,7 +266,6 @@ proof fn keeps_an_end(
 
   // No character of the old layout had the offset inside it, so none of the new one does.
   cuts_between_bytes(to, offset)
-  if not cuts(to, offset) { only_spaces_at(to, offset, kept) }
 }
 
 pub proof fn keeps_both_ends(
