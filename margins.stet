@@ -6,10 +6,8 @@ part proofs/margins
 import ./blocks { Block, Frame, Line }
 import ./geometry { Point, Rect, distance, hull, hull_covers }
 import ./marks { Mark, line_rect, marks_in, marks_of, marks_on }
+import ./regions { Arrangement }
 import ./rows { may_pick_cell, row_rects }
-
-// The lines of a column are stacked, columns are side by side, and the cells of a table are tiled.
-pub type Arrangement = stacked | side_by_side | tiled
 
 // Whether a character is on a line that a pointer may be given, and no other there is nearer.
 pub spec fn is_pointed_at(blocks: [Block], point: Point, mark: Mark) -> Bool {

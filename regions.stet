@@ -3,7 +3,7 @@
 
 import ./geometry { Miss, Point, Rect, bounds, distance, hull, miss }
 import ./grid { Grid }
-import ./margins { Arrangement, is_nearest, reach }
+import ./margins { is_nearest, reach }
 import ./placed { PlacedLine }
 import ./places { Way }
 import ./rows { may_pick_cell }
@@ -14,6 +14,9 @@ pub type Region { pub readonly rect: Rect, content: Content } where rect.is_vali
 // A group is never empty, so every region leads to a line.
 type Content = line(Size) | group(Arrangement, Parts) | table(Grid, Parts)
 type Parts = List<Region> where it.size > 0
+
+// The lines of a column are stacked, columns are side by side, and the cells of a table are tiled.
+pub type Arrangement = stacked | side_by_side | tiled
 
 pub fn Region.line(rect: Rect, number: Size) -> Region { Region { rect, content: :line(number) } }
 

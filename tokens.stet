@@ -2,8 +2,7 @@
 // breaks between them. It's worked out from the caller's blocks alone, and is never run.
 
 import ./blocks { Block, Frame, Line, LineEnding }
-
-pub type BreakKind = space | line | cell | row
+import ./transcript { BreakKind }
 
 // A gap's number counts the table cells that it's inside. One between two cells is in neither.
 pub spec type Token = character(List<u8>) | gap(BreakKind, Int)

@@ -12,8 +12,8 @@ import ./marks { marks_in, marks_of, marks_on, texts_of }
 import ./offsets { Extent, Offset }
 import ./spans { Span }
 import ./tokens {
-  BreakKind, Passage, Token, characters, ended, ending_after, joined, joined_in_two, joint,
-  line_tokens, parted, passage, passages, position, position_is, row_tokens, tokens_in,
+  Passage, Token, characters, ended, ending_after, joined, joined_in_two, joint, line_tokens,
+  parted, passage, passages, position, position_is, row_tokens, tokens_in,
 }
 import ./wraps { agree, cuts, empties, ends, is_at, is_inside, plain, starts }
 
@@ -38,6 +38,8 @@ fn Count.offset(self) -> Offset { (@bytes, false, @empties) }
 
 // `depth` counts the table cells that the break is inside. One between two cells is in neither.
 type Break { kind: BreakKind, depth: Int }
+
+pub type BreakKind = space | line | cell | row
 
 pub type Gap = nothing | space | new_paragraph
 
