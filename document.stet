@@ -2,19 +2,19 @@
 
 import ./blocks { Block, Direction }
 import ./carets { Caret }
-import ./edges { is_reached, way_beyond }
+import ./specs/far_pointers { is_reached, way_beyond }
 import ./events { Distance }
 import ./geometry { BadRect, Point, Rect }
 import ./layout { Layout }
-import ./margins { is_pointed_at, may_pick, points_at_nothing }
-import ./marks { marks_in, texts_of }
+import ./specs/margins { is_pointed_at, may_pick, points_at_nothing }
+import ./specs/marks { marks_in, texts_of }
 import ./offsets { Extent, Offset }
 import ./places { BadPlace, Ends, Way }
 import ./spans { Span }
-import ./tokens { tokens_in }
+import ./specs/tokens { tokens_in }
 import ./transcript { Transcript }
 import ./units { Boundaries, Unit }
-import ./wraps { cuts, is_at, is_inside }
+import ./specs/wraps { cuts, is_at, is_inside }
 
 pub type Document {
   pub readonly transcript: Transcript,

@@ -2,8 +2,8 @@
 
 import ./blocks { Frame }
 import ./geometry { Miss, Point, Rect, bounds, miss }
-import ./margins { cell_rects, is_nearest }
-import ./rows {
+import ./specs/margins { cell_rects, is_nearest }
+import ./specs/rows {
   beyond, is_in_row, is_nearest_row, may_pick_cell, row_bottom, row_rects, row_top, spans_row,
 }
 import ./spans { Span }

@@ -4,8 +4,8 @@ part proofs/placed
 
 import ./blocks { Character, Direction, Line }
 import ./geometry { Rect, bounds, check, covers, distance, middle, miss }
-import ./margins { is_nearest_on_line }
-import ./marks { is_above_or_below, is_apart, is_clear, line_rect, marks_on }
+import ./specs/margins { is_nearest_on_line }
+import ./specs/marks { is_above_or_below, is_apart, is_clear, line_rect, marks_on }
 import ./spans { Span }
 
 pub type PlacedLine {

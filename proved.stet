@@ -2,18 +2,18 @@
 // proved.
 
 import ./blocks { Block }
-import ./copies { copy_of, ink }
+import ./specs/copies { copy_of, ink }
 import ./events { PointerEvent, is_within_slop }
 import ./geometry { BadRect, Rect }
 import ./handles { End }
-import ./marks { are_highlights, marks_in, texts_of }
-import ./openings { Opening, pick }
+import ./specs/marks { are_highlights, marks_in, texts_of }
+import ./specs/openings { Opening, pick }
 import ./places { Ends, Way }
 import ./selector { Selector }
 import ./spans { Span }
 import ./steps { Stride }
-import ./tokens { Token, characters, tokens_in }
-import ./wraps {
+import ./specs/tokens { Token, characters, tokens_in }
+import ./specs/wraps {
   bytes_before, divides_alike, has_ends, includes, keeps_both_ends, keeps_the_copy, parts_alike,
   plain, still_includes, unwrapped,
 }

@@ -3,10 +3,10 @@
 
 import ./geometry { Miss, Point, Rect, bounds, distance, hull, miss }
 import ./grid { Grid }
-import ./margins { is_nearest, reach }
+import ./specs/margins { is_nearest, reach }
 import ./placed { PlacedLine }
 import ./places { Way }
-import ./rows { may_pick_cell }
+import ./specs/rows { may_pick_cell }
 
 pub type Region { pub readonly rect: Rect, content: Content } where rect.is_valid()
   claim if @content is :table(grid, parts) { identical(grid.cells, rects_of(parts)) }

@@ -11,9 +11,9 @@ import ./places { BadPlace, Ends, Way }
 import ./selection { Selection }
 import ./spans { Span }
 import ./steps { Stride, is_nearer }
-import ./tokens { Token, characters, tokens_in }
+import ./specs/tokens { Token, characters, tokens_in }
 import ./units { Unit }
-import ./wraps { ends, is_carried, shares, starts }
+import ./specs/wraps { ends, is_carried, shares, starts }
 
 pub type Selector {
   document: Document,

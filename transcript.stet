@@ -7,15 +7,15 @@
 part proofs/transcript
 
 import ./blocks { Block, Frame, Line, LineEnding }
-import ./copies { copy_after, copy_of, crossed, empty_cells, indent, ink, shown }
-import ./marks { marks_in, marks_of, marks_on, texts_of }
+import ./specs/copies { copy_after, copy_of, crossed, empty_cells, indent, ink, shown }
+import ./specs/marks { marks_in, marks_of, marks_on, texts_of }
 import ./offsets { Extent, Offset }
 import ./spans { Span }
-import ./tokens {
+import ./specs/tokens {
   Passage, Token, characters, ended, ending_after, joined, joined_in_two, joint, line_tokens,
   parted, passage, passages, position, position_is, row_tokens, tokens_in,
 }
-import ./wraps { agree, cuts, empties, ends, is_at, is_inside, plain, starts }
+import ./specs/wraps { agree, cuts, empties, ends, is_at, is_inside, plain, starts }
 
 // `bytes` has all of the text, with a space for each that was dropped. `counts` says where in that
 // each character ends.

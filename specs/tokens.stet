@@ -1,8 +1,8 @@
 // What the claims mean by a document's text: its selectable characters in reading order, and the
 // breaks between them. It's worked out from the caller's blocks alone, and is never run.
 
-import ./blocks { Block, Frame, Line, LineEnding }
-import ./transcript { BreakKind }
+import ../blocks { Block, Frame, Line, LineEnding }
+import ../transcript { BreakKind }
 
 // A gap's number counts the table cells that it's inside. One between two cells is in neither.
 pub spec type Token = character(List<u8>) | gap(BreakKind, Int)

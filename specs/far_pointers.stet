@@ -1,12 +1,12 @@
 // What the claims mean by a pointer that's far above or below the text, and by what it gets. It's
 // worked out from the caller's blocks alone, and is never run.
 
-import ./blocks { Block, Frame, Line }
-import ./geometry { Point, Rect, hull }
+import ../blocks { Block, Frame, Line }
+import ../geometry { Point, Rect, hull }
 import ./margins { has_text, listed, may_pick, stands_for }
 import ./marks { line_rect, marks_in }
-import ./places { Way }
-import ./spans { Span }
+import ../places { Way }
+import ../spans { Span }
 
 // The way that a pointer has gone, if it's more than `slop` below or above every line and cell.
 pub spec fn way_beyond(blocks: [Block], point: Point, slop: F64) -> Way? {

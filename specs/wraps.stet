@@ -3,7 +3,7 @@
 part proofs/wraps
 
 import ./copies { copy_after, copy_of, crossed, empty_cells, shown }
-import ./spans { Span }
+import ../spans { Span }
 import ./tokens { Token, characters, position, position_is }
 
 // The text that layouts are compared by. A dropped space is a space. Other breaks don't count, and

@@ -1,12 +1,12 @@
 // The gestures that pick a word or a paragraph, played on a real selector for the rules in
 // proved.stet. Nothing else calls them.
 
-import ./clicks { is_repeat, unit_of }
-import ./events { Options, PointerEvent, is_within_slop }
-import ./geometry { Point }
-import ./selector { Selector }
-import ./spans { Span }
-import ./units { Unit }
+import ../clicks { is_repeat, unit_of }
+import ../events { Options, PointerEvent, is_within_slop }
+import ../geometry { Point }
+import ../selector { Selector }
+import ../spans { Span }
+import ../units { Unit }
 
 // A way to pick a word or a paragraph. Each ends with the pointer still down.
 pub type Opening =

@@ -1,8 +1,8 @@
 // What the claims mean by where a document's characters are drawn, and by highlighting some of
 // them. It's worked out from the caller's blocks alone, and is never run.
 
-import ./blocks { Block, Character, Line }
-import ./geometry { Rect, covers, hull }
+import ../blocks { Block, Character, Line }
+import ../geometry { Rect, covers, hull }
 
 // A selectable character, and the line that it's on.
 pub spec data Mark { character: Character, line: Line }

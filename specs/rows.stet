@@ -3,8 +3,8 @@
 
 part proofs/rows
 
-import ./blocks { Frame }
-import ./geometry { Point, Rect, distance, hull, hull_covers }
+import ../blocks { Frame }
+import ../geometry { Point, Rect, distance, hull, hull_covers }
 import ./margins { reach }
 
 // A row with no cells doesn't count.

@@ -1,7 +1,7 @@
 // What the claims mean by the text to copy, which is NOTES.md's rules on separators. It shares
 // nothing with the code that writes that text, and is never run.
 
-import ./spans { Span }
+import ../spans { Span }
 import ./tokens { Token, characters, position }
 
 // Runs from the span's first character to its last, so any break outside those is left out.
