@@ -52,8 +52,8 @@ pub fn Document.span_at(self, point: Point, unit: Unit) -> Span {
   }
 
   // A letter is never parted from its accents.
-  claim @boundaries.is_edge(result.start, :character)
-    and @boundaries.is_edge(result.end, :character)
+  claim @boundaries.is_boundary(result.start, :character)
+    and @boundaries.is_boundary(result.end, :character)
 
   if @layout.edge_at(point, @edge_slop) is some((index, way)) {
     if unit is not :character { return @boundaries.around(index, unit) }
@@ -138,9 +138,9 @@ pub fn Document.character_box(self, index: Size) -> (Rect, Direction) {
 pub spec fn Document.is_unit_at(self, point: Point, unit: Unit, span: Span) -> Bool {
   blocks = @layout.blocks
   if span.is_empty() { return @gets_nothing(point) }
-  @boundaries.is_edge(span.start, unit)
-    and @boundaries.is_edge(span.end, unit)
-    and (every place in span.start + 1..span.end { not @boundaries.is_edge(place, unit) })
+  @boundaries.is_boundary(span.start, unit)
+    and @boundaries.is_boundary(span.end, unit)
+    and (every place in span.start + 1..span.end { not @boundaries.is_boundary(place, unit) })
     and any index, mark in marks_in(blocks) {
       span.start <= index < span.end
         and if @way_to(point) is some(way) {
@@ -165,9 +165,9 @@ spec fn Document.is_place_at(self, point: Point, place: Int) -> Bool {
   }
 }
 
-// Whether a place is `edge`, or has only gone on from there to leave a letter.
-spec fn Document.is_at_or_past_accents(self, place: Int, edge: Int) -> Bool {
-  edge <= place and every passed in edge..place { not @boundaries.is_edge(passed, :character) }
+// Whether a place is `from`, or has only gone on from there to leave a letter.
+spec fn Document.is_at_or_past_accents(self, place: Int, from: Int) -> Bool {
+  from <= place and every passed in from..place { not @boundaries.is_boundary(passed, :character) }
 }
 
 spec fn Document.gets_nothing(self, point: Point) -> Bool {
@@ -186,7 +186,7 @@ spec fn Document.way_to(self, point: Point) -> Way? {
 // Whether there's nothing between a place and a character but more of the same letter.
 spec fn Document.is_beside(self, place: Int, index: Int) -> Bool {
   every between in min(place, index) + 1..max(place, index + 1) {
-    not @boundaries.is_edge(between, :character)
+    not @boundaries.is_boundary(between, :character)
   }
 }
 
@@ -197,11 +197,11 @@ pub spec fn Document.is_widened(self, from: (Int, Bool, Int), to: (Int, Bool, In
   any place in 0..=@size() { is_at(tokens, to, place) and @is_outside(from, place) }
 }
 
-// Whether a place is at an edge of the letter that an offset is inside, if it's inside one.
+// Whether a place is at a boundary of the letter that an offset is inside, if it's inside one.
 pub spec fn Document.is_outside(self, offset: (Int, Bool, Int), place: Int) -> Bool {
   every index in 0..@size() {
     if is_inside(@transcript.tokens, offset, index) {
-      @boundaries.is_edge(place, :character) and @is_beside(place, index)
+      @boundaries.is_boundary(place, :character) and @is_beside(place, index)
     }
   }
 }

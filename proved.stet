@@ -183,10 +183,10 @@ pub fn repeat_step(
 }
 
 // Something that can happen during a drag.
-pub type Step = event(PointerEvent) | tick(Duration) | layout(List<Block>)
+pub type Happening = event(PointerEvent) | tick(Duration) | layout(List<Block>)
 
-// Whether a step is neither a new press, nor a layout with other text.
-spec fn Step.only_drags(self, text: [u8]) -> Bool {
+// Whether it's neither a new press, nor a layout with other text.
+spec fn Happening.only_drags(self, text: [u8]) -> Bool {
   match self {
     :event(event) => event.action is not :down
     :tick(_) => true
@@ -198,10 +198,10 @@ spec fn Step.only_drags(self, text: [u8]) -> Bool {
 pub fn pick_and_drag_through_layouts(
   edit selector: Selector,
   opening: Opening,
-  later: [Step],
+  later: [Happening],
 ) -> Span? fails BadRect {
   proved require opening.suits(selector)
-  proved require every step in later { step.only_drags(plain(selector.tokens())) }
+  proved require every happening in later { happening.only_drags(plain(selector.tokens())) }
 
   spec first = (old selector).tokens()
 
@@ -215,12 +215,12 @@ pub fn pick_and_drag_through_layouts(
   }
 
   picked = try pick(edit selector, opening)
-  for step in later {
+  for happening in later {
     invariant selector.next_tick() is none and selector.held_handle() is none
     invariant includes(selector.tokens(), selector.anchor(), first, picked)
 
     spec before = selector
-    match step {
+    match happening {
       :event(event) => selector.send(event)
       :tick(time) => selector.tick(time)
       :layout(blocks) => {
@@ -242,21 +242,22 @@ pub fn pick_and_drag_through_layouts(
   picked
 }
 
-// Whether a step leaves the text divided into the same characters at a place.
-spec fn Step.keeps_division(self, first: [Token], place: Int) -> Bool {
+// Whether it leaves the text divided into the same characters at a place.
+spec fn Happening.keeps_division(self, first: [Token], place: Int) -> Bool {
   if self is :layout(blocks) { divides_alike(first, place, tokens_in(blocks, 0)) }
 }
 
 // However often the wraps move under a held handle, something stays selected. Nothing but a space
 // changes sides with its other end, unless a layout makes or splits a ligature there. It stops at a
 // layout that draws none of what's selected, and then returns false.
-pub fn drag_handle_through_layouts(edit selector: Selector, later: [Step]) -> Bool fails BadRect {
+pub fn drag_handle_through_layouts(edit selector: Selector, later: [Happening]) -> Bool
+    fails BadRect {
   proved require selector.held_handle() is not none
-  proved require every step in later { step.only_drags(plain(selector.tokens())) }
+  proved require every happening in later { happening.only_drags(plain(selector.tokens())) }
 
   spec first = (old selector).tokens()
   spec fixed = other_end((old selector).span(), (old selector).held_handle() else :end)
-  spec is_divided_alike = every step in later { step.keeps_division(first, fixed) }
+  spec is_divided_alike = every happening in later { happening.keeps_division(first, fixed) }
 
   claim if succeeds and result {
     not selector.span().is_empty()
@@ -266,7 +267,7 @@ pub fn drag_handle_through_layouts(edit selector: Selector, later: [Step]) -> Bo
       }
   }
 
-  for step in later {
+  for happening in later {
     invariant if is_divided_alike { divides_alike(first, fixed, selector.tokens()) }
     invariant any end in [selector.span().start, selector.span().end] {
       selector.is_pinned_at(end)
@@ -276,7 +277,7 @@ pub fn drag_handle_through_layouts(edit selector: Selector, later: [Step]) -> Bo
     }
 
     spec before = selector
-    match step {
+    match happening {
       :event(event) => selector.send(event)
       :tick(time) => selector.tick(time)
       :layout(blocks) => {

@@ -82,22 +82,22 @@ pub fn Region.line_at(self, point: Point) -> Size {
 }
 
 // What a run of line steps keeps to: the x that it began with, and which side of that it takes
-// where two cells share an edge there.
+// where two cells meet there.
 pub data Track { x: F64, keeps_left: Bool }
 
 // Returns the track of a run that begins at x on a line.
 pub fn Region.track_from(self, line: Size, x: F64) -> Track {
-  Track { x, keeps_left: @cell_with_edge(line, x) is some(cell) and cell.left < x }
+  Track { x, keeps_left: @cell_with_side_at(line, x) is some(cell) and cell.left < x }
 }
 
-// Returns the innermost cell around a line that has its own left or right edge at x.
-fn Region.cell_with_edge(self, line: Size, x: F64) -> Rect? {
+// Returns the innermost cell around a line that has its own left or right side at x.
+fn Region.cell_with_side_at(self, line: Size, x: F64) -> Rect? {
   match @content {
     :line(_) => none
-    :group(_, parts) => parts[part_with(parts, line)].cell_with_edge(line, x)
+    :group(_, parts) => parts[part_with(parts, line)].cell_with_side_at(line, x)
     :table(_, parts) => {
       cell = parts[part_with(parts, line)]
-      if cell.cell_with_edge(line, x) is some(inner) { return inner }
+      if cell.cell_with_side_at(line, x) is some(inner) { return inner }
       if cell.rect.left == x or cell.rect.right == x { cell.rect } else { none }
     }
   }

@@ -212,8 +212,8 @@ pub fn Selector.set_ends(edit self, fixed: Int, free: Int) fails BadPlace {
   // Each end moves only as far as it must to be out of a letter.
   claim if succeeds {
     @ends() is some(set)
-      and @is_next_edge(fixed, set.fixed, if fixed < free { :back } else { :forward })
-      and @is_next_edge(free, set.free, if free < fixed { :back } else { :forward })
+      and @is_next_boundary(fixed, set.fixed, if fixed < free { :back } else { :forward })
+      and @is_next_boundary(free, set.free, if free < fixed { :back } else { :forward })
   }
 
   to = @document.ends_at(fixed, free)
@@ -395,11 +395,11 @@ internal spec fn Selector.ends_or_start(self) -> Ends { @ends() else Ends { fixe
 
 // Whether a place doesn't part a letter from its accents.
 spec fn Selector.is_between_letters(self, place: Int) -> Bool {
-  @document.boundaries.is_edge(place, :character)
+  @document.boundaries.is_boundary(place, :character)
 }
 
 // Whether `to` is the first such place that's at `from` or beyond it.
-spec fn Selector.is_next_edge(self, from: Int, to: Int, way: Way) -> Bool {
+spec fn Selector.is_next_boundary(self, from: Int, to: Int, way: Way) -> Bool {
   @is_between_letters(to) and match way {
     :forward => from <= to and every place in from..to { not @is_between_letters(place) }
     :back => to <= from and every place in to + 1..from + 1 { not @is_between_letters(place) }

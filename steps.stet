@@ -148,7 +148,7 @@ fn is_spaces(document: Document, word: Span) -> Bool {
 // Whether a place is in the document, isn't inside a letter, and isn't behind another.
 pub spec fn is_onward(document: Document, from: Int, to: Int, way: Way) -> Bool {
   0 <= to <= document.size()
-    and document.boundaries.is_edge(to, :character)
+    and document.boundaries.is_boundary(to, :character)
     and if way is :forward { from <= to } else { to <= from }
 }
 

@@ -75,22 +75,22 @@ pub fn Boundaries.around(self, index: Size, unit: Unit) -> Span {
   require index < @size()
 
   claim result.has(index) and result.end <= @size()
-  claim @is_edge(result.start, unit) and @is_edge(result.end, unit)
-  claim every place in result.start + 1..result.end { not @is_edge(place, unit) }
+  claim @is_boundary(result.start, unit) and @is_boundary(result.end, unit)
+  claim every place in result.start + 1..result.end { not @is_boundary(place, unit) }
 
   var start = index, end = index + 1
-  while not @is_edge(start, unit) { start -= 1 }
-  while not @is_edge(end, unit) { end += 1 }
+  while not @is_boundary(start, unit) { start -= 1 }
+  while not @is_boundary(end, unit) { end += 1 }
   Span { start, end }
 }
 
 // Returns the letter and accents that a place is inside, or else just that place.
 pub fn Boundaries.letter_around(self, place: Size) -> Span {
-  if @is_edge(place, :character) { Span.empty_at(place) } else { @around(place, :character) }
+  if @is_boundary(place, :character) { Span.empty_at(place) } else { @around(place, :character) }
 }
 
 // Whether a unit starts or ends at a place between two characters.
-pub fn Boundaries.is_edge(self, place: Int, unit: Unit) -> Bool {
+pub fn Boundaries.is_boundary(self, place: Int, unit: Unit) -> Bool {
   if place <= 0 or place >= @starts.size { return true }
   @starts[place] is some(largest) and Int(largest) >= Int(unit)
 }
