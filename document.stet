@@ -2,18 +2,18 @@
 
 import ./blocks { Block, Direction }
 import ./carets { Caret }
-import ./specs/far_pointers { is_reached, way_beyond }
 import ./events { Distance }
 import ./geometry { BadRect, Point, Rect }
 import ./layout { Layout }
-import ./specs/margins { is_pointed_at, may_pick, points_at_nothing }
-import ./specs/marks { marks_in, texts_of }
 import ./offsets { Extent, Offset }
 import ./places { BadPlace, Ends, Way }
 import ./spans { Span }
-import ./specs/tokens { tokens_in }
 import ./transcript { Transcript }
 import ./units { Boundaries, Unit }
+import ./specs/far_pointers { is_reached, way_beyond }
+import ./specs/margins { is_pointed_at, may_pick, points_at_nothing }
+import ./specs/marks { marks_in, texts_of }
+import ./specs/tokens { tokens_in }
 import ./specs/wraps { cuts, is_at, is_inside }
 
 pub type Document {

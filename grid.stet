@@ -2,11 +2,11 @@
 
 import ./blocks { Frame }
 import ./geometry { Miss, Point, Rect, bounds, miss }
+import ./spans { Span }
 import ./specs/margins { cell_rects, is_nearest }
 import ./specs/rows {
   beyond, is_in_row, is_nearest_row, may_pick_cell, row_bottom, row_rects, row_top, spans_row,
 }
-import ./spans { Span }
 
 // The cells are in reading order. A row with no cells is left out.
 pub type Grid {

@@ -1,21 +1,21 @@
 // Where a document's characters are drawn. It numbers them just as the transcript does.
 
 import ./blocks { Block, Frame, Line }
-import ./specs/far_pointers {
-  is_home, is_reached, lies_in, lies_inside, rooms_in, rooms_of, way_beyond,
-}
 import ./events { Distance }
 import ./geometry { BadRect, Point, Rect, bounds, check, covers, hull }
 import ./grid { Grid }
+import ./placed { Hit, PlacedLine }
+import ./places { Way }
+import ./regions { Region, Track, rects_of }
+import ./spans { Span }
+import ./specs/far_pointers {
+  is_home, is_reached, lies_in, lies_inside, rooms_in, rooms_of, way_beyond,
+}
 import ./specs/margins {
   any_has_text, cell_rects, column_rects, counted_rects, counts, text_needs_lines, is_pointed_at,
   leads_to, listed, may_pick, points_at_nothing, stacked, stacked_in, stands_for,
 }
 import ./specs/marks { Mark, are_highlights, line_rect, marks_in, marks_of, marks_on }
-import ./placed { Hit, PlacedLine }
-import ./places { Way }
-import ./regions { Region, Track, rects_of }
-import ./spans { Span }
 
 // The lines are in reading order. There's no root if there are no lines.
 pub type Layout {

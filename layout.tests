@@ -1,5 +1,5 @@
-import ./tests/helpers/samples { at, frame, grid, line, paragraph, rect }
 import ./transcript { Transcript }
+import ./tests/helpers/samples { at, frame, grid, line, paragraph, rect }
 
 // Returns the character that a pointer picks, or else the number of the place.
 fn picked(blocks: [Block], x: Int, y: Int) -> Text {

@@ -4,9 +4,9 @@ part proofs/placed
 
 import ./blocks { Character, Direction, Line }
 import ./geometry { Rect, bounds, check, covers, distance, middle, miss }
+import ./spans { Span }
 import ./specs/margins { is_nearest_on_line }
 import ./specs/marks { is_above_or_below, is_apart, is_clear, line_rect, marks_on }
-import ./spans { Span }
 
 pub type PlacedLine {
   pub readonly rect: Rect,

@@ -2,16 +2,16 @@
 // proved.
 
 import ./blocks { Block }
-import ./specs/copies { copy_of, ink }
 import ./events { PointerEvent, is_within_slop }
 import ./geometry { BadRect, Rect }
 import ./handles { End }
-import ./specs/marks { are_highlights, marks_in, texts_of }
-import ./specs/openings { Opening, pick }
 import ./places { Ends, Way }
 import ./selector { Selector }
 import ./spans { Span }
 import ./steps { Stride }
+import ./specs/copies { copy_of, ink }
+import ./specs/marks { are_highlights, marks_in, texts_of }
+import ./specs/openings { Opening, pick }
 import ./specs/tokens { Token, characters, tokens_in }
 import ./specs/wraps {
   bytes_before, divides_alike, has_ends, includes, keeps_both_ends, keeps_the_copy, parts_alike,

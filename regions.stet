@@ -3,9 +3,9 @@
 
 import ./geometry { Miss, Point, Rect, bounds, distance, hull, miss }
 import ./grid { Grid }
-import ./specs/margins { is_nearest, reach }
 import ./placed { PlacedLine }
 import ./places { Way }
+import ./specs/margins { is_nearest, reach }
 import ./specs/rows { may_pick_cell }
 
 pub type Region { pub readonly rect: Rect, content: Content } where rect.is_valid()

@@ -9,9 +9,9 @@ import ./places { Ends, Way }
 import ./regions { Track }
 import ./spans { Span }
 import ./steps { Cursor, Stride, clear_of_accents, is_nearer, is_onward, steps_left }
-import ./specs/tokens { Token, characters }
 import ./transcript { Transcript }
 import ./units { Unit }
+import ./specs/tokens { Token, characters }
 import ./specs/wraps { agree, ends, is_at, is_carried, shares, starts }
 
 // The anchor is the place, word or paragraph where it began.

@@ -11,8 +11,8 @@ import ./places { BadPlace, Ends, Way }
 import ./selection { Selection }
 import ./spans { Span }
 import ./steps { Stride, is_nearer }
-import ./specs/tokens { Token, characters, tokens_in }
 import ./units { Unit }
+import ./specs/tokens { Token, characters, tokens_in }
 import ./specs/wraps { ends, is_carried, shares, starts }
 
 pub type Selector {

@@ -7,10 +7,10 @@
 part proofs/transcript
 
 import ./blocks { Block, Frame, Line, LineEnding }
-import ./specs/copies { copy_after, copy_of, crossed, empty_cells, indent, ink, shown }
-import ./specs/marks { marks_in, marks_of, marks_on, texts_of }
 import ./offsets { Extent, Offset }
 import ./spans { Span }
+import ./specs/copies { copy_after, copy_of, crossed, empty_cells, indent, ink, shown }
+import ./specs/marks { marks_in, marks_of, marks_on, texts_of }
 import ./specs/tokens {
   Passage, Token, characters, ended, ending_after, joined, joined_in_two, joint, line_tokens,
   parted, passage, passages, position, position_is, row_tokens, tokens_in,

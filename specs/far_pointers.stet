@@ -3,10 +3,10 @@
 
 import ../blocks { Block, Frame, Line }
 import ../geometry { Point, Rect, hull }
-import ./margins { has_text, listed, may_pick, stands_for }
-import ./marks { line_rect, marks_in }
 import ../places { Way }
 import ../spans { Span }
+import ./margins { has_text, listed, may_pick, stands_for }
+import ./marks { line_rect, marks_in }
 
 // The way that a pointer has gone, if it's more than `slop` below or above every line and cell.
 pub spec fn way_beyond(blocks: [Block], point: Point, slop: F64) -> Way? {

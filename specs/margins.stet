@@ -5,8 +5,8 @@ part proofs/margins
 
 import ../blocks { Block, Frame, Line }
 import ../geometry { Point, Rect, distance, hull, hull_covers }
-import ./marks { Mark, line_rect, marks_in, marks_of, marks_on }
 import ../regions { Arrangement }
+import ./marks { Mark, line_rect, marks_in, marks_of, marks_on }
 import ./rows { may_pick_cell, row_rects }
 
 // Whether a character is on a line that a pointer may be given, and no other there is nearer.

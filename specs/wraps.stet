@@ -2,8 +2,8 @@
 
 part proofs/wraps
 
-import ./copies { copy_after, copy_of, crossed, empty_cells, shown }
 import ../spans { Span }
+import ./copies { copy_after, copy_of, crossed, empty_cells, shown }
 import ./tokens { Token, characters, position, position_is }
 
 // The text that layouts are compared by. A dropped space is a space. Other breaks don't count, and
