@@ -5,7 +5,7 @@ import ./carets { Caret }
 import ./events { Distance }
 import ./geometry { BadRect, Point, Rect }
 import ./layout { Layout }
-import ./offsets { Extent, Offset }
+import ./offsets { ExactOffset, Extent, Offset }
 import ./places { BadPlace, Ends, Way }
 import ./spans { Span }
 import ./transcript { Transcript }
@@ -102,7 +102,8 @@ pub fn Document.ends_at(self, fixed: Int, free: Int) -> Ends fails BadPlace {
 pub fn Document.offsets_picked(self, span: Span, caret: Caret?) -> Extent {
   spec tokens = @transcript.tokens
 
-  claim is_at(tokens, result.start, span.start) and is_at(tokens, result.end, span.end)
+  claim is_at(tokens, result.start.exact(), span.start)
+    and is_at(tokens, result.end.exact(), span.end)
 
   if span.is_empty() and caret is some(:beside(_, :start)) {
     return Extent.empty_at(@transcript.offset_of(span.start))
@@ -191,14 +192,16 @@ spec fn Document.is_beside(self, place: Int, index: Int) -> Bool {
 }
 
 // Whether an offset has stayed where it was, or else has left a character that it was inside.
-pub spec fn Document.is_widened(self, from: (Int, Bool, Int), to: (Int, Bool, Int)) -> Bool {
+pub spec fn Document.is_widened(self, from: Offset, to: Offset) -> Bool {
   tokens = @transcript.tokens
-  if not cuts(tokens, from) { return to == from }
-  any place in 0..=@size() { is_at(tokens, to, place) and @is_outside(from, place) }
+  if not cuts(tokens, from.exact()) { return to == from }
+  any place in 0..=@size() {
+    is_at(tokens, to.exact(), place) and @is_outside(from.exact(), place)
+  }
 }
 
 // Whether a place is at a boundary of the letter that an offset is inside, if it's inside one.
-pub spec fn Document.is_outside(self, offset: (Int, Bool, Int), place: Int) -> Bool {
+pub spec fn Document.is_outside(self, offset: ExactOffset, place: Int) -> Bool {
   every index in 0..@size() {
     if is_inside(@transcript.tokens, offset, index) {
       @boundaries.is_boundary(place, :character) and @is_beside(place, index)

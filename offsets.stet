@@ -1,10 +1,23 @@
-// Positions in a document's text that are the same in every layout, however its lines wrap and
-// however its characters divide the text.
+// Offsets sort in reading order.
+pub data Offset {
+  // How many bytes come before it, with one for each dropped space.
+  bytes: Int,
+  // A character may have no text, so these tell apart the positions between two bytes: whether it's
+  // past every such character there, and if not, how many it's past.
+  is_past_empties: Bool = false,
+  empties: Int = 0,
+}
 
-// The first part counts the bytes before it, with one for each dropped space. A character may have
-// no text, so the rest tell apart the positions between two bytes: whether it's past every such
-// character there, and if not, how many it's past. Offsets sort in reading order.
-pub type Offset = (Int, Bool, Int)
+pub Offset is Ordered
+
+// The same with no limit on its numbers, since the claims are about text of any length.
+pub spec data ExactOffset { bytes: Int, is_past_empties: Bool = false, empties: Int = 0 }
+
+pub ExactOffset is Ordered
+
+pub spec fn Offset.exact(self) -> ExactOffset {
+  ExactOffset { bytes: @bytes, is_past_empties: @is_past_empties, empties: @empties }
+}
 
 // The text between two offsets.
 pub data Extent { start: Offset, end: Offset } where start <= end

@@ -107,7 +107,7 @@ pub fn Selection.carried(self, from: Transcript, document: Document) -> Selectio
   // A click's place is kept too, for a drag or a Shift-click to extend from.
   spec clicked = @anchor_offsets.start
 
-  claim if @span.is_empty() and agree(from.tokens, tokens, clicked.0) {
+  claim if @span.is_empty() and agree(from.tokens, tokens, clicked.bytes) {
     result is some(kept)
       and clicked <= kept.anchor_offsets.start
       and document.is_widened(clicked, kept.anchor_offsets.start)
@@ -209,8 +209,8 @@ pub fn Selection.move_handle(edit self, document: Document, held: End, point: Po
 // Whether it's inside this text, and its anchor's offsets are where its anchor is.
 pub spec fn Selection.fits(self, tokens: [Token]) -> Bool {
   @span.end <= characters(tokens)
-    and is_at(tokens, @anchor_offsets.start, @anchor.start)
-    and is_at(tokens, @anchor_offsets.end, @anchor.end)
+    and is_at(tokens, @anchor_offsets.start.exact(), @anchor.start)
+    and is_at(tokens, @anchor_offsets.end.exact(), @anchor.end)
 }
 
 pub spec fn Selection.is_free_at_end(self) -> Bool { @free is :end }

@@ -7,6 +7,7 @@ import ./document { Document }
 import ./events { Options, Pointer, PointerEvent, is_still_at }
 import ./geometry { BadRect, Point, Rect }
 import ./handles { End, Grip, Handle, Handles, grab }
+import ./offsets { ExactOffset }
 import ./places { BadPlace, Ends, Way }
 import ./selection { Selection }
 import ./spans { Span }
@@ -410,7 +411,7 @@ internal spec fn Selector.steps_left(self, way: Way, stride: Stride, is_extendin
   @selection?.steps_left(@document, way, stride, is_extending) else @document.size() + 1
 }
 
-spec fn Selector.is_outside(self, offset: (Int, Bool, Int), place: Int) -> Bool {
+spec fn Selector.is_outside(self, offset: ExactOffset, place: Int) -> Bool {
   @document.is_outside(offset, place)
 }
 

@@ -7,7 +7,7 @@
 part proofs/transcript
 
 import ./blocks { Block, Frame, Line, LineEnding }
-import ./offsets { Extent, Offset }
+import ./offsets { ExactOffset, Extent, Offset }
 import ./spans { Span }
 import ./specs/copies { copy_after, copy_of, crossed, empty_cells, indent, ink, shown }
 import ./specs/marks { marks_in, marks_of, marks_on, texts_of }
@@ -15,7 +15,7 @@ import ./specs/tokens {
   Passage, Token, characters, ended, ending_after, joined, joined_in_two, joint, line_tokens,
   parted, passage, passages, position, position_is, row_tokens, tokens_in,
 }
-import ./specs/wraps { agree, cuts, empties, ends, is_at, is_inside, plain, starts }
+import ./specs/wraps { agree, before_byte, cuts, empties, ends, is_at, is_inside, plain, starts }
 
 // `bytes` has all of the text, with a space for each that was dropped. `counts` says where in that
 // each character ends.
@@ -34,7 +34,7 @@ type Entry { text: Text, breaks: List<Break> }
 // How far the text has come: so many bytes, and then so many characters that have none.
 type Count { bytes: Size, empties: Size }
 
-fn Count.offset(self) -> Offset { (@bytes, false, @empties) }
+fn Count.offset(self) -> Offset { Offset { bytes: @bytes, empties: @empties } }
 
 // `depth` counts the table cells that the break is inside. One between two cells is in neither.
 type Break { kind: BreakKind, depth: Int }
@@ -73,22 +73,23 @@ pub fn Transcript.character(self, index: Size) -> Str {
 pub fn Transcript.offset_before(self, place: Size) -> Offset {
   require place <= @size()
 
-  claim result == if place == 0 { (0, false, 0) } else { ends(@tokens)[place - 1] }
+  claim result.exact()
+    == if place == 0 { ExactOffset { bytes: 0 } } else { ends(@tokens)[place - 1] }
 
-  if place == 0 { (0, false, 0) } else { @counts[place - 1].offset() }
+  if place == 0 { Offset { bytes: 0 } } else { @counts[place - 1].offset() }
 }
 
 // Returns the offset at which a character starts, after any spaces that were dropped before it.
 pub fn Transcript.offset_of(self, index: Size) -> Offset {
   require index < @size()
 
-  claim result == starts(@tokens)[index]
+  claim result.exact() == starts(@tokens)[index]
 
   Count { bytes, empties } = @counts[index]
   if empties > 0 {
-    (bytes, false, empties - 1)
+    Offset { bytes, empties: empties - 1 }
   } else {
-    (bytes - @entries[index].text.size, true, 0)
+    Offset { bytes: bytes - @entries[index].text.size, is_past_empties: true }
   }
 }
 
@@ -96,11 +97,13 @@ pub fn Transcript.offset_of(self, index: Size) -> Offset {
 pub fn Transcript.offsets_of(self, span: Span) -> Extent {
   require span.end <= @size()
 
-  claim is_at(@tokens, result.start, span.start) and is_at(@tokens, result.end, span.end)
+  claim is_at(@tokens, result.start.exact(), span.start)
+    and is_at(@tokens, result.end.exact(), span.end)
   claim if span.is_empty() {
     result.is_empty()
   } else {
-    result.start == starts(@tokens)[span.start] and result.end == ends(@tokens)[span.end - 1]
+    result.start.exact() == starts(@tokens)[span.start]
+      and result.end.exact() == ends(@tokens)[span.end - 1]
   }
 
   end = @offset_before(span.end)
@@ -109,8 +112,8 @@ pub fn Transcript.offsets_of(self, span: Span) -> Extent {
 
 // Returns the characters that are between two offsets, neither of which is inside one.
 pub fn Transcript.span_of(self, between: Extent) -> Span {
-  claim cuts(@tokens, between.start) or is_at(@tokens, between.start, result.start)
-  claim cuts(@tokens, between.end) or is_at(@tokens, between.end, result.end)
+  claim cuts(@tokens, between.start.exact()) or is_at(@tokens, between.start.exact(), result.start)
+  claim cuts(@tokens, between.end.exact()) or is_at(@tokens, between.end.exact(), result.end)
 
   Span { start: @place_of(between.start), end: @place_of(between.end) }
 }
@@ -118,9 +121,9 @@ pub fn Transcript.span_of(self, between: Extent) -> Span {
 // Returns the character that an offset is inside, as between the letters of a ligature.
 pub fn Transcript.character_around(self, offset: Offset) -> Size? {
   claim if result is some(index) {
-    is_inside(@tokens, offset, index)
+    is_inside(@tokens, offset.exact(), index)
   } else {
-    not cuts(@tokens, offset)
+    not cuts(@tokens, offset.exact())
   }
 
   index = @place_of(offset)
@@ -130,8 +133,8 @@ pub fn Transcript.character_around(self, offset: Offset) -> Size? {
 // Counts the characters that have ended by an offset.
 fn Transcript.place_of(self, offset: Offset) -> Size {
   claim result <= @size()
-  claim result == 0 or ends(@tokens)[result - 1] <= offset
-  claim result == @size() or offset < ends(@tokens)[result]
+  claim result == 0 or ends(@tokens)[result - 1] <= offset.exact()
+  claim result == @size() or offset.exact() < ends(@tokens)[result]
 
   @counts.partition_point(count => count.offset() <= offset)
 }
@@ -139,9 +142,9 @@ fn Transcript.place_of(self, offset: Offset) -> Size {
 // Whether both have the same text up to an offset, however their characters divide it. A dropped
 // space counts as a space, and other breaks don't count.
 pub fn Transcript.agrees_with(self, other: Transcript, end: Offset) -> Bool {
-  claim result == agree(@tokens, other.tokens, end.0)
+  claim result == agree(@tokens, other.tokens, end.bytes)
 
-  @bytes.slice(0, end.0) is some(text) and other.bytes.starts_with(text)
+  @bytes.slice(0, end.bytes) is some(text) and other.bytes.starts_with(text)
 }
 
 // Says what parts a character from the one before it.
@@ -470,12 +473,12 @@ spec fn texts(entries: [Entry]) -> [Text] { entries.map(entry => entry.text) }
 // Whether the counts give the offsets at which each character starts and ends.
 spec fn are_counted(counts: [Count], entries: [Entry], tokens: [Token]) -> Bool {
   counts.size == entries.size == characters(tokens) and every index, count in counts {
-    ends(tokens)[index] == (count.bytes, false, count.empties)
+    ends(tokens)[index] == ExactOffset { bytes: count.bytes, empties: count.empties }
       and starts(tokens)[index]
         == if count.empties > 0 {
-          (count.bytes, false, count.empties - 1)
+          ExactOffset { bytes: count.bytes, empties: count.empties - 1 }
         } else {
-          (count.bytes - entries[index].text.size, true, 0)
+          before_byte(count.bytes - entries[index].text.size)
         }
   }
 }

@@ -2,6 +2,7 @@
 
 part proofs/wraps
 
+import ../offsets { ExactOffset }
 import ../spans { Span }
 import ./copies { copy_after, copy_of, crossed, empty_cells, shown }
 import ./tokens { Token, characters, position, position_is }
@@ -30,21 +31,24 @@ pub spec fn empties(tokens: [Token]) -> Int {
   empties(tokens[..tokens.size - 1]) + if last is :character(_) { 1 } else { 0 }
 }
 
-// The offset that's just after these tokens. offsets.stet says what its parts are.
-pub spec fn reached(tokens: [Token]) -> (Int, Bool, Int) {
-  (plain(tokens).size, false, empties(tokens))
+// The offset that's just after these tokens.
+pub spec fn reached(tokens: [Token]) -> ExactOffset {
+  ExactOffset { bytes: plain(tokens).size, empties: empties(tokens) }
 }
 
+// The offset that's just before the byte with this number.
+pub spec fn before_byte(bytes: Int) -> ExactOffset { ExactOffset { bytes, is_past_empties: true } }
+
 // The offset at which a character starts, if it comes next.
-pub spec fn next_start(tokens: [Token], bytes: [u8]) -> (Int, Bool, Int) {
-  if bytes.is_empty() { reached(tokens) } else { (plain(tokens).size, true, 0) }
+pub spec fn next_start(tokens: [Token], bytes: [u8]) -> ExactOffset {
+  if bytes.is_empty() { reached(tokens) } else { before_byte(plain(tokens).size) }
 }
 
 // The offset at which each character starts.
-pub spec fn starts(tokens: [Token]) -> [(Int, Bool, Int)] {
+pub spec fn starts(tokens: [Token]) -> [ExactOffset] {
   claim result.size == characters(tokens)
   claim every start in result {
-    0 <= start.0 and 0 <= start.2 and (start.2 == 0 or not start.1)
+    0 <= start.bytes and 0 <= start.empties and (start.empties == 0 or not start.is_past_empties)
   }
 
   last = tokens.last() else return []
@@ -53,10 +57,10 @@ pub spec fn starts(tokens: [Token]) -> [(Int, Bool, Int)] {
 }
 
 // The offset at which each character ends.
-pub spec fn ends(tokens: [Token]) -> [(Int, Bool, Int)] {
+pub spec fn ends(tokens: [Token]) -> [ExactOffset] {
   claim result.size == characters(tokens)
   claim every index, end in result {
-    starts(tokens)[index] < end <= reached(tokens) and not end.1 and 0 <= end.2
+    starts(tokens)[index] < end <= reached(tokens) and not end.is_past_empties and 0 <= end.empties
   }
 
   claim every j in 0..result.size {
@@ -68,18 +72,18 @@ pub spec fn ends(tokens: [Token]) -> [(Int, Bool, Int)] {
 }
 
 // Whether an offset is between the two characters that a place is between.
-pub spec fn is_at(tokens: [Token], offset: (Int, Bool, Int), place: Int) -> Bool {
+pub spec fn is_at(tokens: [Token], offset: ExactOffset, place: Int) -> Bool {
   0 <= place <= characters(tokens)
     and (place == 0 or ends(tokens)[place - 1] <= offset)
     and (place == characters(tokens) or offset <= starts(tokens)[place])
 }
 
 // Whether an offset falls inside a character, as between the letters of a ligature.
-pub spec fn is_inside(tokens: [Token], offset: (Int, Bool, Int), index: Int) -> Bool {
+pub spec fn is_inside(tokens: [Token], offset: ExactOffset, index: Int) -> Bool {
   0 <= index < characters(tokens) and starts(tokens)[index] < offset < ends(tokens)[index]
 }
 
-pub spec fn cuts(tokens: [Token], offset: (Int, Bool, Int)) -> Bool {
+pub spec fn cuts(tokens: [Token], offset: ExactOffset) -> Bool {
   any index in 0..characters(tokens) { is_inside(tokens, offset, index) }
 }
 
@@ -98,7 +102,7 @@ pub spec fn shares(from: [Token], span: Span, to: [Token], index: Int) -> Bool {
 pub spec fn is_carried(from: [Token], span: Span, to: [Token], kept: Span) -> Bool {
   if span.is_empty() or span.end > characters(from) { return kept.is_empty() }
   (start, end) = (starts(from)[span.start], ends(from)[span.end - 1])
-  if not agree(from, to, end.0) { return kept.is_empty() }
+  if not agree(from, to, end.bytes) { return kept.is_empty() }
   kept.end <= characters(to)
     and (every index in 0..characters(to) {
       if shares(from, span, to, index) { kept.start <= index < kept.end }
@@ -133,7 +137,7 @@ pub spec fn has_ends(from: [Token], span: Span, to: [Token]) -> Bool {
 // Whether a byte of the text is anywhere from a span's first character to its last.
 pub spec fn holds(tokens: [Token], span: Span, at: Int) -> Bool {
   span.start < span.end <= characters(tokens)
-    and starts(tokens)[span.start].0 <= at < ends(tokens)[span.end - 1].0
+    and starts(tokens)[span.start].bytes <= at < ends(tokens)[span.end - 1].bytes
 }
 
 // Whether a span has all the text but the spaces of one that was picked in the first layout.
@@ -145,7 +149,7 @@ pub spec fn includes(tokens: [Token], span: Span, first: [Token], picked: Span) 
 
 // Counts the bytes up to the end of the character before a place.
 pub spec fn bytes_before(tokens: [Token], place: Int) -> Int {
-  if 0 < place <= characters(tokens) { ends(tokens)[place - 1].0 } else { 0 }
+  if 0 < place <= characters(tokens) { ends(tokens)[place - 1].bytes } else { 0 }
 }
 
 // Whether there's nothing but spaces between a place and the position after so many bytes.
@@ -160,7 +164,7 @@ pub spec fn parts_alike(tokens: [Token], place: Int, bytes: Int) -> Bool {
 pub spec fn divides_alike(first: [Token], place: Int, other: [Token]) -> Bool {
   every bytes in 0..=plain(first).size {
     if parts_alike(first, place, bytes) {
-      cuts(other, (bytes, true, 0)) == cuts(first, (bytes, true, 0))
+      cuts(other, before_byte(bytes)) == cuts(first, before_byte(bytes))
     }
   }
 }

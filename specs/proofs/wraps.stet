@@ -157,7 +157,7 @@ pub proof fn keeps_the_copy(from: [Token], span: Span, to: [Token], kept: Span) 
       and unwrapped(from) == unwrapped(to)
       and starts(to).find(starts(from)[span.start]) is some(start)
       and ends(to).find(ends(from)[span.end - 1]) is some(end) {
-    prove agree(from, to, ends(from)[span.end - 1].0)
+    prove agree(from, to, ends(from)[span.end - 1].bytes)
     prove shares(from, span, to, start) and shares(from, span, to, end)
     prove not cuts(to, starts(to)[start]) and not cuts(to, ends(to)[end])
     prove kept.start == start and kept.end == end + 1
@@ -175,7 +175,9 @@ pub proof fn keeps_the_copy(from: [Token], span: Span, to: [Token], kept: Span) 
 proof fn is_drawn(tokens: [Token], at: Int) {
   require 0 <= at < plain(tokens).size and plain(tokens)[at] != ' '
 
-  claim any index in 0..characters(tokens) { starts(tokens)[index].0 <= at < ends(tokens)[index].0 }
+  claim any index in 0..characters(tokens) {
+    starts(tokens)[index].bytes <= at < ends(tokens)[index].bytes
+  }
 
   spec earlier = tokens[..tokens.size - 1]
   if at < plain(earlier).size { is_drawn(earlier, at) }
@@ -211,9 +213,9 @@ pub proof fn still_includes(
   } by {
     is_drawn(to, at)
     prove holds(from, anchor, at) and holds(from, span, at)
-    prove agree(from, to, ends(from)[span.end - 1].0)
+    prove agree(from, to, ends(from)[span.end - 1].bytes)
     prove every index in 0..characters(to) {
-      if starts(to)[index].0 <= at < ends(to)[index].0 { holds(to, new_anchor, at) }
+      if starts(to)[index].bytes <= at < ends(to)[index].bytes { holds(to, new_anchor, at) }
     } by {
       prove shares(from, span, to, index) and shares(from, anchor, to, index)
       prove new_anchor.start <= index < new_anchor.end
@@ -221,19 +223,19 @@ pub proof fn still_includes(
   }
 }
 
-proof fn cuts_between_bytes(tokens: [Token], offset: (Int, Bool, Int)) {
-  require offset.2 >= 0 and if offset.1 { offset.2 == 0 }
+proof fn cuts_between_bytes(tokens: [Token], offset: ExactOffset) {
+  require offset.empties >= 0 and if offset.is_past_empties { offset.empties == 0 }
 
-  claim cuts(tokens, offset) == cuts(tokens, (offset.0, true, 0))
+  claim cuts(tokens, offset) == cuts(tokens, before_byte(offset.bytes))
 }
 
-proof fn only_spaces_at(tokens: [Token], offset: (Int, Bool, Int), place: Int) {
-  require is_at(tokens, offset, place) and offset.0 >= 0
+proof fn only_spaces_at(tokens: [Token], offset: ExactOffset, place: Int) {
+  require is_at(tokens, offset, place) and offset.bytes >= 0
 
-  claim parts_alike(tokens, place, offset.0) and not cuts(tokens, offset)
+  claim parts_alike(tokens, place, offset.bytes) and not cuts(tokens, offset)
 
   prove every at, byte in plain(tokens) {
-    if byte != ' ' { (at < bytes_before(tokens, place)) == (at < offset.0) }
+    if byte != ' ' { (at < bytes_before(tokens, place)) == (at < offset.bytes) }
   } by {
     is_drawn(tokens, at)
   }
@@ -246,10 +248,12 @@ proof fn keeps_an_end(
   place: Int,
   to: [Token],
   kept: Int,
-  offset: (Int, Bool, Int),
+  offset: ExactOffset,
 ) {
   require plain(from) == plain(first) and plain(to) == plain(first)
-  require 0 <= offset.0 <= plain(first).size and offset.2 >= 0 and if offset.1 { offset.2 == 0 }
+  require 0 <= offset.bytes <= plain(first).size
+    and offset.empties >= 0
+    and if offset.is_past_empties { offset.empties == 0 }
   require is_at(from, offset, place) and (cuts(to, offset) or is_at(to, offset, kept))
 
   claim if divides_alike(first, fixed, from)
@@ -261,7 +265,7 @@ proof fn keeps_an_end(
   only_spaces_at(from, offset, place)
   cuts_between_bytes(from, offset)
   prove if parts_alike(first, fixed, bytes_before(from, place)) {
-    parts_alike(first, fixed, offset.0)
+    parts_alike(first, fixed, offset.bytes)
   }
 
   // No character of the old layout had the offset inside it, so none of the new one does.
