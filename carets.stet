@@ -1,8 +1,8 @@
 // Where a selection's free end is drawn. A place doesn't settle that, since it may be both the end
 // of one line and the start of another.
 
-import ./document { Document }
-import ./geometry { Point, Rect }
+import ./document { Document, Pick }
+import ./geometry { Rect }
 import ./handles { End, Handle }
 import ./places { Ends }
 import ./spans { Span }
@@ -23,18 +23,12 @@ pub fn Caret.of(document: Document, ends: Ends) -> Caret? {
 }
 
 // Returns the caret for a click that picked a place.
-pub fn Caret.clicked(document: Document, point: Point, place: Size) -> Caret? {
+pub fn Caret.clicked(document: Document, pick: Pick) -> Caret? {
   if document.size() == 0 { return none }
-  if document.layout.edge_at(point, document.edge_slop) is some((index, _)) {
-    return Caret.on(document.layout.line_of(index).span, index, place)
-  }
-
-  number = try document.layout.line_at(point)
-  line = document.layout.line(number)
-  if line.hit(point.x).character is some(index) {
-    Caret.on(line.span, index, place)
-  } else {
-    :on_blank(number)
+  match try pick.target {
+    :near(index) | :far(index, _) =>
+      Caret.on(document.layout.line_of(index).span, index, pick.span.start)
+    :blank(number) => :on_blank(number)
   }
 }
 

@@ -4,7 +4,7 @@ import ./blocks { Block, Direction }
 import ./carets { Caret }
 import ./events { Distance }
 import ./geometry { BadRect, Point, Rect }
-import ./layout { Layout }
+import ./layout { Layout, Target }
 import ./offsets { ExactOffset, Extent, Offset }
 import ./places { BadPlace, Ends, Way }
 import ./spans { Span }
@@ -40,51 +40,55 @@ pub fn Document.new(blocks: [Block], edge_slop: Distance) -> Document fails BadR
 
 pub fn Document.size(self) -> Size { @transcript.size() }
 
-// Returns the word or paragraph at a point. For `:character`, and on a blank line, it returns just
-// the nearest place, as an empty span. From far above or below the text, that's at an edge of
-// it, or of the point's column.
-pub fn Document.span_at(self, point: Point, unit: Unit) -> Span {
-  claim result.end <= @size()
+// What a press or a drag takes at a point, and the target that it was worked out from. There's no
+// target if the document has no lines.
+pub data Pick { span: Span, target: Target? }
+
+// Picks the word or paragraph at a point. For `:character`, and on a blank line, it picks just a
+// place, as an empty span.
+pub fn Document.pick(self, point: Point, unit: Unit) -> Pick {
+  claim result.span.end <= @size()
   claim if unit is :character {
-    result.is_empty() and @is_place_at(point, result.start)
+    result.span.is_empty() and @is_place_at(point, result.span.start)
   } else {
-    @is_unit_at(point, unit, result)
+    @is_unit_at(point, unit, result.span)
   }
 
   // A letter is never parted from its accents.
-  claim @boundaries.is_boundary(result.start, :character)
-    and @boundaries.is_boundary(result.end, :character)
+  claim @boundaries.is_boundary(result.span.start, :character)
+    and @boundaries.is_boundary(result.span.end, :character)
 
-  if @layout.edge_at(point, @edge_slop) is some((index, way)) {
-    if unit is not :character { return @boundaries.around(index, unit) }
-    edge = if way is :forward { index + 1 } else { index }
-    return Span.empty_at(@boundaries.letter_around(edge).end)
+  target = @layout.target_at(point, @edge_slop)
+  span = match target {
+    some(:near(index) | :far(index, _)) if unit is not :character => @boundaries.around(index, unit)
+    some(:near(index)) => {
+      place = @place_near(index, point.x)
+
+      // The place is beside this character, which is on the pointer's line.
+      spec line = @layout.line_of(index).span
+      spec next = place.clamp(line.start, line.end - 1)
+      prove may_pick(@layout.blocks, point, marks_in(@layout.blocks)[next].line)
+      Span.empty_at(place)
+    }
+    some(:far(index, :forward)) => Span.empty_at(@past_accents(index + 1))
+    some(:far(index, :back)) => Span.empty_at(@past_accents(index))
+    some(:blank(number)) => Span.empty_at(@past_accents(@layout.line(number).span.start))
+    none => Span.empty_at(0)
   }
 
-  hit = @layout.hit(point) else return Span.empty_at(0)
-  if unit is not :character and hit.character is some(index) {
-    return @boundaries.around(index, unit)
-  }
-
-  index = hit.character else return Span.empty_at(@boundaries.letter_around(hit.line_start).end)
-  place = @place_near(index, point.x)
-
-  // The place is beside this character, which is on the line that was hit.
-  spec line = @layout.line_of(index).span
-  spec next = place.clamp(line.start, line.end - 1)
-  prove may_pick(@layout.blocks, point, marks_in(@layout.blocks)[next].line)
-  Span.empty_at(place)
+  Pick { span, target }
 }
 
 // Returns the place that x picks on a line, given the character that's nearest to it there.
 pub fn Document.place_near(self, nearest: Size, x: F64) -> Size {
   require nearest < @size()
 
-  beside = @layout.line_of(nearest).place_beside(@boundaries.around(nearest, :character), x)
-
-  // A wrap may have come between a letter and its accent.
-  @boundaries.letter_around(beside).end
+  @past_accents(@layout.line_of(nearest).place_beside(@boundaries.around(nearest, :character), x))
 }
+
+// A line or a column may end between a letter and its accent. A pointer then gets the place after
+// both.
+fn Document.past_accents(self, place: Size) -> Size { @boundaries.letter_around(place).end }
 
 // Moves an end that's between a letter and its accent outward. Equal ends move after the accent.
 pub fn Document.ends_at(self, fixed: Int, free: Int) -> Ends fails BadPlace {

@@ -55,9 +55,13 @@ pub fn grab(document: Document, span: Span, finger: Point, reach: Distance) -> (
 // top.
 fn height_on_line(document: Document, character: Size, aim: Point) -> F64 {
   line = document.layout.line_of(character)
-  if document.layout.hit(aim)?.line_start == line.span.start { return aim.y }
+  if line_start_at(document, aim) == line.span.start { return aim.y }
   near_top = Point { ..aim, y: middle(line.rect.top, middle(line.rect.top, aim.y)) }
-  if document.layout.hit(near_top)?.line_start == line.span.start { near_top.y } else { aim.y }
+  if line_start_at(document, near_top) == line.span.start { near_top.y } else { aim.y }
+}
+
+fn line_start_at(document: Document, point: Point) -> Size? {
+  document.layout.line(try document.layout.line_at(point)).span.start
 }
 
 fn character_at(span: Span, end: End) -> Size {

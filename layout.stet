@@ -4,7 +4,7 @@ import ./blocks { Block, Frame, Line }
 import ./events { Distance }
 import ./geometry { BadRect, Point, Rect, bounds, check, covers, hull }
 import ./grid { Grid }
-import ./placed { Hit, PlacedLine }
+import ./placed { PlacedLine }
 import ./places { Way }
 import ./regions { Region, Track, rects_of }
 import ./spans { Span }
@@ -41,6 +41,15 @@ pub type Layout {
 // A column, and the characters that it has.
 type Home { span: Span, source: ProofOnly<Frame> }
 
+// What a pointer gets.
+pub type Target =
+  // The character that's nearest to it, on its nearest line.
+  | near(character: Size)
+  // The last character of its column, or the first, for a pointer that's far past the text.
+  | far(character: Size, way: Way)
+  // Its nearest line, which has nothing to select.
+  | blank(line: Size)
+
 pub fn Layout.new(blocks: [Block]) -> Layout fails BadRect {
   claim if succeeds { identical(result.blocks, blocks) }
 
@@ -64,39 +73,33 @@ pub fn Layout.new(blocks: [Block]) -> Layout fails BadRect {
   }
 }
 
-// Returns none only if the document has no lines.
-pub fn Layout.hit(self, point: Point) -> Hit? {
+// A pointer is far if it's more than `slop` below or above the text. Returns none only if the
+// document has no lines.
+pub fn Layout.target_at(self, point: Point, slop: Distance) -> Target? {
   spec marks = marks_in(@blocks)
-
-  claim if result is some(hit) { hit.line_start <= marks.size }
-  claim if result?.character is some(index) {
-    index < marks.size and is_pointed_at(@blocks, point, marks[index])
-  } else {
-    points_at_nothing(@blocks, point)
-  }
-
-  root = try @root
-  @lines[root.line_at(point)].hit(point.x)
-}
-
-// For a pointer that's more than `slop` below or above the text, returns the last or first
-// character of its nearest line's home, or else of all the text, and the way that it has gone.
-// Returns none for any other pointer, or if there's no text.
-pub fn Layout.edge_at(self, point: Point, slop: Distance) -> (Size, Way)? {
   spec beyond = way_beyond(@blocks, point, slop)
 
-  claim if result is some((index, way)) {
-    beyond == way and index < marks_in(@blocks).size and is_reached(@blocks, point, way, index)
-  } else {
-    beyond is none or marks_in(@blocks).is_empty()
+  claim match result {
+    some(:near(index)) =>
+      beyond is none and index < marks.size and is_pointed_at(@blocks, point, marks[index])
+    some(:far(index, way)) =>
+      beyond == way and index < marks.size and is_reached(@blocks, point, way, index)
+    some(:blank(_)) | none =>
+      points_at_nothing(@blocks, point) and (beyond is none or marks.is_empty())
+  }
+
+  claim if result is some(:blank(number)) {
+    number < @lines.size and @lines[number].span.start <= marks.size
   }
 
   proof text_needs_lines(@blocks)
-  way = try @way_past(point, slop)
   number = try @line_at(point)
-  text = @homes[number]?.span else Span { start: 0, end: @characters }
-  if text.is_empty() { return none }
-  (if way is :forward { text.end - 1 } else { text.start }, way)
+  if @characters > 0 and @way_past(point, slop) is some(way) {
+    text = @homes[number]?.span else Span { start: 0, end: @characters }
+    return :far(if way is :forward { text.end - 1 } else { text.start }, way)
+  }
+
+  if @lines[number].character_near(point.x) is some(index) { :near(index) } else { :blank(number) }
 }
 
 fn Layout.way_past(self, point: Point, slop: Distance) -> Way? {
@@ -105,7 +108,7 @@ fn Layout.way_past(self, point: Point, slop: Distance) -> Way? {
   if room.top - point.y > slop { :back } else { none }
 }
 
-// Returns the number of the line that `hit` would be on.
+// Returns the number of a pointer's nearest line, however far away that is.
 pub fn Layout.line_at(self, point: Point) -> Size? { @root?.line_at(point) }
 
 // Returns the track of a run of line steps that begins at x on a line.

@@ -1,15 +1,17 @@
 import ./transcript { Transcript }
 import ./tests/helpers/samples { at, frame, grid, line, paragraph, rect }
 
-// Returns the character that a pointer picks, or else the number of the place.
-fn picked(blocks: [Block], x: Int, y: Int) -> Text {
-  hit = Layout(blocks).hit(at(x, y)) else return "nothing"
-  if hit.character is some(index) {
-    Transcript(blocks).character(index)
-  } else {
-    "{hit.line_start}"
+// Returns the character that a pointer gets if nothing is far, or else the number of the place.
+fn picked_at(blocks: [Block], point: Point) -> Text {
+  layout = Layout(blocks)
+  match layout.target_at(point, F64.infinity()) else return "nothing" {
+    :near(index) => Transcript(blocks).character(index)
+    :far(_, _) => panic("nothing is far")
+    :blank(number) => "{layout.line(number).span.start}"
   }
 }
+
+fn picked(blocks: [Block], x: Int, y: Int) -> Text { picked_at(blocks, at(x, y)) }
 
 // A long column beside a short one, between a heading and a footer.
 fn page() -> List<Block> {
@@ -131,8 +133,7 @@ test "a pointer picks the nearest line even from so far away that distances roun
   columns: Block = :columns([frame("a|b", 0, 0, 40), frame("c|d", 100, 0, 40)])
   block = each(columns, grid(["a,c", "b,d"]))
   for (x, y, index) in [(-far, -far, "a"), (far, 5.0, "c"), (5.0, far, "b"), (far, far, "d")] {
-    hit = Layout([block]).hit(Point { x, y })
-    expect Transcript([block]).character(hit?.character else panic("it has text")) == index
+    expect picked_at([block], Point { x, y }) == index
   }
 }
 

@@ -31,10 +31,6 @@ pub type PlacedLine {
 // The room that one character takes. An unselectable one has no index.
 type Slot { left: F64, right: F64, direction: Direction, index: Size? }
 
-// What a pointer picks: the place where its line starts, and the nearest character, which a blank
-// line doesn't have.
-pub data Hit { line_start: Size, character: Size? }
-
 // Numbers the line's selectable characters from `start`. Returns none for a blank line with no
 // rectangle, since nothing says where it is.
 pub fn PlacedLine.of(line: Line, start: Size) -> PlacedLine? {
@@ -90,20 +86,18 @@ pub fn PlacedLine.blank(rect: Rect, place: Size) -> PlacedLine {
   }
 }
 
-pub fn PlacedLine.hit(self, x: F64) -> Hit {
+// Returns the selectable character that's nearest to x, or none if the line has none.
+pub fn PlacedLine.character_near(self, x: F64) -> Size? {
   spec marks = marks_on(@source)
 
-  claim result.line_start == @span.start
-  claim if result.character is some(index) {
+  claim if result is some(index) {
     @span.has(index) and if x.is_finite() { is_nearest_on_line(marks[index - @span.start], x) }
   } else {
     marks.is_empty()
   }
 
   selectable = @slots.filter(slot => slot.index is not none)
-  nearest = selectable.min_by(slot => miss(slot.left, slot.right, x))
-    else return Hit { line_start: @span.start, character: none }
-
+  nearest = try selectable.min_by(slot => miss(slot.left, slot.right, x))
   index = nearest.index else panic("only selectable slots were searched")
 
   prove every number, mark in marks {
@@ -114,7 +108,7 @@ pub fn PlacedLine.hit(self, x: F64) -> Hit {
 
   prove nearest.fits(marks[index - @span.start].character)
 
-  Hit { line_start: @span.start, character: index }
+  index
 }
 
 // Returns the place that x picks, given the nearest character along with its accents. That's the

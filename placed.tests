@@ -7,8 +7,7 @@ data Pick { place: Size, character: Size? }
 
 // No character here has an accent.
 fn PlacedLine.pick(self, x: F64) -> Pick {
-  hit = @hit(x)
-  index = hit.character else return Pick { place: hit.line_start, character: none }
+  index = @character_near(x) else return Pick { place: @span.start, character: none }
   Pick { place: @place_beside(Span { start: index, end: index + 1 }, x), character: index }
 }
 

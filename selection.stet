@@ -34,8 +34,9 @@ pub fn Selection.begin(document: Document, point: Point, unit: Unit) -> Selectio
   claim result.fits(document.transcript.tokens) and result.anchor == result.span
   claim unit is :character or document.is_unit_at(point, unit, result.span)
 
-  anchor = document.span_at(point, unit)
-  clicked = if unit is :character { Caret.clicked(document, point, anchor.start) } else { none }
+  pick = document.pick(point, unit)
+  anchor = pick.span
+  clicked = if unit is :character { Caret.clicked(document, pick) } else { none }
   Selection {
     anchor,
     unit,
@@ -146,7 +147,7 @@ pub fn Selection.carried(self, from: Transcript, document: Document) -> Selectio
 
 // Takes in what a pointer has reached. Back at the anchor, the free end stays the same.
 pub fn Selection.extend(edit self, document: Document, point: Point) {
-  @span = @anchor.union(document.span_at(point, @unit))
+  @span = @anchor.union(document.pick(point, @unit).span)
   if @span != @anchor { @free = @unanchored_end() }
   @caret = Caret.of(document, @ends())
   @track = none
@@ -200,7 +201,7 @@ fn Selection.unanchored_end(self) -> End {
 // was, since an empty selection would have no handles.
 pub fn Selection.move_handle(edit self, document: Document, held: End, point: Point) -> End {
   (fixed, from) = if held is :start { (@span.end, @span.start) } else { (@span.start, @span.end) }
-  to = document.span_at(point, :character).start
+  to = document.pick(point, :character).span.start
   if to == from or to == fixed { return held }
   self = Selection.between(document, fixed, to)
   @free

@@ -340,7 +340,7 @@ fn Selector.drag(edit self, event: PointerEvent) {
 // Whether a drag would reach the same text from either point. It's asked of the layout as it is
 // now, so that text which has moved under a pointer isn't taken for a move of the pointer.
 fn Selector.picks_alike(self, a: Point, b: Point, unit: Unit) -> Bool {
-  @document.span_at(a, unit) == @document.span_at(b, unit)
+  @document.pick(a, unit).span == @document.pick(b, unit).span
 }
 
 fn Selector.release(edit self, event: PointerEvent) {

@@ -73,7 +73,7 @@ fn Cursor.to_next_line(self, document: Document, way: Way) -> Cursor {
     else return Cursor { ..@passing_to(edge_of(document, way)), track }
 
   line = document.layout.line(number)
-  nearest = line.hit(track.x).character else panic("the line has something to select")
+  nearest = line.character_near(track.x) else panic("the line has something to select")
   place = @not_against(document, way, document.place_near(nearest, track.x))
   Cursor { place, caret: Caret.on(line.span, nearest, place), track }
 }
