@@ -4,27 +4,20 @@ part of layout
 
 type Builder {
   lines: List<PlacedLine> = [],
-  homes: List<Home?> = [],
   characters: Size = 0,
   // Where each line and cell is.
   rooms: List<Rect> = [],
   marks: ProofOnly<List<Mark>> = proof_only([]),
 }
   claim @characters == @marks.size and are_numbered(@lines, @marks)
-  claim @homes.size == @lines.size and every home in @homes {
-    if home is some(column) {
-      column.span.start < column.span.end <= @marks.size
-        and identical(@marks[column.span.start..column.span.end], marks_in(column.source.blocks))
-    }
-  }
 
 // Lists what's stacked in one column. Paragraphs and stacks leave no trace, so that a pointer finds
 // the nearest of all the column's lines, even if one paragraph is drawn around another.
-fn Builder.column(edit self, blocks: [Block]) -> List<Region> {
+fn Builder.stack(edit self, blocks: [Block]) -> List<Region> {
   claim if succeeds { @has_added(old self, marks_in(blocks)) }
   claim if succeeds { identical(rects_of(result), stacked_in(blocks)) }
   claim if succeeds { identical(@rooms, old @rooms + rooms_in(blocks)) }
-  claim if succeeds { @has_housed(old self, :stack(blocks)) }
+  claim if succeeds { @has_housed(result, :stack(blocks)) }
   claim if succeeds {
     every part in result {
       any block in blocks { is_part_of(part, @lines, block) }
@@ -45,14 +38,14 @@ fn Builder.block(edit self, block: Block) -> List<Region> {
   claim if succeeds { @has_added(old self, marks_of(block)) }
   claim if succeeds { identical(rects_of(result), stacked(block)) }
   claim if succeeds { identical(@rooms, old @rooms + rooms_of(block)) }
-  claim if succeeds { @has_housed(old self, block) }
+  claim if succeeds { @has_housed(result, block) }
   claim if succeeds {
     every part in result { is_part_of(part, @lines, block) }
   }
 
   match block {
     :paragraph(lines) | :continuation(lines) => @paragraph(lines)
-    :stack(inner) => @column(inner)
+    :stack(inner) => @stack(inner)
     :columns(columns) => if @columns(columns) is some(region) { [region] } else { [] }
     :table(rows) => if @cells(rows) is some(region) { [region] } else { [] }
     :unselectable(_) => []
@@ -62,7 +55,7 @@ fn Builder.block(edit self, block: Block) -> List<Region> {
 fn Builder.paragraph(edit self, lines: [Line]) -> List<Region> {
   claim if succeeds { @has_added(old self, lines.flat_map(line => marks_on(line))) }
   claim if succeeds { identical(@rooms, old @rooms + rooms_of(:paragraph(lines))) }
-  claim if succeeds { @has_housed(old self, :paragraph(lines)) }
+  claim if succeeds { @has_housed(result, :paragraph(lines)) }
   claim if succeeds {
     identical(rects_of(result), lines.flat_map(line => listed(line_rect(line))))
   }
@@ -94,7 +87,7 @@ fn Builder.columns(edit self, columns: [Frame]) -> Region? {
   }
 
   claim if succeeds { identical(@rooms, old @rooms + rooms_of(:columns(columns))) }
-  claim if succeeds { @has_housed(old self, :columns(columns)) }
+  claim if succeeds and result is some(part) { @has_housed([part], :columns(columns)) }
   claim if succeeds { identical(result?.rect, hull(column_rects(columns))) }
   claim if succeeds and result is some(part) { is_part_of(part, @lines, :columns(columns)) }
 
@@ -105,36 +98,30 @@ fn Builder.columns(edit self, columns: [Frame]) -> Region? {
     invariant written.is_empty() == not any_has_text(columns[..at])
     invariant are_columns(written, @lines, columns, true)
     invariant are_columns(blank, @lines, columns, false)
+    invariant @has_housed(written, :columns(columns)) and @has_housed(blank, :columns(columns))
 
-    (first_line, start) = (@lines.size, @characters)
+    start = @characters
     proof text_needs_lines(column.blocks)
-    region = @frame(column) else continue
-    if @characters == start {
-      blank.push(region)
-      continue
-    }
-
-    written.push(region)
-    own = Home { span: Span { start, end: @characters }, source: proof_only(column) }
-    for edit home in @homes[first_line..] { home = home else own }
+    region = @column(column) else continue
+    if @characters == start { blank.push(region) } else { written.push(region) }
   }
 
   Region.group(:side_by_side, if written.is_empty() { blank } else { written })
 }
 
-// An empty cell acts as a blank line.
 fn Builder.cells(edit self, rows: [List<Frame>]) -> Region? {
   claim if succeeds {
     @has_added(old self, rows.flat_map(row => row.flat_map(cell => marks_in(cell.blocks))))
   }
 
   claim if succeeds { identical(@rooms, old @rooms + rooms_of(:table(rows))) }
-  claim if succeeds { @has_housed(old self, :table(rows)) }
+  claim if succeeds and result is some(part) { @has_housed([part], :table(rows)) }
   claim if succeeds { identical(result?.rect, hull(cell_rects(rows))) }
   claim if succeeds and result is some(part) { is_part_of(part, @lines, :table(rows)) }
 
   var parts = List<Region>()
   for row in rows {
+    invariant @has_housed(parts, :table(rows))
     invariant every part in parts {
       any each in rows {
         any cell in each { is_cell(part, @lines, cell) }
@@ -153,7 +140,7 @@ fn Builder.row(edit self, row: [Frame]) -> List<Region> {
   }
 
   claim if succeeds { identical(@rooms, old @rooms + rooms_of(:table([row]))) }
-  claim if succeeds { @has_housed(old self, :table([row])) }
+  claim if succeeds { @has_housed(result, :table([row])) }
   claim if succeeds { identical(rects_of(result), row.map(cell => cell.rect)) }
   claim if succeeds {
     every part in result {
@@ -167,40 +154,59 @@ fn Builder.row(edit self, row: [Frame]) -> List<Region> {
       any each in row { is_cell(part, @lines, each) }
     }
 
-    @rooms.push(cell.rect)
-    parts.push(@frame(cell) else @add(PlacedLine.blank(cell.rect, @characters)))
+    parts.push(@cell(cell))
   }
 
   parts
 }
 
-fn Builder.frame(edit self, frame: Frame) -> Region? {
+// A column that has something to select is home to its lines. Returns none if it has no lines.
+fn Builder.column(edit self, frame: Frame) -> Region? {
   claim if succeeds { @has_added(old self, marks_in(frame.blocks)) }
   claim if succeeds { identical(@rooms, old @rooms + rooms_in(frame.blocks)) }
-  claim if succeeds { @has_housed(old self, :stack(frame.blocks)) }
+  claim if succeeds and result is some(part) { @has_housed([part], :columns([frame])) }
   claim if succeeds { (result is none) == stacked_in(frame.blocks).is_empty() }
   claim if succeeds and result is some(part) {
     identical(part.rect, frame.rect) and picks_in(part, @lines, frame.blocks)
   }
 
   check(frame.rect)
-  Region.group(:stacked, @column(frame.blocks), frame.rect)
+  start = @characters
+  parts = @stack(frame.blocks)
+  span = Span { start, end: @characters }
+  home = if span.is_empty() { none } else { some(Home { span, source: proof_only(frame) }) }
+  Region.group(:stacked, parts, frame.rect, home)
+}
+
+// An empty cell acts as a blank line.
+fn Builder.cell(edit self, frame: Frame) -> Region {
+  claim if succeeds { @has_added(old self, marks_in(frame.blocks)) }
+  claim if succeeds {
+    identical(@rooms, old @rooms + [frame.rect] + rooms_in(frame.blocks))
+  }
+
+  claim if succeeds { @has_housed([result], :table([[frame]])) }
+  claim if succeeds { is_cell(result, @lines, frame) }
+
+  check(frame.rect)
+  @rooms.push(frame.rect)
+  Region.group(:stacked, @stack(frame.blocks), frame.rect)
+    else @add(PlacedLine.blank(frame.rect, @characters))
 }
 
 fn Builder.add(edit self, take line: PlacedLine) -> Region {
   proved require line.span.start == @characters
 
   claim @has_added(old self, marks_on(line.source))
-  claim is_line(result, @lines, line.source)
+  claim is_line(result, @lines, line.source) and @has_housed([result], :paragraph([line.source]))
   claim @lines.size == (old @lines).size + 1
     and identical(@lines[@lines.size - 1].source, line.source)
-  claim identical(@homes, old @homes + [none]) and identical(@rooms, old @rooms)
+  claim identical(@rooms, old @rooms)
 
   region = Region.line(line.rect, @lines.size)
   @characters = line.span.end
   @marks = proof_only(@marks + marks_on(line.source))
   @lines.push(line)
-  @homes.push(none)
   region
 }
 
@@ -211,15 +217,8 @@ spec fn Builder.has_added(self, before: Builder, added: [Mark]) -> Bool {
     and every number, line in before.lines { identical(@lines[number], line) }
 }
 
-// Whether each line that was added has its home in a block, and the earlier ones kept theirs.
-spec fn Builder.has_housed(self, before: Builder, block: Block) -> Bool {
-  before.homes.size <= @homes.size and every number, home in @homes {
-    if number < before.homes.size {
-      identical(home, before.homes[number])
-    } else {
-      lies_inside(block, @lines[number].source, home?.source)
-    }
-  }
+spec fn Builder.has_housed(self, parts: [Region], block: Block) -> Bool {
+  every part in parts { is_housed(part, @lines, @marks, block) }
 }
 
 // Each of these says that a region only leads to lines which the caller's blocks allow.

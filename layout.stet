@@ -8,7 +8,7 @@ import ./geometry { BadRect, Point, Rect, bounds, check, covers, hull }
 import ./grid { Grid }
 import ./placed { PlacedLine }
 import ./places { Way }
-import ./regions { Region, Track, rects_of }
+import ./regions { Home, Nearest, Region, Track, rects_of }
 import ./spans { Span }
 import ./specs/far_pointers {
   is_home, is_reached, lies_in, lies_inside, rooms_in, rooms_of, way_beyond,
@@ -22,8 +22,6 @@ import ./specs/marks { Mark, are_highlights, line_rect, marks_in, marks_of, mark
 // The lines are in reading order. There's no root if there are no lines.
 pub type Layout {
   lines: List<PlacedLine>,
-  // For each line, the innermost column around it that has something to select, if any.
-  homes: List<Home?>,
   characters: Size,
   root: Region?,
   // All the room that the lines and cells take. It leaves out what a column has to spare.
@@ -37,11 +35,7 @@ pub type Layout {
     stacked_in(@blocks).is_empty()
   }
   claim @characters == marks_in(@blocks).size and identical(@room, hull(rooms_in(@blocks)))
-  claim @homes.size == @lines.size
-    and every number, home in @homes { is_home(@blocks, @lines[number].source, home?.span) }
-
-// A column, and the characters that it has.
-type Home { span: Span, source: ProofOnly<Frame> }
+  claim if @root is some(root) { is_housed(root, @lines, marks_in(@blocks), :stack(@blocks)) }
 
 // What a pointer gets.
 pub type Target =
@@ -56,18 +50,9 @@ pub fn Layout.new(blocks: [Block]) -> Layout fails BadRect {
   claim if succeeds { identical(result.blocks, blocks) }
 
   var builder = Builder {}
-  root = Region.group(:stacked, builder.column(blocks))
-  prove every number, home in builder.homes {
-    is_home(blocks, builder.lines[number].source, home?.span)
-  } by {
-    if home is some(column) {
-      prove lies_in(blocks, builder.lines[number].source, column.source)
-    }
-  }
-
+  root = Region.group(:stacked, builder.stack(blocks))
   Layout {
     lines: take builder.lines,
-    homes: take builder.homes,
     characters: builder.characters,
     root,
     room: bounds(builder.rooms),
@@ -95,13 +80,16 @@ pub fn Layout.target_at(self, point: Point, slop: Distance) -> Target? {
   }
 
   proof text_needs_lines(@blocks)
-  number = try @line_at(point)
+  Nearest { line, home } = (try @root).search(point)
   if @characters > 0 and @way_past(point, slop) is some(way) {
-    text = @homes[number]?.span else Span { start: 0, end: @characters }
+    prove lies_inside(:stack(@blocks), @lines[line].source, home?.source)
+    prove lies_in(@blocks, @lines[line].source, home?.source)
+    prove is_home(@blocks, @lines[line].source, home?.span)
+    text = home?.span else Span { start: 0, end: @characters }
     return :far(if way is :forward { text.end - 1 } else { text.start }, way)
   }
 
-  if @lines[number].character_near(point.x) is some(index) { :near(index) } else { :blank(number) }
+  if @lines[line].character_near(point.x) is some(index) { :near(index) } else { :blank(line) }
 }
 
 fn Layout.way_past(self, point: Point, slop: Distance) -> Way? {
@@ -111,7 +99,7 @@ fn Layout.way_past(self, point: Point, slop: Distance) -> Way? {
 }
 
 // Returns the number of a pointer's nearest line, however far away that is.
-pub fn Layout.line_at(self, point: Point) -> Size? { @root?.line_at(point) }
+pub fn Layout.line_at(self, point: Point) -> Size? { @root?.search(point).line }
 
 // Returns the track of a run of line steps that begins at x on a line.
 pub fn Layout.track_from(self, line: Size, x: F64) -> Track {
@@ -195,6 +183,26 @@ spec fn picks_in(region: Region, lines: [PlacedLine], blocks: [Block]) -> Bool {
     every number: Size {
       if region.may_pick(point, number) {
         number < lines.size and may_pick(blocks, point, lines[number].source)
+      }
+    }
+  }
+}
+
+// Whether each of a region's lines has the home that a block gives it, with that column's own
+// characters.
+spec fn is_housed(region: Region, lines: [PlacedLine], marks: [Mark], block: Block) -> Bool {
+  every number: Size {
+    every home: Home? {
+      if region.houses(number, home) {
+        number < lines.size
+          and lies_inside(block, lines[number].source, home?.source)
+          and if home is some(column) {
+            column.span.start < column.span.end <= marks.size
+              and identical(
+                marks[column.span.start..column.span.end],
+                marks_in(column.source.blocks),
+              )
+          }
       }
     }
   }

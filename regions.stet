@@ -1,10 +1,12 @@
 // Finds the line that a pointer picks, by narrowing down to a column, or a row and a cell, first.
 // It also finds the line that a step leads to.
 
+import ./blocks { Frame }
 import ./geometry { Miss, Point, Rect, bounds, distance, hull, miss }
 import ./grid { Grid }
 import ./placed { PlacedLine }
 import ./places { Way }
+import ./spans { Span }
 import ./specs/margins { is_nearest, reach }
 import ./specs/rows { may_pick_cell }
 
@@ -12,11 +14,17 @@ pub type Region { pub readonly rect: Rect, content: Content } where rect.is_vali
   claim if @content is :table(grid, parts) { identical(grid.cells, rects_of(parts)) }
 
 // A group is never empty, so every region leads to a line.
-type Content = line(Size) | group(Arrangement, Parts) | table(Grid, Parts)
+type Content = line(Size) | group(Arrangement, Parts, Home?) | table(Grid, Parts)
 type Parts = List<Region> where it.size > 0
 
 // The lines of a column are stacked, columns are side by side, and the cells of a table are tiled.
 pub type Arrangement = stacked | side_by_side | tiled
+
+// A column that has something to select, and the characters that it has. A far pointer keeps to it.
+pub data Home { span: Span, source: ProofOnly<Frame> }
+
+// The number of a pointer's nearest line, and the innermost home around that, if any.
+pub data Nearest { line: Size, home: Home? }
 
 pub fn Region.line(rect: Rect, number: Size) -> Region { Region { rect, content: :line(number) } }
 
@@ -25,6 +33,7 @@ pub fn Region.group(
   arrangement: Arrangement,
   take parts: List<Region>,
   frame: Rect? = none,
+  home: Home? = none,
 ) -> Region? {
   claim (result is none) == parts.is_empty()
   claim if result is some(group) {
@@ -42,7 +51,7 @@ pub fn Region.group(
 
   if parts.is_empty() { return none }
   rect = try (frame else bounds(parts.map(part => part.rect)))
-  Region { rect, content: :group(arrangement, parts) }
+  Region { rect, content: :group(arrangement, parts, home) }
 }
 
 // The parts are the grid's cells. Returns none if there aren't any.
@@ -66,17 +75,19 @@ pub fn Region.table(take grid: Grid, take parts: List<Region>) -> Region? {
   Region { rect: try bounds(grid.cells), content: :table(grid, parts) }
 }
 
-pub fn Region.line_at(self, point: Point) -> Size {
-  claim @may_pick(point, result)
+pub fn Region.search(self, point: Point) -> Nearest {
+  claim @may_pick(point, result.line) and @houses(result.line, result.home)
 
   match @content {
-    :line(number) => number
-    :group(arrangement, parts) =>
-      parts[nearest(parts, part => part.rect, arrangement, point)].line_at(point)
+    :line(line) => Nearest { line, home: none }
+    :group(arrangement, parts, own) => {
+      inner = parts[nearest(parts, part => part.rect, arrangement, point)].search(point)
+      Nearest { line: inner.line, home: inner.home else own }
+    }
     :table(grid, parts) => {
       cells = grid.candidates(point)
       rects = cells.map(cell => grid.cells[cell])
-      parts[cells[nearest(rects, rect => rect, :tiled, point)]].line_at(point)
+      parts[cells[nearest(rects, rect => rect, :tiled, point)]].search(point)
     }
   }
 }
@@ -94,7 +105,7 @@ pub fn Region.track_from(self, line: Size, x: F64) -> Track {
 fn Region.cell_with_side_at(self, line: Size, x: F64) -> Rect? {
   match @content {
     :line(_) => none
-    :group(_, parts) => parts[part_with(parts, line)].cell_with_side_at(line, x)
+    :group(_, parts, _) => parts[part_with(parts, line)].cell_with_side_at(line, x)
     :table(_, parts) => {
       cell = parts[part_with(parts, line)]
       if cell.cell_with_side_at(line, x) is some(inner) { return inner }
@@ -112,7 +123,7 @@ pub fn Region.next_line(self, lines: [PlacedLine], from: Size, way: Way, track: 
     :line(number) => {
       if is_beyond(number, from, way) and not lines[number].span.is_empty() { number } else { none }
     }
-    :group(_, parts) => {
+    :group(_, parts, _) => {
       var at: Int = part_with(parts, from)
       while parts.get(at) is some(part) {
         if part.next_line(lines, from, way, track) is some(number) { return number }
@@ -173,14 +184,14 @@ fn part_with(parts: [Region], line: Size) -> Size {
 fn Region.first_line(self) -> Size {
   match @content {
     :line(number) => number
-    :group(_, parts) | :table(_, parts) => parts[0].first_line()
+    :group(_, parts, _) | :table(_, parts) => parts[0].first_line()
   }
 }
 
 fn Region.last_line(self) -> Size {
   match @content {
     :line(number) => number
-    :group(_, parts) | :table(_, parts) => parts[parts.size - 1].last_line()
+    :group(_, parts, _) | :table(_, parts) => parts[parts.size - 1].last_line()
   }
 }
 
@@ -238,13 +249,25 @@ fn sprawl(low: F64, high: F64, at: F64) -> (F64, F64) { (max(at - low, high - at
 pub spec fn Region.may_pick(self, point: Point, line_number: Int) -> Bool {
   match @content {
     :line(number) => number == line_number
-    :group(arrangement, parts) => any part in parts {
+    :group(arrangement, parts, _) => any part in parts {
       is_nearest(part.rect, rects_of(parts), arrangement, point)
         and part.may_pick(point, line_number)
     }
     :table(grid, parts) => any part in parts {
       may_pick_cell(part.rect, grid.source, point) and part.may_pick(point, line_number)
     }
+  }
+}
+
+// Whether it has a line, and this is the innermost of its homes that's around that.
+pub spec fn Region.houses(self, line_number: Int, home: Home?) -> Bool {
+  match @content {
+    :line(number) => number == line_number and home is none
+    :group(_, parts, own) => any part in parts {
+      (part.houses(line_number, home) and (home is not none or own is none))
+        or (part.houses(line_number, none) and identical(home, own))
+    }
+    :table(_, parts) => any part in parts { part.houses(line_number, home) }
   }
 }
 
