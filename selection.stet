@@ -14,8 +14,9 @@ import ./units { Unit }
 import ./specs/tokens { Token, characters }
 import ./specs/wraps { agree, ends, is_at, is_carried, shares, starts }
 
-// The anchor is the place, word or paragraph where it began.
 pub type Selection {
+  // What a drag or a Shift-click extends from. It's the place, word or paragraph that a press
+  // picked, or just the fixed end once the ends have been set, or moved by a step or a handle.
   pub readonly anchor: Span,
   pub readonly unit: Unit,
   pub readonly span: Span,
@@ -46,25 +47,29 @@ pub fn Selection.begin(document: Document, point: Point, unit: Unit) -> Selectio
   }
 }
 
-// Makes a selection that's anchored at one place and reaches to another, on either side of it.
-pub fn Selection.between(document: Document, anchor: Size, reach: Size) -> Selection {
-  claim result.fits(document.transcript.tokens)
+// Makes a selection that's anchored at its fixed end, with the caret at its free end's handle.
+pub fn Selection.between(document: Document, to: Ends) -> Selection {
+  claim result.fits(document.transcript.tokens) and result.ends() == to
 
-  span = Span { start: min(anchor, reach), end: max(anchor, reach) }
-  between = document.transcript.offsets_of(span)
-  anchor_offsets = Extent.empty_at(if anchor < reach { between.start } else { between.end })
-  free: End = if reach < anchor { :start } else { :end }
-  caret = Caret.of(document, Ends { fixed: anchor, free: reach })
-  Selection { anchor: Span.empty_at(anchor), unit: :character, span, anchor_offsets, free, caret }
+  Selection.with_caret(document, to, Caret.of(document, to), none)
 }
 
-pub fn Selection.set(document: Document, to: Ends, caret: Caret?) -> Selection {
+fn Selection.with_caret(document: Document, to: Ends, caret: Caret?, track: Track?) -> Selection {
   claim result.fits(document.transcript.tokens) and result.ends() == to
   claim result.caret == caret
 
-  made = Selection { ..Selection.between(document, to.fixed, to.free), caret }
-  if not made.span.is_empty() { return made }
-  Selection { ..made, anchor_offsets: document.offsets_picked(made.span, caret) }
+  span = to.span()
+  offsets = document.offsets_picked(span, caret)
+  is_backward = to.free < to.fixed
+  Selection {
+    anchor: Span.empty_at(to.fixed),
+    unit: :character,
+    span,
+    anchor_offsets: Extent.empty_at(if is_backward { offsets.end } else { offsets.start }),
+    free: if is_backward { :start } else { :end },
+    caret,
+    track,
+  }
 }
 
 pub fn Selection.ends(self) -> Ends {
@@ -183,12 +188,8 @@ pub fn Selection.step(edit self, document: Document, way: Way, stride: Stride, i
     from.stepped(document, way, stride)
   }
 
-  self = Selection.set(
-    document,
-    Ends { fixed: if is_extending { fixed } else { to.place }, free: to.place },
-    to.caret,
-  )
-  @track = to.track
+  stepped = Ends { fixed: if is_extending { fixed } else { to.place }, free: to.place }
+  self = Selection.with_caret(document, stepped, to.caret, to.track)
 }
 
 // Returns the end that's away from the anchor.
@@ -203,7 +204,7 @@ pub fn Selection.move_handle(edit self, document: Document, held: End, point: Po
   (fixed, from) = if held is :start { (@span.end, @span.start) } else { (@span.start, @span.end) }
   to = document.pick(point, :character).span.start
   if to == from or to == fixed { return held }
-  self = Selection.between(document, fixed, to)
+  self = Selection.between(document, Ends { fixed, free: to })
   @free
 }
 

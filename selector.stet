@@ -1,7 +1,6 @@
 // Follows the mouse, the fingers and the keys, and keeps the one selection that they make.
 
 import ./blocks { Block }
-import ./carets { Caret }
 import ./clicks { Clicks }
 import ./document { Document }
 import ./events { Options, Pointer, PointerEvent, is_still_at }
@@ -198,7 +197,7 @@ pub fn Selector.text(self) -> Text { @document.transcript.text(@span()) }
 // Selects everything, and ends any drag.
 pub fn Selector.select_all(edit self) {
   @clear()
-  @selection = Selection.between(@document, 0, @document.size())
+  @selection = Selection.between(@document, Ends { fixed: 0, free: @document.size() })
 }
 
 // Selects what's between two places, in either order, and ends any drag. An end that's between a
@@ -219,7 +218,7 @@ pub fn Selector.set_ends(edit self, fixed: Int, free: Int) fails BadPlace {
 
   to = @document.ends_at(fixed, free)
   @clear()
-  @selection = Selection.set(@document, to, Caret.of(@document, to))
+  @selection = Selection.between(@document, to)
 }
 
 // Moves the free end as a key would. Unless `is_extending` (Shift), the fixed end goes there too,
@@ -248,7 +247,7 @@ pub fn Selector.step(edit self, way: Way, stride: Stride, is_extending: Bool = f
   }
 
   if @is_dragging() { return }
-  var selection = @selection else Selection.between(@document, 0, 0)
+  var selection = @selection else Selection.between(@document, Ends { fixed: 0, free: 0 })
   selection.step(@document, way, stride, is_extending)
   @selection = selection
 }
