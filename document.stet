@@ -124,6 +124,14 @@ pub fn Document.widened(self, extent: Extent) -> Extent {
   Extent { start: @around(extent.start).start, end: @around(extent.end).end }
 }
 
+// The same, but a lone offset moves to the end of the character that it's inside, and takes none.
+pub fn Document.fitted(self, extent: Extent) -> Extent {
+  claim @is_uncut(result)
+
+  wide = @widened(extent)
+  if extent.is_empty() { Extent.empty_at(wide.end) } else { wide }
+}
+
 // Returns the character that an offset is inside, along with its accents, or else just that offset.
 fn Document.around(self, offset: Offset) -> Extent {
   index = @transcript.character_around(offset) else return Extent.empty_at(offset)
@@ -193,6 +201,12 @@ spec fn Document.is_beside(self, place: Int, index: Int) -> Bool {
   every between in min(place, index) + 1..max(place, index + 1) {
     not @boundaries.is_boundary(between, :character)
   }
+}
+
+// Whether neither end of an extent is inside a character.
+pub spec fn Document.is_uncut(self, extent: Extent) -> Bool {
+  tokens = @transcript.tokens
+  not cuts(tokens, extent.start.exact()) and not cuts(tokens, extent.end.exact())
 }
 
 // Whether an offset has stayed where it was, or else has left a character that it was inside.

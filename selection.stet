@@ -72,10 +72,12 @@ fn Selection.with_caret(document: Document, to: Ends, caret: Caret?, track: Trac
   }
 }
 
-pub fn Selection.ends(self) -> Ends {
-  match @free {
-    :start => Ends { fixed: @span.end, free: @span.start }
-    :end => Ends { fixed: @span.start, free: @span.end }
+pub fn Selection.ends(self) -> Ends { ends_of(@span, @free) }
+
+fn ends_of(span: Span, free: End) -> Ends {
+  match free {
+    :start => Ends { fixed: span.end, free: span.start }
+    :end => Ends { fixed: span.start, free: span.end }
   }
 }
 
@@ -103,11 +105,12 @@ pub fn Selection.carried(self, from: Transcript, document: Document) -> Selectio
     }
   }
 
-  claim if result is some(kept) {
-    kept.span.is_empty() == @span.is_empty()
-      and if @is_pinned() {
-        kept.is_pinned() and kept.unanchored_end() == @unanchored_end()
-      }
+  claim if result is some(kept) { kept.span.is_empty() == @span.is_empty() }
+
+  // An anchor that's just one end of what's selected is still that end.
+  claim if result is some(kept) and @anchor.is_empty() and not @span.is_empty() {
+    (if @anchor.start == @span.start { kept.anchor == Span.empty_at(kept.span.start) })
+      and if @anchor.end == @span.end { kept.anchor == Span.empty_at(kept.span.end) }
   }
 
   // A click's place is kept too, for a drag or a Shift-click to extend from.
@@ -119,35 +122,47 @@ pub fn Selection.carried(self, from: Transcript, document: Document) -> Selectio
       and document.is_widened(clicked, kept.anchor_offsets.start)
   }
 
-  to = document.transcript
-  held = if @span.is_empty() {
-    Extent.empty_at(@anchor_offsets.start)
-  } else {
-    from.offsets_of(@span)
-  }
-
-  if not to.agrees_with(from, held.end) { return none }
-  wide = document.widened(held)
-  whole = if @span.is_empty() { Extent.empty_at(wide.end) } else { wide }
+  before = @offsets_in(from)
+  if not document.transcript.agrees_with(from, before.end) { return none }
+  after = document.fitted(before)
+  span = document.transcript.span_of(after)
+  if span.is_empty() and not @span.is_empty() { return none }
 
   // A dropped space that's just outside the selection stays outside, even if the anchor had it.
-  picked = @anchor_offsets.within(held)
+  anchor_offsets = anchor_carried(document, @anchor_offsets.within(before), before, after)
+  to = ends_of(span, @free)
+  Selection {
+    anchor: document.transcript.span_of(anchor_offsets),
+    unit: @unit,
+    span,
+    anchor_offsets,
+    free: @free,
+    caret: @caret?.carried(from, document, to.free) else Caret.of(document, to),
+  }
+}
 
-  // A place that's inside a character moves to its end, unless the selection starts there.
-  moved = if not picked.is_empty() {
-    document.widened(picked)
-  } else if picked.start == held.start {
-    Extent.empty_at(whole.start)
+// With nothing selected, only the anchor knows which side of a dropped space a click was on.
+fn Selection.offsets_in(self, transcript: Transcript) -> Extent {
+  if @span.is_empty() {
+    Extent.empty_at(@anchor_offsets.start)
   } else {
-    Extent.empty_at(document.widened(picked).end)
+    transcript.offsets_of(@span)
+  }
+}
+
+// Returns an anchor's offsets in a new layout, given its selection's from before and after.
+fn anchor_carried(document: Document, anchor: Extent, before: Extent, after: Extent) -> Extent {
+  proved require document.is_uncut(after)
+
+  claim document.is_uncut(result) and after.start <= result.start and result.end <= after.end
+  claim if anchor.start < anchor.end and after.start <= anchor.start and anchor.end <= after.end {
+    result.start <= anchor.start and anchor.end <= result.end
   }
 
-  anchor_offsets = moved.within(whole)
-  span = to.span_of(whole)
-  if span.is_empty() and not @span.is_empty() { return none }
-  kept = Selection { ..self, anchor: to.span_of(anchor_offsets), span, anchor_offsets }
-  caret = @caret?.carried(from, document, kept.ends().free) else Caret.of(document, kept.ends())
-  Selection { ..kept, caret, track: none }
+  // A place at either end of the selection goes with that end.
+  if anchor == Extent.empty_at(before.start) { return Extent.empty_at(after.start) }
+  if anchor == Extent.empty_at(before.end) { return Extent.empty_at(after.end) }
+  document.fitted(anchor).within(after)
 }
 
 // Takes in what a pointer has reached. Back at the anchor, the free end stays the same.
@@ -231,11 +246,4 @@ pub spec fn Selection.steps_left(
   } else {
     left
   }
-}
-
-// Whether something is selected, and the anchor is just one end of it.
-spec fn Selection.is_pinned(self) -> Bool {
-  @anchor.is_empty()
-    and not @span.is_empty()
-    and (@span.start == @anchor.start or @span.end == @anchor.end)
 }
