@@ -216,7 +216,7 @@ pub fn pick_and_drag_through_layouts(
 
   picked = try pick(edit selector, opening)
   for happening in later {
-    invariant selector.next_tick() is none and selector.held_handle() is none
+    invariant not selector.is_resting() and selector.held_handle() is none
     invariant includes(selector.tokens(), selector.anchor(), first, picked)
 
     spec before = selector

@@ -25,10 +25,10 @@ pub type Selector {
   down: List<Pointer> = [],
 }
   claim if @selection is some(selection) { selection.fits(@document.transcript.tokens) }
-  claim if @press?.gesture is some(:resting(_, _, some(word))) {
+  claim if @press?.gesture is some(:resting(finger)) and finger.word is some(word) {
     word.fits(@document.transcript.tokens)
   }
-  claim if @press?.gesture is some(:holding_handle(_, _, _)) {
+  claim if @press?.gesture is some(:holding_handle(_)) {
     @selection is some(selection) and not selection.span.is_empty()
   }
   claim identical(@document.edge_slop, @options.edge_slop)
@@ -39,16 +39,27 @@ type Press { pointer: Pointer, gesture: Gesture }
 
 type Gesture =
   | selecting
-  // A press at this point has picked a word or a paragraph, and isn't a drag until it moves off.
-  | holding_unit(Point)
-  // A single click or a Shift-click at this point, which hasn't yet pointed anywhere else.
-  | holding_place(Point)
-  // A finger on this end's handle. It has the point where it went down, until it points anywhere
-  // else.
-  | holding_handle(End, Grip, Point?)
-  // A finger at this point, which will be a long press at this time unless it taps or scrolls. It
-  // keeps the word that it went down on, which is none if a new layout has lost that.
-  | resting(Point, Duration, Selection?)
+  // A press has picked a word or a paragraph, and isn't a drag until it moves off.
+  | holding_unit(origin: Point)
+  // A single click or a Shift-click, which hasn't yet pointed anywhere else.
+  | holding_place(origin: Point)
+  | holding_handle(HeldHandle)
+  | resting(RestingFinger)
+
+type HeldHandle {
+  end: End,
+  grip: Grip,
+  // Where the finger went down, until it points anywhere else.
+  origin: Point?,
+}
+
+// A finger that will be a long press, unless it taps or scrolls before that's due.
+type RestingFinger {
+  origin: Point,
+  due: Duration,
+  // The word that it went down on, which is none if a new layout has lost that.
+  word: Selection?,
+}
 
 // Starts with nothing selected. The selector keeps what it needs of the blocks.
 pub fn Selector.new(blocks: [Block], options: Options = Options {}) -> Selector fails BadRect {
@@ -96,7 +107,7 @@ pub fn Selector.set_blocks(edit self, blocks: [Block]) fails BadRect {
     }
   }
 
-  claim if (old self).next_tick() is none { @next_tick() is none }
+  claim if not (old self).is_resting() { not @is_resting() }
   claim if (old self).held_handle() is none { @held_handle() is none }
   claim if succeeds
       and not @span().is_empty()
@@ -116,9 +127,10 @@ pub fn Selector.set_blocks(edit self, blocks: [Block]) fails BadRect {
   }
 
   // A resting finger has a word of its own, which may still be there.
-  if @selection is not none and selection is none and @next_tick() is none { @abandon_press() }
-  if edit @press is some(press) and press.gesture is :resting(origin, due, some(word)) {
-    press.gesture = :resting(origin, due, word.carried(@document.transcript, document))
+  if @selection is not none and selection is none and not @is_resting() { @abandon_press() }
+  if edit @press is some(press) and press.gesture is :resting(finger) {
+    word = finger.word?.carried(@document.transcript, document)
+    press.gesture = :resting(RestingFinger { ..finger, word })
   }
 
   @document = document
@@ -150,24 +162,26 @@ pub fn Selector.send(edit self, event: PointerEvent) {
 
 // Returns when to call `tick`, if a finger is resting and might become a long press.
 pub fn Selector.next_tick(self) -> Duration? {
-  if @press?.gesture is some(:resting(_, due, _)) { due } else { none }
+  claim (result is not none) == @is_resting()
+
+  if @press?.gesture is some(:resting(finger)) { finger.due } else { none }
 }
+
+internal fn Selector.is_resting(self) -> Bool { @press?.gesture is some(:resting(_)) }
 
 // Says what time it is, since a resting finger sends no events. It's safe to call on every frame.
 pub fn Selector.tick(edit self, time: Duration) {
-  if edit @press is some(press) and press.gesture is :resting(origin, due, word) and time >= due {
-    if word is none { return @abandon_press() }
-    @selection = word
-    press.gesture = :holding_unit(origin)
+  if edit @press is some(press) and press.gesture is :resting(finger) and time >= finger.due {
+    if finger.word is none { return @abandon_press() }
+    @selection = finger.word
+    press.gesture = :holding_unit(finger.origin)
     @clicks.reset()
   }
 }
 
 // Whether a pointer is changing the selection. Meanwhile, keep sending its events even if it leaves
 // the view, and don't scroll with it.
-pub fn Selector.is_dragging(self) -> Bool {
-  @press is some(press) and press.gesture is not :resting(_, _, _)
-}
+pub fn Selector.is_dragging(self) -> Bool { @press is not none and not @is_resting() }
 
 // Returns which characters are selected. It's empty if none are.
 pub fn Selector.span(self) -> Span { @selection?.span else Span.empty_at(0) }
@@ -188,7 +202,7 @@ pub fn Selector.caret(self) -> Handle? { @selection?.caret?.bar(@document) }
 
 // Returns the handle that a finger is holding. That changes when it crosses the other.
 pub fn Selector.held_handle(self) -> End? {
-  if @press?.gesture is some(:holding_handle(held, _, _)) { held } else { none }
+  if @press?.gesture is some(:holding_handle(held)) { held.end } else { none }
 }
 
 // Returns the text to copy.
@@ -265,7 +279,7 @@ fn Selector.begin_press(edit self, event: PointerEvent) {
   if @down.any(other => other != event.pointer) {
     // A second finger doesn't disturb a drag. Before one, it means a pinch, and not a long press.
     // A finger that goes down twice was lifted unseen, so its own press is over too.
-    if @next_tick() is not none or @press?.pointer == event.pointer { @abandon_press() }
+    if @is_resting() or @press?.pointer == event.pointer { @abandon_press() }
     return
   }
 
@@ -299,10 +313,11 @@ fn Selector.press_finger(edit self, event: PointerEvent) {
     @selection = Selection.begin(@document, event.point, unit)
     :holding_unit(event.point)
   } else if grab(@document, @span(), event.point, @options.handle_reach) is some((which, grip)) {
-    :holding_handle(which, grip, event.point)
+    :holding_handle(HeldHandle { end: which, grip, origin: event.point })
   } else {
     word = Selection.begin(@document, event.point, :word)
-    :resting(event.point, event.time + @options.long_press_time, word)
+    due = event.time + @options.long_press_time
+    :resting(RestingFinger { origin: event.point, due, word })
   }
 
   @press = Press { pointer: event.pointer, gesture }
@@ -320,20 +335,30 @@ fn Selector.drag(edit self, event: PointerEvent) {
       @press = Press { ..press, gesture: :selecting }
       if edit @selection is some(selection) { selection.extend(@document, event.point) }
     }
-    :holding_handle(_, grip, some(origin))
-      if is_still_at(origin, event, @options)
-        and @picks_alike(grip.aim(origin), grip.aim(event.point), :character) => {}
-    :holding_handle(held, grip, _) => if edit @selection is some(selection) {
-      before = selection.span
-      now_held = selection.move_handle(@document, held, grip.aim(event.point))
-      @press = Press { ..press, gesture: :holding_handle(now_held, grip, none) }
-
-      // A finger that nudges a handle and takes hold again isn't a double tap.
-      if selection.span != before { @clicks.reset() }
-    }
+    :holding_handle(held) => @drag_handle(held, event)
     // A finger that moves off at once is scrolling.
-    :resting(origin, _, _) => if not is_still_at(origin, event, @options) { @abandon_press() }
+    :resting(finger) => if not is_still_at(finger.origin, event, @options) { @abandon_press() }
   }
+}
+
+fn Selector.drag_handle(edit self, held: HeldHandle, event: PointerEvent) {
+  proved require @held_handle() == held.end
+
+  aim = held.grip.aim(event.point)
+  if held.origin is some(origin)
+      and is_still_at(origin, event, @options)
+      and @picks_alike(held.grip.aim(origin), aim, :character) {
+    return
+  }
+
+  edit selection = @selection else return
+  before = selection.span
+  end = selection.move_handle(@document, held.end, aim)
+  gesture: Gesture = :holding_handle(HeldHandle { end, grip: held.grip, origin: none })
+  @press = Press { pointer: event.pointer, gesture }
+
+  // A finger that nudges a handle and takes hold again isn't a double tap.
+  if selection.span != before { @clicks.reset() }
 }
 
 // Whether a drag would reach the same text from either point. It's asked of the layout as it is
@@ -344,8 +369,9 @@ fn Selector.picks_alike(self, a: Point, b: Point, unit: Unit) -> Bool {
 
 fn Selector.release(edit self, event: PointerEvent) {
   @drag(event)
-  is_tap = @press?.gesture is some(:resting(_, _, _))
-  if is_tap { @selection = none }
+
+  // A finger that's lifted while it's still resting is a tap.
+  if @is_resting() { @selection = none }
   @press = none
 }
 
@@ -366,7 +392,7 @@ internal spec fn Selector.is_pinned_at(self, fixed: Int) -> Bool {
   not span.is_empty()
     and (span.start == fixed or span.end == fixed)
     and if @press is some(press) {
-      press.gesture is :holding_handle(held, _, _) and (held is :start) == (span.end == fixed)
+      press.gesture is :holding_handle(held) and (held.end is :start) == (span.end == fixed)
     }
 }
 
@@ -374,7 +400,7 @@ internal spec fn Selector.is_pinned_at(self, fixed: Int) -> Bool {
 internal spec fn Selector.is_only_touched_since(self, before: Selector) -> Bool {
   @has_setup_of(before)
     and identical(@selection, before.selection)
-    and if @press is some(press) { press.gesture is :holding_handle(_, _, _) }
+    and if @press is some(press) { press.gesture is :holding_handle(_) }
 }
 
 internal spec fn Selector.tokens(self) -> [Token] { tokens_in(@blocks(), 0) }
@@ -442,19 +468,20 @@ internal spec fn Selector.is_clicking(self, down: PointerEvent) -> Bool {
   @press is some(press)
     and press.pointer == down.pointer
     and @heeds(down.pointer)
-    and if press.gesture is :resting(origin, due, _) {
+    and if press.gesture is :resting(finger) {
       down.pointer is not :mouse
-        and due == down.time + @options.long_press_time
-        and @clicks.began_at(origin)
+        and finger.due == down.time + @options.long_press_time
+        and @clicks.began_at(finger.origin)
     }
 }
 
 // Whether a finger at `origin` has the word there, or will have it once it has rested until `due`.
 internal spec fn Selector.awaits(self, origin: Point, due: Duration) -> Bool {
   press = @press else return false
-  :resting(at, time, some(word)) = press.gesture else return @has_picked(origin, :word)
-  identical(at, origin)
-    and time == due
+  :resting(finger) = press.gesture else return @has_picked(origin, :word)
+  identical(finger.origin, origin)
+    and finger.due == due
+    and finger.word is some(word)
     and word.anchor == word.span
     and @is_unit_at(origin, :word, word.span)
 }
@@ -468,7 +495,7 @@ internal spec fn Selector.has_picked(self, origin: Point, unit: Unit) -> Bool {
 internal spec fn Selector.is_anchored_at(self, first: Span) -> Bool {
   @selection is some(selection)
     and selection.anchor == first
-    and @next_tick() is none
+    and not @is_resting()
     and @held_handle() is none
 }
 
