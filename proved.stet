@@ -68,7 +68,7 @@ pub fn pick_and_drag(edit selector: Selector, opening: Opening, later: [PointerE
 
   picked = try pick(edit selector, opening)
   for event in later {
-    invariant selector.is_anchored_at(picked)
+    invariant selector.extends_from(picked)
 
     selector.send(event)
   }
@@ -91,7 +91,7 @@ pub fn pick_and_stay(edit selector: Selector, opening: Opening, later: [PointerE
 
   picked = try pick(edit selector, opening)
   for event in later {
-    invariant selector.is_holding(picked, opening.press().point)
+    invariant selector.selects_only(picked, opening.press().point)
 
     selector.send(event)
   }
@@ -116,7 +116,7 @@ pub fn drag_handle(edit selector: Selector, press: PointerEvent, later: [Pointer
   selector.send(press)
   held = try selector.held_handle()
   for event in later {
-    invariant selector.is_pinned_at(other_end(before, held))
+    invariant selector.has_fixed_end_at(other_end(before, held))
 
     selector.send(event)
   }
@@ -270,7 +270,7 @@ pub fn drag_handle_through_layouts(edit selector: Selector, later: [Happening]) 
   for happening in later {
     invariant if is_divided_alike { divides_alike(first, fixed, selector.tokens()) }
     invariant any end in [selector.span().start, selector.span().end] {
-      selector.is_pinned_at(end)
+      selector.has_fixed_end_at(end)
         and if is_divided_alike {
           parts_alike(first, fixed, bytes_before(selector.tokens(), end))
         }

@@ -23,7 +23,7 @@ pub fn pick(edit selector: Selector, opening: Opening) -> Span? {
   proved require opening.suits(selector)
 
   claim if result is some(picked) {
-    picked == selector.span() and selector.has_picked(opening.press().point, opening.unit())
+    picked == selector.span() and selector.has_just_picked(opening.press().point, opening.unit())
   } else {
     opening.may_take_handle(old selector)
   }
@@ -48,7 +48,7 @@ fn long_press(
     and is_long_press(press, moves, time, selector.settings())
 
   claim if result {
-    selector.has_picked(press.point, :word)
+    selector.has_just_picked(press.point, :word)
   } else {
     not (old selector).span().is_empty()
   }
@@ -72,7 +72,7 @@ fn click_and_press(edit selector: Selector, clicks: [Click], press: PointerEvent
     and selector.is_ready_for(clicks[0].press)
 
   claim if result {
-    selector.has_picked(press.point, unit_of(clicks.size + 1))
+    selector.has_just_picked(press.point, unit_of(clicks.size + 1))
   } else {
     press.pointer is not :mouse and not (old selector).span().is_empty()
   }
