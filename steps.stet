@@ -4,9 +4,7 @@ import ./carets { Caret }
 import ./document { Document }
 import ./places { Way }
 import ./regions { Track }
-import ./spans { Span }
-import ./units { Unit }
-import ./words { is_mark_or_hint }
+import ./units { Unit, is_drawn_as_spaces }
 
 // How far a step goes.
 pub type Stride =
@@ -128,21 +126,10 @@ fn past_word(document: Document, from: Size, way: Way) -> Size {
   while place != edge_of(document, way) {
     word = document.boundaries.around(if way is :forward { place } else { place - 1 }, :word)
     place = if way is :forward { word.end } else { word.start }
-    if not is_spaces(document, word) { break }
+    if not is_drawn_as_spaces(document.transcript, word) { break }
   }
 
   place
-}
-
-fn is_spaces(document: Document, word: Span) -> Bool {
-  var has_space = false
-  for index in word.start..word.end {
-    for c in document.transcript.character(index).chars {
-      if c.is_space() { has_space = true } else if not is_mark_or_hint(c) { return false }
-    }
-  }
-
-  has_space
 }
 
 // Whether a place is in the document, isn't inside a letter, and isn't behind another.

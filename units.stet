@@ -3,7 +3,7 @@
 import unicode
 import ./spans { Span }
 import ./transcript { Transcript }
-import ./words { word_starts }
+import ./words { is_mark_or_hint, word_starts }
 
 // From smallest to largest. A character is what a person sees as one, so a letter isn't parted from
 // its accent even if the caller gave each a rectangle.
@@ -15,57 +15,88 @@ pub type Boundaries { starts: List<Unit?> }
 pub fn Boundaries.new(transcript: Transcript) -> Boundaries {
   claim result.size() == transcript.size()
 
-  // Words are found in the whole text, so that one can run over a wrap or into the next column.
-  var text = "", offsets = List<Size>()
-  for index in 0..transcript.size() {
-    if transcript.gap_before(index) is not :nothing { text.push('\n') }
-    offsets.push(text.size)
-    text.add(transcript.character(index))
-  }
+  (text, positions) = joined(transcript)
+  seams = seams_in(text)
 
-  var by_byte = List<Unit?>.filled(text.size + 1, none), at = 0
-  var is_after_spaces = List.filled(text.size + 1, false), is_in_spaces = false
-  graphemes = unicode.graphemes(text).list()
-  is_word_start = word_starts(graphemes.map(first_char))
-  for index, grapheme in graphemes {
-    by_byte[at] = if is_word_start[index] { :word } else { :character }
-    if is_word_start[index] { is_in_spaces = first_char(grapheme).is_space() }
-    if is_in_spaces { is_after_spaces[at + 1..at + 1 + grapheme.size].fill(true) }
-    at += grapheme.size
-  }
+  // A picture has no bytes to end a run of spaces with, so the seams don't show it. After spaces,
+  // it's a word of its own, along with any accents on it, and another word starts after that.
+  var starts = List<Unit?>(), is_after_picture = false
+  starts.reserve(positions.size)
+  for index, position in positions {
+    (seam, character) = (seams[position], transcript.character(index))
+    is_picture = seam.follows_spaces and character.is_empty()
+    is_its_accent = is_after_picture and seam.starts is none and not character.is_blank()
+    starts.push(match transcript.gap_before(index) {
+      :new_paragraph => :paragraph
+      :space => :word
+      :nothing if is_picture or (is_after_picture and not is_its_accent) => :word
+      :nothing => seam.starts
+    })
 
-  by_byte[text.size] = :word  // A last character that has no text starts here.
-  var starts = List<Unit?>.filled_by(offsets.size, index => match transcript.gap_before(index) {
-    :nothing => by_byte[offsets[index]]
-    :space => some(:word)
-    :new_paragraph => some(:paragraph)
-  })
-
-  // A character with no text has no bytes to end a run of spaces with, so it's taken out of one.
-  for index, offset in offsets {
-    if is_after_spaces[offset] and transcript.character(index).is_empty() {
-      set_apart(edit starts, transcript, index)
-    }
+    is_after_picture = is_picture or is_its_accent
   }
 
   Boundaries { starts }
 }
 
-// Makes a character a word of its own, along with any accents on it. Those are what follows it
-// and starts nothing, short of a space or another character with no text.
-fn set_apart(edit starts: [Unit?], transcript: Transcript, index: Size) {
-  var end = index + 1
-  while end < starts.size and starts[end] is none and not transcript.character(end).is_blank() {
-    end += 1
+// Returns the whole text, so that a word can run over a wrap or into the next column, and where in
+// it each character starts. A newline stands for any break or dropped space.
+fn joined(transcript: Transcript) -> (Text, List<Size>) {
+  claim result.1.size == transcript.size()
+
+  var text = "", positions = List<Size>()
+  for index in 0..transcript.size() {
+    if transcript.gap_before(index) is not :nothing { text.push('\n') }
+    positions.push(text.size)
+    text.add(transcript.character(index))
   }
 
-  for place in [index, end] {
-    if place < starts.size and starts[place] != :paragraph { starts[place] = :word }
+  (text, positions)
+}
+
+// What a text alone says about a position between two of its bytes: the largest unit that starts
+// there, and whether the byte before is in a run of spaces.
+type Seam { starts: Unit? = none, follows_spaces: Bool = false }
+
+// Returns a seam for the start of each byte, and one for the end of the text.
+fn seams_in(text: Str) -> List<Seam> {
+  var seams = List.filled(text.size + 1, Seam {}), at = 0, is_in_spaces = false
+  graphemes = unicode.graphemes(text).list()
+  is_word_start = word_starts(graphemes.map(first_char))
+  for index, grapheme in graphemes {
+    seams[at].starts = if is_word_start[index] { :word } else { :character }
+    if is_word_start[index] { is_in_spaces = first_char(grapheme).is_space() }
+    if is_in_spaces {
+      for edit seam in seams[at + 1..at + 1 + grapheme.size] { seam.follows_spaces = true }
+    }
+
+    at += grapheme.size
   }
+
+  seams[text.size].starts = :word
+  seams
 }
 
 fn first_char(grapheme: Str) -> Char {
   (grapheme.bytes.decode_char(0) else panic("a grapheme isn't empty")).0
+}
+
+// Whether a word step passes over a word, because all that's drawn of it is spaces, with any
+// accents and invisible hints.
+//
+// That's narrower than a seam's run of spaces, which is any word of the joined text that begins
+// with one. A seam has to count a dropped space, so that a picture stands apart however the lines
+// wrap. A step goes by the caller's characters, so that it stops for a ligature which only begins
+// with a space. It never sees a dropped space, and so it also stops for a hint that follows one.
+pub fn is_drawn_as_spaces(transcript: Transcript, word: Span) -> Bool {
+  var has_space = false
+  for index in word.start..word.end {
+    for c in transcript.character(index).chars {
+      if c.is_space() { has_space = true } else if not is_mark_or_hint(c) { return false }
+    }
+  }
+
+  has_space
 }
 
 pub fn Boundaries.size(self) -> Size { @starts.size }
