@@ -20,18 +20,18 @@ pub fn Boundaries.new(transcript: Transcript) -> Boundaries {
 
   // A picture has no bytes to end a run of spaces with, so the seams don't show it. After spaces,
   // it's a word of its own, along with any accents on it, and another word starts after that.
-  var starts = List<Unit?>(), is_after_picture = false
-  starts.reserve(positions.size)
+  var starts = List<Unit?>.filled(positions.size, none), is_after_picture = false
   for index, position in positions {
-    (seam, character) = (seams[position], transcript.character(index))
-    is_picture = seam.follows_spaces and character.is_empty()
-    is_its_accent = is_after_picture and seam.starts is none and not character.is_blank()
-    starts.push(match transcript.gap_before(index) {
+    seam = seams[position]
+    is_picture = seam.follows_spaces and transcript.character(index).is_empty()
+    is_its_accent =
+      is_after_picture and seam.starts is none and not transcript.character(index).is_blank()
+    starts[index] = match transcript.gap_before(index) {
       :new_paragraph => :paragraph
       :space => :word
       :nothing if is_picture or (is_after_picture and not is_its_accent) => :word
       :nothing => seam.starts
-    })
+    }
 
     is_after_picture = is_picture or is_its_accent
   }
@@ -45,6 +45,7 @@ fn joined(transcript: Transcript) -> (Text, List<Size>) {
   claim result.1.size == transcript.size()
 
   var text = "", positions = List<Size>()
+  positions.reserve(transcript.size())
   for index in 0..transcript.size() {
     if transcript.gap_before(index) is not :nothing { text.push('\n') }
     positions.push(text.size)
@@ -62,18 +63,19 @@ type Seam { starts: Unit? = none, follows_spaces: Bool = false }
 fn seams_in(text: Str) -> List<Seam> {
   var seams = List.filled(text.size + 1, Seam {}), at = 0, is_in_spaces = false
   graphemes = unicode.graphemes(text).list()
-  is_word_start = word_starts(graphemes.map(first_char))
-  for index, grapheme in graphemes {
-    seams[at].starts = if is_word_start[index] { :word } else { :character }
-    if is_word_start[index] { is_in_spaces = first_char(grapheme).is_space() }
+  firsts = graphemes.map(first_char)
+  for index, is_word_start in word_starts(firsts) {
+    seams[at].starts = if is_word_start { :word } else { :character }
+    if is_word_start { is_in_spaces = firsts[index].is_space() }
+    end = at + graphemes[index].size
     if is_in_spaces {
-      for edit seam in seams[at + 1..at + 1 + grapheme.size] { seam.follows_spaces = true }
+      for byte in at..end { seams[byte + 1].follows_spaces = true }
     }
 
-    at += grapheme.size
+    at = end
   }
 
-  seams[text.size].starts = :word
+  seams[at].starts = :word
   seams
 }
 
