@@ -90,7 +90,7 @@ test "a far pointer picks an edge of its column's text or of all the text, and n
     wanted = clicked(sheet, F64.infinity(), sheet.selectable()[index].half(is_below), clicks)
     expect selector.span() == wanted.span() and selector.caret() == wanted.caret()
 
-    // Rules 4 and 12, whichever line was wanted.
+    // Rule 12, whichever line was wanted.
     if clicks == 1 {
       own = listing.line_of(selector)
       expect homes.all(column => own.columns.has(column))
