@@ -83,7 +83,6 @@ pub fn Layout.target_at(self, point: Point, slop: Distance) -> Target? {
   Nearest { line, home } = (try @root).search(point)
   if @characters > 0 and @way_past(point, slop) is some(way) {
     prove lies_inside(:stack(@blocks), @lines[line].source, home?.source)
-    prove lies_in(@blocks, @lines[line].source, home?.source)
     prove is_home(@blocks, @lines[line].source, home?.span)
     text = home?.span else Span { start: 0, end: @characters }
     return :far(if way is :forward { text.end - 1 } else { text.start }, way)
